@@ -1,0 +1,53 @@
+import ./fixes { Fix, Patience, are_in_order, find_dropouts, find_rests, is_recorded, patience_for }
+import ./point { Point }
+import ./span { Span }
+
+// One bird's record, and what it shows.
+pub type Track {
+  pub readonly fixes: List<Fix>,
+  pub readonly patience: Patience,
+  pub readonly dropouts: List<Span>,
+  pub readonly rests: List<Span>,
+}
+  claim not @fixes.is_empty()
+  // A tracker dropout is never called a rest.
+  claim every rest in @rests { is_recorded(rest, @fixes, @patience) }
+
+// A bird is unseen during a dropout, and outside its record.
+pub type Sighting = unseen | landed(Point) | flying(Point)
+
+pub fn Track.new(take fixes: List<Fix>) -> Track {
+  require not fixes.is_empty() and are_in_order(fixes)
+
+  patience = patience_for(fixes)
+  dropouts = find_dropouts(fixes, patience)
+  rests = find_rests(fixes, patience)
+  Track { fixes, patience, dropouts, rests }
+}
+
+pub fn Track.span(self) -> Span {
+  Span { from: @fixes[0].time, to: @fixes[@fixes.size - 1].time }
+}
+
+// Between two fixes, the bird is taken to have flown straight and at a steady speed.
+pub fn Track.position(self, time: Int) -> Point {
+  (before, after, share) = @locate(time)
+  @fixes[before].at.toward(@fixes[after].at, share)
+}
+
+pub fn Track.sighting(self, time: Int) -> Sighting {
+  if not @span().has(time) or @dropouts.any(dropout => dropout.surrounds(time)) { return :unseen }
+  at = @position(time)
+  if @rests.any(rest => rest.has(time)) { :landed(at) } else { :flying(at) }
+}
+
+// Returns the fixes on either side of a time, and how far it is from the first to the second.
+// Outside the record, both are the nearest fix.
+fn Track.locate(self, time: Int) -> (Int, Int, F64) {
+  after = @fixes.partition_point(fix => fix.time <= time)
+  if after == 0 { return (0, 0, 0.0) }
+  before = after - 1
+  if after == @fixes.size { return (before, before, 0.0) }
+  start = @fixes[before].time
+  (before, after, F64(time - start) / F64(@fixes[after].time - start))
+}
