@@ -1,4 +1,8 @@
-import ./fixes { Fix, Patience, are_in_order, find_dropouts, find_rests, is_recorded, patience_for }
+import ./fixes {
+  Fix, Patience, are_in_order, find_dropouts, find_rests, is_recorded, patience_for,
+  tally_wandering,
+}
+import ./ledger { Ledger }
 import ./point { Point }
 import ./span { Span }
 
@@ -8,6 +12,7 @@ pub type Track {
   pub readonly patience: Patience,
   pub readonly dropouts: List<Span>,
   pub readonly rests: List<Span>,
+  wandering: List<F64>,
 }
   claim not @fixes.is_empty()
   // A tracker dropout is never called a rest.
@@ -22,7 +27,8 @@ pub fn Track.new(take fixes: List<Fix>) -> Track {
   patience = patience_for(fixes)
   dropouts = find_dropouts(fixes, patience)
   rests = find_rests(fixes, patience)
-  Track { fixes, patience, dropouts, rests }
+  wandering = tally_wandering(fixes, patience)
+  Track { fixes, patience, dropouts, rests, wandering }
 }
 
 pub fn Track.span(self) -> Span {
@@ -39,6 +45,31 @@ pub fn Track.sighting(self, time: Int) -> Sighting {
   if not @span().has(time) or @dropouts.any(dropout => dropout.surrounds(time)) { return :unseen }
   at = @position(time)
   if @rests.any(rest => rest.has(time)) { :landed(at) } else { :flying(at) }
+}
+
+// Divides up a span of the bird's time.
+pub fn Track.spent(self, span: Span) -> Ledger {
+  claim result.total() == span.seconds()
+
+  // Not one second between two fixes that are over six minutes apart is counted as resting.
+  claim every i in 1..@fixes.size {
+    (before, after) = (@fixes[i - 1].time, @fixes[i].time)
+    if after - before > 360 and before <= span.from and span.to <= after { result.resting == 0 }
+  }
+
+  resting = @rests.sum(rest => rest.overlap(span))
+  wandering = @wandered_by(span.to) - @wandered_by(span.from)
+  Ledger { resting, wandering, flying: span.seconds() - resting - wandering }
+}
+
+// Returns how much of a span the tracker missed, in dropouts or after its record ended.
+pub fn Track.silent_seconds(self, span: Span) -> Int {
+  span.seconds() - @span().overlap(span) + @dropouts.sum(dropout => dropout.overlap(span))
+}
+
+fn Track.wandered_by(self, time: Int) -> Int {
+  (before, after, share) = @locate(time)
+  (@wandering[before] + (@wandering[after] - @wandering[before]) * share).round().to_int_clamped()
 }
 
 // Returns the fixes on either side of a time, and how far it is from the first to the second.

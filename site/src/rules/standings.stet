@@ -1,0 +1,97 @@
+// Who leads at each mark, how far behind the others are, and why.
+import ./bird { Bird }
+import ./ledger { Ledger }
+import ./span { Span }
+
+// The part of the course between two marks.
+pub data Stretch { from: Size, to: Size } where from <= to
+
+// The first bird to reach a mark, and when it did. It holds the lead until someone reaches the next
+// mark, and `spent` adds up what all the holders so far did with their time in front.
+pub data Lead { bird: Size, time: Int, spent: Ledger }
+
+pub type Standings { pub readonly birds: List<Bird>, pub readonly leads: List<Lead> }
+  claim every mark in 0..@leads.size {
+    is_first(@birds, mark, @leads[mark].bird, @leads[mark].time)
+  }
+  claim every bird in @birds { bird.passes.size <= @leads.size }
+  claim every lead in @leads { lead.spent.total() == lead.time }
+
+pub fn Standings.new(take birds: List<Bird>) -> Standings {
+  var leads = List<Lead>()
+  loop {
+    (bird, time) = first_to(birds, leads.size) else break
+    previous = leads.last() else Lead { bird, time: 0, spent: Ledger {} }
+    in_front = birds[previous.bird].track.spent(Span { from: previous.time, to: time })
+    leads.push(Lead { bird, time, spent: previous.spent.plus(in_front) })
+  }
+
+  Standings { birds, leads }
+}
+
+// Returns how many seconds after the leader a bird reached a mark.
+pub fn Standings.gap(self, bird: Size, mark: Size) -> Int {
+  require bird < @birds.size and mark < @birds[bird].passes.size
+  claim result >= 0
+  claim if mark == 0 { result == 0 }
+
+  @birds[bird].passes[mark] - @leads[mark].time
+}
+
+// Returns the time that a bird lost to the leader over a stretch. A part is negative if the leader
+// spent longer on it.
+pub fn Standings.loss(self, bird: Size, stretch: Stretch) -> Ledger {
+  require bird < @birds.size and stretch.to < @birds[bird].passes.size
+
+  // The three kinds of lost time add up to the measured gap.
+  claim result.resting + result.wandering + result.flying
+    == @gap(bird, stretch.to) - @gap(bird, stretch.from)
+
+  own = @birds[bird].track.spent(@time_on(bird, stretch))
+  own.minus(@leads[stretch.to].spent.minus(@leads[stretch.from].spent))
+}
+
+pub fn Standings.time_on(self, bird: Size, stretch: Stretch) -> Span {
+  Span { from: @birds[bird].passes[stretch.from], to: @birds[bird].passes[stretch.to] }
+}
+
+// Returns the part of a stretch that a bird's record covers, or none if it ends before that.
+pub fn Standings.covered(self, bird: Size, stretch: Stretch) -> Stretch? {
+  last = @birds[bird].last_mark()
+  if stretch.to <= last { return stretch }
+  if stretch.from < last { Stretch { from: stretch.from, to: last } } else { none }
+}
+
+pub fn Standings.leader_silent_seconds(self, stretch: Stretch) -> Int {
+  var seconds = 0
+  for mark in stretch.from..stretch.to {
+    in_front = Span { from: @leads[mark].time, to: @leads[mark + 1].time }
+    seconds += @birds[@leads[mark].bird].track.silent_seconds(in_front)
+  }
+
+  seconds
+}
+
+// A tie goes to the bird that's listed first.
+fn first_to(birds: [Bird], mark: Size) -> (Size, Int)? {
+  claim if result is some((bird, time)) { is_first(birds, mark, bird, time) }
+  claim if result is none {
+    every bird in birds { bird.passes.size <= mark }
+  }
+
+  var first: (Size, Int)? = none
+  for index, bird in birds {
+    time = bird.passes.get(mark) else continue
+    if first is some((_, best)) and best <= time { continue }
+    first = (index, time)
+  }
+
+  first
+}
+
+spec fn is_first(birds: [Bird], mark: Int, bird: Int, time: Int) -> Bool {
+  0 <= bird < birds.size
+    and 0 <= mark < birds[bird].passes.size
+    and birds[bird].passes[mark] == time
+    and every other in birds { mark >= other.passes.size or time <= other.passes[mark] }
+}
