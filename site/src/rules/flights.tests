@@ -1,9 +1,10 @@
 // Builds tracks for the other tests, with a fix every 10 seconds.
+import ./bird { Bird }
 import ./fixes { Fix }
 import ./point { Point }
 import ./track { Track }
 
-pub const course_meters = 100_000.0
+const course_meters = 100_000.0
 
 // Speeds are in meters a second, along the course and to the left of it.
 pub type Leg =
@@ -22,6 +23,10 @@ pub fn flight(legs: [Leg], left: Int = 0) -> Track {
   }
 
   Track(fixes)
+}
+
+pub fn birds_on(tracks: [Track]) -> List<Bird> {
+  tracks.map(track => Bird("", track, course_meters, 1000))
 }
 
 fn hop(edit fixes: List<Fix>, seconds: Int, ahead: Int, left: Int) {

@@ -1,9 +1,7 @@
-import ./flights { Leg, course_meters, flight }
+import ./flights { Leg, birds_on, flight }
 import ./track { Track }
 
-fn standings_of(tracks: [Track]) -> Standings {
-  Standings(tracks.map(track => Bird("", track, course_meters, 1000)))
-}
+fn standings_of(tracks: [Track]) -> Standings { Standings(birds_on(tracks)) }
 
 fn against_steady_leader(legs: [Leg]) -> Standings {
   standings_of([flight([:fly(1000, 20, 0)]), flight(legs)])

@@ -1,0 +1,88 @@
+import ./bonds { Bond }
+
+// The flocks at one moment, each a list of birds. A bird that's on its own is in none of them.
+pub type Grouping { pub readonly flocks: List<List<Size>> }
+  // A bird belongs to at most one flock at a time.
+  claim every later in 0..@flocks.size {
+    every earlier in 0..later {
+      every bird in @flocks[earlier] { not @flocks[later].has(bird) }
+    }
+  }
+  claim every flock in @flocks { flock.size >= 2 }
+
+// A flock is all the birds that a chain of bonds holds together.
+pub fn Grouping.new(bird_count: Size, bonds: [Bond]) -> Grouping {
+  require every bond in bonds { bond.a < bond.b < bird_count }
+  claim every flock in result.flocks { is_held_together(flock, bonds) }
+
+  labels = label_chains(bird_count, bonds)
+  var flocks = List<List<Size>>()
+  for label in 0..bird_count {
+    invariant every flock in flocks {
+      every bird in flock { bird < bird_count and labels[bird] < label }
+    }
+
+    flock = labeled(labels, label)
+    if flock.size >= 2 { flocks.push(flock) }
+  }
+
+  Grouping { flocks }
+}
+
+// Returns the birds in this one's flock, itself included, or an empty list if it has none.
+pub fn Grouping.flock_of(self, bird: Size) -> List<Size> {
+  @flocks.first_where(flock => flock.has(bird)) else []
+}
+
+// If the birds are put on two sides so that no bond is cut, the whole flock is on one side.
+pub spec fn is_held_together(flock: [Size], bonds: [Bond]) -> Bool {
+  every side: Set<Int> {
+    if cuts_no_bond(side, bonds) {
+      every a in flock {
+        every b in flock { side.has(a) == side.has(b) }
+      }
+    }
+  }
+}
+
+spec fn cuts_no_bond(side: Set<Int>, bonds: [Bond]) -> Bool {
+  every bond in bonds { side.has(bond.a) == side.has(bond.b) }
+}
+
+// Labels each bird with one of the birds in its chain, the same one for all of them.
+fn label_chains(bird_count: Size, bonds: [Bond]) -> List<Int> {
+  require every bond in bonds { bond.a < bond.b < bird_count }
+  claim result.size == bird_count
+  claim every bond in bonds { result[bond.a] == result[bond.b] }
+  claim stay_on_their_side(result, bonds)
+
+  var labels = List.filled_by(bird_count, bird => Int(bird))
+  for i, bond in bonds {
+    invariant labels.size == bird_count and stay_on_their_side(labels, bonds)
+    invariant every done in bonds[..i] { labels[done.a] == labels[done.b] }
+
+    (kept, dropped) = (labels[bond.a], labels[bond.b])
+    labels = labels.map(label => if label == dropped { kept } else { label })
+  }
+
+  labels
+}
+
+spec fn stay_on_their_side(labels: [Int], bonds: [Bond]) -> Bool {
+  every side: Set<Int> {
+    if cuts_no_bond(side, bonds) {
+      every bird in 0..labels.size { side.has(bird) == side.has(labels[bird]) }
+    }
+  }
+}
+
+fn labeled(labels: [Int], wanted: Int) -> List<Size> {
+  claim every bird in result { bird < labels.size and labels[bird] == wanted }
+
+  var birds = List<Size>()
+  for bird, label in labels {
+    if label == wanted { birds.push(bird) }
+  }
+
+  birds
+}
