@@ -85,12 +85,21 @@ pub fn tally_wandering(fixes: [Fix], patience: Patience) -> List<F64> {
     (seconds, meters) = (hop_span(fixes, hop).seconds(), hop_meters(fixes, hop))
     gained = max(0.0, nearest - fixes[hop + 1].at.length())
     nearest -= gained
-    is_seen_flying = seconds <= patience and not is_still(meters, seconds)
-    wasted = if is_seen_flying { max(0.0, 1.0 - gained / meters) } else { 0.0 }
+    wasted = if is_seen_flying(fixes, hop, patience) {
+      max(0.0, 1.0 - gained / meters)
+    } else {
+      0.0
+    }
+
     totals.push(totals[hop] + wasted * F64(seconds))
   }
 
   totals
+}
+
+pub fn is_seen_flying(fixes: [Fix], hop: Int, patience: Patience) -> Bool {
+  seconds = hop_span(fixes, hop).seconds()
+  seconds <= patience and not is_still(hop_meters(fixes, hop), seconds)
 }
 
 // This allows for the scatter of GPS, and for a bird that walks along a gutter.

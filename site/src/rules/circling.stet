@@ -1,0 +1,51 @@
+import ./fixes { Fix, Patience, hop_meters, is_seen_flying, run_span }
+import ./runs { find_runs }
+import ./span { Span }
+import ./track { Track }
+
+const window_seconds = 90
+
+// It takes four hops to show three turns, which is what tells a circle from turning back.
+const fewest_hops = 4
+
+// A bird is circling while it keeps turning and gets almost nowhere.
+pub fn find_circling(track: Track) -> List<Span> {
+  fixes = track.fixes[..]
+  var is_circling = List.filled(fixes.size - 1, false)
+  for start in 0..fixes.size {
+    window_end = fixes.partition_point(fix => fix.time < fixes[start].time + window_seconds)
+    end = max(window_end, start + fewest_hops)
+    window = fixes.slice(start, end + 1) else break
+    if is_airborne(window, track.patience) and gets_nowhere(window) and turning(window) >= 260.0 {
+      is_circling[start..end].fill(true)
+    }
+  }
+
+  find_runs(is_circling).map(run => run_span(fixes, run))
+}
+
+fn is_airborne(fixes: [Fix], patience: Patience) -> Bool {
+  for hop in 0..fixes.size - 1 {
+    if not is_seen_flying(fixes, hop, patience) { return false }
+  }
+
+  true
+}
+
+fn gets_nowhere(fixes: [Fix]) -> Bool {
+  var flown = 0.0
+  for hop in 0..fixes.size - 1 { flown += hop_meters(fixes, hop) }
+  fixes[0].at.distance_to(fixes[fixes.size - 1].at) < flown / 3.0
+}
+
+// Returns the degrees turned, to the left or to the right.
+fn turning(fixes: [Fix]) -> F64 {
+  var degrees = 0.0
+  for i in 2..fixes.size {
+    turn =
+      fixes[i].at.minus(fixes[i - 1].at).angle() - fixes[i - 1].at.minus(fixes[i - 2].at).angle()
+    degrees += ((turn + 180.0).floor_mod(360.0) - 180.0).abs()
+  }
+
+  degrees
+}

@@ -1,0 +1,16 @@
+import ./flights { Leg, flight }
+
+test "three laps are one spell of circling" {
+  lap: List<Leg> = [:fly(20, 0, 20), :fly(20, -20, 0), :fly(20, 0, -20), :fly(20, 20, 0)]
+  straight: List<Leg> = [:fly(300, 20, 0)]
+
+  // The laps run from 300 to 540, and the hops into and out of them look like part of a lap.
+  expect find_circling(flight(straight + lap.repeat(3) + straight)) == [Span { from: 260, to: 560 }]
+}
+
+test "turning back, sitting and going silent aren't circling" {
+  expect find_circling(flight([:fly(300, 20, 0), :fly(300, -20, 0)])).is_empty()
+  expect find_circling(flight([:fly(100, 20, 0), :silence(300, 0), :fly(100, 20, 0)])).is_empty()
+  scatter: List<Leg> = [:fly(10, 1, 0), :fly(10, 0, 1), :fly(10, -1, -1)]
+  expect find_circling(flight(scatter.repeat(20))).is_empty()
+}
