@@ -1,0 +1,93 @@
+// Reads pasted tracker records. Each line is a fix, a header, or "# Name" to name the bird in the
+// rows that follow, so several trackers' files can be pasted one after another.
+import csv
+import ./columns { Columns }
+import ./place { Place }
+import ./stamps { Stamp }
+
+// `time` is in seconds, on the clock of the first record.
+pub data Reading { time: Int, place: Place }
+pub data Logbook { name: Text, readings: List<Reading> }
+
+pub table Flaw | message: Str {
+  cells        | "doesn't have the expected columns"
+  bird         | "doesn't say which bird it is"
+  time         | "has no time such as 08:15:30 or 2026-06-14 08:15:30"
+  place        | "has no latitude and longitude in degrees"
+}
+
+pub data BadLine { number: Int, flaw: Flaw }
+pub data Records { logbooks: List<Logbook>, bad_lines: List<BadLine> = [] }
+
+pub fn read_records(text: Str) -> Records {
+  var reader = Reader { separator: csv.guess_separator(text) }
+  var bad_lines = List<BadLine>()
+  for index, line in text.replace("\u{feff}", "").lines() {
+    reader.read_line(line) catch flaw { bad_lines.push(BadLine { number: index + 1, flaw }) }
+  }
+
+  Records {
+    logbooks: reader.readings.map((name, readings) => Logbook { name, readings }),
+    bad_lines,
+  }
+}
+
+type Reader {
+  separator: csv.Separator,
+  columns: Columns = Columns {},
+  section_name: Text = "",
+  first_offset: Int? = none,
+  readings: Map<Text, List<Reading>> = Map(),
+}
+
+fn Reader.read_line(edit self, line: Str) {
+  if line.is_blank() { return }
+  if line.strip_prefix("# ") is some(name) {
+    @section_name = name.trim()
+    return
+  }
+
+  @read_fix(cells_of(line, @separator)) catch flaw {
+    separator = csv.guess_separator(line)
+    @columns = Columns.from_header(cells_of(line, separator)) else fail flaw
+    @separator = separator
+  }
+}
+
+fn Reader.read_fix(edit self, cells: [Text]) {
+  // Extra cells are often decimal commas between commas, which would give a wrong place.
+  if cells.find_last_where(text => not text.is_blank()) is some(last) and last >= @columns.count {
+    fail Flaw.cells
+  }
+
+  // A tracker that can't find the satellites writes blanks or zeros.
+  (latitude, longitude) = (cell(cells, @columns.latitude), cell(cells, @columns.longitude))
+  if latitude.is_empty() and longitude.is_empty() { return }
+  place = Place.from_cells(latitude, longitude) else fail Flaw.place
+  if place.latitude == 0.0 and place.longitude == 0.0 { return }
+
+  name: Text = if @columns.bird is some(column) { cell(cells, column) } else { @section_name }
+  if name.is_empty() { fail Flaw.bird }
+  date = if @columns.date is some(column) { cell(cells, column) } else { "" }
+  stamp = Stamp.parse("{date} {cell(cells, @columns.time)}".trim()) else fail Flaw.time
+  time = @on_first_clock(stamp)
+  @readings.get_or_insert(name, []).push(Reading { time, place })
+}
+
+fn Reader.on_first_clock(edit self, stamp: Stamp) -> Int {
+  offset = stamp.offset else return stamp.seconds
+  first = @first_offset else offset
+  @first_offset = first
+  stamp.seconds - offset + first
+}
+
+fn cells_of(line: Str, separator: csv.Separator) -> List<Text> {
+  var reader = csv.reader(line, separator)
+  _ = reader.next() catch _ { fail Flaw.cells }
+  reader.row
+}
+
+fn cell(cells: [Text], column: Int) -> Str {
+  text = cells.get(column) else fail Flaw.cells
+  text.trim()
+}
