@@ -1,0 +1,33 @@
+import ./northward { each_minute, north }
+
+fn kept_times(readings: [Reading]) -> List<Int> { clean(readings).readings.map(it => it.time) }
+
+test "rows may be out of order, or pasted twice" {
+  readings = each_minute([0, 1200, 2400])
+  expect clean(readings.reversed() + readings) == Cleaned { readings, doubted: 0 }
+}
+
+test "a frozen tracker becomes a dropout, but a bird that sits dead still is believed" {
+  expect kept_times(each_minute([0, 1200, 2400, 2400, 4800, 6000])) == [0, 60, 120, 240, 300]
+  expect clean(each_minute([0, 1200, 2400, 2400, 2400, 3600])).doubted == 0
+}
+
+test "a wild position is dropped, wherever it comes" {
+  expect kept_times(each_minute([90_000, 0, 1200, 2400])) == [60, 120, 180]
+  expect kept_times(each_minute([0, 1200, 90_000, 3600])) == [0, 60, 180]
+  expect kept_times(each_minute([0, 1200, 2400, 90_000])) == [0, 60, 120]
+}
+
+test "a fix every second is thinned to one in ten, up to the edge of a dropout" {
+  times = List.filled_by(24, i => Int(i)) + [200]
+  expect kept_times(times.map(time => Reading { time, place: north(time * 20) }))
+    == [0, 10, 20, 23, 200]
+}
+
+test "what's kept is in strict order, and could have been flown" (rows: List<(u8, i16)>) {
+  kept = clean(rows.map(((time, meters)) => Reading { time, place: north(meters) })).readings
+  expect kept.is_empty() == rows.is_empty()
+  for i in 1..kept.size {
+    expect kept[i - 1].time < kept[i].time and can_fly(kept[i - 1], kept[i])
+  }
+}
