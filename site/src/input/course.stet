@@ -1,0 +1,79 @@
+// Works out from the records where and when the birds were released, and where home is.
+import ../rules/bird { mark_meters }
+import ../rules/fixes { Fix }
+import ../rules/point { Point }
+import ./cleaning { can_fly }
+import ./place { Place }
+import ./records { Logbook, Reading }
+
+// A bird is home at the last timing mark that's at least this far from the loft.
+const home_meters = 200.0
+
+pub data Course { release: Reading, loft: Place }
+
+// Every logbook has to be cleaned and to have a reading.
+pub fn Course.find(logbooks: [Logbook], given_loft: Place?) -> Course {
+  loft = given_loft else likeliest_loft(logbooks)
+
+  // A tracker that wakes up late starts nearer home, so the furthest start is the release.
+  starts = logbooks.map(logbook => logbook.readings[0].place)
+  place = starts.max_by(start => start.meters_to(loft)) else panic("a race has a bird")
+  present = logbooks.filter(logbook => logbook.readings[0].place.meters_to(place) <= 200.0)
+  Course { release: Reading { time: release_time(present), place }, loft }
+}
+
+pub fn Course.meters(self) -> F64 { @loft.meters_to(@release.place) }
+
+pub fn Course.finish(self) -> Size {
+  ((@meters() - home_meters) / F64(mark_meters)).floor().to_int_clamped(0, 1_000_000)
+}
+
+// This projection keeps every distance from the loft exact.
+pub fn Course.project(self, place: Place) -> Point {
+  turn = @loft.bearing_to(place) - @loft.bearing_to(@release.place)
+  Point.polar(@loft.meters_to(place), 180.0 - turn)
+}
+
+// Returns a bird's fixes from the release until it got home, or none if it can't have been there
+// at the release. Every bird is given a fix there, so a late start shows as a dropout.
+pub fn Course.fixes(self, readings: [Reading]) -> List<Fix>? {
+  racing = readings.filter(reading => reading.time > @release.time)
+  if not can_fly(@release, try racing.first()) { return none }
+
+  (meters, finish_meters) = (@meters(), F64(@finish() * mark_meters))
+  var fixes: List<Fix> = [Fix { time: 0, at: @project(@release.place) }]
+  for reading in racing {
+    at = @project(reading.place)
+    fixes.push(Fix { time: reading.time - @release.time, at })
+    if meters - at.length() >= finish_meters { break }
+  }
+
+  fixes
+}
+
+// That's where the most records end. In a tie, it's the end of the longest journey.
+fn likeliest_loft(logbooks: [Logbook]) -> Place {
+  journeys = logbooks.map(logbook => {
+    end = logbook.readings[logbook.readings.size - 1].place
+    (end, logbook.readings[0].place.meters_to(end))
+  })
+
+  best = journeys.max_by(((end, meters)) => {
+    (journeys.count(other => other.0.meters_to(end) <= home_meters), meters)
+  })
+
+  (best else panic("a race has a bird")).0
+}
+
+// Trackers run in the basket too, so the release is the last reading before any bird has left.
+fn release_time(logbooks: [Logbook]) -> Int {
+  departures = logbooks.filter_map(logbook => {
+    basket = logbook.readings[0].place
+    logbook.readings.first_where(reading => reading.place.meters_to(basket) > 100.0)?.time
+  })
+
+  first_away = departures.min() else Int.max_value()
+  waiting =
+    logbooks.filter_map(logbook => logbook.readings.last_where(it => it.time < first_away)?.time)
+  waiting.max() else panic("a bird is in its basket before it leaves")
+}

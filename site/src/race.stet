@@ -1,0 +1,108 @@
+// Everything that the page knows about a race, worked out once from its records.
+import ./input/cleaning { clean }
+import ./input/course { Course }
+import ./input/place { Place }
+import ./input/records { BadLine, Logbook, Records }
+import ./rules/bird { Bird }
+import ./rules/circling { find_circling }
+import ./rules/flocking { Era, find_eras }
+import ./rules/meetings { Meeting, find_meetings }
+import ./rules/span { Span }
+import ./rules/standings { Standings, Stretch }
+import ./rules/track { Track }
+
+// Every pair of birds is compared at every tick, so these limits keep the page from hanging.
+const most_birds = 60
+const most_days = 4
+
+pub data Race {
+  course: Course,
+  finish: Size,
+  duration: Size,
+  standings: Standings,
+  eras: List<Era>,
+  meetings: List<Meeting>,
+  // For each bird.
+  circling: List<List<Span>>,
+  // What had to be left out of the records.
+  notes: List<Text>,
+}
+
+pub type Refusal = no_fixes | unreadable(BadLine) | too_many_birds | too_near | too_far | too_long
+
+Refusal is Shown {
+  fn text(self) -> LogLine {
+    match self {
+      :no_fixes => "There are no positions here yet. Each line needs a bird, a time, a latitude and a longitude."
+      :unreadable(line) => "No positions could be read. Line {line.number} {line.flaw.message}."
+      :too_many_birds => "The chart has room for {most_birds} birds, and these records have more."
+      :too_near => "These records start within 1 km of the loft. Leave out the ride to the release, or check the loft's position."
+      :too_far => "The loft is over 2,000 km from the release. Are its latitude and longitude the right way round?"
+      :too_long => "These records run for over {most_days} days. Paste one race at a time, and check the dates."
+    }
+  }
+}
+
+pub fn Race.new(records: Records, loft: Place? = none) -> Race {
+  if records.logbooks.is_empty() {
+    if records.bad_lines.first() is some(line) { fail Refusal.unreadable(line) }
+    fail Refusal.no_fixes
+  }
+
+  if records.logbooks.size > most_birds { fail Refusal.too_many_birds }
+  var notes = List<Text>()
+  logbooks = believed(records, edit notes)
+  course = Course.find(logbooks, loft)
+  if course.meters() < 1000.0 { fail Refusal.too_near }
+  if course.meters() > 2_000_000.0 { fail Refusal.too_far }
+  birds = starters(logbooks, course, edit notes)
+  duration = birds.map(bird => bird.track.span().to).max() else fail Refusal.no_fixes
+  if duration > most_days * 86_400 { fail Refusal.too_long }
+
+  eras = find_eras(birds, duration)
+  meetings = find_meetings(birds, eras)
+  circling = birds.map(bird => find_circling(bird.track))
+  standings = Standings(birds)
+  Race { course, finish: course.finish(), duration, standings, eras, meetings, circling, notes }
+}
+
+// In finishing order, and then by how far they got. Elsewhere, a bird is its position in this list.
+pub fn Race.birds(self) -> [Bird] { @standings.birds }
+
+pub fn Race.whole(self) -> Stretch { Stretch { from: 0, to: @finish } }
+
+pub fn Race.arrival(self, bird: Size) -> Int? { @birds()[bird].passes.get(@finish) }
+
+fn believed(records: Records, edit notes: List<Text>) -> List<Logbook> {
+  if records.bad_lines.first() is some(line) {
+    count = records.bad_lines.size.with_noun("line", "lines")
+    notes.push("Skipped {count}. Line {line.number} {line.flaw.message}.")
+  }
+
+  var logbooks = List<Logbook>()
+  for logbook in records.logbooks {
+    cleaned = clean(logbook.readings)
+    if cleaned.doubted > 0 {
+      count = cleaned.doubted.with_noun("position", "positions")
+      notes.push("Set aside {count} of {logbook.name}, where the tracker froze or jumped.")
+    }
+
+    logbooks.push(Logbook { name: logbook.name, readings: cleaned.readings })
+  }
+
+  logbooks
+}
+
+fn starters(logbooks: [Logbook], course: Course, edit notes: List<Text>) -> List<Bird> {
+  var birds = List<Bird>()
+  for logbook in logbooks {
+    if course.fixes(logbook.readings) is some(fixes) {
+      birds.push(Bird(logbook.name, Track(fixes), course.meters(), course.finish()))
+    } else {
+      notes.push("Left out {logbook.name}, whose record doesn't follow on from this release.")
+    }
+  }
+
+  birds.sort_by(bird => (-bird.last_mark(), bird.passes[bird.last_mark()]))
+  birds
+}

@@ -1,0 +1,58 @@
+import ./input/northward { each_minute, north }
+import ./input/records { read_records }
+
+fn logbook(name: Str, meters: [Int], start: Int = 0) -> Logbook {
+  Logbook { name, readings: each_minute(meters, start: start) }
+}
+
+fn race_of(take logbooks: List<Logbook>, loft: Place? = none) -> Race {
+  Race(Records { logbooks }, loft: loft)
+}
+
+test "time in the basket and at the loft is no part of the race" {
+  race = race_of([
+    logbook("Slow", [0, 2, 0, 1000, 2000, 3000, 3250]),
+    logbook("Quick", [0, 0, 1, 1500, 3100, 3250, 3251, 3250]),
+  ])
+
+  expect race.course.release.time == 120 and race.finish == 30
+  expect race.birds().map(bird => bird.name) == ["Quick", "Slow"]
+  expect race.arrival(0) == 116 and race.arrival(1) == 180
+  expect race.birds().all(bird => bird.track.rests.is_empty())
+}
+
+test "a tracker that wakes late has a dropout, and one that dies doesn't get home" {
+  race = race_of([logbook("Late", [2400, 3600, 4850], start: 120), logbook("Dead", [0, 1200])])
+
+  expect race.finish == 46 and race.arrival(1) is none
+  expect race.birds()[0].track.dropouts == [Span { from: 0, to: 120 }]
+}
+
+test "a loft that's given is used, even if no bird got there" {
+  race = race_of([logbook("A", [0, 1200, 2400])], loft: north(10_250))
+  expect race.finish == 100 and race.arrival(0) is none
+}
+
+test "west of a northward course is on the birds' left" {
+  course = race_of([logbook("A", [0, 1200, 2400])]).course
+  at = course.project(north(1400).moved(500.0, 270.0))
+  expect (at.x + 1000.0).abs() < 1.0 and (at.y - 500.0).abs() < 1.0
+}
+
+test "whatever is left out is mentioned" {
+  race = race_of([logbook("A", [0, 1200, 90_000, 3600, 4800]), logbook("B", [4800, 4801])])
+  expect race.notes == [
+    "Set aside 1 position of A, where the tracker froze or jumped.",
+    "Left out B, whose record doesn't follow on from this release.",
+  ]
+}
+
+test "records that make no race are refused" {
+  flown = logbook("A", [0, 1200, 2400])
+  expect Race(read_records("bird,time,lat,lon")) fails Refusal.no_fixes
+  expect Race(read_records("hello")) fails Refusal.unreadable(BadLine { number: 1, flaw: :cells })
+  expect race_of([logbook("A", [0, 1200, 0])]) fails Refusal.too_near
+  expect race_of([flown], loft: Place { latitude: 4.0, longitude: 50.0 }) fails Refusal.too_far
+  expect race_of([flown, logbook("B", [0, 1200], start: 400_000)]) fails Refusal.too_long
+  expect race_of(List.filled(61, flown)) fails Refusal.too_many_birds
+}
