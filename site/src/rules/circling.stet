@@ -1,5 +1,5 @@
 import ./fixes { Fix, Patience, hop_meters, is_seen_flying, run_span }
-import ./runs { find_runs }
+import ./runs { Run, find_runs }
 import ./span { Span }
 import ./track { Track }
 
@@ -21,7 +21,7 @@ pub fn find_circling(track: Track) -> List<Span> {
     }
   }
 
-  find_runs(is_circling).map(run => run_span(fixes, run))
+  find_runs(is_circling).map(run => run_span(fixes, without_straight_ends(fixes, run)))
 }
 
 fn is_airborne(fixes: [Fix], patience: Patience) -> Bool {
@@ -38,14 +38,23 @@ fn gets_nowhere(fixes: [Fix]) -> Bool {
   fixes[0].at.distance_to(fixes[fixes.size - 1].at) < flown / 3.0
 }
 
-// Returns the degrees turned, to the left or to the right.
 fn turning(fixes: [Fix]) -> F64 {
   var degrees = 0.0
-  for i in 2..fixes.size {
-    turn =
-      fixes[i].at.minus(fixes[i - 1].at).angle() - fixes[i - 1].at.minus(fixes[i - 2].at).angle()
-    degrees += ((turn + 180.0).floor_mod(360.0) - 180.0).abs()
-  }
-
+  for fix in 1..fixes.size - 1 { degrees += turn_at(fixes, fix) }
   degrees
+}
+
+// A window that's mostly circle also takes in some of the way there and the way on.
+fn without_straight_ends(fixes: [Fix], hops: Run) -> Run {
+  var start = hops.start, end = hops.end
+  while start + 1 < end and turn_at(fixes, start + 1) < 15.0 { start += 1 }
+  while start + 1 < end and turn_at(fixes, end - 1) < 15.0 { end -= 1 }
+  Run { start, end }
+}
+
+// Returns the degrees turned at a fix, to the left or to the right.
+fn turn_at(fixes: [Fix], fix: Int) -> F64 {
+  arriving = fixes[fix].at.minus(fixes[fix - 1].at)
+  leaving = fixes[fix + 1].at.minus(fixes[fix].at)
+  ((leaving.angle() - arriving.angle() + 180.0).floor_mod(360.0) - 180.0).abs()
 }

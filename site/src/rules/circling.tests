@@ -4,8 +4,8 @@ test "three laps are one spell of circling" {
   lap: List<Leg> = [:fly(20, 0, 20), :fly(20, -20, 0), :fly(20, 0, -20), :fly(20, 20, 0)]
   straight: List<Leg> = [:fly(300, 20, 0)]
 
-  // The laps run from 300 to 540, and the hops into and out of them look like part of a lap.
-  expect find_circling(flight(straight + lap.repeat(3) + straight)) == [Span { from: 260, to: 560 }]
+  // The first turn is at 300 and the last at 520, and a turn is made of two hops.
+  expect find_circling(flight(straight + lap.repeat(3) + straight)) == [Span { from: 290, to: 530 }]
 }
 
 test "turning back, sitting and going silent aren't circling" {
