@@ -1,0 +1,47 @@
+// The chart's size and axes. Distance runs to the right, and the gap to the leader runs down.
+import ../race { Race }
+import ../rules/standings { Stretch }
+import ./scale { Scale }
+
+pub data Frame { width: F64, height: F64, shown: Stretch, distance: Scale, gap: Scale }
+
+pub fn Frame.new(race: Race, shown: Stretch, width: F64) -> Frame {
+  height = if is_roomy(width) { 440.0 } else { 360.0 }
+  right = width - if is_roomy(width) { 112.0 } else { 14.0 }
+  deepest = F64(max(60, widest_gap(race, shown)))
+  Frame {
+    width,
+    height,
+    shown,
+    distance: Scale { low: F64(shown.from), high: F64(shown.to), start: 58.0, end: right },
+    gap: Scale { low: 0.0, high: deepest, start: 62.0, end: height - 48.0 },
+  }
+}
+
+pub fn Frame.x(self, mark: Int) -> F64 { @distance.pixel(F64(mark)) }
+
+pub fn Frame.y(self, gap: Int) -> F64 { @gap.pixel(F64(gap)) }
+
+pub fn Frame.shows(self, mark: Int) -> Bool { @shown.from <= mark <= @shown.to }
+
+pub fn Frame.has_names(self) -> Bool { is_roomy(@width) }
+
+pub fn Frame.mark_ticks(self) -> List<Int> {
+  @distance.ticks([1, 2, 5, 10, 20, 50, 100, 200, 500, 1000, 2000, 5000], 62.0)
+}
+
+pub fn Frame.gap_ticks(self) -> List<Int> {
+  @gap.ticks([15, 30, 60, 120, 300, 600, 1800, 3600, 7200, 21_600, 86_400], 42.0)
+}
+
+fn is_roomy(width: F64) -> Bool { width >= 600.0 }
+
+fn widest_gap(race: Race, shown: Stretch) -> Int {
+  var widest = 0
+  for bird in 0..race.birds().size {
+    covered = race.standings.covered(bird, shown) else continue
+    for mark in covered.from..=covered.to { widest = max(widest, race.standings.gap(bird, mark)) }
+  }
+
+  widest
+}

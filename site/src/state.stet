@@ -1,0 +1,43 @@
+// The race that's open, and what the person is looking at in it.
+import ./drawing/frame { Frame }
+import ./invented/scripts { Invented }
+import ./race { Race }
+
+pub var invented = Invented.noyon
+pub var race = invent(:noyon)
+pub var chosen: Size = last_home(@race)
+
+var window_width = Window.size().0
+
+// This follows the layout in style.css, so that the drawings' text keeps its size.
+live chart_width = if @window_width >= 1100 {
+  min(@window_width, 1560) - 420
+} else {
+  max(@window_width - 40, 280)
+}
+
+pub live frame = Frame(@race, @race.whole(), F64(@chart_width))
+
+task follow_window {
+  loop {
+    await Window.wait_for(["resize"])
+    @window_width = Window.size().0
+  }
+}
+
+pub fn open_invented(which: Invented) {
+  @invented = which
+  @race = invent(which)
+  @chosen = last_home(@race)
+}
+
+pub fn choose(bird: Size) { @chosen = bird }
+
+fn invent(which: Invented) -> Race {
+  Race(which.script().fly()) catch _ { panic("an invented race is never refused") }
+}
+
+// The page is about the slower birds, so it opens on the slowest that finished.
+fn last_home(of: Race) -> Size {
+  of.birds().find_last_where(bird => bird.last_mark() == of.finish) else 0
+}

@@ -1,0 +1,34 @@
+// How times, distances and lists are written on the page.
+import ./rules/bird { mark_meters }
+
+// As on a stopwatch: 4:05, or 1:04:05. Nothing is rounded, so the figures shown add up.
+pub fn stopwatch(seconds: Int) -> Text {
+  if seconds < 0 { return "−{stopwatch(-seconds)}" }
+  (hours, minutes, rest) = (seconds / 3600, seconds / 60 % 60, (seconds % 60).zero_pad(2))
+  if hours > 0 { "{hours}:{minutes.zero_pad(2)}:{rest}" } else { "{minutes}:{rest}" }
+}
+
+pub fn signed(seconds: Int) -> Text {
+  if seconds > 0 { "+{stopwatch(seconds)}" } else { stopwatch(seconds) }
+}
+
+// The time of day, written as 08h15 so that it isn't taken for minutes and seconds.
+pub fn clock(seconds: Int) -> Text {
+  minutes = seconds.floor_mod(86_400) / 60
+  "{(minutes / 60).zero_pad(2)}h{(minutes % 60).zero_pad(2)}"
+}
+
+pub fn km(mark: Int) -> Text {
+  tenths = mark * mark_meters / 100
+  if tenths % 10 == 0 { "{tenths / 10}" } else { "{tenths / 10}.{tenths % 10}" }
+}
+
+pub fn listed(names: [Text]) -> Text {
+  if names.size < 2 { return names.join("") }
+  "{names[..names.size - 1].join(", ")} and {names[names.size - 1]}"
+}
+
+expect [0, 65, -65, 3725].map(signed) == ["0:00", "+1:05", "−1:05", "+1:02:05"]
+expect clock(86_400 + 8 * 3600 + 359) == "08h05"
+expect km(120) == "12" and km(5) == "0.5"
+expect listed(["A"]) == "A" and listed(["A", "B", "C"]) == "A, B and C"
