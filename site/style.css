@@ -80,3 +80,19 @@ html, body { background: var(--desk) }
 
 .name { fill: var(--bird); dominant-baseline: central; cursor: pointer }
 .name.chosen { font-weight: 700 }
+
+/* Pasting. */
+
+dialog.paste { width: min(44rem, 100vw - 2rem); max-width: none }
+.paste .drop-zone { display: grid; gap: 8px }
+.paste textarea { width: 100%; height: 12rem; field-sizing: fixed; font: 0.85rem/1.5 ui-monospace, monospace }
+
+.notes {
+  max-height: 6.5rem;
+  margin: 0;
+  padding: 8px 14px;
+  overflow: auto;
+  border-radius: 8px;
+  background: light-dark(#faebc4, #3a3118);
+  list-style: none;
+}

@@ -3,6 +3,7 @@ import ./invented/scripts { Invented }
 import ./state
 import ./views/chart { Chart }
 import ./views/colors { color_of }
+import ./views/paste { PasteButton }
 import ./words { clock }
 
 view Page() {
@@ -10,6 +11,11 @@ view Page() {
     <Masthead/>
     <main>
       <Heading/>
+      if not state.race.notes.is_empty() {
+        <ul class="notes">
+          for i, note in state.race.notes key i { <li>{note}</li> }
+        </ul>
+      }
       <BirdPicker/>
       <div class="workbench">
         <section class="paper" aria-label="Chart">
@@ -29,7 +35,11 @@ view Masthead() {
           {which.town}
         </button>
       }
+      if state.own_race is not none {
+        <button aria-pressed={state.invented is none} on.click={state.open_own()}>"Yours"</button>
+      }
     </div>
+    <PasteButton/>
   </header>
 }
 
@@ -39,8 +49,15 @@ view Heading() {
 
   <div class="heading">
     <hgroup>
-      <h1>"{state.invented.town} to Berlaar"</h1>
-      <p>"An invented race. {state.invented.story}"</p>
+      if state.invented is some(invented) {
+        <h1>"{invented.town} to Berlaar"</h1>
+        <p>"An invented race. {invented.story}"</p>
+      } else {
+        <h1>"Your race"</h1>
+        <p>
+          "From {race.course.release.place.degrees()} to the loft at {race.course.loft.degrees()}."
+        </p>
+      }
     </hgroup>
     <dl class="facts">
       <div><dt>"Distance"</dt><dd>"{(race.course.meters() / 1000.0).to_fixed(1)} km"</dd></div>

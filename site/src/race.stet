@@ -2,7 +2,7 @@
 import ./input/cleaning { clean }
 import ./input/course { Course }
 import ./input/place { Place }
-import ./input/records { BadLine, Logbook, Records }
+import ./input/records { BadLine, Logbook, Records, read_records }
 import ./rules/bird { Bird }
 import ./rules/circling { find_circling }
 import ./rules/flocking { Era, find_eras }
@@ -28,18 +28,26 @@ pub data Race {
   notes: List<Text>,
 }
 
-pub type Refusal = no_fixes | unreadable(BadLine) | too_many_birds | too_near | too_far | too_long
+pub type Refusal =
+  | no_fixes
+  | unreadable(BadLine)
+  | bad_loft
+  | too_many_birds
+  | too_near
+  | too_far
+  | too_long
 
-Refusal is Shown {
-  fn text(self) -> LogLine {
-    match self {
-      :no_fixes => "There are no positions here yet. Each line needs a bird, a time, a latitude and a longitude."
-      :unreadable(line) => "No positions could be read. Line {line.number} {line.flaw.message}."
-      :too_many_birds => "The chart has room for {most_birds} birds, and these records have more."
-      :too_near => "These records start within 1 km of the loft. Leave out the ride to the release, or check the loft's position."
-      :too_far => "The loft is over 2,000 km from the release. Are its latitude and longitude the right way round?"
-      :too_long => "These records run for over {most_days} days. Paste one race at a time, and check the dates."
-    }
+pub fn Refusal.message(self) -> Text {
+  match self {
+    :no_fixes =>
+      "There are no positions here yet. Each line needs a bird, a time, a latitude and a longitude."
+    :unreadable(line) => "No positions could be read. Line {line.number} {line.flaw.message}."
+    :bad_loft => "Write the loft as a latitude and a longitude, such as 51.1172, 4.6583."
+    :too_many_birds => "The chart has room for {most_birds} birds, and these records have more."
+    :too_near => "These records start within 1 km of the loft. Leave out the ride to the release, or check the loft's position."
+    :too_far => "The loft is over 2,000 km from the release. Are its latitude and longitude the right way round?"
+    :too_long =>
+      "These records run for over {most_days} days. Paste one race at a time, and check the dates."
   }
 }
 
@@ -64,6 +72,13 @@ pub fn Race.new(records: Records, loft: Place? = none) -> Race {
   circling = birds.map(bird => find_circling(bird.track))
   standings = Standings(birds)
   Race { course, finish: course.finish(), duration, standings, eras, meetings, circling, notes }
+}
+
+// If `loft` is blank, it's worked out from the records.
+pub fn Race.from_text(records: Str, loft: Str) -> Race {
+  place = Place.parse(loft)
+  if place is none and not loft.is_blank() { fail Refusal.bad_loft }
+  Race(read_records(records), loft: place)
 }
 
 // In finishing order, and then by how far they got. Elsewhere, a bird is its position in this list.

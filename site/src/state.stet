@@ -2,9 +2,13 @@
 import ./drawing/frame { Frame }
 import ./invented/scripts { Invented }
 import ./race { Race }
+import ./saved { Pasted }
 
-pub var invented = Invented.noyon
-pub var race = invent(:noyon)
+pub var own_race: Race? = Race.from_text(saved.pasted.records, saved.pasted.loft) catch _ { none }
+
+// This is none while the fancier's own race is open.
+pub var invented: Invented? = if @own_race is none { :noyon } else { none }
+pub var race: Race = @own_race else invent(:noyon)
 pub var chosen: Size = last_home(@race)
 
 var window_width = Window.size().0
@@ -27,11 +31,25 @@ task follow_window {
 
 pub fn open_invented(which: Invented) {
   @invented = which
-  @race = invent(which)
-  @chosen = last_home(@race)
+  show(invent(which))
+}
+
+pub fn open_pasted(pasted: Pasted) {
+  @own_race = Race.from_text(pasted.records, pasted.loft)
+  open_own()
+}
+
+pub fn open_own() {
+  show(@own_race else return)
+  @invented = none
 }
 
 pub fn choose(bird: Size) { @chosen = bird }
+
+fn show(take next: Race) {
+  @race = next
+  @chosen = last_home(@race)
+}
 
 fn invent(which: Invented) -> Race {
   Race(which.script().fly()) catch _ { panic("an invented race is never refused") }

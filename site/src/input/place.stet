@@ -17,6 +17,8 @@ pub fn Place.parse(text: Str) -> Place? {
   Place.from_cells(latitude, try longitude)
 }
 
+pub fn Place.degrees(self) -> Text { "{@latitude.to_fixed(4)}, {@longitude.to_fixed(4)}" }
+
 pub fn Place.meters_to(self, other: Place) -> F64 {
   (from, to) = (@latitude.to_radians(), other.latitude.to_radians())
   east = (other.longitude - @longitude).to_radians()

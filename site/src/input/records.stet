@@ -1,6 +1,7 @@
 // Reads pasted tracker records. Each line is a fix, a header, or "# Name" to name the bird in the
 // rows that follow, so several trackers' files can be pasted one after another.
 import csv
+import time { TimeOfDay }
 import ./columns { Columns }
 import ./place { Place }
 import ./stamps { Stamp }
@@ -30,6 +31,21 @@ pub fn read_records(text: Str) -> Records {
     logbooks: reader.readings.map((name, readings) => Logbook { name, readings }),
     bad_lines,
   }
+}
+
+// This leaves out the dates, so it only suits a race within one day.
+pub fn write_records(records: Records) -> Text {
+  var writer = csv.Writer.for_programs(',', line_ending: :lf)
+  writer.write_row(["bird", "time", "lat", "lon"])
+  for logbook in records.logbooks {
+    for reading in logbook.readings {
+      clock = TimeOfDay.from_ms_since_midnight(reading.time * 1000)
+      (latitude, longitude) = (reading.place.latitude, reading.place.longitude)
+      writer.write_row([logbook.name, "{clock}", latitude.to_fixed(5), longitude.to_fixed(5)])
+    }
+  }
+
+  writer.take_text()
 }
 
 type Reader {
@@ -70,8 +86,8 @@ fn Reader.read_fix(edit self, cells: [Text]) {
   if name.is_empty() { fail Flaw.bird }
   date = if @columns.date is some(column) { cell(cells, column) } else { "" }
   stamp = Stamp.parse("{date} {cell(cells, @columns.time)}".trim()) else fail Flaw.time
-  time = @on_first_clock(stamp)
-  @readings.get_or_insert(name, []).push(Reading { time, place })
+  reading = Reading { time: @on_first_clock(stamp), place }
+  @readings.get_or_insert(name, []).push(reading)
 }
 
 fn Reader.on_first_clock(edit self, stamp: Stamp) -> Int {

@@ -69,6 +69,7 @@ view Names(lines: [Strand], frame: Frame) {
       class.chosen={line.bird == state.chosen}
       x={frame.distance.end + 14.0}
       y={@heights[i]}
+      role="presentation"
       on.click={state.choose(line.bird)}
     >
       {shortened(state.race.birds()[line.bird].name)}

@@ -1,0 +1,119 @@
+// The dialog that takes tracker records.
+import uploads
+import widgets/dialog
+import ../input/records { write_records }
+import ../invented/scripts { Invented }
+import ../saved
+import ../state
+
+var is_open = false
+
+// This outlasts the dialog, so that closing it by accident loses nothing.
+var draft = saved.pasted
+var problem = ""
+
+pub view PasteButton() {
+  <button class="primary" on.click={@is_open = true}>"Paste your race"</button>
+  if @is_open {
+    <dialog.Dialog class="paste" aria-label="Your tracker records" on.close={@is_open = false}>
+      <PasteForm/>
+    </dialog.Dialog>
+  }
+}
+
+view PasteForm() {
+  <form on.submit={submit()} on.input={@problem = ""}>
+    <h2>"Your tracker records"</h2>
+    <p class="muted">
+      "Paste one position on each line: the bird, the time, the latitude and the longitude. They stay in this browser."
+    </p>
+    <uploads.DropZone on.files={add_files(value)}>
+      <textarea
+        aria-label="Positions"
+        autofocus
+        wrap="off"
+        spellcheck="false"
+        placeholder="Vosje, 08:15:00, 49.58170, 2.99960\nVosje, 08:15:30, 49.58610, 3.00420"
+        value={edit @draft.records}
+      ></textarea>
+      <div class="row">
+        <uploads.FileButton accept=".csv,.tsv,.txt" on.files={add_files(value)}>
+          "Add CSV files"
+        </uploads.FileButton>
+        if @draft.records.is_blank() {
+          <button
+            type="button"
+            class="ghost"
+            on.click={fill_in(write_records(Invented.quievrain.script().fly()))}
+          >
+            "Fill in an example"
+          </button>
+        } else {
+          <button type="button" class="ghost" on.click={fill_in("")}>"Clear"</button>
+        }
+      </div>
+    </uploads.DropZone>
+    <FormatHelp/>
+    <label>
+      "Loft"
+      <input id="loft" placeholder="51.1172, 4.6583" value={edit @draft.loft}/>
+      <small>"Leave this empty to use the place where most of the records end."</small>
+    </label>
+    if not @problem.is_empty() { <p class="alert danger" role="alert">{@problem}</p> }
+    <footer>
+      <button type="button" on.click={@is_open = false}>"Cancel"</button>
+      <button class="primary" disabled={add_files.running}>"Draw the chart"</button>
+    </footer>
+  </form>
+}
+
+view FormatHelp() {
+  <details>
+    <summary>"What can be read"</summary>
+    <ul>
+      <li>
+        "Columns may be divided by commas, semicolons or tabs. With the last two, decimal commas are fine."
+      </li>
+      <li>
+        "With a header row, they can be in any order: bird (duif, pigeon or ring), date, time (tijd or heure), lat and lon. Other columns are ignored."
+      </li>
+      <li>
+        "If a header has no bird, put a line such as “# Vosje” above it. A file that you add gets its own name there."
+      </li>
+      <li>
+        "A time is 08:15:30, 2026-06-14 08:15:30 or 14/06/2026 08:15:30. A race that goes past midnight needs the dates."
+      </li>
+      <li>"The birds must have been released together. Leave out the ride to the release."</li>
+    </ul>
+  </details>
+}
+
+fn fill_in(take records: Text) {
+  @draft.records = records
+  @problem = ""
+}
+
+fn submit() {
+  state.open_pasted(@draft) catch refusal {
+    @problem = refusal.message()
+    return
+  }
+
+  saved.keep(@draft)
+  @problem = ""
+  @is_open = false
+}
+
+action add_files(files: List<File>) {
+  queue if running
+
+  @problem = ""
+  for file in files {
+    name = Files.name(file)
+    if await Files.read_text(file) is some(text) {
+      @draft.records = "{@draft.records}\n# {name.cut_last('.').0}\n{text}".trim()
+    } else {
+      @problem = "{name} couldn't be read. Save it as CSV in UTF-8, or paste its rows here."
+    }
+  }
+}

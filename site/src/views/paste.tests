@@ -1,0 +1,85 @@
+import test_tabs { css, open_tab }
+import ../hand_race { hand_records, open_hand_race, paste_race }
+
+with test_tabs
+
+test "a pasted race is drawn, and is still there after a reload or a look at another" {
+  tab = open_hand_race()
+  expect tab.texts(css(".facts dd"))[1..] == ["08h00", "3 of 4"]
+  tab.reload()
+  expect tab.texts(css(".birds button")) == ["Ace", "Mute", "Dozy", "Lost"]
+  tab.click("Quiévrain")
+  tab.click("Yours")
+  expect tab.texts(css("h1")) == ["Your race"] and tab.texts(css(".name.chosen")) == ["Dozy"]
+}
+
+test "records that can't be used are explained, and leave the last race in place" {
+  tab = open_hand_race()
+  paste_race(tab, "Vosje,noon,50,4")
+  expect tab.texts(css("dialog .alert"))
+    == ["No positions could be read. Line 1 has no time such as 08:15:30 or 2026-06-14 08:15:30."]
+  tab.reload()
+  expect tab.count(css(".birds button")) == 4
+}
+
+test "a half-filled form survives being closed" {
+  tab = open_tab("/")
+  tab.click("Paste your race")
+  tab.type("Positions", "Vosje,")
+  tab.press("escape")
+  tab.click("Paste your race")
+  expect tab.value("Positions") == "Vosje,"
+}
+
+test "a loft has to be a position, and then sets the distance" {
+  tab = open_hand_race()
+  tab.click("Paste your race")
+  tab.type(css("#loft"), "Berlaar")
+  tab.click("Draw the chart")
+  expect tab.has_text(css("dialog .alert"), "Write the loft as")
+  tab.type(css("#loft"), "51, 4")
+  tab.click("Draw the chart")
+  expect tab.texts(css(".facts dd")) == ["111.2 km", "08h00", "0 of 4"]
+}
+
+test "skipped lines are mentioned above the chart" {
+  tab = open_tab("/")
+  paste_race(tab, "Export of Sunday\n{hand_records()}")
+  expect tab.texts(css(".notes li"))
+    == ["Skipped 1 line. Line 1 doesn't have the expected columns."]
+}
+
+test "each file names its bird" {
+  tab = open_tab("/")
+  rows = "time,lat,lon\n08:00,50,4\n08:01,50.01,4\n08:02,50.02,4"
+  tab.add_file("Vosje.csv", "text/csv", rows.bytes)
+  tab.add_file("Witpen.csv", "text/csv", rows.bytes)
+  tab.click("Paste your race")
+  tab.drop_files("Positions", ["Vosje.csv", "Witpen.csv"])
+  tab.click("Draw the chart")
+  expect tab.texts(css(".birds button")) == ["Vosje", "Witpen"]
+}
+
+test "the example can be drawn" {
+  tab = open_tab("/")
+  tab.click("Paste your race")
+  tab.click("Fill in an example")
+  tab.click("Draw the chart")
+  expect tab.texts(css(".facts dd"))[1..] == ["09h00", "6 of 6"]
+}
+
+test "a race that there's no room to save is still drawn, and can be gone back to" {
+  tab = open_tab("/")
+  tab.set_storage_full(true)
+  paste_race(tab, hand_records())
+  tab.click("Quiévrain")
+  tab.click("Yours")
+  expect tab.count(css(".birds button")) == 4
+}
+
+test "saved records that make no race give way to an invented one" {
+  tab = open_tab("/")
+  tab.store(:local, "pasted", `{"records":"nonsense"}`)
+  tab.reload()
+  expect tab.texts(css("h1")) == ["Noyon to Berlaar"] and not tab.is_visible("Yours")
+}
