@@ -38,6 +38,12 @@ html, body { background: var(--desk) }
   background: var(--paper);
 }
 
+.paper p, .paper h2 { margin: 0 }
+.paper h2 { color: var(--ink); font-family: var(--font-heading) }
+.caption { display: flex; flex-wrap: wrap; align-items: baseline; gap: 4px 12px; padding: 2px 6px 8px }
+.caption h2 { font-size: 1.2rem }
+.caption p { margin-right: auto; color: var(--muted-foreground) }
+
 .masthead { display: flex; flex-wrap: wrap; align-items: center; gap: 8px 12px; padding-block: 14px }
 .title { display: flex; align-items: center; gap: 8px; margin: 0 auto 0 0; color: var(--ink); font-weight: 600 }
 .title svg { width: 24px; height: 24px }
@@ -66,7 +72,7 @@ html, body { background: var(--desk) }
 
 /* The chart. */
 
-.chart { display: block; width: 100%; font-size: 12px; user-select: none }
+.chart { display: block; width: 100%; font-size: 12px; user-select: none; cursor: ew-resize; touch-action: pan-y }
 .rule { stroke: var(--rule) }
 .tick { fill: var(--muted-foreground); font-size: 11px }
 .tick.distance { text-anchor: middle }
@@ -80,6 +86,35 @@ html, body { background: var(--desk) }
 
 .name { fill: var(--bird); dominant-baseline: central; cursor: pointer }
 .name.chosen { font-weight: 700 }
+
+/* The cursors. */
+
+.handles > * { margin-inline: -16px; width: auto }
+.handles input:first-of-type::-webkit-slider-thumb { border-radius: 8px 8px 0 }
+.handles input:last-of-type::-webkit-slider-thumb { border-radius: 8px 8px 8px 0 }
+.cursor { stroke: var(--ink); stroke-width: 1.5; pointer-events: none }
+.veil { fill: var(--paper); opacity: 0.62; pointer-events: none }
+
+/* Lost time. */
+
+.cause-resting { --cause: light-dark(#c98a2b, #e3ac55) }
+.cause-wandering { --cause: light-dark(#8c5a9e, #bd8fce) }
+.cause-slower { --cause: light-dark(#4c7f99, #79aec9) }
+
+.breakdown { display: flex; flex-direction: column; gap: 14px; padding: 16px 18px }
+.breakdown h2 { display: flex; align-items: center; gap: 8px; font-size: 1.4rem; overflow-wrap: anywhere }
+.total { color: var(--muted-foreground); font-size: 1.1rem }
+.total strong { color: var(--ink); font: 600 3rem/1 var(--font-heading); font-variant-numeric: lining-nums tabular-nums }
+.causes { display: grid; gap: 10px; margin: 0; padding: 0 }
+.causes li { display: grid; grid-template-columns: 1fr auto; gap: 3px; margin: 0; font-variant-numeric: tabular-nums }
+.causes .bar { grid-column: span 2; background: var(--rule) }
+.bar { display: flex; height: 10px; overflow: hidden; border-radius: 3px }
+.bar span { background: var(--cause) }
+.bar .gained { background: repeating-linear-gradient(135deg, var(--cause) 0 2px, transparent 2px 5px) }
+.details { display: grid; grid-template-columns: 1fr auto; gap: 2px; margin: 0; font-variant-numeric: tabular-nums }
+.details dt { color: var(--muted-foreground); font-weight: 400 }
+.details dd { margin: 0; text-align: end }
+.caveat { padding-left: 10px; border-left: 3px dotted var(--muted-foreground); color: var(--muted-foreground); font-size: 0.8rem }
 
 /* Pasting. */
 

@@ -1,6 +1,7 @@
 import icons { Icon }
 import ./invented/scripts { Invented }
 import ./state
+import ./views/breakdown { Breakdown }
 import ./views/chart { Chart }
 import ./views/colors { color_of }
 import ./views/paste { PasteButton }
@@ -19,8 +20,13 @@ view Page() {
       <BirdPicker/>
       <div class="workbench">
         <section class="paper" aria-label="Chart">
+          <header class="caption">
+            <h2>"Gap to the leader"</h2>
+            <p>"Drag the two cursors to see where the minutes went."</p>
+          </header>
           <Chart/>
         </section>
+        <Breakdown/>
       </div>
     </main>
   </div>

@@ -7,7 +7,7 @@
 //   speed, which takes 10 minutes for 7.2 km, where Ace took 6. Its last 10.8 km, at 900 m a
 //   minute, take 12 minutes, where Ace took 9.
 // - Lost flies with Ace until its record ends at 4.8 km.
-import test_tabs { BrowserTab, open_tab }
+import test_tabs { BrowserTab, css, open_tab }
 import ./input/northward { north }
 
 pub fn row(name: Str, minute: Int, meters: Int) -> Text { row_off_line(name, minute, meters, 0.0) }
@@ -56,4 +56,13 @@ pub fn open_hand_race() -> BrowserTab {
   tab = open_tab("/")
   paste_race(tab, hand_records())
   tab
+}
+
+pub fn choose_bird(tab: BrowserTab, name: Str) { tab.click(css(".birds button", text: name)) }
+
+// Neither handle can pass the other, so the first gets out of the way to begin with.
+pub fn set_cursors(tab: BrowserTab, from: Int, to: Int) {
+  tab.type("First cursor", "0")
+  tab.type("Second cursor", "{to}")
+  tab.type("First cursor", "{from}")
 }

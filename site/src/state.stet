@@ -1,4 +1,5 @@
 // The race that's open, and what the person is looking at in it.
+import ./cursors
 import ./drawing/frame { Frame }
 import ./invented/scripts { Invented }
 import ./race { Race }
@@ -21,6 +22,8 @@ live chart_width = if @window_width >= 1100 {
 }
 
 pub live frame = Frame(@race, @race.whole(), F64(@chart_width))
+
+task place_first_cursors { cursors.place(@race.whole()) }
 
 task follow_window {
   loop {
@@ -49,6 +52,7 @@ pub fn choose(bird: Size) { @chosen = bird }
 fn show(take next: Race) {
   @race = next
   @chosen = last_home(@race)
+  cursors.place(@race.whole())
 }
 
 fn invent(which: Invented) -> Race {

@@ -14,13 +14,18 @@ pub fn Frame.new(race: Race, shown: Stretch, width: F64) -> Frame {
     height,
     shown,
     distance: Scale { low: F64(shown.from), high: F64(shown.to), start: 58.0, end: right },
-    gap: Scale { low: 0.0, high: deepest, start: 62.0, end: height - 48.0 },
+    gap: Scale { low: 0.0, high: deepest, start: 44.0, end: height - 48.0 },
   }
 }
 
 pub fn Frame.x(self, mark: Int) -> F64 { @distance.pixel(F64(mark)) }
 
 pub fn Frame.y(self, gap: Int) -> F64 { @gap.pixel(F64(gap)) }
+
+// Returns the mark that's nearest to a pointer `share` of the way across the drawing.
+pub fn Frame.mark_at(self, share: F64) -> Size {
+  @distance.value(share * @width).round().to_int_clamped(@shown.from, @shown.to)
+}
 
 pub fn Frame.shows(self, mark: Int) -> Bool { @shown.from <= mark <= @shown.to }
 

@@ -62,6 +62,16 @@ pub fn Standings.covered(self, bird: Size, stretch: Stretch) -> Stretch? {
   if stretch.from < last { Stretch { from: stretch.from, to: last } } else { none }
 }
 
+// Returns the part of a bird's slower flying that falls in its dropouts.
+pub fn Standings.lost_in_silence(self, bird: Size, stretch: Stretch) -> Int {
+  span = @time_on(bird, stretch)
+  @birds[bird].track.dropouts.sum(dropout => {
+    from = @birds[bird].mark_at(dropout.from).clamp(stretch.from, stretch.to)
+    to = @birds[bird].mark_at(dropout.to).clamp(stretch.from, stretch.to)
+    dropout.overlap(span) - (@leads[to].spent.flying - @leads[from].spent.flying)
+  })
+}
+
 pub fn Standings.leader_silent_seconds(self, stretch: Stretch) -> Int {
   var seconds = 0
   for mark in stretch.from..stretch.to {

@@ -1,4 +1,5 @@
 // The braided chart of each bird's gap to the leader.
+import ../cursors
 import ../drawing/braid { Strand, strands }
 import ../drawing/frame { Frame }
 import ../drawing/labels { spread }
@@ -9,22 +10,39 @@ import ./colors { color_of }
 pub view Chart() {
   live lines = strands(state.race, state.frame)
 
+  <cursors.Handles frame={state.frame}/>
   <svg
     class="chart"
     viewBox="0 0 {state.frame.width} {state.frame.height}"
     role="img"
     aria-label="Each bird's gap to the leader along the way home"
+    on.pointerdown={
+      if event.button == 0 { cursors.grab(state.frame.mark_at(event.x / event.width)) }
+    }
+    on.pointermove={cursors.drag_to(state.frame.mark_at(event.x / event.width))}
+    on.pointerup={cursors.let_go()}
+    on.pointercancel={cursors.cancel_drag()}
   >
     <Axes frame={state.frame}/>
     <Braid lines={@lines}/>
+    <CursorLines frame={state.frame} height={state.frame.height - 24.0}/>
     if state.frame.has_names() { <Names lines={@lines} frame={state.frame}/> }
   </svg>
+}
+
+// The two cursors, with a veil over what's outside them.
+pub view CursorLines(frame: Frame, height: F64) {
+  (left, right) = (frame.x(cursors.stretch.from), frame.x(cursors.stretch.to))
+
+  <rect class="veil" x={frame.distance.start} width={left - frame.distance.start} height={height}/>
+  <rect class="veil" x={right} width={frame.distance.end - right} height={height}/>
+  <path class="cursor" d="M{left},0V{height}M{right},0V{height}"/>
 }
 
 view Axes(frame: Frame) {
   for mark in frame.mark_ticks() {
     x = frame.x(mark)
-    <line class="rule" x1={x} x2={x} y1="30" y2={frame.height - 24.0}/>
+    <line class="rule" x1={x} x2={x} y1="0" y2={frame.height - 24.0}/>
     <text class="tick distance" x={x} y={frame.height - 8.0}>"{km(mark)} km"</text>
   }
   for gap in frame.gap_ticks() {
@@ -70,6 +88,7 @@ view Names(lines: [Strand], frame: Frame) {
       x={frame.distance.end + 14.0}
       y={@heights[i]}
       role="presentation"
+      on.pointerdown={event.stop_propagation()}
       on.click={state.choose(line.bird)}
     >
       {shortened(state.race.birds()[line.bird].name)}

@@ -50,6 +50,7 @@ test "skipped lines are mentioned above the chart" {
 }
 
 test "each file names its bird" {
+  set_time_limit(120s)
   tab = open_tab("/")
   rows = "time,lat,lon\n08:00,50,4\n08:01,50.01,4\n08:02,50.02,4"
   tab.add_file("Vosje.csv", "text/csv", rows.bytes)

@@ -1,0 +1,64 @@
+import test_tabs { BrowserTab, css, open_tab }
+import ../hand_race { choose_bird, open_hand_race, paste_race, row, set_cursors }
+
+with test_tabs
+
+fn figures(tab: BrowserTab) -> List<Text> { tab.texts(css(".total, .causes strong")) }
+
+test "the whole race's loss is divided into its three kinds" {
+  tab = open_hand_race()
+  expect figures(tab) == ["12:00 min lost", "+5:00", "+4:00", "+3:00"]
+  expect tab.texts(css(".causes li > span")) == ["Resting", "Wandering", "Slower flying"]
+  expect tab.texts(css(".details dd")) == ["0:00 → 12:00", "750 m/min", "1200 m/min"]
+  expect tab.count(css(".caveat")) == 0
+}
+
+test "the cursors pick out each kind" {
+  tab = open_hand_race()
+  set_cursors(tab, 30, 96)
+  expect figures(tab) == ["7:00 min lost", "+5:00", "+2:00", "0:00"]
+  expect tab.is_visible("From 3 to 9.6 km") and tab.is_visible("It lost most on the ground.")
+  set_cursors(tab, 96, 168)
+  expect figures(tab) == ["3:00 min lost", "0:00", "+2:00", "+1:00"]
+  expect tab.is_visible("7:00 → 10:00") and tab.is_visible("It lost most by detours and circles.")
+  set_cursors(tab, 168, 240)
+  expect figures(tab) == ["2:00 min lost", "0:00", "0:00", "+2:00"]
+  expect tab.is_visible("It lost most by plain slower flying.")
+  set_cursors(tab, 200, 200)
+  expect tab.is_visible("Move the cursors apart to measure a stretch.")
+}
+
+test "a dropout is reported as silence, and costs a bird that kept up nothing" {
+  tab = open_hand_race()
+  choose_bird(tab, "Mute")
+  expect figures(tab) == ["0:00 min lost", "0:00", "0:00", "0:00"]
+  expect tab.has_text(css(".caveat"), "silent for 5:00. That accounts for 0:00 of")
+}
+
+test "nine minutes lost with a dead or frozen tracker aren't called a rest" {
+  is_frozen = each(false, true)
+  var records = ""
+  for minute in 0..=20 {
+    records.add(row("Ace", minute, min(1200 * minute, 12_000)))
+    meters = 1200 * (minute - (minute - 5).clamp(0, 9))
+    if minute <= 5 or minute >= 16 {
+      records.add(row("Mute", minute, min(meters, 12_000)))
+    } else if is_frozen {
+      records.add(row("Mute", minute, 6000))
+    }
+  }
+
+  tab = open_tab("/")
+  paste_race(tab, records)
+  expect figures(tab) == ["9:00 min lost", "0:00", "0:00", "+9:00"]
+  expect tab.is_visible("It lost most while its tracker was silent.")
+  expect tab.has_text(css(".caveat"), "silent for 11:00. That accounts for +9:00 of")
+}
+
+test "nothing is measured past the end of a record" {
+  tab = open_hand_race()
+  choose_bird(tab, "Lost")
+  expect figures(tab).size == 4 and tab.has_text(css(".caveat"), "no further than 4.8 km")
+  set_cursors(tab, 100, 200)
+  expect figures(tab).is_empty()
+}
