@@ -8,6 +8,9 @@
   --paper: light-dark(#fffdf8, #1d2026);
   --rule: light-dark(#e9e4d8, #2e323a);
   --ink: light-dark(#22334a, #dfe6f0);
+  --resting: light-dark(#bf7f1f, #e3ac55);
+  --wandering: light-dark(#8c5a9e, #bd8fce);
+  --slower: light-dark(#4c7f99, #79aec9);
 }
 
 html, body { background: var(--desk) }
@@ -97,9 +100,9 @@ html, body { background: var(--desk) }
 
 /* Lost time. */
 
-.cause-resting { --cause: light-dark(#c98a2b, #e3ac55) }
-.cause-wandering { --cause: light-dark(#8c5a9e, #bd8fce) }
-.cause-slower { --cause: light-dark(#4c7f99, #79aec9) }
+.cause-resting { --cause: var(--resting) }
+.cause-wandering { --cause: var(--wandering) }
+.cause-slower { --cause: var(--slower) }
 
 .breakdown { display: flex; flex-direction: column; gap: 14px; padding: 16px 18px }
 .breakdown h2 { display: flex; align-items: center; gap: 8px; font-size: 1.4rem; overflow-wrap: anywhere }
@@ -115,6 +118,26 @@ html, body { background: var(--desk) }
 .details dt { color: var(--muted-foreground); font-weight: 400 }
 .details dd { margin: 0; text-align: end }
 .caveat { padding-left: 10px; border-left: 3px dotted var(--muted-foreground); color: var(--muted-foreground); font-size: 0.8rem }
+
+/* Events. */
+
+.event-badge { color: var(--ink) }
+.event-badge > circle { fill: var(--paper); stroke: var(--ink); stroke-width: 1.1 }
+.event-badge svg { width: 24px; height: 24px; stroke-width: 2.8 }
+.kind-split .glyph, .kind-reunion .glyph { rotate: 90deg }
+.kind-reunion, .kind-join, .kind-rest, .kind-circling { color: var(--paper) }
+:is(.kind-reunion, .kind-join) > circle { fill: var(--ink); stroke: var(--paper) }
+.kind-rest > circle { fill: var(--resting); stroke: var(--paper) }
+.kind-circling > circle { fill: var(--wandering); stroke: var(--paper) }
+.inline-badge { width: 22px; height: 22px }
+
+.diary ol { max-height: 34rem; margin: 0; padding: 2px; overflow: auto; list-style: none }
+.diary li { margin: 0 }
+.diary button { display: grid; grid-template-columns: auto 1fr; gap: 0 10px; width: 100%; padding: 6px; border-radius: 8px; text-align: start }
+.diary button:hover { background: var(--desk) }
+.diary .inline-badge { grid-row: span 2; align-self: start }
+.diary small { color: var(--muted-foreground) }
+.what::first-letter { text-transform: uppercase }
 
 /* Pasting. */
 

@@ -4,6 +4,7 @@ import ./state
 import ./views/breakdown { Breakdown }
 import ./views/chart { Chart }
 import ./views/colors { color_of }
+import ./views/diary { Diary }
 import ./views/paste { PasteButton }
 import ./words { clock }
 
@@ -27,6 +28,7 @@ view Page() {
           <Chart/>
         </section>
         <Breakdown/>
+        <Diary/>
       </div>
     </main>
   </div>

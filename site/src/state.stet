@@ -1,6 +1,7 @@
 // The race that's open, and what the person is looking at in it.
 import ./cursors
 import ./drawing/frame { Frame }
+import ./events { Event }
 import ./invented/scripts { Invented }
 import ./race { Race }
 import ./saved { Pasted }
@@ -48,6 +49,11 @@ pub fn open_own() {
 }
 
 pub fn choose(bird: Size) { @chosen = bird }
+
+pub fn examine(moment: Event) {
+  choose(moment.bird)
+  cursors.place(moment.surroundings(@race))
+}
 
 fn show(take next: Race) {
   @race = next

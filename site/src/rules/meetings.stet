@@ -5,11 +5,7 @@ import ./flocking { Era }
 import ./grouping { Grouping }
 
 // Birds that haven't shared a flock before `join`, and those that have are in a `reunion`.
-pub table Change | label: Str {
-  split          | "Split"
-  reunion        | "Reunion"
-  join           | "First meeting"
-}
+pub type Change = split | reunion | join
 
 // `parties` are the groups that a flock broke into, or was made from, with the largest first.
 pub data Meeting { time: Int, change: Change, parties: List<List<Size>> } where parties.size >= 2

@@ -1,0 +1,31 @@
+import test_tabs { css, open_tab }
+import ../hand_race { choose_bird, open_hand_race }
+
+with test_tabs
+
+test "each bird's diary says what it did, when and where" {
+  tab = open_hand_race()
+  expect tab.texts(css(".what"))
+    == ["landed, and rested for 5:00", "parted from Ace and Mute", "got home"]
+  expect tab.texts(css(".diary small")) == ["08h05, at 6 km", "08h05, at 6 km", "08h32, at 24 km"]
+  choose_bird(tab, "Mute")
+  expect tab.texts(css(".what"))
+    == ["parted from Dozy, along with Ace", "sent no positions for 5:00", "got home"]
+  choose_bird(tab, "Lost")
+  expect tab.texts(css(".what, .diary small")) == ["was last recorded", "08h04, at 4.8 km"]
+}
+
+test "picking a rest puts the cursors around it" {
+  tab = open_hand_race()
+  tab.click(css(".what", text: "landed, and rested for 5:00"))
+  expect tab.is_visible("From 5 to 7 km")
+
+  // The kilometer after the rest takes 83 seconds, where Ace took 50.
+  expect tab.texts(css(".causes strong")) == ["+5:00", "+0:33", "0:00"]
+}
+
+test "a reunion names the birds that were met again" {
+  tab = open_tab("/")
+  choose_bird(tab, "Schallie")
+  expect tab.texts(css(".what")).has("was reunited with Kleine Dirk")
+}
