@@ -124,12 +124,16 @@ html, body { background: var(--desk) }
 .event-badge { color: var(--ink) }
 .event-badge > circle { fill: var(--paper); stroke: var(--ink); stroke-width: 1.1 }
 .event-badge svg { width: 24px; height: 24px; stroke-width: 2.8 }
-.kind-split .glyph, .kind-reunion .glyph { rotate: 90deg }
 .kind-reunion, .kind-join, .kind-rest, .kind-circling { color: var(--paper) }
 :is(.kind-reunion, .kind-join) > circle { fill: var(--ink); stroke: var(--paper) }
 .kind-rest > circle { fill: var(--resting); stroke: var(--paper) }
 .kind-circling > circle { fill: var(--wandering); stroke: var(--paper) }
 .inline-badge { width: 22px; height: 22px }
+
+.marker { cursor: pointer }
+.legend { display: flex; flex-wrap: wrap; justify-content: center; gap: 4px 18px; margin: 6px 0 0; padding: 0 }
+.legend li { display: flex; align-items: center; gap: 6px; margin: 0; color: var(--muted-foreground); font-size: 0.8rem }
+.sample { width: 36px; height: 20px }
 
 .diary ol { max-height: 34rem; margin: 0; padding: 2px; overflow: auto; list-style: none }
 .diary li { margin: 0 }

@@ -1,4 +1,5 @@
 import icons { Icon }
+import widgets/tooltips
 import ./invented/scripts { Invented }
 import ./state
 import ./views/breakdown { Breakdown }
@@ -31,6 +32,7 @@ view Page() {
         <Diary/>
       </div>
     </main>
+    <tooltips.Tooltips/>
   </div>
 }
 

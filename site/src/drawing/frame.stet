@@ -1,5 +1,6 @@
 // The chart's size and axes. Distance runs to the right, and the gap to the leader runs down.
 import ../race { Race }
+import ../rules/point { Point }
 import ../rules/standings { Stretch }
 import ./scale { Scale }
 
@@ -27,7 +28,16 @@ pub fn Frame.mark_at(self, share: F64) -> Size {
   @distance.value(share * @width).round().to_int_clamped(@shown.from, @shown.to)
 }
 
-pub fn Frame.shows(self, mark: Int) -> Bool { @shown.from <= mark <= @shown.to }
+// Returns how far along its line a bird was at some time, or none if that's off the chart.
+pub fn Frame.point_at(self, race: Race, bird: Size, time: Int) -> Point? {
+  passes = race.birds()[bird].passes
+  mark = race.birds()[bird].mark_at(time)
+  if mark < @shown.from or mark > @shown.to { return none }
+  here = Point { x: @x(mark), y: @y(race.standings.gap(bird, mark)) }
+  if mark == @shown.to or mark + 1 == passes.size { return here }
+  next = Point { x: @x(mark + 1), y: @y(race.standings.gap(bird, mark + 1)) }
+  here.toward(next, F64(time - passes[mark]) / F64(passes[mark + 1] - passes[mark]))
+}
 
 pub fn Frame.has_names(self) -> Bool { is_roomy(@width) }
 

@@ -19,9 +19,12 @@ view KindIcon(kind: Kind) {
 
 // A round badge at the origin of a drawing.
 pub view Badge(kind: Kind) {
+  // These two icons point up, and the birds fly to the right.
+  turn = if kind is :split | :reunion { 90 } else { 0 }
+
   <g class="event-badge kind-{kind.name}">
     <circle r="9"/>
-    <g class="glyph"><g transform="scale(0.5) translate(-12 -12)"><KindIcon kind={kind}/></g></g>
+    <g transform="rotate({turn}) scale(0.5) translate(-12 -12)"><KindIcon kind={kind}/></g>
   </g>
 }
 

@@ -6,6 +6,7 @@ import ../drawing/labels { spread }
 import ../state
 import ../words { km }
 import ./colors { color_of }
+import ./markers { Legend, Markers }
 
 pub view Chart() {
   live lines = strands(state.race, state.frame)
@@ -26,8 +27,10 @@ pub view Chart() {
     <Axes frame={state.frame}/>
     <Braid lines={@lines}/>
     <CursorLines frame={state.frame} height={state.frame.height - 24.0}/>
+    <Markers/>
     if state.frame.has_names() { <Names lines={@lines} frame={state.frame}/> }
   </svg>
+  <Legend/>
 }
 
 // The two cursors, with a veil over what's outside them.

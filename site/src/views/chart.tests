@@ -1,0 +1,80 @@
+// These read the drawing back against the labels on its own axes.
+import test_tabs { BrowserTab, css, open_tab, wait }
+import ../hand_race { choose_bird, open_hand_race }
+
+with test_tabs
+
+fn number(text: Str?) -> F64 { text?.to_float() else panic("expected a number") }
+
+// Converts pixels to kilometers and minutes behind the leader.
+fn read_off(tab: BrowserTab, pixels: [(F64, F64)]) -> List<(F64, F64)> {
+  xs = ["0 km", "10 km"].map(it => number(tab.attribute(css(".chart .tick", text: it), "x")))
+  ys = ["Leader", "+10 min"].map(it => number(tab.attribute(css(".chart .tick", text: it), "y")))
+  pixels.map(
+    ((x, y)) => (10.0 * (x - xs[0]) / (xs[1] - xs[0]), 10.0 * (y - ys[0]) / (ys[1] - ys[0]))
+  )
+}
+
+fn line(tab: BrowserTab, selector: Str) -> List<(F64, F64)> {
+  path = tab.attribute(css(".chart {selector}"), "d") else panic("expected a path")
+  pairs = path.replace("M", " ").replace("L", " ")
+  read_off(
+    tab,
+    pairs.words().list().map(pair => (number(pair.cut(',').0), number(pair.cut(',').1))),
+  )
+}
+
+fn marker(tab: BrowserTab, kind: Str) -> Text {
+  moved =
+    tab.attribute(css(".marker:has(.kind-{kind})"), "transform") else panic("expected a marker")
+  (x, y) = moved["translate(".size..moved.size - 1].cut(' ')
+  (km, minutes) = read_off(tab, [(number(x), number(y))])[0]
+  "{km.to_fixed(0)} km, {minutes.to_fixed(1)} min"
+}
+
+test "a lone bird's line is its gap at every point" {
+  alone = line(open_hand_race(), ".bird-2 .seen").filter(point => point.0 > 6.45)
+  expect alone.size == 176
+  for (km, minutes) in alone {
+    expected = 5.0 + 4.0 * min(km - 6.0, 7.2) / 7.2 + 3.0 * max(km - 13.2, 0.0) / 10.8
+    expect (minutes - expected).abs() < 0.03
+  }
+}
+
+test "a line is braided only while its bird is in a flock" {
+  ace = line(open_hand_race(), ".bird-0 .seen")
+  expect ace.any(((km, minutes)) => km < 9.0 and minutes < -0.1)
+  expect ace.all(((km, minutes)) => minutes == 0.0 or not (10.5 < km < 15.0))
+}
+
+test "the line is dotted for just the length of a dropout" {
+  tab = open_hand_race()
+  dotted = line(tab, ".bird-1 .silent").map(point => point.0.to_fixed(1))
+  expect dotted.first() == "9.6" and dotted.last() == "15.6"
+  expect line(tab, ".bird-2 .silent").is_empty()
+}
+
+test "markers sit on the line where things happened" {
+  tab = open_hand_race()
+  expect tab.count(css(".marker")) == 3
+  expect marker(tab, "split") == "6 km, 0.0 min" and marker(tab, "rest") == "6 km, 2.5 min"
+  expect marker(tab, "record_end") == "5 km, 0.0 min"
+  expect tab.texts(css(".legend li"))
+    == ["Flock", "Split", "Landed", "Record ends", "Tracker silent"]
+}
+
+test "a marker says what it is, and a click measures it" {
+  set_time_limit(120s)
+  tab = open_hand_race()
+  choose_bird(tab, "Ace")
+  tab.hover(css(".marker:has(.kind-rest)"))
+  wait(1s)
+  expect tab.is_visible("Dozy landed, and rested for 5:00.")
+  tab.click(css(".marker:has(.kind-rest)"))
+  expect tab.texts(css(".breakdown h2, .between")) == ["Dozy", "From 5 to 7 km"]
+}
+
+test "every scripted split and reunion from Noyon is marked" {
+  tab = open_tab("/")
+  expect tab.count(css(".marker .kind-split")) == 6 and tab.count(css(".marker .kind-reunion")) == 3
+}
