@@ -48,17 +48,13 @@ pub fn Account.verdict(self) -> Str {
   if @stretch.from == @stretch.to { return "Move the cursors apart to measure a stretch." }
   if @loss.total() < -negligible_seconds { return "It closed in on the leader here." }
   if @loss.total() <= negligible_seconds { return "It kept pace with the leader here." }
-  cause = Cause.all.max_by(it => @seen_loss(it)) else panic("there are three causes")
-  if @lost_in_silence > @seen_loss(cause) { return "It lost most while its tracker was silent." }
+  cause = Cause.all.max_by(it => @loss.due_to(it)) else panic("there are three causes")
   match cause {
     :resting => "It lost most on the ground."
     :wandering => "It lost most by detours and circles."
+    :slower if 2 * @lost_in_silence > @loss.flying => "Much of that went while its tracker was silent."
     :slower => "It lost most by plain slower flying."
   }
-}
-
-fn Account.seen_loss(self, cause: Cause) -> Int {
-  @loss.due_to(cause) - if cause == :slower { @lost_in_silence } else { 0 }
 }
 
 fn speed_over(stretch: Stretch, seconds: Int) -> Int? {

@@ -56,7 +56,7 @@ pub fn meeting_for(race: Race, meeting: Meeting, bird: Size) -> Event? {
     :join => "fell in with {others}"
   }
 
-  if own.size > 1 {
+  if own.size > 1 and own != meeting.parties[0] {
     text.add(", along with {names(race, own.filter(mate => mate != bird))}")
   }
 
@@ -85,7 +85,7 @@ fn spells(bird: Size, kind: Kind, verb: Str, spans: [Span]) -> List<Event> {
 fn instant(time: Int) -> Span { Span { from: time, to: time } }
 
 fn names(race: Race, birds: [Size]) -> Text {
-  if birds.size > 3 {
+  if birds.size > 4 {
     "{birds.size} birds"
   } else {
     listed(birds.map(bird => race.birds()[bird].name))

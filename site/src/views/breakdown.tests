@@ -51,7 +51,7 @@ test "nine minutes lost with a dead or frozen tracker aren't called a rest" {
   tab = open_tab("/")
   paste_race(tab, records)
   expect figures(tab) == ["9:00 min lost", "0:00", "0:00", "+9:00"]
-  expect tab.is_visible("It lost most while its tracker was silent.")
+  expect tab.is_visible("Much of that went while its tracker was silent.")
   expect tab.has_text(css(".caveat"), "silent for 11:00. That accounts for +9:00 of")
 }
 
@@ -61,4 +61,10 @@ test "nothing is measured past the end of a record" {
   expect figures(tab).size == 4 and tab.has_text(css(".caveat"), "no further than 4.8 km")
   set_cursors(tab, 100, 200)
   expect figures(tab).is_empty()
+}
+
+test "the verdict names the largest figure, even if a little of that was in a dropout" {
+  tab = open_tab("/")
+  expect tab.has_text(css(".breakdown"), "Its tracker was silent")
+  expect tab.is_visible("It lost most by plain slower flying.")
 }

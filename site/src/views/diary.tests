@@ -9,8 +9,7 @@ test "each bird's diary says what it did, when and where" {
     == ["landed, and rested for 5:00", "parted from Ace and Mute", "got home"]
   expect tab.texts(css(".diary small")) == ["08h05, at 6 km", "08h05, at 6 km", "08h32, at 24 km"]
   choose_bird(tab, "Mute")
-  expect tab.texts(css(".what"))
-    == ["parted from Dozy, along with Ace", "sent no positions for 5:00", "got home"]
+  expect tab.texts(css(".what")) == ["parted from Dozy", "sent no positions for 5:00", "got home"]
   choose_bird(tab, "Lost")
   expect tab.texts(css(".what, .diary small")) == ["was last recorded", "08h04, at 4.8 km"]
 }
@@ -24,8 +23,10 @@ test "picking a rest puts the cursors around it" {
   expect tab.texts(css(".causes strong")) == ["+5:00", "+0:33", "0:00"]
 }
 
-test "a reunion names the birds that were met again" {
+test "a meeting names the other side, and the company that a breakaway had" {
   tab = open_tab("/")
   choose_bird(tab, "Schallie")
   expect tab.texts(css(".what")).has("was reunited with Kleine Dirk")
+  choose_bird(tab, "Kleine Dirk")
+  expect tab.texts(css(".what")).any(it => it.ends_with("and Marieke, along with Den Bonten"))
 }
