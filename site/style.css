@@ -44,6 +44,7 @@ html, body { background: var(--desk) }
 .paper p, .paper h2 { margin: 0 }
 .paper h2 { color: var(--ink); font-family: var(--font-heading) }
 .caption { display: flex; flex-wrap: wrap; align-items: baseline; gap: 4px 12px; padding: 2px 6px 8px }
+.caption.second { margin-top: 12px; padding-top: 12px; border-top: 1px solid var(--rule) }
 .caption h2 { font-size: 1.2rem }
 .caption p { margin-right: auto; color: var(--muted-foreground) }
 
@@ -75,7 +76,7 @@ html, body { background: var(--desk) }
 
 /* The chart. */
 
-.chart { display: block; width: 100%; font-size: 12px; user-select: none; cursor: ew-resize; touch-action: pan-y }
+.plot { display: block; width: 100%; font-size: 12px; user-select: none; cursor: ew-resize; touch-action: pan-y }
 .rule { stroke: var(--rule) }
 .tick { fill: var(--muted-foreground); font-size: 11px }
 .tick.distance { text-anchor: middle }
@@ -89,6 +90,11 @@ html, body { background: var(--desk) }
 
 .name { fill: var(--bird); dominant-baseline: central; cursor: pointer }
 .name.chosen { font-weight: 700 }
+
+/* The map. */
+
+.direct { stroke: var(--muted-foreground); stroke-dasharray: 6 5; opacity: 0.6 }
+.map .strand:not(.chosen) { stroke-width: 1.5; opacity: 0.7 }
 
 /* The cursors. */
 

@@ -52,7 +52,8 @@ pub fn Account.verdict(self) -> Str {
   match cause {
     :resting => "It lost most on the ground."
     :wandering => "It lost most by detours and circles."
-    :slower if 2 * @lost_in_silence > @loss.flying => "Much of that went while its tracker was silent."
+    :slower if 2 * @lost_in_silence > @loss.flying =>
+      "Much of that went while its tracker was silent."
     :slower => "It lost most by plain slower flying."
   }
 }

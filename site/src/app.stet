@@ -6,6 +6,7 @@ import ./views/breakdown { Breakdown }
 import ./views/chart { Chart }
 import ./views/colors { color_of }
 import ./views/diary { Diary }
+import ./views/map { RouteMap }
 import ./views/paste { PasteButton }
 import ./words { clock }
 
@@ -27,6 +28,11 @@ view Page() {
             <p>"Drag the two cursors to see where the minutes went."</p>
           </header>
           <Chart/>
+          <header class="caption second">
+            <h2>"From above"</h2>
+            <p>"How far left or right of the direct line each bird flew."</p>
+          </header>
+          <RouteMap/>
         </section>
         <Breakdown/>
         <Diary/>

@@ -1,6 +1,7 @@
 // The race that's open, and what the person is looking at in it.
 import ./cursors
 import ./drawing/frame { Frame }
+import ./drawing/ground { Ground }
 import ./events { Event }
 import ./invented/scripts { Invented }
 import ./race { Race }
@@ -23,6 +24,7 @@ live chart_width = if @window_width >= 1100 {
 }
 
 pub live frame = Frame(@race, @race.whole(), F64(@chart_width))
+pub live ground = Ground(@race, @frame)
 
 task place_first_cursors { cursors.place(@race.whole()) }
 

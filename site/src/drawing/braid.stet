@@ -3,10 +3,10 @@
 import ../race { Race }
 import ../rules/flocking { grouping_at }
 import ../rules/point { Point }
-import ../rules/runs { find_runs }
 import ../rules/span { Span }
 import ../rules/standings { Stretch }
 import ./frame { Frame }
+import ./paths { path_through }
 
 const knot_pixels = 2.0
 
@@ -29,19 +29,6 @@ pub fn strands(race: Race, frame: Frame) -> List<Strand> {
   }
 
   all
-}
-
-// Joins each point to the next, wherever `is_drawn` has true for the first of the two.
-pub fn path_through(points: [Point], is_drawn: [Bool]) -> Text {
-  var path = ""
-  for run in find_runs(is_drawn) {
-    for i in run.start..=run.end {
-      command = if i == run.start { "M" } else { "L" }
-      path.add("{command}{points[i].x.to_fixed(1)},{points[i].y.to_fixed(1)}")
-    }
-  }
-
-  path
 }
 
 fn strand(race: Race, frame: Frame, bird: Size, knots: [Knot]) -> Strand {

@@ -7,39 +7,24 @@ import ../state
 import ../words { km }
 import ./colors { color_of }
 import ./markers { Legend, Markers }
+import ./plot { CursorLines, Plot }
 
 pub view Chart() {
   live lines = strands(state.race, state.frame)
 
   <cursors.Handles frame={state.frame}/>
-  <svg
+  <Plot
     class="chart"
-    viewBox="0 0 {state.frame.width} {state.frame.height}"
-    role="img"
+    height={state.frame.height}
     aria-label="Each bird's gap to the leader along the way home"
-    on.pointerdown={
-      if event.button == 0 { cursors.grab(state.frame.mark_at(event.x / event.width)) }
-    }
-    on.pointermove={cursors.drag_to(state.frame.mark_at(event.x / event.width))}
-    on.pointerup={cursors.let_go()}
-    on.pointercancel={cursors.cancel_drag()}
   >
     <Axes frame={state.frame}/>
     <Braid lines={@lines}/>
-    <CursorLines frame={state.frame} height={state.frame.height - 24.0}/>
+    <CursorLines height={state.frame.height - 24.0}/>
     <Markers/>
     if state.frame.has_names() { <Names lines={@lines} frame={state.frame}/> }
-  </svg>
+  </Plot>
   <Legend/>
-}
-
-// The two cursors, with a veil over what's outside them.
-pub view CursorLines(frame: Frame, height: F64) {
-  (left, right) = (frame.x(cursors.stretch.from), frame.x(cursors.stretch.to))
-
-  <rect class="veil" x={frame.distance.start} width={left - frame.distance.start} height={height}/>
-  <rect class="veil" x={right} width={frame.distance.end - right} height={height}/>
-  <path class="cursor" d="M{left},0V{height}M{right},0V{height}"/>
 }
 
 view Axes(frame: Frame) {

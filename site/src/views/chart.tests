@@ -1,34 +1,18 @@
 // These read the drawing back against the labels on its own axes.
 import test_tabs { BrowserTab, css, open_tab, wait }
 import ../hand_race { choose_bird, open_hand_race }
+import ./readback { path_points, read_off, translation }
 
 with test_tabs
 
-fn number(text: Str?) -> F64 { text?.to_float() else panic("expected a number") }
-
-// Converts pixels to kilometers and minutes behind the leader.
-fn read_off(tab: BrowserTab, pixels: [(F64, F64)]) -> List<(F64, F64)> {
-  xs = ["0 km", "10 km"].map(it => number(tab.attribute(css(".chart .tick", text: it), "x")))
-  ys = ["Leader", "+10 min"].map(it => number(tab.attribute(css(".chart .tick", text: it), "y")))
-  pixels.map(
-    ((x, y)) => (10.0 * (x - xs[0]) / (xs[1] - xs[0]), 10.0 * (y - ys[0]) / (ys[1] - ys[0]))
-  )
-}
-
+// These give kilometers, and minutes behind the leader.
 fn line(tab: BrowserTab, selector: Str) -> List<(F64, F64)> {
-  path = tab.attribute(css(".chart {selector}"), "d") else panic("expected a path")
-  pairs = path.replace("M", " ").replace("L", " ")
-  read_off(
-    tab,
-    pairs.words().list().map(pair => (number(pair.cut(',').0), number(pair.cut(',').1))),
-  )
+  read_off(tab, path_points(tab, ".chart {selector}"), "Leader", "+10 min", 10.0)
 }
 
 fn marker(tab: BrowserTab, kind: Str) -> Text {
-  moved =
-    tab.attribute(css(".marker:has(.kind-{kind})"), "transform") else panic("expected a marker")
-  (x, y) = moved["translate(".size..moved.size - 1].cut(' ')
-  (km, minutes) = read_off(tab, [(number(x), number(y))])[0]
+  pixel = translation(tab, ".marker:has(.kind-{kind})")
+  (km, minutes) = read_off(tab, [pixel], "Leader", "+10 min", 10.0)[0]
   "{km.to_fixed(0)} km, {minutes.to_fixed(1)} min"
 }
 
