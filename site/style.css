@@ -32,7 +32,8 @@ html, body { background: var(--desk) }
 
 .page { max-width: 1560px; margin-inline: auto; padding: 0 24px 48px }
 .page main { display: grid; grid-template-columns: minmax(0, 1fr); gap: 14px }
-.workbench { display: grid; grid-template-columns: minmax(0, 1fr) 330px; gap: 16px }
+.workbench { display: grid; grid-template-columns: minmax(0, 1fr) 330px; grid-template-rows: auto 1fr; align-items: start; gap: 16px }
+.workbench aside { display: grid; grid-row: span 2; gap: 16px }
 
 .paper {
   padding: 12px;
@@ -148,6 +149,17 @@ html, body { background: var(--desk) }
 .diary .inline-badge { grid-row: span 2; align-self: start }
 .diary small { color: var(--muted-foreground) }
 .what::first-letter { text-transform: uppercase }
+
+/* The team. */
+
+.team { --background: var(--paper); padding-inline: 18px }
+.team .caption { padding-inline: 0 }
+.team td { font-variant-numeric: tabular-nums }
+.team td button { display: flex; align-items: center; gap: 8px }
+.team tr:has([aria-pressed="true"]) { --row-background: var(--desk) }
+.team td.lost { width: 24%; font-weight: 600 }
+.team td.silence { color: var(--muted-foreground) }
+.with-bar { display: grid; grid-template-columns: minmax(60px, 1fr) 4.5em; align-items: center }
 
 /* Pasting. */
 

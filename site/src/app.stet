@@ -8,6 +8,7 @@ import ./views/colors { color_of }
 import ./views/diary { Diary }
 import ./views/map { RouteMap }
 import ./views/paste { PasteButton }
+import ./views/team { Team }
 import ./words { clock }
 
 view Page() {
@@ -34,8 +35,8 @@ view Page() {
           </header>
           <RouteMap/>
         </section>
-        <Breakdown/>
-        <Diary/>
+        <aside aria-label="The chosen bird"><Breakdown/><Diary/></aside>
+        <Team/>
       </div>
     </main>
     <tooltips.Tooltips/>

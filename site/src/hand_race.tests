@@ -48,7 +48,8 @@ pub fn hand_records() -> Text {
 
 pub fn paste_race(tab: BrowserTab, records: Str) {
   tab.click("Paste your race")
-  tab.type("Positions", records)
+  tab.type("Positions", "")
+  tab.paste("Positions", records)
   tab.click("Draw the chart")
 }
 
