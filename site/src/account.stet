@@ -1,10 +1,7 @@
 // What the page says about one bird between the cursors.
 import ./rules/ledger { Cause, Ledger }
-import ./rules/standings { Standings, Stretch }
+import ./rules/standings { Standings, Stretch, negligible_seconds }
 import ./rules/bird { mark_meters }
-
-// Birds in one flock differ by a few seconds, which means nothing.
-const negligible_seconds = 15
 
 pub data Account {
   stretch: Stretch,

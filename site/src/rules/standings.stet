@@ -3,12 +3,15 @@ import ./bird { Bird }
 import ./ledger { Ledger }
 import ./span { Span }
 
+// Birds in one flock differ by a few seconds, which means nothing.
+pub const negligible_seconds = 15
+
 // The part of the course between two marks.
 pub data Stretch { from: Size, to: Size } where from <= to
 
-// The first bird to reach a mark, and when it did. It holds the lead until someone reaches the next
-// mark, and `spent` adds up what all the holders so far did with their time in front.
-pub data Lead { bird: Size, time: Int, spent: Ledger }
+// The first bird to reach a mark, and when it did. `pacemaker` was in front on the way there, and
+// `spent` adds up what all the pacemakers so far did with their time in front.
+pub data Lead { bird: Size, time: Int, pacemaker: Size, spent: Ledger }
 
 pub type Standings { pub readonly birds: List<Bird>, pub readonly leads: List<Lead> }
   claim every mark in 0..@leads.size {
@@ -21,9 +24,14 @@ pub fn Standings.new(take birds: List<Bird>) -> Standings {
   var leads = List<Lead>()
   loop {
     (bird, time) = first_to(birds, leads.size) else break
-    previous = leads.last() else Lead { bird, time: 0, spent: Ledger {} }
-    in_front = birds[previous.bird].track.spent(Span { from: previous.time, to: time })
-    leads.push(Lead { bird, time, spent: previous.spent.plus(in_front) })
+    previous = leads.last() else Lead { bird, time: 0, pacemaker: bird, spent: Ledger {} }
+
+    // A leader that lands stays in front until it's passed, unless another was level with it.
+    was_level =
+      leads.is_empty() or birds[bird].passes[leads.size - 1] - previous.time <= negligible_seconds
+    pacemaker = if was_level { bird } else { previous.bird }
+    in_front = birds[pacemaker].track.spent(Span { from: previous.time, to: time })
+    leads.push(Lead { bird, time, pacemaker, spent: previous.spent.plus(in_front) })
   }
 
   Standings { birds, leads }
@@ -76,7 +84,7 @@ pub fn Standings.leader_silent_seconds(self, stretch: Stretch) -> Int {
   var seconds = 0
   for mark in stretch.from..stretch.to {
     in_front = Span { from: @leads[mark].time, to: @leads[mark + 1].time }
-    seconds += @birds[@leads[mark].bird].track.silent_seconds(in_front)
+    seconds += @birds[@leads[mark + 1].pacemaker].track.silent_seconds(in_front)
   }
 
   seconds

@@ -46,6 +46,20 @@ test "a leader that lands gives up its lead by resting, and not by slow flying" 
   expect standings.loss(1, Stretch { from: 10, to: 40 }) == Ledger { resting: -205, flying: 5 }
 }
 
+test "a bird that lands out of the leading flock doesn't count as the leader resting" {
+  lander = flight([:fly(100, 20, 0), :sit(500), :fly(100, 20, 0)])
+  standings = standings_of([lander, flight([:fly(200, 20, 0)])])
+  expect standings.loss(0, Stretch { from: 0, to: 40 }) == Ledger { resting: 500 }
+  expect standings.loss(1, Stretch { from: 0, to: 40 }) == Ledger {}
+}
+
+test "a leader's dropout is reported, and isn't a rest either" {
+  leader = flight([:fly(100, 20, 0), :silence(100, 0), :fly(100, 20, 0)])
+  standings = standings_of([leader, flight([:fly(800, 5, 0)])])
+  expect standings.leader_silent_seconds(Stretch { from: 0, to: 40 }) == 100
+  expect standings.loss(1, Stretch { from: 0, to: 40 }) == Ledger { flying: 500 }
+}
+
 test "a stretch is cut short where a record ends" {
   standings = against_steady_leader([:fly(100, 20, 0)])
   expect standings.covered(1, Stretch { from: 5, to: 90 }) == Stretch { from: 5, to: 20 }
