@@ -49,6 +49,8 @@ html, body { background: var(--desk) }
 .caption h2 { font-size: 1.2rem }
 .caption p { margin-right: auto; color: var(--muted-foreground) }
 
+.tools { display: flex; flex-wrap: wrap; align-self: center }
+
 .masthead { display: flex; flex-wrap: wrap; align-items: center; gap: 8px 12px; padding-block: 14px }
 .title { display: flex; align-items: center; gap: 8px; margin: 0 auto 0 0; color: var(--ink); font-weight: 600 }
 .title svg { width: 24px; height: 24px }

@@ -3,7 +3,7 @@ import widgets/tooltips
 import ./invented/scripts { Invented }
 import ./state
 import ./views/breakdown { Breakdown }
-import ./views/chart { Chart }
+import ./views/chart { Chart, ChartTools }
 import ./views/colors { color_of }
 import ./views/diary { Diary }
 import ./views/map { RouteMap }
@@ -27,6 +27,7 @@ view Page() {
           <header class="caption">
             <h2>"Gap to the leader"</h2>
             <p>"Drag the two cursors to see where the minutes went."</p>
+            <ChartTools/>
           </header>
           <Chart/>
           <header class="caption second">

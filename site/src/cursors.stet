@@ -3,6 +3,8 @@ import widgets/range_slider { Range }
 import ./drawing/frame { Frame }
 import ./rules/standings { Stretch }
 
+const narrowest_zoom_marks = 10
+
 // `anchor` is the cursor that stays put, and `before` is what to go back to if the drag is
 // canceled.
 type Drag { anchor: Int, before: Range }
@@ -10,12 +12,29 @@ type Drag { anchor: Int, before: Range }
 var range = Range { low: 0, high: 0 }
 var drag: Drag? = none
 
+// The stretch that fills the chart, if that isn't the whole course. The cursors are always in it.
+pub var zoom: Stretch? = none
+
 pub live stretch = Stretch { from: @range.low, to: @range.high }
 
 pub fn place(around: Stretch) {
   @range = Range { low: around.from, high: around.to }
   @drag = none
+  if @zoom is some(shown) and (around.from < shown.from or around.to > shown.to) { zoom_out() }
 }
+
+pub fn reset(whole: Stretch) {
+  zoom_out()
+  place(whole)
+}
+
+pub fn can_zoom_in(shown: Stretch) -> Bool {
+  @stretch != shown and @stretch.to - @stretch.from >= narrowest_zoom_marks
+}
+
+pub fn zoom_in() { @zoom = @stretch }
+
+fn zoom_out() { @zoom = none }
 
 // Picks up the nearer cursor. It may then be dragged past the other.
 pub fn grab(mark: Size) {

@@ -45,3 +45,28 @@ test "another race puts the cursors at its own ends" {
   tab.click("Yours")
   expect tab.is_visible("From 0 to 24 km") and tab.value("Second cursor") == "240"
 }
+
+test "zooming spreads the stretch over the chart, and changes no figure" {
+  tab = open_hand_race()
+  expect tab.is_disabled("Zoom to cursors") and tab.is_disabled("Whole race")
+  set_cursors(tab, 100, 105)
+  expect tab.is_disabled("Zoom to cursors")
+  set_cursors(tab, 100, 200)
+  figures = tab.texts(css(".causes strong"))
+  tab.click("Zoom to cursors")
+  ticks = tab.texts(css(".tick.distance"))
+  expect ticks.first() == "10 km" and ticks.last() == "20 km"
+  expect tab.texts(css(".causes strong")) == figures and tab.count(css(".marker")) == 0
+  tab.click("Whole race")
+  expect tab.value("First cursor") == "0" and tab.value("Second cursor") == "240"
+  expect tab.count(css(".marker")) == 3
+}
+
+test "a moment outside the zoom, or another race, zooms back out" {
+  target = each(css(".what", text: "got home"), "Quiévrain")
+  tab = open_hand_race()
+  set_cursors(tab, 100, 200)
+  tab.click("Zoom to cursors")
+  tab.click(target)
+  expect tab.texts(css(".tick.distance")).first() == "0 km"
+}

@@ -14,6 +14,7 @@ pub var invented: Invented? = if @own_race is none { :noyon } else { none }
 pub var race: Race = @own_race else invent(:noyon)
 pub var chosen: Size = last_home(@race)
 
+var magnifies = false
 var window_width = Window.size().0
 
 // This follows the layout in style.css, so that the drawings' text keeps its size.
@@ -23,10 +24,10 @@ live chart_width = if @window_width >= 1100 {
   max(@window_width - 40, 280)
 }
 
-pub live frame = Frame(@race, @race.whole(), F64(@chart_width))
+pub live frame = Frame(@race, cursors.zoom else @race.whole(), F64(@chart_width), @magnifies)
 pub live ground = Ground(@race, @frame)
 
-task place_first_cursors { cursors.place(@race.whole()) }
+task place_first_cursors { cursors.reset(@race.whole()) }
 
 task follow_window {
   loop {
@@ -52,6 +53,8 @@ pub fn open_own() {
 
 pub fn choose(bird: Size) { @chosen = bird }
 
+pub fn toggle_magnifying() { @magnifies = not @magnifies }
+
 pub fn examine(moment: Event) {
   choose(moment.bird)
   cursors.place(moment.surroundings(@race))
@@ -60,7 +63,7 @@ pub fn examine(moment: Event) {
 fn show(take next: Race) {
   @race = next
   @chosen = last_home(@race)
-  cursors.place(@race.whole())
+  cursors.reset(@race.whole())
 }
 
 fn invent(which: Invented) -> Race {

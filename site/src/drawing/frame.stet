@@ -4,16 +4,28 @@ import ../rules/point { Point }
 import ../rules/standings { Stretch }
 import ./scale { Scale }
 
-pub data Frame { width: F64, height: F64, shown: Stretch, distance: Scale, gap: Scale }
+const round_gaps = [15, 30, 60, 120, 300, 600, 1800, 3600, 7200, 21_600, 86_400]
 
-pub fn Frame.new(race: Race, shown: Stretch, width: F64) -> Frame {
+// One bird that's hours late would flatten all the others. With `magnifies`, the axis goes by the
+// square root of the gap, which gives the front of the race more room.
+pub data Frame {
+  width: F64,
+  height: F64,
+  shown: Stretch,
+  magnifies: Bool,
+  distance: Scale,
+  gap: Scale,
+}
+
+pub fn Frame.new(race: Race, shown: Stretch, width: F64, magnifies: Bool) -> Frame {
   height = if is_roomy(width) { 440.0 } else { 360.0 }
   right = width - if is_roomy(width) { 112.0 } else { 14.0 }
-  deepest = F64(max(60, widest_gap(race, shown)))
+  deepest = depth(max(60, widest_gap(race, shown)), magnifies)
   Frame {
     width,
     height,
     shown,
+    magnifies,
     distance: Scale { low: F64(shown.from), high: F64(shown.to), start: 58.0, end: right },
     gap: Scale { low: 0.0, high: deepest, start: 44.0, end: height - 48.0 },
   }
@@ -21,7 +33,7 @@ pub fn Frame.new(race: Race, shown: Stretch, width: F64) -> Frame {
 
 pub fn Frame.x(self, mark: Int) -> F64 { @distance.pixel(F64(mark)) }
 
-pub fn Frame.y(self, gap: Int) -> F64 { @gap.pixel(F64(gap)) }
+pub fn Frame.y(self, gap: Int) -> F64 { @gap.pixel(depth(gap, @magnifies)) }
 
 // Returns the mark that's nearest to a pointer `share` of the way across the drawing.
 pub fn Frame.mark_at(self, share: F64) -> Size {
@@ -46,7 +58,17 @@ pub fn Frame.mark_ticks(self) -> List<Int> {
 }
 
 pub fn Frame.gap_ticks(self) -> List<Int> {
-  @gap.ticks([15, 30, 60, 120, 300, 600, 1800, 3600, 7200, 21_600, 86_400], 42.0)
+  if not @magnifies { return @gap.ticks(round_gaps, 42.0) }
+  var ticks: List<Int> = [0]
+  for gap in round_gaps {
+    if @y(ticks[ticks.size - 1]) + 32.0 <= @y(gap) <= @gap.end { ticks.push(gap) }
+  }
+
+  ticks
+}
+
+fn depth(gap: Int, magnifies: Bool) -> F64 {
+  if magnifies { F64(gap).sqrt() } else { F64(gap) }
 }
 
 fn is_roomy(width: F64) -> Bool { width >= 600.0 }

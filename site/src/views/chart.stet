@@ -1,4 +1,5 @@
 // The braided chart of each bird's gap to the leader.
+import icons { Icon }
 import ../cursors
 import ../drawing/braid { Strand, strands }
 import ../drawing/frame { Frame }
@@ -25,6 +26,32 @@ pub view Chart() {
     if state.frame.has_names() { <Names lines={@lines} frame={state.frame}/> }
   </Plot>
   <Legend/>
+}
+
+pub view ChartTools() {
+  <div class="tools">
+    <button
+      class="ghost small"
+      disabled={not cursors.can_zoom_in(state.frame.shown)}
+      on.click={cursors.zoom_in()}
+    >
+      <Icon name={icons.zoom_in}/>"Zoom to cursors"
+    </button>
+    <button
+      class="ghost small"
+      disabled={cursors.stretch == state.race.whole()}
+      on.click={cursors.reset(state.race.whole())}
+    >
+      <Icon name={icons.move_horizontal}/>"Whole race"
+    </button>
+    <button
+      class="ghost small"
+      aria-pressed={state.frame.magnifies}
+      on.click={state.toggle_magnifying()}
+    >
+      <Icon name={icons.unfold_vertical}/>"Magnify small gaps"
+    </button>
+  </div>
 }
 
 view Axes(frame: Frame) {

@@ -1,7 +1,7 @@
 // These read the drawing back against the labels on its own axes.
 import test_tabs { BrowserTab, css, open_tab, wait }
 import ../hand_race { choose_bird, open_hand_race }
-import ./readback { path_points, read_off, translation }
+import ./readback { path_points, read_off, tick, translation }
 
 with test_tabs
 
@@ -61,4 +61,13 @@ test "a marker says what it is, and a click measures it" {
 test "every scripted split and reunion from Noyon is marked" {
   tab = open_tab("/")
   expect tab.count(css(".marker .kind-split")) == 6 and tab.count(css(".marker .kind-reunion")) == 3
+}
+
+test "magnifying small gaps moves the lines and the axis together" {
+  tab = open_hand_race()
+  before = tick(tab, "+10 min").y
+  tab.click("Magnify small gaps")
+  expect tick(tab, "+10 min").y > before
+  expect line(tab, ".bird-2 .seen")
+    .any(((km, minutes)) => km.to_fixed(1) == "16.8" and minutes.to_fixed(2) == "10.00")
 }
