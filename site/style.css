@@ -152,6 +152,19 @@ html, body { background: var(--desk) }
 .diary small { color: var(--muted-foreground) }
 .what::first-letter { text-transform: uppercase }
 
+/* The replay. */
+
+.playback { display: flex; align-items: center; gap: 12px; padding: 12px 6px 2px }
+.playback button:first-child { min-width: 6.5em }
+.playback input { flex: 1; min-width: 0 }
+.now { font-variant-numeric: tabular-nums }
+.parties { display: flex; flex-wrap: wrap; align-content: start; gap: 6px; min-height: 4rem; margin: 8px 6px 0; padding: 0; list-style: none }
+.parties li { margin: 0; padding: 4px 10px; border-radius: 14px; background: var(--desk); font-size: 0.8rem }
+.parties .ring { vertical-align: -1px }
+.flyer { fill: var(--bird); stroke: var(--paper); stroke-width: 2.5; paint-order: stroke; pointer-events: none }
+.flyer.is-unseen { opacity: 0.3 }
+.flyer.is-home { display: none }
+
 /* The team. */
 
 .team { --background: var(--paper); padding-inline: 18px }

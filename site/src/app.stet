@@ -8,6 +8,7 @@ import ./views/colors { color_of }
 import ./views/diary { Diary }
 import ./views/map { RouteMap }
 import ./views/paste { PasteButton }
+import ./views/playback { Playback }
 import ./views/team { Team }
 import ./words { clock }
 
@@ -35,6 +36,7 @@ view Page() {
             <p>"How far left or right of the direct line each bird flew."</p>
           </header>
           <RouteMap/>
+          <Playback/>
         </section>
         <aside aria-label="The chosen bird"><Breakdown/><Diary/></aside>
         <Team/>

@@ -5,6 +5,7 @@ import ./drawing/ground { Ground }
 import ./events { Event }
 import ./invented/scripts { Invented }
 import ./race { Race }
+import ./replay
 import ./saved { Pasted }
 
 pub var own_race: Race? = Race.from_text(saved.pasted.records, saved.pasted.loft) catch _ { none }
@@ -61,6 +62,7 @@ pub fn examine(moment: Event) {
 }
 
 fn show(take next: Race) {
+  replay.stop()
   @race = next
   @chosen = last_home(@race)
   cursors.reset(@race.whole())

@@ -8,6 +8,7 @@ import ../state
 import ../words { km }
 import ./colors { color_of }
 import ./markers { Legend, Markers }
+import ./playback { BirdsOnChart }
 import ./plot { CursorLines, Plot }
 
 pub view Chart() {
@@ -23,6 +24,7 @@ pub view Chart() {
     <Braid lines={@lines}/>
     <CursorLines height={state.frame.height - 24.0}/>
     <Markers/>
+    <BirdsOnChart/>
     if state.frame.has_names() { <Names lines={@lines} frame={state.frame}/> }
   </Plot>
   <Legend/>

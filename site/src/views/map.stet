@@ -4,6 +4,7 @@ import ../rules/bird { mark_meters }
 import ../state
 import ../words { km }
 import ./colors { color_of }
+import ./playback { BirdsOnMap }
 import ./plot { CursorLines, Plot }
 
 pub view RouteMap() {
@@ -34,6 +35,7 @@ pub view RouteMap() {
           <path class="silent" d={route.silent}/>
         </g>
       }
+      <BirdsOnMap/>
     </svg>
     <CursorLines height={ground_height}/>
   </Plot>

@@ -1,0 +1,38 @@
+// Who was with whom at one moment of the race.
+import ./race { Race }
+import ./rules/flocking { grouping_at }
+
+pub table Status | label: Str {
+  flock          | "Flock"
+  alone          | "Alone"
+  landed         | "Landed"
+  unseen         | "No signal"
+  home           | "Home"
+}
+
+pub data Party { status: Status, birds: List<Size> }
+
+// Each flock is a party, and the other birds are listed by their status.
+pub fn parties_at(race: Race, time: Int) -> List<Party> {
+  grouping = grouping_at(race.eras, time)
+  birds = List.filled_by(race.birds().size, bird => Size(bird))
+  parties = birds.group_by(bird => {
+    status = status_at(race, bird, time)
+    (status, if status == :flock { grouping.flock_of(bird).first() } else { none })
+  })
+
+  parties.map((key, members) => Party { status: key.0, birds: members })
+}
+
+pub fn status_at(race: Race, bird: Size, time: Int) -> Status {
+  if race.arrival(bird) is some(arrival) and arrival <= time { return :home }
+  match race.birds()[bird].track.sighting(time) {
+    :unseen => :unseen
+    :landed(_) => :landed
+    :flying(_) => if grouping_at(race.eras, time).flock_of(bird).is_empty() {
+      :alone
+    } else {
+      :flock
+    }
+  }
+}
