@@ -32,8 +32,8 @@ html, body { background: var(--desk) }
 
 .page { max-width: 1560px; margin-inline: auto; padding: 0 24px 48px }
 .page main { display: grid; grid-template-columns: minmax(0, 1fr); gap: 14px }
-.workbench { display: grid; grid-template-columns: minmax(0, 1fr) 330px; grid-template-rows: auto 1fr; align-items: start; gap: 16px }
-.workbench aside { display: grid; grid-row: span 2; gap: 16px }
+.workbench { display: grid; grid-template-columns: minmax(0, 1fr) 330px; align-items: start; gap: 16px }
+.workbench > div { display: grid; grid-template-columns: minmax(0, 1fr); gap: 16px }
 
 .paper {
   padding: 12px;
@@ -45,7 +45,6 @@ html, body { background: var(--desk) }
 .paper p, .paper h2 { margin: 0 }
 .paper h2 { color: var(--ink); font-family: var(--font-heading) }
 .caption { display: flex; flex-wrap: wrap; align-items: baseline; gap: 4px 12px; padding: 2px 6px 8px }
-.caption.second { margin-top: 12px; padding-top: 12px; border-top: 1px solid var(--rule) }
 .caption h2 { font-size: 1.2rem }
 .caption p { margin-right: auto; color: var(--muted-foreground) }
 
@@ -75,6 +74,10 @@ html, body { background: var(--desk) }
 @media (width < 1100px) {
   .page { padding-inline: 10px }
   .workbench { grid-template-columns: minmax(0, 1fr) }
+
+  /* The figures go right under the chart, where they can be seen while a cursor is dragged. */
+  .workbench > div { display: contents }
+  .gaps, .breakdown { order: -1 }
 }
 
 /* The chart. */
@@ -91,7 +94,7 @@ html, body { background: var(--desk) }
 .strand .silent { stroke-dasharray: 0.1 5 }
 .glow { fill: none; stroke: var(--bird); stroke-width: 11; stroke-linejoin: round; opacity: 0.14 }
 
-.name { fill: var(--bird); dominant-baseline: central; cursor: pointer }
+.name { fill: var(--bird); stroke: var(--paper); stroke-width: 3; paint-order: stroke; dominant-baseline: central; cursor: pointer }
 .name.chosen { font-weight: 700 }
 
 /* The map. */
@@ -167,7 +170,9 @@ html, body { background: var(--desk) }
 
 /* The team. */
 
-.team { --background: var(--paper); padding-inline: 18px }
+.team { padding-inline: 18px }
+.team tr { --row-background: var(--paper) }
+.team th { background: var(--paper) }
 .team .caption { padding-inline: 0 }
 .team td { font-variant-numeric: tabular-nums }
 .team td button { display: flex; align-items: center; gap: 8px }
@@ -175,6 +180,12 @@ html, body { background: var(--desk) }
 .team td.lost { width: 24%; font-weight: 600 }
 .team td.silence { color: var(--muted-foreground) }
 .with-bar { display: grid; grid-template-columns: minmax(60px, 1fr) 4.5em; align-items: center }
+
+/* How it's worked out. */
+
+.method { display: grid; grid-template-columns: repeat(auto-fit, minmax(15rem, 1fr)); gap: 16px 32px; padding: 20px 6px 0 }
+.method h2 { margin: 0 0 4px; color: var(--ink); font: 600 1.1rem var(--font-heading) }
+.method p { margin: 0; color: var(--muted-foreground) }
 
 /* Pasting. */
 

@@ -7,6 +7,7 @@ import ./views/chart { Chart, ChartTools }
 import ./views/colors { color_of }
 import ./views/diary { Diary }
 import ./views/map { RouteMap }
+import ./views/method { Method }
 import ./views/paste { PasteButton }
 import ./views/playback { Playback }
 import ./views/team { Team }
@@ -24,23 +25,10 @@ view Page() {
       }
       <BirdPicker/>
       <div class="workbench">
-        <section class="paper" aria-label="Chart">
-          <header class="caption">
-            <h2>"Gap to the leader"</h2>
-            <p>"Drag the two cursors to see where the minutes went."</p>
-            <ChartTools/>
-          </header>
-          <Chart/>
-          <header class="caption second">
-            <h2>"From above"</h2>
-            <p>"How far left or right of the direct line each bird flew."</p>
-          </header>
-          <RouteMap/>
-          <Playback/>
-        </section>
-        <aside aria-label="The chosen bird"><Breakdown/><Diary/></aside>
-        <Team/>
+        <div><ChartCard/><MapCard/><Team/></div>
+        <div><Breakdown/><Diary/></div>
       </div>
+      <Method/>
     </main>
     <tooltips.Tooltips/>
   </div>
@@ -99,4 +87,26 @@ view BirdPicker() {
       </button>
     }
   </div>
+}
+
+view ChartCard() {
+  <section class="paper gaps" aria-label="Chart">
+    <header class="caption">
+      <h2>"Gap to the leader"</h2>
+      <p>"Drag the two cursors to see where the minutes went."</p>
+      <ChartTools/>
+    </header>
+    <Chart/>
+  </section>
+}
+
+view MapCard() {
+  <section class="paper" aria-label="Map">
+    <header class="caption">
+      <h2>"From above"</h2>
+      <p>"How far left or right of the direct line each bird flew."</p>
+    </header>
+    <RouteMap/>
+    <Playback/>
+  </section>
 }

@@ -18,3 +18,11 @@ test "another race starts afresh, even if it has fewer birds" {
   expect tab.count(css(".chart .seen")) == 6
   expect tab.texts(css(".name.chosen")) == ["Den Dikke"]
 }
+
+test "the page fits a phone, with the figures right under the chart" {
+  set_time_limit(120s)
+  tab = open_tab("/")
+  tab.resize(360, 800)
+  expect not tab.overflows_horizontally(css("html"))
+  expect tab.bounding_box(css(".breakdown")).y < tab.bounding_box(css(".map")).y
+}

@@ -15,7 +15,7 @@ const easing_knots = 3
 
 // One bird's line, as SVG paths. `over` repeats the parts of `seen` that pass in front of the
 // other strands, and `silent` has the parts that are only estimated.
-pub data Strand { key bird: Size, seen: Text, over: Text, silent: Text, last_gap: Int }
+pub data Strand { key bird: Size, seen: Text, over: Text, silent: Text, end: Point }
 
 // `sway.y` is how far a strand is moved down from its true gap, and `sway.x` is how far it comes
 // toward the reader.
@@ -43,6 +43,7 @@ fn strand(race: Race, frame: Frame, bird: Size, knots: [Knot]) -> Strand {
       == 0
   })
 
+  last = knots[knots.size - 1].mark
   Strand {
     bird,
     seen: path_through(points, is_seen),
@@ -51,7 +52,7 @@ fn strand(race: Race, frame: Frame, bird: Size, knots: [Knot]) -> Strand {
       List.filled_by(is_seen.size, i => is_seen[i] and knots[i].sway.x > 1.0),
     ),
     silent: path_through(points, is_seen.map(it => not it)),
-    last_gap: race.standings.gap(bird, knots[knots.size - 1].mark),
+    end: Point { x: frame.x(last), y: frame.y(race.standings.gap(bird, last)) },
   }
 }
 

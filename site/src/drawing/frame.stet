@@ -26,7 +26,7 @@ pub fn Frame.new(race: Race, shown: Stretch, width: F64, magnifies: Bool) -> Fra
     height,
     shown,
     magnifies,
-    distance: Scale { low: F64(shown.from), high: F64(shown.to), start: 58.0, end: right },
+    distance: Scale { low: F64(shown.from), high: F64(shown.to), start: 62.0, end: right },
     gap: Scale { low: 0.0, high: deepest, start: 44.0, end: height - 48.0 },
   }
 }

@@ -65,13 +65,13 @@ view Axes(frame: Frame) {
   for gap in frame.gap_ticks() {
     y = frame.y(gap)
     <line class="rule" x1={frame.distance.start} x2={frame.distance.end} y1={y} y2={y}/>
-    <text class="tick gap" x={frame.distance.start - 8.0} y={y}>{gap_label(gap)}</text>
+    <text class="tick gap" x={frame.distance.start - 11.0} y={y}>{gap_label(gap)}</text>
   }
 }
 
 fn gap_label(seconds: Int) -> Text {
   if seconds == 0 { return "Leader" }
-  if seconds % 3600 == 0 { return "+{seconds / 3600} h" }
+  if seconds % 3600 == 0 and seconds >= 6 * 3600 { return "+{seconds / 3600} h" }
   if seconds % 60 == 0 { "+{seconds / 60} min" } else { "+{seconds} s" }
 }
 
@@ -96,13 +96,13 @@ view Braid(lines: [Strand]) {
 // If the names don't all fit, only the chosen bird has one.
 view Names(lines: [Strand], frame: Frame) {
   live named = lines.filter(line => lines.size <= 26 or line.bird == state.chosen)
-  live heights = spread(@named.map(line => frame.y(line.last_gap)), 15.0, frame.height - 30.0)
+  live heights = spread(@named.map(line => line.end.y), 15.0, frame.height - 30.0)
 
   for i, line in @named {
     <text
       class="name bird-{color_of(line.bird)}"
       class.chosen={line.bird == state.chosen}
-      x={frame.distance.end + 14.0}
+      x={line.end.x + 14.0}
       y={@heights[i]}
       role="presentation"
       on.pointerdown={event.stop_propagation()}

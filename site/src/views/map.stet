@@ -20,7 +20,7 @@ pub view RouteMap() {
     for meters in state.ground.sideways_ticks() {
       y = state.ground.sideways.pixel(F64(meters))
       <line class="rule" class.direct={meters == 0} x1={left} x2={right} y1={y} y2={y}/>
-      <text class="tick gap" x={left - 8.0} y={y}>{sideways_label(meters)}</text>
+      <text class="tick gap" x={left - 11.0} y={y}>{sideways_label(meters)}</text>
     }
     // An inner svg hides whatever is beyond the ends of the axis.
     <svg
