@@ -26,3 +26,8 @@ test "the page fits a phone, with the figures right under the chart" {
   expect not tab.overflows_horizontally(css("html"))
   expect tab.bounding_box(css(".breakdown")).y < tab.bounding_box(css(".map")).y
 }
+
+test "random use doesn't break the page" {
+  set_time_limit(120s)
+  open_tab("/").run_random_steps(60)
+}

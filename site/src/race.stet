@@ -33,6 +33,7 @@ pub type Refusal =
   | unreadable(BadLine)
   | bad_loft
   | too_many_birds
+  | has_ride
   | too_near
   | too_far
   | too_long
@@ -45,6 +46,8 @@ pub fn Refusal.message(self) -> Text {
     :bad_loft => "Write the loft as a latitude and a longitude, such as 51.1172, 4.6583."
     :too_many_birds => "The chart has room for {most_birds} birds, and these records have more."
     :too_near => "These records start within 1 km of the loft. Leave out the ride to the release, or check the loft's position."
+    :has_ride =>
+      "Most of these birds first go far away from the loft. Leave out the ride to the release."
     :too_far => "The loft is over 2,000 km from the release. Are its latitude and longitude the right way round?"
     :too_long =>
       "These records run for over {most_days} days. Paste one race at a time, and check the dates."
@@ -63,6 +66,10 @@ pub fn Race.new(records: Records, loft: Place? = none) -> Race {
   course = Course.find(logbooks, loft)
   if course.meters() < 1000.0 { fail Refusal.too_near }
   if course.meters() > 2_000_000.0 { fail Refusal.too_far }
+  if 2 * logbooks.count(logbook => course.has_ride(logbook)) > logbooks.size {
+    fail Refusal.has_ride
+  }
+
   birds = starters(logbooks, course, edit notes)
   duration = birds.map(bird => bird.track.span().to).max() else fail Refusal.no_fixes
   if duration > most_days * 86_400 { fail Refusal.too_long }

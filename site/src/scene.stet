@@ -24,15 +24,20 @@ pub fn parties_at(race: Race, time: Int) -> List<Party> {
   parties.map((key, members) => Party { status: key.0, birds: members })
 }
 
+// Flocks only change at a tick, so one may still list a bird that has since landed or gone silent.
 pub fn status_at(race: Race, bird: Size, time: Int) -> Status {
+  own = status_by_itself(race, bird, time)
+  if own != :alone { return own }
+  flock = grouping_at(race.eras, time).flock_of(bird)
+  has_company = flock.any(mate => mate != bird and status_by_itself(race, mate, time) == :alone)
+  if has_company { :flock } else { :alone }
+}
+
+fn status_by_itself(race: Race, bird: Size, time: Int) -> Status {
   if race.arrival(bird) is some(arrival) and arrival <= time { return :home }
   match race.birds()[bird].track.sighting(time) {
     :unseen => :unseen
     :landed(_) => :landed
-    :flying(_) => if grouping_at(race.eras, time).flock_of(bird).is_empty() {
-      :alone
-    } else {
-      :flock
-    }
+    :flying(_) => :alone
   }
 }

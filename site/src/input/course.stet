@@ -28,6 +28,12 @@ pub fn Course.finish(self) -> Size {
   ((@meters() - home_meters) / F64(mark_meters)).floor().to_int_clamped(0, 1_000_000)
 }
 
+// A record that starts at the club, and goes on in the truck, would make the club the release.
+pub fn Course.has_ride(self, logbook: Logbook) -> Bool {
+  too_far = 2.0 * @meters() + 10_000.0
+  logbook.readings.any(reading => reading.place.meters_to(@loft) > too_far)
+}
+
 // This projection keeps every distance from the loft exact.
 pub fn Course.project(self, place: Place) -> Point {
   turn = @loft.bearing_to(place) - @loft.bearing_to(@release.place)
