@@ -60,7 +60,7 @@ html, body { background: var(--desk) }
 .facts dt { color: var(--muted-foreground); font-size: 0.8rem }
 .facts dd { margin: 0; color: var(--ink); font: 600 1.35rem var(--font-heading) }
 
-.birds { display: flex; flex-wrap: wrap; gap: 6px }
+.birds { display: flex; flex-wrap: wrap; gap: 6px; max-height: 8.4rem; margin: -4px; padding: 4px; overflow: auto }
 .birds button { border-radius: 99px; background: var(--paper) }
 
 .birds [aria-pressed="true"] {

@@ -3,7 +3,7 @@ import ./account { account_for }
 import ./drawing/braid { strands }
 import ./drawing/frame { Frame }
 import ./drawing/ground { Ground }
-import ./drawing/markers { place_markers }
+import ./drawing/markers { all_events, place_markers }
 import ./events { diary }
 import ./input/northward { north }
 import ./input/records { Logbook, Reading, Records, write_records }
@@ -65,7 +65,8 @@ test "any race that's accepted can be told and drawn" (
 
   frame = Frame(race, race.whole(), 300.0, magnifies)
   expect strands(race, frame).all(strand => not strand.seen.lower_ascii().contains("nan"))
-  expect place_markers(race, frame).all(marker => 0.0 <= marker.at.y <= frame.height)
+  markers = place_markers(race, frame, all_events(race))
+  expect markers.all(marker => 0.0 <= marker.at.y <= frame.height)
   expect frame.gap_ticks().has(0) and Ground(race, frame).sideways_ticks().has(0)
 }
 

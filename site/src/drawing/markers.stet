@@ -9,9 +9,11 @@ const badge_pixels = 17.0
 // Events of one kind that would cover each other share a marker, as when a whole flock lands.
 pub data Marker { at: Point, events: List<Event> } where not events.is_empty()
 
-pub fn place_markers(race: Race, frame: Frame) -> List<Marker> {
+pub fn place_markers(race: Race, frame: Frame, events: [Event]) -> List<Marker> {
   var markers = List<Marker>()
-  for event in marked_events(race) {
+  for event in events {
+    // The line itself shows these.
+    if event.kind is :dropout | :home { continue }
     at = frame.point_at(race, event.bird, (event.span.from + event.span.to) / 2) else continue
     if edit markers.first_where(it => it.events[0].kind == event.kind and it.covers(at))
         is some(marker) {
@@ -43,12 +45,12 @@ pub fn Marker.event_for(self, chosen: Size) -> Event {
 
 fn Marker.covers(self, at: Point) -> Bool { @at.distance_to(at) < badge_pixels }
 
-// A line itself shows its dropouts and its arrival. A meeting goes on its smallest party's line.
-fn marked_events(race: Race) -> List<Event> {
+// Each meeting comes once, on its smallest party's line.
+pub fn all_events(race: Race) -> List<Event> {
   own = List.filled_by(race.birds().size, bird => doings(race, bird)).flatten()
   meetings = race.meetings.filter_map(meeting => {
     meeting_for(race, meeting, meeting.parties[meeting.parties.size - 1][0])
   })
 
-  own.filter(event => event.kind is not (:dropout | :home)) + meetings
+  own + meetings
 }

@@ -9,9 +9,10 @@ pub const negligible_seconds = 15
 // The part of the course between two marks.
 pub data Stretch { from: Size, to: Size } where from <= to
 
-// The first bird to reach a mark, and when it did. `pacemaker` was in front on the way there, and
-// `spent` adds up what all the pacemakers so far did with their time in front.
-pub data Lead { bird: Size, time: Int, pacemaker: Size, spent: Ledger }
+// The first bird to reach a mark, and when it did. A pacemaker was in front on the way to each
+// mark, and `spent` adds up what all the pacemakers so far did with their time in front. `silent`
+// is the part of that time that their trackers missed.
+pub data Lead { bird: Size, time: Int, spent: Ledger = Ledger {}, silent: Int = 0 }
 
 pub type Standings { pub readonly birds: List<Bird>, pub readonly leads: List<Lead> }
   claim every mark in 0..@leads.size {
@@ -24,14 +25,16 @@ pub fn Standings.new(take birds: List<Bird>) -> Standings {
   var leads = List<Lead>()
   loop {
     (bird, time) = first_to(birds, leads.size) else break
-    previous = leads.last() else Lead { bird, time: 0, pacemaker: bird, spent: Ledger {} }
+    previous = leads.last() else Lead { bird, time: 0 }
 
     // A leader that lands stays in front until it's passed, unless another was level with it.
     was_level =
       leads.is_empty() or birds[bird].passes[leads.size - 1] - previous.time <= negligible_seconds
     pacemaker = if was_level { bird } else { previous.bird }
-    in_front = birds[pacemaker].track.spent(Span { from: previous.time, to: time })
-    leads.push(Lead { bird, time, pacemaker, spent: previous.spent.plus(in_front) })
+    track = birds[pacemaker].track
+    in_front = Span { from: previous.time, to: time }
+    silent = previous.silent + track.silent_seconds(in_front)
+    leads.push(Lead { bird, time, spent: previous.spent.plus(track.spent(in_front)), silent })
   }
 
   Standings { birds, leads }
@@ -81,13 +84,7 @@ pub fn Standings.lost_in_silence(self, bird: Size, stretch: Stretch) -> Int {
 }
 
 pub fn Standings.leader_silent_seconds(self, stretch: Stretch) -> Int {
-  var seconds = 0
-  for mark in stretch.from..stretch.to {
-    in_front = Span { from: @leads[mark].time, to: @leads[mark + 1].time }
-    seconds += @birds[@leads[mark + 1].pacemaker].track.silent_seconds(in_front)
-  }
-
-  seconds
+  @leads[stretch.to].silent - @leads[stretch.from].silent
 }
 
 // A tie goes to the bird that's listed first.

@@ -71,7 +71,7 @@ view Axes(frame: Frame) {
 
 fn gap_label(seconds: Int) -> Text {
   if seconds == 0 { return "Leader" }
-  if seconds % 3600 == 0 and seconds >= 6 * 3600 { return "+{seconds / 3600} h" }
+  if seconds % 3600 == 0 and seconds > 3600 { return "+{seconds / 3600} h" }
   if seconds % 60 == 0 { "+{seconds / 60} min" } else { "+{seconds} s" }
 }
 

@@ -1,6 +1,6 @@
 // These read the drawing back against the labels on its own axes.
 import test_tabs { BrowserTab, css, open_tab, wait }
-import ../hand_race { choose_bird, open_hand_race }
+import ../hand_race { choose_bird, open_hand_race, paste_race, row }
 import ./readback { path_points, read_off, tick, translation }
 
 with test_tabs
@@ -70,4 +70,22 @@ test "magnifying small gaps moves the lines and the axis together" {
   expect tick(tab, "+10 min").y > before
   expect line(tab, ".bird-2 .seen")
     .any(((km, minutes)) => km.to_fixed(1) == "16.8" and minutes.to_fixed(2) == "10.00")
+}
+
+test "a crowded chart keeps the chosen bird's markers and name" {
+  // Each of 40 birds rests for five minutes, in a place of its own.
+  var records = ""
+  for bird in 1..=40 {
+    for minute in 0..=55 {
+      records.add(row("B{bird}", minute, min(24_250, 500 * (minute - (minute - bird).clamp(0, 5)))))
+    }
+  }
+
+  tab = open_tab("/")
+  paste_race(tab, records)
+  choose_bird(tab, "B20")
+  expect tab.is_visible("Only the chosen bird's markers fit.")
+    and tab.texts(css(".name")) == ["B20"]
+  expect tab.attribute(css(".marker:has(.kind-rest)"), "data-tip")
+    == "B20 landed, and rested for 5:00."
 }

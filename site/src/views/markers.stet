@@ -1,10 +1,20 @@
 // The badges on the chart, and the key to them. The diary offers the same events to the keyboard.
-import ../drawing/markers { place_markers }
-import ../events { Kind }
+import ../drawing/markers { all_events, place_markers }
+import ../events { Kind, diary }
 import ../state
 import ./badges { Badge, InlineBadge }
 
-live placed = place_markers(state.race, state.frame)
+// Any more would bury the lines.
+const most_markers = 32
+
+live for_all = place_markers(state.race, state.frame, all_events(state.race))
+live is_crowded = @for_all.size > most_markers
+
+live placed = if @is_crowded {
+  place_markers(state.race, state.frame, diary(state.race, state.chosen))
+} else {
+  @for_all
+}
 
 pub view Markers() {
   for i, marker in @placed key i {
@@ -39,5 +49,6 @@ pub view Legend() {
       </svg>
       {Kind.dropout.label}
     </li>
+    if @is_crowded { <li>"Only the chosen bird's markers fit."</li> }
   </ul>
 }
