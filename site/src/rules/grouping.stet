@@ -8,7 +8,7 @@ pub type Grouping { pub readonly flocks: List<List<Size>> }
       every bird in @flocks[earlier] { not @flocks[later].has(bird) }
     }
   }
-  claim every flock in @flocks { flock.size >= 2 }
+  claim every flock in @flocks { flock.size >= 2 and is_rising(flock) }
 
 // A flock is all the birds that a chain of bonds holds together.
 pub fn Grouping.new(bird_count: Size, bonds: [Bond]) -> Grouping {
@@ -45,6 +45,10 @@ pub spec fn is_held_together(flock: [Size], bonds: [Bond]) -> Bool {
   }
 }
 
+spec fn is_rising(birds: [Size]) -> Bool {
+  every i in 1..birds.size { birds[i - 1] < birds[i] }
+}
+
 spec fn cuts_no_bond(side: Set<Int>, bonds: [Bond]) -> Bool {
   every bond in bonds { side.has(bond.a) == side.has(bond.b) }
 }
@@ -78,6 +82,7 @@ spec fn stay_on_their_side(labels: [Int], bonds: [Bond]) -> Bool {
 
 fn labeled(labels: [Int], wanted: Int) -> List<Size> {
   claim every bird in result { bird < labels.size and labels[bird] == wanted }
+  claim is_rising(result)
 
   var birds = List<Size>()
   for bird, label in labels {

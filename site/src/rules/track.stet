@@ -17,6 +17,9 @@ pub type Track {
   claim not @fixes.is_empty()
   // A tracker dropout is never called a rest.
   claim every rest in @rests { is_recorded(rest, @fixes, @patience) }
+  claim every rest in @rests {
+    every dropout in @dropouts { rest.to <= dropout.from or dropout.to <= rest.from }
+  }
 
 // A bird is unseen during a dropout, and outside its record.
 pub type Sighting = unseen | landed(Point) | flying(Point)
