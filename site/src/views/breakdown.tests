@@ -1,5 +1,6 @@
 import test_tabs { BrowserTab, css, open_tab }
 import ../hand_race { choose_bird, open_hand_race, paste_race, row, set_cursors }
+import ./readback { bar_widths }
 
 with test_tabs
 
@@ -10,6 +11,7 @@ test "the whole race's loss is divided into its three kinds" {
   expect figures(tab) == ["12:00 min lost", "+5:00", "+4:00", "+3:00"]
   expect tab.texts(css(".causes li > span")) == ["Resting", "Wandering", "Slower flying"]
   expect tab.texts(css(".details dd")) == ["0:00 → 12:00", "750 m/min", "1200 m/min"]
+  expect bar_widths(tab, ".causes CAUSE .bar span") == ["41%", "33%", "25%"]
   expect tab.count(css(".caveat")) == 0
 }
 
@@ -67,4 +69,22 @@ test "the verdict names the largest figure, even if a little of that was in a dr
   tab = open_tab("/")
   expect tab.has_text(css(".breakdown"), "Its tracker was silent")
   expect tab.is_visible("It lost most by plain slower flying.")
+}
+
+test "time is won back while the leader rests" {
+  // Hare is 5 minutes ahead at 6 km, and then sits there for 8.
+  var records = ""
+  for minute in 0..=21 {
+    hare = 1200 * (minute - (minute - 5).clamp(0, 8))
+    records.add(row("Hare", minute, if hare == 6000 { 6001 } else { min(hare, 12_250) }))
+    records.add(row("Tortoise", minute, min(600 * minute, 12_250)))
+  }
+
+  tab = open_tab("/")
+  paste_race(tab, records)
+  set_cursors(tab, 60, 70)
+
+  // Tortoise takes the lead at the next mark, 10 seconds on.
+  expect figures(tab) == ["5:00 min won back", "−5:10", "0:00", "+0:10"]
+  expect tab.is_visible("It closed in on the leader here.")
 }

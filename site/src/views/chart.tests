@@ -1,7 +1,7 @@
 // These read the drawing back against the labels on its own axes.
 import test_tabs { BrowserTab, css, open_tab, wait }
-import ../hand_race { choose_bird, open_hand_race, paste_race, row }
-import ./readback { path_points, read_off, tick, translation }
+import ../hand_race { choose_bird, open_hand_race, paste_race, row, set_cursors }
+import ./readback { path_points, read_off, text_position, tick, translation }
 
 with test_tabs
 
@@ -88,4 +88,13 @@ test "a crowded chart keeps the chosen bird's markers and name" {
     and tab.texts(css(".name")) == ["B20"]
   expect tab.attribute(css(".marker:has(.kind-rest)"), "data-tip")
     == "B20 landed, and rested for 5:00."
+}
+
+test "the cursors are drawn where they measure, and a name is level with its line's end" {
+  tab = open_hand_race()
+  set_cursors(tab, 100, 200)
+  path = tab.attribute(css(".chart .cursor"), "d") else ""
+  expect ["10 km", "20 km"].all(label => path.contains("M{tick(tab, label).x},"))
+  name = text_position(tab, css(".name", text: "Dozy"))
+  expect read_off(tab, [name], "Leader", "+10 min", 10.0)[0].1.to_fixed(1) == "12.0"
 }

@@ -30,3 +30,11 @@ test "a meeting names the other side, and the company that a breakaway had" {
   choose_bird(tab, "Kleine Dirk")
   expect tab.texts(css(".what")).any(it => it.ends_with("and Marieke, along with Den Bonten"))
 }
+
+test "circling is told for the birds that were scripted to circle" {
+  tab = open_tab("/")
+  for (name, spells) in [("Schallie", 2), ("Vosje", 1)] {
+    choose_bird(tab, name)
+    expect tab.texts(css(".what")).count(it => it.starts_with("circled")) == spells
+  }
+}

@@ -10,8 +10,9 @@ fn pair(text: Str, separator: Ascii) -> Point {
 }
 
 // Returns where a label on an axis is.
-pub fn tick(tab: BrowserTab, label: Str) -> Point {
-  target = css(".tick", text: label)
+pub fn tick(tab: BrowserTab, label: Str) -> Point { text_position(tab, css(".tick", text: label)) }
+
+pub fn text_position(tab: BrowserTab, target: Str) -> Point {
   Point { x: number(tab.attribute(target, "x")), y: number(tab.attribute(target, "y")) }
 }
 
@@ -40,4 +41,13 @@ pub fn read_off(
   pixels.map(
     pixel => (10.0 * (pixel.x - origin.x) / known.x, value * (pixel.y - origin.y) / known.y)
   )
+}
+
+// Returns the widths of the three causes' bars, as in "25%". `selector` has CAUSE for their class.
+pub fn bar_widths(tab: BrowserTab, selector: Str) -> List<Text> {
+  [".cause-resting", ".cause-wandering", ".cause-slower"].map(cause => {
+    style =
+      tab.attribute(css(selector.replace("CAUSE", cause)), "style") else panic("expected a bar")
+    style.replace("width:", "").replace(";", "").replace(" ", "")
+  })
 }

@@ -1,5 +1,6 @@
 import test_tabs { BrowserTab, css, open_tab }
 import ../hand_race { open_hand_race, set_cursors }
+import ./readback { bar_widths }
 
 with test_tabs
 
@@ -24,6 +25,7 @@ test "the table has each bird's figures between the cursors" {
   expect column(tab, "wandering") == ["0:00", "0:00", "+4:00", "–"]
   expect column(tab, "slower") == ["0:00", "0:00", "+1:00", "–"]
   expect column(tab, "lost") == ["0:00", "0:00", "+10:00", "–"]
+  expect bar_widths(tab, ".team tr:has(.bird-2) CAUSE") == ["50%", "40%", "10%"]
   expect column(tab, "silence") == ["–", "5:00", "–", "–"]
 }
 
