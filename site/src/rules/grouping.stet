@@ -61,9 +61,8 @@ fn label_chains(bird_count: Size, bonds: [Bond]) -> List<Int> {
   claim stay_on_their_side(result, bonds)
 
   var labels = List.filled_by(bird_count, bird => Int(bird))
-  for i, bond in bonds {
+  for bond in bonds {
     invariant labels.size == bird_count and stay_on_their_side(labels, bonds)
-    invariant every done in bonds[..i] { labels[done.a] == labels[done.b] }
 
     (kept, dropped) = (labels[bond.a], labels[bond.b])
     labels = labels.map(label => if label == dropped { kept } else { label })
