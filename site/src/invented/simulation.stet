@@ -22,7 +22,8 @@ pub data Pigeon { name: Text, speed: F64, plan: List<(Int, Act)>, silent: (Int, 
 
 pub data Script { release: Reading, loft: Place, pigeons: List<Pigeon> }
 
-type Flyer { at: Point, velocity: Point = Point { x: 0.0, y: 0.0 }, act: Act = :land }
+// A bird leaves its basket sideways, so that its first laps gain no ground.
+type Flyer { at: Point, velocity: Point = Point { x: 0.0, y: 1.0 }, act: Act = :land }
 
 pub fn Script.fly(self) -> Records {
   var rng = random.new(1)
