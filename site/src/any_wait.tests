@@ -1,0 +1,112 @@
+// Generates what trackers show in the baskets and what the birds then do, so the true release is
+// known. However the trackers strayed, the race has to be the one that began there and then.
+import ./input/northward { north }
+import ./input/place { Place }
+import ./input/records { Logbook, Reading, Records }
+import ./race { Race }
+
+const release = Reading { time: 40 * 60, place: north(0) }
+
+table Pace | seconds: Int {
+  minute   | 60
+  quick    | 10
+  brisk    | 30
+  slow     | 120
+}
+
+type Meters = Int where 0 <= it < 300
+type Bearing = Int where 0 <= it < 360
+type Minutes = Int where 0 <= it <= 15
+type Delay = Int where 0 <= it <= 17
+
+data Stray {
+  meters: Meters,
+  bearing: Bearing,
+  minutes: Minutes,
+  drifts_out: Bool,
+  drifts_back: Bool,
+}
+
+type Strays = List<(Delay, Stray)> where it.size <= 3
+
+// After `:sortie`, the bird is back on its basket for a while.
+type Antic = lap | sortie
+type Antics = List<Antic> where it.size <= 2
+
+// `first` is a stray that the record opens with. Those in `later` begin from the 20th minute on.
+data Pigeon { pace: Pace, first: Stray?, later: Strays, lingers: Minutes, antics: Antics }
+type Team = List<Pigeon> where 1 <= it.size <= 3
+
+// Returns none if the stray, which begins at `from`, isn't under way.
+fn Stray.place(self, from: Int, time: Int) -> Place? {
+  // Every stray ends in time for the tracker to be seen sitting again.
+  to = min(from + 60 * @minutes, release.time - 121)
+  if not (from <= time <= to) { return none }
+  progress = F64(time - from + 1) / F64(to - from + 2)
+  is_drifting = if progress < 0.5 { @drifts_out } else { @drifts_back }
+  share = if is_drifting { 2.0 * min(progress, 1.0 - progress) } else { 1.0 }
+  release.place.moved(share * F64(@meters), F64(@bearing))
+}
+
+fn Pigeon.waiting(self) -> List<Reading> {
+  List.filled_by(release.time / @pace.seconds, i => {
+    time = i * @pace.seconds
+    later = @later.filter_map(((delay, stray)) => stray.place(60 * (20 + delay), time))
+    Reading { time, place: @first?.place(0, time) else later.first() else release.place }
+  })
+}
+
+// The first bird flies off at the release, and the others may linger.
+fn Pigeon.fixes_before_takeoff(self, number: Int) -> Int {
+  if number == 0 { 1 } else { 1 + @lingers }
+}
+
+// Each bird ends at a different corner of the loft, so it matters whose end is taken for home.
+fn Pigeon.racing(self, number: Int) -> List<Reading> {
+  var places = List.filled(@fixes_before_takeoff(number), release.place)
+  for antic in @antics {
+    places += match antic {
+      :lap => [90.0, 180.0, 270.0].map(bearing => release.place.moved(150.0, bearing))
+      :sortie => [north(160), north(320), north(160)] + List.filled(8, release.place)
+    }
+
+    places.push(release.place)
+  }
+
+  step = 15 * @pace.seconds
+  places += List.filled_by(3600 / step - 1, i => north((i + 1) * step))
+  places.push(north(3600).moved(30.0, 90.0 * F64(number)))
+  List.filled_by(places.size, i => Reading {
+    time: release.time + i * @pace.seconds,
+    place: places[i],
+  })
+}
+
+// A takeoff only shows at the bird's next fix, and a quicker tracker may report in the meantime.
+fn last_fix_before_takeoff(team: [Pigeon]) -> Int? {
+  takeoffs = List.filled_by(team.size, i => team[i].fixes_before_takeoff(i) * team[i].pace.seconds)
+  unseen = (try takeoffs.min()) - 1
+  team.map(pigeon => release.time + unseen - unseen % pigeon.pace.seconds).max()
+}
+
+fn race_of(team: [Pigeon], has_wait: Bool) -> Race {
+  logbooks = List.filled_by(team.size, i => {
+    waiting = if has_wait { team[i].waiting() } else { [] }
+    Logbook { name: "Bird {i}", readings: waiting + team[i].racing(i) }
+  })
+
+  Race(Records { logbooks })
+}
+
+test "the race has none of the wait, and all of the time since the first bird flew off" (
+  team: Team,
+) {
+  set_time_limit(120s)
+  race = race_of(team, true)
+  expect race.course.release.time == last_fix_before_takeoff(team)
+  expect race.course.release.place == release.place
+
+  unwaited = race_of(team, false)
+  expect race.course == unwaited.course and race.eras == unwaited.eras
+  expect race.birds() == unwaited.birds()
+}
