@@ -12,6 +12,24 @@ test "a frozen tracker becomes a dropout, but a bird that sits dead still is bel
   expect clean(each_minute([0, 1200, 2400, 2400, 2400, 3600])).doubted == 0
 }
 
+fn twice_a_minute(meters: [Int]) -> List<Reading> {
+  List.filled_by(meters.size, i => Reading { time: 30 * i, place: north(meters[i]) })
+}
+
+test "strays in the baskets don't make a takeoff look like the leap after a freeze" {
+  readings = twice_a_minute([0, 200, 0, 200, 0, 200, 0, 0, 0, 600, 1200, 1200, 1200, 1800])
+  expect clean(readings) == Cleaned { readings, doubted: 0 }
+}
+
+test "a stray isn't the leap after a freeze either" {
+  readings = twice_a_minute([0, 0, 0, 290, 0, 0, 0, 180, 360, 540, 720])
+  expect clean(readings) == Cleaned { readings, doubted: 0 }
+}
+
+test "a tracker that freezes in the basket and misses the takeoff has a dropout" {
+  expect kept_times(each_minute([0, 200, 0, 0, 0, 3600, 4800, 6000])) == [0, 60, 120, 300, 360, 420]
+}
+
 test "a wild position is dropped, wherever it comes" {
   expect kept_times(each_minute([90_000, 0, 1200, 2400])) == [60, 120, 180]
   expect kept_times(each_minute([0, 1200, 90_000, 3600])) == [0, 60, 180]
