@@ -1,5 +1,10 @@
 // Trackers repeat themselves, freeze and throw out wild positions. This keeps what can be believed.
+import ../rules/fixes { is_still }
+import ../rules/runs { find_runs }
 import ./records { Reading }
+
+// A tracker in the baskets may give positions that are up to this far off.
+pub const stray_meters = 300.0
 
 // In meters a second. It's nearly 200 km/h, which no pigeon keeps up even with a gale behind it.
 const top_speed = 55.0
@@ -11,7 +16,10 @@ pub data Cleaned { readings: List<Reading>, doubted: Int }
 
 pub fn clean(readings: [Reading]) -> Cleaned {
   thinned = thin(readings.sorted_by(reading => reading.time))
-  believed = without_strays(without_freezes(thinned))
+
+  // In the baskets, a stray would pass for the leap after a freeze, or for a slow cruising speed.
+  settled = last_stop_at_start(thinned)
+  believed = without_strays(thinned[..settled] + without_freezes(thinned[settled..]))
   Cleaned { doubted: thinned.size - believed.size, readings: believed }
 }
 
@@ -29,6 +37,24 @@ fn thin(readings: [Reading]) -> List<Reading> {
   }
 
   kept
+}
+
+// Returns where the last stop begins from which every earlier position could have been a stray.
+fn last_stop_at_start(readings: [Reading]) -> Int {
+  var still = List<Bool>()
+  for i in 1..readings.size {
+    (from, to) = (readings[i - 1], readings[i])
+
+    // The first position may be a stray too, on the other side.
+    if to.place.meters_to(readings[0].place) > 2.0 * stray_meters { break }
+    still.push(is_still(from.place.meters_to(to.place), to.time - from.time))
+  }
+
+  stop = find_runs(still).last_where(hops => {
+    readings[..hops.start].all(it => it.place.meters_to(readings[hops.end].place) <= stray_meters)
+  })
+
+  stop?.start else 0
 }
 
 // Some trackers repeat their last position through a dropout, which would pass for a rest. What

@@ -103,4 +103,4 @@ pub fn is_seen_flying(fixes: [Fix], hop: Int, patience: Patience) -> Bool {
 }
 
 // This allows for the scatter of GPS, and for a bird that walks along a gutter.
-fn is_still(meters: F64, seconds: Int) -> Bool { meters <= 40.0 + F64(seconds) / 4.0 }
+pub fn is_still(meters: F64, seconds: Int) -> Bool { meters <= 40.0 + F64(seconds) / 4.0 }
