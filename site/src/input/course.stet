@@ -2,6 +2,7 @@
 import ../rules/bird { mark_meters }
 import ../rules/fixes { Fix }
 import ../rules/point { Point }
+import ./baskets { basket_meters, without_waiting }
 import ./cleaning { can_fly }
 import ./place { Place }
 import ./records { Logbook, Reading }
@@ -13,12 +14,13 @@ pub data Course { release: Reading, loft: Place }
 
 // Every logbook has to be cleaned and to have a reading.
 pub fn Course.find(logbooks: [Logbook], given_loft: Place?) -> Course {
-  loft = given_loft else likeliest_loft(logbooks)
+  // A first position may be a stray, so it only tells roughly where to look for the baskets.
+  roughly = furthest_start(logbooks, given_loft else likeliest_loft(logbooks))
+  settled = without_waiting(logbooks, roughly)
 
-  // A tracker that wakes up late starts nearer home, so the furthest start is the release.
-  starts = logbooks.map(logbook => logbook.readings[0].place)
-  place = starts.max_by(start => start.meters_to(loft)) else panic("a race has a bird")
-  present = logbooks.filter(logbook => logbook.readings[0].place.meters_to(place) <= 200.0)
+  loft = given_loft else likeliest_loft(settled)
+  place = furthest_start(settled, loft)
+  present = settled.filter(logbook => logbook.readings[0].place.meters_to(place) <= 200.0)
   Course { release: Reading { time: release_time(present), place }, loft }
 }
 
@@ -71,11 +73,17 @@ fn likeliest_loft(logbooks: [Logbook]) -> Place {
   (best else panic("a race has a bird")).0
 }
 
+// A tracker that wakes up late starts nearer home, so the furthest start is the release.
+fn furthest_start(logbooks: [Logbook], loft: Place) -> Place {
+  starts = logbooks.map(logbook => logbook.readings[0].place)
+  starts.max_by(start => start.meters_to(loft)) else panic("a race has a bird")
+}
+
 // Trackers run in the basket too, so the release is the last reading before any bird has left.
 fn release_time(logbooks: [Logbook]) -> Int {
   departures = logbooks.filter_map(logbook => {
     basket = logbook.readings[0].place
-    logbook.readings.first_where(reading => reading.place.meters_to(basket) > 100.0)?.time
+    logbook.readings.first_where(reading => reading.place.meters_to(basket) > basket_meters)?.time
   })
 
   first_away = departures.min() else Int.max_value()
