@@ -37,6 +37,9 @@ The proofs are about a bird's fixes once they've been read and cleaned, and abou
 - Proved: no rest overlaps a dropout. Whatever a tracker's usual pace, not one second between two fixes over 6 minutes apart counts as that bird's resting (`Track`).
 - Only tested: the limit that's chosen for a shorter dropout, noticing a tracker that has frozen, and that real rests are found.
 
+**The wait in the baskets is no part of the race, and no time after the first bird has flown off is cut from it.**
+- Only tested, on generated waits whose true release is known (site/src/any_wait.tests). It holds within the limits under [Finding the release](#finding-the-release).
+
 Reading the records, finding the course, circling and everything that the page shows are only tested. The page tests read the figures, lines and markers back, and compare them with a race that was worked out by hand (site/src/hand_race.tests).
 
 ## What the words mean here
@@ -47,14 +50,26 @@ The brief leaves these open.
 |-|-|
 | Distance | How much nearer the loft a bird is than the release was. It's timed when it first reaches each 100 m. |
 | Leader | Whichever bird got that far first. Each kind of lost time is counted against the leader's, so it can be negative. |
-| Release | The start that's furthest from the loft, at the last fix before any bird has left. |
+| Release | The last fix before any bird has left. Its place is where the trackers last sat in the baskets, or for a record with no wait, where that starts. Of those, it's the one furthest from the loft. |
 | Home | 200 to 300 m from the loft. Unless the loft is given, it's where most records end. |
 | Flock | Birds in the air that came within 150 m, and stayed within 300 m for 3 minutes. |
 | Reunion | A meeting in which some birds on different sides have shared a flock before. |
 | Rest | A minute or more of regular fixes that stay put. |
 | Wandering | The share of recorded flight that brought a bird no nearer home than it had been. That includes circling. |
 | Dropout | A wait of over 1.5 times the tracker's usual one, with that limit kept between 1 and 6 minutes. The three kinds have to add up, so time lost in one goes under slower flying, and the page says how much that is. |
-| Frozen tracker | One that repeats a position exactly, and then leaps ahead. That's a dropout too. With no leap, it can't be told from a bird that sits still, and is believed. |
+| Frozen tracker | One that repeats a position exactly, and then leaps ahead. That's a dropout too. With no leap, it can't be told from a bird that sits still, and is believed. So is one that jumps about at the start of its record, and then stops within 300 m of all its positions so far. |
+
+## Finding the release
+
+Trackers may run in the baskets, and their positions stray. **A tracker that's over 100 m from where it sat has left, unless it stays within 300 m and is seen sitting at the baskets again before any bird has left.** Sitting is the same as a rest: a minute or more of regular fixes that stay put. So a pass overhead isn't sitting, and neither is a dropout.
+
+The baskets are the spot where most trackers were seen, give or take 100 m. If several spots tie, it's the one where they sat last, unless they only gathered there after sitting longer at another. Then it's a perch that they flew to.
+
+The records can't always tell a stray from a departure, so the rule has limits:
+- A stray that isn't followed by a minute's sitting is taken for the departure, as in the last minute or two of the wait, or just before a tracker dies. The race then starts early, at the last fix before that stray, or before any others that overlap it. If a record opens with that stray, it can move the place too. A stray of over 300 m can do the same.
+- Birds that really flew, but stayed within 300 m and all sat at the baskets again, are taken to have strayed. So is a whole team that perches together within 300 m for longer than it was recorded in the baskets. The race then starts late.
+- The other way round, if every tracker opens at the same wrong spot, and stays there for most of the wait, that's taken for the baskets.
+- A takeoff has to be seen. If the first bird's tracker is silent then, and the others sit on, the race starts late.
 
 ## The code
 
