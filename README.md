@@ -57,7 +57,20 @@ The brief leaves these open.
 | Rest | A minute or more of regular fixes that stay put. |
 | Wandering | The share of recorded flight that brought a bird no nearer home than it had been. That includes circling. |
 | Dropout | A wait of over 1.5 times the tracker's usual one, with that limit kept between 1 and 6 minutes. The three kinds have to add up, so time lost in one goes under slower flying, and the page says how much that is. |
-| Frozen tracker | One that repeats a position exactly, and then leaps ahead. That's a dropout too. With no leap, it can't be told from a bird that sits still, and is believed. So is one that jumps about at the start of its record, and then stops within 300 m of all its positions so far. |
+| Frozen tracker | One that repeats a position while the bird flies on. That's a dropout too. See [Noticing a frozen tracker](#noticing-a-frozen-tracker). |
+
+## Noticing a frozen tracker
+
+**Positions that repeat, to within 3 m from one to the next, are set aside if the bird could have flown on.** That's so in any of these cases:
+- The next position is a leap, at over 1.5 times the bird's cruising speed.
+- It turns up, even after a silence, at least four fifths as far on as if it had never stopped.
+- After a silence, it turns up sitting somewhere else, or its record ends there, as at the loft.
+
+A stop that scatters more than that is set aside only if a lasting leap follows, which either makes up four fifths of the stop or is more than a pigeon can fly.
+
+The records can't always tell, so the rule has limits:
+- A tracker that repeats itself until its record ends is believed, and so is one whose bird made little headway meanwhile. Both look just like a bird that sits still. So is one that jumps about at the start of its record, and then stops within 300 m of all its positions so far.
+- The other way round, a real rest is shown as a dropout if its positions repeat and a silence of over four times its length follows. The brief says "never", so the doubt goes that way.
 
 ## Finding the release
 

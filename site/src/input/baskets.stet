@@ -114,7 +114,7 @@ fn Opening.new(logbook: Logbook, center: Place) -> Opening {
   }
 
   var sittings = List<Sitting>(), stops = List<Sitting>()
-  for rest in find_rests(fixes, patience_for(fixes)) {
+  for rest in find_rests(fixes, patience_for(fixes.map(fix => fix.time))) {
     resting = between(fixes, rest.from, rest.to + 1)
     for i, fix in resting {
       if fix.time - rest.from < shortest_rest { continue }

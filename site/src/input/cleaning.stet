@@ -1,13 +1,11 @@
 // Trackers repeat themselves, freeze and throw out wild positions. This keeps what can be believed.
-import ../rules/fixes { is_still }
 import ../rules/runs { find_runs }
+import ./freezes { without_freezes }
+import ./hops { can_fly, stays_put }
 import ./records { Reading }
 
 // A tracker in the baskets may give positions that are up to this far off.
 pub const stray_meters = 300.0
-
-// In meters a second. It's nearly 200 km/h, which no pigeon keeps up even with a gale behind it.
-const top_speed = 55.0
 
 // Over less time than this, the scatter of GPS would look like wandering.
 const shortest_hop = 10
@@ -21,10 +19,6 @@ pub fn clean(readings: [Reading]) -> Cleaned {
   settled = last_stop_at_start(thinned)
   believed = without_strays(thinned[..settled] + without_freezes(thinned[settled..]))
   Cleaned { doubted: thinned.size - believed.size, readings: believed }
-}
-
-pub fn can_fly(from: Reading, to: Reading) -> Bool {
-  from.place.meters_to(to.place) <= 200.0 + top_speed * F64(to.time - from.time)
 }
 
 // The last reading before a pause is always kept, so that a dropout starts when it really did.
@@ -47,7 +41,7 @@ fn last_stop_at_start(readings: [Reading]) -> Int {
 
     // The first position may be a stray too, on the other side.
     if to.place.meters_to(readings[0].place) > 2.0 * stray_meters { break }
-    still.push(is_still(from.place.meters_to(to.place), to.time - from.time))
+    still.push(stays_put(from, to))
   }
 
   stop = find_runs(still).last_where(hops => {
@@ -55,20 +49,6 @@ fn last_stop_at_start(readings: [Reading]) -> Int {
   })
 
   stop?.start else 0
-}
-
-// Some trackers repeat their last position through a dropout, which would pass for a rest. What
-// gives that away is the leap afterward, to where the bird has got to in the meantime.
-fn without_freezes(readings: [Reading]) -> List<Reading> {
-  leap = min(1.5 * cruising_speed(readings), top_speed)
-  repeats = readings.chunks_by(reading => reading.place)
-  var kept = List<Reading>()
-  for i, same in repeats {
-    was_frozen = repeats.get(i + 1) is some(next) and speed(same[same.size - 1], next[0]) > leap
-    kept.extend(if was_frozen { same[..1] } else { same })
-  }
-
-  kept
 }
 
 // Any reading may be the wild one, including the first. So this trusts the longest run that could
@@ -97,17 +77,4 @@ fn start_of_longest_flight(readings: [Reading]) -> Int {
   }
 
   best_start
-}
-
-// The median speed of the hops in which the bird was plainly flying.
-fn cruising_speed(readings: [Reading]) -> F64 {
-  var speeds = List<F64>()
-  for i in 1..readings.size { speeds.push(speed(readings[i - 1], readings[i])) }
-  speeds.retain(it => it > 5.0)
-  speeds.sort()
-  speeds.get((speeds.size - 1) / 2) else top_speed
-}
-
-fn speed(from: Reading, to: Reading) -> F64 {
-  from.place.meters_to(to.place) / F64(to.time - from.time)
 }

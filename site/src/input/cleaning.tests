@@ -30,6 +30,22 @@ test "a tracker that freezes in the basket and misses the takeoff has a dropout"
   expect kept_times(each_minute([0, 200, 0, 0, 0, 3600, 4800, 6000])) == [0, 60, 120, 300, 360, 420]
 }
 
+test "a tracker that repeats every other position is frozen each time" {
+  expect kept_times(each_minute([0, 0, 2400, 2400, 4800, 4800, 7200])) == [0, 120, 240, 360]
+}
+
+test "a wild position after a rest doesn't disprove it, but a leap that lasts does" {
+  rest: List<Int> = [0, 1200, 2400, 2410, 2400, 2410]
+  expect kept_times(each_minute(rest + [90_000, 4800, 6000]))
+    == [0, 60, 120, 180, 240, 300, 420, 480]
+  expect kept_times(each_minute(rest + [7200, 8400, 9600])) == [0, 60, 120, 360, 420, 480]
+}
+
+test "a tracker that freezes at the end of a real rest leaves that rest alone" {
+  readings = each_minute([0, 1200, 2400, 2410, 2400, 2400, 2400, 6000, 7200])
+  expect kept_times(readings) == [0, 60, 120, 180, 240, 420, 480]
+}
+
 test "a wild position is dropped, wherever it comes" {
   expect kept_times(each_minute([90_000, 0, 1200, 2400])) == [60, 120, 180]
   expect kept_times(each_minute([0, 1200, 90_000, 3600])) == [0, 60, 180]

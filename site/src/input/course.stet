@@ -3,7 +3,7 @@ import ../rules/bird { mark_meters }
 import ../rules/fixes { Fix }
 import ../rules/point { Point }
 import ./baskets { basket_meters, without_waiting }
-import ./cleaning { can_fly }
+import ./hops { can_fly }
 import ./place { Place }
 import ./records { Logbook, Reading }
 

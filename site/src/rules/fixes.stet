@@ -24,9 +24,9 @@ pub fn are_in_order(fixes: [Fix]) -> Bool {
 }
 
 // Trackers are set to anything from seconds to minutes, so each is judged by its own usual wait.
-pub fn patience_for(fixes: [Fix]) -> Patience {
-  if fixes.size < 2 { return 60 }
-  waits = List.filled_by(fixes.size - 1, hop => hop_span(fixes, hop).seconds()).sorted()
+pub fn patience_for(times: [Int]) -> Patience {
+  if times.size < 2 { return 60 }
+  waits = List.filled_by(times.size - 1, hop => times[hop + 1] - times[hop]).sorted()
   (waits[(waits.size - 1) / 2] * 3 / 2).clamp(60, 360)
 }
 

@@ -27,7 +27,7 @@ pub type Sighting = unseen | landed(Point) | flying(Point)
 pub fn Track.new(take fixes: List<Fix>) -> Track {
   require not fixes.is_empty() and are_in_order(fixes)
 
-  patience = patience_for(fixes)
+  patience = patience_for(fixes.map(fix => fix.time))
   dropouts = find_dropouts(fixes, patience)
   rests = find_rests(fixes, patience)
   wandering = tally_wandering(fixes, patience)

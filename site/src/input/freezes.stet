@@ -1,0 +1,104 @@
+// Some trackers repeat their last position through a dropout, which would pass for a rest. What
+// gives that away is where the bird turns up afterward.
+import ../rules/fixes { patience_for }
+import ../rules/runs { Run, find_runs }
+import ./hops { can_fly, speed, stays_put, top_speed }
+import ./records { Reading }
+
+// A repeated position may flicker in its last digits, and the fifth decimal is about a meter.
+const flicker_meters = 3.0
+
+// A bird that averaged this share of its cruising speed may well never have stopped.
+const flying_on_share = 0.8
+
+// What's usual for one bird and its tracker.
+pub type Habits { pub readonly cruising_speed: F64, pub readonly patience: Int }
+
+pub fn Habits.new(readings: [Reading]) -> Habits {
+  Habits {
+    cruising_speed: cruising_speed(readings),
+    patience: patience_for(readings.map(it => it.time)),
+  }
+}
+
+// The median speed of the hops in which the bird was plainly flying.
+fn cruising_speed(readings: [Reading]) -> F64 {
+  all = flying_speeds(readings)
+  unrepeated = List
+    .filled_by(max(0, readings.size - 1), i => i)
+    .filter(i => i == 0 or not is_repeat(readings[i - 1], readings[i]))
+    .flat_map(i => flying_speeds(readings[i..i + 2]))
+  if 2 * unrepeated.size > all.size { return median(all) else top_speed }
+
+  // Most moves follow a repeat, so they may be leaps. If all do, time them from the last change.
+  changes = without_ends(readings, runs_of(readings, is_repeat))
+  median(unrepeated) else median(flying_speeds(changes)) else top_speed
+}
+
+fn flying_speeds(readings: [Reading]) -> List<F64> {
+  speeds = List.filled_by(max(0, readings.size - 1), i => speed(readings[i], readings[i + 1]))
+  speeds.filter(it => it > 5.0)
+}
+
+fn median(speeds: [F64]) -> F64? { speeds.sorted().get((speeds.size - 1) / 2) }
+
+// No bird is taken to have flown faster than this, in meters a second.
+pub fn Habits.leap_speed(self) -> F64 { min(1.5 * @cruising_speed, top_speed) }
+
+// Of each freeze, only the first reading is kept, so the rest of it becomes a dropout.
+pub fn without_freezes(readings: [Reading]) -> List<Reading> {
+  habits = Habits(readings)
+  repeats = runs_of(readings, is_repeat)
+  kept = without_ends(readings, repeats.filter(hops => is_stale(readings, hops, habits)))
+
+  // Only now, since a tracker may freeze at the end of a real rest.
+  without_ends(kept, runs_of(kept, stays_put).filter(hops => is_disproved(kept, hops, habits)))
+}
+
+// A repeated position is suspect in itself, so it's doubted if the bird could have flown on.
+fn is_stale(readings: [Reading], hops: Run, habits: Habits) -> Bool {
+  (first, last) = (readings[hops.start], readings[hops.end])
+  next = readings.get(hops.end + 1) else return false
+  if speed(last, next) > habits.leap_speed() or flew_on(first, next, habits) { return true }
+
+  // If it's next heard from sitting somewhere else, as at the loft, it may have lost the time
+  // there.
+  was_silent = next.time - last.time > habits.patience
+  flies_on = readings.get(hops.end + 2) is some(later) and not stays_put(next, later)
+  was_silent and not stays_put(last, next) and not flies_on
+}
+
+// A stop that scatters like a live tracker's takes more to disprove, and one wild position won't
+// do.
+fn is_disproved(readings: [Reading], hops: Run, habits: Habits) -> Bool {
+  (first, last) = (readings[hops.start], readings[hops.end])
+  following = readings[hops.end + 1..].first_items(3)
+  by_distance = following.sorted_by(it => last.place.meters_to(it.place))
+  onward = by_distance.get((following.size - 1) / 2) else return false
+  not can_fly(last, onward)
+    or (speed(last, onward) > habits.leap_speed() and flew_on(first, onward, habits))
+}
+
+fn flew_on(from: Reading, to: Reading, habits: Habits) -> Bool {
+  speed(from, to) >= flying_on_share * habits.cruising_speed
+}
+
+fn is_repeat(from: Reading, to: Reading) -> Bool {
+  from.place.meters_to(to.place) <= flicker_meters
+}
+
+fn runs_of(readings: [Reading], holds: fn(Reading, Reading) -> Bool) -> List<Run> {
+  find_runs(List.filled_by(max(0, readings.size - 1), i => holds(readings[i], readings[i + 1])))
+}
+
+// Leaves out the reading that ends each of these hops.
+fn without_ends(readings: [Reading], runs: [Run]) -> List<Reading> {
+  var kept = List<Reading>(), next = 0
+  for hops in runs {
+    kept.extend(readings[next..hops.start + 1])
+    next = hops.end + 1
+  }
+
+  kept.extend(readings[next..])
+  kept
+}
