@@ -82,7 +82,8 @@ The records can't always tell a stray from a departure, so the rule has limits:
 - A stray that isn't followed by a minute's sitting is taken for the departure, as in the last minute or two of the wait, or just before a tracker dies. The race then starts early, at the last fix before that stray, or before any others that overlap it. If a record opens with that stray, it can move the place too. A stray of over 300 m can do the same.
 - Birds that really flew, but stayed within 300 m and all sat at the baskets again, are taken to have strayed. So is a whole team that perches together within 300 m for longer than it was recorded in the baskets. The race then starts late.
 - The other way round, if every tracker opens at the same wrong spot, and stays there for most of the wait, that's taken for the baskets.
-- A takeoff has to be seen. If the first bird's tracker is silent then, and the others sit on, the race starts late.
+- A takeoff falls between two fixes, so it's worked back from how far out the bird was first seen. If the first bird stays near the baskets, and the others sit on, the race can start up to one of its tracker's waits late. If its tracker is silent then, the race starts as late as that bird could have left.
+- A tracker that scatters by over 20 m all the time may never be seen sitting, and then any stray of its own is taken for the departure.
 
 ## The code
 

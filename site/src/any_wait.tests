@@ -1,32 +1,11 @@
 // Generates what trackers show in the baskets and what the birds then do, so the true release is
 // known. However the trackers strayed, the race has to be the one that began there and then.
 import ./input/northward { north }
-import ./input/place { Place }
 import ./input/records { Logbook, Reading, Records }
 import ./race { Race }
+import ./strays { Minutes, Pace, Stray, release }
 
-const release = Reading { time: 40 * 60, place: north(0) }
-
-table Pace | seconds: Int {
-  minute   | 60
-  quick    | 10
-  brisk    | 30
-  slow     | 120
-}
-
-type Meters = Int where 0 <= it < 300
-type Bearing = Int where 0 <= it < 360
-type Minutes = Int where 0 <= it <= 15
 type Delay = Int where 0 <= it <= 17
-
-data Stray {
-  meters: Meters,
-  bearing: Bearing,
-  minutes: Minutes,
-  drifts_out: Bool,
-  drifts_back: Bool,
-}
-
 type Strays = List<(Delay, Stray)> where it.size <= 3
 
 // After `:sortie`, the bird is back on its basket for a while.
@@ -37,22 +16,13 @@ type Antics = List<Antic> where it.size <= 2
 data Pigeon { pace: Pace, first: Stray?, later: Strays, lingers: Minutes, antics: Antics }
 type Team = List<Pigeon> where 1 <= it.size <= 3
 
-// Returns none if the stray, which begins at `from`, isn't under way.
-fn Stray.place(self, from: Int, time: Int) -> Place? {
-  // Every stray ends in time for the tracker to be seen sitting again.
-  to = min(from + 60 * @minutes, release.time - 121)
-  if not (from <= time <= to) { return none }
-  progress = F64(time - from + 1) / F64(to - from + 2)
-  is_drifting = if progress < 0.5 { @drifts_out } else { @drifts_back }
-  share = if is_drifting { 2.0 * min(progress, 1.0 - progress) } else { 1.0 }
-  release.place.moved(share * F64(@meters), F64(@bearing))
-}
-
 fn Pigeon.waiting(self) -> List<Reading> {
+  // Every stray ends in time for the tracker to be seen sitting again.
+  latest = release.time - 121
   List.filled_by(release.time / @pace.seconds, i => {
     time = i * @pace.seconds
-    later = @later.filter_map(((delay, stray)) => stray.place(60 * (20 + delay), time))
-    Reading { time, place: @first?.place(0, time) else later.first() else release.place }
+    later = @later.filter_map(((delay, stray)) => stray.place(60 * (20 + delay), time, latest))
+    Reading { time, place: @first?.place(0, time, latest) else later.first() else release.place }
   })
 }
 
@@ -82,9 +52,14 @@ fn Pigeon.racing(self, number: Int) -> List<Reading> {
   })
 }
 
-// A takeoff only shows at the bird's next fix, and a quicker tracker may report in the meantime.
+// A bird that heads for home shows by its distance when it left. One that stays near the baskets is
+// only known to have left at its next fix, and a quicker tracker may report in the meantime.
 fn last_fix_before_takeoff(team: [Pigeon]) -> Int? {
-  takeoffs = List.filled_by(team.size, i => team[i].fixes_before_takeoff(i) * team[i].pace.seconds)
+  takeoffs = List.filled_by(team.size, i => {
+    last_in_basket = (team[i].fixes_before_takeoff(i) - 1) * team[i].pace.seconds
+    last_in_basket + if team[i].antics.is_empty() { 1 } else { team[i].pace.seconds }
+  })
+
   unseen = (try takeoffs.min()) - 1
   team.map(pigeon => release.time + unseen - unseen % pigeon.pace.seconds).max()
 }

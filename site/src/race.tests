@@ -28,6 +28,30 @@ test "a tracker that wakes late has a dropout, and one that dies doesn't get hom
   expect race.birds()[0].track.dropouts == [Span { from: 0, to: 120 }]
 }
 
+test "a bird whose tracker is out of step is still in the race, which starts when it left" {
+  // Early leaves at 120 s. Sitter reports from its basket at 115 s, and again at 175 s.
+  race = race_of([
+    logbook("Early", [0, 0, 0, 1200, 2400, 3650]),
+    logbook("Sitter", [0, 0, 0, 0, 0, 1200, 2400, 3650], start: 55),
+  ])
+
+  expect race.course.release.time == 120 and race.notes.is_empty()
+  expect race.birds().map(bird => bird.name) == ["Early", "Sitter"]
+  expect race.birds()[1].track.rests == [Span { from: 0, to: 175 }]
+}
+
+test "a bird whose tracker is silent at its takeoff is still in the race" {
+  silent = Logbook {
+    name: "Silent",
+    readings: each_minute([0, 0, 0]) + each_minute([6600, 7800, 9050], start: 450),
+  }
+
+  race = race_of([silent, logbook("Sitter", List.filled(8, 0) + [1200, 2400])])
+
+  // At 55 m/s it would have left at 332 s, so it can't have been any later.
+  expect race.course.release.time == 300 and race.notes.is_empty()
+}
+
 test "a loft that's given is used, even if no bird got there" {
   race = race_of([logbook("A", [0, 1200, 2400])], loft: north(10_250))
   expect race.finish == 100 and race.arrival(0) is none

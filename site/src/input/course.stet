@@ -3,12 +3,16 @@ import ../rules/bird { mark_meters }
 import ../rules/fixes { Fix }
 import ../rules/point { Point }
 import ./baskets { basket_meters, without_waiting }
-import ./hops { can_fly }
+import ./freezes { Habits }
+import ./hops { can_fly, speed, top_speed }
 import ./place { Place }
 import ./records { Logbook, Reading }
 
 // A bird is home at the last timing mark that's at least this far from the loft.
 const home_meters = 200.0
+
+// In meters a second. A bird that mostly circles seems to cruise slower than any really takes off.
+const slowest_takeoff = 10.0
 
 pub data Course { release: Reading, loft: Place }
 
@@ -20,8 +24,7 @@ pub fn Course.find(logbooks: [Logbook], given_loft: Place?) -> Course {
 
   loft = given_loft else likeliest_loft(settled)
   place = furthest_start(settled, loft)
-  present = settled.filter(logbook => logbook.readings[0].place.meters_to(place) <= 200.0)
-  Course { release: Reading { time: release_time(present), place }, loft }
+  Course { release: Reading { time: release_time(logbooks, settled, place), place }, loft }
 }
 
 pub fn Course.meters(self) -> F64 { @loft.meters_to(@release.place) }
@@ -80,14 +83,35 @@ fn furthest_start(logbooks: [Logbook], loft: Place) -> Place {
 }
 
 // Trackers run in the basket too, so the release is the last reading before any bird has left.
-fn release_time(logbooks: [Logbook]) -> Int {
-  departures = logbooks.filter_map(logbook => {
-    basket = logbook.readings[0].place
-    logbook.readings.first_where(reading => reading.place.meters_to(basket) > basket_meters)?.time
-  })
-
-  first_away = departures.min() else Int.max_value()
+// `settled` has the same records, from their last sitting in the baskets.
+fn release_time(logbooks: [Logbook], settled: [Logbook], place: Place) -> Int {
+  present = List
+    .filled_by(settled.size, bird => bird)
+    .filter(bird => settled[bird].readings[0].place.meters_to(place) <= 200.0)
+  first_away =
+    present.filter_map(bird => departure(settled[bird].readings)).min() else Int.max_value()
   waiting =
-    logbooks.filter_map(logbook => logbook.readings.last_where(it => it.time < first_away)?.time)
+    present.filter_map(bird => logbooks[bird].readings.last_where(it => it.time < first_away)?.time)
   waiting.max() else panic("a bird is in its basket before it leaves")
+}
+
+// Returns the time by which a bird had left. A slow tracker may first show it a kilometer out,
+// while others have reported from the baskets since, so this allows for the time that it took to
+// get there.
+fn departure(readings: [Reading]) -> Int? {
+  basket = readings[0].place
+  away = try readings.find_where(reading => reading.place.meters_to(basket) > basket_meters)
+  (before, after) = (readings[away - 1], readings[away])
+
+  // Too low a speed would start everyone's race early, and after a long silence, by minutes.
+  habits = Habits(readings)
+  onward = readings.get(away + 1).map(next => speed(after, next)) else 0.0
+  outward = if after.time - before.time > habits.patience {
+    top_speed
+  } else {
+    max(max(habits.cruising_speed, onward), slowest_takeoff)
+  }
+
+  flown = ((after.place.meters_to(basket) - basket_meters) / outward).to_int_clamped()
+  max(before.time + 1, after.time - flown)
 }
