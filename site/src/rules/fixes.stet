@@ -1,7 +1,7 @@
 // What a bird did, as told by its fixes. A hop is the move from one fix to the next.
 import ./point { Point }
 import ./runs { Run, find_runs }
-import ./span { Span }
+import ./span { Span, are_apart }
 
 pub const shortest_rest = 60
 
@@ -11,10 +11,14 @@ pub data Fix { time: Int, at: Point }
 // The most seconds that a tracker can go without a fix before that's a dropout.
 pub type Patience = Int where 60 <= it <= 360
 
-pub fn are_in_order(fixes: [Fix]) -> Bool {
-  claim result == every later in 0..fixes.size {
+pub spec fn is_chronological(fixes: [Fix]) -> Bool {
+  every later in 0..fixes.size {
     every earlier in 0..later { fixes[earlier].time < fixes[later].time }
   }
+}
+
+pub fn are_in_order(fixes: [Fix]) -> Bool {
+  claim result == is_chronological(fixes)
 
   for i in 1..fixes.size {
     if fixes[i - 1].time >= fixes[i].time { return false }
@@ -25,9 +29,38 @@ pub fn are_in_order(fixes: [Fix]) -> Bool {
 
 // Trackers are set to anything from seconds to minutes, so each is judged by its own usual wait.
 pub fn patience_for(times: [Int]) -> Patience {
+  claim is_patience_for(waits_between(times), result)
+
   if times.size < 2 { return 60 }
-  waits = List.filled_by(times.size - 1, hop => times[hop + 1] - times[hop]).sorted()
-  (waits[(waits.size - 1) / 2] * 3 / 2).clamp(60, 360)
+  waits = List.filled_by(times.size - 1, hop => times[hop + 1] - times[hop])
+  sorted = waits.sorted()
+  middle = (waits.size - 1) / 2
+  usual = sorted[middle]
+  prove waits == waits_between(times)
+  prove sorted[middle..].count(wait => wait < usual) == 0
+  prove sorted == sorted[..middle] + sorted[middle..]
+  prove sorted.count(wait => wait < usual) <= middle
+  prove sorted[..middle + 1].count(wait => wait > usual) == 0
+  prove sorted == sorted[..middle + 1] + sorted[middle + 1..]
+  prove sorted.count(wait => wait > usual) <= waits.size - middle - 1
+  prove waits.has(usual) and is_median(usual, waits)
+  (usual * 3 / 2).clamp(60, 360)
+}
+
+pub spec fn waits_between(times: [Int]) -> [Int] {
+  range_list(1, times.size).map(i => times[i] - times[i - 1])
+}
+
+// It's 1.5 times the usual wait, kept between one minute and six.
+pub spec fn is_patience_for(waits: [Int], patience: Int) -> Bool {
+  waits.is_empty() or any usual in waits {
+    is_median(usual, waits) and patience == max(60, min(usual * 3 / 2, 360))
+  }
+}
+
+spec fn is_median(usual: Int, waits: [Int]) -> Bool {
+  2 * waits.count(wait => wait < usual) < waits.size
+    and 2 * waits.count(wait => wait > usual) <= waits.size
 }
 
 pub fn hop_span(fixes: [Fix], hop: Int) -> Span {
@@ -42,28 +75,96 @@ pub fn run_span(fixes: [Fix], hops: Run) -> Span {
 
 pub fn find_dropouts(fixes: [Fix], patience: Patience) -> List<Span> {
   require not fixes.is_empty()
-  claim every i in 1..fixes.size {
-    if fixes[i].time - fixes[i - 1].time > patience {
-      result.has(Span { from: fixes[i - 1].time, to: fixes[i].time })
-    }
-  }
+  claim are_the_dropouts(result, fixes, patience)
 
   hops = List.filled_by(fixes.size - 1, hop => hop_span(fixes, hop))
   hops.filter(hop => hop.seconds() > patience)
+}
+
+// Each wait of over `patience` between two fixes is listed, and nothing else is.
+pub spec fn are_the_dropouts(spans: [Span], fixes: [Fix], patience: Int) -> Bool {
+  (every i in 1..fixes.size {
+    if fixes[i].time - fixes[i - 1].time > patience {
+      spans.has(Span { from: fixes[i - 1].time, to: fixes[i].time })
+    }
+  })
+    and every span in spans {
+      span.to - span.from > patience
+        and any i in 1..fixes.size { span.from == fixes[i - 1].time and span.to == fixes[i].time }
+    }
 }
 
 // A rest has to be seen: the tracker keeps reporting, and the bird stays put.
 pub fn find_rests(fixes: [Fix], patience: Patience) -> List<Span> {
   require not fixes.is_empty() and are_in_order(fixes)
   claim every rest in result { is_recorded(rest, fixes, patience) }
+  claim are_the_rests(result, fixes, patience)
+  claim are_apart(result)
 
   seen_still = List.filled_by(fixes.size - 1, hop => {
     seconds = hop_span(fixes, hop).seconds()
     seconds <= patience and is_still(hop_meters(fixes, hop), seconds)
   })
 
-  stops = find_runs(seen_still).map(run => run_span(fixes, run))
-  stops.filter(stop => stop.seconds() >= shortest_rest)
+  prove every hop in 0..fixes.size - 1 {
+    seen_still[hop] == is_seen_sitting(fixes[hop], fixes[hop + 1], patience)
+  }
+
+  runs = find_runs(seen_still)
+  stops = runs.filter(run => run_span(fixes, run).seconds() >= shortest_rest)
+  rests = stops.map(run => run_span(fixes, run))
+  prove every run in stops { is_stop(fixes, run.start, run.end, patience) }
+  prove every last in 0..fixes.size {
+    every first in 0..last {
+      if is_stop(fixes, first, last, patience) {
+        any run in stops { run.start <= first and last <= run.end }
+      }
+    }
+  } by {
+    if is_stop(fixes, first, last, patience) {
+      prove seen_still[first]
+      if runs.first_where(run => run.start <= first < run.end) is some(run) {
+        prove last <= run.end
+        prove stops.has(run)
+      }
+    }
+  }
+
+  rests
+}
+
+// Every span is a stop, and every stop is within a span.
+pub spec fn are_the_rests(spans: [Span], fixes: [Fix], patience: Int) -> Bool {
+  (every span in spans {
+    any last in 0..fixes.size {
+      any first in 0..last {
+        is_stop(fixes, first, last, patience)
+          and span.from == fixes[first].time
+          and span.to == fixes[last].time
+      }
+    }
+  })
+    and every last in 0..fixes.size {
+      every first in 0..last {
+        if is_stop(fixes, first, last, patience) {
+          any span in spans {
+            span.from <= fixes[first].time and fixes[last].time <= span.to
+          }
+        }
+      }
+    }
+}
+
+// From one fix to another is a minute or more, in which the tracker kept reporting and stayed put.
+pub spec fn is_stop(fixes: [Fix], first: Int, last: Int, patience: Int) -> Bool {
+  0 <= first < last < fixes.size
+    and fixes[last].time - fixes[first].time >= 60
+    and every hop in first..last { is_seen_sitting(fixes[hop], fixes[hop + 1], patience) }
+}
+
+pub spec fn is_seen_sitting(from: Fix, to: Fix, patience: Int) -> Bool {
+  0 < to.time - from.time <= min(patience, 360)
+    and from.at.distance_to(to.at) <= 40.0 + F64(to.time - from.time) / 4.0
 }
 
 // No part of the span falls between two fixes that are more than `patience` apart.

@@ -18,6 +18,10 @@ pub fn find_runs(flags: [Bool]) -> List<Run> {
     }
   }
 
+  claim every later in 0..result.size {
+    every earlier in 0..later { result[earlier].end < result[later].start }
+  }
+
   var runs = List<Run>(), start: Size = 0
   for i, flag in flags {
     invariant start <= i and every j in start..i { flags[j] }

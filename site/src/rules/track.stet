@@ -1,10 +1,10 @@
 import ./fixes {
-  Fix, Patience, are_in_order, find_dropouts, find_rests, is_recorded, patience_for,
-  tally_wandering,
+  Fix, Patience, are_in_order, are_the_dropouts, are_the_rests, find_dropouts, find_rests,
+  is_chronological, is_patience_for, is_recorded, patience_for, tally_wandering, waits_between,
 }
 import ./ledger { Ledger }
 import ./point { Point }
-import ./span { Span }
+import ./span { Span, are_apart }
 
 // One bird's record, and what it shows.
 pub type Track {
@@ -14,7 +14,9 @@ pub type Track {
   pub readonly rests: List<Span>,
   wandering: List<F64>,
 }
-  claim not @fixes.is_empty()
+  claim not @fixes.is_empty() and is_chronological(@fixes)
+  claim are_the_dropouts(@dropouts, @fixes, @patience)
+  claim are_the_rests(@rests, @fixes, @patience) and are_apart(@rests)
   // A tracker dropout is never called a rest.
   claim every rest in @rests { is_recorded(rest, @fixes, @patience) }
   claim every rest in @rests {
@@ -26,6 +28,8 @@ pub type Sighting = unseen | landed(Point) | flying(Point)
 
 pub fn Track.new(take fixes: List<Fix>) -> Track {
   require not fixes.is_empty() and are_in_order(fixes)
+  claim identical(result.fixes, old fixes)
+  claim is_patience_for(waits_between(result.fixes.map(fix => fix.time)), result.patience)
 
   patience = patience_for(fixes.map(fix => fix.time))
   dropouts = find_dropouts(fixes, patience)
@@ -40,11 +44,29 @@ pub fn Track.span(self) -> Span {
 
 // Between two fixes, the bird is taken to have flown straight and at a steady speed.
 pub fn Track.position(self, time: Int) -> Point {
+  claim every i in 1..@fixes.size {
+    (from, to) = (@fixes[i - 1], @fixes[i])
+    if from.time <= time < to.time {
+      share = F64(time - from.time) / F64(to.time - from.time)
+      identical(result.x, from.at.x + (to.at.x - from.at.x) * share)
+        and identical(result.y, from.at.y + (to.at.y - from.at.y) * share)
+    }
+  }
+
   (before, after, share) = @locate(time)
   @fixes[before].at.toward(@fixes[after].at, share)
 }
 
 pub fn Track.sighting(self, time: Int) -> Sighting {
+  spec is_outside = time < @fixes[0].time or @fixes[@fixes.size - 1].time < time
+  spec is_in_dropout = any i in 1..@fixes.size {
+    @fixes[i - 1].time < time < @fixes[i].time and @fixes[i].time - @fixes[i - 1].time > @patience
+  }
+
+  claim (result is :unseen) == (is_outside or is_in_dropout)
+  claim (result is :landed(_)) == any rest in @rests { rest.from <= time <= rest.to }
+  claim if result is :landed(at) | :flying(at) { identical(at, @position(time)) }
+
   if not @span().has(time) or @dropouts.any(dropout => dropout.surrounds(time)) { return :unseen }
   at = @position(time)
   if @rests.any(rest => rest.has(time)) { :landed(at) } else { :flying(at) }
