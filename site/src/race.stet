@@ -72,7 +72,6 @@ pub fn Race.new(records: Records, loft: Place? = none) -> Race {
 
   birds = starters(logbooks, course, edit notes)
   duration = birds.map(bird => bird.track.span().to).max() else fail Refusal.no_fixes
-  if duration > most_days * 86_400 { fail Refusal.too_long }
 
   eras = find_eras(birds, duration)
   meetings = find_meetings(birds, eras)
@@ -119,6 +118,7 @@ fn starters(logbooks: [Logbook], course: Course, edit notes: List<Text>) -> List
   var birds = List<Bird>()
   for logbook in logbooks {
     if course.fixes(logbook.readings) is some(fixes) {
+      if fixes[fixes.size - 1].time > most_days * 86_400 { fail Refusal.too_long }
       birds.push(Bird(logbook.name, Track(fixes), course.meters(), course.finish()))
     } else {
       notes.push("Left out {logbook.name}, whose record doesn't follow on from this release.")

@@ -78,6 +78,8 @@ test "records that make no race are refused" {
   expect race_of([logbook("A", [0, 1200, 0])]) fails Refusal.too_near
   expect race_of([flown], loft: Place { latitude: 4.0, longitude: 50.0 }) fails Refusal.too_far
   expect race_of([flown, logbook("B", [0, 1200], start: 400_000)]) fails Refusal.too_long
+  mistyped = each_minute([0]) + each_minute([1_900_000], start: 7000 * 365 * 86_400)
+  expect race_of([Logbook { name: "A", readings: mistyped }]) fails Refusal.too_long
   ride = List.filled_by(120, minute => (1000 * minute - 57_000).abs())
   expect race_of([logbook("A", ride)]) fails Refusal.has_ride
   expect race_of(List.filled(61, flown)) fails Refusal.too_many_birds
