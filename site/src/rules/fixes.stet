@@ -176,28 +176,6 @@ pub spec fn is_recorded(span: Span, fixes: [Fix], patience: Int) -> Bool {
   }
 }
 
-// Returns the seconds that had gone on wandering by each fix. A hop wanders for the part of its
-// length that brings the bird no nearer home than it had already been. Nothing is known of the way
-// that it went during a dropout, so that never counts.
-pub fn tally_wandering(fixes: [Fix], patience: Patience) -> List<F64> {
-  var totals: List<F64> = [0.0]
-  var nearest = fixes[0].at.length()
-  for hop in 0..fixes.size - 1 {
-    (seconds, meters) = (hop_span(fixes, hop).seconds(), hop_meters(fixes, hop))
-    gained = max(0.0, nearest - fixes[hop + 1].at.length())
-    nearest -= gained
-    wasted = if is_seen_flying(fixes, hop, patience) {
-      max(0.0, 1.0 - gained / meters)
-    } else {
-      0.0
-    }
-
-    totals.push(totals[hop] + wasted * F64(seconds))
-  }
-
-  totals
-}
-
 pub fn is_seen_flying(fixes: [Fix], hop: Int, patience: Patience) -> Bool {
   seconds = hop_span(fixes, hop).seconds()
   seconds <= patience and not is_still(hop_meters(fixes, hop), seconds)

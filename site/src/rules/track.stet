@@ -1,10 +1,14 @@
 import ./fixes {
   Fix, Patience, are_in_order, are_the_dropouts, are_the_rests, find_dropouts, find_rests,
-  is_chronological, is_patience_for, is_recorded, patience_for, tally_wandering, waits_between,
+  is_chronological, is_patience_for, is_recorded, patience_for, waits_between,
 }
 import ./ledger { Ledger }
 import ./point { Point }
-import ./span { Span, are_apart }
+import ./span { Span, are_apart, count_covered, covers, seconds_covered }
+import ./wandering {
+  Tally, adds_up, are_the_tallies, is_in_hop, million, share_at, tally_wandering, wandered_by,
+  wandered_in,
+}
 
 // One bird's record, and what it shows.
 pub type Track {
@@ -12,11 +16,12 @@ pub type Track {
   pub readonly patience: Patience,
   pub readonly dropouts: List<Span>,
   pub readonly rests: List<Span>,
-  wandering: List<F64>,
+  wandering: List<Tally>,
 }
   claim not @fixes.is_empty() and is_chronological(@fixes)
   claim are_the_dropouts(@dropouts, @fixes, @patience)
   claim are_the_rests(@rests, @fixes, @patience) and are_apart(@rests)
+  claim @wandering.size == @fixes.size and are_the_tallies(@wandering, @fixes, @patience)
   // A tracker dropout is never called a rest.
   claim every rest in @rests { is_recorded(rest, @fixes, @patience) }
   claim every rest in @rests {
@@ -74,7 +79,17 @@ pub fn Track.sighting(self, time: Int) -> Sighting {
 
 // Divides up a span of the bird's time.
 pub fn Track.spent(self, span: Span) -> Ledger {
+  require span.from <= span.to
   claim result.total() == span.seconds()
+  claim result.resting == count_covered(@rests, span.from, span.to)
+
+  // Wandering is counted second by second, and is off by less than one.
+  claim (million * result.wandering - wandered_in(@fixes, @patience, span.from, span.to)).abs()
+    < million
+
+  // No second is counted twice, and whatever the tracker missed is left in `flying`.
+  claim result.resting >= 0 and result.wandering >= 0
+  claim result.flying >= count_covered(@dropouts, span.from, span.to)
 
   // Not one second between two fixes that are over six minutes apart is counted as resting.
   claim every i in 1..@fixes.size {
@@ -82,8 +97,10 @@ pub fn Track.spent(self, span: Span) -> Ledger {
     if after - before > 360 and before <= span.from and span.to <= after { result.resting == 0 }
   }
 
-  resting = @rests.sum(rest => rest.overlap(span))
-  wandering = @wandered_by(span.to) - @wandered_by(span.from)
+  resting = seconds_covered(@rests, span)
+  wandering = @seconds_wandered(span.to) - @seconds_wandered(span.from)
+  proof adds_up(@fixes, @patience, span.from, span.to)
+  proof counts_once(self, span.from, span.to)
   Ledger { resting, wandering, flying: span.seconds() - resting - wandering }
 }
 
@@ -92,9 +109,10 @@ pub fn Track.silent_seconds(self, span: Span) -> Int {
   span.seconds() - @span().overlap(span) + @dropouts.sum(dropout => dropout.overlap(span))
 }
 
-fn Track.wandered_by(self, time: Int) -> Int {
-  (before, after, share) = @locate(time)
-  (@wandering[before] + (@wandering[after] - @wandering[before]) * share).round().to_int_clamped()
+fn Track.seconds_wandered(self, time: Int) -> Int {
+  claim result == (wandered_in(@fixes, @patience, @fixes[0].time, time) + 500_000) / million
+
+  (wandered_by(@wandering, @fixes, @patience, time) + million / 2) / million
 }
 
 // Returns the fixes on either side of a time, and how far it is from the first to the second.
@@ -106,4 +124,27 @@ fn Track.locate(self, time: Int) -> (Int, Int, F64) {
   if after == @fixes.size { return (before, before, 0.0) }
   start = @fixes[before].time
   (before, after, F64(time - start) / F64(@fixes[after].time - start))
+}
+
+proof fn counts_once(track: Track, from: Int, to: Int) {
+  require from <= to
+  decreases to - from
+  claim wandered_in(track.fixes, track.patience, from, to)
+    <= million
+      * (to - from - count_covered(track.rests, from, to) - count_covered(track.dropouts, from, to))
+
+  if from < to {
+    counts_once(track, from, to - 1)
+    has_one_use(track, to - 1)
+    prove range_list(from, to) == range_list(from, to - 1) + [to - 1]
+  }
+}
+
+proof fn has_one_use(track: Track, time: Int) {
+  claim not (covers(track.rests, time) and covers(track.dropouts, time))
+  claim if covers(track.rests, time) or covers(track.dropouts, time) {
+    share_at(track.fixes, track.patience, time) == 0
+  }
+
+  is_in_hop(track.fixes, track.fixes.partition_point(fix => fix.time <= time) - 1, time)
 }
