@@ -23,6 +23,14 @@ pub fn account_for(standings: Standings, bird: Size, wanted: Stretch) -> Account
       == account.gap_after - account.gap_before
   }
 
+  // The figures are this bird's, from the first cursor to the second or to the end of its record.
+  claim result?.stretch == standings.covered(bird, wanted)
+  claim if result is some(account) {
+    account.loss == standings.loss(bird, account.stretch)
+      and account.gap_before == standings.gap(bird, account.stretch.from)
+      and account.gap_after == standings.gap(bird, account.stretch.to)
+  }
+
   stretch = try standings.covered(bird, wanted)
   span = standings.time_on(bird, stretch)
   Account {

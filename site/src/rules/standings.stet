@@ -1,7 +1,7 @@
 // Who leads at each mark, how far behind the others are, and why.
 import ./bird { Bird }
 import ./ledger { Ledger }
-import ./span { Span }
+import ./span { Span, count_covered }
 
 // Birds in one flock differ by a few seconds, which means nothing.
 pub const negligible_seconds = 15
@@ -20,10 +20,23 @@ pub type Standings { pub readonly birds: List<Bird>, pub readonly leads: List<Le
   }
   claim every bird in @birds { bird.passes.size <= @leads.size }
   claim every lead in @leads { lead.spent.total() == lead.time }
+  claim every mark in 1..@leads.size {
+    follows_pacemaker(@birds, @leads[mark - 1], @leads[mark], mark)
+  }
 
 pub fn Standings.new(take birds: List<Bird>) -> Standings {
+  claim identical(result.birds, old birds)
+
   var leads = List<Lead>()
   loop {
+    invariant every mark in 0..leads.size {
+      is_first(birds, mark, leads[mark].bird, leads[mark].time)
+    }
+
+    invariant every mark in 1..leads.size {
+      follows_pacemaker(birds, leads[mark - 1], leads[mark], mark)
+    }
+
     (bird, time) = first_to(birds, leads.size) else break
     previous = leads.last() else Lead { bird, time: 0 }
 
@@ -45,6 +58,9 @@ pub fn Standings.gap(self, bird: Size, mark: Size) -> Int {
   require bird < @birds.size and mark < @birds[bird].passes.size
   claim result >= 0
   claim if mark == 0 { result == 0 }
+  claim any first in 0..@birds.size {
+    is_first(@birds, mark, first, @birds[bird].passes[mark] - result)
+  }
 
   @birds[bird].passes[mark] - @leads[mark].time
 }
@@ -58,6 +74,25 @@ pub fn Standings.loss(self, bird: Size, stretch: Stretch) -> Ledger {
   claim result.resting + result.wandering + result.flying
     == @gap(bird, stretch.to) - @gap(bird, stretch.from)
 
+  // Resting and wandering are its own on that stretch, less the pacemakers'.
+  spec track = @birds[bird].track
+  spec entered = @birds[bird].passes[stretch.from]
+  spec left = @birds[bird].passes[stretch.to]
+  claim result.resting == track.rested(entered, left) - @pacemakers_rested(stretch.from, stretch.to)
+  claim result.wandering
+    == track.wandered(entered, left) - @pacemakers_wandered(stretch.from, stretch.to)
+
+  // A bird is never charged with resting or wandering for time that its tracker missed, whatever
+  // the leader did. And one that leads all the way loses nothing of any kind.
+  claim result.resting <= track.rested(entered, left)
+  claim result.resting + result.wandering
+    <= left - entered - count_covered(track.dropouts, entered, left)
+  claim if every mark in stretch.from..=stretch.to { @leads[mark].bird == bird } {
+    result == Ledger {}
+  }
+
+  proof leads_add_up(self, stretch.from, stretch.to)
+  proof own_lead_adds_up(self, bird, stretch.from, stretch.to)
   own = @birds[bird].track.spent(@time_on(bird, stretch))
   own.minus(@leads[stretch.to].spent.minus(@leads[stretch.from].spent))
 }
@@ -68,6 +103,12 @@ pub fn Standings.time_on(self, bird: Size, stretch: Stretch) -> Span {
 
 // Returns the part of a stretch that a bird's record covers, or none if it ends before that.
 pub fn Standings.covered(self, bird: Size, stretch: Stretch) -> Stretch? {
+  spec end = @birds[bird].passes.size - 1
+  claim (result is none) == (stretch.from >= end and stretch.to > end)
+  claim if result is some(part) {
+    part.from == stretch.from and part.to == min(stretch.to, end)
+  }
+
   last = @birds[bird].last_mark()
   if stretch.to <= last { return stretch }
   if stretch.from < last { Stretch { from: stretch.from, to: last } } else { none }
@@ -109,4 +150,83 @@ spec fn is_first(birds: [Bird], mark: Int, bird: Int, time: Int) -> Bool {
     and 0 <= mark < birds[bird].passes.size
     and birds[bird].passes[mark] == time
     and every other in birds { mark >= other.passes.size or time <= other.passes[mark] }
+}
+
+// The bird that's first to a mark set the pace there if it was within 15 seconds of the lead at the
+// mark before. If not, the bird that led then did.
+spec fn pacemaker_to(birds: [Bird], previous: Lead, lead: Lead, mark: Int) -> Int {
+  require lead.bird < birds.size and 1 <= mark < birds[lead.bird].passes.size
+
+  if birds[lead.bird].passes[mark - 1] - previous.time <= 15 { lead.bird } else { previous.bird }
+}
+
+spec fn follows_pacemaker(birds: [Bird], previous: Lead, lead: Lead, mark: Int) -> Bool {
+  if not (previous.bird < birds.size
+      and lead.bird < birds.size
+      and 1 <= mark < birds[lead.bird].passes.size) {
+    return false
+  }
+
+  track = birds[pacemaker_to(birds, previous, lead, mark)].track
+  previous.time <= lead.time
+    and lead.spent.resting - previous.spent.resting == track.rested(previous.time, lead.time)
+    and lead.spent.wandering - previous.spent.wandering == track.wandered(previous.time, lead.time)
+    and lead.spent.wandering >= previous.spent.wandering
+}
+
+// What the pacemaker did on the way from a mark to the next.
+spec fn Standings.pace_rested(self, mark: Int) -> Int {
+  if not (0 <= mark < @leads.size - 1) { return 0 }
+  (previous, lead) = (@leads[mark], @leads[mark + 1])
+  @birds[pacemaker_to(@birds, previous, lead, mark + 1)].track.rested(previous.time, lead.time)
+}
+
+spec fn Standings.pace_wandered(self, mark: Int) -> Int {
+  if not (0 <= mark < @leads.size - 1) { return 0 }
+  (previous, lead) = (@leads[mark], @leads[mark + 1])
+  @birds[pacemaker_to(@birds, previous, lead, mark + 1)].track.wandered(previous.time, lead.time)
+}
+
+spec fn Standings.pacemakers_rested(self, from: Int, to: Int) -> Int {
+  range_list(from, to).sum(mark => @pace_rested(mark))
+}
+
+spec fn Standings.pacemakers_wandered(self, from: Int, to: Int) -> Int {
+  range_list(from, to).sum(mark => @pace_wandered(mark))
+}
+
+proof fn leads_add_up(standings: Standings, from: Int, to: Int) {
+  require 0 <= from <= to < standings.leads.size
+  decreases to - from
+
+  spec before = standings.leads[from].spent
+  spec after = standings.leads[to].spent
+  claim after.resting - before.resting == standings.pacemakers_rested(from, to) >= 0
+  claim after.wandering - before.wandering == standings.pacemakers_wandered(from, to) >= 0
+
+  if from < to {
+    leads_add_up(standings, from, to - 1)
+    prove range_list(from, to) == range_list(from, to - 1) + [to - 1]
+  }
+}
+
+proof fn own_lead_adds_up(standings: Standings, bird: Int, from: Int, to: Int) {
+  require 0 <= from <= to < standings.leads.size and 0 <= bird < standings.birds.size
+  decreases to - from
+
+  spec track = standings.birds[bird].track
+  spec first = standings.leads[from]
+  spec last = standings.leads[to]
+  claim first.time <= last.time
+  claim if every mark in from..=to { standings.leads[mark].bird == bird } {
+    last.spent.resting - first.spent.resting == track.rested(first.time, last.time)
+      and last.spent.wandering - first.spent.wandering == track.wandered(first.time, last.time)
+  }
+
+  if from < to {
+    own_lead_adds_up(standings, bird, from, to - 1)
+    spec middle = standings.leads[to - 1].time
+    prove range_list(first.time, last.time)
+      == range_list(first.time, middle) + range_list(middle, last.time)
+  }
 }

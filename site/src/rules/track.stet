@@ -81,7 +81,8 @@ pub fn Track.sighting(self, time: Int) -> Sighting {
 pub fn Track.spent(self, span: Span) -> Ledger {
   require span.from <= span.to
   claim result.total() == span.seconds()
-  claim result.resting == count_covered(@rests, span.from, span.to)
+  claim result.resting == @rested(span.from, span.to)
+  claim result.wandering == @wandered(span.from, span.to)
 
   // Wandering is counted second by second, and is off by less than one.
   claim (million * result.wandering - wandered_in(@fixes, @patience, span.from, span.to)).abs()
@@ -102,6 +103,15 @@ pub fn Track.spent(self, span: Span) -> Ledger {
   proof adds_up(@fixes, @patience, span.from, span.to)
   proof counts_once(self, span.from, span.to)
   Ledger { resting, wandering, flying: span.seconds() - resting - wandering }
+}
+
+pub spec fn Track.rested(self, from: Int, to: Int) -> Int { count_covered(@rests, from, to) }
+
+// The running total is rounded, and not each part, so that the parts of a flight add up.
+pub spec fn Track.wandered(self, from: Int, to: Int) -> Int {
+  start = @fixes[0].time
+  (wandered_in(@fixes, @patience, start, to) + 500_000) / million
+    - (wandered_in(@fixes, @patience, start, from) + 500_000) / million
 }
 
 // Returns how much of a span the tracker missed, in dropouts or after its record ended.
