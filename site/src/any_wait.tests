@@ -82,6 +82,6 @@ test "the race has none of the wait, and all of the time since the first bird fl
   expect race.course.release.place == release.place
 
   unwaited = race_of(team, false)
-  expect race.course == unwaited.course and race.eras == unwaited.eras
+  expect race.course == unwaited.course and race.flocking == unwaited.flocking
   expect race.birds() == unwaited.birds()
 }

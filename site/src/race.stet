@@ -4,8 +4,9 @@ import ./input/course { Course }
 import ./input/place { Place }
 import ./input/records { BadLine, Logbook, Records, read_records }
 import ./rules/bird { Bird }
+import ./rules/bonds { are_the_bonds }
 import ./rules/circling { find_circling }
-import ./rules/flocking { Era, find_eras }
+import ./rules/flocking { Flocking }
 import ./rules/meetings { Meeting, find_meetings }
 import ./rules/span { Span }
 import ./rules/standings { Standings, Stretch }
@@ -15,18 +16,20 @@ import ./rules/track { Track }
 const most_birds = 60
 const most_days = 4
 
-pub data Race {
-  course: Course,
-  finish: Size,
-  duration: Size,
-  standings: Standings,
-  eras: List<Era>,
-  meetings: List<Meeting>,
+pub type Race {
+  pub readonly course: Course,
+  pub readonly finish: Size,
+  pub readonly duration: Size,
+  pub readonly standings: Standings,
+  pub readonly flocking: Flocking,
+  pub readonly meetings: List<Meeting>,
   // For each bird.
-  circling: List<List<Span>>,
+  pub readonly circling: List<List<Span>>,
   // What had to be left out of the records.
-  notes: List<Text>,
+  pub readonly notes: List<Text>,
 }
+  // The flocks are of these birds, in this order.
+  claim are_the_bonds(@flocking.bonds, @standings.birds)
 
 pub type Refusal =
   | no_fixes
@@ -73,11 +76,11 @@ pub fn Race.new(records: Records, loft: Place? = none) -> Race {
   birds = starters(logbooks, course, edit notes)
   duration = birds.map(bird => bird.track.span().to).max() else fail Refusal.no_fixes
 
-  eras = find_eras(birds, duration)
-  meetings = find_meetings(birds, eras)
+  flocking = Flocking(birds, duration)
+  meetings = find_meetings(birds, flocking.eras)
   circling = birds.map(bird => find_circling(bird.track))
   standings = Standings(birds)
-  Race { course, finish: course.finish(), duration, standings, eras, meetings, circling, notes }
+  Race { course, finish: course.finish(), duration, standings, flocking, meetings, circling, notes }
 }
 
 // If `loft` is blank, it's worked out from the records.

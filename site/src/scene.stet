@@ -1,6 +1,5 @@
 // Who was with whom at one moment of the race.
 import ./race { Race }
-import ./rules/flocking { grouping_at }
 
 pub table Status | label: Str {
   flock          | "Flock"
@@ -14,7 +13,7 @@ pub data Party { status: Status, birds: List<Size> }
 
 // Each flock is a party, and the other birds are listed by their status.
 pub fn parties_at(race: Race, time: Int) -> List<Party> {
-  grouping = grouping_at(race.eras, time)
+  grouping = race.flocking.at(time)
   birds = List.filled_by(race.birds().size, bird => Size(bird))
   parties = birds.group_by(bird => {
     status = status_at(race, bird, time)
@@ -28,7 +27,7 @@ pub fn parties_at(race: Race, time: Int) -> List<Party> {
 pub fn status_at(race: Race, bird: Size, time: Int) -> Status {
   own = status_by_itself(race, bird, time)
   if own != :alone { return own }
-  flock = grouping_at(race.eras, time).flock_of(bird)
+  flock = race.flocking.at(time).flock_of(bird)
   has_company = flock.any(mate => mate != bird and status_by_itself(race, mate, time) == :alone)
   if has_company { :flock } else { :alone }
 }

@@ -1,7 +1,6 @@
 // Birds in a flock have nearly the same gap, so their lines would hide each other. Here they're
 // wound around each other instead, like the strands of a rope.
 import ../race { Race }
-import ../rules/flocking { grouping_at }
 import ../rules/point { Point }
 import ../rules/span { Span }
 import ../rules/standings { Stretch }
@@ -61,11 +60,7 @@ fn tie_knots(race: Race, frame: Frame, bird: Size, covered: Stretch) -> List<Kno
   List.filled_by((covered.to - covered.from).ceil_div(step) + 1, i => {
     mark = min(covered.from + i * step, covered.to)
     time = race.birds()[bird].passes[mark]
-    Knot {
-      mark,
-      time,
-      sway: sway_in(grouping_at(race.eras, time).flock_of(bird), bird, frame.x(mark)),
-    }
+    Knot { mark, time, sway: sway_in(race.flocking.at(time).flock_of(bird), bird, frame.x(mark)) }
   })
 }
 

@@ -1,45 +1,63 @@
 // The flocks through a whole race.
 import ./bird { Bird }
-import ./bonds { Bond, find_bonds, is_lasting, tick_seconds }
-import ./grouping { Grouping, is_held_together }
+import ./bonds { Bond, are_the_bonds, find_bonds, tick_seconds }
+import ./grouping { Grouping }
 
-// The bonds and flocks from this tick until the next era begins.
-pub data Era { tick: Size, bonds: List<Bond>, grouping: Grouping }
+// The flocks from this tick until the next era begins.
+pub data Era { tick: Size, grouping: Grouping }
 
 pub fn Era.time(self) -> Int { @tick * tick_seconds }
 
-// An era begins at the release, and whenever a bond forms or breaks.
-pub fn find_eras(birds: [Bird], duration: Size) -> List<Era> {
+pub type Flocking { pub readonly bonds: List<Bond>, pub readonly eras: List<Era> }
+  claim are_turning_points(@eras.map(era => era.tick), @bonds)
+  claim every era in @eras { era.grouping.is_made_by(holding_at(@bonds, era.tick)) }
+
+pub fn Flocking.new(birds: [Bird], duration: Size) -> Flocking {
+  require every bird in birds { bird.track.span().to <= duration }
+
   // A brief crossing of paths never makes a flock, or joins two: only lasting bonds hold one
   // together.
-  claim every era in result {
-    every flock in era.grouping.flocks { is_held_together(flock, era.bonds) }
-  }
+  claim are_the_bonds(result.bonds, birds)
 
-  claim every era in result {
-    every bond in era.bonds {
-      is_lasting(bond, birds) and bond.ticks.start <= era.tick < bond.ticks.end
-    }
-  }
+  bonds = find_bonds(birds, duration)
+  ticks = turning_points(bonds)
+  eras = ticks.map(tick => {
+    holding = bonds.filter(bond => bond.ticks.start <= tick < bond.ticks.end)
+    Era { tick, grouping: Grouping(birds.size, holding) }
+  })
 
-  all_bonds = find_bonds(birds, duration / tick_seconds + 1)
-  var eras = List<Era>()
-  for tick in turning_points(all_bonds) {
-    bonds = all_bonds.filter(bond => bond.ticks.start <= tick < bond.ticks.end)
-    grouping = Grouping(birds.size, bonds)
-    eras.push(Era { tick, bonds, grouping })
-  }
-
-  eras
+  prove eras.map(era => era.tick) == ticks
+  Flocking { bonds, eras }
 }
 
-pub fn grouping_at(eras: [Era], time: Int) -> read Grouping {
+// These are the flocks of the last tick at or before that time.
+pub fn Flocking.at(self, time: Int) -> read Grouping {
   require time >= 0
+  claim result.is_made_by(holding_at(@bonds, time / 15))
 
-  eras[eras.partition_point(era => era.time() <= time) - 1].grouping
+  latest = @eras.partition_point(era => era.time() <= time) - 1
+  spec ticks = @eras.map(era => era.tick)
+  prove latest >= 0 by { prove ticks[0] == 0 }
+  proof nothing_changes(ticks, @bonds, latest, time / 15)
+  @eras[latest].grouping
+}
+
+pub spec fn holding_at(bonds: [Bond], tick: Int) -> [Bond] {
+  bonds.filter(bond => bond.ticks.start <= tick < bond.ticks.end)
+}
+
+// An era begins at the release, and whenever a bond forms or breaks.
+spec fn are_turning_points(ticks: [Size], bonds: [Bond]) -> Bool {
+  ticks.first() == 0
+    and (every later in 0..ticks.size {
+      every earlier in 0..later { ticks[earlier] <= ticks[later] }
+    })
+    and every bond in bonds { ticks.has(bond.ticks.start) and ticks.has(bond.ticks.end) }
 }
 
 fn turning_points(bonds: [Bond]) -> List<Size> {
+  claim are_turning_points(result, bonds)
+
   var ticks = Set<Size>()
   ticks.add(0)
   for bond in bonds {
@@ -48,4 +66,16 @@ fn turning_points(bonds: [Bond]) -> List<Size> {
   }
 
   ticks.keys().sorted()
+}
+
+proof fn nothing_changes(ticks: [Size], bonds: [Bond], era: Int, tick: Int) {
+  require are_turning_points(ticks, bonds) and 0 <= era < ticks.size
+  require ticks[era] <= tick and (era + 1 == ticks.size or tick < ticks[era + 1])
+  claim holding_at(bonds, tick) == holding_at(bonds, ticks[era])
+
+  filter_same(
+    bonds,
+    bond => bond.ticks.start <= tick < bond.ticks.end,
+    bond => bond.ticks.start <= ticks[era] < bond.ticks.end,
+  )
 }

@@ -3,7 +3,7 @@ import ./track { Track }
 
 // Each era's time and flocks, as in "0: 01 23".
 fn history(tracks: [Track]) -> List<Text> {
-  eras = find_eras(birds_on(tracks), 2000)
+  eras = Flocking(birds_on(tracks), 2000).eras
   eras.map(era => {
     flocks = era.grouping.flocks.map(flock => flock.map(bird => "{bird}").join(""))
     "{era.time()}: {flocks.join(" ")}".trim()

@@ -13,13 +13,19 @@ pub type Grouping { pub readonly flocks: List<List<Size>> }
 // A flock is all the birds that a chain of bonds holds together.
 pub fn Grouping.new(bird_count: Size, bonds: [Bond]) -> Grouping {
   require every bond in bonds { bond.a < bond.b < bird_count }
-  claim every flock in result.flocks { is_held_together(flock, bonds) }
+  claim result.is_made_by(bonds)
 
   labels = label_chains(bird_count, bonds)
   var flocks = List<List<Size>>()
   for label in 0..bird_count {
     invariant every flock in flocks {
       every bird in flock { bird < bird_count and labels[bird] < label }
+    }
+
+    invariant every bond in bonds {
+      if labels[bond.a] < label {
+        any flock in flocks { flock.has(bond.a) and flock.has(bond.b) }
+      }
     }
 
     flock = labeled(labels, label)
@@ -31,7 +37,20 @@ pub fn Grouping.new(bird_count: Size, bonds: [Bond]) -> Grouping {
 
 // Returns the birds in this one's flock, itself included, or an empty list if it has none.
 pub fn Grouping.flock_of(self, bird: Size) -> List<Size> {
+  claim every flock in @flocks {
+    if flock.has(bird) { result == flock }
+  }
+
+  claim result.is_empty() or (@flocks.has(result) and result.has(bird))
+
   @flocks.first_where(flock => flock.has(bird)) else []
+}
+
+// Each flock is held together by these bonds, and each bond's two birds are in one flock.
+pub spec fn Grouping.is_made_by(self, bonds: [Bond]) -> Bool {
+  (every flock in @flocks { is_held_together(flock, bonds) }) and every bond in bonds {
+    any flock in @flocks { flock.has(bond.a) and flock.has(bond.b) }
+  }
 }
 
 // If the birds are put on two sides so that no bond is cut, the whole flock is on one side.
@@ -56,7 +75,7 @@ spec fn cuts_no_bond(side: Set<Int>, bonds: [Bond]) -> Bool {
 // Labels each bird with one of the birds in its chain, the same one for all of them.
 fn label_chains(bird_count: Size, bonds: [Bond]) -> List<Int> {
   require every bond in bonds { bond.a < bond.b < bird_count }
-  claim result.size == bird_count
+  claim result.size == bird_count and every label in result { 0 <= label < bird_count }
   claim every bond in bonds { result[bond.a] == result[bond.b] }
   claim stay_on_their_side(result, bonds)
 
@@ -81,6 +100,10 @@ spec fn stay_on_their_side(labels: [Int], bonds: [Bond]) -> Bool {
 
 fn labeled(labels: [Int], wanted: Int) -> List<Size> {
   claim every bird in result { bird < labels.size and labels[bird] == wanted }
+  claim every bird in 0..labels.size {
+    if labels[bird] == wanted { result.has(bird) }
+  }
+
   claim is_rising(result)
 
   var birds = List<Size>()

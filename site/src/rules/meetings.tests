@@ -1,10 +1,10 @@
 import ./flights { Leg, birds_on, flight }
-import ./flocking { find_eras }
+import ./flocking { Flocking }
 import ./track { Track }
 
 fn meetings_of(tracks: [Track]) -> List<Meeting> {
   birds = birds_on(tracks)
-  find_meetings(birds, find_eras(birds, 2000))
+  find_meetings(birds, Flocking(birds, 2000).eras)
 }
 
 fn beside_a_pair(legs: [Leg], left: Int = 0) -> List<Meeting> {
