@@ -31,6 +31,16 @@ pub fn diary(race: Race, bird: Size) -> List<Event> {
 
 // Returns what a bird did by itself.
 pub fn doings(race: Race, bird: Size) -> List<Event> {
+  // The rests that are told are the track's, all of them, and so none is in a dropout.
+  spec rests = race.birds()[bird].track.rests
+  claim every event in result {
+    if event.kind == :rest { rests.has(event.span) }
+  }
+
+  claim every rest in rests {
+    any event in result { event.kind == :rest and event.span == rest }
+  }
+
   track = race.birds()[bird].track
   var events = spells(bird, :circling, "circled", race.circling[bird])
   events += spells(bird, :rest, "landed, and rested", track.rests)

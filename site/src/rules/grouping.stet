@@ -55,7 +55,7 @@ pub spec fn Grouping.is_made_by(self, bonds: [Bond]) -> Bool {
 
 // If the birds are put on two sides so that no bond is cut, the whole flock is on one side.
 pub spec fn is_held_together(flock: [Size], bonds: [Bond]) -> Bool {
-  every side: Set<Int> {
+  every side: List<Int> {
     if cuts_no_bond(side, bonds) {
       every a in flock {
         every b in flock { side.has(a) == side.has(b) }
@@ -64,11 +64,31 @@ pub spec fn is_held_together(flock: [Size], bonds: [Bond]) -> Bool {
   }
 }
 
+// A bird with no bond could be put on a side by itself.
+pub proof fn has_a_bond(flock: [Size], bonds: [Bond], bird: Size) {
+  claim if is_held_together(flock, bonds) and flock.has(bird) and flock.any(mate => mate != bird) {
+    any bond in bonds { bond.a == bird or bond.b == bird }
+  }
+
+  spec side: List<Int> = [Int(bird)]
+  prove if every bond in bonds { bond.a != bird and bond.b != bird } { cuts_no_bond(side, bonds) }
+}
+
+// So a flock can be known by its first bird.
+pub proof fn first_birds_differ(grouping: Grouping, bird: Size, mate: Size) {
+  spec own = grouping.flock_of(bird)
+  spec other = grouping.flock_of(mate)
+  claim if not own.is_empty() { (other.first() == own.first()) == own.has(mate) }
+
+  prove if not own.is_empty() { own.has(own[0]) and grouping.flock_of(own[0]) == own }
+  prove if not other.is_empty() { other.has(other[0]) and grouping.flock_of(other[0]) == other }
+}
+
 spec fn is_rising(birds: [Size]) -> Bool {
   every i in 1..birds.size { birds[i - 1] < birds[i] }
 }
 
-spec fn cuts_no_bond(side: Set<Int>, bonds: [Bond]) -> Bool {
+spec fn cuts_no_bond(side: [Int], bonds: [Bond]) -> Bool {
   every bond in bonds { side.has(bond.a) == side.has(bond.b) }
 }
 
@@ -91,7 +111,7 @@ fn label_chains(bird_count: Size, bonds: [Bond]) -> List<Int> {
 }
 
 spec fn stay_on_their_side(labels: [Int], bonds: [Bond]) -> Bool {
-  every side: Set<Int> {
+  every side: List<Int> {
     if cuts_no_bond(side, bonds) {
       every bird in 0..labels.size { side.has(bird) == side.has(labels[bird]) }
     }
