@@ -39,9 +39,6 @@ pub fn parties_at(race: Race, time: Int) -> List<Party> {
 
   statuses = List.filled_by(race.birds().size, bird => status_at(race, bird, time))
   firsts = List.filled_by(race.birds().size, bird => race.flocking.at(time).flock_of(bird).first())
-  prove every bird in 0..statuses.size {
-    if statuses[bird] == :flock { firsts[bird] is not none }
-  }
 
   gather(statuses, firsts)
 }
@@ -152,5 +149,4 @@ proof fn shares_a_flock(race: Race, spell: Bond, bird: Size, time: Int) {
 
   spec holding = holding_at(race.flocking.bonds, time / 15)
   prove any bond in holding { bond.a == spell.a and bond.b == spell.b }
-  prove any found in race.flocking.at(time).flocks { found.has(spell.a) and found.has(spell.b) }
 }

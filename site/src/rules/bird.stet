@@ -1,5 +1,5 @@
 import ./fixes { Fix, is_chronological }
-import ./shares { is_nearest, share_of, shares_rise }
+import ./shares { is_nearest, share_of }
 import ./track { Track }
 
 // The course has a timing mark every so many meters. Each is a ring around the loft, and mark 0
@@ -85,38 +85,17 @@ fn find_passes(fixes: [Fix], course_meters: F64, finish: Size) -> List<Int> {
     while passes.size <= finish and 1000 * mark_meters * passes.size <= to {
       invariant not passes.is_empty() and passes[0] == 0 and never_falls(passes)
       invariant passes.size <= finish + 1 and passes[passes.size - 1] <= after.time
-      invariant passes.size > finish
-        or every j in 0..i { nearer(fixes[j], course_meters) < 100_000 * passes.size }
-      invariant every mark in 1..passes.size {
-        any j in 1..fixes.size { is_first_pass(fixes, course_meters, j, mark, passes[mark]) }
-      }
 
+      // The last pass was before this hop or a smaller share of it, so the next one is no earlier.
       invariant passes[passes.size - 1] <= before.time
-        or (0 <= 100_000 * (passes.size - 1) - from <= to - from
-          and from < to
-          and is_nearest(
-            passes[passes.size - 1] - before.time,
-            (100_000 * (passes.size - 1) - from) * (after.time - before.time),
-            to - from,
-          ))
+        or is_nearest(
+          passes[passes.size - 1] - before.time,
+          (100_000 * (passes.size - 1) - from) * (after.time - before.time),
+          to - from,
+        )
 
       ahead = 1000 * mark_meters * passes.size - from
-      time = before.time + share_of(after.time - before.time, ahead, to - from)
-      prove is_first_pass(fixes, course_meters, i, passes.size, time)
-      prove passes[passes.size - 1] <= time by {
-        if passes[passes.size - 1] > before.time {
-          shares_rise(
-            after.time - before.time,
-            to - from,
-            ahead - 100_000,
-            ahead,
-            passes[passes.size - 1] - before.time,
-            time - before.time,
-          )
-        }
-      }
-
-      passes.push(time)
+      passes.push(before.time + share_of(after.time - before.time, ahead, to - from))
     }
   }
 

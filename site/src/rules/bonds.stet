@@ -24,12 +24,8 @@ pub fn find_bonds(birds: [Bird], duration: Size) -> List<Bond> {
   var bonds = List<Bond>()
   for b in 0..birds.size {
     invariant every bond in bonds { is_lasting(bond, birds) }
-    invariant every spell: Bond {
-      if spell.b < b and is_lasting(spell, birds) { is_found(spell, bonds) }
-    }
 
     for a in 0..b {
-      invariant every bond in bonds { is_lasting(bond, birds) }
       invariant every spell: Bond {
         if (spell.b < b or (spell.b == b and spell.a < a)) and is_lasting(spell, birds) {
           is_found(spell, bonds)
@@ -37,7 +33,6 @@ pub fn find_bonds(birds: [Bird], duration: Size) -> List<Bond> {
       }
 
       found = spells_together(sky[a], sky[b]).map(ticks => Bond { a, b, ticks })
-      prove every bond in found { is_lasting(bond, birds) }
       prove every spell: Bond {
         if spell.a == a and spell.b == b and is_lasting(spell, birds) { is_found(spell, found) }
       } by {
@@ -122,10 +117,8 @@ fn spells_together(a: [Sighting], b: [Sighting]) -> List<Run> {
       any run in lasting { run.start <= spell.start and spell.end <= run.end }
     }
   } by {
-    prove together[spell.start]
     if runs.first_where(run => run.start <= spell.start < run.end) is some(run) {
       prove spell.end <= run.end
-      prove lasting.has(run)
     }
   }
 

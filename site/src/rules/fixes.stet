@@ -38,12 +38,8 @@ pub fn patience_for(times: [Int]) -> Patience {
   usual = sorted[middle]
   prove waits == waits_between(times)
   prove sorted[middle..].count(wait => wait < usual) == 0
-  prove sorted == sorted[..middle] + sorted[middle..]
-  prove sorted.count(wait => wait < usual) <= middle
   prove sorted[..middle + 1].count(wait => wait > usual) == 0
   prove sorted == sorted[..middle + 1] + sorted[middle + 1..]
-  prove sorted.count(wait => wait > usual) <= waits.size - middle - 1
-  prove waits.has(usual) and is_median(usual, waits)
   (usual * 3 / 2).clamp(60, 360)
 }
 

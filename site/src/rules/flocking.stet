@@ -26,7 +26,6 @@ pub fn Flocking.new(birds: [Bird], duration: Size) -> Flocking {
     Era { tick, grouping: Grouping(birds.size, holding) }
   })
 
-  prove eras.map(era => era.tick) == ticks
   Flocking { bonds, eras }
 }
 
@@ -37,7 +36,6 @@ pub fn Flocking.at(self, time: Int) -> read Grouping {
 
   latest = @eras.partition_point(era => era.time() <= time) - 1
   spec ticks = @eras.map(era => era.tick)
-  prove latest >= 0 by { prove ticks[0] == 0 }
   proof nothing_changes(ticks, @bonds, latest, time / 15)
   @eras[latest].grouping
 }
@@ -72,10 +70,4 @@ proof fn nothing_changes(ticks: [Size], bonds: [Bond], era: Int, tick: Int) {
   require are_turning_points(ticks, bonds) and 0 <= era < ticks.size
   require ticks[era] <= tick and (era + 1 == ticks.size or tick < ticks[era + 1])
   claim holding_at(bonds, tick) == holding_at(bonds, ticks[era])
-
-  filter_same(
-    bonds,
-    bond => bond.ticks.start <= tick < bond.ticks.end,
-    bond => bond.ticks.start <= ticks[era] < bond.ticks.end,
-  )
 }

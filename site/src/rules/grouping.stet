@@ -79,9 +79,6 @@ pub proof fn first_birds_differ(grouping: Grouping, bird: Size, mate: Size) {
   spec own = grouping.flock_of(bird)
   spec other = grouping.flock_of(mate)
   claim if not own.is_empty() { (other.first() == own.first()) == own.has(mate) }
-
-  prove if not own.is_empty() { own.has(own[0]) and grouping.flock_of(own[0]) == own }
-  prove if not other.is_empty() { other.has(other[0]) and grouping.flock_of(other[0]) == other }
 }
 
 spec fn is_rising(birds: [Size]) -> Bool {
@@ -101,8 +98,6 @@ fn label_chains(bird_count: Size, bonds: [Bond]) -> List<Int> {
 
   var labels = List.filled_by(bird_count, bird => Int(bird))
   for bond in bonds {
-    invariant labels.size == bird_count and stay_on_their_side(labels, bonds)
-
     (kept, dropped) = (labels[bond.a], labels[bond.b])
     labels = labels.map(label => if label == dropped { kept } else { label })
   }

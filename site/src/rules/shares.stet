@@ -11,19 +11,6 @@ pub spec fn is_nearest(rounded: Int, numerator: Int, denominator: Int) -> Bool {
   -denominator < 2 * (rounded * denominator - numerator) <= denominator
 }
 
-pub proof fn shares_rise(
-  amount: Int,
-  whole: Int,
-  less: Int,
-  more: Int,
-  of_less: Int,
-  of_more: Int,
-) {
-  require amount >= 0 and whole > 0 and less <= more
-  require is_nearest(of_less, less * amount, whole) and is_nearest(of_more, more * amount, whole)
-  claim of_less <= of_more
-}
-
 test share_of {
   60, 1, 12 => 5
   5, 1, 2   => 3

@@ -45,7 +45,6 @@ proof fn overlaps_count_once(spans: [Span], from: Int, to: Int) {
   if from < to {
     overlaps_count_once(spans, from, to - 1)
     last_second_counts_once(spans, from, to)
-    prove range_list(from, to) == range_list(from, to - 1) + [to - 1]
   }
 }
 

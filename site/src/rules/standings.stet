@@ -29,14 +29,6 @@ pub fn Standings.new(take birds: List<Bird>) -> Standings {
 
   var leads = List<Lead>()
   loop {
-    invariant every mark in 0..leads.size {
-      is_first(birds, mark, leads[mark].bird, leads[mark].time)
-    }
-
-    invariant every mark in 1..leads.size {
-      follows_pacemaker(birds, leads[mark - 1], leads[mark], mark)
-    }
-
     (bird, time) = first_to(birds, leads.size) else break
     previous = leads.last() else Lead { bird, time: 0 }
 

@@ -146,7 +146,6 @@ proof fn counts_once(track: Track, from: Int, to: Int) {
   if from < to {
     counts_once(track, from, to - 1)
     has_one_use(track, to - 1)
-    prove range_list(from, to) == range_list(from, to - 1) + [to - 1]
   }
 }
 

@@ -67,7 +67,6 @@ pub fn tally_wandering(fixes: [Fix], patience: Patience) -> List<Tally> {
       0
     }
 
-    prove share == hop_share(fixes, patience, hop)
     tallies.push(Tally { wandered, share })
     wandered += share * hop_span(fixes, hop).seconds()
     proof grows_steadily(fixes, patience, hop, fixes[hop + 1].time)
@@ -97,10 +96,6 @@ pub proof fn is_in_hop(fixes: [Fix], hop: Int, time: Int) {
   require hop == -1 or fixes[hop].time <= time
   require hop + 1 == fixes.size or time < fixes[hop + 1].time
   claim fixes.count(fix => fix.time <= time) == hop + 1
-
-  prove identical(fixes, fixes[..hop + 1] + fixes[hop + 1..])
-  prove fixes[..hop + 1].count(fix => fix.time <= time) == hop + 1
-  prove fixes[hop + 1..].count(fix => fix.time <= time) == 0
 }
 
 proof fn grows_steadily(fixes: [Fix], patience: Int, hop: Int, time: Int) {
@@ -114,7 +109,6 @@ proof fn grows_steadily(fixes: [Fix], patience: Int, hop: Int, time: Int) {
   if time > fixes[hop].time {
     grows_steadily(fixes, patience, hop, time - 1)
     is_in_hop(fixes, hop, time - 1)
-    prove range_list(fixes[0].time, time) == range_list(fixes[0].time, time - 1) + [time - 1]
   }
 }
 
@@ -126,11 +120,6 @@ pub proof fn adds_up(fixes: [Fix], patience: Int, from: Int, to: Int) {
 
   if from < to {
     adds_up(fixes, patience, from, to - 1)
-    prove range_list(from, to) == range_list(from, to - 1) + [to - 1]
-    if to <= fixes[0].time {
-      is_in_hop(fixes, -1, to - 1)
-    } else {
-      prove range_list(fixes[0].time, to) == range_list(fixes[0].time, to - 1) + [to - 1]
-    }
+    if to <= fixes[0].time { is_in_hop(fixes, -1, to - 1) }
   }
 }
