@@ -1,5 +1,6 @@
 import ./course { Course }
 import ./northward { each_minute, north }
+import ./records { Reading }
 
 fn sit(meters: Int, fixes: Int) -> List<Int> { List.filled(fixes, meters) }
 
@@ -70,4 +71,20 @@ test "a stray that isn't followed by a minute's sitting is taken for the departu
   expect is_released_at(10, [bird(sit(0, 8) + [200, 0, 0])])
   expect is_released_at(8, [bird(sit(0, 9) + [200, 0])])
   expect is_released_at(9, [bird(sit(0, 10) + [200])])
+}
+
+// This tracker reports from its basket every 10 seconds, for 10 minutes.
+fn sitter() -> Logbook {
+  Logbook { name: "", readings: List.filled_by(61, i => Reading { time: 10 * i, place: north(0) }) }
+}
+
+test "a takeoff is worked back at the bird's cruising speed, even if it lands right afterward" {
+  // It's 100 m out 25 seconds before its fix at 600 m.
+  lander = Logbook { name: "", readings: each_minute([0, 0, 0, 600, 610, 1800, 3000, 4200]) }
+  expect Course.find([lander, sitter()], north(9000)).release.time == 150
+}
+
+test "a takeoff is never worked back to before the bird's last fix in its basket" {
+  dasher = Logbook { name: "", readings: each_minute([0, 10, 0, 1700, 2900, 4100, 5300]) }
+  expect Course.find([dasher, sitter()], north(9000)).release.time == 120
 }
