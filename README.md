@@ -66,6 +66,8 @@ The brief leaves these open.
 - It turns up, even after a silence, at least four fifths as far on as if it had never stopped.
 - After a silence, it turns up sitting somewhere else, or its record ends there, as at the loft.
 
+If none of those holds, but a silence follows, the last repeats are still set aside if they leave the bird too little time to get on at its cruising speed.
+
 A stop that scatters more than that is set aside only if a lasting leap follows, which either makes up four fifths of the stop or is more than a pigeon can fly.
 
 The records can't always tell, so the rule has limits:

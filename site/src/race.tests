@@ -52,6 +52,16 @@ test "a bird whose tracker is silent at its takeoff is still in the race" {
   expect race.course.release.time == 300 and race.notes.is_empty()
 }
 
+test "a tracker that freezes in its basket, and then goes silent, shows no rest after the release" {
+  flight = List.filled_by(20, minute => 1200 * (minute + 1))
+  frozen = each_minute(List.filled(34, 0)) + each_minute(flight[12..], start: 43 * 60)
+  race =
+    race_of([logbook("A", List.filled(31, 0) + flight), Logbook { name: "B", readings: frozen }])
+
+  expect race.course.release.time == 1800 and race.birds()[1].track.rests.is_empty()
+  expect race.birds()[1].track.dropouts == [Span { from: 0, to: 780 }]
+}
+
 test "a loft that's given is used, even if no bird got there" {
   race = race_of([logbook("A", [0, 1200, 2400])], loft: north(10_250))
   expect race.finish == 100 and race.arrival(0) is none

@@ -11,6 +11,9 @@ const flicker_meters = 3.0
 // A bird that averaged this share of its cruising speed may well never have stopped.
 const flying_on_share = 0.8
 
+// This allows for scatter in a measured speed.
+const speed_slack = 1.02
+
 // What's usual for one bird and its tracker.
 pub type Habits { pub readonly cruising_speed: F64, pub readonly patience: Int }
 
@@ -49,23 +52,30 @@ pub fn Habits.leap_speed(self) -> F64 { min(1.5 * @cruising_speed, top_speed) }
 pub fn without_freezes(readings: [Reading]) -> List<Reading> {
   habits = Habits(readings)
   repeats = runs_of(readings, is_repeat)
-  kept = without_ends(readings, repeats.filter(hops => is_stale(readings, hops, habits)))
+  kept = without_ends(readings, repeats.filter_map(hops => stale_part(readings, hops, habits)))
 
   // Only now, since a tracker may freeze at the end of a real rest.
   without_ends(kept, runs_of(kept, stays_put).filter(hops => is_disproved(kept, hops, habits)))
 }
 
-// A repeated position is suspect in itself, so it's doubted if the bird could have flown on.
-fn is_stale(readings: [Reading], hops: Run, habits: Habits) -> Bool {
+// A repeated position is suspect in itself, so it's doubted for as long as the bird could have been
+// flying on.
+fn stale_part(readings: [Reading], hops: Run, habits: Habits) -> Run? {
   (first, last) = (readings[hops.start], readings[hops.end])
-  next = readings.get(hops.end + 1) else return false
-  if speed(last, next) > habits.leap_speed() or flew_on(first, next, habits) { return true }
+  next = try readings.get(hops.end + 1)
+  if speed(last, next) > habits.leap_speed() or flew_on(first, next, habits) { return hops }
+  if next.time - last.time <= habits.patience or stays_put(last, next) { return none }
 
   // If it's next heard from sitting somewhere else, as at the loft, it may have lost the time
   // there.
-  was_silent = next.time - last.time > habits.patience
   flies_on = readings.get(hops.end + 2) is some(later) and not stays_put(next, later)
-  was_silent and not stays_put(last, next) and not flies_on
+  if not flies_on { return hops }
+
+  // It did stop, as in its basket, but it may have had to leave before the repeats ended.
+  too_late = try readings[hops.start + 1..hops.end + 1].find_where(
+    it => speed(it, next) > speed_slack * habits.cruising_speed
+  )
+  Run { start: hops.start + too_late, end: hops.end }
 }
 
 // A stop that scatters like a live tracker's takes more to disprove, and one wild position won't

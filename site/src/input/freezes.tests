@@ -19,8 +19,14 @@ test "repeats are doubted after a leap of over 1.5 times the cruising speed, how
 
 test "after a silence, they're doubted if the bird got four fifths as far as by flying on" {
   repeats = after_cruising(List.filled(6, 0))
-  expect set_aside(repeats + each_minute(onward(19_100), start: 1200)) == 0
+  expect set_aside(repeats + each_minute(onward(19_100), start: 1200)) == 1
   expect set_aside(repeats + each_minute(onward(19_300), start: 1200)) == 5
+}
+
+test "of a longer stop before a silence, only what left the bird too little time is doubted" {
+  repeats = after_cruising(List.filled(31, 0))
+  expect set_aside(repeats + each_minute(onward(12_000), start: 2400)) == 0
+  expect set_aside(repeats + each_minute(onward(15_600), start: 2400)) == 3
 }
 
 test "after a silence, they're doubted if the bird sits elsewhere, but not if it sits there still" {
