@@ -23,8 +23,8 @@ pub spec fn hop_share(fixes: [Fix], patience: Int, hop: Int) -> Int {
   if not (0 <= hop < fixes.size - 1) { return 0 }
   (from, to) = (fixes[hop], fixes[hop + 1])
   if to.time - from.time > patience or is_seen_sitting(from, to, patience) { return 0 }
-  flown = max(1, millimeters(from.at.distance_to(to.at)))
-  gained = max(0, nearest_by(fixes, hop) - millimeters(to.at.length()))
+  flown = max(1, nearest_millimeter(from.at.distance_to(to.at)))
+  gained = max(0, nearest_by(fixes, hop) - nearest_millimeter(to.at.length()))
   million * max(0, flown - gained) / flown
 }
 
@@ -32,9 +32,11 @@ pub spec fn hop_share(fixes: [Fix], patience: Int, hop: Int) -> Int {
 spec fn nearest_by(fixes: [Fix], fix: Int) -> Int {
   require 0 <= fix < fixes.size
 
-  here = millimeters(fixes[fix].at.length())
+  here = nearest_millimeter(fixes[fix].at.length())
   if fix == 0 { here } else { min(nearest_by(fixes, fix - 1), here) }
 }
+
+spec fn nearest_millimeter(meters: F64) -> Int { (meters * 1000.0).round().to_int_clamped() }
 
 pub spec fn wandered_in(fixes: [Fix], patience: Int, from: Int, to: Int) -> Int {
   range_list(from, to).sum(time => share_at(fixes, patience, time))
