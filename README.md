@@ -19,28 +19,31 @@ The birds have to be released together and fly to one loft. A race can have up t
 
 ## The rules, and how they're checked
 
-The proofs are about a bird's fixes once they've been read and cleaned, and about calls that return.
+The proofs start from a bird's fixes, once they've been read, cleaned and put on a flat map around the loft. They end at the figures and lists that the views are given, and are about calls that return. That a bird's fixes are in order and begin at the release is checked at run time.
 
 **A bird belongs to at most one flock at a time.**
-- Proved: no two flocks of one moment share a bird, and each has at least two different birds (`Grouping`).
-- Only tested: picking the right moment's flocks for the braid and the replay.
+- Proved: no two flocks of one moment share a bird, and each has at least two different birds (`Grouping`). At any second, the braid and the replay are given the flocks of the latest 15-second look (`Flocking.at`). The replay lists each bird once, and a flock's flying birds together (`parties_at`).
+- Only tested: drawing the braid from those flocks.
 
 **A brief crossing of paths never makes a flock.**
-- Proved: every flock is held together by a chain of bonds, so a crossing can't join two flocks either. Each bond's two birds were in the air within 300 m of each other at every 15-second look, for 3 minutes or more (`find_eras`).
-- Only tested: where a bird is between its fixes and whether it's in the air, that birds which do stay together are found, that a flock ends when its bonds do, and the splits and reunions.
+- Proved: every flock is held together by a chain of bonds, so a crossing can't join two flocks either. A bond's two birds were seen in the air within 150 m, and from then on within 300 m at every look, for 3 minutes or more. The other way round, any two birds that did so are in one flock for all of that time (`Race`, `Flocking`, `status_at`).
+- Proved: a bird is unseen just in a dropout or outside its record, and landed just in a rest. Between two fixes it's on the straight line, at a steady speed (`Track.sighting`, `Track.position`).
+- Only tested: the splits and reunions.
 
 **The three kinds of lost time add up to the measured gap.**
 - Proved: for any bird and any two cursors, they add up to the second to its gap at the second cursor less its gap at the first. The leader is the first bird to reach each point, so no gap is negative, and every gap is 0 at the release (`Standings`, `account_for`).
-- Only tested: the times at which a bird reached each point, and how much goes to each kind. Slower flying is what's left after the other two, so the sum says nothing about that.
+- Proved: a bird has a time for each 100 m that it reached, up to the finish, and the times never fall. Each is when it first got that far, going steadily between two fixes, to the nearest second (`Bird`).
+- Proved: a bird's resting is the seconds that are in its rests. Its wandering is the share of each recorded hop that brought it no nearer home than it had been, to within a second. No second counts twice (`Track.spent`). What it loses to each is its own less the pacemakers', and a bird that leads all the way loses nothing (`Standings.loss`). Slower flying is what's left.
+- Only tested: the speeds, the verdict, and how much is said to have gone in silence.
 
 **A tracker dropout is never called a rest.**
-- Proved: no rest overlaps a dropout. Whatever a tracker's usual pace, not one second between two fixes over 6 minutes apart counts as that bird's resting (`Track`).
-- Only tested: the limit that's chosen for a shorter dropout, noticing a tracker that has frozen, and that real rests are found.
+- Proved: the dropouts are exactly the waits over the tracker's limit, which is the one given below. The rests cover exactly the stops of a minute or more in which it kept reporting, so none overlaps a dropout (`Track`). No second of a dropout counts as that bird's resting or wandering, the replay never has it landed then, and its events have just those rests (`Track.spent`, `status_at`, `doings`).
+- Only tested: noticing a tracker that has frozen, which comes before the proofs start. That's tried on generated flights whose real rests are known (site/src/any_freeze.tests), and holds within the limits under [Noticing a frozen tracker](#noticing-a-frozen-tracker).
 
 **The wait in the baskets is no part of the race, and no time after the first bird has flown off is cut from it.**
-- Only tested, on generated waits whose true release is known (site/src/any_wait.tests). It holds within the limits under [Finding the release](#finding-the-release).
+- Only tested, on generated waits whose true release is known. In site/src/any_wait.tests, up to three birds stray, lap the baskets and come back. In site/src/any_basket.tests, up to 60 trackers also scatter by up to 20 m and report out of step, and the birds head straight home. There the race keeps every bird, and starts at most 12 seconds late. The rule holds within the limits under [Finding the release](#finding-the-release).
 
-Reading the records, finding the course, circling and everything that the page shows are only tested. The page tests read the figures, lines and markers back, and compare them with a race that was worked out by hand (site/src/hand_race.tests).
+Reading and cleaning the records, finding the course, circling and everything that the page draws are only tested. The page tests read the figures, lines and markers back, and compare them with a race that was worked out by hand (site/src/hand_race.tests).
 
 ## What the words mean here
 
@@ -50,13 +53,14 @@ The brief leaves these open.
 |-|-|
 | Distance | How much nearer the loft a bird is than the release was. It's timed when it first reaches each 100 m. |
 | Leader | Whichever bird got that far first. Each kind of lost time is counted against the leader's, so it can be negative. |
+| Pacemaker | The bird whose time stands for the leader's over each 100 m. It's the first to get there, unless that was over 15 seconds behind at the start of them. Then it's the one that led before. |
 | Release | The last fix before any bird has left. Its place is where the trackers last sat in the baskets, or for a record with no wait, where that starts. Of those, it's the one furthest from the loft. |
 | Home | 200 to 300 m from the loft. Unless the loft is given, it's where most records end. |
 | Flock | Birds in the air that came within 150 m, and stayed within 300 m for 3 minutes. |
 | Reunion | A meeting in which some birds on different sides have shared a flock before. |
 | Rest | A minute or more of regular fixes that stay put. |
 | Wandering | The share of recorded flight that brought a bird no nearer home than it had been. That includes circling. |
-| Dropout | A wait of over 1.5 times the tracker's usual one, with that limit kept between 1 and 6 minutes. The three kinds have to add up, so time lost in one goes under slower flying, and the page says how much that is. |
+| Dropout | A wait of over 1.5 times the tracker's median one, with that limit kept between 1 and 6 minutes. The three kinds have to add up, so time lost in one goes under slower flying, and the page says how much that is. |
 | Frozen tracker | One that repeats a position while the bird flies on. That's a dropout too. See [Noticing a frozen tracker](#noticing-a-frozen-tracker). |
 
 ## Noticing a frozen tracker
@@ -72,7 +76,7 @@ A stop that scatters more than that is set aside only if a lasting leap follows,
 
 The records can't always tell, so the rule has limits:
 - A tracker that repeats itself until its record ends is believed, and so is one whose bird made little headway meanwhile. Both look just like a bird that sits still. So is one that jumps about at the start of its record, and then stops within 300 m of all its positions so far.
-- The other way round, a real rest is shown as a dropout if its positions repeat and a silence of over four times its length follows. The brief says "never", so the doubt goes that way.
+- The other way round, a real rest whose positions repeat can be shown as a dropout, as when a wild position follows it, or a silence of over four times its length. The brief says "never", so the doubt goes that way.
 
 ## Finding the release
 
