@@ -62,6 +62,16 @@ test "a tracker that freezes in its basket, and then goes silent, shows no rest 
   expect race.birds()[1].track.dropouts == [Span { from: 0, to: 780 }]
 }
 
+test "a silence that began in the baskets is a dropout, however soon after the release it ends" {
+  flight = List.filled_by(10, minute => 1200 * (minute + 1))
+  silent = each_minute([0, 10, 0]) + each_minute([10] + flight, start: 1880)
+  race =
+    race_of([logbook("A", List.filled(31, 0) + flight), Logbook { name: "B", readings: silent }])
+
+  expect race.course.release.time == 1800 and race.birds()[1].track.rests.is_empty()
+  expect race.birds()[1].track.dropouts == [Span { from: 0, to: 80 }]
+}
+
 test "a loft that's given is used, even if no bird got there" {
   race = race_of([logbook("A", [0, 1200, 2400])], loft: north(10_250))
   expect race.finish == 100 and race.arrival(0) is none
