@@ -1,6 +1,7 @@
 // The view from above. It shares the chart's distance axis, so a detour lies right under the time
 // that it cost.
 import ../race { Race }
+import ../rules/fixes { is_missed }
 import ../rules/point { Point }
 import ../rules/track { Track }
 import ./frame { Frame }
@@ -44,7 +45,7 @@ pub fn Ground.route(self, track: Track) -> Route {
   var is_seen = List<Bool>()
   for i in 1..track.fixes.size {
     point = @pixel(track.fixes[i].at)
-    if track.fixes[i].time - track.fixes[i - 1].time > track.patience {
+    if is_missed(track.fixes, i - 1, track.patience) {
       points.extend([@pixel(track.fixes[i - 1].at), point])
       is_seen.extend([true, false])
     } else if point.distance_to(points[points.size - 1]) >= 1.0 {

@@ -52,7 +52,9 @@ pub fn Course.fixes(self, readings: [Reading]) -> List<Fix>? {
   if not can_fly(@release, try racing.first()) { return none }
 
   (meters, finish_meters) = (@meters(), F64(@finish() * mark_meters))
-  var fixes: List<Fix> = [Fix { time: 0, at: @project(@release.place) }]
+  last_heard = readings.last_where(reading => reading.time <= @release.time)?.time
+  unheard = @release.time - (last_heard else @release.time)
+  var fixes: List<Fix> = [Fix { time: 0, at: @project(@release.place), unheard }]
   for reading in racing {
     at = @project(reading.place)
     fixes.push(Fix { time: reading.time - @release.time, at })

@@ -5,8 +5,12 @@ import ./span { Span, are_apart }
 
 pub const shortest_rest = 60
 
-// Where a tracker was, so many seconds after the release.
-pub data Fix { time: Int, at: Point }
+// Where a bird was, so many seconds after the release. The fix at the release itself doesn't come
+// from the tracker, which by then had gone `unheard` for some seconds.
+pub data Fix { time: Int, at: Point, unheard: Size = 0 }
+
+// How long the tracker went without reporting, before the second of these two fixes.
+pub spec fn wait_between(from: Fix, to: Fix) -> Int { from.unheard + to.time - from.time }
 
 // The most seconds that a tracker can go without a fix before that's a dropout.
 pub type Patience = Int where 60 <= it <= 360
@@ -69,24 +73,37 @@ pub fn run_span(fixes: [Fix], hops: Run) -> Span {
   Span { from: fixes[hops.start].time, to: fixes[hops.end].time }
 }
 
+pub fn is_missed(fixes: [Fix], hop: Int, patience: Patience) -> Bool {
+  fixes[hop].unheard + hop_span(fixes, hop).seconds() > patience
+}
+
 pub fn find_dropouts(fixes: [Fix], patience: Patience) -> List<Span> {
   require not fixes.is_empty()
   claim are_the_dropouts(result, fixes, patience)
 
-  hops = List.filled_by(fixes.size - 1, hop => hop_span(fixes, hop))
-  hops.filter(hop => hop.seconds() > patience)
+  var dropouts = List<Span>()
+  for hop in 0..fixes.size - 1 {
+    invariant are_the_dropouts(dropouts, fixes[..hop + 1], patience)
+
+    if is_missed(fixes, hop, patience) { dropouts.push(hop_span(fixes, hop)) }
+  }
+
+  dropouts
 }
 
 // Each wait of over `patience` between two fixes is listed, and nothing else is.
 pub spec fn are_the_dropouts(spans: [Span], fixes: [Fix], patience: Int) -> Bool {
   (every i in 1..fixes.size {
-    if fixes[i].time - fixes[i - 1].time > patience {
+    if wait_between(fixes[i - 1], fixes[i]) > patience {
       spans.has(Span { from: fixes[i - 1].time, to: fixes[i].time })
     }
   })
     and every span in spans {
-      span.to - span.from > patience
-        and any i in 1..fixes.size { span.from == fixes[i - 1].time and span.to == fixes[i].time }
+      any i in 1..fixes.size {
+        wait_between(fixes[i - 1], fixes[i]) > patience
+          and span.from == fixes[i - 1].time
+          and span.to == fixes[i].time
+      }
     }
 }
 
@@ -99,7 +116,7 @@ pub fn find_rests(fixes: [Fix], patience: Patience) -> List<Span> {
 
   seen_still = List.filled_by(fixes.size - 1, hop => {
     seconds = hop_span(fixes, hop).seconds()
-    seconds <= patience and is_still(hop_meters(fixes, hop), seconds)
+    not is_missed(fixes, hop, patience) and is_still(hop_meters(fixes, hop), seconds)
   })
 
   prove every hop in 0..fixes.size - 1 {
@@ -159,14 +176,14 @@ pub spec fn is_stop(fixes: [Fix], first: Int, last: Int, patience: Int) -> Bool 
 }
 
 pub spec fn is_seen_sitting(from: Fix, to: Fix, patience: Int) -> Bool {
-  0 < to.time - from.time <= min(patience, 360)
+  0 < to.time - from.time <= wait_between(from, to) <= min(patience, 360)
     and from.at.distance_to(to.at) <= 40.0 + F64(to.time - from.time) / 4.0
 }
 
-// No part of the span falls between two fixes that are more than `patience` apart.
+// No part of the span falls in a wait of more than `patience`.
 pub spec fn is_recorded(span: Span, fixes: [Fix], patience: Int) -> Bool {
   every i in 1..fixes.size {
-    if fixes[i].time - fixes[i - 1].time > patience {
+    if wait_between(fixes[i - 1], fixes[i]) > patience {
       span.to <= fixes[i - 1].time or fixes[i].time <= span.from
     }
   }
@@ -174,7 +191,7 @@ pub spec fn is_recorded(span: Span, fixes: [Fix], patience: Int) -> Bool {
 
 pub fn is_seen_flying(fixes: [Fix], hop: Int, patience: Patience) -> Bool {
   seconds = hop_span(fixes, hop).seconds()
-  seconds <= patience and not is_still(hop_meters(fixes, hop), seconds)
+  not is_missed(fixes, hop, patience) and not is_still(hop_meters(fixes, hop), seconds)
 }
 
 // This allows for the scatter of GPS, and for a bird that walks along a gutter.

@@ -1,6 +1,6 @@
 import ./fixes {
   Fix, Patience, are_in_order, are_the_dropouts, are_the_rests, find_dropouts, find_rests,
-  is_chronological, is_patience_for, is_recorded, patience_for, waits_between,
+  is_chronological, is_patience_for, is_recorded, patience_for, wait_between, waits_between,
 }
 import ./ledger { Ledger }
 import ./point { Point }
@@ -65,7 +65,8 @@ pub fn Track.position(self, time: Int) -> Point {
 pub fn Track.sighting(self, time: Int) -> Sighting {
   spec is_outside = time < @fixes[0].time or @fixes[@fixes.size - 1].time < time
   spec is_in_dropout = any i in 1..@fixes.size {
-    @fixes[i - 1].time < time < @fixes[i].time and @fixes[i].time - @fixes[i - 1].time > @patience
+    @fixes[i - 1].time < time < @fixes[i].time
+      and wait_between(@fixes[i - 1], @fixes[i]) > @patience
   }
 
   claim (result is :unseen) == (is_outside or is_in_dropout)
@@ -155,5 +156,10 @@ proof fn has_one_use(track: Track, time: Int) {
     share_at(track.fixes, track.patience, time) == 0
   }
 
-  is_in_hop(track.fixes, track.fixes.partition_point(fix => fix.time <= time) - 1, time)
+  spec hop = track.fixes.partition_point(fix => fix.time <= time) - 1
+  is_in_hop(track.fixes, hop, time)
+  prove if covers(track.dropouts, time) {
+    0 <= hop < track.fixes.size - 1
+      and wait_between(track.fixes[hop], track.fixes[hop + 1]) > track.patience
+  }
 }

@@ -2,6 +2,7 @@
 // been. Nothing is known of the way that it went during a dropout, so that never counts.
 import ./fixes {
   Fix, Patience, hop_meters, hop_span, is_chronological, is_seen_flying, is_seen_sitting,
+  wait_between,
 }
 
 // Shares are in millionths, so each second of a hop adds its share in microseconds.
@@ -22,7 +23,7 @@ pub spec fn hop_share(fixes: [Fix], patience: Int, hop: Int) -> Int {
 
   if not (0 <= hop < fixes.size - 1) { return 0 }
   (from, to) = (fixes[hop], fixes[hop + 1])
-  if to.time - from.time > patience or is_seen_sitting(from, to, patience) { return 0 }
+  if wait_between(from, to) > patience or is_seen_sitting(from, to, patience) { return 0 }
   flown = max(1, nearest_millimeter(from.at.distance_to(to.at)))
   gained = max(0, nearest_by(fixes, hop) - nearest_millimeter(to.at.length()))
   million * max(0, flown - gained) / flown
