@@ -91,6 +91,13 @@ test "whatever is left out is mentioned" {
   ]
 }
 
+test "birds whose column isn't recognized aren't taken for one without a word" {
+  rows = "A,08:00,50,4\nB,08:00,50,4\nA,08:01,50.02,4\nB,08:01,50.01,4"
+  expect Race.from_text("# Team\ndevice,time,lat,lon\n{rows}", "").notes == [
+    "Team has several positions for the same time, and only the first was used. If those are different birds, give each its own name.",
+  ]
+}
+
 test "records that make no race are refused" {
   flown = logbook("A", [0, 1200, 2400])
   expect Race(read_records("bird,time,lat,lon")) fails Refusal.no_fixes

@@ -32,6 +32,19 @@ test "files with different layouts and time zones can follow each other" {
   expect summary(text) == ["A 7200 50.5 3.5", "B 7210 51.5 4.5"]
 }
 
+test "birds that share a name are told apart by their rings, and a ring will do for a name" {
+  text = "naam,ring,tijd,lat,lon\nBlauwe,17,00:01,50,4\nBlauwe,18,00:01,51,4\n,19,00:01,52,4"
+  expect summary(text) == ["Blauwe (17) 60 50 4", "Blauwe (18) 60 51 4", "19 60 52 4"]
+}
+
+test "files that open with the same comment, or have the same name, are still different birds" {
+  (first, second) = ("time,lat,lon\n00:01,50,4\n", "time,lat,lon\n00:01,51,4\n")
+  expect summary("# Vosje\n# GPS log\n{first}# Witpen\n# GPS log\n{second}")
+    == ["GPS log (Vosje) 60 50 4", "GPS log (Witpen) 60 51 4"]
+  expect summary("# export\n{first}# export\n{second}")
+    == ["export (1) 60 50 4", "export (2) 60 51 4"]
+}
+
 test "a row with no satellite fix is no position at all" {
   expect summary("A,08:00,,\nA,08:01,0,0.0").is_empty()
 }
