@@ -106,6 +106,12 @@ fn believed(records: Records, edit notes: List<Text>) -> List<Logbook> {
   var logbooks = List<Logbook>()
   for logbook in records.logbooks {
     cleaned = clean(logbook.readings)
+    if cleaned.is_in_two_places {
+      notes.push(
+        "{logbook.name} has several positions for the same time, and only the first was used. If those are different birds, give each its own name."
+      )
+    }
+
     if cleaned.doubted > 0 {
       count = cleaned.doubted.with_noun("position", "positions")
       notes.push("Set aside {count} of {logbook.name}, where the tracker froze or jumped.")

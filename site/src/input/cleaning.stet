@@ -10,15 +10,26 @@ pub const stray_meters = 300.0
 // Over less time than this, the scatter of GPS would look like wandering.
 const shortest_hop = 10
 
-pub data Cleaned { readings: List<Reading>, doubted: Int }
+pub data Cleaned { readings: List<Reading>, doubted: Int, is_in_two_places: Bool = false }
 
 pub fn clean(readings: [Reading]) -> Cleaned {
-  thinned = thin(readings.sorted_by(reading => reading.time))
+  sorted = readings.sorted_by(reading => reading.time)
+  thinned = thin(sorted)
 
   // In the baskets, a stray would pass for the leap after a freeze, or for a slow cruising speed.
   settled = last_stop_at_start(thinned)
   believed = without_strays(thinned[..settled] + without_freezes(thinned[settled..]))
-  Cleaned { doubted: thinned.size - believed.size, readings: believed }
+  doubted = thinned.size - believed.size
+  Cleaned { readings: believed, doubted, is_in_two_places: is_in_two_places(sorted) }
+}
+
+fn is_in_two_places(readings: [Reading]) -> Bool {
+  for i in 1..readings.size {
+    (from, to) = (readings[i - 1], readings[i])
+    if from.time == to.time and not can_fly(from, to) { return true }
+  }
+
+  false
 }
 
 // The last reading before a pause is always kept, so that a dropout starts when it really did.

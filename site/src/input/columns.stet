@@ -2,6 +2,7 @@
 pub data Columns {
   count: Int = 4,
   bird: Int? = 0,
+  ring: Int? = none,
   date: Int? = none,
   time: Int = 1,
   latitude: Int = 2,
@@ -28,6 +29,7 @@ pub fn Columns.from_header(cells: [Text]) -> Columns? {
   Columns {
     count: cells.size,
     bird: headings.find(:name) else headings.find(:ring),
+    ring: headings.find(:ring),
     date: if time is none { none } else { date },
     time: try (time else date),
     latitude: try headings.find(:latitude),

@@ -2,6 +2,7 @@
 // rows that follow, so several trackers' files can be pasted one after another.
 import csv
 import time { TimeOfDay }
+import ./batches { Label, sort_into_logbooks }
 import ./columns { Columns }
 import ./place { Place }
 import ./stamps { Stamp }
@@ -27,10 +28,7 @@ pub fn read_records(text: Str) -> Records {
     reader.read_line(line) catch flaw { bad_lines.push(BadLine { number: index + 1, flaw }) }
   }
 
-  Records {
-    logbooks: reader.readings.map((name, readings) => Logbook { name, readings }),
-    bad_lines,
-  }
+  Records { logbooks: sort_into_logbooks(reader.readings), bad_lines }
 }
 
 // This leaves out the dates, so it only suits a race within one day.
@@ -51,18 +49,27 @@ pub fn write_records(records: Records) -> Text {
 type Reader {
   separator: csv.Separator,
   columns: Columns = Columns {},
-  section_name: Text = "",
+  // For a row that doesn't name its bird.
+  label: Label = Label { name: "", ring: "", section: 0, title: "" },
+  is_in_heading: Bool = false,
   first_offset: Int? = none,
-  readings: Map<Text, List<Reading>> = Map(),
+  readings: Map<Label, List<Reading>> = Map(),
 }
 
 fn Reader.read_line(edit self, line: Str) {
   if line.is_blank() { return }
   if line.strip_prefix("# ") is some(name) {
-    @section_name = name.trim()
+    if not @is_in_heading {
+      @label.section += 1
+      @label.title = name.trim()
+    }
+
+    @label.name = name.trim()
+    @is_in_heading = true
     return
   }
 
+  @is_in_heading = false
   @read_fix(cells_of(line, @separator)) catch flaw {
     separator = csv.guess_separator(line)
     @columns = Columns.from_header(cells_of(line, separator)) else fail flaw
@@ -82,12 +89,20 @@ fn Reader.read_fix(edit self, cells: [Text]) {
   place = Place.from_cells(latitude, longitude) else fail Flaw.place
   if place.latitude == 0.0 and place.longitude == 0.0 { return }
 
-  name: Text = if @columns.bird is some(column) { cell(cells, column) } else { @section_name }
-  if name.is_empty() { fail Flaw.bird }
+  label = @label_of(cells)
   date = if @columns.date is some(column) { cell(cells, column) } else { "" }
   stamp = Stamp.parse("{date} {cell(cells, @columns.time)}".trim()) else fail Flaw.time
   reading = Reading { time: @on_first_clock(stamp), place }
-  @readings.get_or_insert(name, []).push(reading)
+  @readings.get_or_insert(label, []).push(reading)
+}
+
+fn Reader.label_of(self, cells: [Text]) -> Label {
+  var label = @label
+  if @columns.bird is some(column) { label.name = cell(cells, column) }
+  if @columns.ring is some(column) and cells.get(column) is some(ring) { label.ring = ring.trim() }
+  if label.name.is_empty() { label.name = label.ring }
+  if label.name.is_empty() { fail Flaw.bird }
+  label
 }
 
 fn Reader.on_first_clock(edit self, stamp: Stamp) -> Int {
