@@ -49,6 +49,19 @@ test "skipped lines are mentioned above the chart" {
     == ["Skipped 1 line. Line 1 doesn't have the expected columns."]
 }
 
+fn dated_race(date: Str) -> Text {
+  rows = hand_records().lines().filter(line => not line.starts_with("Lost"))
+  rows.map(line => line.replace(",08:", ",{date} 08:") + "\n").join("")
+}
+
+test "next week's rows, added below last week's, aren't ignored without a word" {
+  tab = open_tab("/")
+  paste_race(tab, dated_race("2026-06-07") + dated_race("2026-06-14"))
+  expect tab.texts(css(".notes li")) == [
+    "Left out positions of Ace, Mute and Dozy from some other journey, before the release or after getting home. Paste one race at a time, with dates if it goes past midnight.",
+  ]
+}
+
 test "each file names its bird" {
   set_time_limit(120s)
   tab = open_tab("/")
