@@ -22,7 +22,7 @@ test "a journey outside the race is mentioned, and time in the baskets or at the
   other: Journey?,
 ) {
   sitting = List.filled_by(waited, i => 10 * (i % 2))
-  roosting = List.filled_by(roosted, i => course_meters + 90 * (i % 2))
+  roosting = List.filled_by(roosted, i => course_meters + 90 * ((i + 1) % 2))
   readings = each_minute(sitting + flight(0) + roosting, start: -60 * waited)
   var more = readings
   if other is some(journey) {

@@ -11,6 +11,7 @@ import ./rules/meetings { Meeting, find_meetings }
 import ./rules/span { Span }
 import ./rules/standings { Standings, Stretch }
 import ./rules/track { Track }
+import ./words { listed }
 
 // Every pair of birds is compared at every tick, so these limits keep the page from hanging.
 const most_birds = 60
@@ -124,14 +125,22 @@ fn believed(records: Records, edit notes: List<Text>) -> List<Logbook> {
 }
 
 fn starters(logbooks: [Logbook], course: Course, edit notes: List<Text>) -> List<Bird> {
-  var birds = List<Bird>()
+  var birds = List<Bird>(), travelers = List<Text>()
   for logbook in logbooks {
     if course.fixes(logbook.readings) is some(fixes) {
-      if fixes[fixes.size - 1].time > most_days * 86_400 { fail Refusal.too_long }
+      seconds = fixes[fixes.size - 1].time
+      if seconds > most_days * 86_400 { fail Refusal.too_long }
+      if course.has_other_journey(logbook, seconds) { travelers.push(logbook.name) }
       birds.push(Bird(logbook.name, Track(fixes), course.meters(), course.finish()))
     } else {
       notes.push("Left out {logbook.name}, whose record doesn't follow on from this release.")
     }
+  }
+
+  if not travelers.is_empty() {
+    notes.push(
+      "Left out positions of {listed(travelers)} from some other journey, before the release or after getting home. Paste one race at a time, with dates if it goes past midnight."
+    )
   }
 
   birds.sort_by(bird => (-bird.last_mark(), bird.passes[bird.last_mark()]))

@@ -11,6 +11,9 @@ import ./records { Logbook, Reading }
 // A bird is home at the last timing mark that's at least this far from the loft.
 const home_meters = 200.0
 
+// A bird that's home may still fly round the loft, out to this far.
+const roaming_meters = 2000.0
+
 // In meters a second. A bird that mostly circles seems to cruise slower than any really takes off.
 const slowest_takeoff = 10.0
 
@@ -37,6 +40,16 @@ pub fn Course.finish(self) -> Size {
 pub fn Course.has_ride(self, logbook: Logbook) -> Bool {
   too_far = 2.0 * @meters() + 10_000.0
   logbook.readings.any(reading => reading.place.meters_to(@loft) > too_far)
+}
+
+// Before the release a bird is in its basket, and once it's home it stays there. `seconds` is how
+// long its race lasted.
+pub fn Course.has_other_journey(self, logbook: Logbook, seconds: Int) -> Bool {
+  logbook.readings.any(reading => {
+    is_away = reading.place.meters_to(@loft) > roaming_meters
+    if reading.time > @release.time { return is_away and reading.time > @release.time + seconds }
+    is_away and reading.place.meters_to(@release.place) > roaming_meters
+  })
 }
 
 // This projection keeps every distance from the loft exact.
