@@ -1,5 +1,5 @@
 import ./input/northward { each_minute, north }
-import ./input/records { read_records }
+import ./input/records { Reading, read_records }
 
 fn logbook(name: Str, meters: [Int], start: Int = 0) -> Logbook {
   Logbook { name, readings: each_minute(meters, start: start) }
@@ -70,6 +70,35 @@ test "a silence that began in the baskets is a dropout, however soon after the r
 
   expect race.course.release.time == 1800 and race.birds()[1].track.rests.is_empty()
   expect race.birds()[1].track.dropouts == [Span { from: 0, to: 80 }]
+}
+
+fn flight_from(meters: Int) -> List<Int> {
+  List.filled_by((12_000 - meters).ceil_div(1000) + 1, i => min(meters + 1000 * i, 12_000))
+}
+
+// Two good trackers sit for half an hour, and are released at 1,800 seconds.
+fn race_beside(odd: Logbook) -> Race {
+  good = List.filled(30, 0) + flight_from(0)
+  race_of([logbook("A", good), logbook("B", good), odd])
+}
+
+test "a tracker that wakes up behind the baskets, once the birds are off, isn't the release" {
+  race = race_beside(logbook("Late", flight_from(each(-250, -800, -5000)), start: 2100))
+  expect race.course.release == Reading { time: 1800, place: north(0) }
+  expect race.birds().size == 3 and race.notes.is_empty()
+}
+
+test "nor is a first position that's far behind them" {
+  race = race_beside(logbook("Cold", [-2000, -900] + List.filled(28, 0) + flight_from(0)))
+  expect race.course.release == Reading { time: 1800, place: north(0) }
+}
+
+test "a tracker that stays astray behind the baskets doesn't set the time of the release" {
+  race = race_beside(
+    logbook("Astray", each(List.filled(1, -250), List.filled(40, -250) + flight_from(-250)))
+  )
+  expect race.course.release.time == 1800
+  expect race.birds().count(bird => bird.name != "Astray") == 2
 }
 
 test "a loft that's given is used, even if no bird got there" {
