@@ -101,6 +101,14 @@ test "a tracker that stays astray behind the baskets doesn't set the time of the
   expect race.birds().count(bird => bird.name != "Astray") == 2
 }
 
+test "a record that begins at the club, the night before, doesn't make the others late" {
+  club = each_minute(List.filled(3, 4000), start: -40_000)
+  ride = each(List<Reading>(), each_minute([3000, 2000, 1000, 0, 10, 0], start: -40_000 + 180))
+  driven = Logbook { name: "Driven", readings: club + ride + each_minute(flight_from(0)) }
+  race = race_of([driven, logbook("A", flight_from(0))])
+  expect race.course.release == Reading { time: 0, place: north(0) }
+}
+
 test "a loft that's given is used, even if no bird got there" {
   race = race_of([logbook("A", [0, 1200, 2400])], loft: north(10_250))
   expect race.finish == 100 and race.arrival(0) is none

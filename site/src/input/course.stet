@@ -3,8 +3,9 @@ import ../rules/bird { mark_meters }
 import ../rules/fixes { Fix }
 import ../rules/point { Point }
 import ./baskets { basket_meters, without_waiting }
+import ./cleaning { stray_meters }
 import ./freezes { Habits }
-import ./hops { can_fly, speed, top_speed }
+import ./hops { speed, stays_put, top_speed }
 import ./place { Place }
 import ./records { Logbook, Reading }
 
@@ -14,13 +15,21 @@ const home_meters = 200.0
 // A bird that's home may still fly round the loft, out to this far.
 const roaming_meters = 2000.0
 
+// A tracker's first positions may be far off for this long, until it has found enough satellites.
+const warm_up_seconds = 300
+
+// A bird may have been driven anywhere in a silence this long.
+const switched_off_seconds = 3600
+
 // In meters a second. A bird that mostly circles seems to cruise slower than any really takes off.
 const slowest_takeoff = 10.0
 
 pub data Course { release: Reading, loft: Place }
 
 // Every logbook has to be cleaned and to have a reading.
-pub fn Course.find(logbooks: [Logbook], given_loft: Place?) -> Course {
+pub fn Course.find(records: [Logbook], given_loft: Place?) -> Course {
+  logbooks = records.map(logbook => without_warm_up(logbook, records))
+
   // A first position may be a stray, so it only tells roughly where to look for the baskets.
   roughly = furthest_start(logbooks, given_loft else likeliest_loft(logbooks))
   settled = without_waiting(logbooks, roughly)
@@ -62,7 +71,11 @@ pub fn Course.project(self, place: Place) -> Point {
 // at the release. Every bird is given a fix there, so a late start shows as a dropout.
 pub fn Course.fixes(self, readings: [Reading]) -> List<Fix>? {
   racing = readings.filter(reading => reading.time > @release.time)
-  if not can_fly(@release, try racing.first()) { return none }
+  first = try racing.first()
+
+  // The release's place may be one tracker's stray, and this position another's.
+  reach = 2.0 * stray_meters + top_speed * F64(first.time - @release.time)
+  if first.place.meters_to(@release.place) > reach { return none }
 
   (meters, finish_meters) = (@meters(), F64(@finish() * mark_meters))
   last_heard = readings.last_where(reading => reading.time <= @release.time)?.time
@@ -91,10 +104,55 @@ fn likeliest_loft(logbooks: [Logbook]) -> Place {
   (best else panic("a race has a bird")).0
 }
 
-// A tracker that wakes up late starts nearer home, so the furthest start is the release.
+// Leaves out a record's first positions, if it then stops where as many birds set off from.
+fn without_warm_up(logbook: Logbook, team: [Logbook]) -> Logbook {
+  readings = logbook.readings[..]
+  for i in 1..readings.size - 1 {
+    (first, here) = (readings[0], readings[i])
+    if here.time - first.time > warm_up_seconds { break }
+    if here.place.meters_to(first.place) > stray_meters
+        and stays_put(here, readings[i + 1])
+        and count_setting_off(team, here.place) >= count_setting_off(team, first.place) {
+      return Logbook { name: logbook.name, readings: readings[i..] }
+    }
+  }
+
+  logbook
+}
+
+fn count_setting_off(team: [Logbook], place: Place) -> Int {
+  team.count(logbook => {
+    logbook.readings[0].place.meters_to(place) <= basket_meters
+      and logbook.readings.any(reading => reading.place.meters_to(place) > stray_meters)
+  })
+}
+
+// A tracker may wake up anywhere once the birds are off, and a record may begin before the ride out.
+// So the release is the furthest of the starts that weren't late.
 fn furthest_start(logbooks: [Logbook], loft: Place) -> Place {
-  starts = logbooks.map(logbook => logbook.readings[0].place)
-  starts.max_by(start => start.meters_to(loft)) else panic("a race has a bird")
+  var starts = logbooks.map(logbook => logbook.readings[0])
+  for logbook in logbooks {
+    left = departure(logbook.readings) else continue
+    starts.retain(start => start.time < left or not was_racing(logbook.readings, left, start, loft))
+  }
+
+  starts.max_by(start => start.place.meters_to(loft))?.place
+    else panic("the first record to begin isn't late")
+}
+
+// Whether a bird that had `left` was in the race when another's record began at `start`. It wasn't
+// if it had only strayed, or been driven there, or if it was on some other flight.
+fn was_racing(readings: [Reading], left: Int, start: Reading, loft: Place) -> Bool {
+  if 2.0 * readings[0].place.meters_to(loft) < start.place.meters_to(loft) { return false }
+  for i in 1..readings.size {
+    (from, to) = (readings[i - 1], readings[i])
+    is_home = from.time < start.time and from.place.meters_to(loft) <= home_meters
+    is_there = from.time >= left and from.place.meters_to(start.place) <= stray_meters
+    was_off = from.time < left <= to.time and to.time - from.time > switched_off_seconds
+    if is_home or was_off or (is_there and stays_put(from, to)) { return false }
+  }
+
+  readings[readings.size - 1].time >= start.time
 }
 
 // Trackers run in the basket too, so the release is the last reading before any bird has left.
@@ -102,7 +160,7 @@ fn furthest_start(logbooks: [Logbook], loft: Place) -> Place {
 fn release_time(logbooks: [Logbook], settled: [Logbook], place: Place) -> Int {
   present = List
     .filled_by(settled.size, bird => bird)
-    .filter(bird => settled[bird].readings[0].place.meters_to(place) <= 200.0)
+    .filter(bird => settled[bird].readings[0].place.meters_to(place) <= stray_meters)
   first_away =
     present.filter_map(bird => departure(settled[bird].readings)).min() else Int.max_value()
   waiting =
