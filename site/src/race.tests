@@ -109,6 +109,14 @@ test "a record that begins at the club, the night before, doesn't make the other
   expect race.course.release == Reading { time: 0, place: north(0) }
 }
 
+test "a stray that's too far to be told from a departure starts the race with a warning" {
+  race = race_beside(logbook("C", List.filled(10, 0) + [400] + List.filled(19, 0) + flight_from(0)))
+  expect race.course.release.time == 540
+  expect race.notes == [
+    "Most of these birds sat still after 00h09. If they were released later, a tracker strayed in the baskets, so leave out the rows from before the release.",
+  ]
+}
+
 test "a loft that's given is used, even if no bird got there" {
   race = race_of([logbook("A", [0, 1200, 2400])], loft: north(10_250))
   expect race.finish == 100 and race.arrival(0) is none
