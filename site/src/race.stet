@@ -1,6 +1,6 @@
 // Everything that the page knows about a race, worked out once from its records.
 import ./input/cleaning { clean }
-import ./input/course { Course }
+import ./input/course { Course, sat_on }
 import ./input/place { Place }
 import ./input/records { BadLine, Logbook, Records, read_records }
 import ./rules/bird { Bird }
@@ -11,7 +11,7 @@ import ./rules/meetings { Meeting, find_meetings }
 import ./rules/span { Span }
 import ./rules/standings { Standings, Stretch }
 import ./rules/track { Track }
-import ./words { listed }
+import ./words { clock, listed }
 
 // Every pair of birds is compared at every tick, so these limits keep the page from hanging.
 const most_birds = 60
@@ -26,7 +26,7 @@ pub type Race {
   pub readonly meetings: List<Meeting>,
   // For each bird.
   pub readonly circling: List<List<Span>>,
-  // What had to be left out of the records.
+  // What had to be left out of the records, or is in doubt.
   pub readonly notes: List<Text>,
 }
   // The flocks are of these birds, in this order.
@@ -76,6 +76,11 @@ pub fn Race.new(records: Records, loft: Place? = none) -> Race {
 
   birds = starters(logbooks, course, edit notes)
   duration = birds.map(bird => bird.track.span().to).max() else fail Refusal.no_fixes
+  if 2 * birds.count(bird => sat_on(bird.track)) > birds.size {
+    notes.push(
+      "Most of these birds sat still after {clock(course.release.time)}. If they were released later, a tracker strayed in the baskets, so leave out the rows from before the release."
+    )
+  }
 
   flocking = Flocking(birds, duration)
   meetings = find_meetings(birds, flocking.eras)

@@ -1,7 +1,8 @@
 // Works out from the records where and when the birds were released, and where home is.
 import ../rules/bird { mark_meters }
-import ../rules/fixes { Fix }
+import ../rules/fixes { Fix, hop_meters, hop_span, is_missed }
 import ../rules/point { Point }
+import ../rules/track { Track }
 import ./baskets { basket_meters, without_waiting }
 import ./cleaning { stray_meters }
 import ./freezes { Habits }
@@ -88,6 +89,20 @@ pub fn Course.fixes(self, readings: [Reading]) -> List<Fix>? {
   }
 
   fixes
+}
+
+// Whether a bird stayed at the baskets for five minutes of its race. Most do if a stray started it.
+// That may have moved the place too, and may come with more scatter than a rest allows.
+pub fn sat_on(track: Track) -> Bool {
+  fixes = track.fixes[..]
+  var seconds = 0
+  for hop in 0..fixes.size - 1 {
+    is_near = fixes[..2].any(start => start.at.distance_to(fixes[hop].at) <= stray_meters)
+    is_slow = hop_meters(fixes, hop) <= basket_meters and not is_missed(fixes, hop, track.patience)
+    if is_near and is_slow { seconds += hop_span(fixes, hop).seconds() }
+  }
+
+  seconds >= 300
 }
 
 // That's where the most records end. In a tie, it's the end of the longest journey.
