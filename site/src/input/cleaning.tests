@@ -52,6 +52,12 @@ test "a wild position is dropped, wherever it comes" {
   expect kept_times(each_minute([0, 1200, 2400, 90_000])) == [0, 60, 120]
 }
 
+test "a wild position after a silence is dropped, and not the good ones that follow it" {
+  before = each_minute([0, 1000, 2000, 3000, 4000, 5000])
+  after = each_minute([40_000, 21_000, 22_000, 23_000, 24_000], start: 1200)
+  expect clean(before + after) == Cleaned { readings: before + after[1..], doubted: 1 }
+}
+
 test "a fix every second is thinned to one in ten, up to the edge of a dropout" {
   times = List.filled_by(24, i => Int(i)) + [200]
   expect kept_times(times.map(time => Reading { time, place: north(time * 20) }))
