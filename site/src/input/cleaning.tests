@@ -71,3 +71,33 @@ test "what's kept is in strict order, and could have been flown" (rows: List<(u8
     expect kept[i - 1].time < kept[i].time and can_fly(kept[i - 1], kept[i])
   }
 }
+
+type Fixes = Int where 6 <= it <= 30
+type Minutes = Int where 0 <= it <= 60
+type Error = Int where 8000 <= it <= 90_000
+type Bearing = Int where 0 <= it < 360
+
+// The tracker reports for `fixes` minutes, and is then silent. Fix `wild` of those may be far off.
+data Spell { fixes: Fixes, silent: Minutes, wild: (u8, Error, Bearing)? }
+type Spells = List<Spell> where 1 <= it.size <= 3
+
+test "every true position is kept, and no wild one, wherever the silences fall" (spells: Spells) {
+  var true_ones = List<Reading>(), all = List<Reading>(), minute = 0
+  for spell in spells {
+    for fix in 0..spell.fixes {
+      reading = Reading { time: 60 * minute, place: north(1200 * minute) }
+      if spell.wild is some((at, meters, bearing)) and Int(at) % spell.fixes == fix {
+        all.push(Reading { ..reading, place: reading.place.moved(F64(meters), F64(bearing)) })
+      } else {
+        all.push(reading)
+        true_ones.push(reading)
+      }
+
+      minute += 1
+    }
+
+    minute += spell.silent
+  }
+
+  expect clean(all).readings == true_ones
+}
