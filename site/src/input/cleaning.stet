@@ -62,30 +62,38 @@ fn last_stop_at_start(readings: [Reading]) -> Int {
   stop?.start else 0
 }
 
-// Any reading may be the wild one, including the first. So this trusts the longest run that could
-// have been flown, and works outward from there.
+// The best way that could have been flown to a reading: how many readings it takes in, how long it
+// is, and which came before.
+type Way { size: Int, meters: F64, previous: Int? }
+
+// Any reading may be the wild one, and next to a silence it may well be within reach on that side.
+// So this keeps as many as could all have been flown, and in a tie, those with the shortest path.
 fn without_strays(readings: [Reading]) -> List<Reading> {
-  if readings.is_empty() { return [] }
-  anchor = start_of_longest_flight(readings)
-  var kept: List<Reading> = [readings[anchor]]
-  for reading in reverse readings[..anchor] {
-    if can_fly(reading, kept[kept.size - 1]) { kept.push(reading) }
+  var ways = List<Way>(), best = List<Int>()
+  for i, reading in readings {
+    var way = Way { size: 1, meters: 0.0, previous: none }
+    for from in reverse 0..i {
+      // `best` has the best of the ways up to each reading, so this is seldom more than one step.
+      if ways[best[from]].size + 1 < way.size { break }
+      if ways[from].size + 1 < way.size or not can_fly(readings[from], reading) { continue }
+      meters = ways[from].meters + readings[from].place.meters_to(reading.place)
+      onward = Way { size: ways[from].size + 1, meters, previous: from }
+      if onward.beats(way) { way = onward }
+    }
+
+    best.push(if best.last() is some(last) and not way.beats(ways[last]) { last } else { i })
+    ways.push(way)
   }
 
-  kept.reverse()
-  for reading in readings[anchor + 1..] {
-    if can_fly(kept[kept.size - 1], reading) { kept.push(reading) }
+  var kept = List<Reading>(), next = best.last()
+  while next is some(i) {
+    kept.push(readings[i])
+    next = ways[i].previous
   }
 
-  kept
+  kept.reversed()
 }
 
-fn start_of_longest_flight(readings: [Reading]) -> Int {
-  var start = 0, best_start = 0, best_hops = 0
-  for i in 1..readings.size {
-    if not can_fly(readings[i - 1], readings[i]) { start = i }
-    if i - start > best_hops { (best_start, best_hops) = (start, i - start) }
-  }
-
-  best_start
+fn Way.beats(self, other: Way) -> Bool {
+  @size > other.size or (@size == other.size and @meters < other.meters)
 }
