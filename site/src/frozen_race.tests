@@ -44,6 +44,17 @@ test "a tracker that freezes, and is next heard from at the loft, shows no rest"
   expect diary(open_race(3, 27)) == ["sent no positions for 30:00", "got home"]
 }
 
+test "a tracker that repeats itself until its record ends shows no rest, and the page says why" {
+  tab = open_race(30, 0)
+  tab.click("Paste your race")
+  tab.type(css("#loft"), north(48_000).degrees())
+  tab.click("Draw the chart")
+  expect diary(tab) == ["was last recorded"]
+  expect tab.texts(css(".notes li")) == [
+    "Ace's tracker repeated one position from 08h10 until its record ended at 08h40. It may have frozen, or the bird may have landed there.",
+  ]
+}
+
 test "a bird that turns up too near to have flown on did rest" {
   expect diary(open_race(3, 10, rested: 3))
     == ["landed, and rested for 3:00", "sent no positions for 10:00", "got home"]
