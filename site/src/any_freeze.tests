@@ -48,10 +48,11 @@ fn Flight.meters_at(self, fix: Int) -> Int {
   hop * (min(fix, 20) + max(0, fix - @recovery())) + hop * unseen * @percent / 100
 }
 
-fn Flight.rests_found(self) -> List<Span> {
+// If it doesn't `recover`, the record ends with the repeats.
+fn Flight.rests_found(self, recovers: Bool = true) -> List<Span> {
   var rng = random.new(@seed), readings = List<Reading>()
   for fix in 0..=@recovery() + @left {
-    place = if fix <= @takeoff() or fix >= @recovery() {
+    place = if fix <= @takeoff() or (recovers and fix >= @recovery()) {
       north(@meters_at(fix)).moved(F64(@scatter), F64(120 * fix))
     } else if fix <= @takeoff() + @repeated {
       readings[@takeoff()].place.moved(F64(@flicker) * rng.float(), 360.0 * rng.float())
@@ -63,23 +64,25 @@ fn Flight.rests_found(self) -> List<Span> {
   }
 
   text = write_records(Records { logbooks: [Logbook { name: "Ace", readings }] })
-  race = Race.from_text(text, "")
+  race = Race.from_text(text, if recovers { "" } else { north(500_000).degrees() })
   start = race.course.release.time
   race.birds()[0].track.rests.map(rest => Span { from: start + rest.from, to: start + rest.to })
 }
 
 test "a bird that flew on is never said to have rested, however its tracker froze" (
   flight: Flight,
+  recovers: Bool,
 ) {
-  expect Flight { ..flight, rested: 0 }.rests_found().is_empty()
+  expect Flight { ..flight, rested: 0 }.rests_found(recovers: recovers).is_empty()
 }
 
 test "a rest is found to the second if the tracker scatters, whatever fails after it" (
   flight: Flight,
+  recovers: Bool,
 ) {
   // A bird that sits within 300 m of the loft is home, and isn't resting.
   if flight.meters_at(flight.recovery() + flight.left) - flight.meters_at(20) < 350 { return }
   rest = Span { from: 20 * flight.pace.seconds, to: flight.takeoff() * flight.pace.seconds }
-  found = Flight { ..flight, scatter: max(flight.scatter, 4) }.rests_found()
+  found = Flight { ..flight, scatter: max(flight.scatter, 4) }.rests_found(recovers: recovers)
   expect found == if rest.seconds() >= 60 { [rest] } else { [] }
 }
