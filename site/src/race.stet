@@ -1,11 +1,13 @@
 // Everything that the page knows about a race, worked out once from its records.
 import ./input/cleaning { clean }
 import ./input/course { Course, sat_on }
+import ./input/freezes { without_last_repeats }
 import ./input/place { Place }
 import ./input/records { BadLine, Logbook, Records, read_records }
 import ./rules/bird { Bird }
 import ./rules/bonds { are_the_bonds }
 import ./rules/circling { find_circling }
+import ./rules/fixes { shortest_rest }
 import ./rules/flocking { Flocking }
 import ./rules/meetings { Meeting, find_meetings }
 import ./rules/span { Span }
@@ -129,9 +131,23 @@ fn believed(records: Records, edit notes: List<Text>) -> List<Logbook> {
   logbooks
 }
 
+fn until_frozen(logbook: Logbook, course: Course, edit notes: List<Text>) -> Logbook {
+  readings = without_last_repeats(logbook.readings)
+  froze = readings[readings.size - 1].time
+  ended = course.release.time + (course.fixes(logbook.readings)?.last()?.time else 0)
+  if ended - max(froze, course.release.time) >= shortest_rest {
+    notes.push(
+      "{logbook.name}'s tracker repeated one position from {clock(froze)} until its record ended at {clock(ended)}. It may have frozen, or the bird may have landed there."
+    )
+  }
+
+  Logbook { name: logbook.name, readings }
+}
+
 fn starters(logbooks: [Logbook], course: Course, edit notes: List<Text>) -> List<Bird> {
   var birds = List<Bird>(), travelers = List<Text>()
-  for logbook in logbooks {
+  for record in logbooks {
+    logbook = until_frozen(record, course, edit notes)
     if course.fixes(logbook.readings) is some(fixes) {
       seconds = fixes[fixes.size - 1].time
       if seconds > most_days * 86_400 { fail Refusal.too_long }

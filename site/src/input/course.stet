@@ -142,8 +142,8 @@ fn count_setting_off(team: [Logbook], place: Place) -> Int {
   })
 }
 
-// A tracker may wake up anywhere once the birds are off, and a record may begin before the ride out.
-// So the release is the furthest of the starts that weren't late.
+// A tracker may wake up anywhere once the birds are off, and a record may begin before the ride
+// out. So the release is the furthest of the starts that weren't late.
 fn furthest_start(logbooks: [Logbook], loft: Place) -> Place {
   var starts = logbooks.map(logbook => logbook.readings[0])
   for logbook in logbooks {

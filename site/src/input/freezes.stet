@@ -58,6 +58,13 @@ pub fn without_freezes(readings: [Reading]) -> List<Reading> {
   without_ends(kept, runs_of(kept, stays_put).filter(hops => is_disproved(kept, hops, habits)))
 }
 
+// If a record ends in repeats, nothing shows whether the bird flew on. At the loft that's no fault,
+// so this is kept apart from the cleaning.
+pub fn without_last_repeats(readings: [Reading]) -> List<Reading> {
+  last = runs_of(readings, is_repeat).filter(hops => hops.end + 1 == readings.size)
+  without_ends(readings, last)
+}
+
 // A repeated position is suspect in itself, so it's doubted for as long as the bird could have been
 // flying on.
 fn stale_part(readings: [Reading], hops: Run, habits: Habits) -> Run? {

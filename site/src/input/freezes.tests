@@ -40,6 +40,7 @@ test "a stop that scatters outlasts a quick start, but not one that no pigeon co
   expect set_aside(after_cruising(scattering(31) + onward(9000))) == 30
 }
 
-test "repeats that last until the record ends are believed" {
-  expect set_aside(after_cruising(List.filled(11, 0))) == 0
+test "repeats that last until the record ends are left until it's known where home is" {
+  repeats = after_cruising(List.filled(11, 0))
+  expect set_aside(repeats) == 0 and without_last_repeats(repeats) == after_cruising([0])
 }
