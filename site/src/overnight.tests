@@ -1,0 +1,32 @@
+// A race of 12 km in which one bird only gets home on a later day.
+import test_tabs { BrowserTab, css, open_tab }
+import ./hand_race { paste_race }
+import ./input/northward { north }
+
+with test_tabs
+
+// `minute` counts from the release, at 08:00 on the 14th.
+fn row(name: Str, minute: Int, meters: Int) -> Text {
+  time = 8 * 60 + minute
+  clock = "{(time / 60 % 24).zero_pad(2)}:{(time % 60).zero_pad(2)}"
+  "{name},2026-06-{14 + time / 1440} {clock},{north(meters).latitude.to_fixed(8)},4\n"
+}
+
+// Ace is home at 08:10. Dozy is silent from 6 km on, and gets home after `minutes`.
+fn open_race(minutes: Int) -> BrowserTab {
+  var text = row("Ace", 11, 12_250) + row("Dozy", minutes + 1, 12_250)
+  for minute in 0..=10 {
+    text.add(row("Ace", minute, 1200 * minute + 1))
+    text.add(
+      row("Dozy", if minute <= 5 { minute } else { minutes - 10 + minute }, 1200 * minute + 1)
+    )
+  }
+
+  tab = open_tab("/")
+  paste_race(tab, text)
+  tab
+}
+
+test "a bird that's home the next morning doesn't seem to have beaten the winner" {
+  expect open_race(23 * 60).texts(css(".arrival")) == ["08h10", "07h00 on day 2"]
+}
