@@ -69,7 +69,7 @@ view Heading() {
     </hgroup>
     <dl class="facts">
       <div><dt>"Distance"</dt><dd>"{(race.course.meters() / 1000.0).to_fixed(1)} km"</dd></div>
-      <div><dt>"Released"</dt><dd>{clock(race.course.release.time)}</dd></div>
+      <div><dt>"Released"</dt><dd>{clock(race.course.release.time, 0)}</dd></div>
       <div><dt>"Home"</dt><dd>"{home} of {race.birds().size}"</dd></div>
     </dl>
   </div>

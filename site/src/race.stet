@@ -80,7 +80,7 @@ pub fn Race.new(records: Records, loft: Place? = none) -> Race {
   duration = birds.map(bird => bird.track.span().to).max() else fail Refusal.no_fixes
   if 2 * birds.count(bird => sat_on(bird.track)) > birds.size {
     notes.push(
-      "Most of these birds sat still after {clock(course.release.time)}. If they were released later, a tracker strayed in the baskets, so leave out the rows from before the release."
+      "Most of these birds sat still after {clock(course.release.time, 0)}. If they were released later, a tracker strayed in the baskets, so leave out the rows from before the release."
     )
   }
 
@@ -133,11 +133,12 @@ fn believed(records: Records, edit notes: List<Text>) -> List<Logbook> {
 
 fn until_frozen(logbook: Logbook, course: Course, edit notes: List<Text>) -> Logbook {
   readings = without_last_repeats(logbook.readings)
-  froze = readings[readings.size - 1].time
-  ended = course.release.time + (course.fixes(logbook.readings)?.last()?.time else 0)
-  if ended - max(froze, course.release.time) >= shortest_rest {
+  release = course.release.time
+  froze = max(0, readings[readings.size - 1].time - release)
+  ended = course.fixes(logbook.readings)?.last()?.time else 0
+  if ended - froze >= shortest_rest {
     notes.push(
-      "{logbook.name}'s tracker repeated one position from {clock(froze)} until its record ended at {clock(ended)}. It may have frozen, or the bird may have landed there."
+      "{logbook.name}'s tracker repeated one position from {clock(release, froze)} until its record ended at {clock(release, ended)}. It may have frozen, or the bird may have landed there."
     )
   }
 

@@ -12,10 +12,13 @@ pub fn signed(seconds: Int) -> Text {
   if seconds > 0 { "+{stopwatch(seconds)}" } else { stopwatch(seconds) }
 }
 
-// The time of day, written as 08h15 so that it isn't taken for minutes and seconds.
-pub fn clock(seconds: Int) -> Text {
-  minutes = seconds.floor_mod(86_400) / 60
-  "{(minutes / 60).zero_pad(2)}h{(minutes % 60).zero_pad(2)}"
+// The time so many seconds after the release, written as 08h15 so that it isn't taken for minutes
+// and seconds. The release is on day 1.
+pub fn clock(release: Int, seconds: Int) -> Text {
+  minutes = (release + seconds).floor_mod(86_400) / 60
+  day = 1 + (release + seconds).floor_div(86_400) - release.floor_div(86_400)
+  time = "{(minutes / 60).zero_pad(2)}h{(minutes % 60).zero_pad(2)}"
+  if day > 1 { "{time} on day {day}" } else { time }
 }
 
 pub fn km(mark: Int) -> Text {
@@ -29,6 +32,6 @@ pub fn listed(names: [Text]) -> Text {
 }
 
 expect [0, 65, -65, 3725].map(signed) == ["0:00", "+1:05", "−1:05", "+1:02:05"]
-expect clock(86_400 + 8 * 3600 + 359) == "08h05"
+expect clock(86_400 + 8 * 3600, 359) == "08h05"
 expect km(120) == "12" and km(5) == "0.5"
 expect listed(["A"]) == "A" and listed(["A", "B", "C"]) == "A, B and C"

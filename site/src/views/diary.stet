@@ -21,7 +21,7 @@ pub view Diary() {
             <InlineBadge kind={entry.kind}/>
             <span class="what">{entry.text}</span>
             <small>
-              "{clock(state.race.course.release.time + entry.span.from)}, at {km(bird.mark_at(entry.span.from))} km"
+              "{clock(state.race.course.release.time, entry.span.from)}, at {km(bird.mark_at(entry.span.from))} km"
             </small>
           </button>
         </li>

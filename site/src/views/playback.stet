@@ -11,7 +11,7 @@ live time: Int? =
   replay.progress.map(share => (share * F64(state.race.duration)).round().to_int_clamped())
 
 pub view Playback() {
-  shown = clock(state.race.course.release.time + (@time else 0))
+  shown = clock(state.race.course.release.time, @time else 0)
 
   <div class="playback">
     <button on.click={replay.play_or_pause()}>

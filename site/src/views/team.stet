@@ -83,7 +83,7 @@ fn entry_for(bird: Size) -> Entry {
 
 fn arrival(bird: Size) -> Text {
   time = state.race.arrival(bird) else return "to {km(state.race.birds()[bird].last_mark())} km"
-  clock(state.race.course.release.time + time)
+  clock(state.race.course.release.time, time)
 }
 
 fn figure(seconds: Int?) -> Text { seconds.map(signed) else "–" }
