@@ -122,6 +122,18 @@ test "a loft that's given is used, even if no bird got there" {
   expect race.finish == 100 and race.arrival(0) is none
 }
 
+test "a loft that's only a guess between two birds' ends is said to be one" {
+  team: List<Logbook> = [
+    logbook("Home", flight_from(0)),
+    logbook("Lost", flight_from(0) + [13_000]),
+  ]
+  expect race_of(team).notes == [
+    "These records don't agree on where home is, so it's taken to be where Lost's ends. If that's wrong, give the loft's position.",
+  ]
+
+  expect race_of(team, loft: north(12_000)).notes.is_empty()
+}
+
 test "west of a northward course is on the birds' left" {
   course = race_of([logbook("A", [0, 1200, 2400])]).course
   at = course.project(north(1400).moved(500.0, 270.0))
