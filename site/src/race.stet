@@ -1,6 +1,6 @@
 // Everything that the page knows about a race, worked out once from its records.
 import ./input/cleaning { clean }
-import ./input/course { Course, sat_on }
+import ./input/course { Course, sat_on, shortest_course }
 import ./input/freezes { without_last_repeats }
 import ./input/place { Place }
 import ./input/records { BadLine, Logbook, Records, read_records }
@@ -70,7 +70,7 @@ pub fn Race.new(records: Records, loft: Place? = none) -> Race {
   var notes = List<Text>()
   logbooks = believed(records, edit notes)
   course = Course.find(logbooks, loft)
-  if course.meters() < 1000.0 { fail Refusal.too_near }
+  if course.meters() < shortest_course { fail Refusal.too_near }
   if course.meters() > 2_000_000.0 { fail Refusal.too_far }
   if 2 * logbooks.count(logbook => course.has_ride(logbook)) > logbooks.size {
     fail Refusal.has_ride
@@ -78,6 +78,12 @@ pub fn Race.new(records: Records, loft: Place? = none) -> Race {
 
   birds = starters(logbooks, course, edit notes)
   duration = birds.map(bird => bird.track.span().to).max() else fail Refusal.no_fixes
+  if loft is none and course.has_rival_loft(logbooks) {
+    notes.push(
+      "These records don't agree on where home is, so the loft is a guess. If it's wrong, give its position."
+    )
+  }
+
   if 2 * birds.count(bird => sat_on(bird.track)) > birds.size {
     notes.push(
       "Most of these birds sat still after {clock(course.release.time, 0)}. If they were released later, a tracker strayed in the baskets, so leave out the rows from before the release."

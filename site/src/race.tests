@@ -46,7 +46,7 @@ test "a bird whose tracker is silent at its takeoff is still in the race" {
     readings: each_minute([0, 0, 0]) + each_minute([6600, 7800, 9050], start: 450),
   }
 
-  race = race_of([silent, logbook("Sitter", List.filled(8, 0) + [1200, 2400])])
+  race = race_of([silent, logbook("Sitter", List.filled(8, 0) + [1200, 2400])], loft: north(9050))
 
   // At 55 m/s it would have left at 332 s, so it can't have been any later.
   expect race.course.release.time == 300 and race.notes.is_empty()
@@ -128,7 +128,7 @@ test "a loft that's only a guess between two birds' ends is said to be one" {
     logbook("Lost", flight_from(0) + [13_000]),
   ]
   expect race_of(team).notes == [
-    "These records don't agree on where home is, so it's taken to be where Lost's ends. If that's wrong, give the loft's position.",
+    "These records don't agree on where home is, so the loft is a guess. If it's wrong, give its position.",
   ]
 
   expect race_of(team, loft: north(12_000)).notes.is_empty()

@@ -13,6 +13,8 @@ import ./records { Logbook, Reading }
 // A bird is home at the last timing mark that's at least this far from the loft.
 const home_meters = 200.0
 
+pub const shortest_course = 1000.0
+
 // A bird that's home may still fly round the loft, out to this far.
 const roaming_meters = 2000.0
 
@@ -50,6 +52,15 @@ pub fn Course.finish(self) -> Size {
 pub fn Course.has_ride(self, logbook: Logbook) -> Bool {
   too_far = 2.0 * @meters() + 10_000.0
   logbook.readings.any(reading => reading.place.meters_to(@loft) > too_far)
+}
+
+// Whether as many records end at some other place, that could be a loft, as end at this one.
+pub fn Course.has_rival_loft(self, logbooks: [Logbook]) -> Bool {
+  logbooks.map(logbook => end_of(logbook)).any(end => {
+    end.meters_to(@loft) > 2.0 * home_meters
+      and end.meters_to(@release.place) >= shortest_course
+      and count_ending(logbooks, end) >= count_ending(logbooks, @loft)
+  })
 }
 
 // Before the release a bird is in its basket, and once it's home it stays there. `seconds` is how
@@ -107,16 +118,18 @@ pub fn sat_on(track: Track) -> Bool {
 
 // That's where the most records end. In a tie, it's the end of the longest journey.
 fn likeliest_loft(logbooks: [Logbook]) -> Place {
-  journeys = logbooks.map(logbook => {
-    end = logbook.readings[logbook.readings.size - 1].place
-    (end, logbook.readings[0].place.meters_to(end))
+  best = logbooks.max_by(logbook => {
+    end = end_of(logbook)
+    (count_ending(logbooks, end), logbook.readings[0].place.meters_to(end))
   })
 
-  best = journeys.max_by(((end, meters)) => {
-    (journeys.count(other => other.0.meters_to(end) <= home_meters), meters)
-  })
+  end_of(best else panic("a race has a bird"))
+}
 
-  (best else panic("a race has a bird")).0
+fn end_of(logbook: Logbook) -> Place { logbook.readings[logbook.readings.size - 1].place }
+
+fn count_ending(logbooks: [Logbook], place: Place) -> Int {
+  logbooks.count(logbook => end_of(logbook).meters_to(place) <= home_meters)
 }
 
 // Leaves out a record's first positions, if it then stops where as many birds set off from.
