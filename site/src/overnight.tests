@@ -31,16 +31,10 @@ test "a bird that's home the next morning doesn't seem to have beaten the winner
   expect open_race(23 * 60).texts(css(".arrival")) == ["08h10", "07h00 on day 2"]
 }
 
-type Day = Int where 1 <= it <= 4
-type Hour = Int where 0 <= it < 24
-
-test "the table, the diary and the replay all say which day it is, after the first" (
-  day: Day,
-  hour: Hour,
-) {
+test "the table, the diary and the replay all say which day it is, after the first" {
   set_time_limit(120s)
+  (day, hour) = each((1, 23), (2, 0), (2, 7), (4, 23))
   minutes = 60 * (24 * (day - 1) + hour - 8)
-  if minutes <= 0 { return }
   tab = open_race(minutes)
   tab.type("Time in the race", "{60 * minutes}")
   time = "{hour.zero_pad(2)}h00" + if day == 1 { "" } else { " on day {day}" }

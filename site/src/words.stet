@@ -35,3 +35,8 @@ expect [0, 65, -65, 3725].map(signed) == ["0:00", "+1:05", "−1:05", "+1:02:05"
 expect clock(86_400 + 8 * 3600, 359) == "08h05"
 expect km(120) == "12" and km(5) == "0.5"
 expect listed(["A"]) == "A" and listed(["A", "B", "C"]) == "A, B and C"
+
+test "no two minutes of a race read the same" (release: i32, earlier: u16, minutes: u16) {
+  later = Int(earlier) + 1 + minutes
+  expect clock(release, 60 * Int(earlier)) != clock(release, 60 * later)
+}
