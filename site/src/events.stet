@@ -23,6 +23,9 @@ pub table Kind | label: Str {
 pub data Event { bird: Size, kind: Kind, span: Span, text: Text }
 
 pub fn diary(race: Race, bird: Size) -> List<Event> {
+  claim tells(result, :rest, race.birds()[bird].track.rests)
+  claim tells(result, :dropout, race.birds()[bird].track.dropouts)
+
   meetings = race.meetings.filter_map(meeting => meeting_for(race, meeting, bird))
 
   // A split shows a moment after the landing that caused it, and reads well there.
@@ -32,14 +35,8 @@ pub fn diary(race: Race, bird: Size) -> List<Event> {
 // Returns what a bird did by itself.
 pub fn doings(race: Race, bird: Size) -> List<Event> {
   // The rests that are told are the track's, all of them, and so none is in a dropout.
-  spec rests = race.birds()[bird].track.rests
-  claim every event in result {
-    if event.kind == :rest { rests.has(event.span) }
-  }
-
-  claim every rest in rests {
-    any event in result { event.kind == :rest and event.span == rest }
-  }
+  claim tells(result, :rest, race.birds()[bird].track.rests)
+  claim tells(result, :dropout, race.birds()[bird].track.dropouts)
 
   track = race.birds()[bird].track
   var events = spells(bird, :circling, "circled", race.circling[bird])
@@ -56,8 +53,20 @@ pub fn doings(race: Race, bird: Size) -> List<Event> {
   events
 }
 
+// The events of this kind are these spans, all of them and no others.
+spec fn tells(events: [Event], kind: Kind, spans: [Span]) -> Bool {
+  (every event in events {
+    if event.kind == kind { spans.has(event.span) }
+  })
+    and every span in spans {
+      any event in events { event.kind == kind and event.span == span }
+    }
+}
+
 // Tells a meeting from one bird's side, or returns none if it had no part in it.
 pub fn meeting_for(race: Race, meeting: Meeting, bird: Size) -> Event? {
+  claim if result is some(event) { event.kind is :split | :reunion | :join }
+
   own = try meeting.parties.first_where(party => party.has(bird))
   others = names(race, meeting.parties.filter(party => not party.has(bird)).flatten())
   var text = match meeting.change {

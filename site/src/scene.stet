@@ -90,6 +90,13 @@ pub fn status_at(race: Race, bird: Size, time: Int) -> Status {
     every dropout in track.dropouts { time <= dropout.from or dropout.to <= time }
   }
 
+  // It's home from when it arrives. Until then it's landed just in a rest, and has no signal just
+  // when it's unseen.
+  claim (result == :home) == is_home(race, bird, time)
+  claim (result == :landed)
+    == (not is_home(race, bird, time) and any rest in track.rests { rest.from <= time <= rest.to })
+  claim (result == :unseen) == (not is_home(race, bird, time) and track.sighting(time) is :unseen)
+
   // It's never shown in a flock unless it's in the middle of three minutes with some bird. If it
   // is, and both are still in the air, it always is.
   claim if result == :flock {
@@ -138,7 +145,13 @@ spec fn is_under_way(race: Race, spell: Bond, bird: Int, time: Int) -> Bool {
 spec fn is_flying(race: Race, bird: Size, time: Int) -> Bool {
   bird < race.birds().size
     and race.birds()[bird].track.sighting(time) is :flying(_)
-    and not (race.arrival(bird) is some(arrival) and arrival <= time)
+    and not is_home(race, bird, time)
+}
+
+spec fn is_home(race: Race, bird: Size, time: Int) -> Bool {
+  bird < race.birds().size
+    and race.finish < race.birds()[bird].passes.size
+    and race.birds()[bird].passes[race.finish] <= time
 }
 
 proof fn shares_a_flock(race: Race, spell: Bond, bird: Size, time: Int) {
