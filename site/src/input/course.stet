@@ -118,12 +118,9 @@ pub fn sat_on(track: Track) -> Bool {
 
 // That's where the most records end. In a tie, it's the end of the longest journey.
 fn likeliest_loft(logbooks: [Logbook]) -> Place {
-  best = logbooks.max_by(logbook => {
-    end = end_of(logbook)
-    (count_ending(logbooks, end), logbook.readings[0].place.meters_to(end))
-  })
-
-  end_of(best else panic("a race has a bird"))
+  journeys = logbooks.map(logbook => (logbook.readings[0].place, end_of(logbook)))
+  best = journeys.max_by(((start, end)) => (count_ending(logbooks, end), start.meters_to(end)))
+  (best else panic("a race has a bird")).1
 }
 
 fn end_of(logbook: Logbook) -> Place { logbook.readings[logbook.readings.size - 1].place }
