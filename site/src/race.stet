@@ -78,17 +78,9 @@ pub fn Race.new(records: Records, loft: Place? = none) -> Race {
 
   birds = starters(logbooks, course, edit notes)
   duration = birds.map(bird => bird.track.span().to).max() else fail Refusal.no_fixes
-  if loft is none and course.has_rival_loft(logbooks) {
-    notes.push(
-      "These records don't agree on where home is, so the loft is a guess. If it's wrong, give its position."
-    )
-  }
 
-  if 2 * birds.count(bird => sat_on(bird.track)) > birds.size {
-    notes.push(
-      "Most of these birds sat still after {clock(course.release.time, 0)}. If they were released later, a tracker strayed in the baskets, so leave out the rows from before the release."
-    )
-  }
+  // The list scrolls, so what puts the whole race in doubt goes first.
+  notes = doubts(logbooks, course, birds, loft is not none) + notes
 
   flocking = Flocking(birds, duration)
   meetings = find_meetings(birds, flocking.eras)
@@ -110,6 +102,23 @@ pub fn Race.birds(self) -> [Bird] { @standings.birds }
 pub fn Race.whole(self) -> Stretch { Stretch { from: 0, to: @finish } }
 
 pub fn Race.arrival(self, bird: Size) -> Int? { @birds()[bird].passes.get(@finish) }
+
+fn doubts(logbooks: [Logbook], course: Course, birds: [Bird], is_loft_given: Bool) -> List<Text> {
+  var notes = List<Text>()
+  if not is_loft_given and course.has_rival_loft(logbooks) {
+    notes.push(
+      "These records don't agree on where home is, so the loft is a guess. If it's wrong, give its position."
+    )
+  }
+
+  if 2 * birds.count(bird => sat_on(bird.track)) > birds.size {
+    notes.push(
+      "Most of these birds sat still after {clock(course.release.time, 0)}. If they were released later, a tracker strayed in the baskets, so leave out the rows from before the release."
+    )
+  }
+
+  notes
+}
 
 fn believed(records: Records, edit notes: List<Text>) -> List<Logbook> {
   if records.bad_lines.first() is some(line) {
@@ -166,8 +175,9 @@ fn starters(logbooks: [Logbook], course: Course, edit notes: List<Text>) -> List
   }
 
   if not travelers.is_empty() {
-    notes.push(
-      "Left out positions of {listed(travelers)} from some other journey, before the release or after getting home. Paste one race at a time, with dates if it goes past midnight."
+    notes.insert(
+      0,
+      "Left out positions of {listed(travelers)} from some other journey, before the release or after getting home. Paste one race at a time, with dates if it goes past midnight.",
     )
   }
 

@@ -148,6 +148,11 @@ test "whatever is left out is mentioned" {
   ]
 }
 
+test "a doubt about the whole race is mentioned before any one tracker's faults" {
+  race = race_of([logbook("A", [0, 1200, 90_000, 3600, 4800]), logbook("B", [0, 1200])])
+  expect race.notes.map(note => note.first_bytes(13)) == ["These records", "Set aside 1 p"]
+}
+
 test "birds whose column isn't recognized aren't taken for one without a word" {
   rows = "A,08:00,50,4\nB,08:00,50,4\nA,08:01,50.02,4\nB,08:01,50.01,4"
   expect Race.from_text("# Team\ndevice,time,lat,lon\n{rows}", "").notes == [
