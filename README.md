@@ -17,9 +17,11 @@ It's written in Stet, whose pages are experimental. It has only been tried in Ch
 
 The birds have to be released together and fly to one loft. A race can have up to 60 birds, 4 days and 2,000 km. The last one that was pasted is kept for the next visit, if the browser has room.
 
+Birds that share a name are told apart by their rings. Two files with one name are one bird if they follow each other or have the same rows where they overlap, and otherwise they're two. Notes above the chart say what was left out, such as a second race, and when the loft or the release is in doubt.
+
 ## The rules, and how they're checked
 
-The proofs start from a bird's fixes, once they've been read, cleaned and put on a flat map around the loft. They end at the figures and lists that the views are given, and are about calls that return. That a bird's fixes are in order and begin at the release is checked at run time.
+The proofs start from a bird's fixes, once they've been read, cleaned and put on a flat map around the loft. They end at each bird's figures, its diary and the replay's lists, and are about calls that return. Putting those on the page, under the right labels, is only tested. That a bird's fixes are in order and begin at the release is checked at run time.
 
 **A bird belongs to at most one flock at a time.**
 - Proved: no two flocks of one moment share a bird, and each has at least two different birds (`Grouping`). At any second, the braid and the replay are given the flocks of the latest 15-second look (`Flocking.at`). The replay lists each bird once, and a flock's flying birds together (`parties_at`).
@@ -27,7 +29,7 @@ The proofs start from a bird's fixes, once they've been read, cleaned and put on
 
 **A brief crossing of paths never makes a flock.**
 - Proved: every flock is held together by a chain of bonds, so a crossing can't join two flocks either. A bond's two birds were seen in the air within 150 m, and from then on within 300 m at every look, for 3 minutes or more. The other way round, any two birds that did so are in one flock for all of that time (`Race`, `Flocking`, `status_at`).
-- Proved: a bird is unseen just in a dropout or outside its record, and landed just in a rest. Between two fixes it's on the straight line, at a steady speed (`Track.sighting`, `Track.position`).
+- Proved: a bird is unseen just in a dropout or outside its record, and landed just in a rest, and the replay says so until it's home. Between two fixes it's on the straight line, at a steady speed (`Track.sighting`, `status_at`, `Track.position`).
 - Only tested: the splits and reunions.
 
 **The three kinds of lost time add up to the measured gap.**
@@ -37,11 +39,12 @@ The proofs start from a bird's fixes, once they've been read, cleaned and put on
 - Only tested: the speeds, the verdict, and how much is said to have gone in silence.
 
 **A tracker dropout is never called a rest.**
-- Proved: the dropouts are exactly the waits over the tracker's limit, which is the one given below. The rests cover exactly the stops of a minute or more in which it kept reporting, so none overlaps a dropout (`Track`). No second of a dropout counts as that bird's resting or wandering, the replay never has it landed then, and its events have just those rests (`Track.spent`, `status_at`, `doings`).
-- Only tested: noticing a tracker that has frozen, which comes before the proofs start. That's tried on generated flights whose real rests are known (site/src/any_freeze.tests), and holds within the limits under [Noticing a frozen tracker](#noticing-a-frozen-tracker).
+- Proved: the dropouts are exactly the waits over the tracker's limit, which is the one given below. The rests cover exactly the stops of a minute or more in which it kept reporting, so none overlaps a dropout (`Track`). No second of a dropout counts as that bird's resting or wandering, the replay never has it landed then, and its diary has just those rests and dropouts (`Track.spent`, `status_at`, `diary`).
+- Only tested: noticing a tracker that has frozen, and how long one had been silent by the release. Both come before the proofs start, and are tried on generated flights (site/src/any_freeze.tests, site/src/any_silence.tests). The first holds within the limits under [Noticing a frozen tracker](#noticing-a-frozen-tracker).
+- The limit goes by the tracker's waits in the race. If most of those are dropouts, a silence of up to 6 minutes passes for a regular wait, and is a rest if it ends where it began.
 
 **The wait in the baskets is no part of the race, and no time after the first bird has flown off is cut from it.**
-- Only tested, on generated waits whose true release is known. In site/src/any_wait.tests, up to three birds stray, lap the baskets and come back. In site/src/any_basket.tests, up to 60 trackers also scatter by up to 20 m and report out of step, and the birds head straight home. There the race keeps every bird, and starts at most 12 seconds late. The rule holds within the limits under [Finding the release](#finding-the-release).
+- Only tested, on generated waits whose true release is known. In site/src/any_wait.tests, up to three birds stray, lap the baskets and come back. In site/src/any_basket.tests, up to 60 trackers also scatter by up to 20 m and report out of step, and the birds head straight home. There the race keeps every bird, and starts at most 12 seconds late. In site/src/any_odd_one.tests, one tracker wakes late, opens far off, or stays astray. The rule holds within the limits under [Finding the release](#finding-the-release).
 
 Reading and cleaning the records, finding the course, circling and everything that the page draws are only tested. The page tests read the figures, lines and markers back, and compare them with a race that was worked out by hand (site/src/hand_race.tests).
 
@@ -54,13 +57,14 @@ The brief leaves these open.
 | Distance | How much nearer the loft a bird is than the release was. It's timed when it first reaches each 100 m. |
 | Leader | Whichever bird got that far first. Each kind of lost time is counted against the leader's, so it can be negative. |
 | Pacemaker | The bird whose time stands for the leader's over each 100 m. It's the first to get there, unless that was over 15 seconds behind at the start of them. Then it's the one that led before. |
-| Release | The last fix before any bird has left. Its place is where the trackers last sat in the baskets, or for a record with no wait, where that starts. Of those, it's the one furthest from the loft. |
-| Home | 200 to 300 m from the loft. Unless the loft is given, it's where most records end. |
+| Release | The last fix before any bird has left. Its place is where the trackers last sat in the baskets, or for a record with no wait, where that starts. Of those, it's the one furthest from the loft, leaving out records that began once another bird was racing. |
+| Home | 200 to 300 m from the loft. Unless the loft is given, it's where most records end. In a tie it's the end of the longest journey, and the page says that it guessed. |
 | Flock | Birds in the air that came within 150 m, and stayed within 300 m for 3 minutes. |
 | Reunion | A meeting in which some birds on different sides have shared a flock before. |
-| Rest | A minute or more of regular fixes that stay put. |
+| Rest | A minute or more of regular fixes that stay put, each within 40 m of the last, plus 15 m a minute. If a tracker scatters by over 20 m, some of a rest can go under wandering and slower flying. |
 | Wandering | The share of recorded flight that brought a bird no nearer home than it had been. That includes circling. |
-| Dropout | A wait of over 1.5 times the tracker's median one, with that limit kept between 1 and 6 minutes. The three kinds have to add up, so time lost in one goes under slower flying, and the page says how much that is. |
+| Dropout | A wait of over 1.5 times the tracker's median one in the race, with that limit kept between 1 and 6 minutes. The three kinds have to add up, so time lost in one goes under slower flying, and the page says how much that is. |
+| Wild position | One that's set aside so that the rest could be flown at 55 m/s. As few go as possible, so a wrong position that a pigeon could have flown to and from is believed. |
 | Frozen tracker | One that repeats a position while the bird flies on. That's a dropout too. See [Noticing a frozen tracker](#noticing-a-frozen-tracker). |
 
 ## Noticing a frozen tracker
@@ -69,24 +73,26 @@ The brief leaves these open.
 - The next position is a leap, at over 1.5 times the bird's cruising speed.
 - It turns up, even after a silence, at least four fifths as far on as if it had never stopped.
 - After a silence, it turns up sitting somewhere else, or its record ends there, as at the loft.
+- The repeats last until its record ends, short of home. A note then says that it may have landed.
 
 If none of those holds, but a silence follows, the last repeats are still set aside if they leave the bird too little time to get on at its cruising speed.
 
 A stop that scatters more than that is set aside only if a lasting leap follows, which either makes up four fifths of the stop or is more than a pigeon can fly.
 
 The records can't always tell, so the rule has limits:
-- A tracker that repeats itself until its record ends is believed, and so is one whose bird made little headway meanwhile. Both look just like a bird that sits still. So is one that jumps about at the start of its record, and then stops within 300 m of all its positions so far.
+- A tracker that repeats itself is believed if its bird made little headway meanwhile, since that looks just like a bird that sits still. So is one that jumps about at the start of its record, and then stops within 300 m of all its positions so far.
 - The other way round, a real rest whose positions repeat can be shown as a dropout, as when a wild position follows it, or a silence of over four times its length. The brief says "never", so the doubt goes that way.
 
 ## Finding the release
 
 Trackers may run in the baskets, and their positions stray. **A tracker that's over 100 m from where it sat has left, unless it stays within 300 m and is seen sitting at the baskets again before any bird has left.** Sitting is the same as a rest: a minute or more of regular fixes that stay put. So a pass overhead isn't sitting, and neither is a dropout.
 
-The baskets are the spot where most trackers were seen, give or take 100 m. If several spots tie, it's the one where they sat last, unless they only gathered there after sitting longer at another. Then it's a perch that they flew to.
+The baskets are the spot where most trackers were seen, give or take 100 m. If several spots tie, it's the one where they sat last, unless they only gathered there after sitting longer at another. Then it's a perch that they flew to. A record's first positions are passed over, however far off, if within 5 minutes it stops where the others start.
 
-The records can't always tell a stray from a departure, so the rule has limits:
+The records can't always tell a stray from a departure, so the rule has limits. Where they start the race early, the page warns of it if most birds then sit on for 5 minutes.
 - A stray that isn't followed by a minute's sitting is taken for the departure, as in the last minute or two of the wait, or just before a tracker dies. The race then starts early, at the last fix before that stray, or before any others that overlap it. If a record opens with that stray, it can move the place too. A stray of over 300 m can do the same.
 - Birds that really flew, but stayed within 300 m and all sat at the baskets again, are taken to have strayed. So is a whole team that perches together within 300 m for longer than it was recorded in the baskets. The race then starts late.
+- A tracker that's up to 300 m behind the baskets for its whole wait moves the place that far. One that's further behind, and never seen at the baskets, can set the time too.
 - The other way round, if every tracker opens at the same wrong spot, and stays there for most of the wait, that's taken for the baskets.
 - A takeoff falls between two fixes, so it's worked back from how far out the bird was first seen. If the first bird stays near the baskets, and the others sit on, the race can start up to one of its tracker's waits late. If its tracker is silent then, the race starts as late as that bird could have left.
 - A tracker that scatters by over 20 m all the time may never be seen sitting, and then any stray of its own is taken for the departure.

@@ -81,6 +81,9 @@ view FormatHelp() {
         "If a header has no bird, put a line such as “# Vosje” above it. A file that you add gets its own name there."
       </li>
       <li>
+        "Birds that share a name are told apart by a ring column, or by being in different files."
+      </li>
+      <li>
         "A time is 08:15:30, 2026-06-14 08:15:30 or 14/06/2026 08:15:30. A race that goes past midnight needs the dates."
       </li>
       <li>"The birds must have been released together. Leave out the ride to the release."</li>
