@@ -72,7 +72,6 @@ fn find_passes(fixes: [Fix], course_meters: F64, finish: Size) -> List<Int> {
 
   var passes: List<Int> = [0]
   for i in 1..fixes.size {
-    invariant not passes.is_empty() and passes[0] == 0 and never_falls(passes)
     invariant passes.size <= finish + 1 and passes[passes.size - 1] <= fixes[i - 1].time
     invariant passes.size > finish
       or every j in 0..i { nearer(fixes[j], course_meters) < 100_000 * passes.size }

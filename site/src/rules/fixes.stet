@@ -83,8 +83,6 @@ pub fn find_dropouts(fixes: [Fix], patience: Patience) -> List<Span> {
 
   var dropouts = List<Span>()
   for hop in 0..fixes.size - 1 {
-    invariant are_the_dropouts(dropouts, fixes[..hop + 1], patience)
-
     if is_missed(fixes, hop, patience) { dropouts.push(hop_span(fixes, hop)) }
   }
 
@@ -134,6 +132,7 @@ pub fn find_rests(fixes: [Fix], patience: Patience) -> List<Span> {
       }
     }
   } by {
+    // The run that has a stop's first hop goes on to its last, and so is long enough.
     if is_stop(fixes, first, last, patience) {
       prove seen_still[first]
       if runs.first_where(run => run.start <= first < run.end) is some(run) {

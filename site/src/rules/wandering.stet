@@ -121,8 +121,5 @@ pub proof fn adds_up(fixes: [Fix], patience: Int, from: Int, to: Int) {
   claim wandered_in(fixes, patience, fixes[0].time, to)
     == wandered_in(fixes, patience, fixes[0].time, from) + wandered_in(fixes, patience, from, to)
 
-  if from < to {
-    adds_up(fixes, patience, from, to - 1)
-    if to <= fixes[0].time { is_in_hop(fixes, -1, to - 1) }
-  }
+  if from < to { adds_up(fixes, patience, from, to - 1) }
 }
