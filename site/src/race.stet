@@ -33,6 +33,10 @@ pub type Race {
 }
   // The flocks are of these birds, in this order.
   claim are_the_bonds(@flocking.bonds, @standings.birds)
+  // Nothing is shown of any bird after 96 hours.
+  claim @duration <= 96 * 3600 and every bird in @standings.birds {
+    bird.track.span().to <= @duration
+  }
 
 pub type Refusal =
   | no_fixes
