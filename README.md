@@ -15,7 +15,7 @@ It's written in Stet, whose pages are experimental. It has only been tried in Ch
 2. Choose a bird, and drag the two cursors. Its lost time between them is divided into resting, wandering and slower flying. The table does the same for the whole team.
 3. Click a marker, or a moment in the bird's diary, to put the cursors around it. You can also zoom to the cursors, or replay the race.
 
-The birds have to be released together and fly to one loft. A race can have up to 60 birds, 4 days and 2,000 km. The last one that was pasted is kept for the next visit, if the browser has room.
+The birds have to be released together and fly to one loft. A race can have up to 60 birds and 2,000 km, and [ends after 4 days](#the-end-of-the-race). The last one that was pasted is kept for the next visit, if the browser has room.
 
 Birds that share a name are told apart by their rings. Two files with one name are one bird if they follow each other or have the same rows where they overlap, and otherwise they're two. Notes above the chart say what was left out, such as a second race, and when the loft or the release is in doubt.
 
@@ -45,6 +45,10 @@ The proofs start from a bird's fixes, once they've been read, cleaned and put on
 
 **The wait in the baskets is no part of the race, and no time after the first bird has flown off is cut from it.**
 - Only tested, on generated waits whose true release is known. In site/src/any_wait.tests, up to three birds stray, lap the baskets and come back. In site/src/any_basket.tests, up to 60 trackers also scatter by up to 20 m and report out of step, and the birds head straight home. There the race keeps every bird, and starts at most 12 seconds late. In site/src/any_odd_one.tests, one tracker wakes late, opens far off, or stays astray. The rule holds within the limits under [Finding the release](#finding-the-release).
+
+**A race ends 96 hours after the release, and no bird is cut short or left out without a note that names it.**
+- Proved: no bird has a fix after that (`Race`).
+- Only tested: that the positions up to then are kept, that a straggler is shown like a bird whose record ends there, and the notes (site/src/any_straggler.tests).
 
 Reading and cleaning the records, finding the course, circling and everything that the page draws are only tested. The page tests read the figures, lines and markers back, and compare them with a race that was worked out by hand (site/src/hand_race.tests).
 
@@ -96,6 +100,13 @@ The records can't always tell a stray from a departure, so the rule has limits. 
 - The other way round, if every tracker opens at the same wrong spot, and stays there for most of the wait, that's taken for the baskets.
 - A takeoff falls between two fixes, so it's worked back from how far out the bird was first seen. If the first bird stays near the baskets, and the others sit on, the race can start up to one of its tracker's waits late. If its tracker is silent then, the race starts as late as that bird could have left.
 - A tracker that scatters by over 20 m all the time may never be seen sitting, and then any stray of its own is taken for the departure.
+
+## The end of the race
+
+**A position at exactly 96 hours after the release is in the race, and a later one is left out.**
+- A bird that isn't home by its last position in the race is shown like any bird whose record ends there. The silence that follows is neither a rest nor a dropout, and repeats just before it are set aside. A note names the bird.
+- A bird with no position after the release and within the 96 hours is left out, with a note. The records are refused only if that leaves no bird.
+- The loft is found from the whole records, since a straggler's last position still shows where home is.
 
 ## The code
 

@@ -1,9 +1,9 @@
 // Everything that the page knows about a race, worked out once from its records.
-import ./input/cleaning { clean }
-import ./input/course { Course, sat_on, shortest_course }
+import ./input/course { Course, longest_race, most_days, sat_on, shortest_course }
+import ./input/entries { Entry, logbooks_of }
 import ./input/freezes { without_last_repeats }
 import ./input/place { Place }
-import ./input/records { BadLine, Logbook, Records, read_records }
+import ./input/records { BadLine, Logbook, Reading, Records, read_records }
 import ./rules/bird { Bird }
 import ./rules/bonds { are_the_bonds }
 import ./rules/circling { find_circling }
@@ -15,9 +15,9 @@ import ./rules/standings { Standings, Stretch }
 import ./rules/track { Track }
 import ./words { clock, listed }
 
-// Every pair of birds is compared at every tick, so these limits keep the page from hanging.
+// Every pair of birds is compared at every tick, so this and `most_days` keep the page from
+// hanging.
 const most_birds = 60
-const most_days = 4
 
 pub type Race {
   pub readonly course: Course,
@@ -34,9 +34,8 @@ pub type Race {
   // The flocks are of these birds, in this order.
   claim are_the_bonds(@flocking.bonds, @standings.birds)
   // Nothing is shown of any bird after 96 hours.
-  claim @duration <= 96 * 3600 and every bird in @standings.birds {
-    bird.track.span().to <= @duration
-  }
+  claim @duration <= 96 * 3600
+    and every bird in @standings.birds { bird.track.span().to <= @duration }
 
 pub type Refusal =
   | no_fixes
@@ -71,16 +70,19 @@ pub fn Race.new(records: Records, loft: Place? = none) -> Race {
   }
 
   if records.logbooks.size > most_birds { fail Refusal.too_many_birds }
-  var notes = List<Text>()
-  logbooks = believed(records, edit notes)
+  uncut = records.logbooks.map(logbook => Entry(logbook))
+  logbooks = logbooks_of(uncut)
   course = Course.find(logbooks, loft)
+  entries = uncut.map(entry => entry.until(course.end()))
   if course.meters() < shortest_course { fail Refusal.too_near }
   if course.meters() > 2_000_000.0 { fail Refusal.too_far }
   if 2 * logbooks.count(logbook => course.has_ride(logbook)) > logbooks.size {
     fail Refusal.has_ride
   }
 
-  birds = starters(logbooks, course, edit notes)
+  var notes = misreadings(records.bad_lines, entries)
+  birds = starters(entries, course, edit notes)
+  if birds.is_empty() and entries.any(entry => entry.is_cut) { fail Refusal.too_long }
   duration = birds.map(bird => bird.track.span().to).max() else fail Refusal.no_fixes
 
   // The list scrolls, so what puts the whole race in doubt goes first.
@@ -124,58 +126,71 @@ fn doubts(logbooks: [Logbook], course: Course, birds: [Bird], is_loft_given: Boo
   notes
 }
 
-fn believed(records: Records, edit notes: List<Text>) -> List<Logbook> {
-  if records.bad_lines.first() is some(line) {
-    count = records.bad_lines.size.with_noun("line", "lines")
+fn misreadings(bad_lines: [BadLine], entries: [Entry]) -> List<Text> {
+  var notes = List<Text>()
+  if bad_lines.first() is some(line) {
+    count = bad_lines.size.with_noun("line", "lines")
     notes.push("Skipped {count}. Line {line.number} {line.flaw.message}.")
   }
 
-  var logbooks = List<Logbook>()
-  for logbook in records.logbooks {
-    cleaned = clean(logbook.readings)
-    if cleaned.is_in_two_places {
+  for entry in entries {
+    if entry.cleaned.is_in_two_places {
       notes.push(
-        "{logbook.name} has several positions for the same time, and only the first was used. If those are different birds, give each its own name."
+        "{entry.name} has several positions for the same time, and only the first was used. If those are different birds, give each its own name."
       )
     }
 
-    if cleaned.doubted > 0 {
-      count = cleaned.doubted.with_noun("position", "positions")
-      notes.push("Set aside {count} of {logbook.name}, where the tracker froze or jumped.")
+    if entry.cleaned.doubted > 0 {
+      count = entry.cleaned.doubted.with_noun("position", "positions")
+      notes.push("Set aside {count} of {entry.name}, where the tracker froze or jumped.")
     }
-
-    logbooks.push(Logbook { name: logbook.name, readings: cleaned.readings })
   }
 
-  logbooks
+  notes
 }
 
-fn until_frozen(logbook: Logbook, course: Course, edit notes: List<Text>) -> Logbook {
-  readings = without_last_repeats(logbook.readings)
+fn until_frozen(entry: Entry, course: Course, edit notes: List<Text>) -> List<Reading> {
+  readings = without_last_repeats(entry.cleaned.readings)
+  last = readings.last() else return []
   release = course.release.time
-  froze = max(0, readings[readings.size - 1].time - release)
-  ended = course.fixes(logbook.readings)?.last()?.time else 0
+  froze = max(0, last.time - release)
+  ended = course.fixes(entry.cleaned.readings)?.last()?.time else 0
   if ended - froze >= shortest_rest {
     notes.push(
-      "{logbook.name}'s tracker repeated one position from {clock(release, froze)} until its record ended at {clock(release, ended)}. It may have frozen, or the bird may have landed there."
+      "{entry.name}'s tracker repeated one position from {clock(release, froze)} until its record ended at {clock(release, ended)}. It may have frozen, or the bird may have landed there."
     )
   }
 
-  Logbook { name: logbook.name, readings }
+  readings
 }
 
-fn starters(logbooks: [Logbook], course: Course, edit notes: List<Text>) -> List<Bird> {
-  var birds = List<Bird>(), travelers = List<Text>()
-  for record in logbooks {
-    logbook = until_frozen(record, course, edit notes)
-    if course.fixes(logbook.readings) is some(fixes) {
-      seconds = fixes[fixes.size - 1].time
-      if seconds > most_days * 86_400 { fail Refusal.too_long }
-      if course.has_other_journey(logbook, seconds) { travelers.push(logbook.name) }
-      birds.push(Bird(logbook.name, Track(fixes), course.meters(), course.finish()))
-    } else {
-      notes.push("Left out {logbook.name}, whose record doesn't follow on from this release.")
+fn starters(entries: [Entry], course: Course, edit notes: List<Text>) -> List<Bird> {
+  claim every bird in result { bird.track.span().to <= longest_race }
+
+  var birds = List<Bird>(), travelers = List<Text>(), stragglers = List<Text>()
+  for entry in entries {
+    readings = until_frozen(entry, course, edit notes)
+    fixes = course.fixes(readings) else {
+      limit = if entry.is_cut { " within {most_days} days. Check the dates" } else { "" }
+      notes.push("Left out {entry.name}, whose record doesn't follow on from this release{limit}.")
+      continue
     }
+
+    bird = Bird(entry.name, Track(fixes), course.meters(), course.finish())
+    is_home = bird.last_mark() == course.finish()
+    if entry.is_cut and not is_home { stragglers.push(entry.name) }
+
+    // What a straggler sent after the race may be the rest of its way home.
+    journeys = if is_home { entry.whole[..] } else { readings[..] }
+    if course.has_other_journey(journeys, bird.track.span().to) { travelers.push(entry.name) }
+    birds.push(bird)
+  }
+
+  if not stragglers.is_empty() {
+    notes.insert(
+      0,
+      "A race ends {most_days} days after the release, so later positions of {listed(stragglers)} were left out. Check the dates.",
+    )
   }
 
   if not travelers.is_empty() {

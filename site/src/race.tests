@@ -148,6 +148,25 @@ test "whatever is left out is mentioned" {
   ]
 }
 
+test "a record that begins after the race has ended is left out" {
+  race = race_of([logbook("A", [0, 1200, 2400]), logbook("B", [0, 1200, 2400], start: 400_000)])
+  expect race.birds().map(bird => bird.name) == ["A"]
+  expect race.notes == [
+    "Left out B, whose record doesn't follow on from this release within 4 days. Check the dates.",
+  ]
+}
+
+test "one note names every bird that's cut short, and none that was home in time" {
+  later = each_minute([12_000], start: 500_000)
+  team = [("A", 13), ("B", 3), ("C", 9)].map(((name, fixes)) => {
+    Logbook { name, readings: each_minute(flight_from(0)[..fixes]) + later }
+  })
+
+  expect race_of(team).notes == [
+    "A race ends 4 days after the release, so later positions of B and C were left out. Check the dates.",
+  ]
+}
+
 test "a doubt about the whole race is mentioned before any one tracker's faults" {
   race = race_of([logbook("A", [0, 1200, 90_000, 3600, 4800]), logbook("B", [0, 1200])])
   expect race.notes.map(note => note.first_bytes(13)) == ["These records", "Set aside 1 p"]
@@ -166,7 +185,6 @@ test "records that make no race are refused" {
   expect Race(read_records("hello")) fails Refusal.unreadable(BadLine { number: 1, flaw: :cells })
   expect race_of([logbook("A", [0, 1200, 0])]) fails Refusal.too_near
   expect race_of([flown], loft: Place { latitude: 4.0, longitude: 50.0 }) fails Refusal.too_far
-  expect race_of([flown, logbook("B", [0, 1200], start: 400_000)]) fails Refusal.too_long
   mistyped = each_minute([0]) + each_minute([1_900_000], start: 7000 * 365 * 86_400)
   expect race_of([Logbook { name: "A", readings: mistyped }]) fails Refusal.too_long
   ride = List.filled_by(120, minute => (1000 * minute - 57_000).abs())

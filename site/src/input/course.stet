@@ -15,6 +15,10 @@ const home_meters = 200.0
 
 pub const shortest_course = 1000.0
 
+// A race ends this long after the release.
+pub const most_days = 4
+pub const longest_race = most_days * 86_400
+
 // A bird that's home may still fly round the loft, out to this far.
 const roaming_meters = 2000.0
 
@@ -44,6 +48,9 @@ pub fn Course.find(records: [Logbook], given_loft: Place?) -> Course {
 
 pub fn Course.meters(self) -> F64 { @loft.meters_to(@release.place) }
 
+// A position at exactly this time is still in the race.
+pub fn Course.end(self) -> Int { @release.time + longest_race }
+
 pub fn Course.finish(self) -> Size {
   ((@meters() - home_meters) / F64(mark_meters)).floor().to_int_clamped(0, 1_000_000)
 }
@@ -65,8 +72,8 @@ pub fn Course.has_rival_loft(self, logbooks: [Logbook]) -> Bool {
 
 // Before the release a bird is in its basket, and once it's home it stays there. `seconds` is how
 // long its race lasted.
-pub fn Course.has_other_journey(self, logbook: Logbook, seconds: Int) -> Bool {
-  logbook.readings.any(reading => {
+pub fn Course.has_other_journey(self, readings: [Reading], seconds: Int) -> Bool {
+  readings.any(reading => {
     is_away = reading.place.meters_to(@loft) > roaming_meters
     if reading.time > @release.time { return is_away and reading.time > @release.time + seconds }
     is_away and reading.place.meters_to(@release.place) > roaming_meters
@@ -79,10 +86,15 @@ pub fn Course.project(self, place: Place) -> Point {
   Point.polar(@loft.meters_to(place), 180.0 - turn)
 }
 
-// Returns a bird's fixes from the release until it got home, or none if it can't have been there
-// at the release. Every bird is given a fix there, so a late start shows as a dropout.
+// Returns a bird's fixes from the release until it got home or the race ended, or none if it can't
+// have been there at the release. Every bird is given a fix there, so a late start shows as a
+// dropout.
 pub fn Course.fixes(self, readings: [Reading]) -> List<Fix>? {
-  racing = readings.filter(reading => reading.time > @release.time)
+  claim if result is some(found) {
+    every fix in found { fix.time <= longest_race }
+  }
+
+  racing = readings.filter(reading => @release.time < reading.time <= @end())
   first = try racing.first()
 
   // The release's place may be one tracker's stray, and this position another's.
