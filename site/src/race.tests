@@ -156,6 +156,49 @@ test "a record that begins after the race has ended is left out" {
   ]
 }
 
+const next_week = 7 * 86_400
+
+fn is_plain_race(race: Race, birds: Int) -> Bool {
+  race.course == Course { release: Reading { time: 0, place: north(0) }, loft: north(12_000) }
+    and race.birds().count(bird => bird.last_mark() == race.finish) == birds
+}
+
+test "a tracker that's first heard the next week, behind the baskets, isn't the release" {
+  late = logbook("Late", flight_from(each(-250, -800, -50_000)), start: next_week)
+  birds = each(1, 2)
+  expect is_plain_race(race_of(List.filled(birds, logbook("A", flight_from(0))) + [late]), birds)
+}
+
+test "nor does a bird that was lost last week take over the race by turning up after it" {
+  readings = each_minute([4000, 5000], start: -next_week) + each_minute([12_000], start: next_week)
+  flown = logbook("A", flight_from(0))
+  expect is_plain_race(race_of([flown, flown, Logbook { name: "Lost", readings }]), 2)
+}
+
+test "a straggler's last position isn't taken for the loft if that leaves no race" {
+  readings = each_minute([0, 1000]) + each_minute([each(300, 3_000_000)], start: next_week)
+  race = race_of([
+    logbook("Home", flight_from(0)),
+    logbook("Dead", [0, 300]),
+    Logbook { name: "Tardy", readings },
+  ])
+
+  expect is_plain_race(race, 1) and race.notes[0].contains("the loft is a guess")
+}
+
+test "a ride to next week's release isn't a ride to this one" {
+  readings = each_minute(flight_from(0)) + each_minute([-90_000], start: next_week)
+  expect is_plain_race(
+    race_of(List.filled(2, Logbook { name: "A", readings }), loft: north(12_000)),
+    2,
+  )
+}
+
+test "a record that begins after the race isn't one bird too many" {
+  late = logbook("Late", flight_from(0), start: next_week)
+  expect is_plain_race(race_of(List.filled(60, logbook("A", flight_from(0))) + [late]), 60)
+}
+
 test "one note names every bird that's cut short, and none that was home in time" {
   later = each_minute([12_000], start: 500_000)
   team = [("A", 13), ("B", 3), ("C", 9)].map(((name, fixes)) => {
