@@ -77,3 +77,46 @@ test "a straggler's race is that of a record that ends in time, and a note names
   // Only a bird that's home can go on to some other journey.
   if straggler.flown < 24 { expect other_notes(race) == other_notes(plain) }
 }
+
+type Count = Int where 1 <= it <= 3
+type Bearing = Int where 0 <= it < 360
+type Scale = Int where 1 <= it <= 100
+
+// Its later spells are turned about the release, and may be up to 10,000 km from there.
+fn Straggler.anywhere(self, bearing: Bearing, scale: Scale) -> List<Reading> {
+  @later.flat_map(it => it.readings()).map(reading => {
+    (meters, way) = (north(0).meters_to(reading.place), north(0).bearing_to(reading.place))
+    Reading { ..reading, place: north(0).moved(F64(scale) * meters, way + F64(bearing)) }
+  })
+}
+
+test "whatever one tracker sends after the race, the other birds keep theirs" (
+  others: Count,
+  waited: Minutes,
+  straggler: Straggler,
+  was_heard_in_time: Bool,
+  bearing: Bearing,
+  scale: Scale,
+  is_loft_given: Bool,
+) {
+  set_time_limit(120s)
+  readings = each_minute(List.filled(waited, 0) + flight(24), start: -60 * waited)
+  team = List.filled(others, Logbook { name: "Sound", readings })
+  in_time = if was_heard_in_time { straggler.in_time() } else { [] }
+  tardy = Logbook { name: "Tardy", readings: in_time + straggler.anywhere(bearing, scale) }
+  loft = if is_loft_given { some(north(course_meters)) } else { none }
+  race = Race(Records { logbooks: team + [tardy] }, loft: loft)
+
+  expect race.course.release == Reading { time: 0, place: north(0) }
+  sound = race.birds().filter(bird => bird.name == "Sound")
+  expect sound.size == others
+  expect race.birds().size > others or race.notes.any(note => note.starts_with("Left out Tardy"))
+
+  // Beside one other bird, a straggler has as much say in where the loft is.
+  if others == 1 and not is_loft_given and race.course.loft != north(course_meters) {
+    is_guess = race.notes.any(note => note.contains("the loft is a guess"))
+    expect is_guess or race.course.loft.meters_to(north(course_meters)) <= 400.0
+  } else {
+    expect sound == Race(Records { logbooks: team }).birds()
+  }
+}
