@@ -50,6 +50,9 @@ The proofs start from a bird's fixes, once they've been read, cleaned and put on
 - Proved: no bird has a fix after that (`Race`).
 - Only tested: that the positions up to then are kept, that a straggler is shown like a bird whose record ends there, and the notes (site/src/any_straggler.tests).
 
+**What one tracker sends after the 4 days never costs the other birds their chart.**
+- Only tested, with generated late positions up to 10,000 km off (site/src/any_straggler.tests). The rule holds within the limits under [The end of the race](#the-end-of-the-race).
+
 Reading and cleaning the records, finding the course, circling and everything that the page draws are only tested. The page tests read the figures, lines and markers back, and compare them with a race that was worked out by hand (site/src/hand_race.tests).
 
 ## What the words mean here
@@ -106,7 +109,9 @@ The records can't always tell a stray from a departure, so the rule has limits. 
 **A position at exactly 96 hours after the release is in the race, and a later one is left out.**
 - A bird that isn't home by its last position in the race is shown like any bird whose record ends there. The silence that follows is neither a rest nor a dropout, and repeats just before it are set aside. A note names the bird.
 - A bird with no position after the release and within the 96 hours is left out, with a note. The records are refused only if that leaves no bird.
-- The loft is found from the whole records, since a straggler's last position still shows where home is.
+- The loft is found from the whole records, since a straggler's last position still shows where home is. So a late position can win a tie for the loft, and the page then says that it guessed. Only if that loft would get the records refused, and there are other birds, is it found from the positions in the race.
+- Later positions have no part in finding the release, or in telling whether the ride was left in. A record that has no others doesn't count toward the 60 birds, though over 120 records are always refused.
+- The release is the start that's furthest out, which may be that of a tracker that's first heard the next week. So if at least half of the records are of a race that had ended by then, and aren't seen in the later one, the earlier race is drawn. With one record of each week, that's the earlier, whichever was meant.
 
 ## The code
 

@@ -112,11 +112,15 @@ test "whatever one tracker sends after the race, the other birds keep theirs" (
   expect sound.size == others
   expect race.birds().size > others or race.notes.any(note => note.starts_with("Left out Tardy"))
 
-  // Beside one other bird, a straggler has as much say in where the loft is.
-  if others == 1 and not is_loft_given and race.course.loft != north(course_meters) {
-    is_guess = race.notes.any(note => note.contains("the loft is a guess"))
-    expect is_guess or race.course.loft.meters_to(north(course_meters)) <= 400.0
+  // The loft is found from the whole records, so it may be a late position near the others' ends.
+  // Beside one other bird, it may be one that's anywhere.
+  off = race.course.loft.meters_to(north(course_meters))
+  is_guess = race.notes.any(note => note.contains("the loft is a guess"))
+  expect if is_loft_given {
+    off == 0.0
   } else {
-    expect sound == Race(Records { logbooks: team }).birds()
+    off <= 200.0 or (others == 1 and (off <= 400.0 or is_guess))
   }
+
+  expect sound == Race(Records { logbooks: team }, loft: race.course.loft).birds()
 }

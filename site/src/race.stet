@@ -69,16 +69,12 @@ pub fn Race.new(records: Records, loft: Place? = none) -> Race {
     fail Refusal.no_fixes
   }
 
-  if records.logbooks.size > most_birds { fail Refusal.too_many_birds }
+  // Up to half of the records may begin after the race, and those aren't counted as birds.
+  if records.logbooks.size > 2 * most_birds { fail Refusal.too_many_birds }
   uncut = records.logbooks.map(logbook => Entry(logbook))
-  logbooks = logbooks_of(uncut)
-  course = Course.find(logbooks, loft)
+  course = find_course(uncut, loft)
   entries = uncut.map(entry => entry.until(course.end()))
-  if course.meters() < shortest_course { fail Refusal.too_near }
-  if course.meters() > 2_000_000.0 { fail Refusal.too_far }
-  if 2 * logbooks.count(logbook => course.has_ride(logbook)) > logbooks.size {
-    fail Refusal.has_ride
-  }
+  if objection(course, logbooks_of(entries)) is some(refusal) { fail refusal }
 
   var notes = misreadings(records.bad_lines, entries)
   birds = starters(entries, course, edit notes)
@@ -86,7 +82,7 @@ pub fn Race.new(records: Records, loft: Place? = none) -> Race {
   duration = birds.map(bird => bird.track.span().to).max() else fail Refusal.no_fixes
 
   // The list scrolls, so what puts the whole race in doubt goes first.
-  notes = doubts(logbooks, course, birds, loft is not none) + notes
+  notes = doubts(logbooks_of(uncut), course, birds, loft is not none) + notes
 
   flocking = Flocking(birds, duration)
   meetings = find_meetings(birds, flocking.eras)
@@ -108,6 +104,47 @@ pub fn Race.birds(self) -> [Bird] { @standings.birds }
 pub fn Race.whole(self) -> Stretch { Stretch { from: 0, to: @finish } }
 
 pub fn Race.arrival(self, bird: Size) -> Int? { @birds()[bird].passes.get(@finish) }
+
+// The loft is found from the whole records, and the release from their positions in the race. That
+// takes two looks if a record runs over, since it's the release that says when the race ends.
+fn find_course(uncut: [Entry], given_loft: Place?) -> Course {
+  whole = logbooks_of(uncut)
+  rough = Course.find(whole, given_loft)
+  end = (earlier_race(whole, rough, given_loft) else rough).end()
+  if not uncut.any(entry => entry.runs_past(end)) { return rough }
+
+  racing = logbooks_of(uncut.map(entry => entry.until(end)))
+  course = Course.find(racing, rough.loft)
+
+  // A late position isn't taken for the loft if that would cost other birds their chart.
+  if uncut.size > 1 and objection(course, racing) is not none {
+    Course.find(racing, given_loft)
+  } else {
+    course
+  }
+}
+
+// The furthest start may be that of a tracker that's only heard once the race is over. So if at
+// least half of the records are of a race that had ended by then, that's the one that counts.
+fn earlier_race(logbooks: [Logbook], later: Course, given_loft: Place?) -> Course? {
+  team = logbooks.filter(logbook => later.came_after(logbook))
+  if 2 * team.size < logbooks.size { return none }
+  course = Course.find(team, given_loft)
+  was_flown = team.any(logbook => course.fixes(logbook.readings) is not none)
+  if was_flown and course.meters() >= shortest_course and course.end() < later.release.time {
+    course
+  } else {
+    none
+  }
+}
+
+fn objection(course: Course, logbooks: [Logbook]) -> Refusal? {
+  if logbooks.size > most_birds { return :too_many_birds }
+  if course.meters() < shortest_course { return :too_near }
+  if course.meters() > 2_000_000.0 { return :too_far }
+  if 2 * logbooks.count(logbook => course.has_ride(logbook)) > logbooks.size { return :has_ride }
+  none
+}
 
 fn doubts(logbooks: [Logbook], course: Course, birds: [Bird], is_loft_given: Bool) -> List<Text> {
   var notes = List<Text>()

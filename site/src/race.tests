@@ -175,15 +175,31 @@ test "nor does a bird that was lost last week take over the race by turning up a
   expect is_plain_race(race_of([flown, flown, Logbook { name: "Lost", readings }]), 2)
 }
 
+test "last week's rows don't take over from a race that most records are in" {
+  flown = logbook("A", flight_from(0))
+  stale = logbook("Stale", flight_from(4000), start: -next_week)
+  expect is_plain_race(race_of([flown, flown, stale]), 2)
+
+  // This tracker has both weeks, and only wakes up 5 km into the second.
+  both = Logbook { ..stale, readings: stale.readings + each_minute(flight_from(5000), start: 300) }
+  expect is_plain_race(race_of([flown, both]), 2)
+
+  // This one has no race to take over with.
+  idle = logbook("Idle", each(List.filled(5, 4000), [12_000, 11_850, 12_000]), start: -next_week)
+  expect is_plain_race(race_of([flown, idle]), 1)
+}
+
 test "a straggler's last position isn't taken for the loft if that leaves no race" {
-  readings = each_minute([0, 1000]) + each_minute([each(300, 3_000_000)], start: next_week)
+  // A place that's so near the release couldn't be a loft, so it leaves no doubt.
+  (meters, is_guess) = each((300, false), (3_000_000, true))
+  readings = each_minute([0, 1000]) + each_minute([meters], start: next_week)
   race = race_of([
     logbook("Home", flight_from(0)),
     logbook("Dead", [0, 300]),
     Logbook { name: "Tardy", readings },
   ])
 
-  expect is_plain_race(race, 1) and race.notes[0].contains("the loft is a guess")
+  expect is_plain_race(race, 1) and race.notes[0].contains("the loft is a guess") == is_guess
 }
 
 test "a ride to next week's release isn't a ride to this one" {
@@ -232,5 +248,5 @@ test "records that make no race are refused" {
   expect race_of([Logbook { name: "A", readings: mistyped }]) fails Refusal.too_long
   ride = List.filled_by(120, minute => (1000 * minute - 57_000).abs())
   expect race_of([logbook("A", ride)]) fails Refusal.has_ride
-  expect race_of(List.filled(61, flown)) fails Refusal.too_many_birds
+  expect race_of(List.filled(each(61, 121), flown)) fails Refusal.too_many_birds
 }

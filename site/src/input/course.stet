@@ -61,6 +61,21 @@ pub fn Course.has_ride(self, logbook: Logbook) -> Bool {
   logbook.readings.any(reading => reading.place.meters_to(@loft) > too_far)
 }
 
+// Whether a record is of an earlier race: it began too soon for that to be this one, and around
+// this release it's seen neither there nor on its way home.
+pub fn Course.came_after(self, logbook: Logbook) -> Bool {
+  readings = logbook.readings[..]
+  if readings[0].time + longest_race >= @release.time { return false }
+  for i in 1..readings.size {
+    (from, to) = (readings[i - 1], readings[i])
+    if (to.time - @release.time).abs() > switched_off_seconds { continue }
+    is_flying = to.place.meters_to(@loft) > roaming_meters and not stays_put(from, to)
+    if is_flying or to.place.meters_to(@release.place) <= stray_meters { return false }
+  }
+
+  true
+}
+
 // Whether as many records end at some other place, that could be a loft, as end at this one.
 pub fn Course.has_rival_loft(self, logbooks: [Logbook]) -> Bool {
   logbooks.map(logbook => end_of(logbook)).any(end => {
@@ -180,6 +195,7 @@ fn furthest_start(logbooks: [Logbook], loft: Place) -> Place {
 // Whether a bird that had `left` was in the race when another's record began at `start`. It wasn't
 // if it had only strayed, or been driven there, or if it was on some other flight.
 fn was_racing(readings: [Reading], left: Int, start: Reading, loft: Place) -> Bool {
+  if start.time > left + longest_race { return false }
   if 2.0 * readings[0].place.meters_to(loft) < start.place.meters_to(loft) { return false }
   for i in 1..readings.size {
     (from, to) = (readings[i - 1], readings[i])
