@@ -23,11 +23,12 @@ fn straying(minute: Int, stray: Offset) -> List<Offset> {
   offsets
 }
 
-fn rows(name: Str, before_flight: [Offset], step: Int) -> Text {
+// The record begins `trimmed` minutes after 07:30.
+fn rows(name: Str, before_flight: [Offset], step: Int, trimmed: Int = 0) -> Text {
   flight = List.filled_by(20_000 / step, minute => Offset { north: step * (minute + 1) })
   var text = ""
   for i, offset in before_flight + flight {
-    minute = 7 * 60 + 30 + i
+    minute = 7 * 60 + 30 + trimmed + i
     clock = "{(minute / 60).zero_pad(2)}:{(minute % 60).zero_pad(2)}:00"
     (latitude, longitude) = (50.0 + F64(offset.north) / 1e5, 4.0 + F64(offset.east) / 1e5)
     text.add("{name},{clock},{latitude.to_fixed(5)},{longitude.to_fixed(5)}\n")
@@ -104,4 +105,24 @@ test "after a stray, a bird that sits on when another has flown off is resting" 
   expect facts(tab) == ["22.2 km", "08h00", "2 of 2"]
   expect tab.texts(css(".arrival")) == ["08h19", "08h34"]
   expect figures(tab) == ["14:57 min lost", "+10:00", "0:00", "+4:57"]
+}
+
+test "a perch is part of a race whose records begin at the release" {
+  perched = [Offset {}] + List.filled(11, Offset { east: 300 })
+  tab = open_tab("/")
+  paste_race(tab, rows("Ace", perched, 1000, trimmed: 30) + rows("Dozy", perched, 800, trimmed: 30))
+  expect facts(tab) == ["22.2 km", "08h00", "2 of 2"]
+  expect tab.texts(css(".arrival")) == ["08h30", "08h35"]
+  expect figures(tab) == ["4:57 min lost", "0:00", "+0:01", "+4:56"]
+  for (name, meters) in [("Ace", 715), ("Dozy", 616)] {
+    choose_bird(tab, name)
+    expect speed(tab) == "{meters} m/min"
+    expect diary(tab) == ["landed, and rested for 10:00", "got home"]
+    expect tab.texts(css(".diary small"))[0] == "08h01, at 0 km"
+  }
+}
+
+test "a lorry that's moved during the wait doesn't start the race" {
+  moved = List.filled(10, Offset { east: 300 }) + List.filled(21, Offset {})
+  expect_plain_answer(open_race(moved, moved))
 }
