@@ -44,7 +44,7 @@ The proofs start from a bird's fixes, once they've been read, cleaned and put on
 - The limit goes by the tracker's waits in the race. If most of those are dropouts, a silence of up to 6 minutes passes for a regular wait, and is a rest if it ends where it began.
 
 **The wait in the baskets is no part of the race, and no time after the first bird has flown off is cut from it.**
-- Only tested, on generated waits whose true release is known. In site/src/any_wait.tests, up to three birds stray, lap the baskets and come back. In site/src/any_basket.tests, up to 60 trackers also scatter by up to 20 m and report out of step, and the birds head straight home. There the race keeps every bird, and starts at most 12 seconds late. In site/src/any_odd_one.tests, one tracker wakes late, opens far off, or stays astray. The rule holds within the limits under [Finding the release](#finding-the-release).
+- Only tested, on generated waits whose true release is known. In site/src/any_wait.tests, up to three birds stray, lap the baskets and come back. In site/src/any_basket.tests, up to 60 trackers also scatter by up to 20 m and report out of step, and the birds head straight home. There the race keeps every bird, and starts at most 12 seconds late. In site/src/any_odd_one.tests, one tracker wakes late, opens far off, or stays astray. In site/src/any_perch.tests, two to five records are trimmed to the release, and the birds perch nearby. The rule holds within the limits under [Finding the release](#finding-the-release).
 
 **A race ends 96 hours after the release, and no bird is cut short or left out without a note that names it.**
 - Proved: no bird has a fix after that (`Race`).
@@ -64,7 +64,7 @@ The brief leaves these open.
 | Distance | How much nearer the loft a bird is than the release was. It's timed when it first reaches each 100 m. |
 | Leader | Whichever bird got that far first. Each kind of lost time is counted against the leader's, so it can be negative. |
 | Pacemaker | The bird whose time stands for the leader's over each 100 m. It's the first to get there, unless that was over 15 seconds behind at the start of them. Then it's the one that led before. |
-| Release | The last fix before any bird has left. Its place is where the trackers last sat in the baskets, or for a record with no wait, where that starts. Of those, it's the one furthest from the loft, leaving out records that began once another bird was racing. |
+| Release | The last fix before any bird has left. Its place is where the trackers last sat in the baskets, or for a record with no wait, where that starts. Records that all open at one spot, where nobody sits, have no wait. Of those, it's the one furthest from the loft, leaving out records that began once another bird was racing. |
 | Home | 200 to 300 m from the loft. Unless the loft is given, it's where most records end. In a tie it's the end of the longest journey, and the page says that it guessed. |
 | Flock | Birds in the air that came within 150 m, and stayed within 300 m for 3 minutes. |
 | Reunion | A meeting in which some birds on different sides have shared a flock before. |
@@ -94,13 +94,15 @@ The records can't always tell, so the rule has limits:
 
 Trackers may run in the baskets, and their positions stray. **A tracker that's over 100 m from where it sat has left, unless it stays within 300 m and is seen sitting at the baskets again before any bird has left.** Sitting is the same as a rest: a minute or more of regular fixes that stay put. So a pass overhead isn't sitting, and neither is a dropout.
 
-The baskets are the spot where most trackers were seen, give or take 100 m. If several spots tie, it's the one where they sat last, unless they only gathered there after sitting longer at another. Then it's a perch that they flew to. A record's first positions are passed over, however far off, if within 5 minutes it stops where the others start.
+**If there are two or more records, all of them open within 100 m of one spot, and no tracker is ever seen sitting there, that spot is the place of the release.** So rows can be trimmed to the release, and a perch that follows is part of the race. The spot is the middle of the records' first positions, and the distance is measured from the one that's furthest from the loft.
+
+Otherwise the baskets are the spot where most trackers were seen, give or take 100 m. If several spots tie, it's the one where they sat last, unless they only gathered there after sitting longer at another. Then it's a perch that they flew to. A record's first positions are passed over, however far off, if within 5 minutes it stops where the others start.
 
 The records can't always tell a stray from a departure, so the rule has limits. Where they start the race early, the page warns of it if most birds then sit on for 5 minutes.
 - A stray that isn't followed by a minute's sitting is taken for the departure, as in the last minute or two of the wait, or just before a tracker dies. The race then starts early, at the last fix before that stray, or before any others that overlap it. If a record opens with that stray, it can move the place too. A stray of over 300 m can do the same.
-- Birds that really flew, but stayed within 300 m and all sat at the baskets again, are taken to have strayed. So is a whole team that perches together within 300 m for longer than it was recorded in the baskets. The race then starts late.
+- Birds that really flew, but stayed within 300 m and all sat at the baskets again, are taken to have strayed. So is a whole team that perches together within 300 m for longer than it was recorded in the baskets. The race then starts late. In trimmed records that can still happen to a lone bird, or if a tracker sits at the release, then or later.
 - A tracker that's up to 300 m behind the baskets for its whole wait moves the place that far. One that's further behind, and never seen at the baskets, can set the time too.
-- The other way round, if every tracker opens at the same wrong spot, and stays there for most of the wait, that's taken for the baskets.
+- The other way round, trackers that all open at the same wrong spot are believed, if none of them sits there, or if they stay there for most of the wait. The race then starts early.
 - A takeoff falls between two fixes, so it's worked back from how far out the bird was first seen. If the first bird stays near the baskets, and the others sit on, the race can start up to one of its tracker's waits late. If its tracker is silent then, the race starts as late as that bird could have left.
 - A tracker that scatters by over 20 m all the time may never be seen sitting, and then any stray of its own is taken for the departure.
 

@@ -5,7 +5,7 @@ import ./input/northward { north }
 import ./input/place { Place }
 import ./input/records { Logbook, Reading, Records }
 import ./race { Race }
-import ./strays { Pace, Stray, release }
+import ./strays { Pace, Stray, release, was_misled }
 
 const course_meters = 12_000
 
@@ -54,7 +54,7 @@ fn Pigeon.shown_at(self, time: Int, scatter: Int) -> Place {
   @first?.within(reach).place(0, time, latest) else later.first() else release.place
 }
 
-fn Basketing.race(self) -> Race {
+fn Basketing.logbooks(self) -> List<Logbook> {
   var rng = random.new(@seed), logbooks = List<Logbook>()
   for number, pigeon in @team() {
     var readings = List<Reading>()
@@ -68,12 +68,14 @@ fn Basketing.race(self) -> Race {
     logbooks.push(Logbook { name: "{number}", readings })
   }
 
-  Race(Records { logbooks })
+  logbooks
 }
 
 fn check(basketing: Basketing) {
-  (team, race) = (basketing.team(), basketing.race())
+  (team, logbooks) = (basketing.team(), basketing.logbooks())
+  race = Race(Records { logbooks })
   expect race.birds().size == team.size
+  if was_misled(logbooks, race.course.release) { return }
 
   // It's the last fix before a bird is 100 m out, which takes the slowest 12 s with the scatter.
   quickest = team.map(pigeon => pigeon.pace.seconds).min() else panic("a team has a bird")

@@ -13,7 +13,7 @@ type Near = Int where 0 <= it <= 99
 type Meters = Int where 0 <= it <= 400
 type Bearing = Int where 0 <= it < 360
 
-// The perch is this much further out than any place that would pass for the baskets.
+// The perch is this much further out than any place that could pass for where the records open.
 data Perch { meters: Meters, bearing: Bearing }
 
 // Its record opens `off` the true place. It sits for `perched`, with the team or on its `own`.

@@ -1,7 +1,8 @@
 // Parts of the generated waits in the baskets.
+import ./input/hops { stays_put }
 import ./input/northward { north }
 import ./input/place { Place }
-import ./input/records { Reading }
+import ./input/records { Logbook, Reading }
 
 pub const release = Reading { time: 40 * 60, place: north(0) }
 
@@ -35,3 +36,23 @@ pub fn Stray.place(self, from: Int, time: Int, latest: Int) -> Place? {
 }
 
 pub fn Stray.within(self, meters: Int) -> Stray { Stray { ..self, meters: min(@meters, meters) } }
+
+// Trackers that all open at the same wrong spot, and don't sit there, are believed. Returns whether
+// these may have, and the race was `found` to start at one of their first positions.
+pub fn was_misled(logbooks: [Logbook], found: Reading) -> Bool {
+  starts = logbooks.map(logbook => logbook.readings[0].place)
+  starts.size >= 2
+    and starts.all(start => starts.all(other => start.meters_to(other) <= 200.0))
+    and starts.any(start => start.meters_to(release.place) > 99.0)
+    and not logbooks.any(logbook => opens_sitting(logbook.readings))
+    and starts.has(found.place)
+}
+
+fn opens_sitting(readings: [Reading]) -> Bool {
+  for i in 1..readings.size {
+    if not stays_put(readings[i - 1], readings[i]) { return false }
+    if readings[i].time - readings[0].time >= 60 { return true }
+  }
+
+  false
+}

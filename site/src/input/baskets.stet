@@ -20,7 +20,7 @@ type Sitting { time: Int, seat: Fix }
 
 // A record for as long as it could be at the baskets, on a map that's centered on the furthest
 // start. `stops` has the last sitting of each rest.
-type Opening { fixes: List<Fix>, sittings: List<Sitting>, stops: List<Sitting> }
+type Opening { fixes: List<Fix>, rests: List<Span>, sittings: List<Sitting>, stops: List<Sitting> }
 
 // How the team waited, if the baskets were at `spot`.
 type Wait {
@@ -42,10 +42,34 @@ pub fn without_waiting(logbooks: [Logbook], furthest_start: Place) -> List<Logbo
   waits = spots(openings).filter_map(spot => Wait.around(spot, openings))
   likely = waits.filter(wait => not waits.any(other => other.rules_out(wait)))
   wait = likely.max_by(it => it.ended) else return logbooks
+  if open_at_release(logbooks, openings, furthest_start) { return logbooks }
   List.filled_by(logbooks.size, i => {
     start = openings[i].start(wait.spot, wait.departure)
     Logbook { ..logbooks[i], readings: logbooks[i].readings.filter(it => it.time >= start.time) }
   })
+}
+
+// Records that open at one spot, where no tracker is ever seen sitting, begin at the release. So
+// wherever the birds sat next was a perch. One record alone may just as well open with a stray.
+fn open_at_release(logbooks: [Logbook], openings: [Opening], center: Place) -> Bool {
+  starts = openings.map(opening => opening.fixes[0])
+  spot = middle(starts.map(start => start.at))
+  starts.size >= 2
+    and starts.all(start => is_at(start, spot))
+    and not openings.any(opening => opening.sat_at(spot))
+    and not logbooks.any(logbook => Opening(logbook, center, is_whole: true).sat_at(spot))
+}
+
+// Returns the center of the smallest circle around these points, by ever shorter steps toward
+// whichever is furthest. For points that could be at one spot, it's right to about a meter.
+fn middle(points: [Point]) -> Point {
+  var found = points[0]
+  for step in 2..1000 {
+    furthest = points.max_by(point => point.distance_to(found)) else panic("a race has a bird")
+    found = found.toward(furthest, 1.0 / F64(step))
+  }
+
+  found
 }
 
 // Any start may be a stray, so the baskets may be wherever a tracker sat near the furthest one.
@@ -103,18 +127,20 @@ fn Wait.rules_out(self, other: Wait) -> Bool {
   @ended < other.gathered and @seconds > other.seconds
 }
 
-fn Opening.new(logbook: Logbook, center: Place) -> Opening {
+// If it `is_whole`, it goes on to the end of the record, since a bird may come back from afar.
+fn Opening.new(logbook: Logbook, center: Place, is_whole: Bool = false) -> Opening {
   var fixes = List<Fix>()
   for i, reading in logbook.readings {
     at = Point.polar(center.meters_to(reading.place), center.bearing_to(reading.place))
     fixes.push(Fix { time: reading.time, at })
 
     // The center may be a stray itself, so this is out of a stray's reach of any spot.
-    if i > 0 and at.length() > 2.0 * stray_meters and moves(fixes, i - 1) { break }
+    if not is_whole and i > 0 and at.length() > 2.0 * stray_meters and moves(fixes, i - 1) { break }
   }
 
+  rests = find_rests(fixes, patience_for(fixes.map(fix => fix.time)))
   var sittings = List<Sitting>(), stops = List<Sitting>()
-  for rest in find_rests(fixes, patience_for(fixes.map(fix => fix.time))) {
+  for rest in rests {
     resting = between(fixes, rest.from, rest.to + 1)
     for i, fix in resting {
       if fix.time - rest.from < shortest_rest { continue }
@@ -124,13 +150,17 @@ fn Opening.new(logbook: Logbook, center: Place) -> Opening {
     stops.push(sittings[sittings.size - 1])
   }
 
-  Opening { fixes, sittings, stops }
+  Opening { fixes, rests, sittings, stops }
 }
 
 // Any one fix of a rest may be a small stray, or the first wingbeats.
 fn most_central(fixes: [Fix]) -> Fix {
   fixes.min_by(fix => fixes.map(other => other.at.distance_to(fix.at)).sum())
     else panic("a rest has fixes")
+}
+
+fn Opening.sat_at(self, spot: Point) -> Bool {
+  @rests.any(rest => between(@fixes, rest.from, rest.to + 1).any(fix => is_at(fix, spot)))
 }
 
 fn Opening.sittings_before(self, until: Int) -> [Sitting] {

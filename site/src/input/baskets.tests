@@ -33,6 +33,37 @@ test "a perch near the baskets isn't taken for them" {
   expect is_released_at(0, [bird([0] + sit(400, 10))])
 }
 
+// This bird's record opens at `first`, and it then sits at 260 m until the 10th minute.
+fn percher(first: Int, later: [Int] = []) -> Logbook { bird([first] + sit(260, 10) + later) }
+
+fn is_perch_the_release(logbooks: [Logbook]) -> Bool {
+  Course.find(logbooks, north(3600)).release == Reading { time: 600, place: north(260) }
+}
+
+test "records that all open within 100 m of one spot, where nobody sits, begin at the release" {
+  expect is_released_at(0, [percher(0), percher(each(0, 99, 198))])
+  expect is_released_at(0, [percher(0), percher(0), percher(0), percher(198)])
+}
+
+test "a record alone, or records that open further apart, may open with a stray" {
+  expect is_perch_the_release([percher(0)])
+  expect is_perch_the_release([percher(-37), percher(165)])
+}
+
+test "so may records that open where a tracker is ever seen sitting" {
+  returning = percher(0, later: each([10, 0, 10], [900, 1800, 900, 10, 0, 10]))
+  expect is_perch_the_release([percher(0), returning])
+}
+
+test "trackers that all open at the same wrong spot are believed" {
+  cold = bird([-200] + sit(0, 10))
+  expect Course.find([cold, cold], north(3600)).release == Reading { time: 0, place: north(-200) }
+}
+
+test "a tracker that sits where it opened is sitting there, however near another's stray is" {
+  expect is_released_at(10, [bird([15] + sit(0, 10)), bird([210] + sit(0, 10))])
+}
+
 test "a bird that comes back to sit has left if it went beyond 300 m" {
   expect is_released_at(5, [bird(sit(0, 6) + [301] + sit(0, 4))])
   expect is_released_at(10, [bird(sit(0, 6) + [299] + sit(0, 4))])
