@@ -41,10 +41,10 @@ The proofs start from a bird's fixes, once they've been read, cleaned and put on
 **A tracker dropout is never called a rest.**
 - Proved: the dropouts are exactly the waits over the tracker's limit, which is the one given below. The rests cover exactly the stops of a minute or more in which it kept reporting, so none overlaps a dropout (`Track`). No second of a dropout counts as that bird's resting or wandering, the replay never has it landed then, and its diary has just those rests and dropouts (`Track.spent`, `status_at`, `diary`).
 - Only tested: noticing a tracker that has frozen, and how long one had been silent by the release. Both come before the proofs start, and are tried on generated flights (site/src/any_freeze.tests, site/src/any_silence.tests). The first holds within the limits under [Noticing a frozen tracker](#noticing-a-frozen-tracker).
-- The limit goes by the tracker's waits in the race. If most of those are dropouts, a silence of up to 6 minutes passes for a regular wait, and is a rest if it ends where it began.
+- The limit goes by the tracker's waits in the race, and not by those in the baskets. If most of its waits in the race are dropouts, a silence of up to 6 minutes passes for a regular wait, and is a rest if it ends where it began.
 
 **The wait in the baskets is no part of the race, and no time after the first bird has flown off is cut from it.**
-- Only tested, on generated waits whose true release is known. In site/src/any_wait.tests, up to three birds stray, lap the baskets and come back. In site/src/any_basket.tests, up to 60 trackers also scatter by up to 20 m and report out of step, and the birds head straight home. There the race keeps every bird, and starts at most 12 seconds late. In site/src/any_odd_one.tests, one tracker wakes late, opens far off, or stays astray. In site/src/any_perch.tests, two to five records are trimmed to the release, and the birds perch nearby. The rule holds within the limits under [Finding the release](#finding-the-release).
+- Only tested, on generated waits whose true release is known. In site/src/any_wait.tests, up to three birds stray, lap the baskets and come back. In site/src/any_basket.tests, up to 60 trackers also scatter by up to 20 m and report out of step, and the birds head straight home. There the race keeps every bird, and starts at most 12 seconds late. In site/src/any_odd_one.tests, one tracker wakes late, opens far off, or stays astray. In site/src/any_perch.tests, two to five records are trimmed to the release, and the birds perch nearby. The rule holds within the limits under [Finding the release](#finding-the-release), and the first two tests allow for trackers that all open at the same wrong spot.
 
 **A race ends 96 hours after the release, and no bird is cut short or left out without a note that names it.**
 - Proved: no bird has a fix after that (`Race`).
@@ -64,11 +64,11 @@ The brief leaves these open.
 | Distance | How much nearer the loft a bird is than the release was. It's timed when it first reaches each 100 m. |
 | Leader | Whichever bird got that far first. Each kind of lost time is counted against the leader's, so it can be negative. |
 | Pacemaker | The bird whose time stands for the leader's over each 100 m. It's the first to get there, unless that was over 15 seconds behind at the start of them. Then it's the one that led before. |
-| Release | The last fix before any bird has left. Its place is where the trackers last sat in the baskets, or for a record with no wait, where that starts. Records that all open at one spot, where nobody sits, have no wait. Of those, it's the one furthest from the loft, leaving out records that began once another bird was racing. |
+| Release | The last fix before any bird has left. Its place is where the trackers last sat in the baskets, or for a record with no wait, where that starts. Of those, it's the one furthest from the loft, leaving out records that began once another bird was racing. See [Finding the release](#finding-the-release). |
 | Home | 200 to 300 m from the loft. Unless the loft is given, it's where most records end. In a tie it's the end of the longest journey, and the page says that it guessed. |
 | Flock | Birds in the air that came within 150 m, and stayed within 300 m for 3 minutes. |
 | Reunion | A meeting in which some birds on different sides have shared a flock before. |
-| Rest | A minute or more of regular fixes that stay put, each within 40 m of the last, plus 15 m a minute. If a tracker scatters by over 20 m, some of a rest can go under wandering and slower flying. |
+| Rest | A minute or more of regular fixes that stay put, each within 40 m of the last, plus 15 m a minute. That's no wider for a tracker that scatters heavily, so with over 20 m of scatter, some of a rest can go under wandering and slower flying. |
 | Wandering | The share of recorded flight that brought a bird no nearer home than it had been. That includes circling. |
 | Dropout | A wait of over 1.5 times the tracker's median one in the race, with that limit kept between 1 and 6 minutes. The three kinds have to add up, so time lost in one goes under slower flying, and the page says how much that is. |
 | Wild position | One that's set aside so that the rest could be flown at 55 m/s. As few go as possible, so a wrong position that a pigeon could have flown to and from is believed. |
@@ -112,7 +112,7 @@ The records can't always tell a stray from a departure, so the rule has limits. 
 - A bird that isn't home by its last position in the race is shown like any bird whose record ends there. The silence that follows is neither a rest nor a dropout, and repeats just before it are set aside. A note names the bird.
 - A bird with no position after the release and within the 96 hours is left out, with a note. The records are refused only if that leaves no bird.
 - The loft is found from the whole records, since a straggler's last position still shows where home is. So a late position can win a tie for the loft, and the page then says that it guessed. Only if that loft would get the records refused, and there are other birds, is it found from the positions in the race.
-- Later positions have no part in finding the release, or in telling whether the ride was left in. A record that has no others doesn't count toward the 60 birds, though over 120 records are always refused.
+- Later positions have no part in finding the release, or in telling whether the ride was left in. A record that only has later positions doesn't count toward the 60 birds, though over 120 records are always refused.
 - The release is the start that's furthest out, which may be that of a tracker that's first heard the next week. So if at least half of the records are of a race that had ended by then, and aren't seen in the later one, the earlier race is drawn. With one record of each week, that's the earlier, whichever was meant.
 
 ## The code
