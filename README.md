@@ -11,7 +11,7 @@ It's written in Stet, whose pages are experimental. It has only been tried in Ch
 
 ## Using it
 
-1. Open one of the three invented races, or press **Paste your race** and paste or drop CSV rows such as `Vosje, 08:15:30, 49.58610, 3.00420`. The dialog lists the other layouts that it reads.
+1. Open one of the three invented races, or press **Paste your race** and paste or drop CSV rows such as `Vosje, 08:15:30, 49.58610, 3.00420`. The dialog lists the other layouts that it reads. It also takes [your race sheet](#the-race-sheet): the release time, your distance and your clockings.
 2. Choose a bird, and drag the two cursors. Its lost time between them is divided into resting, wandering and slower flying. The table does the same for the whole team.
 3. Click a marker, or a moment in the bird's diary, to put the cursors around it. You can also zoom to the cursors, or replay the race.
 
@@ -64,7 +64,7 @@ The brief leaves these open.
 | Distance | How much nearer the loft a bird is than the release was. It's timed when it first reaches each 100 m. |
 | Leader | Whichever bird got that far first. Each kind of lost time is counted against the leader's, so it can be negative. |
 | Pacemaker | The bird whose time stands for the leader's over each 100 m. It's the first to get there, unless that was over 15 seconds behind at the start of them. Then it's the one that led before. |
-| Release | The last fix before any bird has left. Its place is where the trackers last sat in the baskets, or for a record with no wait, where that starts. Of those, it's the one furthest from the loft, leaving out records that began once another bird was racing. See [Finding the release](#finding-the-release). |
+| Release | The [release time](#the-release-time), if it's given. Otherwise it's the last fix before any bird has left. Its place is where the trackers last sat in the baskets, or for a record with no wait, where that starts. Of those, it's the one furthest from the loft, leaving out records that began once another bird was racing. See [Finding the release](#finding-the-release). |
 | Home | 200 to 300 m from the loft. Unless the loft is given, it's where most records end. In a tie it's the end of the longest journey, and the page says that it guessed. |
 | Flock | Birds in the air that came within 150 m, and stayed within 300 m for 3 minutes. |
 | Reunion | A meeting in which some birds on different sides have shared a flock before. |
@@ -92,6 +92,8 @@ The records can't always tell, so the rule has limits:
 
 ## Finding the release
 
+This only applies if no release time is given.
+
 Trackers may run in the baskets, and their positions stray. **A tracker that's over 100 m from where it sat has left, unless it stays within 300 m and is seen sitting at the baskets again before any bird has left.** Sitting is the same as a rest: a minute or more of regular fixes that stay put. So a pass overhead isn't sitting, and neither is a dropout.
 
 **If there are two or more records, all of them open within 100 m of one spot, and no tracker is ever seen sitting there, that spot is the place of the release.** So rows can be trimmed to the release, and a perch that follows is part of the race. The spot is the middle of the records' first positions, and the distance is measured from the one that's furthest from the loft.
@@ -113,7 +115,53 @@ The records can't always tell a stray from a departure, so the rule has limits. 
 - A bird with no position after the release and within the 96 hours is left out, with a note. The records are refused only if that leaves no bird.
 - The loft is found from the whole records, since a straggler's last position still shows where home is. So a late position can win a tie for the loft, and the page then says that it guessed. Only if that loft would get the records refused, and there are other birds, is it found from the positions in the race.
 - Later positions have no part in finding the release, or in telling whether the ride was left in. A record that only has later positions doesn't count toward the 60 birds, though over 120 records are always refused.
-- The release is the start that's furthest out, which may be that of a tracker that's first heard the next week. So if at least half of the records are of a race that had ended by then, and aren't seen in the later one, the earlier race is drawn. With one record of each week, that's the earlier, whichever was meant.
+- Unless its time is given, the release is the start that's furthest out, which may be that of a tracker that's first heard the next week. So if at least half of the records are of a race that had ended by then, and aren't seen in the later one, the earlier race is drawn. With one record of each week, that's the earlier, whichever was meant.
+
+## The race sheet
+
+Its three fields are optional. They're kept with the records, and **Clear** empties them too. A release time or a distance that can't be read is refused, with an example. Of the invented races, Noyon has a sheet.
+
+### The release time
+
+It's written like a time in the records, on their clock, with its date if they have dates. **It's believed: the race and its 96 hours start then, and rows from over 10 minutes earlier are passed over.** So the ride can stay in, and neither it nor the wait gets a note.
+- For the place, each bird gives its last position in the 10 minutes up to that time, both ends included, or failing that its first in the minute after. The place is the median of their latitudes and the median of their longitudes. Of an even number, that's halfway between the middle two.
+- The records are refused if no bird has such a position, or if more than half of those positions are over 1 km from the same bird's first in the 10 minutes.
+- A bird that doesn't follow on from this release is left out, with a note. One with no position after the release has no say in where the loft is.
+
+Its limits:
+- A wrong time is believed if most birds sat still before it, as when the lorry had stopped, or if their records begin then. If most then sit on for 5 minutes, a note says to check it.
+- The positions are those that the chart uses, so a wild one doesn't count, and they're thinned to about one in 10 seconds. With one or two birds, a stray that a pigeon could have flown moves the place.
+- A tracker with no position in the 10 minutes is taken to have been silent, so it has a dropout until its first position, however soon that comes. Earlier rows can't be asked, and a dropout must never pass for a rest. So don't trim the rows to the release.
+- Birds that share a name are told apart only by their rows from the 10 minutes on.
+- If the records give time zones, their clock is that of the first such row, however early it is. A release time or a clocking that gives its own zone is put on that clock.
+
+### The distance
+
+It's your official one, in whole meters from 1000 to 2000000, written in digits alone. Only the result uses it. If it's empty, the result uses the chart's, to the nearest meter. If it differs from that by over 2% of the chart's, a note gives both.
+
+### The clockings and the result
+
+There's a line for each bird, such as `Dozy, 08:25:20`, with the records' separators and forms of time.
+- A time with no date is on the day of the release.
+- A name matches the one on the chart, ignoring capitals. If that fits two birds, it's the one that's spelled exactly so, or else the first. A bird's earliest clocking counts.
+- A line that can't be read, or isn't after the release and within the 96 hours, is skipped, with a note that gives its number.
+
+With at least one clocking, the table **Result** lists the birds in clocking order. A clocked name that isn't on the chart is ranked too, and marked "no record". Birds without a clocking come last, with dashes.
+
+| Column | Meaning |
+|-|-|
+| Rank | Birds clocked in the same second share one, and the next is skipped. They're in the chart's order, and then come any with no record. |
+| Clocked | The clocking, to the second. A fraction is dropped. |
+| Speed | The distance over the minutes from release to clocking, in m/min to two decimals, with halves rounded up. |
+| Behind | The time since the first clocking. |
+| At the loft | The time from getting home on the chart to the clocking. It's a dash if the bird isn't home on the chart, got there during a dropout, or was clocked before it got there. That last gets a note that names the bird. |
+
+Its limits:
+- Home on the chart is 200 to 300 m from the loft, so the time at the loft includes flying those.
+- A bird that got home during a dropout may have done so at any time in it. So it only gets the note if it was clocked before that dropout began.
+- The clock and the trackers are taken to agree, and no hours of darkness are taken off.
+- With no release time, the speeds count from the release that was found, which may not be the official one.
+- If the records have no dates, the day of the release isn't known. So a clocking with a date is skipped, and there's no way to give one on a later day.
 
 ## The code
 
