@@ -4,6 +4,9 @@ import ./input/entries { Entry, logbooks_of }
 import ./input/freezes { without_last_repeats }
 import ./input/place { Place }
 import ./input/records { BadLine, Logbook, Reading, Records, read_records }
+import ./input/release { median_place, whereabouts_at }
+import ./input/sheet { Sheet }
+import ./input/stamps { Stamp }
 import ./rules/bird { Bird }
 import ./rules/bonds { are_the_bonds }
 import ./rules/circling { find_circling }
@@ -41,11 +44,17 @@ pub type Refusal =
   | no_fixes
   | unreadable(BadLine)
   | bad_loft
+  | bad_release
+  | nobody_at_release
+  | on_the_move
+  | nobody_follows
   | too_many_birds
   | has_ride
   | too_near
   | too_far
   | too_long
+
+const check_release = "Check the release time, its date and the trackers' clock."
 
 pub fn Refusal.message(self) -> Text {
   match self {
@@ -53,6 +62,11 @@ pub fn Refusal.message(self) -> Text {
       "There are no positions here yet. Each line needs a bird, a time, a latitude and a longitude."
     :unreadable(line) => "No positions could be read. Line {line.number} {line.flaw.message}."
     :bad_loft => "Write the loft as a latitude and a longitude, such as 51.1172, 4.6583."
+    :bad_release =>
+      "Write the release time like a time in the records, such as 08:15 or 2026-06-14 08:15."
+    :nobody_at_release => "No bird has a position around the release time. {check_release}"
+    :on_the_move => "Most of these birds were on the move at the release time. {check_release}"
+    :nobody_follows => "No bird's record follows on from the release time. {check_release}"
     :too_many_birds => "The chart has room for {most_birds} birds, and these records have more."
     :too_near => "These records start within 1 km of the loft. Leave out the ride to the release, or check the loft's position."
     :has_ride =>
@@ -70,15 +84,22 @@ pub fn Race.new(records: Records, loft: Place? = none) -> Race {
   }
 
   // Up to half of the records may begin after the race, and those aren't counted as birds.
-  if records.logbooks.size > 2 * most_birds { fail Refusal.too_many_birds }
+  heard = records.logbooks.count(logbook => not logbook.readings.is_empty())
+  if heard > 2 * most_birds { fail Refusal.too_many_birds }
   uncut = records.logbooks.map(logbook => Entry(logbook))
-  course = find_course(uncut, loft)
+  course = if records.release is some(time) {
+    given_course(time, uncut, loft)
+  } else {
+    find_course(uncut, loft)
+  }
+
   entries = uncut.map(entry => entry.until(course.end()))
   if objection(course, logbooks_of(entries)) is some(refusal) { fail refusal }
 
   var notes = misreadings(records.bad_lines, entries)
   birds = starters(entries, course, edit notes)
   if birds.is_empty() and entries.any(entry => entry.is_cut) { fail Refusal.too_long }
+  if birds.is_empty() and course.is_release_given { fail Refusal.nobody_follows }
   duration = birds.map(bird => bird.track.span().to).max() else fail Refusal.no_fixes
 
   // The list scrolls, so what puts the whole race in doubt goes first.
@@ -92,10 +113,12 @@ pub fn Race.new(records: Records, loft: Place? = none) -> Race {
 }
 
 // If `loft` is blank, it's worked out from the records.
-pub fn Race.from_text(records: Str, loft: Str) -> Race {
+pub fn Race.from_text(records: Str, loft: Str, sheet: Sheet = Sheet {}) -> Race {
   place = Place.parse(loft)
   if place is none and not loft.is_blank() { fail Refusal.bad_loft }
-  Race(read_records(records), loft: place)
+  release = Stamp.parse(sheet.release.trim())
+  if release is none and not sheet.release.is_blank() { fail Refusal.bad_release }
+  Race(read_records(records, release: release), loft: place)
 }
 
 // In finishing order, and then by how far they got. Elsewhere, a bird is its position in this list.
@@ -104,6 +127,24 @@ pub fn Race.birds(self) -> [Bird] { @standings.birds }
 pub fn Race.whole(self) -> Stretch { Stretch { from: 0, to: @finish } }
 
 pub fn Race.arrival(self, bird: Size) -> Int? { @birds()[bird].passes.get(@finish) }
+
+fn given_course(time: Int, uncut: [Entry], given_loft: Place?) -> Course {
+  racing = logbooks_of(uncut.map(entry => entry.until(time + longest_race)))
+  seen = whereabouts_at(time, racing)
+  if seen.is_empty() { fail Refusal.nobody_at_release }
+  if 2 * seen.count(bird => bird.had_moved) > seen.size { fail Refusal.on_the_move }
+  release = Reading { time, place: median_place(seen.map(bird => bird.place)) }
+
+  // As in `find_course`, a late position may show where home is, unless that costs others their
+  // chart.
+  whole = logbooks_of(uncut)
+  course = Course.from_release(release, whole, given_loft)
+  if whole.size > 1 and objection(course, racing) is not none {
+    Course.from_release(release, racing, given_loft)
+  } else {
+    course
+  }
+}
 
 // The loft is found from the whole records, and the release from their positions in the race. That
 // takes two looks if a record runs over, since it's the release that says when the race ends.

@@ -1,8 +1,9 @@
 // The fancier's own records, which this browser keeps for the next visit.
 import json { Json }
 import storage
+import ./input/sheet { Sheet }
 
-pub data Pasted { records: Text = "", loft: Text = "" }
+pub data Pasted { records: Text = "", loft: Text = "", sheet: Sheet = Sheet {} }
 pub Pasted is Json
 
 live slot = storage.slot("pasted", Pasted {})

@@ -8,7 +8,7 @@ import ./race { Race }
 import ./replay
 import ./saved { Pasted }
 
-pub var own_race: Race? = Race.from_text(saved.pasted.records, saved.pasted.loft) catch _ { none }
+pub var own_race: Race? = race_from(saved.pasted) catch _ { none }
 
 // This is none while the fancier's own race is open.
 pub var invented: Invented? = if @own_race is none { :noyon } else { none }
@@ -43,7 +43,7 @@ pub fn open_invented(which: Invented) {
 }
 
 pub fn open_pasted(pasted: Pasted) {
-  @own_race = Race.from_text(pasted.records, pasted.loft)
+  @own_race = race_from(pasted)
   open_own()
 }
 
@@ -66,6 +66,10 @@ fn show(take next: Race) {
   @race = next
   @chosen = last_home(@race)
   cursors.reset(@race.whole())
+}
+
+fn race_from(pasted: Pasted) -> Race {
+  Race.from_text(pasted.records, pasted.loft, sheet: pasted.sheet)
 }
 
 fn invent(which: Invented) -> Race {

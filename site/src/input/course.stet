@@ -31,7 +31,7 @@ const switched_off_seconds = 3600
 // In meters a second. A bird that mostly circles seems to cruise slower than any really takes off.
 const slowest_takeoff = 10.0
 
-pub data Course { release: Reading, loft: Place }
+pub data Course { release: Reading, loft: Place, is_release_given: Bool = false }
 
 // Every logbook has to be cleaned and to have a reading.
 pub fn Course.find(records: [Logbook], given_loft: Place?) -> Course {
@@ -44,6 +44,13 @@ pub fn Course.find(records: [Logbook], given_loft: Place?) -> Course {
   loft = given_loft else likeliest_loft(settled)
   place = furthest_start(settled, loft)
   Course { release: Reading { time: release_time(logbooks, settled, place), place }, loft }
+}
+
+// A record that's over by the release says nothing of where home is.
+pub fn Course.from_release(release: Reading, records: [Logbook], given_loft: Place?) -> Course {
+  flown = records.filter(logbook => logbook.goes_past(release.time))
+  loft = given_loft else if flown.is_empty() { release.place } else { likeliest_loft(flown) }
+  Course { release, loft, is_release_given: true }
 }
 
 pub fn Course.meters(self) -> F64 { @loft.meters_to(@release.place) }
@@ -77,7 +84,8 @@ pub fn Course.came_after(self, logbook: Logbook) -> Bool {
 }
 
 // Whether as many records end at some other place, that could be a loft, as end at this one.
-pub fn Course.has_rival_loft(self, logbooks: [Logbook]) -> Bool {
+pub fn Course.has_rival_loft(self, records: [Logbook]) -> Bool {
+  logbooks = records.filter(logbook => not @is_release_given or logbook.goes_past(@release.time))
   logbooks.map(logbook => end_of(logbook)).any(end => {
     end.meters_to(@loft) > 2.0 * home_meters
       and end.meters_to(@release.place) >= shortest_course
@@ -85,13 +93,13 @@ pub fn Course.has_rival_loft(self, logbooks: [Logbook]) -> Bool {
   })
 }
 
-// Before the release a bird is in its basket, and once it's home it stays there. `seconds` is how
-// long its race lasted.
+// Before a release that had to be found, a bird is in its basket, and once it's home it stays
+// there. `seconds` is how long its race lasted.
 pub fn Course.has_other_journey(self, readings: [Reading], seconds: Int) -> Bool {
   readings.any(reading => {
     is_away = reading.place.meters_to(@loft) > roaming_meters
     if reading.time > @release.time { return is_away and reading.time > @release.time + seconds }
-    is_away and reading.place.meters_to(@release.place) > roaming_meters
+    not @is_release_given and is_away and reading.place.meters_to(@release.place) > roaming_meters
   })
 }
 

@@ -11,6 +11,8 @@ import ./stamps { Stamp }
 pub data Reading { time: Int, place: Place }
 pub data Logbook { name: Text, readings: List<Reading> }
 
+pub fn Logbook.goes_past(self, moment: Int) -> Bool { @readings.any(it => it.time > moment) }
+
 pub table Flaw | message: Str {
   cells        | "doesn't have the expected columns"
   bird         | "doesn't say which bird it is"
@@ -19,16 +21,28 @@ pub table Flaw | message: Str {
 }
 
 pub data BadLine { number: Int, flaw: Flaw }
-pub data Records { logbooks: List<Logbook>, bad_lines: List<BadLine> = [] }
 
-pub fn read_records(text: Str) -> Records {
+// With a given release, nothing counts from more than this many seconds before it.
+pub const lead_in = 600
+
+// `release` is the time that was given, if any. No reading is then from before the lead-in, so a
+// logbook may be empty.
+pub data Records { logbooks: List<Logbook>, bad_lines: List<BadLine> = [], release: Int? = none }
+
+pub fn read_records(text: Str, release: Stamp? = none) -> Records {
   var reader = Reader { separator: csv.guess_separator(text) }
   var bad_lines = List<BadLine>()
   for index, line in text.replace("\u{feff}", "").lines() {
     reader.read_line(line) catch flaw { bad_lines.push(BadLine { number: index + 1, flaw }) }
   }
 
-  Records { logbooks: sort_into_logbooks(reader.readings), bad_lines }
+  var logbooks = sort_into_logbooks(reader.readings)
+  given = release?.on_clock(reader.first_offset)
+  if given is some(start) {
+    for edit logbook in logbooks { logbook.readings.retain(it => it.time >= start - lead_in) }
+  }
+
+  Records { logbooks, bad_lines, release: given }
 }
 
 // This leaves out the dates, so it only suits a race within one day.
@@ -106,10 +120,8 @@ fn Reader.label_of(self, cells: [Text]) -> Label {
 }
 
 fn Reader.on_first_clock(edit self, stamp: Stamp) -> Int {
-  offset = stamp.offset else return stamp.seconds
-  first = @first_offset else offset
-  @first_offset = first
-  stamp.seconds - offset + first
+  if @first_offset is none { @first_offset = stamp.offset }
+  stamp.on_clock(@first_offset)
 }
 
 fn cells_of(line: Str, separator: csv.Separator) -> List<Text> {

@@ -20,6 +20,13 @@ pub fn Stamp.parse(text: Str) -> Stamp? {
   Stamp { seconds, offset: parsed.offset }
 }
 
+// Returns the time on a clock that's `offset` ahead of UTC. If either offset is unknown, the two
+// clocks are taken to be the same.
+pub fn Stamp.on_clock(self, offset: Int?) -> Int {
+  (some(own), some(other)) = (@offset, offset) else return @seconds
+  @seconds - own + other
+}
+
 fn parse_day_first(text: Str) -> zone.ParsedTime? {
   slashed = text.replace("-", "/").replace(".", "/")
   zone.parse("%d/%m/%Y %H:%M:%S", slashed) else zone.parse("%d/%m/%Y %H:%M", slashed)

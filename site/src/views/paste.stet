@@ -2,6 +2,7 @@
 import uploads
 import widgets/dialog
 import ../input/records { write_records }
+import ../input/sheet { Sheet }
 import ../invented/scripts { Invented }
 import ../saved
 import ../state
@@ -48,8 +49,9 @@ view PasteForm() {
           >
             "Fill in an example"
           </button>
-        } else {
-          <button type="button" class="ghost" on.click={fill_in("")}>"Clear"</button>
+        }
+        if not @draft.records.is_blank() or @draft.sheet != Sheet {} {
+          <button type="button" class="ghost" on.click={clear()}>"Clear"</button>
         }
       </div>
     </uploads.DropZone>
@@ -59,12 +61,28 @@ view PasteForm() {
       <input id="loft" placeholder="51.1172, 4.6583" value={edit @draft.loft}/>
       <small>"Leave this empty to use the place where most of the records end."</small>
     </label>
+    <SheetFields/>
     if not @problem.is_empty() { <p class="alert danger" role="alert">{@problem}</p> }
     <footer>
       <button type="button" on.click={@is_open = false}>"Cancel"</button>
       <button class="primary" disabled={add_files.running}>"Draw the chart"</button>
     </footer>
   </form>
+}
+
+view SheetFields() {
+  <label>
+    "Release time"
+    <input
+      aria-label="Release time"
+      aria-describedby="release-hint"
+      placeholder="2026-06-14 08:15"
+      value={edit @draft.sheet.release}
+    />
+    <small id="release-hint">
+      "On the trackers' clock, with its date if they have dates. The ride can then stay in."
+    </small>
+  </label>
 }
 
 view FormatHelp() {
@@ -94,6 +112,11 @@ view FormatHelp() {
 fn fill_in(take records: Text) {
   @draft.records = records
   @problem = ""
+}
+
+fn clear() {
+  fill_in("")
+  @draft.sheet = Sheet {}
 }
 
 fn submit() {
