@@ -86,7 +86,7 @@ pub fn Race.new(records: Records, loft: Place? = none) -> Race {
   // Up to half of the records may begin after the race, and those aren't counted as birds.
   heard = records.logbooks.count(logbook => not logbook.readings.is_empty())
   if heard > 2 * most_birds { fail Refusal.too_many_birds }
-  uncut = records.logbooks.map(logbook => Entry(logbook))
+  uncut = records.logbooks.map(logbook => Entry(logbook, records.release))
   course = if records.release is some(time) {
     given_course(time, uncut, loft)
   } else {

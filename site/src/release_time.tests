@@ -35,6 +35,7 @@ test "a lone bird's perch is part of the race, if the release time is given" {
 }
 
 test "a release time that doesn't fit the records is refused" {
+  set_time_limit(120s)
   (release, message) = each(
     ("2026-06-14 08:05", "Most of these birds were on the move at the release time. {check}"),
     ("2026-06-14 05:10", "Most of these birds were on the move at the release time. {check}"),

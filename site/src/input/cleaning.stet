@@ -12,15 +12,20 @@ const shortest_hop = 10
 
 pub data Cleaned { readings: List<Reading>, doubted: Int, is_in_two_places: Bool = false }
 
-pub fn clean(readings: [Reading]) -> Cleaned {
+// Faults are only reported if they came after `start`.
+pub fn clean(readings: [Reading], start: Int = Int.min_value()) -> Cleaned {
   sorted = readings.sorted_by(reading => reading.time)
   thinned = thin(sorted)
 
   // In the baskets, a stray would pass for the leap after a freeze, or for a slow cruising speed.
   settled = last_stop_at_start(thinned)
   believed = without_strays(thinned[..settled] + without_freezes(thinned[settled..]))
-  doubted = thinned.size - believed.size
-  Cleaned { readings: believed, doubted, is_in_two_places: is_in_two_places(sorted) }
+  doubted = after(start, thinned).size - after(start, believed).size
+  Cleaned { readings: believed, doubted, is_in_two_places: is_in_two_places(after(start, sorted)) }
+}
+
+fn after(start: Int, readings: [Reading]) -> [Reading] {
+  readings[readings.partition_point(reading => reading.time <= start)..]
 }
 
 fn is_in_two_places(readings: [Reading]) -> Bool {

@@ -8,7 +8,7 @@ import ./cleaning { stray_meters }
 import ./freezes { Habits }
 import ./hops { speed, stays_put, top_speed }
 import ./place { Place }
-import ./records { Logbook, Reading }
+import ./records { Logbook, Reading, lead_in }
 
 // A bird is home at the last timing mark that's at least this far from the loft.
 const home_meters = 200.0
@@ -125,8 +125,11 @@ pub fn Course.fixes(self, readings: [Reading]) -> List<Fix>? {
   if first.place.meters_to(@release.place) > reach { return none }
 
   (meters, finish_meters) = (@meters(), F64(@finish() * mark_meters))
+
+  // What came before the lead-in can't be asked, so a tracker that's missing from it was silent.
+  opening = if @is_release_given { @release.time - lead_in } else { @release.time }
   last_heard = readings.last_where(reading => reading.time <= @release.time)?.time
-  unheard = @release.time - (last_heard else @release.time)
+  unheard = @release.time - (last_heard else opening)
   var fixes: List<Fix> = [Fix { time: 0, at: @project(@release.place), unheard }]
   for reading in racing {
     at = @project(reading.place)

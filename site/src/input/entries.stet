@@ -7,14 +7,17 @@ import ./records { Logbook, Reading }
 pub type Entry {
   pub readonly name: Str,
   sent: [Reading],
+  start: Int,
   pub readonly whole: List<Reading>,
   pub readonly cleaned: Cleaned,
   pub readonly is_cut: Bool,
 }
 
-pub fn Entry.new(logbook: Logbook) -> Entry {
-  (name, sent, cleaned) = (logbook.name[..], logbook.readings[..], clean(logbook.readings))
-  Entry { name, sent, whole: cleaned.readings, cleaned, is_cut: false }
+// The wait for a `release` that was given needs no note, so its faults aren't counted.
+pub fn Entry.new(logbook: Logbook, release: Int?) -> Entry {
+  (name, sent, start) = (logbook.name[..], logbook.readings[..], release else Int.min_value())
+  cleaned = clean(sent, start: start)
+  Entry { name, sent, start, whole: cleaned.readings, cleaned, is_cut: false }
 }
 
 pub fn Entry.runs_past(self, end: Int) -> Bool { @sent.any(reading => reading.time > end) }
@@ -22,7 +25,8 @@ pub fn Entry.runs_past(self, end: Int) -> Bool { @sent.any(reading => reading.ti
 // A position is judged by those that follow it, so what's left has to be cleaned afresh.
 pub fn Entry.until(self, end: Int) -> Entry {
   if not @runs_past(end) { return self }
-  Entry { ..self, cleaned: clean(@sent.filter(reading => reading.time <= end)), is_cut: true }
+  in_time = @sent.filter(reading => reading.time <= end)
+  Entry { ..self, cleaned: clean(in_time, start: @start), is_cut: true }
 }
 
 // Returns the cleaned records that have a reading.

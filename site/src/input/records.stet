@@ -30,19 +30,13 @@ pub const lead_in = 600
 pub data Records { logbooks: List<Logbook>, bad_lines: List<BadLine> = [], release: Int? = none }
 
 pub fn read_records(text: Str, release: Stamp? = none) -> Records {
-  var reader = Reader { separator: csv.guess_separator(text) }
+  var reader = Reader { separator: csv.guess_separator(text), given: release }
   var bad_lines = List<BadLine>()
   for index, line in text.replace("\u{feff}", "").lines() {
     reader.read_line(line) catch flaw { bad_lines.push(BadLine { number: index + 1, flaw }) }
   }
 
-  var logbooks = sort_into_logbooks(reader.readings)
-  given = release?.on_clock(reader.first_offset)
-  if given is some(start) {
-    for edit logbook in logbooks { logbook.readings.retain(it => it.time >= start - lead_in) }
-  }
-
-  Records { logbooks, bad_lines, release: given }
+  Records { logbooks: reader.logbooks(), bad_lines, release: reader.release }
 }
 
 // This leaves out the dates, so it only suits a race within one day.
@@ -68,6 +62,19 @@ type Reader {
   is_in_heading: Bool = false,
   first_offset: Int? = none,
   readings: Map<Label, List<Reading>> = Map(),
+  given: Stamp?,
+  // The release that was given, on the first record's clock, and the readings from its lead-in on.
+  release: Int? = none,
+  recent: Map<Label, List<Reading>> = Map(),
+}
+
+// Rows from before the lead-in mustn't even decide the birds' names or their order. They only name
+// the birds that have no others.
+fn Reader.logbooks(self) -> List<Logbook> {
+  whole = sort_into_logbooks(@readings)
+  release = @release else return whole
+  too_early = whole.filter(logbook => logbook.readings.all(it => it.time < release - lead_in))
+  sort_into_logbooks(@recent) + too_early.map(logbook => Logbook { ..logbook, readings: [] })
 }
 
 fn Reader.read_line(edit self, line: Str) {
@@ -108,6 +115,10 @@ fn Reader.read_fix(edit self, cells: [Text]) {
   stamp = Stamp.parse("{date} {cell(cells, @columns.time)}".trim()) else fail Flaw.time
   reading = Reading { time: @on_first_clock(stamp), place }
   @readings.get_or_insert(label, []).push(reading)
+  if @release is none { @release = @given?.on_clock(@first_offset) }
+  if @release is some(release) and reading.time >= release - lead_in {
+    @recent.get_or_insert(label, []).push(reading)
+  }
 }
 
 fn Reader.label_of(self, cells: [Text]) -> Label {
