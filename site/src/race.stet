@@ -56,7 +56,7 @@ pub type Refusal =
 
 const check_release = "Check the release time, its date and the trackers' clock."
 
-pub fn Refusal.message(self) -> Text {
+pub fn Refusal.message(self, is_release_given: Bool) -> Text {
   match self {
     :no_fixes =>
       "There are no positions here yet. Each line needs a bird, a time, a latitude and a longitude."
@@ -68,9 +68,11 @@ pub fn Refusal.message(self) -> Text {
     :on_the_move => "Most of these birds were on the move at the release time. {check_release}"
     :nobody_follows => "No bird's record follows on from the release time. {check_release}"
     :too_many_birds => "The chart has room for {most_birds} birds, and these records have more."
-    :too_near => "These records start within 1 km of the loft. Leave out the ride to the release, or check the loft's position."
-    :has_ride =>
-      "Most of these birds first go far away from the loft. Leave out the ride to the release."
+    :too_near if is_release_given => "At the release time, these birds are within 1 km of the loft. Check the release time, or the loft's position."
+    :too_near => "These records start within 1 km of the loft. If they have the ride in them, fill in the release time. Otherwise check the loft's position."
+    :has_ride if is_release_given =>
+      "Most of these birds first go far away from the loft. Check the release time."
+    :has_ride => "Most of these birds first go far away from the loft. If that's the ride, fill in the release time."
     :too_far => "The loft is over 2,000 km from the release. Are its latitude and longitude the right way round?"
     :too_long =>
       "These records run for over {most_days} days. Paste one race at a time, and check the dates."
@@ -196,8 +198,14 @@ fn doubts(logbooks: [Logbook], course: Course, birds: [Bird], is_loft_given: Boo
   }
 
   if 2 * birds.count(bird => sat_on(bird.track)) > birds.size {
+    advice = if course.is_release_given {
+      "check the release time"
+    } else {
+      "a tracker strayed in the baskets, so fill in the release time"
+    }
+
     notes.push(
-      "Most of these birds sat still after {clock(course.release.time, 0)}. If they were released later, a tracker strayed in the baskets, so leave out the rows from before the release."
+      "Most of these birds sat still after {clock(course.release.time, 0)}. If they were released later, {advice}."
     )
   }
 

@@ -113,7 +113,7 @@ test "a stray that's too far to be told from a departure starts the race with a 
   race = race_beside(logbook("C", List.filled(10, 0) + [400] + List.filled(19, 0) + flight_from(0)))
   expect race.course.release.time == 540
   expect race.notes == [
-    "Most of these birds sat still after 00h09. If they were released later, a tracker strayed in the baskets, so leave out the rows from before the release.",
+    "Most of these birds sat still after 00h09. If they were released later, a tracker strayed in the baskets, so fill in the release time.",
   ]
 }
 

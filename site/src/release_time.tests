@@ -19,6 +19,22 @@ test "with a release time the ride can stay in, on the next visit too" {
   expect_plain_answer(tab, "2 of 2")
 }
 
+test "without one, the ride is refused, and the message offers the field" {
+  expect refusal(open_race(ace() + dozy(), Sheet {}))
+    == "These records start within 1 km of the loft. If they have the ride in them, fill in the release time. Otherwise check the loft's position."
+}
+
+test "a ride from the club is refused too, as is a release time at its start" {
+  ride = List.filled_by(18, minute => row("Ace", minute - 18, 18_000 - 1000 * minute))
+  tab = open_race(ride.join("") + rows("Ace", 1000, 0, 20), Sheet {})
+  expect refusal(tab)
+    == "Most of these birds first go far away from the loft. If that's the ride, fill in the release time."
+  tab.type("Release time", "2026-06-14 07:42")
+  tab.click("Draw the chart")
+  expect refusal(tab)
+    == "Most of these birds first go far away from the loft. Check the release time."
+}
+
 test "a lone bird's perch is part of the race, if the release time is given" {
   perch = List.filled_by(11, i => row("Ace", 1 + i, 0, longitude: "4.00300"))
   flight = List.filled_by(20, i => row("Ace", 12 + i, 1000 * (i + 1)))
@@ -40,6 +56,10 @@ test "a release time that doesn't fit the records is refused" {
     ("2026-06-14 08:05", "Most of these birds were on the move at the release time. {check}"),
     ("2026-06-14 05:10", "Most of these birds were on the move at the release time. {check}"),
     ("2026-06-15 08:00", "No bird has a position around the release time. {check}"),
+    (
+      "2026-06-14 05:00",
+      "At the release time, these birds are within 1 km of the loft. Check the release time, or the loft's position.",
+    ),
     ("08:00", "No bird has a position around the release time. {check}"),
     (
       "soon",
@@ -50,9 +70,12 @@ test "a release time that doesn't fit the records is refused" {
   expect refusal(open_race(ace() + dozy(), Sheet { release })) == message
 }
 
-test "a release time that's early is believed" {
+test "a release time that's early is believed, with a note" {
   tab = open_race(ace() + dozy(), Sheet { release: "2026-06-14 07:50" })
   expect facts(tab) == ["22.2 km", "07h50", "2 of 2"]
+  expect notes(tab) == [
+    "Most of these birds sat still after 07h50. If they were released later, check the release time.",
+  ]
   expect tab.texts(css(".arrival")) == ["08h19", "08h24"]
   for (name, speed, lost) in [("Ace", "739 m/min", "0:00"), ("Dozy", "633 m/min", "+4:57")] {
     expect figures(tab, name) == [speed, "0:00", "0:00", lost]

@@ -104,7 +104,9 @@ view FormatHelp() {
       <li>
         "A time is 08:15:30, 2026-06-14 08:15:30 or 14/06/2026 08:15:30. A race that goes past midnight needs the dates."
       </li>
-      <li>"The birds must have been released together. Leave out the ride to the release."</li>
+      <li>
+        "The birds must have been released together. If the records have the ride in them, fill in the release time."
+      </li>
     </ul>
   </details>
 }
@@ -121,7 +123,7 @@ fn clear() {
 
 fn submit() {
   state.open_pasted(@draft) catch refusal {
-    @problem = refusal.message()
+    @problem = refusal.message(not @draft.sheet.release.is_blank())
     return
   }
 
