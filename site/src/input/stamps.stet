@@ -6,10 +6,11 @@ import zone
 // midnight. `offset` is how far that clock was ahead of UTC, if the text said.
 pub data Stamp { seconds: Int, offset: Int? = none }
 
-pub fn Stamp.parse(text: Str) -> Stamp? {
+// A time with no date is on the day that begins at `midnight`.
+pub fn Stamp.parse(text: Str, midnight: Int = 0) -> Stamp? {
   padded = if text.find(':') == 1 { "0{text}" } else { "{text}" }
   if time.TimeOfDay.parse(padded) is some(clock) {
-    return Stamp { seconds: clock.ms_since_midnight() / 1000 }
+    return Stamp { seconds: midnight + clock.ms_since_midnight() / 1000 }
   }
 
   // A date on its own would be read as midnight.
