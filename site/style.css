@@ -168,14 +168,14 @@ html, body { background: var(--desk) }
 .flyer.is-unseen { opacity: 0.3 }
 .flyer.is-home { display: none }
 
-/* The team. */
+/* The team and the result. */
 
-.team { padding-inline: 18px }
-.team tr { --row-background: var(--paper) }
-.team th { background: var(--paper) }
-.team .caption { padding-inline: 0 }
-.team td { font-variant-numeric: tabular-nums }
-.team td button { display: flex; align-items: center; gap: 8px }
+.team, .result { padding-inline: 18px }
+:is(.team, .result) tr { --row-background: var(--paper) }
+:is(.team, .result) th { background: var(--paper) }
+:is(.team, .result) .caption { padding-inline: 0 }
+:is(.team, .result) td { font-variant-numeric: tabular-nums }
+.team td button, .entrant { display: flex; align-items: center; gap: 8px }
 .team tr:has([aria-pressed="true"]) { --row-background: var(--desk) }
 .team td.lost { width: 24%; font-weight: 600 }
 .team td.silence { color: var(--muted-foreground) }
@@ -192,6 +192,9 @@ html, body { background: var(--desk) }
 dialog.paste { width: min(44rem, 100vw - 2rem); max-width: none }
 .paste .drop-zone { display: grid; gap: 8px }
 .paste textarea { width: 100%; height: 12rem; field-sizing: fixed; font: 0.85rem/1.5 ui-monospace, monospace }
+.sheet { display: grid; grid-template-columns: repeat(auto-fit, minmax(15rem, 1fr)); align-items: start; gap: 16px }
+.sheet label:has(textarea) { grid-column: 1 / -1 }
+.paste .sheet textarea { height: 5rem }
 
 .notes {
   max-height: 6.5rem;

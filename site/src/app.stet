@@ -10,6 +10,7 @@ import ./views/map { RouteMap }
 import ./views/method { Method }
 import ./views/paste { PasteButton }
 import ./views/playback { Playback }
+import ./views/result { ResultCard }
 import ./views/team { Team }
 import ./words { clock }
 
@@ -18,14 +19,14 @@ view Page() {
     <Masthead/>
     <main>
       <Heading/>
-      if not state.race.notes.is_empty() {
-        <ul class="notes">
-          for i, note in state.race.notes key i { <li>{note}</li> }
-        </ul>
-      }
+      <Notes notes={state.race.notes}/>
+      <Notes notes={state.race.outcome.notes}/>
       <BirdPicker/>
       <div class="workbench">
-        <div><ChartCard/><MapCard/><Team/></div>
+        <div>
+          <ChartCard/><MapCard/><Team/>
+          if not state.race.outcome.lines.is_empty() { <ResultCard/> }
+        </div>
         <div><Breakdown/><Diary/></div>
       </div>
       <Method/>
@@ -73,6 +74,15 @@ view Heading() {
       <div><dt>"Home"</dt><dd>"{home} of {race.birds().size}"</dd></div>
     </dl>
   </div>
+}
+
+// A long list scrolls, so the sheet has its own, where the trackers' faults can't bury its notes.
+view Notes(notes: List<Text>) {
+  if not notes.is_empty() {
+    <ul class="notes">
+      for i, note in notes key i { <li>{note}</li> }
+    </ul>
+  }
 }
 
 view BirdPicker() {

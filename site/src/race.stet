@@ -5,8 +5,9 @@ import ./input/freezes { without_last_repeats }
 import ./input/place { Place }
 import ./input/records { BadLine, Logbook, Reading, Records, read_records }
 import ./input/release { median_place, whereabouts_at }
-import ./input/sheet { Sheet }
+import ./input/sheet { Distance, Sheet, read_clockings, read_distance }
 import ./input/stamps { Stamp }
+import ./result { RaceResult }
 import ./rules/bird { Bird }
 import ./rules/bonds { are_the_bonds }
 import ./rules/circling { find_circling }
@@ -33,6 +34,7 @@ pub type Race {
   pub readonly circling: List<List<Span>>,
   // What had to be left out of the records, or is in doubt.
   pub readonly notes: List<Text>,
+  pub readonly outcome: RaceResult = RaceResult {},
 }
   // The flocks are of these birds, in this order.
   claim are_the_bonds(@flocking.bonds, @standings.birds)
@@ -45,6 +47,7 @@ pub type Refusal =
   | unreadable(BadLine)
   | bad_loft
   | bad_release
+  | bad_distance
   | nobody_at_release
   | on_the_move
   | nobody_follows
@@ -64,6 +67,7 @@ pub fn Refusal.message(self, is_release_given: Bool) -> Text {
     :bad_loft => "Write the loft as a latitude and a longitude, such as 51.1172, 4.6583."
     :bad_release =>
       "Write the release time like a time in the records, such as 08:15 or 2026-06-14 08:15."
+    :bad_distance => "Write the distance in whole meters, from 1000 to 2000000, such as 207415."
     :nobody_at_release => "No bird has a position around the release time. {check_release}"
     :on_the_move => "Most of these birds were on the move at the release time. {check_release}"
     :nobody_follows => "No bird's record follows on from the release time. {check_release}"
@@ -120,7 +124,24 @@ pub fn Race.from_text(records: Str, loft: Str, sheet: Sheet = Sheet {}) -> Race 
   if place is none and not loft.is_blank() { fail Refusal.bad_loft }
   release = Stamp.parse(sheet.release.trim())
   if release is none and not sheet.release.is_blank() { fail Refusal.bad_release }
-  Race(read_records(records, release: release), loft: place)
+  distance = read_distance(sheet.distance)
+  if distance is none and not sheet.distance.is_blank() { fail Refusal.bad_distance }
+
+  read = read_records(records, release: release)
+  var race = Race(read, loft: place)
+  race.add_result(distance, sheet.clockings, offset: read.offset)
+  race
+}
+
+// `offset` is how far the records' clock is ahead of UTC.
+pub fn Race.add_result(edit self, distance: Distance?, clockings: Str, offset: Int? = none) {
+  // The distance and the clockings change no gap, lost time or flock, nor anything else on the
+  // chart.
+  claim identical(self, Race { ..old self, outcome: @outcome })
+
+  names = @birds().map(bird => bird.name)
+  clocked = read_clockings(clockings, names, @course.release.time, offset)
+  @outcome = RaceResult(@course, @birds(), distance, clocked)
 }
 
 // In finishing order, and then by how far they got. Elsewhere, a bird is its position in this list.

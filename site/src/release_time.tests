@@ -92,10 +92,10 @@ test "one stray doesn't move the place, and a tracker that died in the lorry is 
 }
 
 test "Clear empties the sheet too, even if there are no records" {
-  tab = open_race(each(ace(), ""), on_time)
+  tab = open_race(each(ace(), ""), Sheet { ..on_time, distance: "22250", clockings: "Ace, 08:27" })
   if not tab.is_visible("Clear") { tab.click("Paste your race") }
   tab.click("Clear")
-  expect tab.value("Positions") == "" and tab.value("Release time") == ""
+  expect ["Positions", "Release time", "Distance", "Clockings"].all(field => tab.value(field) == "")
 }
 
 test "a race that was kept before there were sheets still opens" {

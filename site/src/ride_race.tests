@@ -35,6 +35,8 @@ pub fn open_race(records: Str, sheet: Sheet) -> BrowserTab {
   tab.click("Paste your race")
   tab.paste("Positions", records)
   tab.type("Release time", sheet.release)
+  tab.type("Distance", sheet.distance)
+  tab.type("Clockings", sheet.clockings)
   tab.click("Draw the chart")
   tab
 }

@@ -16,9 +16,23 @@ pub fn signed(seconds: Int) -> Text {
 // and seconds. The release is on day 1.
 pub fn clock(release: Int, seconds: Int) -> Text {
   minutes = (release + seconds).floor_mod(86_400) / 60
+  with_day("{(minutes / 60).zero_pad(2)}h{(minutes % 60).zero_pad(2)}", release, seconds)
+}
+
+// The same to the second, as 08:15:30.
+pub fn exact_clock(release: Int, seconds: Int) -> Text {
+  time = (release + seconds).floor_mod(86_400)
+  parts = [time / 3600, time / 60 % 60, time % 60]
+  with_day(parts.map(part => part.zero_pad(2)).join(":"), release, seconds)
+}
+
+fn with_day(time: Str, release: Int, seconds: Int) -> Text {
   day = 1 + (release + seconds).floor_div(86_400) - release.floor_div(86_400)
-  time = "{(minutes / 60).zero_pad(2)}h{(minutes % 60).zero_pad(2)}"
   if day > 1 { "{time} on day {day}" } else { time }
+}
+
+pub fn two_decimals(hundredths: Int) -> Text {
+  "{hundredths / 100}.{(hundredths % 100).zero_pad(2)}"
 }
 
 pub fn km(mark: Int) -> Text {
@@ -33,6 +47,8 @@ pub fn listed(names: [Text]) -> Text {
 
 expect [0, 65, -65, 3725].map(signed) == ["0:00", "+1:05", "−1:05", "+1:02:05"]
 expect clock(86_400 + 8 * 3600, 359) == "08h05"
+expect exact_clock(8 * 3600, 86_400 + 65) == "08:01:05 on day 2"
+expect two_decimals(82_407) == "824.07"
 expect km(120) == "12" and km(5) == "0.5"
 expect listed(["A"]) == "A" and listed(["A", "B", "C"]) == "A, B and C"
 

@@ -27,7 +27,12 @@ pub const lead_in = 600
 
 // `release` is the time that was given, if any. No reading is then from before the lead-in, so a
 // logbook may be empty. `offset` is how far the records' clock is ahead of UTC, if they say.
-pub data Records { logbooks: List<Logbook>, bad_lines: List<BadLine> = [], release: Int? = none, offset: Int? = none }
+pub data Records {
+  logbooks: List<Logbook>,
+  bad_lines: List<BadLine> = [],
+  release: Int? = none,
+  offset: Int? = none,
+}
 
 pub fn read_records(text: Str, release: Stamp? = none) -> Records {
   var reader = Reader { separator: csv.guess_separator(text), given: release }
@@ -36,7 +41,12 @@ pub fn read_records(text: Str, release: Stamp? = none) -> Records {
     reader.read_line(line) catch flaw { bad_lines.push(BadLine { number: index + 1, flaw }) }
   }
 
-  Records { logbooks: reader.logbooks(), bad_lines, release: reader.release, offset: reader.first_offset }
+  Records {
+    logbooks: reader.logbooks(),
+    bad_lines,
+    release: reader.release,
+    offset: reader.first_offset,
+  }
 }
 
 // This leaves out the dates, so it only suits a race within one day.

@@ -7,7 +7,7 @@ import ./records { cells_of }
 import ./stamps { Stamp }
 
 // The fields are as he typed them, and any may be blank.
-pub data Sheet { release: Text = "" }
+pub data Sheet { release: Text = "", distance: Text = "", clockings: Text = "" }
 pub Sheet is Json
 
 // In meters.

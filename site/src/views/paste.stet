@@ -71,18 +71,47 @@ view PasteForm() {
 }
 
 view SheetFields() {
-  <label>
-    "Release time"
-    <input
-      aria-label="Release time"
-      aria-describedby="release-hint"
-      placeholder="2026-06-14 08:15"
-      value={edit @draft.sheet.release}
-    />
-    <small id="release-hint">
-      "On the trackers' clock, with its date if they have dates. The ride can then stay in."
-    </small>
-  </label>
+  <div class="sheet">
+    <label>
+      "Release time"
+      <input
+        aria-label="Release time"
+        aria-describedby="release-hint"
+        placeholder="2026-06-14 08:15"
+        value={edit @draft.sheet.release}
+      />
+      <small id="release-hint">
+        "Optional. On the trackers' clock, with its date if they have dates."
+      </small>
+    </label>
+    <label>
+      "Distance"
+      <input
+        aria-label="Distance"
+        aria-describedby="distance-hint"
+        inputmode="numeric"
+        placeholder="207415"
+        value={edit @draft.sheet.distance}
+      />
+      <small id="distance-hint">
+        "Optional. Your official one in whole meters, for the result's speeds."
+      </small>
+    </label>
+    <label>
+      "Clockings"
+      <textarea
+        aria-label="Clockings"
+        aria-describedby="clockings-hint"
+        wrap="off"
+        spellcheck="false"
+        placeholder="Vosje, 11:04:52\nWitpen, 11:06:10"
+        value={edit @draft.sheet.clockings}
+      ></textarea>
+      <small id="clockings-hint">
+        "Optional. One bird on each line, with the date if it's after the day of the release."
+      </small>
+    </label>
+  </div>
 }
 
 view FormatHelp() {

@@ -1,0 +1,103 @@
+// The result of the race in ride_race.tests.
+import test_tabs { BrowserTab, css }
+import ../input/sheet { Sheet }
+import ../ride_race {
+  ace, dozy, expect_plain_answer, notes, on_time, open_race, refusal, rows, tardy,
+}
+
+with test_tabs
+
+const both = Sheet { ..on_time, distance: "22250", clockings: "Ace, 08:27:00\nDozy, 08:25:20" }
+
+fn table(tab: BrowserTab) -> List<Text> {
+  tab.texts(css(".result td")).chunks(6).map(cells => cells.join(" | "))
+}
+
+fn speeds(tab: BrowserTab) -> List<Text> { tab.texts(css(".result td:nth-child(4)")) }
+
+test "the result is in clocking order, on the next visit too, and leaves the chart alone" {
+  tab = open_race(ace() + dozy(), both)
+  for _ in 0..2 {
+    expect_plain_answer(tab, "2 of 2")
+    expect notes(tab).is_empty()
+    expect tab.texts(css(".result th"))
+      == ["Rank", "Bird", "Clocked", "Speed", "Behind", "At the loft"]
+    expect table(tab) == [
+      "1 | Dozy | 08:25:20 | 878.29 | 0:00 | 0:36",
+      "2 | Ace | 08:27:00 | 824.07 | +1:40 | 7:13",
+    ]
+
+    tab.reload()
+  }
+}
+
+test "with no distance, the speeds go by the chart's" {
+  tab = open_race(ace() + dozy(), Sheet { ..both, distance: "" })
+  expect speeds(tab) == ["877.86", "823.67"] and notes(tab).is_empty()
+}
+
+test "a distance that's far from the chart's is used, with a note" {
+  tab = open_race(ace() + dozy(), Sheet { ..both, distance: "25000" })
+  expect_plain_answer(tab, "2 of 2")
+  expect speeds(tab) == ["986.84", "925.93"]
+  expect notes(tab)
+    == ["Your distance is 25000 m, and the chart's is 22239 m. The result uses yours, so check it."]
+}
+
+test "a distance that can't be read is refused" {
+  expect refusal(open_race(ace() + dozy(), Sheet { ..both, distance: "22 km" }))
+    == "Write the distance in whole meters, from 1000 to 2000000, such as 207415."
+}
+
+test "a tie, a stranger, a second clocking and lines that are no use" {
+  clockings = """
+    dozy, 08:26:00
+    Tardy, 08:25:20
+    Dozy, 08:25:20
+    Witpen, 08:30:00
+    Ace, 2026-06-18 08:00:01
+    Ace, later
+    """
+
+  tab = open_race(ace() + dozy() + tardy(), Sheet { ..both, clockings })
+  expect_plain_answer(tab, "2 of 3")
+  expect tab.texts(css(".arrival"))[2] == "to 11.1 km"
+  expect notes(tab) == [
+    "Skipped lines 5 and 6 of the clockings. A line needs a bird, and a time that's within 4 days after the release.",
+  ]
+
+  expect table(tab) == [
+    "1 | Dozy | 08:25:20 | 878.29 | 0:00 | 0:36",
+    "1 | Tardy | 08:25:20 | 878.29 | 0:00 | –",
+    "3 | Witpen, no record | 08:30:00 | 741.67 | +4:40 | –",
+    "– | Ace | – | – | – | –",
+  ]
+}
+
+test "there's no time at the loft after a dropout, or for a bird that's clocked too soon" {
+  gappy = rows("Dozy", 800, -180, 15) + rows("Dozy", 800, 25, 25)
+  tab = open_race(ace() + gappy, Sheet { ..both, clockings: "Ace, 08:19:00\nDozy, 08:25:20" })
+  expect_plain_answer(tab, "2 of 2")
+  expect tab.texts(css(".team td.silence")) == ["–", "9:44"]
+  expect tab.texts(css(".what")).has("sent no positions for 10:00")
+  expect table(tab)
+    == ["1 | Ace | 08:19:00 | 1171.05 | 0:00 | –", "2 | Dozy | 08:25:20 | 878.29 | +6:20 | –"]
+  expect notes(tab) == [
+    "Ace was clocked before getting home on the chart. Check the clockings, and the trackers' clock.",
+  ]
+}
+
+test "with no release time, clockings count from the release that's found" {
+  trimmed = rows("Ace", 1000, 0, 20) + rows("Dozy", 800, 0, 25)
+  tab = open_race(trimmed, Sheet { clockings: "Ace, 2026-06-15 08:00:00\nDozy, 08:25:20" })
+  expect table(tab) == [
+    "1 | Dozy | 08:25:20 | 877.86 | 0:00 | 0:36",
+    "2 | Ace | 08:00:00 on day 2 | 15.44 | +23:34:40 | 23:40:13",
+  ]
+}
+
+test "there's no result if every line is skipped" {
+  tab = open_race(ace() + dozy(), Sheet { ..both, clockings: "Ace, 08:00:00" })
+  expect tab.count(css(".result")) == 0
+  expect notes(tab).size == 1 and notes(tab)[0].starts_with("Skipped line 1 of the clockings.")
+}
