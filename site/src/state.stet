@@ -73,7 +73,9 @@ fn race_from(pasted: Pasted) -> Race {
 }
 
 fn invent(which: Invented) -> Race {
-  Race(which.script().fly()) catch _ { panic("an invented race is never refused") }
+  var flown = Race(which.script().fly()) catch _ { panic("an invented race is never refused") }
+  flown.add_result(which.distance(), which.clockings())
+  flown
 }
 
 // The page is about the slower birds, so it opens on the slowest that finished.

@@ -1,6 +1,7 @@
 // Three races that never took place, from release points that every Belgian fancier knows.
 import ../input/place { Place }
 import ../input/records { Reading }
+import ../input/sheet { Distance }
 import ./simulation { Act, Pigeon, Script }
 
 const berlaar = Place { latitude: 51.1172, longitude: 4.6583 }
@@ -18,6 +19,24 @@ pub fn Invented.script(self) -> Script {
     :bourges => from(47.0810, 2.3988, 7 * 60 + 30, bourges_team())
   }
 }
+
+// Only Noyon has a sheet. Its release is found to the second, so that needn't be given.
+pub fn Invented.distance(self) -> Distance? { if self == :noyon { 207_415 } else { none } }
+
+pub fn Invented.clockings(self) -> Str { if self == :noyon { noyon_clockings } else { "" } }
+
+// Blauwe Prins gets home with Witpen, and loses the race on the roof.
+const noyon_clockings = """
+  Witpen, 10:55:51
+  Blauwe Prins, 10:58:40
+  Vosje, 11:04:41
+  Geschelpte, 11:04:47
+  Marieke, 11:05:12
+  Kleine Dirk, 11:14:26
+  Schallie, 11:14:33
+  Zwartje, 11:20:05
+  Den Bonten, 11:29:09
+  """
 
 fn from(latitude: F64, longitude: F64, minute: Int, take pigeons: List<Pigeon>) -> Script {
   release = Reading { time: minute * 60, place: Place { latitude, longitude } }

@@ -1,5 +1,5 @@
 // The result of the race in ride_race.tests.
-import test_tabs { BrowserTab, css }
+import test_tabs { BrowserTab, css, open_tab }
 import ../input/sheet { Sheet }
 import ../ride_race {
   ace, dozy, expect_plain_answer, notes, on_time, open_race, refusal, rows, tardy,
@@ -100,4 +100,16 @@ test "there's no result if every line is skipped" {
   tab = open_race(ace() + dozy(), Sheet { ..both, clockings: "Ace, 08:00:00" })
   expect tab.count(css(".result")) == 0
   expect notes(tab).size == 1 and notes(tab)[0].starts_with("Skipped line 1 of the clockings.")
+}
+
+test "a newcomer sees Noyon's result, which doesn't stay on for another race" {
+  tab = open_tab("/")
+  expect table(tab).size == 9 and notes(tab).is_empty()
+  expect table(tab)[..2] == [
+    "1 | Witpen | 10:55:51 | 1289.49 | 0:00 | 0:22",
+    "2 | Blauwe Prins | 10:58:40 | 1267.30 | +2:49 | 3:11",
+  ]
+
+  tab.click("Quiévrain")
+  expect tab.count(css(".result")) == 0
 }
