@@ -191,10 +191,14 @@ html, body { background: var(--desk) }
 
 dialog.paste { width: min(44rem, 100vw - 2rem); max-width: none }
 .paste .drop-zone { display: grid; gap: 8px }
-.paste textarea { width: 100%; height: 12rem; field-sizing: fixed; font: 0.85rem/1.5 ui-monospace, monospace }
+.paste textarea { width: 100%; height: 9rem; field-sizing: fixed; font: 0.85rem/1.5 ui-monospace, monospace }
 .sheet { display: grid; grid-template-columns: repeat(auto-fit, minmax(15rem, 1fr)); align-items: start; gap: 16px }
 .sheet label:has(textarea) { grid-column: 1 / -1 }
 .paste .sheet textarea { height: 5rem }
+
+/* The form may be taller than the window, and Enter sends it from any field. */
+dialog.paste { scroll-padding-bottom: 6rem }
+.paste .alert { position: sticky; bottom: 0 }
 
 .notes {
   max-height: 6.5rem;
