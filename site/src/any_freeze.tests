@@ -3,6 +3,7 @@
 import random
 import ./input/northward { north }
 import ./input/records { Logbook, Reading, Records, write_records }
+import ./input/sheet { Sheet }
 import ./race { Race }
 import ./rules/span { Span }
 
@@ -49,7 +50,7 @@ fn Flight.meters_at(self, fix: Int) -> Int {
 }
 
 // If it doesn't `recover`, the record ends with the repeats.
-fn Flight.rests_found(self, recovers: Bool = true) -> List<Span> {
+fn Flight.rests_found(self, recovers: Bool = true, release: Str = "") -> List<Span> {
   var rng = random.new(@seed), readings = List<Reading>()
   for fix in 0..=@recovery() + @left {
     place = if fix <= @takeoff() or (recovers and fix >= @recovery()) {
@@ -64,7 +65,8 @@ fn Flight.rests_found(self, recovers: Bool = true) -> List<Span> {
   }
 
   text = write_records(Records { logbooks: [Logbook { name: "Ace", readings }] })
-  race = Race.from_text(text, if recovers { "" } else { north(500_000).degrees() })
+  loft = if recovers { "" } else { north(500_000).degrees() }
+  race = Race.from_text(text, loft, sheet: Sheet { release })
   start = race.course.release.time
   race.birds()[0].track.rests.map(rest => Span { from: start + rest.from, to: start + rest.to })
 }
@@ -85,4 +87,9 @@ test "a rest is found to the second if the tracker scatters, whatever fails afte
   rest = Span { from: 20 * flight.pace.seconds, to: flight.takeoff() * flight.pace.seconds }
   found = Flight { ..flight, scatter: max(flight.scatter, 4) }.rests_found(recovers: recovers)
   expect found == if rest.seconds() >= 60 { [rest] } else { [] }
+}
+
+test "giving the release time changes no rest" (flight: Flight, recovers: Bool) {
+  expect flight.rests_found(recovers: recovers, release: "00:00")
+    == flight.rests_found(recovers: recovers)
 }

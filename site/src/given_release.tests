@@ -90,6 +90,15 @@ test "a silence from before the 10 minutes is a dropout, and not a rest" {
   expect track.rests.is_empty() and track.dropouts == [Span { from: 0, to: 60 }]
 }
 
+test "a tracker that freezes in its basket shows no rest after the release" {
+  (frozen, back) = each((3, 4), (3, 8))
+  race = race_from(text_of([
+    each_minute(List.filled(31 + frozen, 0), start: -1800) + flight()[back - 2..],
+  ]))
+  expect race.birds()[0].track.rests.is_empty()
+  expect race.birds()[0].track.dropouts == [Span { from: 0, to: 60 * back }]
+}
+
 test "trackers that died in the baskets don't outvote the loft, or put it in doubt" {
   dead: List<Reading> = each([at(-120, 0), at(-60, 10)], [at(-300, -3000)])
   woken = [at(0, 0)] + flight()

@@ -21,9 +21,13 @@ pub fn Invented.script(self) -> Script {
 }
 
 // Only Noyon has a sheet. Its release is found to the second, so that needn't be given.
-pub fn Invented.distance(self) -> Distance? { if self == :noyon { 207_415 } else { none } }
+pub fn Invented.distance(self) -> Distance? {
+  if self == :noyon { 207_415 } else { none }
+}
 
-pub fn Invented.clockings(self) -> Str { if self == :noyon { noyon_clockings } else { "" } }
+pub fn Invented.clockings(self) -> Str {
+  if self == :noyon { noyon_clockings } else { "" }
+}
 
 // Blauwe Prins gets home with Witpen, and loses the race on the roof.
 const noyon_clockings = """

@@ -113,3 +113,13 @@ test "a newcomer sees Noyon's result, which doesn't stay on for another race" {
   tab.click("Quiévrain")
   expect tab.count(css(".result")) == 0
 }
+
+test "a long result is in pages, and a shorter one doesn't open past its end" {
+  strangers = List.filled_by(30, i => "S{i}, 08:{30 + i}\n").join("")
+  tab = open_race(ace(), Sheet { ..both, clockings: strangers })
+  tab.click("Next page")
+  expect table(tab)[4..]
+    == ["30 | S29, no record | 08:59:00 | 377.12 | +29:00 | –", "– | Ace | – | – | – | –"]
+  tab.click("Noyon")
+  expect table(tab).size == 9
+}
