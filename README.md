@@ -21,7 +21,7 @@ Birds that share a name are told apart by their rings. Two files with one name a
 
 ## The rules, and how they're checked
 
-The proofs start from a bird's fixes, once they've been read, cleaned and put on a flat map around the loft. They end at each bird's figures, its diary and the replay's lists, and are about calls that return. Putting those on the page, under the right labels, is only tested. That a bird's fixes are in order and begin at the release is checked at run time.
+The proofs start from a bird's fixes, once they've been read, cleaned and put on a flat map around the loft. They end at each bird's figures, its diary and the replay's lists, and are about calls that return. They hold whether the release was found or given. Putting those on the page, under the right labels, is only tested. That a bird's fixes are in order and begin at the release is checked at run time.
 
 **A bird belongs to at most one flock at a time.**
 - Proved: no two flocks of one moment share a bird, and each has at least two different birds (`Grouping`). At any second, the braid and the replay are given the flocks of the latest 15-second look (`Flocking.at`). The replay lists each bird once, and a flock's flying birds together (`parties_at`).
@@ -40,10 +40,11 @@ The proofs start from a bird's fixes, once they've been read, cleaned and put on
 
 **A tracker dropout is never called a rest.**
 - Proved: the dropouts are exactly the waits over the tracker's limit, which is the one given below. The rests cover exactly the stops of a minute or more in which it kept reporting, so none overlaps a dropout (`Track`). No second of a dropout counts as that bird's resting or wandering, the replay never has it landed then, and its diary has just those rests and dropouts (`Track.spent`, `status_at`, `diary`).
-- Only tested: noticing a tracker that has frozen, and how long one had been silent by the release. Both come before the proofs start, and are tried on generated flights (site/src/any_freeze.tests, site/src/any_silence.tests). The first holds within the limits under [Noticing a frozen tracker](#noticing-a-frozen-tracker).
+- Only tested: noticing a tracker that has frozen, and how long one had been silent by the release. Both come before the proofs start, and are tried on generated flights (site/src/any_freeze.tests, site/src/any_silence.tests, site/src/any_ride.tests). The first holds within the limits under [Noticing a frozen tracker](#noticing-a-frozen-tracker).
 - The limit goes by the tracker's waits in the race, and not by those in the baskets. If most of its waits in the race are dropouts, a silence of up to 6 minutes passes for a regular wait, and is a rest if it ends where it began.
 
 **The wait in the baskets is no part of the race, and no time after the first bird has flown off is cut from it.**
+- This is about a release that has to be found. A release time that's given is believed.
 - Only tested, on generated waits whose true release is known. In site/src/any_wait.tests, up to three birds stray, lap the baskets and come back. In site/src/any_basket.tests, up to 60 trackers also scatter by up to 20 m and report out of step, and the birds head straight home. There the race keeps every bird, and starts at most 12 seconds late. In site/src/any_odd_one.tests, one tracker wakes late, opens far off, or stays astray. In site/src/any_perch.tests, two to five records are trimmed to the release, and the birds perch nearby. The rule holds within the limits under [Finding the release](#finding-the-release), and the first two tests allow for trackers that all open at the same wrong spot.
 
 **A race ends 96 hours after the release, and no bird is cut short or left out without a note that names it.**
@@ -52,6 +53,17 @@ The proofs start from a bird's fixes, once they've been read, cleaned and put on
 
 **What one tracker sends after the 4 days never costs the other birds their chart.**
 - Only tested, with generated late positions up to 10,000 km off (site/src/any_straggler.tests). The rule holds within the limits under [The end of the race](#the-end-of-the-race).
+
+**Nothing recorded more than 10 minutes before a given release changes any figure.**
+- Only tested, with generated early rows under any bird's name, up to 3,000 km off (site/src/any_ride.tests). The one exception is that an early row may set the records' time zone. The place of the release and its refusals are only tested too (site/src/given_release.tests).
+
+**The distance and the clockings change no gap, lost time or flock.**
+- Proved: adding the result to a race changes nothing else in it (`Race.add_result`). That the two fields are used nowhere else is only tested.
+
+**The result is in clocking order, and its figures are the ones under [The clockings and the result](#the-clockings-and-the-result).**
+- Proved: given a clocking for each bird and a distance, each is listed once, in that order, with its rank, speed and time behind. A bird never has a worse rank or a lower speed than one that was clocked after it (`rank`).
+- Proved: a bird has a time at the loft just if it's home, its record doesn't end with a dropout, and it wasn't clocked before it got home. That time is never negative, and runs from getting home to the clocking (`time_at_loft`).
+- Only tested: reading the sheet, matching names, picking the earliest clocking and the distance, and that a record ends with the hop that got its bird home. So are the birds without a clocking, and the notes.
 
 Reading and cleaning the records, finding the course, circling and everything that the page draws are only tested. The page tests read the figures, lines and markers back, and compare them with a race that was worked out by hand (site/src/hand_race.tests).
 
@@ -123,17 +135,17 @@ Its three fields are optional. They're kept with the records, and **Clear** empt
 
 ### The release time
 
-It's written like a time in the records, on their clock, with its date if they have dates. **It's believed: the race and its 96 hours start then, and rows from over 10 minutes earlier are passed over.** So the ride can stay in, and neither it nor the wait gets a note.
+It's written like a time in the records, on their clock, with its date if they have dates. **It's believed: the race and its 96 hours start then, and rows from over 10 minutes earlier are passed over.** So the ride can stay in, and neither it nor the wait gets a note. Nor does an earlier race. A record that only has such rows is left out, and counts toward no limit.
 - For the place, each bird gives its last position in the 10 minutes up to that time, both ends included, or failing that its first in the minute after. The place is the median of their latitudes and the median of their longitudes. Of an even number, that's halfway between the middle two.
 - The records are refused if no bird has such a position, or if more than half of those positions are over 1 km from the same bird's first in the 10 minutes.
-- A bird that doesn't follow on from this release is left out, with a note. One with no position after the release has no say in where the loft is.
+- A bird that doesn't follow on from this release is left out, with a note, and the records are refused if that leaves none. A bird with no position after the release has no say in where the loft is.
 
 Its limits:
 - A wrong time is believed if most birds sat still before it, as when the lorry had stopped, or if their records begin then. If most then sit on for 5 minutes, a note says to check it.
-- The positions are those that the chart uses, so a wild one doesn't count, and they're thinned to about one in 10 seconds. With one or two birds, a stray that a pigeon could have flown moves the place.
+- The positions are those that the chart uses, so a wild one doesn't count, and they're thinned to about one in 10 seconds. With one or two birds, a stray that a pigeon could have flown moves the place, and so does a tracker that was left at home.
 - A tracker with no position in the 10 minutes is taken to have been silent, so it has a dropout until its first position, however soon that comes. Earlier rows can't be asked, and a dropout must never pass for a rest. So don't trim the rows to the release.
 - Birds that share a name are told apart only by their rows from the 10 minutes on.
-- If the records give time zones, their clock is that of the first such row, however early it is. A release time or a clocking that gives its own zone is put on that clock.
+- If the records give time zones, their clock is that of the first such row, however early it is. A release time or a clocking that gives its own zone is put on that clock, though a release time's zone is ignored if the very first row has none.
 
 ### The distance
 
@@ -165,7 +177,7 @@ Its limits:
 
 ## The code
 
-In site/src, `rules/` has the analysis and its claims, `input/` reads and cleans records, `invented/` flies the invented races, and `drawing/` turns a race into coordinates. None of those has a var or a view. `race.stet` joins them up, `state.stet`, `cursors.stet`, `replay.stet` and `saved.stet` hold the state, and `app.stet` and `views/` have the markup.
+In site/src, `rules/` has the analysis and its claims, `input/` reads and cleans records, `invented/` flies the invented races, and `drawing/` turns a race into coordinates. None of those has a var or a view. `race.stet` joins them up, `result.stet` sets the sheet beside them, `state.stet`, `cursors.stet`, `replay.stet` and `saved.stet` hold the state, and `app.stet` and `views/` have the markup.
 
 It uses Stet's look, data table, range slider, dialog, uploads, tooltips and icons. These parts were left:
 - extra/zoomable scales a whole picture, where this chart has to redraw its axes and braids.
