@@ -54,11 +54,7 @@ fn count_before(sorted: [Clocking], seconds: Int) -> Int {
 
   claim result == sorted.count(it => it.seconds < seconds)
 
-  before = sorted.partition_point(it => it.seconds < seconds)
-  prove sorted[..before].count(it => it.seconds < seconds) == before
-  prove sorted[before..].count(it => it.seconds < seconds) == 0
-  prove sorted == sorted[..before] + sorted[before..]
-  before
+  sorted.partition_point(it => it.seconds < seconds)
 }
 
 // Birds of one second are in the chart's order, and then come those with no record.
