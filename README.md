@@ -80,11 +80,25 @@ The brief leaves these open.
 | Home | 200 to 300 m from the loft. Unless the loft is given, it's where most records end. In a tie it's the end of the longest journey, and the page says that it guessed. |
 | Flock | Birds in the air that came within 150 m, and stayed within 300 m for 3 minutes. |
 | Reunion | A meeting in which some birds on different sides have shared a flock before. |
-| Rest | A minute or more of regular fixes that stay put, each within 40 m of the last, plus 15 m a minute. That's no wider for a tracker that scatters heavily, so with over 20 m of scatter, some of a rest can go under wandering and slower flying. |
-| Wandering | The share of recorded flight that brought a bird no nearer home than it had been. That includes circling. |
+| Rest | A minute or more of regular fixes that stay put, each within 40 m of the last, plus 15 m a minute. That's no wider for a tracker that scatters heavily, so with over 20 m of scatter, some of a rest can go under wandering and slower flying. Rests that are close together are [joined](#joining-rests). |
+| Wandering | The share of recorded flight, outside its rests, that brought a bird no nearer home than it had been. That includes circling. |
 | Dropout | A wait of over 1.5 times the tracker's median one in the race, with that limit kept between 1 and 6 minutes. The three kinds have to add up, so time lost in one goes under slower flying, and the page says how much that is. |
 | Wild position | One that's set aside so that the rest could be flown at 55 m/s. As few go as possible, so a wrong position that a pigeon could have flown to and from is believed. |
 | Frozen tracker | One that repeats a position while the bird flies on. That's a dropout too. See [Noticing a frozen tracker](#noticing-a-frozen-tracker). |
+
+## Joining rests
+
+A tracker that strays, or a hop to the next roof, would split one stop into several rests. **So two rests of a bird that follow each other are joined if all of these hold:**
+- The second begins at most 4 minutes after the first ends.
+- From the end of the first to the start of the second, the bird stayed within 300 m of where the first ended.
+- There's no dropout between them. Nobody knows where the bird went in one, and a dropout is never called a rest.
+
+They're then one rest, from the start of the first to the end of the second, with one marker and one line in the diary. The time between counts as resting, for the leader too. During it the bird is landed, so it's in no flock, and isn't marked as circling. Three or more rests join in the same way, each with the one before it.
+
+Its limits:
+- Only rests are joined, so a stray at either end of a stop still goes under wandering and slower flying.
+- It goes by the positions that the chart uses. A flight that's out and back between two of them isn't seen, and laps that stay within the 300 m count as resting.
+- A stray that's set aside as wild, or that looks like the leap after a freeze, can leave a dropout. That still splits the stop.
 
 ## Noticing a frozen tracker
 
@@ -106,7 +120,7 @@ The records can't always tell, so the rule has limits:
 
 This only applies if no release time is given.
 
-Trackers may run in the baskets, and their positions stray. **A tracker that's over 100 m from where it sat has left, unless it stays within 300 m and is seen sitting at the baskets again before any bird has left.** Sitting is the same as a rest: a minute or more of regular fixes that stay put. So a pass overhead isn't sitting, and neither is a dropout.
+Trackers may run in the baskets, and their positions stray. **A tracker that's over 100 m from where it sat has left, unless it stays within 300 m and is seen sitting at the baskets again before any bird has left.** Sitting is the same as a rest before any are joined: a minute or more of regular fixes that stay put. So a pass overhead isn't sitting, and neither is a dropout.
 
 **If there are two or more records, all of them open within 100 m of one spot, and no tracker is ever seen sitting there, that spot is the place of the release.** So rows can be trimmed to the release, and a perch that follows is part of the race. The spot is the middle of the records' first positions, and the distance is measured from the one that's furthest from the loft.
 
@@ -166,11 +180,14 @@ With at least one clocking, the table **Result** lists the birds in clocking ord
 | Clocked | The clocking, to the second. A fraction is dropped. |
 | Speed | The distance over the minutes from release to clocking, in m/min to two decimals, with halves rounded up. |
 | Behind | The time since the first clocking. |
-| At the loft | The time from getting home on the chart to the clocking. It's a dash if the bird isn't home on the chart, got there during a dropout, or was clocked before it got there. That last gets a note that names the bird. |
+| At the loft | The time from getting home on the chart to the clocking. It's a dash if the bird isn't home on the chart, got there during a dropout, or was clocked before it got there. |
+
+A note names a bird that was clocked before getting home, but only if that was no later than its last position short of home. After that position it may have been home at any time, in a dropout or not.
 
 Its limits:
 - Home on the chart is 200 to 300 m from the loft, so the time at the loft includes flying those.
-- A bird that got home during a dropout may have done so at any time in it. So it only gets the note if it was clocked before that dropout began.
+- The time at the loft can be short by up to one of the tracker's waits. The chart takes a bird to have flown steadily until its first position at home, though it may have landed well before. So a bird that's rightly clocked can have a dash.
+- Getting home is rounded to the second, which may be that of the last position short of home. A bird that's clocked in that very second has 0:00 at the loft, and no note.
 - The clock and the trackers are taken to agree, and no hours of darkness are taken off.
 - With no release time, the speeds count from the release that was found, which may not be the official one.
 - If the records have no dates, the day of the release isn't known. So a clocking with a date is skipped, and there's no way to give one on a later day.
