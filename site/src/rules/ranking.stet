@@ -65,8 +65,9 @@ spec fn may_precede(one: Clocking, other: Clocking) -> Bool {
 
 pub type AtLoft = unknown | clocked_first | waited(seconds: Int)
 
-// A bird's record ends with the hop that got it home. If that's a dropout, the chart's time is only
-// an estimate, and the bird may have been home for any part of it.
+// A bird's record ends with the hop that got it home. It may have been home for any part of that,
+// so only a clocking that's no later than the hop's start is known to be too soon. If the hop is a
+// dropout, the chart's time is too rough to count from.
 pub fn time_at_loft(bird: Bird, finish: Size, clocked: Elapsed) -> AtLoft {
   require bird.track.fixes.size >= 2
 
@@ -77,13 +78,13 @@ pub fn time_at_loft(bird: Bird, finish: Size, clocked: Elapsed) -> AtLoft {
   claim (result is :waited(_)) == (is_home and was_seen and clocked >= bird.passes[finish])
   claim if result is :waited(seconds) { seconds >= 0 and bird.passes[finish] + seconds == clocked }
   claim (result is :clocked_first)
-    == (is_home and clocked < if was_seen { bird.passes[finish] } else { before.time })
+    == (is_home and clocked <= before.time and result is not :waited(_))
 
   home = bird.passes.get(finish) else return :unknown
   (fixes, last_hop) = (bird.track.fixes[..], bird.track.fixes.size - 2)
-  if is_missed(fixes, last_hop, bird.track.patience) {
-    return if clocked < fixes[last_hop].time { :clocked_first } else { :unknown }
+  if clocked >= home and not is_missed(fixes, last_hop, bird.track.patience) {
+    return :waited(clocked - home)
   }
 
-  if clocked < home { :clocked_first } else { :waited(clocked - home) }
+  if clocked <= fixes[last_hop].time { :clocked_first } else { :unknown }
 }

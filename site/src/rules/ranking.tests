@@ -29,16 +29,27 @@ fn at_loft(flight: [(Int, Int)], clocked: Elapsed) -> AtLoft {
 
 test "the time at the loft begins when a bird is seen to get home" {
   flight = [(0, 0), (60, 800), (120, 1600), (180, 2200)]
-  expect at_loft(flight, 159) == :clocked_first and at_loft(flight, 160) == :waited(0)
+  expect at_loft(flight, 159) == :unknown and at_loft(flight, 160) == :waited(0)
   expect at_loft(flight, 200) == :waited(40) and at_loft(flight[..3], 200) == :unknown
 
   // This dropout is over by the second in which it gets home.
   expect at_loft([(0, 0), (60, 800), (600, 1999), (660, 2200)], 610) == :waited(10)
 }
 
+test "a clocking is only too soon if it's no later than the last position short of home" {
+  flight = [(0, 0), (60, 800), (120, 1600), (180, 2200)]
+  expect at_loft(flight, each(1, 119, 120)) == :clocked_first and at_loft(flight, 121) == :unknown
+  expect at_loft(flight[..3], 60) == :unknown
+
+  // On the chart, this bird is home in the very second of that position.
+  near = [(0, 0), (60, 800), (120, 1999), (180, 2200)]
+  expect at_loft(near, 119) == :clocked_first and at_loft(near, 120) == :waited(0)
+}
+
 test "a bird that got home in a dropout may have done so at any time in it" {
   // Its time on the chart may be anywhere up to the very end of the dropout.
   (before, after) = each((1600, 2200), (1600, 2000), (1999, 2200))
   flight = [(0, 0), (60, 800), (120, before), (420, after)]
-  expect at_loft(flight, 119) == :clocked_first and at_loft(flight, each(120, 420, 500)) == :unknown
+  expect at_loft(flight, each(119, 120)) == :clocked_first
+  expect at_loft(flight, each(121, 420, 500)) == :unknown
 }

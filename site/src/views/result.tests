@@ -2,7 +2,7 @@
 import test_tabs { BrowserTab, css, open_tab }
 import ../input/sheet { Sheet }
 import ../ride_race {
-  ace, dozy, expect_plain_answer, notes, on_time, open_race, refusal, rows, tardy,
+  ace, dozy, expect_plain_answer, notes, on_time, open_race, refusal, row, rows, tardy,
 }
 
 with test_tabs
@@ -85,6 +85,20 @@ test "there's no time at the loft after a dropout, or for a bird that's clocked 
   expect notes(tab) == [
     "Ace was clocked before getting home on the chart. Check the clockings, and the trackers' clock.",
   ]
+}
+
+test "with a slow tracker, a bird is only named if it was still seen short of home" {
+  (clocked, cells, is_named) = each(
+    ("08:20:20", "1093.72 | 0:00 | –", false),
+    ("08:18:00", "1235.50 | 0:00 | –", true),
+    ("08:21:00", "1059.00 | 0:00 | 0:19", false),
+  )
+  records = List.filled_by(8, i => row("Ace", 3 * i, min(3000 * i, 20_000))).join("")
+  tab = open_race(records, Sheet { clockings: "Ace, {clocked}" })
+  expect tab.texts(css(".arrival")) == ["08h20"]
+  expect table(tab) == ["1 | Ace | {clocked} | {cells}"]
+  expect notes(tab).map(note => note.starts_with("Ace was clocked before getting home"))
+    == if is_named { [true] } else { [] }
 }
 
 test "with no release time, clockings count from the release that's found" {
