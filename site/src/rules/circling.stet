@@ -8,8 +8,12 @@ const window_seconds = 90
 // It takes four hops to show three turns, which is what tells a circle from turning back.
 const fewest_hops = 4
 
-// A bird is circling while it keeps turning and gets almost nowhere.
+// A bird is circling while it keeps turning and gets almost nowhere, unless that's within a rest.
 pub fn find_circling(track: Track) -> List<Span> {
+  claim every spell in result {
+    every rest in track.rests { min(spell.to, rest.to) <= max(spell.from, rest.from) }
+  }
+
   fixes = track.fixes[..]
   var is_circling = List.filled(fixes.size - 1, false)
   for start in 0..fixes.size {
@@ -21,7 +25,8 @@ pub fn find_circling(track: Track) -> List<Span> {
     }
   }
 
-  find_runs(is_circling).map(run => run_span(fixes, without_straight_ends(fixes, run)))
+  spells = find_runs(is_circling).map(run => run_span(fixes, without_straight_ends(fixes, run)))
+  spells.filter(spell => track.rests.all(rest => rest.overlap(spell) == 0))
 }
 
 fn is_airborne(fixes: [Fix], patience: Patience) -> Bool {

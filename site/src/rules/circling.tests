@@ -14,3 +14,9 @@ test "turning back, sitting and going silent aren't circling" {
   scatter: List<Leg> = [:fly(10, 1, 0), :fly(10, 0, 1), :fly(10, -1, -1)]
   expect find_circling(flight(scatter.repeat(20))).is_empty()
 }
+
+test "laps within a rest aren't circling, but those before it still are" {
+  lap: List<Leg> = [:fly(10, 0, 20), :fly(10, -20, 0), :fly(10, 0, -20), :fly(10, 20, 0)]
+  stop = lap.repeat(3) + [:sit(100)]
+  expect find_circling(flight(stop + stop)) == [Span { from: 0, to: 120 }]
+}

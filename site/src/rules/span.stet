@@ -24,6 +24,15 @@ pub fn seconds_covered(spans: [Span], within: Span) -> Int {
   spans.sum(span => span.overlap(within))
 }
 
+// Whether all of `part` is in one of the spans.
+pub fn encloses(spans: [Span], part: Span) -> Bool {
+  proved require are_apart(spans)
+  claim result == any span in spans { span.from <= part.from and part.to <= span.to }
+
+  next = spans.partition_point(span => span.to < part.to)
+  next < spans.size and spans[next].from <= part.from
+}
+
 // The second that begins at `time` is in one of the spans.
 pub spec fn covers(spans: [Span], time: Int) -> Bool {
   any span in spans { span.from <= time < span.to }

@@ -2,6 +2,7 @@ import ./fixes {
   Fix, Patience, are_in_order, are_the_dropouts, are_the_rests, find_dropouts, find_rests,
   is_chronological, is_patience_for, is_recorded, patience_for, wait_between, waits_between,
 }
+import ./joining { join_rests }
 import ./ledger { Ledger }
 import ./point { Point }
 import ./span { Span, are_apart, count_covered, covers, seconds_covered }
@@ -16,12 +17,14 @@ pub type Track {
   pub readonly patience: Patience,
   pub readonly dropouts: List<Span>,
   pub readonly rests: List<Span>,
+  // The rests as they were before any were joined.
+  pieces: List<Span>,
   wandering: List<Tally>,
 }
   claim not @fixes.is_empty() and is_chronological(@fixes)
   claim are_the_dropouts(@dropouts, @fixes, @patience)
-  claim are_the_rests(@rests, @fixes, @patience) and are_apart(@rests)
-  claim @wandering.size == @fixes.size and are_the_tallies(@wandering, @fixes, @patience)
+  claim are_the_rests(@pieces, @fixes, @patience) and are_apart(@pieces) and are_apart(@rests)
+  claim @wandering.size == @fixes.size and are_the_tallies(@wandering, @fixes, @patience, @rests)
   // A tracker dropout is never called a rest.
   claim every rest in @rests { is_recorded(rest, @fixes, @patience) }
   claim every rest in @rests {
@@ -38,9 +41,10 @@ pub fn Track.new(take fixes: List<Fix>) -> Track {
 
   patience = patience_for(fixes.map(fix => fix.time))
   dropouts = find_dropouts(fixes, patience)
-  rests = find_rests(fixes, patience)
-  wandering = tally_wandering(fixes, patience)
-  Track { fixes, patience, dropouts, rests, wandering }
+  pieces = find_rests(fixes, patience)
+  rests = join_rests(pieces, fixes, patience)
+  wandering = tally_wandering(fixes, patience, rests)
+  Track { fixes, patience, dropouts, rests, pieces, wandering }
 }
 
 pub fn Track.span(self) -> Span {
@@ -86,8 +90,9 @@ pub fn Track.spent(self, span: Span) -> Ledger {
   claim result.wandering == @wandered(span.from, span.to)
 
   // Wandering is counted second by second, and is off by less than one.
-  claim (million * result.wandering - wandered_in(@fixes, @patience, span.from, span.to)).abs()
-    < million
+  claim (
+    million * result.wandering - wandered_in(@fixes, @patience, @rests, span.from, span.to)
+  ).abs() < million
 
   // No second is counted twice, and whatever the tracker missed is left in `flying`.
   claim result.resting >= 0 and result.wandering >= 0
@@ -101,7 +106,7 @@ pub fn Track.spent(self, span: Span) -> Ledger {
 
   resting = seconds_covered(@rests, span)
   wandering = @seconds_wandered(span.to) - @seconds_wandered(span.from)
-  proof adds_up(@fixes, @patience, span.from, span.to)
+  proof adds_up(@fixes, @patience, @rests, span.from, span.to)
   proof counts_once(self, span.from, span.to)
   Ledger { resting, wandering, flying: span.seconds() - resting - wandering }
 }
@@ -111,8 +116,8 @@ pub spec fn Track.rested(self, from: Int, to: Int) -> Int { count_covered(@rests
 // The running total is rounded, and not each part, so that the parts of a flight add up.
 pub spec fn Track.wandered(self, from: Int, to: Int) -> Int {
   start = @fixes[0].time
-  (wandered_in(@fixes, @patience, start, to) + 500_000) / million
-    - (wandered_in(@fixes, @patience, start, from) + 500_000) / million
+  (wandered_in(@fixes, @patience, @rests, start, to) + 500_000) / million
+    - (wandered_in(@fixes, @patience, @rests, start, from) + 500_000) / million
 }
 
 // Returns how much of a span the tracker missed, in dropouts or after its record ended.
@@ -121,9 +126,9 @@ pub fn Track.silent_seconds(self, span: Span) -> Int {
 }
 
 fn Track.seconds_wandered(self, time: Int) -> Int {
-  claim result == (wandered_in(@fixes, @patience, @fixes[0].time, time) + 500_000) / million
+  claim result == (wandered_in(@fixes, @patience, @rests, @fixes[0].time, time) + 500_000) / million
 
-  (wandered_by(@wandering, @fixes, @patience, time) + million / 2) / million
+  (wandered_by(@wandering, @fixes, @patience, @rests, time) + million / 2) / million
 }
 
 // Returns the fixes on either side of a time, and how far it is from the first to the second.
@@ -140,7 +145,7 @@ fn Track.locate(self, time: Int) -> (Int, Int, F64) {
 proof fn counts_once(track: Track, from: Int, to: Int) {
   require from <= to
   decreases to - from
-  claim wandered_in(track.fixes, track.patience, from, to)
+  claim wandered_in(track.fixes, track.patience, track.rests, from, to)
     <= million
       * (to - from - count_covered(track.rests, from, to) - count_covered(track.dropouts, from, to))
 
@@ -153,7 +158,7 @@ proof fn counts_once(track: Track, from: Int, to: Int) {
 proof fn has_one_use(track: Track, time: Int) {
   claim not (covers(track.rests, time) and covers(track.dropouts, time))
   claim if covers(track.rests, time) or covers(track.dropouts, time) {
-    share_at(track.fixes, track.patience, time) == 0
+    share_at(track.fixes, track.patience, track.rests, time) == 0
   }
 
   spec hop = track.fixes.partition_point(fix => fix.time <= time) - 1

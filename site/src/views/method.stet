@@ -1,6 +1,7 @@
 // Says how the figures are arrived at, so that a fancier can judge how far to trust them.
 import ../rules/bonds { meeting_meters, parting_meters, shortest_bond }
 import ../rules/fixes { shortest_rest }
+import ../rules/joining { break_meters, longest_break }
 
 pub view Method() {
   <section class="method" aria-label="How it's worked out">
@@ -26,6 +27,15 @@ pub view Method() {
         "Resting is staying put for {shortest_rest} seconds or more. Wandering is flight that brings "
         "a bird no nearer home, and slower flying is what's left. Each is counted against the "
         "leader's, so the three add up to the change in the gap."
+      </p>
+    </div>
+    <div>
+      <h2>"One stop, one rest"</h2>
+      <p>
+        "Two rests are joined if they're at most {longest_break / 60} minutes apart, and meanwhile "
+        "the bird stayed within {break_meters.to_fixed(0)} m of where the first ended, with no "
+        "silence. The time between counts as resting, so a stray or a hop to the next roof doesn't "
+        "split a stop."
       </p>
     </div>
     <div>
