@@ -35,13 +35,20 @@ The proofs start from a bird's fixes, once they've been read, cleaned and put on
 **The three kinds of lost time add up to the measured gap.**
 - Proved: for any bird and any two cursors, they add up to the second to its gap at the second cursor less its gap at the first. The leader is the first bird to reach each point, so no gap is negative, and every gap is 0 at the release (`Standings`, `account_for`).
 - Proved: a bird has a time for each 100 m that it reached, up to the finish, and the times never fall. Each is when it first got that far, going steadily between two fixes, to the nearest second (`Bird`).
-- Proved: a bird's resting is the seconds that are in its rests. Its wandering is the share of each recorded hop that brought it no nearer home than it had been, to within a second. No second counts twice (`Track.spent`). What it loses to each is its own less the pacemakers', and a bird that leads all the way loses nothing (`Standings.loss`). Slower flying is what's left.
+- Proved: a bird's resting is the seconds that are in its rests. Its wandering is the share of each recorded hop outside them that brought it no nearer home than it had been, to within a second. No second counts twice (`Track.spent`). What it loses to each is its own less the pacemakers', and a bird that leads all the way loses nothing (`Standings.loss`). Slower flying is what's left.
 - Only tested: the speeds, the verdict, and how much is said to have gone in silence.
 
 **A tracker dropout is never called a rest.**
-- Proved: the dropouts are exactly the waits over the tracker's limit, which is the one given below. The rests cover exactly the stops of a minute or more in which it kept reporting, so none overlaps a dropout (`Track`). No second of a dropout counts as that bird's resting or wandering, the replay never has it landed then, and its diary has just those rests and dropouts (`Track.spent`, `status_at`, `diary`).
+- Proved: the dropouts are exactly the waits over the tracker's limit, which is the one given below. The rests cover exactly the stops of a minute or more in which it kept reporting, and the time between those that are joined. None overlaps a dropout (`Track`). No second of a dropout counts as that bird's resting or wandering, the replay never has it landed then, and its diary has just those rests and dropouts (`Track.spent`, `status_at`, `diary`).
 - Only tested: noticing a tracker that has frozen, and how long one had been silent by the release. Both come before the proofs start, and are tried on generated flights (site/src/any_freeze.tests, site/src/any_silence.tests, site/src/any_ride.tests). The first holds within the limits under [Noticing a frozen tracker](#noticing-a-frozen-tracker).
 - The limit goes by the tracker's waits in the race, and not by those in the baskets. If most of its waits in the race are dropouts, a silence of up to 6 minutes passes for a regular wait, and is a rest if it ends where it began.
+
+**One stop is one rest, and a bird that really flies off between two rests still has both.**
+- Proved: two rests that follow each other are joined just if they meet the conditions under [Joining rests](#joining-rests), and nothing else is added to a rest (`Track`, `join_rests`). If a fix between them is over 300 m from where the first ended, the first still ends there and the second still begins where it did (`flight_is_no_rest`). No circling is found within a rest (`find_circling`).
+- Only tested: the one marker, and that strays and short flights come through the cleaning (site/src/one_stop.tests, site/src/any_stop.tests).
+
+**Joining rests changes no bird's gap, or its time home.**
+- Proved: joining leaves a bird's fixes as they were, and its time at each 100 m follows from those alone, with no regard to rests. So do the gaps (`Track.new`, `Bird.new`, `Standings.gap`).
 
 **The wait in the baskets is no part of the race, and no time after the first bird has flown off is cut from it.**
 - This is about a release that has to be found. A release time that's given is believed.
@@ -62,10 +69,10 @@ The proofs start from a bird's fixes, once they've been read, cleaned and put on
 
 **The result is in clocking order, and its figures are the ones under [The clockings and the result](#the-clockings-and-the-result).**
 - Proved: given a clocking for each bird and a distance, each is listed once, in that order, with its rank, speed and time behind. A bird never has a worse rank or a lower speed than one that was clocked after it (`rank`).
-- Proved: a bird has a time at the loft just if it's home, its record doesn't end with a dropout, and it wasn't clocked before it got home. That time is never negative, and runs from getting home to the clocking (`time_at_loft`).
+- Proved: a bird has a time at the loft just if it's home, its record doesn't end with a dropout, and it wasn't clocked before it got home. That time is never negative, and runs from getting home to the clocking. A bird that's home, and has no such time, counts as clocked too soon just if that was no later than its last fix but one (`time_at_loft`).
 - Only tested: reading the sheet, matching names, picking the earliest clocking and the distance, and that a record ends with the hop that got its bird home. So are the birds without a clocking, and the notes.
 
-Reading and cleaning the records, finding the course, circling and everything that the page draws are only tested. The page tests read the figures, lines and markers back, and compare them with a race that was worked out by hand (site/src/hand_race.tests).
+Reading and cleaning the records, finding the course, finding the circles and everything that the page draws are only tested. The page tests read the figures, lines and markers back, and compare them with a race that was worked out by hand (site/src/hand_race.tests).
 
 ## What the words mean here
 
@@ -114,7 +121,7 @@ A stop that scatters more than that is set aside only if a lasting leap follows,
 
 The records can't always tell, so the rule has limits:
 - A tracker that repeats itself is believed if its bird made little headway meanwhile, since that looks just like a bird that sits still. So is one that jumps about at the start of its record, and then stops within 300 m of all its positions so far.
-- The other way round, a real rest whose positions repeat can be shown as a dropout, as when a wild position follows it, or a silence of over four times its length. The brief says "never", so the doubt goes that way.
+- The other way round, a real rest whose positions repeat can be shown as a dropout, as when a wild position follows it, or a silence of over four times its length. So can a rest that scatters, if short flights are half of the bird's hops in the air, since those then set its cruising speed. The brief says "never", so the doubt goes that way.
 
 ## Finding the release
 

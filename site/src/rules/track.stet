@@ -2,7 +2,7 @@ import ./fixes {
   Fix, Patience, are_in_order, are_the_dropouts, are_the_rests, find_dropouts, find_rests,
   is_chronological, is_patience_for, is_recorded, patience_for, wait_between, waits_between,
 }
-import ./joining { join_rests }
+import ./joining { are_joined, is_seen, join_rests }
 import ./ledger { Ledger }
 import ./point { Point }
 import ./span { Span, are_apart, count_covered, covers, seconds_covered }
@@ -23,7 +23,9 @@ pub type Track {
 }
   claim not @fixes.is_empty() and is_chronological(@fixes)
   claim are_the_dropouts(@dropouts, @fixes, @patience)
-  claim are_the_rests(@pieces, @fixes, @patience) and are_apart(@pieces) and are_apart(@rests)
+  claim are_the_rests(@pieces, @fixes, @patience) and are_apart(@pieces)
+  claim are_joined(@rests, @pieces, @fixes, @patience) and are_apart(@rests)
+  claim every rest in @rests { is_seen(rest, @fixes, @patience) }
   claim @wandering.size == @fixes.size and are_the_tallies(@wandering, @fixes, @patience, @rests)
   // A tracker dropout is never called a rest.
   claim every rest in @rests { is_recorded(rest, @fixes, @patience) }
@@ -140,6 +142,19 @@ fn Track.locate(self, time: Int) -> (Int, Int, F64) {
   if after == @fixes.size { return (before, before, 0.0) }
   start = @fixes[before].time
   (before, after, F64(time - start) / F64(@fixes[after].time - start))
+}
+
+// A bird that really flies off between two rests still has both: wherever it's seen over 300 m from
+// its perch before it next sits down, it isn't resting.
+pub proof fn flight_is_no_rest(track: Track, next: Int, perch: Fix, away: Fix) {
+  require 1 <= next < track.pieces.size
+  require (any fix in track.fixes { identical(fix, perch) })
+    and any fix in track.fixes { identical(fix, away) }
+  require track.pieces[next - 1].to == perch.time < away.time <= track.pieces[next].from
+  require perch.at.distance_to(away.at) > 300.0
+  claim any rest in track.rests { rest.to == perch.time }
+  claim any rest in track.rests { rest.from == track.pieces[next].from }
+  claim every rest in track.rests { rest.to <= perch.time or away.time <= rest.from }
 }
 
 proof fn counts_once(track: Track, from: Int, to: Int) {
