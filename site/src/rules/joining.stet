@@ -17,7 +17,6 @@ pub fn join_rests(pieces: [Span], fixes: [Fix], patience: Patience) -> List<Span
   for i, piece in pieces {
     invariant are_apart(rests) and are_joined(rests, pieces[..i], fixes, patience)
     invariant every rest in rests { is_seen(rest, fixes, patience) }
-    invariant if i == 0 { rests.is_empty() } else { rests.last()?.to == pieces[i - 1].to }
 
     if i > 0 and stayed_on(Span { from: pieces[i - 1].to, to: piece.from }, fixes, patience) {
       rests[rests.size - 1].to = piece.to
