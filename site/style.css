@@ -183,7 +183,7 @@ html, body { background: var(--desk) }
 
 /* How it's worked out. */
 
-.method { display: grid; grid-template-columns: repeat(auto-fit, minmax(15rem, 1fr)); gap: 16px 32px; padding: 20px 6px 0 }
+.method { display: grid; grid-template-columns: repeat(auto-fit, minmax(13rem, 1fr)); gap: 16px 32px; padding: 20px 6px 0 }
 .method h2 { margin: 0 0 4px; color: var(--ink); font: 600 1.1rem var(--font-heading) }
 .method p { margin: 0; color: var(--muted-foreground) }
 
