@@ -21,41 +21,56 @@ Birds that share a name are told apart by their rings. Two files with one name a
 
 ## The rules, and how they're checked
 
-The proofs start from a bird's fixes, once they've been read, cleaned and put on a flat map around the loft. They end at each bird's figures, its diary and the replay's lists, and are about calls that return. They hold whether the release was found or given. Putting those on the page, under the right labels, is only tested. That a bird's fixes are in order and begin at the release is checked at run time.
+These hold for all of the rules:
+- **The proofs are about the positions that the chart keeps, and not the rows that were pasted.** First the rows are read, thinned to about one in 10 seconds, cleared of wild and frozen positions, and put on a flat map. Each bird is also given a position at the release. All of that is only tested, and so is finding the release and the loft.
+- Between two positions, a bird is taken to have gone straight, at a steady speed. "In the air" means that it isn't in a rest or a dropout, so a sitting bird whose tracker scatters heavily can count as flying.
+- The proofs end at each bird's figures, its diary's entries and the replay's lists. Wording and drawing those is only tested, and so is finding the circles. The page tests compare the figures, lines and markers with a race that was worked out by hand (site/src/hand_race.tests).
+- The proofs don't rule out an error that stops the analysis. That a bird's positions are in order and begin at the release is checked each time that a race is opened.
+
+[REVIEWS.md](REVIEWS.md) has the known bugs, which are all in parts that are only tested.
 
 **A bird belongs to at most one flock at a time.**
-- Proved: no two flocks of one moment share a bird, and each has at least two different birds (`Grouping`). At any second, the braid and the replay are given the flocks of the latest 15-second look (`Flocking.at`). The replay lists each bird once, and a flock's flying birds together (`parties_at`).
+- Proved: no two flocks of one moment share a bird, and each has at least two different birds (`Grouping`). Flocks are worked out every 15 seconds, and stand until the next time (`Flocking.at`). The replay puts each bird in just one group, and a flock's flying birds in the same one (`parties_at`).
 - Only tested: drawing the braid from those flocks.
 
 **A brief crossing of paths never makes a flock.**
-- Proved: every flock is held together by a chain of bonds, so a crossing can't join two flocks either. A bond's two birds were seen in the air within 150 m, and from then on within 300 m at every look, for 3 minutes or more. The other way round, any two birds that did so are in one flock for all of that time (`Race`, `Flocking`, `status_at`).
-- Proved: a bird is unseen just in a dropout or outside its record, and landed just in a rest, and the replay says so until it's home. Between two fixes it's on the straight line, at a steady speed (`Track.sighting`, `status_at`, `Track.position`).
-- Only tested: the splits and reunions.
+- Two birds *fly together* if they come within 150 m in the air, and stay in the air within 300 m for 3 minutes or more. That's checked every 15 seconds.
+- Proved: two birds share a flock just when they fly together, or are linked by others that do. So a crossing can't join two flocks either (`Race`, `Flocking`, `status_at`).
+- Proved: until a bird is home, the replay has it landed just in its rests, and without a signal just in its dropouts or outside its record (`Track.sighting`, `status_at`).
+- Only tested: the splits and reunions. A flock that lands together can get false ones (REVIEWS.md, bug 3).
 
 **The three kinds of lost time add up to the measured gap.**
-- Proved: for any bird and any two cursors, they add up to the second to its gap at the second cursor less its gap at the first. The leader is the first bird to reach each point, so no gap is negative, and every gap is 0 at the release (`Standings`, `account_for`).
-- Proved: a bird has a time for each 100 m that it reached, up to the finish, and the times never fall. Each is when it first got that far, going steadily between two fixes, to the nearest second (`Bird`).
-- Proved: a bird's resting is the seconds that are in its rests. Its wandering is the share of each recorded hop outside them that brought it no nearer home than it had been, to within a second. No second counts twice (`Track.spent`). What it loses to each is its own less the pacemakers', and a bird that leads all the way loses nothing (`Standings.loss`). Slower flying is what's left.
-- Only tested: the speeds, the verdict, and how much is said to have gone in silence.
+- Proved: for any bird and any two cursors, the three add up exactly to the change in its gap between them. If its record doesn't reach the second cursor, they stop at the furthest point that it did reach, so a last stop there isn't counted (`account_for`).
+- Proved: a bird's time at each 100 m is when it first got that far, to the nearest second (`Bird.new`). Its gap there is the time since the first bird did. So no gap is negative, and every gap is 0 at the release (`Standings`).
+- Proved: a bird's resting is the time in its rests. Its wandering is the share of its recorded flight that brought it no nearer home than it had been, to within a second. No second counts twice (`Track.spent`).
+- Proved: what it loses to resting or wandering is its own time less the [pacemakers'](#what-the-words-mean-here), and slower flying is what's left. A bird that leads all the way loses nothing (`Standings.loss`).
+- Only tested: the speeds, the sentence that says where it lost most, and how much is said to have gone in silence.
 
 **A tracker dropout is never called a rest.**
-- Proved: the dropouts are exactly the waits over the tracker's limit, which is the one given below. The rests cover exactly the stops of a minute or more in which it kept reporting, and the time between those that are joined. None overlaps a dropout (`Track`). No second of a dropout counts as that bird's resting or wandering, the replay never has it landed then, and its diary has just those rests and dropouts (`Track.spent`, `status_at`, `diary`).
-- Only tested: noticing a tracker that has frozen, and how long one had been silent by the release. Both come before the proofs start, and are tried on generated flights (site/src/any_freeze.tests, site/src/any_silence.tests, site/src/any_ride.tests). The first holds within the limits under [Noticing a frozen tracker](#noticing-a-frozen-tracker).
-- The limit goes by the tracker's waits in the race, and not by those in the baskets. If most of its waits in the race are dropouts, a silence of up to 6 minutes passes for a regular wait, and is a rest if it ends where it began.
+- This is proved for a tracker that goes silent, and only tested for one that freezes and repeats its last position.
+- Proved: the dropouts are exactly the waits that are over [the tracker's limit](#what-the-words-mean-here). The rests are exactly the stops of a minute or more in which it kept reporting, with the time between those that are joined. No rest overlaps a dropout (`Track`).
+- Proved: no second of a dropout counts as that bird's resting or wandering, and the replay never has it landed then. Its diary has all of its rests and dropouts, and no others (`Track.spent`, `status_at`, `diary`).
+- Only tested, on generated flights: noticing a freeze, and how long a tracker had been silent by the release (site/src/any_freeze.tests, site/src/any_silence.tests, site/src/any_ride.tests). A freeze that's missed is shown as a rest, and a rest that's taken for a freeze is shown as a dropout. See [Noticing a frozen tracker](#noticing-a-frozen-tracker), and bugs 1 and 2 in REVIEWS.md.
+- The limit is 1.5 times the tracker's usual wait in the race. So if most of its waits are dropouts, a silence of up to 6 minutes passes for a regular wait, and is a rest if it ends where it began.
 
 **One stop is one rest, and a bird that really flies off between two rests still has both.**
-- Proved: two rests that follow each other are joined just if they meet the conditions under [Joining rests](#joining-rests), and nothing else is added to a rest (`Track`, `join_rests`). If a fix between them is over 300 m from where the first ended, the first still ends there and the second still begins where it did (`flight_is_no_rest`). No circling is found within a rest (`find_circling`).
-- Only tested: the one marker, and that strays and short flights come through the cleaning (site/src/one_stop.tests, site/src/any_stop.tests).
+- Proved: two rests that follow each other are joined just if they meet the conditions under [Joining rests](#joining-rests), and nothing else is added to a rest (`Track`, `join_rests`). No circling is found within a rest (`find_circling`).
+- Proved: if a position between them is over 300 m from where the first ended, the first still ends there and the second still begins where it did (`flight_is_no_rest`). A quick flight that goes little further than that can be lost in the thinning, and the rests are then joined.
+- Only tested: that a stop has one marker and one line in the diary, and that strays and short flights aren't set aside as faults (site/src/one_stop.tests, site/src/any_stop.tests). That last part can fail if the tracker repeats itself on the roof. A sudden stray then looks like the end of a freeze, and the rest before it is shown as a dropout.
 
 **Joining rests changes no bird's gap, or its time home.**
-- Proved: joining leaves a bird's fixes as they were, and its time at each 100 m follows from those alone, with no regard to rests. So do the gaps (`Track.new`, `Bird.new`, `Standings.gap`).
+- Proved: joining leaves a bird's positions as they were, and its times and gaps follow from the birds' positions alone (`Track.new`, `Bird.new`, `Standings.gap`).
 
 **The wait in the baskets is no part of the race, and no time after the first bird has flown off is cut from it.**
 - This is about a release that has to be found. A release time that's given is believed.
-- Only tested, on generated waits whose true release is known. In site/src/any_wait.tests, up to three birds stray, lap the baskets and come back. In site/src/any_basket.tests, up to 60 trackers also scatter by up to 20 m and report out of step, and the birds head straight home. There the race keeps every bird, and starts at most 12 seconds late. In site/src/any_odd_one.tests, one tracker wakes late, opens far off, or stays astray. In site/src/any_perch.tests, two to five records are trimmed to the release, and the birds perch nearby. The rule holds within the limits under [Finding the release](#finding-the-release), and the first two tests allow for trackers that all open at the same wrong spot.
+- Only tested, on generated waits whose true release is known. It holds within the limits under [Finding the release](#finding-the-release).
+  - Up to three birds stray, lap the baskets and come back (site/src/any_wait.tests).
+  - Up to 60 trackers scatter by up to 20 m and report out of step, and the birds head straight home. The race keeps every bird, and starts at most 12 seconds late (site/src/any_basket.tests). This test and the first allow for trackers that all open at the same wrong spot.
+  - One tracker wakes late, opens far off, or stays astray (site/src/any_odd_one.tests).
+  - Two to five records are trimmed to the release, and the birds perch nearby (site/src/any_perch.tests).
 
 **A race ends 96 hours after the release, and no bird is cut short or left out without a note that names it.**
-- Proved: no bird has a fix after that (`Race`).
+- Proved: the chart has no position after that (`Race`).
 - Only tested: that the positions up to then are kept, that a straggler is shown like a bird whose record ends there, and the notes (site/src/any_straggler.tests).
 
 **What one tracker sends after the 4 days never costs the other birds their chart.**
@@ -68,11 +83,10 @@ The proofs start from a bird's fixes, once they've been read, cleaned and put on
 - Proved: adding the result to a race changes nothing else in it (`Race.add_result`). That the two fields are used nowhere else is only tested.
 
 **The result is in clocking order, and its figures are the ones under [The clockings and the result](#the-clockings-and-the-result).**
-- Proved: given a clocking for each bird and a distance, each is listed once, in that order, with its rank, speed and time behind. A bird never has a worse rank or a lower speed than one that was clocked after it (`rank`).
-- Proved: a bird has a time at the loft just if it's home, its record doesn't end with a dropout, and it wasn't clocked before it got home. That time is never negative, and runs from getting home to the clocking. A bird that's home, and has no such time, counts as clocked too soon just if that was no later than its last fix but one (`time_at_loft`).
-- Only tested: reading the sheet, matching names, picking the earliest clocking and the distance, and that a record ends with the hop that got its bird home. So are the birds without a clocking, and the notes.
-
-Reading and cleaning the records, finding the course, finding the circles and everything that the page draws are only tested. The page tests read the figures, lines and markers back, and compare them with a race that was worked out by hand (site/src/hand_race.tests).
+- Proved: given the clockings and a distance, each clocked bird is listed once, in that order, with its rank, speed and time behind. A bird never has a worse rank or a lower speed than one that was clocked after it (`rank`).
+- Proved: a bird has a time at the loft just if it's home on the chart, its record doesn't end with a dropout, and it wasn't clocked before it got home. That time runs from getting home to the clocking, and is never negative (`time_at_loft`).
+- Proved: a bird that's home, and has no time at the loft, counts as clocked too soon just if that was no later than its next-to-last position. A bird that never gets home on the chart isn't checked, however early its clocking (`time_at_loft`).
+- Only tested: that the next-to-last position is the last one short of home. So are reading the sheet, matching names, picking the earliest clocking and the distance, listing the birds without a clocking, and the notes.
 
 ## What the words mean here
 
