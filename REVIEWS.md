@@ -55,3 +55,60 @@ These follow from the rules as they're written, or from limits that README.md gi
 - **A stray of 357 m in the baskets,** half an hour before the release, starts the race then. A note does warn of it.
 - **A comment in a tracker's file becomes a bird.** "# low battery" in the middle gives the rest of the flight to a bird of that name. "# Exported by …" at the top renames the bird, so its clocking has "no record".
 - **A race of about 6 MB isn't kept,** which is 12 birds for 3 hours at a position a second. The page says so, and on the next visit it opens the race before as "Your race".
+
+## 2027-01-08, second review, at 763a76a
+
+I built the page and drove it in Chromium, with made-up records, and looked where the review above didn't. I tried:
+- Birds that part or meet on the ground, silences of the leader, circles of several sizes, and what happens near the loft.
+- Files in different layouts, the same file twice, a corrected file, rings, trackers that never get a position, and names that look like HTML.
+- Changing the race while zoomed in, replaying or on a table's second page. Also sorting, the cursors' keys, two tabs and a phone's width.
+- The proved rules, in the built page. In 60 generated races, the replay's flocks matched a model of my own at all 660 moments that I compared.
+- 2,500 odd short records, with jumps, gaps of days, the pole and the date line. None panicked. 1,612 were drawn, and in a sample from each, the lost time added up and the replay listed each bird once.
+- Size. A flock of 60 that flies for 8 hours and misses 5% of its rows draws in 4 s, and 60 birds with 12 hours in the baskets in 5 s.
+
+The inputs start from the same records of Ace and Dozy as above, and the bugs are numbered on from there. All five are in parts that are only tested.
+
+### Bugs, worst first
+
+**5. A silence that cost nothing is blamed for the lost time.**
+- Input: both birds reach 50.10000 at 08:10:00, send nothing, and are next heard there at 08:30:00. Ace then gains 0.01000 a minute, and ends at 50.20000 at 08:40:00. Dozy gains 0.00500 a minute, and ends there at 08:50:00.
+- Right answer: the silence accounts for 0:00 for both birds, and Dozy "lost most by plain slower flying". They were level before and after it, and Dozy lost all of its 9:47 while its tracker was reporting. README.md says that the page tells how much was lost in a dropout. With the rows on the roof put back, the page does give that verdict.
+- What it did: for Dozy, "Much of that went while its tracker was silent", and "That accounts for +20:00 of the slower flying", of which there's only +9:47. Ace leads all the way and has slower flying 0:00, but gets the same +20:00.
+- Trackers that sleep at night do it too. In a 667 km race, both were silent from 21:01 to 04:59. The winner's silence "accounts for +7:58:00" of 0:00, and the other bird's 59:55 was put down to its silence.
+
+**6. A split or a reunion isn't marked if it happens on the ground.**
+- Input for the split: Dozy as above. Ace lands with it at 08:10:00, but leaves at 08:15:00, and ends at 50.20000 at 08:25:00.
+- Input for the reunion: Ace has Dozy's rows. Dozy falls behind, gaining 0.00500 a minute from 08:05:00, and lands beside Ace at 08:15:00. Both leave at 08:30:00, and fly home together.
+- Right answer: a Split in the first race by 08h15, and a Reunion in the second by 08h30, each with a line in both diaries. The brief says that the page marks splits and reunions. It does mark a reunion if Dozy flies past the roof and Ace takes off with it.
+- What it did: the first race has no Split marker and no "Parted from", though the flock ends for good and the birds get home 15 minutes apart. In the second, "Parted from" at 08h05 is the last word on the pair, while the replay has "Flock: Ace and Dozy" at 08h31 and 08h38.
+
+**7. Wide circles aren't shown if the tracker reports often.**
+- Input: Ace as above. From 50.10000 at 08:10:00, Dozy flies five round laps of 2 minutes each, 353 m in radius, at its usual speed. It then flies on, and ends at 50.20000 at 08:30:00. It has a position every 10 seconds.
+- Right answer: a Circled marker of about 10:00. The brief says that the chart shows when birds circled, and README.md gives no limit on a circle's size. The same flight with a position every 30 or 60 seconds has "circled for 10:00".
+- What it did: wandering +10:00, but no Circled marker. It's the same with a position every 1 or 20 seconds, and with wider laps. Laps of 100 seconds, 294 m in radius, are found.
+
+**8. A bird whose tracker never found the satellites is left out without a word.**
+- Input: the ticket's records, with `0,0` for the latitude and longitude in all of Dozy's rows. Or add Ace.csv, a Dozy.csv whose positions are all blank, and a Bea.csv that has only its header.
+- Right answer: a note that names each of those birds. README.md says that "no bird is cut short or left out without a note that names it".
+- What it did: it drew Ace alone, with "Home 1 of 1" and no note.
+
+**9. Rows before 10 o'clock are skipped if the date has its year first and the hour has one digit.**
+- Input: Dozy flies on after its stop, to 51.80000 at 11:20:00, and is the only bird. Its times are written as `2026-06-14 8:00:00`.
+- Right answer: 200.2 km, released 08h00. The page reads the same times written as `8:00:00` or `14/06/2026 8:00:00`.
+- What it did: 89.0 km, released 10h00, and no rest. A note says "Skipped 120 lines. Line 1 has no time such as 08:15:30 or 2026-06-14 08:15:30."
+- It's the same with the date and the time in two columns. The clocking "Ace, 2026-06-15 8:00" is skipped too, and the release time `2026-06-14 8:00` is refused.
+
+### For the owner to decide
+
+I saw each of these, and each could mislead a fancier.
+
+- **If the leader's tracker dies, the next bird wins back its whole gap.** Ace's record ends at 08:18:00, the loft is given, and the birds are clocked at 08:20:30 and 08:40:30. Dozy has "0:00 min lost", "It kept pace with the leader here" and slower flying −20:00, though it's 20:00 behind in the result. A line below says only that the leader's times are estimated.
+- **Trackers that are driven off after the race move the loft.** Both wait at the loft until 09:00:00, and are then taken 6.7 km north, as to the club. The race becomes 28.9 km, both birds are home at 09h07, and Dozy has lost 0:00. There's no note unless there are clockings.
+- **Whether flying over the loft is getting home depends on the tracker.** Dozy passes straight over it at 08:20:30, flies 6 km on, and is back at 08:32:00. With a position every 10 seconds, it's home at 08h20 with +0:30 lost, and a note speaks of "some other journey". With one a minute, 556 m to either side of the loft, it's home at 08h31 with +11:47. The second doesn't fit README.md, which says that a bird goes straight between positions and is timed when it first got that far.
+- **One record in UTC and one in Belgian time put a bird two hours behind.** With Ace's times as `2026-06-14T06:00:00Z` and Dozy's with no zone, Dozy has lost 2:20:00, and "Sent no positions for 2:00:00". There's no note.
+- **One blank ring makes a second bird.** With a ring column that's empty only in Dozy's row at 08:20:00, there are "Dozy (BE2)" and "Dozy (1)", and 2 of 3 are home. Dozy's stop is split, and its clocking has "no record". There's no note.
+- **Adding a corrected file doesn't replace the old one.** The dialog still has the old rows, so a Dozy.csv with one position changed gives "Dozy (1)" and "Dozy (2)", and the clocking has "no record". There's no note.
+- **A clocking by ring number matches no bird that also has a name,** even if the records have that ring.
+- **The order of the files decides whether one is read.** A Dozy.csv of four columns with no header is read alone, or before an Ace.csv with the header `time,lat,lon`. After it, all of its rows are skipped. The note gives a line number in the joined text, and names neither the file nor the bird. A file with semicolons and no header is skipped in the same way after one with commas.
+- **A tracker that reports in bursts can lose its rests.** With three positions 10 seconds apart every 2 minutes, Dozy has 33:07 of silence, no rest, and slower flying +20:00.
+- **A third marker at one spot covers the second.** In a 200 km race with a bird 3 hours late, Dozy rested for 2 minutes and left with another bird. Its Split marker was nearly all hidden under that First meeting.
