@@ -30,10 +30,11 @@ pub fn tardy() -> Text {
   rows("Tardy", 1000, -180, -1) + row("Tardy", 0, -200) + rows("Tardy", 1000, 1, 10)
 }
 
-pub fn open_race(records: Str, sheet: Sheet) -> BrowserTab {
+pub fn open_race(records: Str, sheet: Sheet, loft: Str = "") -> BrowserTab {
   tab = open_tab("/")
   tab.click("Paste your race")
   tab.paste("Positions", records)
+  tab.type(css("#loft"), loft)
   tab.type("Release time", sheet.release)
   tab.type("Distance", sheet.distance)
   tab.type("Clockings", sheet.clockings)

@@ -1,0 +1,41 @@
+// A race of 22.2 km due north, released at 08:00 on the 14th. Ace flies it in 20 minutes, and Dozy
+// sits on a roof halfway, from 08:10 to 08:30. The tests change one thing or another.
+import test_tabs { BrowserTab, css }
+import ./hand_race { choose_bird }
+import ./input/sheet { Sheet }
+import ./ride_race { open_race, row }
+
+pub const loft = "50.2, 4"
+
+// A minute after 08:00, and how many hundred-thousandths of a degree north the bird is then.
+pub type Waypoint = (Int, Int)
+
+pub const straight: List<Waypoint> = [(0, 0), (20, 20_000)]
+pub const stopping: List<Waypoint> = [(0, 0), (10, 10_000), (30, 10_000), (40, 20_000)]
+
+// Returns a row for each minute from the first waypoint to the last.
+pub fn path(name: Str, waypoints: [Waypoint]) -> Text {
+  var text = row(name, waypoints[0].0, waypoints[0].1)
+  for i in 1..waypoints.size {
+    ((start, from), (end, to)) = (waypoints[i - 1], waypoints[i])
+    for minute in start + 1..=end {
+      text.add(row(name, minute, from + (to - from) * (minute - start) / (end - start)))
+    }
+  }
+
+  text
+}
+
+pub fn open_rows(records: Str, given_loft: Str = "") -> BrowserTab {
+  open_race(records, Sheet {}, loft: given_loft)
+}
+
+// Each line of a bird's diary, as in "08h10 parted from Ace".
+pub fn diary_of(tab: BrowserTab, name: Str) -> List<Text> {
+  choose_bird(tab, name)
+  (times, lines) = (tab.texts(css(".diary small")), tab.texts(css(".what")))
+  List.filled_by(lines.size, i => "{times[i].cut(',').0} {lines[i]}")
+}
+
+// The chosen bird's resting, wandering and slower flying.
+pub fn causes(tab: BrowserTab) -> List<Text> { tab.texts(css(".causes strong")) }
