@@ -50,8 +50,12 @@ These hold for all of the rules:
 - This is proved for a tracker that goes silent, and only tested for one that freezes and repeats its last position.
 - Proved: the dropouts are exactly the waits that are over [the tracker's limit](#what-the-words-mean-here). The rests are exactly the stops of a minute or more in which it kept reporting, with the time between those that are joined. No rest overlaps a dropout (`Track`).
 - Proved: no second of a dropout counts as that bird's resting or wandering, and the replay never has it landed then. Its diary has all of its rests and dropouts, and no others (`Track.spent`, `status_at`, `diary`).
-- Only tested, on generated flights: noticing a freeze, and how long a tracker had been silent by the release (site/src/any_freeze.tests, site/src/any_silence.tests, site/src/any_ride.tests). A freeze that's missed is shown as a rest, and a rest that's taken for a freeze is shown as a dropout. See [Noticing a frozen tracker](#noticing-a-frozen-tracker), and bugs 1 and 2 in REVIEWS.md.
+- Only tested, on generated flights: noticing a freeze, and how long a tracker had been silent by the release (site/src/any_freeze.tests, site/src/any_silence.tests, site/src/any_ride.tests). A freeze that's missed is shown as a rest, and a rest that's taken for a freeze is shown as a dropout. See [Noticing a frozen tracker](#noticing-a-frozen-tracker).
 - The limit is 1.5 times the tracker's usual wait in the race. So if most of its waits are dropouts, a silence of up to 6 minutes passes for a regular wait, and is a rest if it ends where it began.
+
+**What a tracker sends in the baskets, or once its bird is home, changes no rest or dropout.**
+- Those rows still show the release, the loft, wild positions, and a silence or a freeze that runs on into the race. See [Noticing a frozen tracker](#noticing-a-frozen-tracker).
+- Only tested, on generated flights with and without such rows (site/src/any_outside.tests).
 
 **One stop is one rest, and a bird that really flies off between two rests still has both.**
 - Proved: two rests that follow each other are joined just if they meet the conditions under [Joining rests](#joining-rests), and nothing else is added to a rest (`Track`, `join_rests`). No circling is found within a rest (`find_circling`).
@@ -126,20 +130,25 @@ Its limits:
 **Positions that repeat, to within 3 m from one to the next, are set aside if the bird could have flown on.** That's so in any of these cases:
 - The next position is a leap, at over 1.5 times the bird's cruising speed.
 - It turns up, even after a silence, at least four fifths as far on as if it had never stopped.
-- After a silence, it turns up sitting somewhere else, or its record ends there, as at the loft.
+- After a silence, it turns up sitting somewhere else, or its record ends there, or it's home.
 - The repeats last until its record ends, short of home. A note then says that it may have landed.
 
 If none of those holds, but a silence follows, the last repeats are still set aside if they leave the bird too little time to get on at its cruising speed.
 
 A stop that scatters more than that is set aside only if a lasting leap follows, which either makes up four fifths of the stop or is more than a pigeon can fly.
 
+**All of that goes by the bird's race alone, from the release to its first position at home.** So do its cruising speed, its usual wait and the thinning. Other rows have only these uses:
+- Those in the baskets show the release, and those at home show the loft. If they move either one, it's a different race.
+- A position in the race is wild if the other rows show that it couldn't have been flown.
+- A silence or a freeze that runs on into the race counts from when it began. So a first position in the race can be a repeat, and a short first wait can be a dropout. A freeze that's wholly outside the race isn't looked for, and gets no note.
+
 The records can't always tell, so the rule has limits:
-- A tracker that repeats itself is believed if its bird made little headway meanwhile, since that looks just like a bird that sits still. So is one that jumps about at the start of its record, and then stops within 300 m of all its positions so far.
+- A tracker that repeats itself is believed if its bird made little headway meanwhile, since that looks just like a bird that sits still. So is one that jumps about at the start of its race, and then stops within 300 m of all its positions in it so far.
 - The other way round, a real rest whose positions repeat can be shown as a dropout, as when a wild position follows it, or a silence of over four times its length. So can a rest that scatters, if short flights are half of the bird's hops in the air, since those then set its cruising speed. The brief says "never", so the doubt goes that way.
 
 ## Finding the release
 
-This only applies if no release time is given.
+This only applies if no release time is given. What a tracker sends once its bird is home has no part in it.
 
 Trackers may run in the baskets, and their positions stray. **A tracker that's over 100 m from where it sat has left, unless it stays within 300 m and is seen sitting at the baskets again before any bird has left.** Sitting is the same as a rest before any are joined: a minute or more of regular fixes that stay put. So a pass overhead isn't sitting, and neither is a dropout.
 

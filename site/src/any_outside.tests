@@ -1,9 +1,11 @@
 // Generates a flight with rests, freezes and silences, and whatever its tracker may send in the
 // baskets or once it's home. The rests and dropouts have to be those of the flight by itself.
+import ./input/hops { can_fly }
 import ./input/northward { north }
 import ./input/records { Logbook, Reading, Records }
 import ./race { Race }
 import ./rules/span { Span }
+import ./rules/track { Track }
 
 table Pace | seconds: Int {
   minute   | 60
@@ -22,7 +24,7 @@ type Beat = Int where 0 <= it < 300
 type Leg =
   | fly(Minutes)
   | rest(Minutes, scatters: Bool)
-  | freeze(Minutes, silent: Minutes, Percent)
+  | freeze(Minutes, scatters: Bool, silent: Minutes?, Percent)
   | silence(Minutes, Percent)
 
 type Legs = List<Leg> where it.size <= 4
@@ -43,7 +45,7 @@ type Tracker { wait: Int, time: Int, meters: Int = 0, readings: List<Reading> = 
 fn Tracker.go(edit self, minutes: Int, percent: Int, shown: fn(Int, Int) -> Int?) {
   for fix in 0..max(1, 60 * minutes / @wait) {
     @time += @wait
-    @meters += 20 * @wait * percent / 100
+    @meters += 20 * min(@wait, @time) * percent / 100
     if shown(fix, @meters) is some(meters) {
       @readings.push(Reading { time: @time, place: north(meters) })
     }
@@ -62,9 +64,9 @@ fn Flight.readings(self) -> List<Reading> {
       :fly(minutes) => tracker.go(minutes, 100, (_, meters) => meters)
       :rest(minutes, scatters) =>
         tracker.go(minutes, 0, (fix, _) => start + if scatters { 5 * (fix % 3) } else { 0 })
-      :freeze(minutes, silent, percent) => {
-        tracker.go(minutes, percent, (_, _) => start)
-        tracker.go(silent, percent, (_, _) => none)
+      :freeze(minutes, scatters, silent, percent) => {
+        tracker.go(minutes, percent, (fix, _) => start + if scatters { 5 * (fix % 3) } else { 0 })
+        if silent is some(more) { tracker.go(more, percent, (_, _) => none) }
       }
       :silence(minutes, percent) => tracker.go(minutes, percent, (_, _) => none)
     }
@@ -105,9 +107,8 @@ fn race_of(flight: Flight, more: [Reading], mates: Int, is_given: Bool) -> Race 
   Race(Records { logbooks, release }, loft: readings[readings.size - 1].place)
 }
 
-fn spells_in(race: Race) -> (List<Span>, List<Span>) {
-  bird = race.birds().first_where(it => it.name == "Dozy") else panic("it's in the race")
-  (bird.track.rests, bird.track.dropouts)
+fn track_in(race: Race) -> Track {
+  race.birds().first_where(it => it.name == "Dozy")?.track else panic("it's in the race")
 }
 
 test "nothing that a tracker sends once its bird is home changes the release, a rest or a dropout" (
@@ -124,7 +125,12 @@ test "nothing that a tracker sends once its bird is home changes the release, a 
   mates = if has_mate { 1 } else { 0 }
   race = race_of(flight, waiting + roosting, mates, is_given)
   plain = race_of(flight, waiting, mates, is_given)
-  expect race.course == plain.course and spells_in(race) == spells_in(plain)
+  expect race.course == plain.course
+
+  // Later positions may show that one which leaps to the loft is wild.
+  (last_out, home) = (readings[readings.size - 2], readings[readings.size - 1])
+  is_believed = track_in(race).fixes.any(fix => race.course.release.time + fix.time == home.time)
+  if is_believed or can_fly(last_out, home) { expect track_in(race) == track_in(plain) }
 }
 
 test "nor does anything that it sends in the baskets, if the release is the same" (
@@ -136,5 +142,14 @@ test "nor does anything that it sends in the baskets, if the release is the same
   waiting = beyond(flight.readings()[0], spells, -1, 290)
   (race, plain) = (race_of(flight, waiting, 2, is_given), race_of(flight, [], 2, is_given))
   if is_given { expect race.course == plain.course }
-  if race.course == plain.course { expect spells_in(race) == spells_in(plain) }
+  if race.course != plain.course { return }
+
+  // If it was frozen at the release, the baskets show since when. That may make a dropout of a wait
+  // that would be too short for one.
+  (track, plain_track) = (track_in(race), track_in(plain))
+  first_wait = Span { from: 0, to: track.fixes[1].time }
+  was_frozen = race.course.release.time + first_wait.to > flight.readings()[1].time
+  expect track.rests == plain_track.rests
+  expect track.dropouts.filter(span => not was_frozen or span != first_wait)
+    == plain_track.dropouts.filter(span => not was_frozen or span != first_wait)
 }

@@ -99,7 +99,8 @@ pub fn Race.new(records: Records, loft: Place? = none) -> Race {
     find_course(uncut, loft)
   }
 
-  entries = uncut.map(entry => entry.until(course.end()))
+  in_time = uncut.map(entry => entry.until(course.end()))
+  entries = in_time.map(entry => entry.on(course))
   if objection(course, logbooks_of(entries)) is some(refusal) { fail refusal }
 
   var notes = misreadings(records.bad_lines, entries)
@@ -158,7 +159,7 @@ fn given_course(time: Int, uncut: [Entry], given_loft: Place?) -> Course {
   if 2 * seen.count(bird => bird.had_moved) > seen.size { fail Refusal.on_the_move }
   release = Reading { time, place: median_place(seen.map(bird => bird.place)) }
 
-  // As in `find_course`, a late position may show where home is, unless that costs others their
+  // As in `course_in_time`, a late position may show where home is, unless that costs others their
   // chart.
   whole = logbooks_of(uncut)
   course = Course.from_release(release, whole, given_loft)
@@ -169,9 +170,20 @@ fn given_course(time: Int, uncut: [Entry], given_loft: Place?) -> Course {
   }
 }
 
+// What a tracker sends at the loft would pass for its habits in the race, which say when it left.
+// So once it's known where home is, the release is found again without those readings.
+fn find_course(uncut: [Entry], given_loft: Place?) -> Course {
+  course = course_in_time(uncut, given_loft)
+  entries = uncut.map(entry => entry.until(course.end()))
+  racing = logbooks_of(entries)
+  if objection(course, racing) is not none { return course }
+  flown = logbooks_of(entries.map(entry => entry.until_home(course)))
+  if flown == racing { course } else { Course.find(flown, course.loft) }
+}
+
 // The loft is found from the whole records, and the release from their positions in the race. That
 // takes two looks if a record runs over, since it's the release that says when the race ends.
-fn find_course(uncut: [Entry], given_loft: Place?) -> Course {
+fn course_in_time(uncut: [Entry], given_loft: Place?) -> Course {
   whole = logbooks_of(uncut)
   rough = Course.find(whole, given_loft)
   end = (earlier_race(whole, rough, given_loft) else rough).end()
@@ -257,9 +269,11 @@ fn misreadings(bad_lines: [BadLine], entries: [Entry]) -> List<Text> {
 }
 
 fn until_frozen(entry: Entry, course: Course, edit notes: List<Text>) -> List<Reading> {
+  release = course.release.time
+  is_home = entry.cleaned.readings.any(it => it.time > release and course.is_home(it.place))
+  if is_home { return entry.cleaned.readings }
   readings = without_last_repeats(entry.cleaned.readings)
   last = readings.last() else return []
-  release = course.release.time
   froze = max(0, last.time - release)
   ended = course.fixes(entry.cleaned.readings)?.last()?.time else 0
   if ended - froze >= shortest_rest {

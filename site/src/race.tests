@@ -72,6 +72,30 @@ test "a silence that began in the baskets is a dropout, however soon after the r
   expect race.birds()[1].track.dropouts == [Span { from: 0, to: 80 }]
 }
 
+test "a freeze that runs on from the baskets is a dropout, and a last fix in them is no freeze" {
+  // B's fixes are 10 seconds later than A's, and it's at the baskets for one after the release.
+  next = each(1200, 2400)
+  flight = List.filled_by(10, minute => 1200 * minute)
+  race = race_of(
+    [
+      logbook("A", List.filled(30, 0) + flight),
+      logbook("B", List.filled(31, 0) + flight.map(meters => next + meters), start: 10),
+    ],
+    loft: north(50_000),
+  )
+
+  expect race.course.release.time == 1800
+  expect race.birds()[0].name == "B"
+  expect race.birds()[0].track.dropouts
+    == if next == 1200 { [] } else { [Span { from: 0, to: 70 }] }
+}
+
+test "a bird that walks over the finish is home, whatever its tracker sends next" {
+  later = each(List<Int>(), [3001, 3001], [3001, 3100], [3001, 5000, 5000])
+  race = race_of([logbook("A", [0, 1000, 2000, 2999, 2999, 3001] + later)], loft: north(3250))
+  expect race.arrival(0) == 270 and race.birds()[0].track.rests == [Span { from: 180, to: 300 }]
+}
+
 fn flight_from(meters: Int) -> List<Int> {
   List.filled_by((12_000 - meters).ceil_div(1000) + 1, i => min(meters + 1000 * i, 12_000))
 }

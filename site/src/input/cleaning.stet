@@ -1,5 +1,6 @@
 // Trackers repeat themselves, freeze and throw out wild positions. This keeps what can be believed.
 import ../rules/runs { find_runs }
+import ../rules/span { Span }
 import ./freezes { without_freezes }
 import ./hops { can_fly, stays_put }
 import ./records { Reading }
@@ -12,14 +13,24 @@ const shortest_hop = 10
 
 pub data Cleaned { readings: List<Reading>, doubted: Int, is_in_two_places: Bool = false }
 
-// Faults are only reported if they came after `start`.
-pub fn clean(readings: [Reading], start: Int = Int.min_value()) -> Cleaned {
+// Stands for a bird's race until it's known when that was.
+pub const any_time = Span { from: Int.min_value(), to: Int.max_value() }
+
+// Faults are only reported if they came after `start`. The bird's `race` is thinned and judged by
+// itself, and the other readings only show what's wild, or was already frozen at the release.
+pub fn clean(readings: [Reading], start: Int = Int.min_value(), race: Span = any_time) -> Cleaned {
   sorted = readings.sorted_by(reading => reading.time)
-  thinned = thin(sorted)
+  began = sorted.partition_point(reading => reading.time < race.from)
+  ended = sorted.partition_point(reading => reading.time <= race.to)
+  (waiting, racing, at_home) =
+    (thin(sorted[..began]), thin(sorted[began..ended]), thin(sorted[ended..]))
+  thinned = waiting + racing + at_home
 
   // In the baskets, a stray would pass for the leap after a freeze, or for a slow cruising speed.
-  settled = last_stop_at_start(thinned)
-  believed = without_strays(thinned[..settled] + without_freezes(thinned[settled..]))
+  settled = last_stop_at_start(racing)
+  judged = if settled > 0 { waiting.size + settled } else { 0 }
+  live = without_freezes(thinned[judged..waiting.size + racing.size], release: race.from)
+  believed = without_strays(thinned[..judged] + live + at_home)
   doubted = after(start, thinned).size - after(start, believed).size
   Cleaned { readings: believed, doubted, is_in_two_places: is_in_two_places(after(start, sorted)) }
 }
@@ -99,6 +110,7 @@ fn without_strays(readings: [Reading]) -> List<Reading> {
   kept.reversed()
 }
 
+// Ways along one line only differ by rounding, which would leave it to the readings in the baskets.
 fn Way.beats(self, other: Way) -> Bool {
-  @size > other.size or (@size == other.size and @meters < other.meters)
+  @size > other.size or (@size == other.size and @meters < other.meters - 0.001)
 }

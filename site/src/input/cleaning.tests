@@ -58,6 +58,12 @@ test "a wild position after a silence is dropped, and not the good ones that fol
   expect clean(before + after) == Cleaned { readings: before + after[1..], doubted: 1 }
 }
 
+test "which of two positions on one line is wild doesn't depend on the way there" {
+  race = each_minute([0, 1200, 2400, 6000, 7200, 8400])
+  strayed = each_minute([each(0..40)], start: -60)
+  expect kept_times(strayed + race)[1..] == kept_times(race)
+}
+
 test "a fix every second is thinned to one in ten, up to the edge of a dropout" {
   times = List.filled_by(24, i => Int(i)) + [200]
   expect kept_times(times.map(time => Reading { time, place: north(time * 20) }))

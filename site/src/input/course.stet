@@ -62,6 +62,15 @@ pub fn Course.finish(self) -> Size {
   ((@meters() - home_meters) / F64(mark_meters)).floor().to_int_clamped(0, 1_000_000)
 }
 
+pub fn Course.is_near_home(self, place: Place) -> Bool {
+  @loft.meters_to(place) <= 2.0 * home_meters
+}
+
+// This goes by the map, as the timing marks do. Most places are too far off to need projecting.
+pub fn Course.is_home(self, place: Place) -> Bool {
+  @is_near_home(place) and @meters() - @project(place).length() >= F64(@finish() * mark_meters)
+}
+
 // A record that starts at the club, and goes on in the truck, would make the club the release.
 pub fn Course.has_ride(self, logbook: Logbook) -> Bool {
   too_far = 2.0 * @meters() + 10_000.0
@@ -124,17 +133,14 @@ pub fn Course.fixes(self, readings: [Reading]) -> List<Fix>? {
   reach = 2.0 * stray_meters + top_speed * F64(first.time - @release.time)
   if first.place.meters_to(@release.place) > reach { return none }
 
-  (meters, finish_meters) = (@meters(), F64(@finish() * mark_meters))
-
   // What came before the lead-in can't be asked, so a tracker that's missing from it was silent.
   opening = if @is_release_given { @release.time - lead_in } else { @release.time }
   last_heard = readings.last_where(reading => reading.time <= @release.time)?.time
   unheard = @release.time - (last_heard else opening)
   var fixes: List<Fix> = [Fix { time: 0, at: @project(@release.place), unheard }]
   for reading in racing {
-    at = @project(reading.place)
-    fixes.push(Fix { time: reading.time - @release.time, at })
-    if meters - at.length() >= finish_meters { break }
+    fixes.push(Fix { time: reading.time - @release.time, at: @project(reading.place) })
+    if @is_home(reading.place) { break }
   }
 
   fixes

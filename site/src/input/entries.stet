@@ -1,13 +1,17 @@
-// A tracker may go on reporting after the race has ended. This keeps that apart from its race.
-import ./cleaning { Cleaned, clean }
+// A tracker may report before the release, once its bird is home, and after the race has ended.
+// This keeps all that apart from its race.
+import ../rules/span { Span }
+import ./cleaning { Cleaned, any_time, clean }
+import ./course { Course }
 import ./records { Logbook, Reading }
 
-// One bird's record. `whole` is what can be believed of all of it, and `cleaned` of the part that's
-// left if it `is_cut`.
+// One bird's record. `whole` is what can be believed of all of it, and `cleaned` of the part up to
+// `end`, which is less if it `is_cut`.
 pub type Entry {
   pub readonly name: Str,
   sent: [Reading],
   start: Int,
+  end: Int = Int.max_value(),
   pub readonly whole: List<Reading>,
   pub readonly cleaned: Cleaned,
   pub readonly is_cut: Bool,
@@ -26,7 +30,40 @@ pub fn Entry.runs_past(self, end: Int) -> Bool { @sent.any(reading => reading.ti
 pub fn Entry.until(self, end: Int) -> Entry {
   if not @runs_past(end) { return self }
   in_time = @sent.filter(reading => reading.time <= end)
-  Entry { ..self, cleaned: clean(in_time, start: @start), is_cut: true }
+  Entry { ..self, end, cleaned: clean(in_time, start: @start), is_cut: true }
+}
+
+// Only the course says which readings are the bird's race, and its freezes are judged by those.
+pub fn Entry.on(self, course: Course) -> Entry {
+  race = Span { from: course.release.time, to: @got_home(course) else @end }
+  Entry { ..self, cleaned: @cleaned_for(race) }
+}
+
+// Leaves out what came once the bird was home, which only shows what was wild before.
+pub fn Entry.until_home(self, course: Course) -> Entry {
+  home = @got_home(course) else return self
+  var cleaned = @cleaned_for(Span { ..any_time, to: home })
+  cleaned.readings.retain(reading => reading.time <= home)
+  Entry { ..self, cleaned }
+}
+
+fn Entry.cleaned_for(self, race: Span) -> Cleaned {
+  if @sent.all(reading => race.has(reading.time)) { return @cleaned }
+  clean(@sent.filter(reading => reading.time <= @end), start: @start, race: race)
+}
+
+// Returns the time of its first position at home. That may have been thinned out, or taken for
+// frozen, so it's enough that one beside it is believed.
+fn Entry.got_home(self, course: Course) -> Int? {
+  believed = @cleaned.readings[..]
+  at_home = @sent.filter(it => course.release.time < it.time <= @end and course.is_home(it.place))
+  at_home
+    .sorted_by(it => it.time)
+    .first_where(reading => {
+      next = believed.partition_point(it => it.time < reading.time)
+      (believed[next..].first() is some(after) and course.is_home(after.place))
+        or (believed[..next].last() is some(before) and course.is_near_home(before.place))
+    })?.time
 }
 
 // Returns the cleaned records that have a reading.

@@ -48,14 +48,17 @@ fn median(speeds: [F64]) -> F64? { speeds.sorted().get((speeds.size - 1) / 2) }
 // No bird is taken to have flown faster than this, in meters a second.
 pub fn Habits.leap_speed(self) -> F64 { min(1.5 * @cruising_speed, top_speed) }
 
-// Of each freeze, only the first reading is kept, so the rest of it becomes a dropout.
-pub fn without_freezes(readings: [Reading]) -> List<Reading> {
-  habits = Habits(readings)
-  repeats = runs_of(readings, is_repeat)
-  kept = without_ends(readings, repeats.filter_map(hops => stale_part(readings, hops, habits)))
+// Of each freeze, only the first reading is kept, so the rest of it becomes a dropout. One may
+// begin before the `release`, but it's judged by the readings from then on.
+pub fn without_freezes(readings: [Reading], release: Int = Int.min_value()) -> List<Reading> {
+  habits = Habits(since(release, readings))
+  repeats = runs_of(readings, is_repeat).filter(hops => readings[hops.end].time > release)
+  kept =
+    without_ends(readings, repeats.filter_map(hops => stale_part(readings, hops, habits, release)))
 
   // Only now, since a tracker may freeze at the end of a real rest.
-  without_ends(kept, runs_of(kept, stays_put).filter(hops => is_disproved(kept, hops, habits)))
+  stops = runs_of(kept, stays_put).filter(hops => kept[hops.end].time > release)
+  without_ends(kept, stops.filter(hops => is_disproved(kept, hops, habits, release)))
 }
 
 // If a record ends in repeats, nothing shows whether the bird flew on. At the loft that's no fault,
@@ -67,10 +70,10 @@ pub fn without_last_repeats(readings: [Reading]) -> List<Reading> {
 
 // A repeated position is suspect in itself, so it's doubted for as long as the bird could have been
 // flying on.
-fn stale_part(readings: [Reading], hops: Run, habits: Habits) -> Run? {
-  (first, last) = (readings[hops.start], readings[hops.end])
+fn stale_part(readings: [Reading], hops: Run, habits: Habits, release: Int) -> Run? {
+  (stop, last) = (since(release, readings[hops.start..hops.end + 1]), readings[hops.end])
   next = try readings.get(hops.end + 1)
-  if speed(last, next) > habits.leap_speed() or flew_on(first, next, habits) { return hops }
+  if speed(last, next) > habits.leap_speed() or flew_on(stop, next, habits) { return hops }
   if next.time - last.time <= habits.patience or stays_put(last, next) { return none }
 
   // If it's next heard from sitting somewhere else, as at the loft, it may have lost the time
@@ -87,17 +90,22 @@ fn stale_part(readings: [Reading], hops: Run, habits: Habits) -> Run? {
 
 // A stop that scatters like a live tracker's takes more to disprove, and one wild position won't
 // do.
-fn is_disproved(readings: [Reading], hops: Run, habits: Habits) -> Bool {
-  (first, last) = (readings[hops.start], readings[hops.end])
+fn is_disproved(readings: [Reading], hops: Run, habits: Habits, release: Int) -> Bool {
+  (stop, last) = (since(release, readings[hops.start..hops.end + 1]), readings[hops.end])
   following = readings[hops.end + 1..].first_items(3)
   by_distance = following.sorted_by(it => last.place.meters_to(it.place))
   onward = by_distance.get((following.size - 1) / 2) else return false
   not can_fly(last, onward)
-    or (speed(last, onward) > habits.leap_speed() and flew_on(first, onward, habits))
+    or (speed(last, onward) > habits.leap_speed() and flew_on(stop, onward, habits))
 }
 
-fn flew_on(from: Reading, to: Reading, habits: Habits) -> Bool {
-  speed(from, to) >= flying_on_share * habits.cruising_speed
+// A stop may have just one reading in the race. Any takeoff from there would pass for flying on.
+fn flew_on(stop: [Reading], to: Reading, habits: Habits) -> Bool {
+  stop.size >= 2 and speed(stop[0], to) >= flying_on_share * habits.cruising_speed
+}
+
+fn since(time: Int, readings: [Reading]) -> [Reading] {
+  readings[readings.partition_point(reading => reading.time < time)..]
 }
 
 fn is_repeat(from: Reading, to: Reading) -> Bool {
