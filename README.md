@@ -46,6 +46,10 @@ These hold for all of the rules:
 - Proved: what it loses to resting or wandering is its own time less the [pacemakers'](#what-the-words-mean-here), and slower flying is what's left. A bird that leads all the way loses nothing (`Standings.loss`).
 - Only tested: the speeds, the sentence that says where it lost most, and how much is said to have gone in silence.
 
+**No bird is said to have kept pace, or closed in, just because the record of one ahead of it ends.**
+- Proved: a record *ends ahead* just if it meets the condition under [A record that ends ahead](#a-record-that-ends-ahead) (`Standings.ends_ahead`). A bird's account lists just those whose next 100 m it flew between the cursors, and if there's one, it isn't said to have kept pace or closed in (`account_for`, `Account.verdict`).
+- Only tested: the note, and showing the warning (site/src/lost_leader.tests, site/src/any_dead_tracker.tests).
+
 **A tracker dropout is never called a rest.**
 - This is proved for a tracker that goes silent, and only tested for one that freezes and repeats its last position.
 - Proved: the dropouts are exactly the waits that are over [the tracker's limit](#what-the-words-mean-here). The rests are exactly the stops of a minute or more in which it kept reporting, with the time between those that are joined. No rest overlaps a dropout (`Track`).
@@ -110,6 +114,15 @@ The brief leaves these open.
 | Dropout | A wait of over 1.5 times the tracker's median one in the race, with that limit kept between 1 and 6 minutes. The three kinds have to add up, so time lost in one goes under slower flying, and the page says how much that is. |
 | Wild position | One that's set aside so that the rest could be flown at 55 m/s. As few go as possible, so a wrong position that a pigeon could have flown to and from is believed. |
 | Frozen tracker | One that repeats a position while the bird flies on. That's a dropout too. See [Noticing a frozen tracker](#noticing-a-frozen-tracker). |
+
+## A record that ends ahead
+
+Beyond the end of the leader's record, the gaps are to the next bird, so they shrink. Nobody knows what the leader did, and the figures stand. **If a record ends short of home, and the first bird to get further reached that distance over a minute after the record ended, a note gives the record's bird and distance.** It says that gaps shrink there only because the record ends. While the cursors take in the 100 m beyond, the lost time of any bird that flew them says so too, and never that it kept pace or closed in.
+
+Its limits:
+- A record's distance is the last 100 m that it reached, and it ends at the last position that the chart keeps. So a tracker that repeats itself to the end counts as ending where the repeats began.
+- There's no warning for a minute or less, or if the leader was still seen when the next bird came by, or if no bird got further.
+- The team's table has the same figures, with no warning but the note.
 
 ## Joining rests
 

@@ -1,7 +1,11 @@
 // What the page says about one bird between the cursors.
 import ./rules/ledger { Cause, Ledger }
 import ./rules/standings { Standings, Stretch, negligible_seconds }
-import ./rules/bird { mark_meters }
+import ./rules/bird { Bird, mark_meters }
+import ./words { km }
+
+const closed_in = "It closed in on the leader here."
+const kept_pace = "It kept pace with the leader here."
 
 pub data Account {
   stretch: Stretch,
@@ -14,6 +18,8 @@ pub data Account {
   silent: Int,
   lost_in_silence: Int,
   leader_silent: Int,
+  // The birds whose records end ahead on this stretch, so that its gap shrinks.
+  ended_ahead: List<Size>,
 }
 
 // Returns none if the bird's record ends before the stretch begins.
@@ -31,6 +37,15 @@ pub fn account_for(standings: Standings, bird: Size, wanted: Stretch) -> Account
       and account.gap_after == standings.gap(bird, account.stretch.to)
   }
 
+  // It's warned of each record that ends ahead, just if it flew the 100 m beyond on this stretch.
+  claim if result is some(account) {
+    every other in 0..standings.birds.size {
+      end = standings.birds[other].passes.size - 1
+      account.ended_ahead.has(other)
+        == (account.stretch.from <= end < account.stretch.to and standings.ends_ahead(other))
+    }
+  }
+
   stretch = try standings.covered(bird, wanted)
   span = standings.time_on(bird, stretch)
   Account {
@@ -46,13 +61,22 @@ pub fn account_for(standings: Standings, bird: Size, wanted: Stretch) -> Account
     silent: standings.birds[bird].track.silent_seconds(span),
     lost_in_silence: standings.lost_in_silence(bird, stretch),
     leader_silent: standings.leader_silent_seconds(stretch),
+    ended_ahead: List.filled_by(standings.birds.size, other => Size(other)).filter(other => {
+      stretch.from <= standings.birds[other].last_mark() < stretch.to
+        and standings.ends_ahead(other)
+    }),
   }
 }
 
 pub fn Account.verdict(self) -> Str {
+  claim if not @ended_ahead.is_empty() { result != kept_pace and result != closed_in }
+
   if @stretch.from == @stretch.to { return "Move the cursors apart to measure a stretch." }
-  if @loss.total() < -negligible_seconds { return "It closed in on the leader here." }
-  if @loss.total() <= negligible_seconds { return "It kept pace with the leader here." }
+  if @loss.total() <= negligible_seconds {
+    if not @ended_ahead.is_empty() { return "Nobody knows how it did against the leader here." }
+    return if @loss.total() < -negligible_seconds { closed_in } else { kept_pace }
+  }
+
   cause = Cause.all.max_by(it => @loss.due_to(it)) else panic("there are three causes")
   match cause {
     :resting => "It lost most on the ground."
@@ -61,6 +85,10 @@ pub fn Account.verdict(self) -> Str {
       "Much of that went while its tracker was silent."
     :slower => "It lost most by plain slower flying."
   }
+}
+
+pub fn ending_warning(bird: Bird) -> Text {
+  "{bird.name}'s record ends at {km(bird.last_mark())} km. Gaps shrink there only because the record ends."
 }
 
 fn speed_over(stretch: Stretch, seconds: Int) -> Int? {

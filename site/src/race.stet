@@ -1,4 +1,5 @@
 // Everything that the page knows about a race, worked out once from its records.
+import ./account { ending_warning }
 import ./input/course { Course, longest_race, most_days, sat_on, shortest_course }
 import ./input/entries { Entry, logbooks_of }
 import ./input/freezes { without_last_repeats }
@@ -109,13 +110,13 @@ pub fn Race.new(records: Records, loft: Place? = none) -> Race {
   if birds.is_empty() and course.is_release_given { fail Refusal.nobody_follows }
   duration = birds.map(bird => bird.track.span().to).max() else fail Refusal.no_fixes
 
-  // The list scrolls, so what puts the whole race in doubt goes first.
-  notes = doubts(logbooks_of(uncut), course, birds, loft is not none) + notes
-
   flocking = Flocking(birds, duration)
   meetings = find_meetings(birds, flocking.eras)
   circling = birds.map(bird => find_circling(bird.track))
   standings = Standings(birds)
+
+  // The list scrolls, so what puts the whole race in doubt goes first.
+  notes = doubts(logbooks_of(uncut), course, standings, loft is not none) + notes
   Race { course, finish: course.finish(), duration, standings, flocking, meetings, circling, notes }
 }
 
@@ -222,7 +223,13 @@ fn objection(course: Course, logbooks: [Logbook]) -> Refusal? {
   none
 }
 
-fn doubts(logbooks: [Logbook], course: Course, birds: [Bird], is_loft_given: Bool) -> List<Text> {
+fn doubts(
+  logbooks: [Logbook],
+  course: Course,
+  standings: Standings,
+  is_loft_given: Bool,
+) -> List<Text> {
+  birds = standings.birds[..]
   var notes = List<Text>()
   if not is_loft_given and course.has_rival_loft(logbooks) {
     notes.push(
@@ -240,6 +247,10 @@ fn doubts(logbooks: [Logbook], course: Course, birds: [Bird], is_loft_given: Boo
     notes.push(
       "Most of these birds sat still after {clock(course.release.time, 0)}. If they were released later, {advice}."
     )
+  }
+
+  for i, bird in birds {
+    if standings.ends_ahead(i) { notes.push(ending_warning(bird)) }
   }
 
   notes

@@ -6,6 +6,9 @@ import ./span { Span, count_covered }
 // Birds in one flock differ by a few seconds, which means nothing.
 pub const negligible_seconds = 15
 
+// A record that ends no longer than this before the next bird comes by needs no warning.
+const unwatched_seconds = 60
+
 // The part of the course between two marks.
 pub data Stretch { from: Size, to: Size } where from <= to
 
@@ -104,6 +107,22 @@ pub fn Standings.covered(self, bird: Size, stretch: Stretch) -> Stretch? {
   last = @birds[bird].last_mark()
   if stretch.to <= last { return stretch }
   if stretch.from < last { Stretch { from: stretch.from, to: last } } else { none }
+}
+
+// Whether a bird's record ends so far ahead of the next to go on that the gaps shrink there.
+pub fn Standings.ends_ahead(self, bird: Size) -> Bool {
+  require bird < @birds.size
+
+  // Some bird got further, and the first to do so only came by over a minute after the record
+  // ended.
+  spec end = @birds[bird].passes.size - 1
+  claim result
+    == (end + 1 < @leads.size
+      and @birds[@leads[end + 1].bird].passes[end] > @birds[bird].track.span().to + 60)
+
+  mark = @birds[bird].last_mark()
+  next = @leads.get(mark + 1) else return false
+  @birds[next.bird].passes[mark] - @birds[bird].track.span().to > unwatched_seconds
 }
 
 // Returns the part of a bird's slower flying that falls in its dropouts.

@@ -1,5 +1,5 @@
 // The chosen bird's lost time between the cursors.
-import ../account { Account, account_for }
+import ../account { Account, account_for, ending_warning }
 import ../cursors
 import ../rules/ledger { Cause, Ledger }
 import ../state
@@ -16,6 +16,9 @@ pub view Breakdown() {
     </hgroup>
     if account_for(state.race.standings, state.chosen, cursors.stretch) is some(account) {
       <Figures account={account}/>
+      for other in account.ended_ahead {
+        <p class="caveat">{ending_warning(state.race.birds()[other])}</p>
+      }
       <Silences account={account}/>
     }
     if bird.last_mark() < cursors.stretch.to {
