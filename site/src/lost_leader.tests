@@ -2,7 +2,7 @@
 import test_tabs { BrowserTab, css }
 import ./hand_race { choose_bird, set_cursors }
 import ./ride_race { notes, row }
-import ./roof_race { Waypoint, causes, loft, open_rows, path, stopping, straight }
+import ./roof_race { Waypoint, causes, loft, open_rows, path, stopping, straight, verdict }
 
 with test_tabs
 
@@ -14,8 +14,6 @@ fn open_with(dozy: [Waypoint], more: Str = "") -> BrowserTab {
 }
 
 fn is_warned(tab: BrowserTab) -> Bool { tab.texts(css(".breakdown .caveat")).has(warning) }
-
-fn verdict(tab: BrowserTab) -> Text { tab.texts(css(".verdict"))[0] }
 
 test "a slow bird hasn't kept pace, just because the leader's record ends" {
   tab = open_with(stopping)

@@ -39,3 +39,5 @@ pub fn diary_of(tab: BrowserTab, name: Str) -> List<Text> {
 
 // The chosen bird's resting, wandering and slower flying.
 pub fn causes(tab: BrowserTab) -> List<Text> { tab.texts(css(".causes strong")) }
+
+pub fn verdict(tab: BrowserTab) -> Text { tab.texts(css(".verdict"))[0] }
