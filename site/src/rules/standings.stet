@@ -127,6 +127,11 @@ pub fn Standings.ends_ahead(self, bird: Size) -> Bool {
 
 // Returns the part of a bird's slower flying that falls in its dropouts.
 pub fn Standings.lost_in_silence(self, bird: Size, stretch: Stretch) -> Int {
+  require bird < @birds.size and stretch.to < @birds[bird].passes.size
+
+  // A bird that leads all the way loses nothing to silence.
+  claim if every mark in stretch.from..=stretch.to { @leads[mark].bird == bird } { result == 0 }
+
   span = @time_on(bird, stretch)
   @birds[bird].track.dropouts.sum(dropout => {
     from = @birds[bird].mark_at(dropout.from).clamp(stretch.from, stretch.to)
