@@ -44,7 +44,11 @@ These hold for all of the rules:
 - Proved: a bird's time at each 100 m is when it first got that far, to the nearest second (`Bird.new`). Its gap there is the time since the first bird did. So no gap is negative, and every gap is 0 at the release (`Standings`).
 - Proved: a bird's resting is the time in its rests. Its wandering is the share of its recorded flight that brought it no nearer home than it had been, to within a second. No second counts twice (`Track.spent`).
 - Proved: what it loses to resting or wandering is its own time less the [pacemakers'](#what-the-words-mean-here), and slower flying is what's left. A bird that leads all the way loses nothing (`Standings.loss`).
-- Only tested: the speeds, the sentence that says where it lost most, and how much is said to have gone in silence.
+- Only tested: the speeds, and the sentence that says where it lost most.
+
+**A bird that leads all the way loses nothing to silence.**
+- Proved: between any two cursors, if it's the leader at every 100 m (`Standings.lost_in_silence`). Of birds that are level, only the one that's listed first is the leader.
+- Only tested: the figure for any other bird, as under [What a silence accounts for](#what-a-silence-accounts-for) (site/src/shared_silence.tests, site/src/any_night.tests).
 
 **No bird is said to have kept pace, or closed in, just because the record of one ahead of it ends.**
 - Proved: a record *ends ahead* just if it meets the condition under [A record that ends ahead](#a-record-that-ends-ahead) (`Standings.ends_ahead`). A bird's account lists just those whose next 100 m it flew between the cursors, and if there's one, it isn't said to have kept pace or closed in (`account_for`, `Account.verdict`).
@@ -111,7 +115,7 @@ The brief leaves these open.
 | Reunion | A meeting in which some birds on different sides have shared a flock before. |
 | Rest | A minute or more of regular fixes that stay put, each within 40 m of the last, plus 15 m a minute. That's no wider for a tracker that scatters heavily, so with over 20 m of scatter, some of a rest can go under wandering and slower flying. Rests that are close together are [joined](#joining-rests). |
 | Wandering | The share of recorded flight, outside its rests, that brought a bird no nearer home than it had been. That includes circling. |
-| Dropout | A wait of over 1.5 times the tracker's median one in the race, with that limit kept between 1 and 6 minutes. The three kinds have to add up, so time lost in one goes under slower flying, and the page says how much that is. |
+| Dropout | A wait of over 1.5 times the tracker's median one in the race, with that limit kept between 1 and 6 minutes. The three kinds have to add up, so time lost in one goes under slower flying, and the page says [how much that is](#what-a-silence-accounts-for). |
 | Wild position | One that's set aside so that the rest could be flown at 55 m/s. As few go as possible, so a wrong position that a pigeon could have flown to and from is believed. |
 | Frozen tracker | One that repeats a position while the bird flies on. That's a dropout too. See [Noticing a frozen tracker](#noticing-a-frozen-tracker). |
 
@@ -123,6 +127,16 @@ Its limits:
 - A record's distance is the last 100 m that it reached, and it ends at the last position that the chart keeps. So a tracker that repeats itself to the end counts as ending where the repeats began.
 - There's no warning for a minute or less, or if the leader was still seen when the next bird came by, or if no bird got further.
 - The team's table has the same figures, with no warning but the note.
+
+## What a silence accounts for
+
+**A silence is counted against the leader's.** Between the cursors, it accounts for the bird's slower flying from just before each of its dropouts to just after. If that's a loss, what it won back in all where only the leader was silent is taken off, but not past 0:00. The sentence on where it lost most goes by that figure.
+
+Its limits:
+- It goes by whole lengths of 100 m, so a few seconds of plain slower flying count with each silence.
+- The leader is the pacemaker, and is silent after its record ends too. So what a bird wins back there is taken off as well.
+- Birds that sleep at different distances only cancel out if the cursors take in both.
+- Time that's won back elsewhere by faster flying isn't taken off, so the figure can be more than all of the slower flying.
 
 ## Joining rests
 

@@ -20,7 +20,7 @@ fn accounts_for(tab: BrowserTab) -> Text {
 
 test "a silence that the leader had too costs nothing" {
   tab = open_with(path("Dozy", [(0, 0), (10, 10_000)]) + path("Dozy", [(30, 10_000), (50, 20_000)]))
-  expect causes(tab) == ["0:00", "0:00", "+9:47"] and accounts_for(tab) == "+0:04"
+  expect causes(tab) == ["0:00", "0:00", "+9:47"] and accounts_for(tab) == "+0:05"
   expect verdict(tab) == "It lost most by plain slower flying."
   choose_bird(tab, "Ace")
   expect causes(tab) == ["0:00", "0:00", "0:00"] and accounts_for(tab) == "0:00"
@@ -31,6 +31,6 @@ test "nor does it if the leader was further on, once the cursors take in both" {
   expect causes(tab) == ["0:00", "0:00", "+19:47"] and accounts_for(tab) == "+0:11"
   expect verdict(tab) == "It lost most by plain slower flying."
   set_cursors(tab, 0, 100)
-  expect accounts_for(tab) == "+20:06"
+  expect accounts_for(tab) == "+20:05"
   expect verdict(tab) == "Much of that went while its tracker was silent."
 }

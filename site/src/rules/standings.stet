@@ -1,6 +1,7 @@
 // Who leads at each mark, how far behind the others are, and why.
 import ./bird { Bird }
 import ./ledger { Ledger }
+import ./runs { find_runs }
 import ./span { Span, count_covered }
 
 // Birds in one flock differ by a few seconds, which means nothing.
@@ -125,18 +126,37 @@ pub fn Standings.ends_ahead(self, bird: Size) -> Bool {
   @birds[next.bird].passes[mark] - @birds[bird].track.span().to > unwatched_seconds
 }
 
-// Returns the part of a bird's slower flying that falls in its dropouts.
+// Returns a bird's slower flying from the mark before each of its dropouts to the mark after. A
+// loss is less by what it won back where only the leader was silent.
 pub fn Standings.lost_in_silence(self, bird: Size, stretch: Stretch) -> Int {
   require bird < @birds.size and stretch.to < @birds[bird].passes.size
 
   // A bird that leads all the way loses nothing to silence.
   claim if every mark in stretch.from..=stretch.to { @leads[mark].bird == bird } { result == 0 }
 
-  span = @time_on(bird, stretch)
-  @birds[bird].track.dropouts.sum(dropout => {
-    from = @birds[bird].mark_at(dropout.from).clamp(stretch.from, stretch.to)
-    to = @birds[bird].mark_at(dropout.to).clamp(stretch.from, stretch.to)
-    dropout.overlap(span) - (@leads[to].spent.flying - @leads[from].spent.flying)
+  flown = @birds[bird]
+  var is_silent = List.filled(stretch.to - stretch.from, false)
+  for dropout in flown.track.dropouts {
+    (before, after) = (flown.mark_at(dropout.from), flown.mark_at(dropout.to - 1) + 1)
+    for mark in max(before, stretch.from)..min(after, stretch.to) {
+      is_silent[mark - stretch.from] = true
+    }
+  }
+
+  lost = @slower_flying(bird, stretch, is_silent)
+  if lost <= 0 { return lost }
+  only_leader_is = List.filled_by(is_silent.size, i => {
+    not is_silent[i] and @leads[stretch.from + i + 1].silent > @leads[stretch.from + i].silent
+  })
+
+  won_back = max(0, -@slower_flying(bird, stretch, only_leader_is))
+  max(0, lost - won_back)
+}
+
+// `counts` has a flag for each 100 m of the stretch.
+fn Standings.slower_flying(self, bird: Size, stretch: Stretch, counts: [Bool]) -> Int {
+  find_runs(counts).sum(run => {
+    @loss(bird, Stretch { from: stretch.from + run.start, to: stretch.from + run.end }).flying
   })
 }
 

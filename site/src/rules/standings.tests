@@ -60,6 +60,27 @@ test "a leader's dropout is reported, and isn't a rest either" {
   expect standings.loss(1, Stretch { from: 0, to: 40 }) == Ledger { flying: 500 }
 }
 
+// The leader is silent for 100 seconds at 2 km, and goes on meanwhile at `leader_speed`.
+fn silence_behind(leader_speed: Int, legs: [Leg]) -> Int {
+  leader = flight([:fly(100, 20, 0), :silence(100, leader_speed), :fly(400, 20, 0)])
+  follower = flight([Leg.sit(300), :fly(300, 20, 0)] + legs + [Leg.fly(100, 20, 0)])
+  standings_of([leader, follower]).lost_in_silence(1, Stretch { from: 0, to: 100 })
+}
+
+test "what's won back in the leader's silence comes off a loss in silence, but not past 0" {
+  expect silence_behind(0, [:silence(250, 0), :fly(100, 20, 0)]) == 150
+  expect silence_behind(0, [:silence(70, 0), :fly(100, 20, 0)]) == 0
+}
+
+test "nothing is taken off a gain, or added for a loss where only the leader was silent" {
+  expect silence_behind(0, [:silence(80, 25)]) == -20
+  expect silence_behind(25, [:silence(250, 0), :fly(100, 20, 0)]) == 250
+}
+
+test "two dropouts in one 100 m count it once" {
+  expect silence_behind(20, [:silence(70, 0), :sit(10), :silence(70, 0), :fly(100, 20, 0)]) == 150
+}
+
 test "a stretch is cut short where a record ends" {
   standings = against_steady_leader([:fly(100, 20, 0)])
   expect standings.covered(1, Stretch { from: 5, to: 90 }) == Stretch { from: 5, to: 20 }
