@@ -41,3 +41,13 @@ pub fn diary_of(tab: BrowserTab, name: Str) -> List<Text> {
 pub fn causes(tab: BrowserTab) -> List<Text> { tab.texts(css(".causes strong")) }
 
 pub fn verdict(tab: BrowserTab) -> Text { tab.texts(css(".verdict"))[0] }
+
+// The path of `stopping`, reported on the half minutes and at both ends.
+pub fn half_minutes(name: Str) -> Text {
+  between = List.filled_by(40, minute => {
+    north = min(1000 * minute + 500, 10_000) + max(0, 1000 * (minute - 30) + 500)
+    row(name, minute, north).replace(":00,", ":30,")
+  })
+
+  row(name, 0, 0) + between.join("") + row(name, 40, 20_000)
+}
