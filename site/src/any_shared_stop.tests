@@ -1,0 +1,83 @@
+// Generates birds whose trackers each report at their own pace and on their own beat. It's known
+// when the birds really land and leave, and so when they part and meet.
+import ./input/northward { north }
+import ./input/records { Logbook, Reading, Records }
+import ./race { Race }
+import ./strays { Pace }
+
+type Beat = Int where 0 <= it < 120
+data Tracker { pace: Pace, beat: Beat }
+
+// In meters a second.
+type Speed = Int where 12 <= it <= 30
+
+// `flown` gives the meters that a bird has flown by some time. It never repeats a position.
+fn Tracker.readings(self, until: Int, flown: fn(Int) -> Int) -> List<Reading> {
+  List.filled_by(until / @pace.seconds + 1, fix => {
+    time = fix * @pace.seconds - @beat % @pace.seconds
+    Reading { time, place: north(flown(max(0, time))).moved(3.0, F64(fix % 2 * 180 + 90)) }
+  })
+}
+
+// Each bird is named by its number, and none gets home.
+fn race_of(team: [List<Reading>]) -> Race {
+  logbooks = List.filled_by(team.size, i => Logbook { name: "{i}", readings: team[i] })
+  Race(Records { logbooks, release: 0 }, loft: north(200_000))
+}
+
+// The meetings that have these two birds on different sides.
+fn between(race: Race, one: Int, other: Int) -> List<(Int, Text)> {
+  race.meetings.filter_map(meeting => {
+    sides = [one, other].filter_map(number => {
+      meeting.parties.find_where(party => party.any(bird => race.birds()[bird].name == "{number}"))
+    })
+
+    if sides.size == 2 and sides[0] != sides[1] {
+      (meeting.time, meeting.change.name)
+    } else {
+      none
+    }
+  })
+}
+
+type Team = List<Tracker> where 2 <= it.size <= 5
+
+// The birds fly for 10 minutes, sit for 15, fly for 10, sit for 15, and fly for 10.
+fn two_stops(time: Int) -> Int {
+  time - (time - 600).clamp(0, 900) - (time - 2100).clamp(0, 900)
+}
+
+type Second = Int where 300 <= it <= 3300
+type Seconds = Int where 1 <= it <= 240
+type Gaps = List<(Second, Seconds)> where it.size <= 2
+
+test "birds that land and leave together part only from one that flies on" (
+  team: Team,
+  flier: Tracker?,
+  speed: Speed,
+) {
+  set_time_limit(120s)
+  var records = team.map(tracker => tracker.readings(3600, time => speed * two_stops(time)))
+  if flier is some(tracker) { records.push(tracker.readings(3600, time => speed * time)) }
+  race = race_of(records)
+  for other in 0..team.size {
+    for one in 0..other { expect between(race, one, other).is_empty() }
+    if flier is none { continue }
+    found = between(race, other, team.size)
+    expect found.map(it => it.1) == ["split"] and (found[0].0 - 600).abs() <= 120
+  }
+}
+
+test "nor does a dropout part them, or a record that ends once they've landed" (
+  team: Team,
+  speed: Speed,
+  gaps: Gaps,
+  end: Second?,
+) {
+  set_time_limit(120s)
+  var records = team.map(tracker => tracker.readings(3600, time => speed * two_stops(time)))
+  records[0].retain(it => not gaps.any(((from, seconds)) => from <= it.time < from + seconds))
+  last = records[0].find_where(it => it.time >= (end else 3600) and not (1500 < it.time < 2100))
+  if last is some(i) and records[0][i].time >= 600 { records[0].truncate(i + 1) }
+  expect race_of(records).meetings.is_empty()
+}
