@@ -1,6 +1,6 @@
 // Birds that share a roof, whether or not their trackers report in step.
 import test_tabs { BrowserTab, css }
-import ./roof_race { diary_of, half_minutes, open_rows, path, stopping, straight }
+import ./roof_race { Waypoint, diary_of, half_minutes, open_rows, path, stopping, straight }
 
 with test_tabs
 
@@ -26,4 +26,29 @@ test "they still part from a bird that flies on" {
   expect meetings_of(tab, "Dozy") == ["08h10 parted from Ace"]
   expect meetings_of(tab, "Tardy") == ["08h10 parted from Ace"]
   expect markers(tab) == [1, 0, 0]
+}
+
+const early: List<Waypoint> = [(0, 0), (10, 10_000), (15, 10_000), (25, 20_000)]
+
+test "birds that land together part once, when the first leaves" {
+  tab = open_rows(path("Ace", early) + each(path("Dozy", stopping), half_minutes("Dozy")))
+  expect meetings_of(tab, "Ace") == ["08h15 parted from Dozy"]
+  expect meetings_of(tab, "Dozy") == ["08h15 parted from Ace"]
+  expect markers(tab) == [1, 0, 0]
+}
+
+test "birds that parted on the way are reunited as they leave together" {
+  dozy = path("Dozy", [(0, 0), (5, 5000), (15, 10_000)] + stopping[2..])
+  tab = open_rows(path("Ace", stopping) + dozy)
+  expect meetings_of(tab, "Ace") == ["08h05 parted from Dozy", "08h30 was reunited with Dozy"]
+  expect meetings_of(tab, "Dozy") == ["08h05 parted from Ace", "08h30 was reunited with Ace"]
+  expect markers(tab) == [1, 1, 0]
+}
+
+test "if they never shared a flock, that's their first meeting" {
+  dozy = path("Dozy", [(0, 0), (12, 9600), (13, 10_000)] + stopping[2..])
+  tab = open_rows(path("Ace", stopping) + dozy)
+  expect meetings_of(tab, "Ace") == ["08h30 fell in with Dozy"]
+  expect meetings_of(tab, "Dozy") == ["08h30 fell in with Ace"]
+  expect markers(tab) == [0, 0, 1]
 }
