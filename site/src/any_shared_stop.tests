@@ -81,3 +81,43 @@ test "nor does a dropout part them, or a record that ends once they've landed" (
   if last is some(i) and records[0][i].time >= 600 { records[0].truncate(i + 1) }
   expect race_of(records).meetings.is_empty()
 }
+
+type Turn = Int where 0 <= it <= 2
+
+// It comes to the roof with the birds of the same turn, and goes with those of the same turn. The
+// turns are 7 minutes apart. A latecomer lost its time at the release, or else on the way.
+data Visitor { tracker: Tracker, comes: Turn, goes: Turn }
+type Visitors = List<Visitor> where 2 <= it.size <= 5
+
+fn Visitor.lands(self) -> Int { 1200 + 420 * @comes }
+
+fn Visitor.leaves(self) -> Int { 2700 + 420 * @goes }
+
+// How many seconds of flying at full speed it has done. They all set off in one flock if `had_met`.
+fn Visitor.flown(self, time: Int, had_met: Bool) -> Int {
+  parted = if had_met { 300 } else { 0 }
+  if time <= parted { return time }
+  if time >= @lands() { return 1200 + max(0, time - @leaves()) }
+  parted + (time - parted) * (1200 - parted) / (@lands() - parted)
+}
+
+test "birds part or meet once on a roof, just if they didn't both come and go together" (
+  visitors: Visitors,
+  had_met: Bool,
+) {
+  set_time_limit(120s)
+  race =
+    race_of(visitors.map(it => it.tracker.readings(4200, time => 25 * it.flown(time, had_met))))
+
+  for j, other in visitors {
+    for i, one in visitors[..j] {
+      found = between(race, i, j).filter(it => it.0 > 900)
+      (came_together, go_together) = (one.comes == other.comes, one.goes == other.goes)
+      expect found.size == if came_together == go_together { 0 } else { 1 }
+      (time, change) = found.first() else continue
+      expect (time - min(one.leaves(), other.leaves())).abs() <= 135
+      expect (change == "split") == came_together
+      if go_together and (had_met or visitors.size == 2) { expect (change == "reunion") == had_met }
+    }
+  }
+}
