@@ -1,0 +1,73 @@
+// Where and when a bird came down and took off, as far as its record tells. A dropout is never a
+// rest, but it can hide either end of one.
+import ./joining { break_meters }
+import ./point { Point }
+import ./span { Span }
+import ./track { Track }
+
+// A landing or a takeoff. It's at one end of a rest, unless a dropout leaves a range of times.
+pub data Edge { earliest: Int, latest: Int, at: Point }
+
+pub fn Edge.is_close_to(self, other: Edge, seconds: Int) -> Bool {
+  @earliest - other.latest <= seconds
+    and other.earliest - @latest <= seconds
+    and @at.distance_to(other.at) <= break_meters
+}
+
+// A rest, with the dropouts at that spot and any rests that those part it from. Where a tracker
+// went silent or was heard again, the bird may have come down too, so that's a stay with no rest.
+pub data Stay { landing: Edge, takeoff: Edge }
+
+pub fn Stay.has_rest(self) -> Bool { @landing.latest < @takeoff.earliest }
+
+// They're in order.
+pub fn find_stays(track: Track) -> List<Stay> {
+  end = track.span().to
+  var pieces = track.rests.map(rest => stay_at(track, rest, rest))
+  pieces.push(stay_at(track, Span { from: end, to: end }, Span { from: end, to: end + 1 }))
+  for dropout in track.dropouts {
+    for time in [dropout.from, dropout.to] {
+      pieces.push(stay_at(track, Span { from: time, to: time }, dropout))
+    }
+  }
+
+  pieces.sort_by(piece => (piece.landing.latest, piece.takeoff.latest))
+  var stays = List<Stay>()
+  for i, piece in pieces {
+    if i > 0 and is_same_stay(track, pieces[i - 1], piece) {
+      stays[stays.size - 1].take_in(piece)
+    } else {
+      stays.push(piece)
+    }
+  }
+
+  stays
+}
+
+fn stay_at(track: Track, seen: Span, at_most: Span) -> Stay {
+  Stay {
+    landing: Edge { earliest: at_most.from, latest: seen.from, at: track.position(seen.from) },
+    takeoff: Edge { earliest: seen.to, latest: at_most.to, at: track.position(seen.to) },
+  }
+}
+
+// Two rests with no dropout between them have already been joined, if they're one stop.
+fn is_same_stay(track: Track, earlier: Stay, later: Stay) -> Bool {
+  if earlier.has_rest() and later.has_rest() { return false }
+  first = track.fixes.partition_point(fix => fix.time < earlier.takeoff.earliest)
+  last = track.fixes.partition_point(fix => fix.time < later.landing.latest)
+  track.fixes[first..last + 1].all(fix => earlier.takeoff.at.distance_to(fix.at) <= break_meters)
+}
+
+fn Stay.take_in(edit self, later: Stay) {
+  if not later.has_rest() {
+    @takeoff.latest = later.takeoff.latest
+    return
+  }
+
+  if not @has_rest() {
+    @landing = Edge { ..later.landing, earliest: @landing.earliest }
+  }
+
+  @takeoff = later.takeoff
+}
