@@ -37,7 +37,10 @@ These hold for all of the rules:
 - Two birds *fly together* if they come within 150 m in the air, and stay in the air within 300 m for 3 minutes or more. That's checked every 15 seconds.
 - Proved: two birds share a flock just when they fly together, or are linked by others that do. So a crossing can't join two flocks either (`Race`, `Flocking`, `status_at`).
 - Proved: until a bird is home, the replay has it landed just in its rests, and without a signal just in its dropouts or outside its record (`Track.sighting`, `status_at`).
-- Only tested: the splits and reunions. A flock that lands together can get false ones (REVIEWS.md, bug 3).
+- Only tested: the splits and reunions.
+
+**A stop never parts birds that land and leave together.**
+- Only tested, as are the splits and reunions under [Birds that share a stop](#birds-that-share-a-stop). The generated birds have trackers that report every 10 seconds to 2 minutes, out of step, and one may have dropouts or die (site/src/any_shared_stop.tests).
 
 **The three kinds of lost time add up to the measured gap.**
 - Proved: for any bird and any two cursors, the three add up exactly to the change in its gap between them. If its record doesn't reach the second cursor, they stop at the furthest point that it did reach, so a last stop there isn't counted (`account_for`).
@@ -112,7 +115,7 @@ The brief leaves these open.
 | Release | The [release time](#the-release-time), if it's given. Otherwise it's the last fix before any bird has left. Its place is where the trackers last sat in the baskets, or for a record with no wait, where that starts. Of those, it's the one furthest from the loft, leaving out records that began once another bird was racing. See [Finding the release](#finding-the-release). |
 | Home | 200 to 300 m from the loft. Unless the loft is given, it's where most records end. In a tie it's the end of the longest journey, and the page says that it guessed. |
 | Flock | Birds in the air that came within 150 m, and stayed within 300 m for 3 minutes. |
-| Reunion | A meeting in which some birds on different sides have shared a flock before. |
+| Reunion | A meeting in which some birds on different sides have shared a flock before. For those on the ground, see [Birds that share a stop](#birds-that-share-a-stop). |
 | Rest | A minute or more of regular fixes that stay put, each within 40 m of the last, plus 15 m a minute. That's no wider for a tracker that scatters heavily, so with over 20 m of scatter, some of a rest can go under wandering and slower flying. Rests that are close together are [joined](#joining-rests). |
 | Wandering | The share of recorded flight, outside its rests, that brought a bird no nearer home than it had been. That includes circling. |
 | Dropout | A wait of over 1.5 times the tracker's median one in the race, with that limit kept between 1 and 6 minutes. The three kinds have to add up, so time lost in one goes under slower flying, and the page says [how much that is](#what-a-silence-accounts-for). |
@@ -151,6 +154,24 @@ Its limits:
 - Only rests are joined, so a stray at either end of a stop still goes under wandering and slower flying.
 - It goes by the positions that the chart uses. A flight that's out and back between two of them isn't seen, and laps that stay within the 300 m count as resting.
 - A stray that's set aside as wild, or that looks like the leap after a freeze, can leave a dropout. That still splits the stop.
+
+## Birds that share a stop
+
+Two birds *land together* if they came in one flock, and their rests begin within 300 m of each other, and no longer apart than the longer of their dropout limits. They *leave together* if their rests end as close as that, and they fly on in one flock.
+- **Birds that do both have no split and no reunion from that stop,** nor from its approach or takeoff. They still part from a bird that flies on.
+- Birds that land together and don't leave together part once, when the first leaves.
+- Birds that leave together and didn't land together are reunited as they fly on, or have a first meeting if they never shared a flock.
+
+Each has its marker, and a line in both diaries. A dropout, or the end of a record, is neither a split nor a reunion. None of this changes a flock, so birds on the ground are still in none.
+
+Its limits:
+- **A flock takes 3 minutes.** So two birds that hop to a roof over 300 m off, or fly side by side for only 2 minutes and land again, part as they take off, and are reunited when they leave for longer.
+- The approach and the takeoff each last as long as the longer limit, and it's enough to be in one flock at some time in them. So a real split that close to a shared landing isn't marked. Birds that take longer to become a flock still leave together, if they stay within 300 m and do so in 3 more minutes.
+- Birds are together through others, as in a flock. So two that land too far apart don't part if a third landed together with each.
+- If several birds leave together, they all part from those that stay when the first of them leaves.
+- Birds that sit on in the baskets came in no flock, so they have a first meeting if they leave together.
+- A dropout on the spot doesn't end a bird's stop here, though it ends its rest. One that hides a landing or a takeoff counts for any time in it, and one that leaves too little flight for a flock is passed over if the birds aren't seen apart. Birds that are home before they could be a flock don't part either.
+- So a dropout can hide a real split or reunion, as when one bird leaves while the other's tracker is silent. And if a tracker misses a whole stop, the other bird's approach or takeoff can still look like one.
 
 ## Noticing a frozen tracker
 

@@ -111,7 +111,7 @@ pub fn Race.new(records: Records, loft: Place? = none) -> Race {
   duration = birds.map(bird => bird.track.span().to).max() else fail Refusal.no_fixes
 
   flocking = Flocking(birds, duration)
-  meetings = find_meetings(birds, flocking.eras)
+  meetings = find_meetings(birds, flocking)
   circling = birds.map(bird => find_circling(bird.track))
   standings = Standings(birds)
 

@@ -1,29 +1,43 @@
-// Splits and reunions, found by comparing each era's flocks with the last one's.
+// Splits and reunions, found by comparing the company that the birds keep from one tick to the
+// next. That's their flocks in the air, and their ties through a stop.
 import ./bird { Bird }
-import ./bonds { tick_seconds }
-import ./flocking { Era }
-import ./grouping { Grouping }
+import ./bonds { Bond, tick_seconds }
+import ./flocking { Flocking }
+import ./ties { find_ties }
 
 // Birds that haven't shared a flock before `join`, and those that have are in a `reunion`.
 pub type Change = split | reunion | join
 
-// `parties` are the groups that a flock broke into, or was made from, with the largest first.
+// `parties` are the groups that a company broke into, or was made from, with the largest first.
 pub data Meeting { time: Int, change: Change, parties: List<List<Size>> } where parties.size >= 2
 
-pub fn find_meetings(birds: [Bird], eras: [Era]) -> List<Meeting> {
-  var meetings = List<Meeting>()
-  var past_flocks = Set<List<Size>>()
-  for i in 1..eras.size {
-    (before, after, time) = (eras[i - 1].grouping, eras[i].grouping, eras[i].time())
-    for flock in before.flocks {
-      past_flocks.add(flock)
-      parties = divide(flock, birds, after, time)
-      if parties.size >= 2 { meetings.push(Meeting { time, change: :split, parties }) }
+pub fn find_meetings(birds: [Bird], flocking: Flocking) -> List<Meeting> {
+  // A tie only begins between birds that are together already.
+  ties = find_ties(birds, flocking).sorted_by(tie => tie.ticks.start)
+  ticks = Set.of(flocking.eras[1..].map(era => era.tick) + ties.map(tie => tie.ticks.end))
+  var meetings = List<Meeting>(), past_flocks = Set<List<Size>>()
+  var current = List<Bond>(), begun = 0
+  for tick in ticks.keys().sorted() {
+    due = ties.partition_point(tie => tie.ticks.start <= tick)
+    current.extend(ties[begun..due])
+    current.retain(tie => tie.ticks.end >= tick)
+    begun = due
+
+    // Birds that are unseen are left out, so neither a dropout nor getting home is taken for a
+    // split.
+    time = tick * tick_seconds
+    is_seen = birds.map(bird => {
+      [time - tick_seconds, time].all(it => bird.track.sighting(it) is not :unseen)
+    })
+
+    before = companies_at(tick - 1, flocking, current, is_seen)
+    after = companies_at(tick, flocking, current, is_seen)
+    for flock in flocking.at(time - tick_seconds).flocks { past_flocks.add(flock) }
+    for parties in divide(before, after, is_seen) {
+      meetings.push(Meeting { time, change: :split, parties })
     }
 
-    for flock in after.flocks {
-      parties = divide(flock, birds, before, time - tick_seconds)
-      if parties.size < 2 { continue }
+    for parties in divide(after, before, is_seen) {
       change = if have_met(parties, past_flocks) { Change.reunion } else { Change.join }
       meetings.push(Meeting { time, change, parties })
     }
@@ -32,27 +46,28 @@ pub fn find_meetings(birds: [Bird], eras: [Era]) -> List<Meeting> {
   meetings
 }
 
-type Company = in_flock(first_bird: Size) | alone(bird: Size) | on_ground
-
-// Sorts a flock's birds by the company that they kept at another time. Those that were unseen are
-// left out, so neither a dropout nor getting home is taken for a split.
-fn divide(flock: [Size], birds: [Bird], grouping: Grouping, time: Int) -> List<List<Size>> {
-  var parties = Map<Company, List<Size>>()
-  for bird in flock {
-    company: Company = match birds[bird].track.sighting(time) {
-      :unseen => continue
-      :landed(_) => :on_ground
-      :flying(_) => if grouping.flock_of(bird).first() is some(first) {
-        :in_flock(first)
-      } else {
-        :alone(bird)
-      }
+// Labels each bird with one of its company, the same one for all of them.
+fn companies_at(tick: Int, flocking: Flocking, ties: [Bond], is_seen: [Bool]) -> List<Size> {
+  grouping = flocking.at(tick * tick_seconds)
+  var labels = List.filled_by(is_seen.size, bird => grouping.flock_of(bird).first() else Size(bird))
+  for tie in ties {
+    holds = tie.ticks.start <= tick < tie.ticks.end and is_seen[tie.a] and is_seen[tie.b]
+    (kept, dropped) = (labels[tie.a], labels[tie.b])
+    if holds and kept != dropped {
+      labels = labels.map(label => if label == dropped { kept } else { label })
     }
-
-    parties.get_or_insert(company, []).push(bird)
   }
 
-  parties.values().sorted_by(party => -party.size)
+  labels
+}
+
+// Returns the parties of each company whose birds kept different company at the `other` tick.
+fn divide(companies: [Size], other: [Size], is_seen: [Bool]) -> List<List<List<Size>>> {
+  seen = List.filled_by(is_seen.size, bird => Size(bird)).filter(bird => is_seen[bird])
+  seen
+    .group_by(bird => companies[bird])
+    .map((_, company) => company.group_by(bird => other[bird]).values().sorted_by(it => -it.size))
+    .filter(parties => parties.size >= 2)
 }
 
 fn have_met(parties: [List<Size>], past_flocks: Set<List<Size>>) -> Bool {

@@ -1,10 +1,9 @@
 import ./flights { Leg, birds_on, flight }
-import ./flocking { Flocking }
 import ./track { Track }
 
 fn meetings_of(tracks: [Track]) -> List<Meeting> {
   birds = birds_on(tracks)
-  find_meetings(birds, Flocking(birds, 2000).eras)
+  find_meetings(birds, Flocking(birds, 2000))
 }
 
 fn beside_a_pair(legs: [Leg], left: Int = 0) -> List<Meeting> {
@@ -32,4 +31,60 @@ test "a bird that lands splits off, but a flock that lands together doesn't spli
 
 test "a dropout, or the end of a record, is neither a split nor a reunion" {
   expect beside_a_pair([:fly(300, 20, 0), :silence(200, 20), :fly(200, 20, 0)]).is_empty()
+}
+
+// Two birds fly side by side for 300 seconds, and then each flies its legs. Their limit is 60.
+fn after_flocking(one: [Leg], other: [Leg]) -> List<Text> {
+  tracks = [flight([Leg.fly(300, 20, 0)] + one), flight([Leg.fly(300, 20, 0)] + other)]
+  meetings_of(tracks).map(meeting => "{meeting.time} {meeting.change.name}")
+}
+
+const onward = Leg.fly(400, 20, 0)
+
+// A lap that ends where it began, 50 m off at most.
+fn lap(seconds: Int) -> List<Leg> {
+  List.filled_by(seconds / 10, i => Leg.fly(10, 0, if i % 2 == 0 { 5 } else { -5 }))
+}
+
+test "birds land together if their rests begin within the longer dropout limit" {
+  expect after_flocking([:sit(300), onward], lap(60) + [Leg.sit(240), onward]).is_empty()
+  expect after_flocking([:sit(300), onward], lap(70) + [Leg.sit(230), onward])
+    == ["300 split", "615 reunion"]
+}
+
+test "and within 300 m" {
+  hop = each(29, 31)
+  found =
+    after_flocking([:sit(300), :fly(10, hop, 0), onward], [:fly(10, hop, 0), :sit(300), onward])
+
+  expect found == if hop == 29 { [] } else { ["300 split", "615 reunion"] }
+}
+
+test "they leave together if their rests end as close as that" {
+  expect after_flocking([:sit(360), onward], [Leg.sit(300)] + lap(60) + [onward]).is_empty()
+  expect after_flocking([:sit(370), onward], [Leg.sit(300)] + lap(70) + [onward])
+    == ["600 split", "675 reunion"]
+}
+
+test "birds that take off at once, and don't fly on in one flock, part then" {
+  expect after_flocking([:sit(300), onward], [:sit(300), :fly(each(40, 400), 10, 20)])
+    == ["600 split"]
+
+  // This flight is too short for a flock.
+  twice: List<Leg> = [:sit(300), :fly(120, 20, 0), :sit(300), onward]
+  expect after_flocking(twice, twice) == ["600 split", "1035 reunion"]
+}
+
+test "birds that stay together until a record ends, or a tracker goes silent, don't part" {
+  rest = Leg.sit(300)
+  expect after_flocking([rest, onward], [:sit(each(0, 100, 300))]).is_empty()
+  expect after_flocking([rest, onward], [rest, :fly(120, 20, 0)]).is_empty()
+  expect after_flocking([rest, onward], [:silence(400, 5), :fly(300, 20, 0)]).is_empty()
+  expect after_flocking([rest, onward], [:sit(100), :silence(200, 20), onward]).is_empty()
+}
+
+test "a dropout on the roof hides a split only if the other bird leaves during it" {
+  expect after_flocking([:sit(300), onward], [:sit(100), :silence(100, 0), :sit(300)])
+    == ["600 split"]
+  expect after_flocking([:sit(300), onward], [:sit(250), :silence(100, 0), :sit(300)]).is_empty()
 }
