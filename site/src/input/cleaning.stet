@@ -2,7 +2,7 @@
 import ../rules/runs { find_runs }
 import ../rules/span { Span }
 import ./freezes { without_freezes }
-import ./hops { can_fly, stays_put }
+import ./hops { can_fly, reach, stays_put }
 import ./records { Reading }
 
 // A tracker in the baskets may give positions that are up to this far off.
@@ -91,9 +91,10 @@ fn without_strays(readings: [Reading]) -> List<Reading> {
     for from in reverse 0..i {
       // `best` has the best of the ways up to each reading, so this is seldom more than one step.
       if ways[best[from]].size + 1 < way.size { break }
-      if ways[from].size + 1 < way.size or not can_fly(readings[from], reading) { continue }
-      meters = ways[from].meters + readings[from].place.meters_to(reading.place)
-      onward = Way { size: ways[from].size + 1, meters, previous: from }
+      if ways[from].size + 1 < way.size { continue }
+      hop = readings[from].place.meters_to(reading.place)
+      if hop > reach(reading.time - readings[from].time) { continue }
+      onward = Way { size: ways[from].size + 1, meters: ways[from].meters + hop, previous: from }
       if onward.beats(way) { way = onward }
     }
 

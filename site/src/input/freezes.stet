@@ -26,21 +26,27 @@ pub fn Habits.new(readings: [Reading]) -> Habits {
 
 // The median speed of the hops in which the bird was plainly flying.
 fn cruising_speed(readings: [Reading]) -> F64 {
-  all = flying_speeds(readings)
-  unrepeated = List
-    .filled_by(max(0, readings.size - 1), i => i)
-    .filter(i => i == 0 or not is_repeat(readings[i - 1], readings[i]))
-    .flat_map(i => flying_speeds(readings[i..i + 2]))
+  hops = flying_hops(readings)
+  all = hops.map(hop => hop.speed)
+  unrepeated = hops
+    .filter(hop => hop.from == 0 or not is_repeat(readings[hop.from - 1], readings[hop.from]))
+    .map(hop => hop.speed)
   if 2 * unrepeated.size > all.size { return median(all) else top_speed }
 
   // Most moves follow a repeat, so they may be leaps. If all do, time them from the last change.
   changes = without_ends(readings, runs_of(readings, is_repeat))
-  median(unrepeated) else median(flying_speeds(changes)) else top_speed
+  median(unrepeated) else median(flying_hops(changes).map(hop => hop.speed)) else top_speed
 }
 
-fn flying_speeds(readings: [Reading]) -> List<F64> {
-  speeds = List.filled_by(max(0, readings.size - 1), i => speed(readings[i], readings[i + 1]))
-  speeds.filter(it => it > 5.0)
+type Hop { from: Int, speed: F64 }
+
+fn flying_hops(readings: [Reading]) -> List<Hop> {
+  List
+    .filled_by(max(0, readings.size - 1), i => Hop {
+      from: i,
+      speed: speed(readings[i], readings[i + 1]),
+    })
+    .filter(hop => hop.speed > 5.0)
 }
 
 fn median(speeds: [F64]) -> F64? { speeds.sorted().get((speeds.size - 1) / 2) }

@@ -6,8 +6,10 @@ import ./records { Reading }
 pub const top_speed = 55.0
 
 pub fn can_fly(from: Reading, to: Reading) -> Bool {
-  from.place.meters_to(to.place) <= 200.0 + top_speed * F64(to.time - from.time)
+  from.place.meters_to(to.place) <= reach(to.time - from.time)
 }
+
+pub fn reach(seconds: Int) -> F64 { 200.0 + top_speed * F64(seconds) }
 
 pub fn stays_put(from: Reading, to: Reading) -> Bool {
   is_still(from.place.meters_to(to.place), to.time - from.time)
