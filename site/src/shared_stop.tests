@@ -1,6 +1,7 @@
 // Birds that share a roof, whether or not their trackers report in step.
 import test_tabs { BrowserTab, css }
 import ./roof_race { Waypoint, diary_of, half_minutes, open_rows, path, stopping, straight }
+import ./views/readback { translation }
 
 with test_tabs
 
@@ -51,4 +52,17 @@ test "if they never shared a flock, that's their first meeting" {
   expect meetings_of(tab, "Ace") == ["08h30 fell in with Dozy"]
   expect meetings_of(tab, "Dozy") == ["08h30 fell in with Ace"]
   expect markers(tab) == [0, 0, 1]
+}
+
+test "a roof's markers don't cover each other" {
+  late = path("Late", [(0, 0), (12, 9600), (13, 10_000), (30, 10_000), (110, 20_000)])
+  slow = path("Slow", [(0, 0), (200, 20_000)])
+  dozy = path("Dozy", stopping[..3] + [(110, 20_000)])
+  tab = open_rows(
+    path("Ace", [(0, 0), (10, 10_000), (28, 10_000), (38, 20_000)]) + dozy + late + slow
+  )
+  spots = ["rest", "split", "join"].map(kind => translation(tab, ".marker:has(.kind-{kind})"))
+  for i, spot in spots {
+    expect spots[..i].all(other => other.distance_to(spot) > 16.9)
+  }
 }
