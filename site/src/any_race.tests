@@ -67,6 +67,13 @@ test "any race that's accepted can be told and drawn" (
   expect strands(race, frame).all(strand => not strand.seen.lower_ascii().contains("nan"))
   markers = place_markers(race, frame, all_events(race))
   expect markers.all(marker => 0.0 <= marker.at.y <= frame.height)
+
+  // Only a crowd leaves a marker no room of its own.
+  for i, marker in markers {
+    is_crowd = markers[..i].count(other => other.at.distance_to(marker.at) < 51.0) >= 3
+    expect is_crowd or markers[..i].all(other => other.at.distance_to(marker.at) > 16.9)
+  }
+
   expect frame.gap_ticks().has(0) and Ground(race, frame).sideways_ticks().has(0)
 }
 
