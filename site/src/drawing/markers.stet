@@ -6,6 +6,9 @@ import ./frame { Frame }
 
 const badge_pixels = 17.0
 
+// A marker that would cover another moves up or down by so many badges, which the margins allow.
+const rows_to_try = [0.0, -1.0, 1.0, -2.0, 2.0]
+
 // Events of one kind that would cover each other share a marker, as when a whole flock lands.
 pub data Marker { at: Point, events: List<Event> } where not events.is_empty()
 
@@ -24,9 +27,9 @@ pub fn place_markers(race: Race, frame: Frame, events: [Event]) -> List<Marker> 
   }
 
   for i in 0..markers.size {
-    if markers[..i].any(earlier => earlier.covers(markers[i].at)) {
-      markers[i].at.y -= badge_pixels
-    }
+    spots = rows_to_try.map(row => markers[i].at.plus(Point { x: 0.0, y: row * badge_pixels }))
+    free = spots.first_where(spot => not markers[..i].any(earlier => earlier.covers(spot)))
+    markers[i].at = free else markers[i].at
   }
 
   markers
@@ -43,7 +46,8 @@ pub fn Marker.event_for(self, chosen: Size) -> Event {
   @events.first_where(event => event.bird == chosen) else @events[0]
 }
 
-fn Marker.covers(self, at: Point) -> Bool { @at.distance_to(at) < badge_pixels }
+// One that has moved by just a badge is clear, however that was rounded.
+fn Marker.covers(self, at: Point) -> Bool { @at.distance_to(at) < badge_pixels - 0.01 }
 
 // Each meeting comes once, on its smallest party's line.
 pub fn all_events(race: Race) -> List<Event> {
