@@ -66,7 +66,7 @@ These hold for all of the rules:
 
 **What a tracker sends in the baskets, or once its bird is home, changes no rest or dropout.**
 - Those rows still show the release, the loft, wild positions, and a silence or a freeze that runs on into the race. See [Noticing a frozen tracker](#noticing-a-frozen-tracker).
-- Only tested, on generated flights with and without such rows (site/src/any_outside.tests).
+- Only tested, on generated flights with and without such rows, to a loft that's given (site/src/any_outside.tests).
 
 **One stop is one rest, and a bird that really flies off between two rests still has both.**
 - Proved: two rests that follow each other are joined just if they meet the conditions under [Joining rests](#joining-rests), and nothing else is added to a rest (`Track`, `join_rests`). No circling is found within a rest (`find_circling`).
@@ -162,7 +162,7 @@ Two birds *land together* if they came in one flock, and their rests begin withi
 - Birds that land together and don't leave together part once, when the first leaves.
 - Birds that leave together and didn't land together are reunited as they fly on, or have a first meeting if they never shared a flock.
 
-Each has its marker, and a line in both diaries. A dropout, or the end of a record, is neither a split nor a reunion. None of this changes a flock, so birds on the ground are still in none.
+Each has its marker, and a line in both diaries. Markers that would cover each other are moved up or down, if there's room. A dropout, or the end of a record, is neither a split nor a reunion. None of this changes a flock, so birds on the ground are still in none.
 
 Its limits:
 - **A flock takes 3 minutes.** So two birds that hop to a roof over 300 m off, or fly side by side for only 2 minutes and land again, part as they take off, and are reunited when they leave for longer.
@@ -196,7 +196,7 @@ The records can't always tell, so the rule has limits:
 
 ## Finding the release
 
-This only applies if no release time is given. What a tracker sends once its bird is home has no part in it.
+This only applies if no release time is given. What a tracker sends once its bird is home has no part in it, except to show the loft and wild positions.
 
 Trackers may run in the baskets, and their positions stray. **A tracker that's over 100 m from where it sat has left, unless it stays within 300 m and is seen sitting at the baskets again before any bird has left.** Sitting is the same as a rest before any are joined: a minute or more of regular fixes that stay put. So a pass overhead isn't sitting, and neither is a dropout.
 

@@ -1,5 +1,7 @@
 # Reviews
 
+Each review tells of the page as it was then. Bugs 4, 7, 8 and 9 are still open, and the others have been fixed. Of the limits, a leader's record that ends now gets a warning, and a third marker no longer covers the second.
+
 ## 2027-01-08, at 457fa19
 
 I built the page and drove it in Chromium, with made-up records. I tried:
