@@ -187,7 +187,7 @@ A stop that scatters more than that is set aside only if a lasting leap follows,
 
 **All of that goes by the bird's race alone, from the release to its first position at home.** So do its cruising speed, its usual wait and the thinning. Other rows have only these uses:
 - Those in the baskets show the release, and those at home show the loft. If they move either one, it's a different race.
-- A position in the race is wild if the other rows show that it couldn't have been flown.
+- A position in the race is wild if the other rows show that it couldn't have been flown. So a leap to the loft can be taken for wild if the bird is next heard over 400 m from there, and a stop that scatters before it is then believed.
 - A silence or a freeze that runs on into the race counts from when it began. So a first position in the race can be a repeat, and a short first wait can be a dropout. A freeze that's wholly outside the race isn't looked for, and gets no note.
 
 The records can't always tell, so the rule has limits:

@@ -153,3 +153,19 @@ test "nor does anything that it sends in the baskets, if the release is the same
   expect track.dropouts.filter(span => not was_frozen or span != first_wait)
     == plain_track.dropouts.filter(span => not was_frozen or span != first_wait)
 }
+
+test "a leap to the loft ends the race, though later rows made it look wild at first" {
+  flight = Flight {
+    pace: :rapid,
+    beat: 1,
+    lingers: none,
+    legs: [:freeze(1, true, none, 77)],
+    left: none,
+  }
+
+  readings = flight.readings()
+  spell = Spell { pace: :slow, count: 1, meters: each(201, 900), moves: false }
+  race = race_of(flight, beyond(readings[readings.size - 1], [spell], 1, 1500), 1, false)
+  expect track_in(race).rests.is_empty()
+    and track_in(race).dropouts == [Span { from: 242, to: 319 }]
+}

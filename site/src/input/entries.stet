@@ -35,8 +35,15 @@ pub fn Entry.until(self, end: Int) -> Entry {
 
 // Only the course says which readings are the bird's race, and its freezes are judged by those.
 pub fn Entry.on(self, course: Course) -> Entry {
-  race = Span { from: course.release.time, to: @got_home(course) else @end }
-  Entry { ..self, cleaned: @cleaned_for(race) }
+  var entry = self, home = @got_home(course) else @end
+  loop {
+    entry.cleaned = @cleaned_for(Span { from: course.release.time, to: home })
+
+    // That may bear out an earlier position at home, which had looked wild.
+    sooner = entry.got_home(course) else home
+    if sooner >= home { return entry }
+    home = sooner
+  }
 }
 
 // Leaves out what came once the bird was home, which only shows what was wild before.
@@ -53,7 +60,7 @@ fn Entry.cleaned_for(self, race: Span) -> Cleaned {
 }
 
 // Returns the time of its first position at home. That may have been thinned out, or taken for
-// frozen, so it's enough that one beside it is believed.
+// frozen, so it's enough that the one before or after it is believed to be near.
 fn Entry.got_home(self, course: Course) -> Int? {
   believed = @cleaned.readings[..]
   at_home = @sent.filter(it => course.release.time < it.time <= @end and course.is_home(it.place))
@@ -61,8 +68,8 @@ fn Entry.got_home(self, course: Course) -> Int? {
     .sorted_by(it => it.time)
     .first_where(reading => {
       next = believed.partition_point(it => it.time < reading.time)
-      (believed[next..].first() is some(after) and course.is_home(after.place))
-        or (believed[..next].last() is some(before) and course.is_near_home(before.place))
+      beside = believed[max(0, next - 1)..min(next + 1, believed.size)]
+      beside.any(it => course.is_near_home(it.place))
     })?.time
 }
 
