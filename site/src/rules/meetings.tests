@@ -88,3 +88,11 @@ test "a dropout on the roof hides a split only if the other bird leaves during i
     == ["600 split"]
   expect after_flocking([:sit(300), onward], [:sit(250), :silence(100, 0), :sit(300)]).is_empty()
 }
+
+test "a dropout doesn't part birds by leaving too little of a stop, at either end, for a rest" {
+  rest: List<Leg> = [:sit(420), onward]
+  expect after_flocking(rest, lap(20) + [Leg.sit(50), :silence(70, 0), :sit(280), onward])
+    .is_empty()
+  expect after_flocking(rest, [Leg.sit(280), :silence(70, 0), :sit(50)] + lap(20) + [onward])
+    .is_empty()
+}

@@ -1,5 +1,6 @@
 // Where and when a bird came down and took off, as far as its record tells. A dropout is never a
 // rest, but it can hide either end of one.
+import ./fixes { is_still, shortest_rest }
 import ./joining { break_meters }
 import ./point { Point }
 import ./span { Span }
@@ -24,11 +25,10 @@ pub fn Stay.has_rest(self) -> Bool { @landing.latest < @takeoff.earliest }
 pub fn find_stays(track: Track) -> List<Stay> {
   end = track.span().to
   var pieces = track.rests.map(rest => stay_at(track, rest, rest))
-  pieces.push(stay_at(track, Span { from: end, to: end }, Span { from: end, to: end + 1 }))
+  pieces.push(stay_before(track, Span { from: end, to: end + 1 }))
   for dropout in track.dropouts {
-    for time in [dropout.from, dropout.to] {
-      pieces.push(stay_at(track, Span { from: time, to: time }, dropout))
-    }
+    pieces.push(stay_before(track, dropout))
+    pieces.push(stay_after(track, dropout))
   }
 
   pieces.sort_by(piece => (piece.landing.latest, piece.takeoff.latest))
@@ -42,6 +42,30 @@ pub fn find_stays(track: Track) -> List<Stay> {
   }
 
   stays
+}
+
+fn stay_before(track: Track, silence: Span) -> Stay {
+  at_most = Span { from: end_of_sitting(track, silence.from, -1), to: silence.to }
+  stay_at(track, Span { from: silence.from, to: silence.from }, at_most)
+}
+
+fn stay_after(track: Track, silence: Span) -> Stay {
+  at_most = Span { from: silence.from, to: end_of_sitting(track, silence.to, 1) }
+  stay_at(track, Span { from: silence.to, to: silence.to }, at_most)
+}
+
+// A silence may leave too little of a stop for a rest. This follows that part from the fix at
+// `time`, forward or, if `step` is -1, back.
+fn end_of_sitting(track: Track, time: Int, step: Int) -> Int {
+  var at = track.fixes.partition_point(fix => fix.time < time)
+  while 0 <= at + step < track.fixes.size {
+    (here, next) = (track.fixes[at], track.fixes[at + step])
+    sits = is_still(here.at.distance_to(next.at), (next.time - here.time).abs())
+    if not sits or (next.time - time).abs() >= shortest_rest { break }
+    at += step
+  }
+
+  track.fixes[at].time
 }
 
 fn stay_at(track: Track, seen: Span, at_most: Span) -> Stay {
