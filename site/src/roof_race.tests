@@ -42,12 +42,26 @@ pub fn causes(tab: BrowserTab) -> List<Text> { tab.texts(css(".causes strong")) 
 
 pub fn verdict(tab: BrowserTab) -> Text { tab.texts(css(".verdict"))[0] }
 
-// The path of `stopping`, reported on the half minutes and at both ends.
-pub fn half_minutes(name: Str) -> Text {
-  between = List.filled_by(40, minute => {
-    north = min(1000 * minute + 500, 10_000) + max(0, 1000 * (minute - 30) + 500)
-    row(name, minute, north).replace(":00,", ":30,")
-  })
+// The same path as `path` gives, reported on the half minutes and at both ends.
+pub fn half_minutes(name: Str, waypoints: [Waypoint] = stopping) -> Text {
+  var text = row(name, waypoints[0].0, waypoints[0].1)
+  for i in 1..waypoints.size {
+    ((start, from), (end, to)) = (waypoints[i - 1], waypoints[i])
+    for minute in start..end {
+      north = from + (to - from) * (2 * (minute - start) + 1) / (2 * (end - start))
+      text.add(row(name, minute, north).replace(":00,", ":30,"))
+    }
+  }
 
-  row(name, 0, 0) + between.join("") + row(name, 40, 20_000)
+  (end, north) = waypoints[waypoints.size - 1]
+  text + row(name, end, north)
+}
+
+pub fn meetings_of(tab: BrowserTab, name: Str) -> List<Text> {
+  diary_of(tab, name).filter(line => line.contains(" from ") or line.contains(" with "))
+}
+
+// The splits, reunions and first meetings on the chart.
+pub fn markers(tab: BrowserTab) -> List<Int> {
+  [".kind-split", ".kind-reunion", ".kind-join"].map(kind => tab.count(css(".marker {kind}")))
 }

@@ -1,18 +1,11 @@
 // Birds that share a roof, whether or not their trackers report in step.
-import test_tabs { BrowserTab, css }
-import ./roof_race { Waypoint, diary_of, half_minutes, open_rows, path, stopping, straight }
+import test_tabs
+import ./roof_race {
+  Waypoint, diary_of, half_minutes, markers, meetings_of, open_rows, path, stopping, straight,
+}
 import ./views/readback { translation }
 
 with test_tabs
-
-fn meetings_of(tab: BrowserTab, name: Str) -> List<Text> {
-  diary_of(tab, name).filter(line => line.contains(" from ") or line.contains(" with "))
-}
-
-// The splits, reunions and first meetings on the chart.
-fn markers(tab: BrowserTab) -> List<Int> {
-  [".kind-split", ".kind-reunion", ".kind-join"].map(kind => tab.count(css(".marker {kind}")))
-}
 
 test "birds that land and leave together never part" {
   tab = open_rows(path("Ace", stopping) + half_minutes("Dozy"))
