@@ -121,3 +121,72 @@ test "birds part or meet once on a roof, just if they didn't both come and go to
     }
   }
 }
+
+// The meters from one roof to the next, which are enough for any tracker to tell the two apart.
+type Hop = Int where 450 <= it <= 6000
+type Hops = List<Hop> where 1 <= it.size <= 3
+
+// The birds fly for 20 minutes, sit for 15 on each roof, and fly on for 10 from the last.
+data Tour { speed: Speed, hops: Hops }
+
+fn Tour.leaves(self, roof: Int) -> Int {
+  2100 + @hops[..roof].sum(hop => hop.ceil_div(@speed) + 900)
+}
+
+fn Tour.end(self) -> Int { @leaves(@hops.size) + 600 }
+
+// The meters flown by a bird that goes no further than its `last` roof, if it has one.
+fn Tour.flown(self, time: Int, last: Int? = none) -> Int {
+  var seconds = time
+  for roof in 0..=@hops.size {
+    sat = max(0, time - (@leaves(roof) - 900))
+    if last == roof { return @speed * (seconds - sat) }
+    seconds -= min(sat, 900)
+  }
+
+  @speed * seconds
+}
+
+type Roof = Int where 0 <= it <= 4
+type Tourists = List<(Tracker, Roof)> where 2 <= it.size <= 4
+
+test "however short their flights, birds part only where one stays behind" (
+  tour: Tour,
+  tourists: Tourists,
+) {
+  set_time_limit(120s)
+  race = race_of(tourists.map(((tracker, last)) => {
+    tracker.readings(tour.end(), time => tour.flown(time, last: last))
+  }))
+
+  for j, other in tourists {
+    for i, one in tourists[..j] {
+      (found, roof) = (between(race, i, j), min(one.1, other.1))
+      if one.1 == other.1 or roof > tour.hops.size {
+        expect found.is_empty()
+      } else {
+        expect found.map(it => it.1) == ["split"] and (found[0].0 - tour.leaves(roof)).abs() <= 135
+      }
+    }
+  }
+}
+
+// A dropout that begins around the time when the birds leave a roof.
+type Around = Int where -300 <= it <= 500
+type Lapses = List<(Roof, Around, Seconds)> where it.size <= 2
+
+test "a dropout doesn't part birds on their way from roof to roof" (
+  tour: Tour,
+  one: Tracker,
+  other: Tracker,
+  lapses: Lapses,
+) {
+  set_time_limit(120s)
+  var records = [one, other].map(it => it.readings(tour.end(), time => tour.flown(time)))
+  for (roof, around, seconds) in lapses {
+    from = tour.leaves(roof % tour.hops.size) + around
+    records[0].retain(it => not (from <= it.time < from + seconds))
+  }
+
+  expect race_of(records).meetings.is_empty()
+}

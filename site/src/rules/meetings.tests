@@ -96,3 +96,59 @@ test "a dropout doesn't part birds by leaving too little of a stop, at either en
   expect after_flocking(rest, [Leg.sit(280), :silence(70, 0), :sit(50)] + lap(20) + [onward])
     .is_empty()
 }
+
+// In tens of seconds, or tens of meters.
+type Few = Int where 0 <= it <= 9
+type Many = Int where 0 <= it <= 30
+
+// How a bird gets to its next roof. It sits on for a while, veers out and back at some point of the
+// way, overshoots, and laps the roof before it lands.
+data Way { sits_on: Few, veers_after: Many, veers: Few, overshoots: Few, laps: Few }
+
+fn Way.legs(self, length: Int, side: Int) -> List<Leg> {
+  before = min(@veers_after, length)
+  var legs: List<Leg> = [:sit(300 + 10 * @sits_on), :fly(10 * before, 20, 0)]
+  legs += [:fly(10, 20, side * 2 * @veers), :fly(10, 20, side * -2 * @veers)]
+  legs += [:fly(10 * (length - before), 20, 0), :fly(10, 20 + 4 * @overshoots, 0)]
+  legs + List.filled_by(2 * @laps, i => Leg.fly(10, if i % 2 == 0 { 5 } else { -5 }, 0))
+}
+
+// The three conditions in README.md, second by second, for two birds that have two rests each.
+fn move_on_by_the_book(one: Track, other: Track) -> Bool {
+  limit = max(one.patience, other.patience)
+  ends = (one.rests[0].to, other.rests[0].to)
+  beginnings = (one.rests[1].from, other.rests[1].from)
+  for (ours, theirs) in [ends, beginnings] {
+    meters = one.position(ours).distance_to(other.position(theirs))
+    if (ours - theirs).abs() > limit or meters > 300.0 { return false }
+  }
+
+  for time in max(ends.0, ends.1) + limit..=min(beginnings.0, beginnings.1) - limit {
+    if one.position(time).distance_to(other.position(time)) > 300.0 { return false }
+  }
+
+  true
+}
+
+test "birds that are too far apart for a new flock part just if they don't move on together" (
+  length: Many,
+  one: Way,
+  other: Way,
+) {
+  set_time_limit(120s)
+
+  // They sidestep to roofs 160 m apart, and their records end on the next ones.
+  tracks = [(one, 1), (other, -1)].map(((way, side)) => {
+    arrival: List<Leg> = [:fly(300, 20, 0), :fly(10, 20, 8 * side)]
+    flight(arrival + way.legs(length, side) + [Leg.sit(600)])
+  })
+
+  left = 610 + 10 * min(one.sits_on, other.sits_on)
+  found = meetings_of(tracks).map(meeting => (meeting.change, meeting.time))
+  expect found
+    == if move_on_by_the_book(tracks[0], tracks[1]) {
+      []
+    } else {
+      [(:split, 15 * left.ceil_div(15))]
+    }
+}
