@@ -42,6 +42,12 @@ These hold for all of the rules:
 **A stop never parts birds that land and leave together.**
 - Only tested, as are the splits and reunions under [Birds that share a stop](#birds-that-share-a-stop). The generated birds have trackers that report every 10 seconds to 2 minutes, out of step, and one may have dropouts or die (site/src/any_shared_stop.tests).
 
+**Birds that land together, and then move on together, never part on the way.**
+- Only tested, with generated flights of 450 m to 6 km from roof to roof, such trackers, and dropouts in one of them (site/src/any_shared_stop.tests). The three conditions under [Moving on together](#moving-on-together) are compared with a plain model, for birds with no dropouts (site/src/rules/meetings.tests).
+
+**Moving on together makes no flock, and changes no gap, rest or lost time.**
+- Proved: the flocks are just those of birds that fly together, as above (`Race`). The proofs of the gaps, rests and lost time go by the positions alone, and so leave no room for it either.
+
 **The three kinds of lost time add up to the measured gap.**
 - Proved: for any bird and any two cursors, the three add up exactly to the change in its gap between them. If its record doesn't reach the second cursor, they stop at the furthest point that it did reach, so a last stop there isn't counted (`account_for`).
 - Proved: a bird's time at each 100 m is when it first got that far, to the nearest second (`Bird.new`). Its gap there is the time since the first bird did. So no gap is negative, and every gap is 0 at the release (`Standings`).
@@ -157,7 +163,7 @@ Its limits:
 
 ## Birds that share a stop
 
-Two birds *land together* if they came in one flock, and their rests begin within 300 m of each other, and no longer apart than the longer of their dropout limits. They *leave together* if their rests end as close as that, and they fly on in one flock.
+Two birds *land together* if they came in one flock, and their rests begin within 300 m of each other, and no longer apart than the longer of their dropout limits. They *leave together* if their rests end as close as that, and they fly on in one flock. They needn't be a flock if they [move on together](#moving-on-together).
 - **Birds that do both have no split and no reunion from that stop,** nor from its approach or takeoff. They still part from a bird that flies on.
 - Birds that land together and don't leave together part once, when the first leaves.
 - Birds that leave together and didn't land together are reunited as they fly on, or have a first meeting if they never shared a flock.
@@ -165,13 +171,27 @@ Two birds *land together* if they came in one flock, and their rests begin withi
 Each has its marker, and a line in both diaries. Markers that would cover each other are moved up or down, if there's room. A dropout, or the end of a record, is neither a split nor a reunion. None of this changes a flock, so birds on the ground are still in none.
 
 Its limits:
-- **A flock takes 3 minutes.** So two birds that hop to a roof over 300 m off, or fly side by side for only 2 minutes and land again, part as they take off, and are reunited when they leave for longer.
 - The approach and the takeoff each last as long as the longer limit, and it's enough to be in one flock at some time in them. So a real split that close to a shared landing isn't marked. Birds that take longer to become a flock still leave together, if they stay within 300 m and do so in 3 more minutes.
 - Birds are together through others, as in a flock. So two that land too far apart don't part if a third landed together with each.
 - If several birds leave together, they all part from those that stay when the first of them leaves.
 - Birds that sit on in the baskets came in no flock, so they have a first meeting if they leave together.
 - A dropout on the spot doesn't end a bird's stop here, though it ends its rest. One that hides a landing or a takeoff counts for any time in it, and one that leaves too little flight for a flock is passed over if the birds aren't seen apart. Birds that are home before they could be a flock don't part either.
 - So a dropout can hide a real split or reunion, as when one bird leaves while the other's tracker is silent. And if a tracker misses a whole stop, the other bird's approach or takeoff can still look like one.
+
+## Moving on together
+
+A flock takes 3 minutes, and the next roof may be nearer than that. **So two birds that landed together *move on together* if all of these hold:**
+- Their rests end within 300 m of each other, and no longer apart than the longer of their dropout limits.
+- Their next rests begin as close as that.
+- They're never seen over 300 m apart between the takeoff and the approach. The takeoff lasts until that limit after the later rest ended, and the approach starts that limit before the earlier of the next rests began. If those overlap, there's nothing to check, and if they just meet, that moment is checked.
+
+They then count as having left the first stop together, and as having landed together at the next, so they may move on together again. If they don't leave the new stop together, they part once, when the first leaves it. They still part from a bird that stays behind. The flight can be of any length, and the chart and the replay show no flock unless there was one.
+
+Its limits:
+- Birds that go different ways only in the takeoff and the approach don't part. With a position a minute, that's all of a flight of under 3 minutes.
+- Both birds need a rest at the next stop. So they can still part if it's too short for one of the trackers to show, or if a hop of about 300 m is [joined](#joining-rests) into one bird's rest and not the other's.
+- Birds that sit on in the baskets didn't land together, so they don't move on together either.
+- As at any stop, a dropout that hides a takeoff or a landing counts for any time in it. If both birds' are hidden, the takeoff counts from the end of the silence that ends first, and the approach from the start of the one that starts last.
 
 ## Noticing a frozen tracker
 

@@ -69,10 +69,49 @@ test "they leave together if their rests end as close as that" {
 test "birds that take off at once, and don't fly on in one flock, part then" {
   expect after_flocking([:sit(300), onward], [:sit(300), :fly(each(40, 400), 10, 20)])
     == ["600 split"]
+}
 
-  // This flight is too short for a flock.
+test "unless they move on together, on a flight that's too short for a flock" {
   twice: List<Leg> = [:sit(300), :fly(120, 20, 0), :sit(300), onward]
-  expect after_flocking(twice, twice) == ["600 split", "1035 reunion"]
+  expect after_flocking(twice, twice).is_empty()
+}
+
+const short_way = Leg.fly(120, 20, 0)
+
+test "to move on together, they have to take off and land within the longer dropout limit" {
+  late = each(60, 70)
+  on_time: List<Leg> = [:sit(300), short_way, :sit(300), onward]
+  leaves_late: List<Leg> = [:sit(300 + late), :fly(60, 40, 0), :sit(360 - late), onward]
+  lands_late = on_time[..2] + lap(late) + [Leg.sit(300 - late), onward]
+  expect after_flocking(on_time, each(leaves_late, lands_late))
+    == if late == 60 { [] } else { ["600 split", "1035 reunion"] }
+}
+
+test "they may be far apart in the takeoff or the approach, but not for one fix in between" {
+  // It's 310 m off at one fix, so many seconds into a flight of 170.
+  at = each(50, 60, 70, 110, 120)
+  veer: List<Leg> = [:fly(at - 10, 20, 0), :fly(10, 20, 31), :fly(10, 20, -31)]
+  found = after_flocking(
+    [:sit(300), :fly(170, 20, 0), :sit(300), onward],
+    [Leg.sit(300)] + veer + [Leg.fly(160 - at, 20, 0), :sit(300), onward],
+  )
+
+  expect found == if 60 <= at <= 110 { ["600 split", "1080 reunion"] } else { [] }
+}
+
+test "birds that didn't land together don't move on together" {
+  rest_of_way: List<Leg> = [short_way, :sit(300), onward]
+  expect after_flocking([Leg.sit(300)] + rest_of_way, lap(70) + [Leg.sit(230)] + rest_of_way)
+    == ["300 split", "1035 reunion"]
+}
+
+test "a bird that's ahead of two, and leaves their next roof first, can't part them on the way" {
+  // Its tracker reports every 2 minutes. It leaves at 840, and the other two land at 900.
+  ahead = [20, 20, 20, 0, 0, 20, 0, 20, 0, 0, 0, 0].map(speed => Leg.silence(120, speed))
+  behind: List<Leg> = [:fly(360, 20, 0), :sit(420), short_way]
+  follows = behind + [Leg.sit(60), short_way, :sit(360)]
+  expect meetings_of([flight(ahead), flight(follows), flight(behind + [Leg.sit(540)])])
+    == [Meeting { time: 900, change: :split, parties: [[0, 1], [2]] }]
 }
 
 test "birds that stay together until a record ends, or a tracker goes silent, don't part" {

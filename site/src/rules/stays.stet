@@ -44,6 +44,14 @@ pub fn find_stays(track: Track) -> List<Stay> {
   stays
 }
 
+// The way from one rest to the next, which is in the stay that `to` numbers.
+pub data Move { takeoff: Edge, landing: Edge, to: Size }
+
+pub fn move_from(stays: [Stay], stay: Size) -> Move? {
+  to = stay + 1 + try stays[stay + 1..].find_where(later => later.has_rest())
+  Move { takeoff: stays[stay].takeoff, landing: stays[to].landing, to }
+}
+
 fn stay_before(track: Track, silence: Span) -> Stay {
   at_most = Span { from: end_of_sitting(track, silence.from, -1), to: silence.to }
   stay_at(track, Span { from: silence.from, to: silence.from }, at_most)

@@ -1,17 +1,19 @@
 // A flock ends when its birds land, and each tracker shows that at a different time. A tie holds
-// two birds that land together, from their approach until one leaves or they're a flock again.
+// two birds that land together, from their approach until one leaves or they're a flock again. If
+// they move on together, it holds through their next stop too.
 import ./bird { Bird }
 import ./bonds { Bond, parting_meters, shortest_bond, tick_seconds }
 import ./flocking { Flocking }
 import ./runs { Run }
 import ./span { Span }
-import ./stays { Edge, Stay, find_stays }
+import ./stays { Edge, Move, Stay, find_stays, move_from }
 import ./track { Track }
 
 const bond_ticks = shortest_bond / tick_seconds
 
 // Two birds that landed together and didn't leave together. `ours` and `theirs` number their stays.
-type Parting { a: Size, b: Size, ours: Size, theirs: Size, start: Size }
+// If they moved on together to those, they can't part before the time when they `arrived`.
+type Parting { a: Size, b: Size, ours: Size, theirs: Size, start: Size, arrived: Int }
 
 pub fn find_ties(birds: [Bird], flocking: Flocking) -> List<Bond> {
   stays = birds.map(bird => find_stays(bird.track))
@@ -22,14 +24,24 @@ pub fn find_ties(birds: [Bird], flocking: Flocking) -> List<Bond> {
   var departures = stays.map(own => own.map(stay => stay.takeoff.latest))
   for b in 0..birds.size {
     for a in 0..b {
-      pair = Pair { a, b, birds, flocking }
-      var tied_until = 0
-      for (ours, theirs) in close_landings(stays[a], stays[b], pair.limit()) {
-        (one, other) = (stays[a][ours], stays[b][theirs])
-        landed = min(one.landing.earliest, other.landing.earliest)
+      pair = Pair { a, b, birds, stays, flocking }
+      var tied_until = 0, reached = (-1, -1)
+      for (i, j) in close_landings(stays[a], stays[b], pair.limit()) {
+        if i <= reached.0 and j <= reached.1 { continue }
+        landed = min(stays[a][i].landing.earliest, stays[b][j].landing.earliest)
         start = pair.approach(landed, tied_until) else continue
+        var ours = i, theirs = j, arrived = 0
+        while pair.shared_move(ours, theirs) is some((one, other)) {
+          departures[a][ours] = min(departures[a][ours], other.takeoff.latest)
+          departures[b][theirs] = min(departures[b][theirs], one.takeoff.latest)
+          (ours, theirs) = (one.to, other.to)
+          arrived = min(one.landing.latest, other.landing.latest)
+        }
+
+        reached = (ours, theirs)
+        (one, other) = (stays[a][ours], stays[b][theirs])
         last = pair.takeoff(one.takeoff, other.takeoff) else {
-          partings.push(Parting { a, b, ours, theirs, start })
+          partings.push(Parting { a, b, ours, theirs, start, arrived })
           continue
         }
 
@@ -44,7 +56,8 @@ pub fn find_ties(birds: [Bird], flocking: Flocking) -> List<Bond> {
   }
 
   ties + partings.filter_map(it => {
-    end = min(departures[it.a][it.ours], departures[it.b][it.theirs]).ceil_div(tick_seconds)
+    left = min(departures[it.a][it.ours], departures[it.b][it.theirs])
+    end = max(left, it.arrived).ceil_div(tick_seconds)
     if it.start >= end { return none }
     Bond { a: it.a, b: it.b, ticks: Run { start: it.start, end } }
   })
@@ -67,7 +80,7 @@ fn close_landings(ours: [Stay], theirs: [Stay], limit: Int) -> List<(Size, Size)
   found
 }
 
-type Pair { a: Size, b: Size, birds: [Bird], flocking: read Flocking }
+type Pair { a: Size, b: Size, birds: [Bird], stays: [List<Stay>], flocking: read Flocking }
 
 // The longer of their dropout limits. A bird's path is drawn straight between its fixes, so for
 // this long before a landing or after a takeoff, two that fly side by side can seem far apart.
@@ -83,7 +96,7 @@ fn Pair.approach(self, landed: Int, tied_until: Int) -> Size? {
   // A dropout may have left too little of the flight for a flock, so look at what came before it.
   var seen = 0
   while tick >= tied_until {
-    if tick == 0 or seen > bond_ticks or @are_seen_apart(tick) { return none }
+    if tick == 0 or seen > bond_ticks or @are_seen_apart(tick * tick_seconds) { return none }
     if @dropout_at(tick) is some(dropout) {
       (tick, seen) = (dropout.from / tick_seconds, 0)
       if @share_a_flock(tick) { break }
@@ -93,6 +106,36 @@ fn Pair.approach(self, landed: Int, tied_until: Int) -> Size? {
   }
 
   tick
+}
+
+// If they move on together from these stays, returns how each of them does.
+fn Pair.shared_move(self, ours: Size, theirs: Size) -> (Move, Move)? {
+  (one, other) = (try move_from(@stays[@a], ours), try move_from(@stays[@b], theirs))
+  if @move_together(one, other) { (one, other) } else { none }
+}
+
+fn Pair.move_together(self, one: Move, other: Move) -> Bool {
+  if not one.takeoff.is_close_to(other.takeoff, @limit()) { return false }
+  if not one.landing.is_close_to(other.landing, @limit()) { return false }
+
+  // If both trackers were silent, the birds may have left after both rests ended, and likewise
+  // landed before the next began.
+  (ours, theirs) = (one.takeoff, other.takeoff)
+  left = max(max(ours.earliest, theirs.earliest), min(ours.latest, theirs.latest))
+  (here, there) = (one.landing, other.landing)
+  landed = min(min(here.latest, there.latest), max(here.earliest, there.earliest))
+  not @are_ever_seen_apart(left + @limit(), landed - @limit())
+}
+
+// Both go straight between fixes, so they're furthest apart at a fix, or at one of the two times.
+fn Pair.are_ever_seen_apart(self, from: Int, to: Int) -> Bool {
+  if from > to { return false }
+  @are_seen_apart(from) or @are_seen_apart(to) or [@a, @b].any(bird => {
+    fixes = @birds[bird].track.fixes[..]
+    first = fixes.partition_point(fix => fix.time < from)
+    last = fixes.partition_point(fix => fix.time < to)
+    fixes[first..last].any(fix => @are_seen_apart(fix.time))
+  })
 }
 
 // If they leave together, returns a tick after their takeoff when they're in one flock. If nobody
@@ -109,8 +152,8 @@ fn Pair.takeoff(self, one: Edge, other: Edge) -> Size? {
   airborne = max(next_fix(@birds[@a].track, one.latest), next_fix(@birds[@b].track, other.latest))
   first = min(one.earliest, other.earliest).ceil_div(tick_seconds)
   for tick in first..=under_way + bond_ticks + 1 {
-    if @distance_at(tick) is none or @share_a_flock(tick) { return tick }
-    if tick * tick_seconds >= airborne and @are_seen_apart(tick) { break }
+    if not @are_seen(tick * tick_seconds) or @share_a_flock(tick) { return tick }
+    if tick * tick_seconds >= airborne and @are_seen_apart(tick * tick_seconds) { break }
   }
 
   none
@@ -124,15 +167,13 @@ fn Pair.share_a_flock(self, tick: Int) -> Bool {
   @flocking.at(tick * tick_seconds).flocks.any(flock => flock.has(@a) and flock.has(@b))
 }
 
-fn Pair.are_seen_apart(self, tick: Int) -> Bool {
-  @distance_at(tick) is some(meters) and meters > parting_meters
+fn Pair.are_seen_apart(self, time: Int) -> Bool {
+  (one, other) = (@birds[@a].track, @birds[@b].track)
+  one.position(time).distance_to(other.position(time)) > parting_meters and @are_seen(time)
 }
 
-// Returns none if either is unseen.
-fn Pair.distance_at(self, tick: Int) -> F64? {
-  (one, other, time) = (@birds[@a].track, @birds[@b].track, tick * tick_seconds)
-  if one.sighting(time) is :unseen or other.sighting(time) is :unseen { return none }
-  one.position(time).distance_to(other.position(time))
+fn Pair.are_seen(self, time: Int) -> Bool {
+  [@a, @b].all(bird => @birds[bird].track.sighting(time) is not :unseen)
 }
 
 fn Pair.dropout_at(self, tick: Int) -> Span? {
