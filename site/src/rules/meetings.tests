@@ -114,6 +114,24 @@ test "a bird that's ahead of two, and leaves their next roof first, can't part t
     == [Meeting { time: 900, change: :split, parties: [[0, 1], [2]] }]
 }
 
+test "a dropout in a short hop doesn't part birds, or hide that they left one behind" {
+  // One is heard halfway, within 300 m of both roofs.
+  arrival: List<Leg> = [:fly(300, 20, 0), :sit(240)]
+  hop = arrival + [Leg.sit(60), :fly(20, 20, 0), :sit(300), onward]
+  halfway = arrival + [Leg.silence(70, 3), :fly(10, 19, 0), :sit(300), onward]
+  expect meetings_of([flight(hop), flight(halfway)]).is_empty()
+
+  late = arrival + [Leg.sit(60), :fly(10, 19, 0), :silence(70, 3), :sit(240), onward]
+  expect meetings_of([flight(hop), flight(late), flight(arrival + [Leg.sit(1200)])])
+    == [Meeting { time: 600, change: :split, parties: [[0, 1], [2]] }]
+}
+
+test "nor does a dropout part birds that lap their roof, for too long to join their rests" {
+  laps = [Leg.sit(300)] + lap(300) + [Leg.sit(300), onward]
+  unheard = [Leg.sit(300)] + lap(100) + [Leg.silence(100, 0)] + lap(100) + [Leg.sit(300), onward]
+  expect after_flocking(laps, unheard).is_empty() and after_flocking(unheard, laps).is_empty()
+}
+
 test "birds that stay together until a record ends, or a tracker goes silent, don't part" {
   rest = Leg.sit(300)
   expect after_flocking([rest, onward], [:sit(each(0, 100, 300))]).is_empty()
