@@ -3,7 +3,7 @@ import ./track { Track }
 
 fn meetings_of(tracks: [Track]) -> List<Meeting> {
   birds = birds_on(tracks)
-  find_meetings(birds, Flocking(birds, 2000))
+  find_meetings(birds, Flocking(birds, 2400))
 }
 
 fn beside_a_pair(legs: [Leg], left: Int = 0) -> List<Meeting> {
@@ -208,4 +208,24 @@ test "birds that are too far apart for a new flock part just if they don't move 
     } else {
       [(:split, 15 * left.ceil_div(15))]
     }
+}
+
+// So many tens of seconds, at 5 to 14 m a second.
+data Dart { length: Few, speed: Few, is_back: Bool }
+type Darts = List<Dart> where 1 <= it.size <= 8
+
+test "a dropout never parts birds on one path, however near their roof it stays" (
+  darts: Darts,
+  silent_after: Many,
+  silent_for: Many,
+) {
+  set_time_limit(120s)
+  way = darts.map(it => {
+    Leg.fly(10 + 10 * it.length, (5 + it.speed) * (if it.is_back { -1 } else { 1 }), 0)
+  })
+
+  heard = flight([Leg.fly(300, 20, 0), :sit(300)] + way + [Leg.sit(600), onward])
+  from = 540 + 10 * silent_after
+  unheard = Track(heard.fixes.filter(fix => not (from < fix.time < from + 70 + 10 * silent_for)))
+  expect meetings_of([heard, unheard]).is_empty() and meetings_of([unheard, heard]).is_empty()
 }
