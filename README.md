@@ -175,7 +175,7 @@ Its limits:
 - Birds are together through others, as in a flock. So two that land too far apart don't part if a third landed together with each.
 - If several birds leave together, they all part from those that stay when the first of them leaves.
 - Birds that sit on in the baskets came in no flock, so they have a first meeting if they leave together.
-- A dropout on the spot doesn't end a bird's stop here, though it ends its rest. One that hides a landing or a takeoff counts for any time in it, and one that leaves too little flight for a flock is passed over if the birds aren't seen apart. Birds that are home before they could be a flock don't part either.
+- A dropout on the spot doesn't end a bird's stop here, though it ends its rest. That's so while the bird is only seen within 300 m of where the rest ended. One that hides a landing or a takeoff counts for any time in it, and one that leaves too little flight for a flock is passed over if the birds aren't seen apart. Birds that are home before they could be a flock don't part either.
 - So a dropout can hide a real split or reunion, as when one bird leaves while the other's tracker is silent. And if a tracker misses a whole stop, the other bird's approach or takeoff can still look like one.
 
 ## Moving on together
@@ -191,7 +191,7 @@ Its limits:
 - Birds that go different ways only in the takeoff and the approach don't part. With a position a minute, that's all of a flight of under 3 minutes.
 - Both birds need a rest at the next stop. So they can still part if it's too short for one of the trackers to show, or if a hop of about 300 m is [joined](#joining-rests) into one bird's rest and not the other's.
 - Birds that sit on in the baskets didn't land together, so they don't move on together either.
-- As at any stop, a dropout that hides a takeoff or a landing counts for any time in it. If both birds' are hidden, the takeoff counts from the end of the silence that ends first, and the approach from the start of the one that starts last.
+- As at any stop, a dropout that hides a takeoff or a landing counts for any time in it. So a bird that flies off and comes back, while the other is silent on the roof, may have moved on with it. If both birds' are hidden, the takeoff counts from the end of the silence that ends first, and the approach from the start of the one that starts last.
 
 ## Noticing a frozen tracker
 

@@ -17,7 +17,8 @@ pub fn Edge.is_close_to(self, other: Edge, seconds: Int) -> Bool {
 
 // A rest, with the dropouts at that spot and any rests that those part it from. Where a tracker
 // went silent or was heard again, the bird may have come down too, so that's a stay with no rest.
-pub data Stay { landing: Edge, takeoff: Edge }
+// `breaks` has the takeoff and the landing between each two of its rests.
+pub data Stay { landing: Edge, takeoff: Edge, breaks: List<(Edge, Edge)> = [] }
 
 pub fn Stay.has_rest(self) -> Bool { @landing.latest < @takeoff.earliest }
 
@@ -34,7 +35,7 @@ pub fn find_stays(track: Track) -> List<Stay> {
   pieces.sort_by(piece => (piece.landing.latest, piece.takeoff.latest))
   var stays = List<Stay>()
   for i, piece in pieces {
-    if i > 0 and is_same_stay(track, pieces[i - 1], piece) {
+    if i > 0 and is_same_stay(track, stays[stays.size - 1], pieces[i - 1], piece) {
       stays[stays.size - 1].take_in(piece)
     } else {
       stays.push(piece)
@@ -47,9 +48,15 @@ pub fn find_stays(track: Track) -> List<Stay> {
 // The way from one rest to the next, which is in the stay that `to` numbers.
 pub data Move { takeoff: Edge, landing: Edge, to: Size }
 
-pub fn move_from(stays: [Stay], stay: Size) -> Move? {
-  to = stay + 1 + try stays[stay + 1..].find_where(later => later.has_rest())
-  Move { takeoff: stays[stay].takeoff, landing: stays[to].landing, to }
+// They're in order, so any that leaves the stay is last.
+pub fn moves_from(stays: [Stay], stay: Size) -> List<Move> {
+  var moves = stays[stay].breaks.map(((takeoff, landing)) => Move { takeoff, landing, to: stay })
+  if stays[stay + 1..].find_where(later => later.has_rest()) is some(skipped) {
+    to = stay + 1 + skipped
+    moves.push(Move { takeoff: stays[stay].takeoff, landing: stays[to].landing, to })
+  }
+
+  moves
 }
 
 fn stay_before(track: Track, silence: Span) -> Stay {
@@ -83,12 +90,14 @@ fn stay_at(track: Track, seen: Span, at_most: Span) -> Stay {
   }
 }
 
-// Two rests with no dropout between them have already been joined, if they're one stop.
-fn is_same_stay(track: Track, earlier: Stay, later: Stay) -> Bool {
+// `earlier` is the last piece of `stay`. Two rests with no dropout between them have already been
+// joined, if they're one stop.
+fn is_same_stay(track: Track, stay: Stay, earlier: Stay, later: Stay) -> Bool {
   if earlier.has_rest() and later.has_rest() { return false }
+  spot = if stay.has_rest() { stay.takeoff.at } else { earlier.takeoff.at }
   first = track.fixes.partition_point(fix => fix.time < earlier.takeoff.earliest)
   last = track.fixes.partition_point(fix => fix.time < later.landing.latest)
-  track.fixes[first..last + 1].all(fix => earlier.takeoff.at.distance_to(fix.at) <= break_meters)
+  track.fixes[first..last + 1].all(fix => spot.distance_to(fix.at) <= break_meters)
 }
 
 fn Stay.take_in(edit self, later: Stay) {
@@ -97,7 +106,9 @@ fn Stay.take_in(edit self, later: Stay) {
     return
   }
 
-  if not @has_rest() {
+  if @has_rest() {
+    @breaks.push((@takeoff, Edge { ..later.landing, earliest: @takeoff.earliest }))
+  } else {
     @landing = Edge { ..later.landing, earliest: @landing.earliest }
   }
 

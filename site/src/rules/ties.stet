@@ -6,7 +6,7 @@ import ./bonds { Bond, parting_meters, shortest_bond, tick_seconds }
 import ./flocking { Flocking }
 import ./runs { Run }
 import ./span { Span }
-import ./stays { Edge, Move, Stay, find_stays, move_from }
+import ./stays { Edge, Move, Stay, find_stays, moves_from }
 import ./track { Track }
 
 const bond_ticks = shortest_bond / tick_seconds
@@ -32,8 +32,11 @@ pub fn find_ties(birds: [Bird], flocking: Flocking) -> List<Bond> {
         start = pair.approach(landed, tied_until) else continue
         var ours = i, theirs = j, arrived = 0
         while pair.shared_move(ours, theirs) is some((one, other)) {
-          departures[a][ours] = min(departures[a][ours], other.takeoff.latest)
-          departures[b][theirs] = min(departures[b][theirs], one.takeoff.latest)
+          if one.to > ours { departures[a][ours] = min(departures[a][ours], other.takeoff.latest) }
+          if other.to > theirs {
+            departures[b][theirs] = min(departures[b][theirs], one.takeoff.latest)
+          }
+
           (ours, theirs) = (one.to, other.to)
           arrived = min(one.landing.latest, other.landing.latest)
         }
@@ -108,10 +111,17 @@ fn Pair.approach(self, landed: Int, tied_until: Int) -> Size? {
   tick
 }
 
-// If they move on together from these stays, returns how each of them does.
+// If they move on together from these stays, returns how each of them does. A dropout can make one
+// stay of a bird's two rests, so it's enough that the other's move is to a new one.
 fn Pair.shared_move(self, ours: Size, theirs: Size) -> (Move, Move)? {
-  (one, other) = (try move_from(@stays[@a], ours), try move_from(@stays[@b], theirs))
-  if @move_together(one, other) { (one, other) } else { none }
+  (our_moves, their_moves) = (moves_from(@stays[@a], ours), moves_from(@stays[@b], theirs))
+  if our_moves.last() is some(one) and one.to > ours {
+    if their_moves.last_where(it => @move_together(one, it)) is some(other) { return (one, other) }
+  }
+
+  other = try their_moves.last()
+  if other.to == theirs { return none }
+  (try our_moves.last_where(one => one.to == ours and @move_together(one, other)), other)
 }
 
 fn Pair.move_together(self, one: Move, other: Move) -> Bool {
