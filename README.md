@@ -46,7 +46,7 @@ These hold for all of the rules:
 - Only tested, with generated flights of 450 m to 6 km from roof to roof, such trackers, and dropouts in one of them (site/src/any_shared_stop.tests). The three conditions under [Moving on together](#moving-on-together) are compared with a plain model, for birds with no dropouts (site/src/rules/meetings.tests).
 
 **Moving on together makes no flock, and changes no gap, rest or lost time.**
-- Proved: the flocks are just those of birds that fly together, as above (`Race`). The proofs of the gaps, rests and lost time go by the positions alone, and so leave no room for it either.
+- Proved: the flocks are just those of birds that fly together, as above (`Race`). The gaps, rests and lost time follow from the birds' positions alone (`Standings`, `Track`).
 
 **The three kinds of lost time add up to the measured gap.**
 - Proved: for any bird and any two cursors, the three add up exactly to the change in its gap between them. If its record doesn't reach the second cursor, they stop at the furthest point that it did reach, so a last stop there isn't counted (`account_for`).

@@ -140,12 +140,29 @@ fn Pair.move_together(self, one: Move, other: Move) -> Bool {
 // Both go straight between fixes, so they're furthest apart at a fix, or at one of the two times.
 fn Pair.are_ever_seen_apart(self, from: Int, to: Int) -> Bool {
   if from > to { return false }
-  @are_seen_apart(from) or @are_seen_apart(to) or [@a, @b].any(bird => {
-    fixes = @birds[bird].track.fixes[..]
-    first = fixes.partition_point(fix => fix.time < from)
-    last = fixes.partition_point(fix => fix.time < to)
-    fixes[first..last].any(fix => @are_seen_apart(fix.time))
-  })
+  (one, other) = (@birds[@a].track, @birds[@b].track)
+  @are_seen_apart(from)
+    or @are_seen_apart(to)
+    or is_heard_apart(one, other, from, to)
+    or is_heard_apart(other, one, from, to)
+}
+
+// Whether a fix of `one` between these times is too far from the other bird. This runs for every
+// fix of every pair, so it steps along the other's fixes, where `position` would search them.
+fn is_heard_apart(one: Track, other: Track, from: Int, to: Int) -> Bool {
+  first = one.fixes.partition_point(fix => fix.time < from)
+  last = one.fixes.partition_point(fix => fix.time < to)
+  var next = other.fixes.partition_point(fix => fix.time <= from)
+  for fix in one.fixes[first..last] {
+    while other.fixes[next].time <= fix.time { next += 1 }
+    (before, after) = (other.fixes[next - 1], other.fixes[next])
+    there = before.at.toward(after.at, F64(fix.time - before.time) / F64(after.time - before.time))
+    if fix.at.distance_to(there) > parting_meters and other.sighting(fix.time) is not :unseen {
+      return true
+    }
+  }
+
+  false
 }
 
 // If they leave together, returns a tick after their takeoff when they're in one flock. If nobody
