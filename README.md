@@ -43,7 +43,7 @@ These hold for all of the rules:
 - Only tested, as are the splits and reunions under [Birds that share a stop](#birds-that-share-a-stop). The generated birds have trackers that report every 10 seconds to 2 minutes, out of step, and one may have dropouts or die (site/src/any_shared_stop.tests).
 
 **Birds that land together, and then move on together, never part on the way.**
-- Only tested, with generated flights of 450 m to 6 km from roof to roof, such trackers, and dropouts in one of them (site/src/any_shared_stop.tests). The three conditions under [Moving on together](#moving-on-together) are compared with a plain model, for birds with no dropouts (site/src/rules/meetings.tests).
+- Only tested, on generated flights of 450 m to 6 km from roof to roof, with trackers as above and dropouts in one of them (site/src/any_shared_stop.tests). Flights that stay near the roof are generated too, and the three conditions under [Moving on together](#moving-on-together) are compared with a plain model for birds with no dropouts (site/src/rules/meetings.tests).
 
 **Moving on together makes no flock, and changes no gap, rest or lost time.**
 - Proved: the flocks are just those of birds that fly together, as above (`Race`). The gaps, rests and lost time follow from the birds' positions alone (`Standings`, `Track`).

@@ -27,12 +27,17 @@ pub fn find_ties(birds: [Bird], flocking: Flocking) -> List<Bond> {
       pair = Pair { a, b, birds, stays, flocking }
       var tied_until = 0, reached = (-1, -1)
       for (i, j) in close_landings(stays[a], stays[b], pair.limit()) {
+        // The pair may have been followed through these stays already, from an earlier one.
         if i <= reached.0 and j <= reached.1 { continue }
         landed = min(stays[a][i].landing.earliest, stays[b][j].landing.earliest)
         start = pair.approach(landed, tied_until) else continue
+
         var ours = i, theirs = j, arrived = 0
         while pair.shared_move(ours, theirs) is some((one, other)) {
-          if one.to > ours { departures[a][ours] = min(departures[a][ours], other.takeoff.latest) }
+          if one.to > ours {
+            departures[a][ours] = min(departures[a][ours], other.takeoff.latest)
+          }
+
           if other.to > theirs {
             departures[b][theirs] = min(departures[b][theirs], one.takeoff.latest)
           }
