@@ -24,7 +24,7 @@ Birds that share a name are told apart by their rings. Two files with one name a
 These hold for all of the rules:
 - **The proofs are about the positions that the chart keeps, and not the rows that were pasted.** First the rows are read, thinned to about one in 10 seconds, cleared of wild and frozen positions, and put on a flat map. Each bird is also given a position at the release. All of that is only tested, and so is finding the release and the loft.
 - Between two positions, a bird is taken to have gone straight, at a steady speed. "In the air" means that it isn't in a rest or a dropout, so a sitting bird whose tracker scatters heavily can count as flying.
-- The proofs end at each bird's figures, its diary's entries and the replay's lists. Wording and drawing those is only tested, and so is finding the circles. The page tests compare the figures, lines and markers with a race that was worked out by hand (site/src/hand_race.tests).
+- The proofs end at each bird's figures, its diary's entries and the replay's lists. Wording and drawing those is only tested, and so is finding the circles. The page tests compare the figures, lines and markers with a race that was worked out by hand (site/src/tests/helpers/hand_race.tests).
 - The proofs don't rule out an error that stops the analysis. That a bird's positions are in order and begin at the release is checked each time that a race is opened.
 
 [REVIEWS.md](REVIEWS.md) has the known bugs, which are all in parts that are only tested.
@@ -40,10 +40,10 @@ These hold for all of the rules:
 - Only tested: the splits and reunions.
 
 **A stop never parts birds that land and leave together.**
-- Only tested, as are the splits and reunions under [Birds that share a stop](#birds-that-share-a-stop). The generated birds have trackers that report every 10 seconds to 2 minutes, out of step, and one may have dropouts or die (site/src/any_shared_stop.tests).
+- Only tested, as are the splits and reunions under [Birds that share a stop](#birds-that-share-a-stop). The generated birds have trackers that report every 10 seconds to 2 minutes, out of step, and one may have dropouts or die (site/src/tests/generated/any_shared_stop.tests).
 
 **Birds that land together, and then move on together, never part on the way.**
-- Only tested, on generated flights of 450 m to 6 km from roof to roof, with trackers as above and dropouts in one of them (site/src/any_shared_stop.tests). Flights that stay near the roof are generated too, and the three conditions under [Moving on together](#moving-on-together) are compared with a plain model for birds with no dropouts (site/src/rules/meetings.tests).
+- Only tested, on generated flights of 450 m to 6 km from roof to roof, with trackers as above and dropouts in one of them (site/src/tests/generated/any_shared_stop.tests). Flights that stay near the roof are generated too, and the three conditions under [Moving on together](#moving-on-together) are compared with a plain model for birds with no dropouts (site/src/rules/meetings.tests).
 
 **Moving on together makes no flock, and changes no gap, rest or lost time.**
 - Proved: the flocks are just those of birds that fly together, as above (`Race`). The gaps, rests and lost time follow from the birds' positions alone (`Standings`, `Track`).
@@ -57,27 +57,27 @@ These hold for all of the rules:
 
 **A bird that leads all the way loses nothing to silence.**
 - Proved: between any two cursors, if it's the leader at every 100 m (`Standings.lost_in_silence`). Of birds that are level, only the one that's listed first is the leader.
-- Only tested: the figure for any other bird, as under [What a silence accounts for](#what-a-silence-accounts-for) (site/src/shared_silence.tests, site/src/any_night.tests).
+- Only tested: the figure for any other bird, as under [What a silence accounts for](#what-a-silence-accounts-for) (site/src/tests/cases/shared_silence.tests, site/src/tests/generated/any_night.tests).
 
 **No bird is said to have kept pace, or closed in, just because the record of one ahead of it ends.**
 - Proved: a record *ends ahead* just if it meets the condition under [A record that ends ahead](#a-record-that-ends-ahead) (`Standings.ends_ahead`). A bird's account lists just those whose next 100 m it flew between the cursors, and if there's one, it isn't said to have kept pace or closed in (`account_for`, `Account.verdict`).
-- Only tested: the note, and showing the warning (site/src/lost_leader.tests, site/src/any_dead_tracker.tests).
+- Only tested: the note, and showing the warning (site/src/tests/cases/lost_leader.tests, site/src/tests/generated/any_dead_tracker.tests).
 
 **A tracker dropout is never called a rest.**
 - This is proved for a tracker that goes silent, and only tested for one that freezes and repeats its last position.
 - Proved: the dropouts are exactly the waits that are over [the tracker's limit](#what-the-words-mean-here). The rests are exactly the stops of a minute or more in which it kept reporting, with the time between those that are joined. No rest overlaps a dropout (`Track`).
 - Proved: no second of a dropout counts as that bird's resting or wandering, and the replay never has it landed then. Its diary has all of its rests and dropouts, and no others (`Track.spent`, `status_at`, `diary`).
-- Only tested, on generated flights: noticing a freeze, and how long a tracker had been silent by the release (site/src/any_freeze.tests, site/src/any_silence.tests, site/src/any_ride.tests). A freeze that's missed is shown as a rest, and a rest that's taken for a freeze is shown as a dropout. See [Noticing a frozen tracker](#noticing-a-frozen-tracker).
+- Only tested, on generated flights: noticing a freeze, and how long a tracker had been silent by the release (site/src/tests/generated/any_freeze.tests, site/src/tests/generated/any_silence.tests, site/src/tests/generated/any_ride.tests). A freeze that's missed is shown as a rest, and a rest that's taken for a freeze is shown as a dropout. See [Noticing a frozen tracker](#noticing-a-frozen-tracker).
 - The limit is 1.5 times the tracker's usual wait in the race. So if most of its waits are dropouts, a silence of up to 6 minutes passes for a regular wait, and is a rest if it ends where it began.
 
 **What a tracker sends in the baskets, or once its bird is home, changes no rest or dropout.**
 - Those rows still show the release, the loft, wild positions, and a silence or a freeze that runs on into the race. See [Noticing a frozen tracker](#noticing-a-frozen-tracker).
-- Only tested, on generated flights with and without such rows, to a loft that's given (site/src/any_outside.tests).
+- Only tested, on generated flights with and without such rows, to a loft that's given (site/src/tests/generated/any_outside.tests).
 
 **One stop is one rest, and a bird that really flies off between two rests still has both.**
 - Proved: two rests that follow each other are joined just if they meet the conditions under [Joining rests](#joining-rests), and nothing else is added to a rest (`Track`, `join_rests`). No circling is found within a rest (`find_circling`).
 - Proved: if a position between them is over 300 m from where the first ended, the first still ends there and the second still begins where it did (`flight_is_no_rest`). A quick flight that goes little further than that can be lost in the thinning, and the rests are then joined.
-- Only tested: that a stop has one marker and one line in the diary, and that strays and short flights aren't set aside as faults (site/src/one_stop.tests, site/src/any_stop.tests). That last part can fail if the tracker repeats itself on the roof. A sudden stray then looks like the end of a freeze, and the rest before it is shown as a dropout.
+- Only tested: that a stop has one marker and one line in the diary, and that strays and short flights aren't set aside as faults (site/src/tests/cases/one_stop.tests, site/src/tests/generated/any_stop.tests). That last part can fail if the tracker repeats itself on the roof. A sudden stray then looks like the end of a freeze, and the rest before it is shown as a dropout.
 
 **Joining rests changes no bird's gap, or its time home.**
 - Proved: joining leaves a bird's positions as they were, and its times and gaps follow from the birds' positions alone (`Track.new`, `Bird.new`, `Standings.gap`).
@@ -85,20 +85,20 @@ These hold for all of the rules:
 **The wait in the baskets is no part of the race, and no time after the first bird has flown off is cut from it.**
 - This is about a release that has to be found. A release time that's given is believed.
 - Only tested, on generated waits whose true release is known. It holds within the limits under [Finding the release](#finding-the-release).
-  - Up to three birds stray, lap the baskets and come back (site/src/any_wait.tests).
-  - Up to 60 trackers scatter by up to 20 m and report out of step, and the birds head straight home. The race keeps every bird, and starts at most 12 seconds late (site/src/any_basket.tests). This test and the first allow for trackers that all open at the same wrong spot.
-  - One tracker wakes late, opens far off, or stays astray (site/src/any_odd_one.tests).
-  - Two to five records are trimmed to the release, and the birds perch nearby (site/src/any_perch.tests).
+  - Up to three birds stray, lap the baskets and come back (site/src/tests/generated/any_wait.tests).
+  - Up to 60 trackers scatter by up to 20 m and report out of step, and the birds head straight home. The race keeps every bird, and starts at most 12 seconds late (site/src/tests/generated/any_basket.tests). This test and the first allow for trackers that all open at the same wrong spot.
+  - One tracker wakes late, opens far off, or stays astray (site/src/tests/generated/any_odd_one.tests).
+  - Two to five records are trimmed to the release, and the birds perch nearby (site/src/tests/generated/any_perch.tests).
 
 **A race ends 96 hours after the release, and no bird is cut short or left out without a note that names it.**
 - Proved: the chart has no position after that (`Race`).
-- Only tested: that the positions up to then are kept, that a straggler is shown like a bird whose record ends there, and the notes (site/src/any_straggler.tests).
+- Only tested: that the positions up to then are kept, that a straggler is shown like a bird whose record ends there, and the notes (site/src/tests/generated/any_straggler.tests).
 
 **What one tracker sends after the 4 days never costs the other birds their chart.**
-- Only tested, with generated late positions up to 10,000 km off (site/src/any_straggler.tests). The rule holds within the limits under [The end of the race](#the-end-of-the-race).
+- Only tested, with generated late positions up to 10,000 km off (site/src/tests/generated/any_straggler.tests). The rule holds within the limits under [The end of the race](#the-end-of-the-race).
 
 **Nothing recorded more than 10 minutes before a given release changes any figure.**
-- Only tested, with generated early rows under any bird's name, up to 3,000 km off (site/src/any_ride.tests). The one exception is that an early row may set the records' time zone. The place of the release and its refusals are only tested too (site/src/given_release.tests).
+- Only tested, with generated early rows under any bird's name, up to 3,000 km off (site/src/tests/generated/any_ride.tests). The one exception is that an early row may set the records' time zone. The place of the release and its refusals are only tested too (site/src/tests/cases/release_time_edges.tests).
 
 **The distance and the clockings change no gap, lost time or flock.**
 - Proved: adding the result to a race changes nothing else in it (`Race.add_result`). That the two fields are used nowhere else is only tested.

@@ -1,5 +1,5 @@
 import test_tabs { BrowserTab, css, open_blank_tab }
-import ./hand_race { hand_records, open_hand_race, paste_race, set_cursors }
+import ./tests/helpers/hand_race { hand_records, open_hand_race, paste_race, set_cursors }
 
 with test_tabs
 

@@ -1,5 +1,5 @@
-import ./input/northward { each_minute, north }
 import ./input/records { Reading, read_records }
+import ./tests/helpers/northward { each_minute, north }
 
 fn logbook(name: Str, meters: [Int], start: Int = 0) -> Logbook {
   Logbook { name, readings: each_minute(meters, start: start) }

@@ -1,6 +1,6 @@
 import ./input/sheet { Sheet }
 import ./race { Race }
-import ./ride_race { ace, dozy, on_time }
+import ./tests/helpers/ride_race { ace, dozy, on_time }
 
 test "a distance gets a note once it's over 2% off, even with no clockings" {
   // The chart's is 22239 m, and 2% of that is 444.78 m.

@@ -1,5 +1,5 @@
+import ../tests/helpers/northward { each_minute, north }
 import ./course { Course }
-import ./northward { each_minute, north }
 import ./records { Reading }
 
 fn sit(meters: Int, fixes: Int) -> List<Int> { List.filled(fixes, meters) }

@@ -1,4 +1,4 @@
-import ./northward { each_minute, north }
+import ../tests/helpers/northward { each_minute, north }
 
 fn kept_times(readings: [Reading]) -> List<Int> { clean(readings).readings.map(it => it.time) }
 

@@ -1,4 +1,4 @@
-import ./northward { each_minute }
+import ../tests/helpers/northward { each_minute }
 
 // The bird cruises at 1,200 m a minute, and then is at each of these distances from where it
 // stopped.

@@ -1,4 +1,4 @@
-import ./flights { Leg, flight }
+import ../tests/helpers/flights { Leg, flight }
 
 test "three laps are one spell of circling" {
   lap: List<Leg> = [:fly(20, 0, 20), :fly(20, -20, 0), :fly(20, 0, -20), :fly(20, 20, 0)]

@@ -1,4 +1,4 @@
-import ./flights { birds_on, flight }
+import ../tests/helpers/flights { birds_on, flight }
 import ./track { Track }
 
 // Each era's time and flocks, as in "0: 01 23".

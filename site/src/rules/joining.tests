@@ -1,4 +1,4 @@
-import ./flights { Leg, flight }
+import ../tests/helpers/flights { Leg, flight }
 import ./ledger { Ledger }
 import ./point { Point }
 

@@ -1,4 +1,4 @@
-import ./flights { Leg, birds_on, flight }
+import ../tests/helpers/flights { Leg, birds_on, flight }
 import ./track { Track }
 
 fn meetings_of(tracks: [Track]) -> List<Meeting> {

@@ -1,4 +1,4 @@
-import ./flights { Leg, birds_on, flight }
+import ../tests/helpers/flights { Leg, birds_on, flight }
 import ./track { Track }
 
 fn standings_of(tracks: [Track]) -> Standings { Standings(birds_on(tracks)) }

@@ -1,4 +1,4 @@
-import ./flights { Leg, flight }
+import ../tests/helpers/flights { Leg, flight }
 
 // Each stay that has a rest, as its range of landing times and its range of takeoff times.
 fn stays_after_flying(legs: [Leg]) -> List<Text> {

@@ -1,4 +1,4 @@
-import ./flights { flight }
+import ../tests/helpers/flights { flight }
 
 test "a bird that's seen to stay put for a minute is resting" {
   track = flight([:fly(60, 20, 0), :sit(60), :fly(60, 20, 0), :sit(50), :fly(60, 20, 0)])

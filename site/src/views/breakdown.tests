@@ -1,6 +1,6 @@
 import test_tabs { BrowserTab, css, open_tab }
-import ../hand_race { choose_bird, open_hand_race, paste_race, row, set_cursors }
-import ./readback { bar_widths }
+import ../tests/helpers/hand_race { choose_bird, open_hand_race, paste_race, row, set_cursors }
+import ../tests/helpers/readback { bar_widths }
 
 with test_tabs
 

@@ -1,7 +1,7 @@
 // These read the drawing back against the labels on its own axes.
 import test_tabs { BrowserTab, css, open_tab, wait }
-import ../hand_race { choose_bird, open_hand_race, paste_race, row, set_cursors }
-import ./readback { path_points, read_off, text_position, tick, translation }
+import ../tests/helpers/hand_race { choose_bird, open_hand_race, paste_race, row, set_cursors }
+import ../tests/helpers/readback { path_points, read_off, text_position, tick, translation }
 
 with test_tabs
 

@@ -1,5 +1,5 @@
 import test_tabs { css, open_tab }
-import ../hand_race { choose_bird, open_hand_race }
+import ../tests/helpers/hand_race { choose_bird, open_hand_race }
 
 with test_tabs
 

@@ -1,6 +1,6 @@
 import test_tabs
-import ../hand_race { open_hand_race }
-import ./readback { path_points, read_off }
+import ../tests/helpers/hand_race { open_hand_race }
+import ../tests/helpers/readback { path_points, read_off }
 
 with test_tabs
 

@@ -1,5 +1,5 @@
 import test_tabs { css, open_tab }
-import ../hand_race { hand_records, open_hand_race, paste_race }
+import ../tests/helpers/hand_race { hand_records, open_hand_race, paste_race }
 
 with test_tabs
 

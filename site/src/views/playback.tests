@@ -1,6 +1,6 @@
 import test_tabs { css, open_tab, wait }
-import ../hand_race { open_hand_race }
-import ./readback { read_off, translation }
+import ../tests/helpers/hand_race { open_hand_race }
+import ../tests/helpers/readback { read_off, translation }
 
 with test_tabs
 

@@ -1,7 +1,7 @@
 // The result of the race in ride_race.tests.
 import test_tabs { BrowserTab, css, open_tab }
 import ../input/sheet { Sheet }
-import ../ride_race {
+import ../tests/helpers/ride_race {
   ace, dozy, expect_plain_answer, notes, on_time, open_race, refusal, row, rows, tardy,
 }
 

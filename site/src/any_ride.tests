@@ -1,107 +1,0 @@
-// Generates races with a given release, and whatever the trackers may have sent before it.
-import ./input/northward { north }
-import ./input/sheet { Sheet }
-import ./race { Race }
-import ./rules/span { Span }
-import ./strays { Pace }
-
-const eight = 8 * 3600
-
-type Beat = Int where 0 <= it < 120
-type Speed = Int where 15 <= it <= 25
-
-// These count fixes.
-type Lingering = Int where 0 <= it <= 6
-type Start = Int where -70 <= it <= 8
-type Missed = Int where 0 <= it <= 70
-
-// Fix 0 is its first at or after the release. The bird sits on until fix `lingers`, and the tracker
-// misses the fixes that come just before fix `wakes`.
-data Tracker {
-  pace: Pace,
-  beat: Beat,
-  speed: Speed,
-  lingers: Lingering,
-  wakes: Start,
-  missed: Missed,
-}
-
-type Team = List<Tracker> where it.size <= 3
-
-const steady = Tracker { pace: :brisk, beat: 0, speed: 20, lingers: 0, wakes: 0, missed: 0 }
-
-type Who = Int where 0 <= it <= 4
-type Earlier = Int where 601 <= it <= 4200
-type Meters = Int where -3000 <= it <= 3000
-
-// A row from so many seconds before the release. It may begin a file, which may have any bird's
-// name.
-data EarlyRow { who: Who, seconds: Earlier, meters: Meters, is_far: Bool, is_new_file: Bool }
-
-fn row(who: Int, time: Int, meters: Int, east: Int) -> Text {
-  clock = [(eight + time) / 3600, (eight + time) / 60 % 60, (eight + time) % 60]
-  place = north(meters).moved(F64(east), 90.0)
-  "B{who},{clock.map(it => it.zero_pad(2)).join(":")},{place.latitude.to_fixed(6)},{place.longitude.to_fixed(6)}\n"
-}
-
-// Returns each fix's number and time, from 10 minutes before the release.
-fn Tracker.fixes(self) -> List<(Int, Int)> {
-  List
-    .filled_by(100, i => (i - 60, @beat % @pace.seconds + (i - 60) * @pace.seconds))
-    .filter(((fix, time)) => time >= -600 and not (@wakes - @missed <= fix < @wakes))
-}
-
-fn Tracker.rows(self, who: Int) -> Text {
-  @fixes()
-    .map(((fix, time)) => {
-      row(who, time, @speed * @pace.seconds * max(0, fix - @lingers), 5 * fix.floor_mod(3))
-    })
-    .join("")
-}
-
-fn race_of(early: [EarlyRow], team: [Tracker]) -> Race {
-  var text = ""
-  for it in early {
-    if it.is_new_file { text.add("# File\n") }
-    text.add(row(it.who, -it.seconds, if it.is_far { 1000 * it.meters } else { it.meters }, 0))
-  }
-
-  for who, tracker in team { text.add(tracker.rows(who)) }
-  Race.from_text(text, north(200_000).degrees(), sheet: Sheet { release: "08:00" })
-}
-
-test "nothing from over 10 minutes before the release changes any figure" (
-  early: List<EarlyRow>,
-  others: Team,
-) {
-  set_time_limit(120s)
-
-  // These two are level all the way, so their order could be changed as well.
-  team = [steady, steady] + others
-  (race, plain) = (race_of(early, team), race_of([], team))
-  expect race.course == plain.course and race.standings == plain.standings
-  expect race.flocking == plain.flocking and race.meetings == plain.meetings
-  expect race.circling == plain.circling and race.duration == plain.duration
-
-  // The only new notes name the birds that have no other rows.
-  news = race.notes.filter(note => not plain.notes.has(note))
-  expect news.all(note => note.starts_with("Left out B"))
-  for it in early.filter(it => it.who >= team.size) {
-    expect news.any(note => note.starts_with("Left out B{it.who}"))
-  }
-}
-
-test "from a given release too, a silence is a dropout and never a rest" (tracker: Tracker) {
-  set_time_limit(120s)
-  early = EarlyRow { who: 1, seconds: 601, meters: 0, is_far: false, is_new_file: false }
-  race = race_of([early], [steady, tracker])
-  bird = race.birds().first_where(it => it.name == "B1") else panic("it's in the race")
-  expect race.course.release.time == eight
-
-  times = [-601] + tracker.fixes().map(it => it.1)
-  waits = List.filled_by(times.size - 1, i => Span { from: times[i], to: times[i + 1] })
-  limit = max(60, tracker.pace.seconds * 3 / 2)
-  silences = waits.filter(wait => wait.seconds() > limit and wait.to > 0)
-  expect bird.track.rests.all(rest => silences.all(silence => silence.overlap(rest) == 0))
-  expect bird.track.dropouts == silences.map(it => Span { from: max(0, it.from), to: it.to })
-}

@@ -1,0 +1,43 @@
+// A race of 12 km in which one bird only gets home on a later day.
+import test_tabs { BrowserTab, css, open_tab }
+import ../helpers/hand_race { paste_race }
+import ../helpers/northward { north }
+
+with test_tabs
+
+// `minute` counts from the release, at 08:00 on the 14th.
+fn row(name: Str, minute: Int, meters: Int) -> Text {
+  time = 8 * 60 + minute
+  clock = "{(time / 60 % 24).zero_pad(2)}:{(time % 60).zero_pad(2)}"
+  "{name},2026-06-{14 + time / 1440} {clock},{north(meters).latitude.to_fixed(8)},4\n"
+}
+
+// Ace is home at 08:10. Dozy is silent from 6 km on, and gets home after `minutes`.
+fn open_race(minutes: Int) -> BrowserTab {
+  var text = row("Ace", 11, 12_250) + row("Dozy", minutes + 1, 12_250)
+  for minute in 0..=10 {
+    text.add(row("Ace", minute, 1200 * minute + 1))
+    text.add(
+      row("Dozy", if minute <= 5 { minute } else { minutes - 10 + minute }, 1200 * minute + 1)
+    )
+  }
+
+  tab = open_tab("/")
+  paste_race(tab, text)
+  tab
+}
+
+test "a bird that's home the next morning doesn't seem to have beaten the winner" {
+  expect open_race(23 * 60).texts(css(".arrival")) == ["08h10", "07h00 on day 2"]
+}
+
+test "the table, the diary and the replay all say which day it is, after the first" {
+  set_time_limit(120s)
+  (day, hour) = each((1, 23), (2, 0), (2, 7), (4, 23))
+  minutes = 60 * (24 * (day - 1) + hour - 8)
+  tab = open_race(minutes)
+  tab.type("Time in the race", "{60 * minutes}")
+  time = "{hour.zero_pad(2)}h00" + if day == 1 { "" } else { " on day {day}" }
+  expect tab.texts(css(".arrival"))[1] == time and tab.texts(css(".now")) == [time]
+  expect tab.texts(css(".diary small")).last() == "{time}, at 12 km"
+}
