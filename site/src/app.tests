@@ -1,11 +1,12 @@
 import test_tabs { css, open_tab }
+import ./tests/helpers/page { facts }
 
 with test_tabs
 
 test "the page opens on an invented race, with its slowest bird chosen" {
   tab = open_tab("/")
   expect tab.texts(css("h1")) == ["Noyon to Berlaar"]
-  expect tab.texts(css(".facts dd")) == ["207.4 km", "08h15", "9 of 9"]
+  expect facts(tab) == ["207.4 km", "08h15", "9 of 9"]
   expect tab.count(css(".chart .seen")) == 9
   expect tab.texts(css(".name.chosen")) == ["Den Bonten"]
 }

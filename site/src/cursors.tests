@@ -1,5 +1,6 @@
 import test_tabs { BrowserTab, css, open_blank_tab }
-import ./tests/helpers/hand_race { hand_records, open_hand_race, paste_race, set_cursors }
+import ./tests/helpers/hand_race { hand_records, open_hand_race }
+import ./tests/helpers/page { causes, paste_race, set_cursors }
 
 with test_tabs
 
@@ -52,11 +53,11 @@ test "zooming spreads the stretch over the chart, and changes no figure" {
   set_cursors(tab, 100, 105)
   expect tab.is_disabled("Zoom to cursors")
   set_cursors(tab, 100, 200)
-  figures = tab.texts(css(".causes strong"))
+  figures = causes(tab)
   tab.click("Zoom to cursors")
   ticks = tab.texts(css(".tick.distance"))
   expect ticks.first() == "10 km" and ticks.last() == "20 km"
-  expect tab.texts(css(".causes strong")) == figures and tab.count(css(".marker")) == 0
+  expect causes(tab) == figures and tab.count(css(".marker")) == 0
   tab.click("Whole race")
   expect tab.value("First cursor") == "0" and tab.value("Second cursor") == "240"
   expect tab.count(css(".marker")) == 3

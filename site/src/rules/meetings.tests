@@ -1,13 +1,13 @@
 import ../tests/helpers/flights { Leg, birds_on, flight }
 import ./track { Track }
 
-fn meetings_of(tracks: [Track]) -> List<Meeting> {
+fn meetings_among(tracks: [Track]) -> List<Meeting> {
   birds = birds_on(tracks)
   find_meetings(birds, Flocking(birds, 2400))
 }
 
 fn beside_a_pair(legs: [Leg], left: Int = 0) -> List<Meeting> {
-  meetings_of([flight(legs, left: left), flight([:fly(900, 20, 0)]), flight([:fly(900, 20, 0)])])
+  meetings_among([flight(legs, left: left), flight([:fly(900, 20, 0)]), flight([:fly(900, 20, 0)])])
 }
 
 test "a bird that strays and comes back makes a split and a reunion" {
@@ -26,7 +26,7 @@ test "birds that never flew together aren't reunited" {
 test "a bird that lands splits off, but a flock that lands together doesn't split" {
   expect beside_a_pair([:fly(300, 20, 0), :sit(300)]).map(meeting => meeting.change) == [:split]
   resting = flight([:fly(300, 20, 0), :sit(300), :fly(300, 20, 0)])
-  expect meetings_of([resting, resting]).is_empty()
+  expect meetings_among([resting, resting]).is_empty()
 }
 
 test "a dropout, or the end of a record, is neither a split nor a reunion" {
@@ -36,7 +36,7 @@ test "a dropout, or the end of a record, is neither a split nor a reunion" {
 // Two birds fly side by side for 300 seconds, and then each flies its legs. Their limit is 60.
 fn after_flocking(one: [Leg], other: [Leg]) -> List<Text> {
   tracks = [flight([Leg.fly(300, 20, 0)] + one), flight([Leg.fly(300, 20, 0)] + other)]
-  meetings_of(tracks).map(meeting => "{meeting.time} {meeting.change.name}")
+  meetings_among(tracks).map(meeting => "{meeting.time} {meeting.change.name}")
 }
 
 const onward = Leg.fly(400, 20, 0)
@@ -110,7 +110,7 @@ test "a bird that's ahead of two, and leaves their next roof first, can't part t
   ahead = [20, 20, 20, 0, 0, 20, 0, 20, 0, 0, 0, 0].map(speed => Leg.silence(120, speed))
   behind: List<Leg> = [:fly(360, 20, 0), :sit(420), short_way]
   follows = behind + [Leg.sit(60), short_way, :sit(360)]
-  expect meetings_of([flight(ahead), flight(follows), flight(behind + [Leg.sit(540)])])
+  expect meetings_among([flight(ahead), flight(follows), flight(behind + [Leg.sit(540)])])
     == [Meeting { time: 900, change: :split, parties: [[0, 1], [2]] }]
 }
 
@@ -119,10 +119,10 @@ test "a dropout in a short hop doesn't part birds, or hide that they left one be
   arrival: List<Leg> = [:fly(300, 20, 0), :sit(240)]
   hop = arrival + [Leg.sit(60), :fly(20, 20, 0), :sit(300), onward]
   halfway = arrival + [Leg.silence(70, 3), :fly(10, 19, 0), :sit(300), onward]
-  expect meetings_of([flight(hop), flight(halfway)]).is_empty()
+  expect meetings_among([flight(hop), flight(halfway)]).is_empty()
 
   late = arrival + [Leg.sit(60), :fly(10, 19, 0), :silence(70, 3), :sit(240), onward]
-  expect meetings_of([flight(hop), flight(late), flight(arrival + [Leg.sit(1200)])])
+  expect meetings_among([flight(hop), flight(late), flight(arrival + [Leg.sit(1200)])])
     == [Meeting { time: 600, change: :split, parties: [[0, 1], [2]] }]
 }
 
@@ -201,7 +201,7 @@ test "birds that are too far apart for a new flock part just if they don't move 
   })
 
   left = 610 + 10 * min(one.sits_on, other.sits_on)
-  found = meetings_of(tracks).map(meeting => (meeting.change, meeting.time))
+  found = meetings_among(tracks).map(meeting => (meeting.change, meeting.time))
   expect found
     == if move_on_by_the_book(tracks[0], tracks[1]) {
       []
@@ -227,5 +227,5 @@ test "a dropout never parts birds on one path, however near their roof it stays"
   heard = flight([Leg.fly(300, 20, 0), :sit(300)] + way + [Leg.sit(600), onward])
   from = 540 + 10 * silent_after
   unheard = Track(heard.fixes.filter(fix => not (from < fix.time < from + 70 + 10 * silent_for)))
-  expect meetings_of([heard, unheard]).is_empty() and meetings_of([unheard, heard]).is_empty()
+  expect meetings_among([heard, unheard]).is_empty() and meetings_among([unheard, heard]).is_empty()
 }

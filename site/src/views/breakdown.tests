@@ -1,14 +1,13 @@
-import test_tabs { BrowserTab, css, open_tab }
-import ../tests/helpers/hand_race { choose_bird, open_hand_race, paste_race, row, set_cursors }
+import test_tabs { css, open_tab }
+import ../tests/helpers/hand_race { open_hand_race, row }
+import ../tests/helpers/page { choose_bird, lost_time, open_race, set_cursors }
 import ../tests/helpers/readback { bar_widths }
 
 with test_tabs
 
-fn figures(tab: BrowserTab) -> List<Text> { tab.texts(css(".total, .causes strong")) }
-
 test "the whole race's loss is divided into its three kinds" {
   tab = open_hand_race()
-  expect figures(tab) == ["12:00 min lost", "+5:00", "+4:00", "+3:00"]
+  expect lost_time(tab) == ["12:00 min lost", "+5:00", "+4:00", "+3:00"]
   expect tab.texts(css(".causes li > span")) == ["Resting", "Wandering", "Slower flying"]
   expect tab.texts(css(".details dd")) == ["0:00 → 12:00", "750 m/min", "1200 m/min"]
   expect bar_widths(tab, ".causes CAUSE .bar span") == ["41%", "33%", "25%"]
@@ -18,13 +17,13 @@ test "the whole race's loss is divided into its three kinds" {
 test "the cursors pick out each kind" {
   tab = open_hand_race()
   set_cursors(tab, 30, 96)
-  expect figures(tab) == ["7:00 min lost", "+5:00", "+2:00", "0:00"]
+  expect lost_time(tab) == ["7:00 min lost", "+5:00", "+2:00", "0:00"]
   expect tab.is_visible("From 3 to 9.6 km") and tab.is_visible("It lost most on the ground.")
   set_cursors(tab, 96, 168)
-  expect figures(tab) == ["3:00 min lost", "0:00", "+2:00", "+1:00"]
+  expect lost_time(tab) == ["3:00 min lost", "0:00", "+2:00", "+1:00"]
   expect tab.is_visible("7:00 → 10:00") and tab.is_visible("It lost most by detours and circles.")
   set_cursors(tab, 168, 240)
-  expect figures(tab) == ["2:00 min lost", "0:00", "0:00", "+2:00"]
+  expect lost_time(tab) == ["2:00 min lost", "0:00", "0:00", "+2:00"]
   expect tab.is_visible("It lost most by plain slower flying.")
   set_cursors(tab, 200, 200)
   expect tab.is_visible("Move the cursors apart to measure a stretch.")
@@ -33,7 +32,7 @@ test "the cursors pick out each kind" {
 test "a dropout is reported as silence, and costs a bird that kept up nothing" {
   tab = open_hand_race()
   choose_bird(tab, "Mute")
-  expect figures(tab) == ["0:00 min lost", "0:00", "0:00", "0:00"]
+  expect lost_time(tab) == ["0:00 min lost", "0:00", "0:00", "0:00"]
   expect tab.has_text(css(".caveat"), "silent for 5:00. That accounts for 0:00 of")
 }
 
@@ -50,9 +49,8 @@ test "nine minutes lost with a dead or frozen tracker aren't called a rest" {
     }
   }
 
-  tab = open_tab("/")
-  paste_race(tab, records)
-  expect figures(tab) == ["9:00 min lost", "0:00", "0:00", "+9:00"]
+  tab = open_race(records)
+  expect lost_time(tab) == ["9:00 min lost", "0:00", "0:00", "+9:00"]
   expect tab.is_visible("Much of that went while its tracker was silent.")
   expect tab.has_text(css(".caveat"), "silent for 11:00. That accounts for +9:00 of")
 }
@@ -60,9 +58,9 @@ test "nine minutes lost with a dead or frozen tracker aren't called a rest" {
 test "nothing is measured past the end of a record" {
   tab = open_hand_race()
   choose_bird(tab, "Lost")
-  expect figures(tab).size == 4 and tab.has_text(css(".caveat"), "no further than 4.8 km")
+  expect lost_time(tab).size == 4 and tab.has_text(css(".caveat"), "no further than 4.8 km")
   set_cursors(tab, 100, 200)
-  expect figures(tab).is_empty()
+  expect lost_time(tab).is_empty()
 }
 
 test "the verdict names the largest figure, even if a little of that was in a dropout" {
@@ -80,11 +78,10 @@ test "time is won back while the leader rests" {
     records.add(row("Tortoise", minute, min(600 * minute, 12_250)))
   }
 
-  tab = open_tab("/")
-  paste_race(tab, records)
+  tab = open_race(records)
   set_cursors(tab, 60, 70)
 
   // Tortoise takes the lead at the next mark, 10 seconds on.
-  expect figures(tab) == ["5:00 min won back", "−5:10", "0:00", "+0:10"]
+  expect lost_time(tab) == ["5:00 min won back", "−5:10", "0:00", "+0:10"]
   expect tab.is_visible("It closed in on the leader here.")
 }

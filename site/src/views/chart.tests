@@ -1,6 +1,7 @@
 // These read the drawing back against the labels on its own axes.
 import test_tabs { BrowserTab, css, open_tab, wait }
-import ../tests/helpers/hand_race { choose_bird, open_hand_race, paste_race, row, set_cursors }
+import ../tests/helpers/hand_race { open_hand_race, row }
+import ../tests/helpers/page { choose_bird, open_race, set_cursors }
 import ../tests/helpers/readback { path_points, read_off, text_position, tick, translation }
 
 with test_tabs
@@ -81,8 +82,7 @@ test "a crowded chart keeps the chosen bird's markers and name" {
     }
   }
 
-  tab = open_tab("/")
-  paste_race(tab, records)
+  tab = open_race(records)
   choose_bird(tab, "B20")
   expect tab.is_visible("Only the chosen bird's markers fit.")
     and tab.texts(css(".name")) == ["B20"]

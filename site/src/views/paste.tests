@@ -1,11 +1,12 @@
 import test_tabs { css, open_tab }
-import ../tests/helpers/hand_race { hand_records, open_hand_race, paste_race }
+import ../tests/helpers/hand_race { hand_records, open_hand_race }
+import ../tests/helpers/page { facts, notes, open_race, paste_race, refusal }
 
 with test_tabs
 
 test "a pasted race is drawn, and is still there after a reload or a look at another" {
   tab = open_hand_race()
-  expect tab.texts(css(".facts dd"))[1..] == ["08h00", "3 of 4"]
+  expect facts(tab)[1..] == ["08h00", "3 of 4"]
   tab.reload()
   expect tab.texts(css(".birds button")) == ["Ace", "Mute", "Dozy", "Lost"]
   tab.click("Quiévrain")
@@ -16,8 +17,8 @@ test "a pasted race is drawn, and is still there after a reload or a look at ano
 test "records that can't be used are explained, and leave the last race in place" {
   tab = open_hand_race()
   paste_race(tab, "Vosje,noon,50,4")
-  expect tab.texts(css("dialog .alert"))
-    == ["No positions could be read. Line 1 has no time such as 08:15:30 or 2026-06-14 08:15:30."]
+  expect refusal(tab)
+    == "No positions could be read. Line 1 has no time such as 08:15:30 or 2026-06-14 08:15:30."
   tab.reload()
   expect tab.count(css(".birds button")) == 4
 }
@@ -39,14 +40,12 @@ test "a loft has to be a position, and then sets the distance" {
   expect tab.has_text(css("dialog .alert"), "Write the loft as")
   tab.type(css("#loft"), "51, 4")
   tab.click("Draw the chart")
-  expect tab.texts(css(".facts dd")) == ["111.2 km", "08h00", "0 of 4"]
+  expect facts(tab) == ["111.2 km", "08h00", "0 of 4"]
 }
 
 test "skipped lines are mentioned above the chart" {
-  tab = open_tab("/")
-  paste_race(tab, "Export of Sunday\n{hand_records()}")
-  expect tab.texts(css(".notes li"))
-    == ["Skipped 1 line. Line 1 doesn't have the expected columns."]
+  tab = open_race("Export of Sunday\n{hand_records()}")
+  expect notes(tab) == ["Skipped 1 line. Line 1 doesn't have the expected columns."]
 }
 
 fn dated_race(date: Str) -> Text {
@@ -55,9 +54,8 @@ fn dated_race(date: Str) -> Text {
 }
 
 test "next week's rows, added below last week's, aren't ignored without a word" {
-  tab = open_tab("/")
-  paste_race(tab, dated_race("2026-06-07") + dated_race("2026-06-14"))
-  expect tab.texts(css(".notes li")) == [
+  tab = open_race(dated_race("2026-06-07") + dated_race("2026-06-14"))
+  expect notes(tab) == [
     "Left out positions of Ace, Mute and Dozy from some other journey, before the release or after getting home. Paste one race at a time, with dates if it goes past midnight.",
   ]
 }
@@ -79,7 +77,7 @@ test "the example can be drawn" {
   tab.click("Paste your race")
   tab.click("Fill in an example")
   tab.click("Draw the chart")
-  expect tab.texts(css(".facts dd"))[1..] == ["09h00", "6 of 6"]
+  expect facts(tab)[1..] == ["09h00", "6 of 6"]
 }
 
 test "a race that there's no room to save is still drawn, and can be gone back to" {

@@ -1,9 +1,8 @@
 // The result of the race in ride_race.tests.
 import test_tabs { BrowserTab, css, open_tab }
 import ../input/sheet { Sheet }
-import ../tests/helpers/ride_race {
-  ace, dozy, expect_plain_answer, notes, on_time, open_race, refusal, row, rows, tardy,
-}
+import ../tests/helpers/page { arrivals, diary_lines, notes, open_race, refusal }
+import ../tests/helpers/ride_race { ace, dozy, expect_plain_answer, on_time, row, rows, tardy }
 
 with test_tabs
 
@@ -16,7 +15,7 @@ fn table(tab: BrowserTab) -> List<Text> {
 fn speeds(tab: BrowserTab) -> List<Text> { tab.texts(css(".result td:nth-child(4)")) }
 
 test "the result is in clocking order, on the next visit too, and leaves the chart alone" {
-  tab = open_race(ace() + dozy(), both)
+  tab = open_race(ace() + dozy(), sheet: both)
   for _ in 0..2 {
     expect_plain_answer(tab, "2 of 2")
     expect notes(tab).is_empty()
@@ -32,12 +31,12 @@ test "the result is in clocking order, on the next visit too, and leaves the cha
 }
 
 test "with no distance, the speeds go by the chart's" {
-  tab = open_race(ace() + dozy(), Sheet { ..both, distance: "" })
+  tab = open_race(ace() + dozy(), sheet: Sheet { ..both, distance: "" })
   expect speeds(tab) == ["877.86", "823.67"] and notes(tab).is_empty()
 }
 
 test "a distance that's far from the chart's is used, with a note" {
-  tab = open_race(ace() + dozy(), Sheet { ..both, distance: "25000" })
+  tab = open_race(ace() + dozy(), sheet: Sheet { ..both, distance: "25000" })
   expect_plain_answer(tab, "2 of 2")
   expect speeds(tab) == ["986.84", "925.93"]
   expect notes(tab)
@@ -45,7 +44,7 @@ test "a distance that's far from the chart's is used, with a note" {
 }
 
 test "a distance that can't be read is refused" {
-  expect refusal(open_race(ace() + dozy(), Sheet { ..both, distance: "22 km" }))
+  expect refusal(open_race(ace() + dozy(), sheet: Sheet { ..both, distance: "22 km" }))
     == "Write the distance in whole meters, from 1000 to 2000000, such as 207415."
 }
 
@@ -59,9 +58,9 @@ test "a tie, a stranger, a second clocking and lines that are no use" {
     Ace, later
     """
 
-  tab = open_race(ace() + dozy() + tardy(), Sheet { ..both, clockings })
+  tab = open_race(ace() + dozy() + tardy(), sheet: Sheet { ..both, clockings })
   expect_plain_answer(tab, "2 of 3")
-  expect tab.texts(css(".arrival"))[2] == "to 11.1 km"
+  expect arrivals(tab)[2] == "to 11.1 km"
   expect notes(tab) == [
     "Skipped lines 5 and 6 of the clockings. A line needs a bird, and a time that's within 4 days after the release.",
   ]
@@ -76,10 +75,14 @@ test "a tie, a stranger, a second clocking and lines that are no use" {
 
 test "there's no time at the loft after a dropout, or for a bird that's clocked too soon" {
   gappy = rows("Dozy", 800, -180, 15) + rows("Dozy", 800, 25, 25)
-  tab = open_race(ace() + gappy, Sheet { ..both, clockings: "Ace, 08:19:00\nDozy, 08:25:20" })
+  tab = open_race(ace() + gappy, sheet: Sheet {
+    ..both,
+    clockings: "Ace, 08:19:00\nDozy, 08:25:20",
+  })
+
   expect_plain_answer(tab, "2 of 2")
   expect tab.texts(css(".team td.silence")) == ["–", "9:44"]
-  expect tab.texts(css(".what")).has("sent no positions for 10:00")
+  expect diary_lines(tab).has("sent no positions for 10:00")
   expect table(tab)
     == ["1 | Ace | 08:19:00 | 1171.05 | 0:00 | –", "2 | Dozy | 08:25:20 | 878.29 | +6:20 | –"]
   expect notes(tab) == [
@@ -94,8 +97,8 @@ test "with a slow tracker, a bird is only named if it was still seen short of ho
     ("08:21:00", "1059.00 | 0:00 | 0:19", false),
   )
   records = List.filled_by(8, i => row("Ace", 3 * i, min(3000 * i, 20_000))).join("")
-  tab = open_race(records, Sheet { clockings: "Ace, {clocked}" })
-  expect tab.texts(css(".arrival")) == ["08h20"]
+  tab = open_race(records, sheet: Sheet { clockings: "Ace, {clocked}" })
+  expect arrivals(tab) == ["08h20"]
   expect table(tab) == ["1 | Ace | {clocked} | {cells}"]
   expect notes(tab).map(note => note.starts_with("Ace was clocked before getting home"))
     == if is_named { [true] } else { [] }
@@ -103,7 +106,7 @@ test "with a slow tracker, a bird is only named if it was still seen short of ho
 
 test "with no release time, clockings count from the release that's found" {
   trimmed = rows("Ace", 1000, 0, 20) + rows("Dozy", 800, 0, 25)
-  tab = open_race(trimmed, Sheet { clockings: "Ace, 2026-06-15 08:00:00\nDozy, 08:25:20" })
+  tab = open_race(trimmed, sheet: Sheet { clockings: "Ace, 2026-06-15 08:00:00\nDozy, 08:25:20" })
   expect table(tab) == [
     "1 | Dozy | 08:25:20 | 877.86 | 0:00 | 0:36",
     "2 | Ace | 08:00:00 on day 2 | 15.44 | +23:34:40 | 23:40:13",
@@ -111,7 +114,7 @@ test "with no release time, clockings count from the release that's found" {
 }
 
 test "there's no result if every line is skipped" {
-  tab = open_race(ace() + dozy(), Sheet { ..both, clockings: "Ace, 08:00:00" })
+  tab = open_race(ace() + dozy(), sheet: Sheet { ..both, clockings: "Ace, 08:00:00" })
   expect tab.count(css(".result")) == 0
   expect notes(tab).size == 1 and notes(tab)[0].starts_with("Skipped line 1 of the clockings.")
 }
@@ -130,7 +133,7 @@ test "a newcomer sees Noyon's result, which doesn't stay on for another race" {
 
 test "a long result is in pages, and a shorter one doesn't open past its end" {
   strangers = List.filled_by(30, i => "S{i}, 08:{30 + i}\n").join("")
-  tab = open_race(ace(), Sheet { ..both, clockings: strangers })
+  tab = open_race(ace(), sheet: Sheet { ..both, clockings: strangers })
   tab.click("Next page")
   expect table(tab)[4..]
     == ["30 | S29, no record | 08:59:00 | 377.12 | +29:00 | –", "– | Ace | – | – | – | –"]

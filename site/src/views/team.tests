@@ -1,5 +1,6 @@
 import test_tabs { BrowserTab, css, open_tab }
-import ../tests/helpers/hand_race { open_hand_race, set_cursors }
+import ../tests/helpers/hand_race { open_hand_race }
+import ../tests/helpers/page { arrivals, set_cursors }
 import ../tests/helpers/readback { bar_widths }
 
 with test_tabs
@@ -20,7 +21,7 @@ test "the table has each bird's figures between the cursors" {
   tab = open_hand_race()
   set_cursors(tab, 50, 168)
   expect tab.texts(css(".team td button")) == ["Ace", "Mute", "Dozy", "Lost"]
-  expect tab.texts(css(".arrival")) == ["08h20", "08h20", "08h32", "to 4.8 km"]
+  expect arrivals(tab) == ["08h20", "08h20", "08h32", "to 4.8 km"]
   expect column(tab, "resting") == ["0:00", "0:00", "+5:00", "–"]
   expect column(tab, "wandering") == ["0:00", "0:00", "+4:00", "–"]
   expect column(tab, "slower") == ["0:00", "0:00", "+1:00", "–"]

@@ -1,7 +1,9 @@
 // A race whose trackers run in the baskets, with a fix a minute from 07:30. The birds are released
 // at 08:00, and fly 22.2 km due north, which takes Ace 20 minutes and Dozy 25.
-import test_tabs { BrowserTab, css, open_tab }
-import ../helpers/hand_race { choose_bird, paste_race }
+import test_tabs { BrowserTab }
+import ../helpers/page {
+  arrivals, choose_bird, diary_lines, diary_moments, facts, lost_time, open_race, speed,
+}
 
 with test_tabs
 
@@ -37,92 +39,80 @@ fn rows(name: Str, before_flight: [Offset], step: Int, trimmed: Int = 0) -> Text
   text
 }
 
-fn open_race(ace: [Offset], dozy: [Offset]) -> BrowserTab {
-  tab = open_tab("/")
-  paste_race(tab, rows("Ace", ace, 1000) + rows("Dozy", dozy, 800))
-  tab
+fn open_after(ace: [Offset], dozy: [Offset]) -> BrowserTab {
+  open_race(rows("Ace", ace, 1000) + rows("Dozy", dozy, 800))
 }
-
-fn facts(tab: BrowserTab) -> List<Text> { tab.texts(css(".facts dd")) }
-
-fn figures(tab: BrowserTab) -> List<Text> { tab.texts(css(".total, .causes strong")) }
-
-fn speed(tab: BrowserTab) -> Text { tab.texts(css(".details dd"))[1] }
-
-fn diary(tab: BrowserTab) -> List<Text> { tab.texts(css(".what")) }
 
 fn expect_plain_answer(tab: BrowserTab) {
   expect facts(tab) == ["22.2 km", "08h00", "2 of 2"]
   expect tab.is_visible("From 50.0000, 4.0000 to the loft at 50.2000, 4.0000.")
-  expect tab.texts(css(".arrival")) == ["08h19", "08h24"]
-  expect figures(tab) == ["4:57 min lost", "0:00", "0:00", "+4:57"]
-  expect speed(tab) == "889 m/min" and diary(tab) == ["got home"]
+  expect arrivals(tab) == ["08h19", "08h24"]
+  expect lost_time(tab) == ["4:57 min lost", "0:00", "0:00", "+4:57"]
+  expect speed(tab) == "889 m/min" and diary_lines(tab) == ["got home"]
   choose_bird(tab, "Ace")
-  expect speed(tab) == "1112 m/min" and diary(tab) == ["got home"]
+  expect speed(tab) == "1112 m/min" and diary_lines(tab) == ["got home"]
 }
 
 test "the wait in the baskets is no part of the race" {
-  expect_plain_answer(open_race(waiting(), waiting()))
+  expect_plain_answer(open_after(waiting(), waiting()))
 }
 
 test "a stray first position doesn't start the race" {
-  expect_plain_answer(open_race(waiting(), straying(0, Offset { east: 200 })))
+  expect_plain_answer(open_after(waiting(), straying(0, Offset { east: 200 })))
 }
 
 test "a stray later in the wait doesn't start the race" {
-  expect_plain_answer(open_race(waiting(), straying(15, Offset { east: 200 })))
+  expect_plain_answer(open_after(waiting(), straying(15, Offset { east: 200 })))
 }
 
 test "a stray behind the baskets doesn't lengthen the course" {
-  expect_plain_answer(open_race(waiting(), straying(0, Offset { north: -200 })))
+  expect_plain_answer(open_after(waiting(), straying(0, Offset { north: -200 })))
 }
 
 test "a slow drift away and back doesn't start the race" {
   drift = List.filled_by(31, minute => Offset { east: max(0, 200 - 20 * (minute - 15).abs()) })
-  expect_plain_answer(open_race(waiting(), drift))
+  expect_plain_answer(open_after(waiting(), drift))
 }
 
 test "a lone bird's stray doesn't start the race" {
-  tab = open_tab("/")
-  paste_race(tab, rows("Ace", straying(15, Offset { east: 200 }), 1000))
+  tab = open_race(rows("Ace", straying(15, Offset { east: 200 }), 1000))
   expect facts(tab) == ["22.2 km", "08h00", "1 of 1"]
-  expect speed(tab) == "1112 m/min" and diary(tab) == ["got home"]
+  expect speed(tab) == "1112 m/min" and diary_lines(tab) == ["got home"]
 }
 
 test "after a stray, a lap that ends right over the baskets is still part of the race" {
-  tab = open_race(waiting() + lap, straying(15, Offset { east: 200 }) + lap)
+  tab = open_after(waiting() + lap, straying(15, Offset { east: 200 }) + lap)
   expect facts(tab) == ["22.2 km", "08h00", "2 of 2"]
-  expect tab.texts(css(".arrival")) == ["08h23", "08h28"]
-  expect figures(tab) == ["4:57 min lost", "0:00", "0:00", "+4:57"]
+  expect arrivals(tab) == ["08h23", "08h28"]
+  expect lost_time(tab) == ["4:57 min lost", "0:00", "0:00", "+4:57"]
   choose_bird(tab, "Ace")
   expect speed(tab) == "925 m/min"
-  expect diary(tab) == ["circled for 4:00", "parted from Dozy", "got home"]
-  expect tab.texts(css(".diary small"))[0] == "08h00, at 0 km"
+  expect diary_lines(tab) == ["circled for 4:00", "parted from Dozy", "got home"]
+  expect diary_moments(tab)[0] == "08h00, at 0 km"
 }
 
 test "after a stray, a bird that sits on when another has flown off is resting" {
-  tab = open_race(waiting(), straying(15, Offset { east: 200 }) + List.filled(10, Offset {}))
+  tab = open_after(waiting(), straying(15, Offset { east: 200 }) + List.filled(10, Offset {}))
   expect facts(tab) == ["22.2 km", "08h00", "2 of 2"]
-  expect tab.texts(css(".arrival")) == ["08h19", "08h34"]
-  expect figures(tab) == ["14:57 min lost", "+10:00", "0:00", "+4:57"]
+  expect arrivals(tab) == ["08h19", "08h34"]
+  expect lost_time(tab) == ["14:57 min lost", "+10:00", "0:00", "+4:57"]
 }
 
 test "a perch is part of a race whose records begin at the release" {
   perched = [Offset {}] + List.filled(11, Offset { east: 300 })
-  tab = open_tab("/")
-  paste_race(tab, rows("Ace", perched, 1000, trimmed: 30) + rows("Dozy", perched, 800, trimmed: 30))
+  tab = open_race(rows("Ace", perched, 1000, trimmed: 30) + rows("Dozy", perched, 800, trimmed: 30))
   expect facts(tab) == ["22.2 km", "08h00", "2 of 2"]
-  expect tab.texts(css(".arrival")) == ["08h30", "08h35"]
-  expect figures(tab) == ["4:57 min lost", "0:00", "+0:01", "+4:56"]
+  expect arrivals(tab) == ["08h30", "08h35"]
+  expect lost_time(tab) == ["4:57 min lost", "0:00", "+0:01", "+4:56"]
   for (name, meters) in [("Ace", 715), ("Dozy", 616)] {
     choose_bird(tab, name)
     expect speed(tab) == "{meters} m/min"
-    expect diary(tab) == ["landed, and rested for 10:00", "got home"]
-    expect tab.texts(css(".diary small"))[0] == "08h01, at 0 km"
+    expect diary_lines(tab) == ["landed, and rested for 10:00", "got home"]
+    expect diary_moments(tab)[0] == "08h01, at 0 km"
   }
 }
 
 test "a lorry that's moved during the wait doesn't start the race" {
   moved = List.filled(10, Offset { east: 300 }) + List.filled(21, Offset {})
-  expect_plain_answer(open_race(moved, moved))
+  expect_plain_answer(open_after(moved, moved))
 }

@@ -1,8 +1,8 @@
 // When the record of the bird in front ends, the others seem to win back their whole gap.
 import test_tabs { BrowserTab, css }
-import ../helpers/hand_race { choose_bird, set_cursors }
-import ../helpers/ride_race { notes, row }
-import ../helpers/roof_race { Waypoint, causes, loft, open_rows, path, stopping, straight, verdict }
+import ../helpers/page { causes, choose_bird, notes, open_race, set_cursors, verdict }
+import ../helpers/ride_race { row }
+import ../helpers/roof_race { Waypoint, loft, path, stopping, straight }
 
 with test_tabs
 
@@ -10,7 +10,7 @@ const warning = "Ace's record ends at 20 km. Gaps shrink there only because the 
 
 // Ace's record ends 2 km from home.
 fn open_with(dozy: [Waypoint], more: Str = "") -> BrowserTab {
-  open_rows(path("Ace", [(0, 0), (18, 18_000)]) + more + path("Dozy", dozy), given_loft: loft)
+  open_race(path("Ace", [(0, 0), (18, 18_000)]) + more + path("Dozy", dozy), loft: loft)
 }
 
 fn is_warned(tab: BrowserTab) -> Bool { tab.texts(css(".breakdown .caveat")).has(warning) }

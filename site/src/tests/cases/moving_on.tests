@@ -1,10 +1,8 @@
 // Birds that share a roof from 08:10 to 08:20, and then go on to another.
 import test_tabs { BrowserTab, css }
-import ../helpers/hand_race { choose_bird }
+import ../helpers/page { causes, choose_bird, diary_of, markers, meetings_of, open_race }
 import ../helpers/ride_race { row }
-import ../helpers/roof_race {
-  Waypoint, causes, diary_of, half_minutes, markers, meetings_of, open_rows, path, straight,
-}
+import ../helpers/roof_race { Waypoint, half_minutes, path, straight }
 
 with test_tabs
 
@@ -31,7 +29,7 @@ fn expect_no_meetings(tab: BrowserTab) {
 
 test "birds that fly a little way side by side, and land again, never part" {
   flown = each(2, 3)
-  tab = open_rows(both(second_stop(flown)))
+  tab = open_race(both(second_stop(flown)))
   expect_no_meetings(tab)
   for name in ["Ace", "Dozy"] {
     expect rests_of(tab, name) == ["08h10 10:00", "08h{20 + flown} 10:00"]
@@ -44,20 +42,20 @@ test "nor do birds that hop to a roof 357 m off" {
     path(name, first_stop) + next_roof + path(name, [(31, 11_000), (40, 20_000)])
   })
 
-  tab = open_rows(records.join(""))
+  tab = open_race(records.join(""))
   expect_no_meetings(tab)
   for name in ["Ace", "Dozy"] { expect rests_of(tab, name) == ["08h10 10:00", "08h21 9:00"] }
 }
 
 test "their trackers needn't be in step" {
-  tab = open_rows(path("Ace", second_stop(2)) + half_minutes("Dozy", waypoints: second_stop(2)))
+  tab = open_race(path("Ace", second_stop(2)) + half_minutes("Dozy", waypoints: second_stop(2)))
   expect_no_meetings(tab)
   expect rests_of(tab, "Dozy") == ["08h10 9:00", "08h22 9:00"]
 }
 
 test "they may move on together again" {
   onward: List<Waypoint> = [(21, 11_000), (25, 11_000), (26, 12_000), (32, 12_000), (40, 20_000)]
-  tab = open_rows(both(first_stop + onward))
+  tab = open_race(both(first_stop + onward))
   expect_no_meetings(tab)
   for name in ["Ace", "Dozy"] {
     expect rests_of(tab, name) == ["08h10 10:00", "08h21 4:00", "08h26 6:00"]
@@ -65,7 +63,7 @@ test "they may move on together again" {
 }
 
 test "if they don't leave the new stop together, they part when the first leaves it" {
-  tab = open_rows(path("Ace", second_stop(2, rested: 5)) + path("Dozy", second_stop(2)))
+  tab = open_race(path("Ace", second_stop(2, rested: 5)) + path("Dozy", second_stop(2)))
   expect meetings_of(tab, "Ace") == ["08h27 parted from Dozy"]
   expect meetings_of(tab, "Dozy") == ["08h27 parted from Ace"]
   expect markers(tab) == [1, 0, 0]
@@ -73,7 +71,7 @@ test "if they don't leave the new stop together, they part when the first leaves
 
 test "they still part from a bird that stays behind" {
   tardy = path("Tardy", [(0, 0), (10, 10_000), (40, 10_000), (50, 20_000)])
-  tab = open_rows(both(second_stop(2)) + tardy)
+  tab = open_race(both(second_stop(2)) + tardy)
   expect meetings_of(tab, "Ace") == ["08h20 parted from Tardy"]
   expect meetings_of(tab, "Dozy") == ["08h20 parted from Tardy"]
   expect meetings_of(tab, "Tardy") == ["08h20 parted from Ace and Dozy"]
@@ -81,7 +79,7 @@ test "they still part from a bird that stays behind" {
 }
 
 test "birds that go on to different roofs part" {
-  tab = open_rows(path("Ace", second_stop(2)) + path("Dozy", second_stop(3)))
+  tab = open_race(path("Ace", second_stop(2)) + path("Dozy", second_stop(3)))
   expect meetings_of(tab, "Ace") == ["08h20 parted from Dozy", "08h33 was reunited with Dozy"]
   expect meetings_of(tab, "Dozy") == ["08h20 parted from Ace", "08h33 was reunited with Ace"]
   expect markers(tab) == [1, 1, 0]
@@ -95,14 +93,14 @@ test "so do birds that are seen apart on the way to the same one" {
       dozy.replace(row("Dozy", minute, north), row("Dozy", minute, north, longitude: longitude))
   }
 
-  tab = open_rows(path("Ace", second_stop(6)) + dozy)
+  tab = open_race(path("Ace", second_stop(6)) + dozy)
   expect meetings_of(tab, "Ace") == ["08h20 parted from Dozy", "08h36 was reunited with Dozy"]
   expect meetings_of(tab, "Dozy") == ["08h20 parted from Ace", "08h36 was reunited with Ace"]
   expect markers(tab) == [1, 1, 0]
 }
 
 test "moving on together makes no flock, and the flight isn't resting" {
-  tab = open_rows(path("Swift", straight) + both(second_stop(2)))
+  tab = open_race(path("Swift", straight) + both(second_stop(2)))
   for name in ["Ace", "Dozy"] {
     choose_bird(tab, name)
     expect causes(tab) == ["+20:00", "0:00", "0:00"]

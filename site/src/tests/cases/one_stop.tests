@@ -1,8 +1,8 @@
 // A race of 22.2 km due north, with a fix a minute from 08:00. Ace flies it in 20 minutes, and Dozy
 // sits on a roof halfway, from 08:10 to 08:30.
 import test_tabs { BrowserTab, css }
-import ../../input/sheet { Sheet }
-import ../helpers/ride_race { facts, figures, notes, open_race, row, rows }
+import ../helpers/page { arrivals, causes, choose_bird, diary_lines, facts, notes, open_race }
+import ../helpers/ride_race { row, rows }
 
 with test_tabs
 
@@ -19,21 +19,22 @@ fn stopper(name: Str, strays: [Stray], leaves: Int = 30) -> Text {
 }
 
 fn open_with(dozy: Str) -> BrowserTab {
-  tab = open_race(rows("Ace", 1000, 0, 20) + dozy, Sheet {})
+  tab = open_race(rows("Ace", 1000, 0, 20) + dozy)
   expect facts(tab) == ["22.2 km", "08h00", "2 of 2"] and notes(tab).is_empty()
-  expect tab.texts(css(".arrival")) == ["08h19", "08h39"]
+  expect arrivals(tab) == ["08h19", "08h39"]
   expect tab.texts(css(".breakdown .total")) == ["20:00 min lost"]
   tab
 }
 
 fn open_straying(strays: [Stray]) -> BrowserTab { open_with(stopper("Dozy", strays)) }
 
-fn losses(tab: BrowserTab, name: Str) -> List<Text> { figures(tab, name)[1..] }
+fn losses(tab: BrowserTab, name: Str) -> List<Text> {
+  choose_bird(tab, name)
+  causes(tab)
+}
 
 // The chosen bird's diary, without its meetings and its arrival.
-fn spells(tab: BrowserTab) -> List<Text> {
-  tab.texts(css(".what")).filter(text => text.contains(" for "))
-}
+fn spells(tab: BrowserTab) -> List<Text> { diary_lines(tab).filter(text => text.contains(" for ")) }
 
 fn rested(time: Str) -> Text { "landed, and rested for {time}" }
 
@@ -102,8 +103,8 @@ test "a dropout still splits a stop" {
 }
 
 test "the leader's rests are joined too" {
-  tab = open_race(stopper("Ace", [(20, "4.00200")]) + stopper("Dozy", [], leaves: 31), Sheet {})
-  expect tab.texts(css(".arrival")) == ["08h39", "08h40"]
+  tab = open_race(stopper("Ace", [(20, "4.00200")]) + stopper("Dozy", [], leaves: 31))
+  expect arrivals(tab) == ["08h39", "08h40"]
   expect losses(tab, "Dozy") == ["+1:00", "0:00", "0:00"]
   expect losses(tab, "Ace") == ["0:00", "0:00", "0:00"] and spells(tab) == [rested("20:00")]
 }

@@ -1,8 +1,8 @@
 // What a tracker sends in the baskets, or once its bird is home, changes no rest or dropout.
 import test_tabs { BrowserTab }
-import ../../input/sheet { Sheet }
-import ../helpers/ride_race { facts, notes, on_time, open_race, row }
-import ../helpers/roof_race { causes, diary_of, loft, open_rows, path, stopping, straight }
+import ../helpers/page { causes, diary_of, facts, notes, open_race }
+import ../helpers/ride_race { on_time, row }
+import ../helpers/roof_race { loft, path, stopping, straight }
 
 with test_tabs
 
@@ -29,12 +29,12 @@ fn expect_dropout(tab: BrowserTab) {
 }
 
 test "a freeze is a dropout, however seldom the tracker reports in the baskets or at the loft" {
-  expect_dropout(open_rows(frozen() + each("", slow_in_the_baskets(), slow_at_the_loft())))
+  expect_dropout(open_race(frozen() + each("", slow_in_the_baskets(), slow_at_the_loft())))
 }
 
 test "so it is with the loft and the release time given" {
   records = slow_in_the_baskets() + frozen() + slow_at_the_loft()
-  expect_dropout(open_race(records, on_time, loft: loft))
+  expect_dropout(open_race(records, sheet: on_time, loft: loft))
 }
 
 // The bird flies to and fro at the loft for half an hour, at a third of its speed in the race.
@@ -47,14 +47,14 @@ fn round_the_loft(name: Str, home: Int) -> Text {
 }
 
 test "a rest stays a rest if the bird flies round the loft afterward" {
-  tab = open_rows(path("Ace", straight) + path("Dozy", stopping) + round_the_loft("Dozy", 40))
+  tab = open_race(path("Ace", straight) + path("Dozy", stopping) + round_the_loft("Dozy", 40))
   expect diary_of(tab, "Dozy")
     == ["08h10 landed, and rested for 20:00", "08h10 parted from Ace", "08h39 got home"]
   expect causes(tab) == ["+20:00", "0:00", "0:00"] and notes(tab).is_empty()
 }
 
 test "nor does that make a dropout of the wait in the baskets" {
-  tab = open_rows(path("Ace", [(-60, 0)] + straight) + round_the_loft("Ace", 20))
+  tab = open_race(path("Ace", [(-60, 0)] + straight) + round_the_loft("Ace", 20))
   expect facts(tab) == ["22.2 km", "08h00", "1 of 1"] and notes(tab).is_empty()
   expect diary_of(tab, "Ace") == ["08h19 got home"]
 }

@@ -1,7 +1,7 @@
 // A race of 12 km in which one bird only gets home on a later day.
-import test_tabs { BrowserTab, css, open_tab }
-import ../helpers/hand_race { paste_race }
+import test_tabs { BrowserTab, css }
 import ../helpers/northward { north }
+import ../helpers/page { arrivals, diary_moments, open_race }
 
 with test_tabs
 
@@ -13,7 +13,7 @@ fn row(name: Str, minute: Int, meters: Int) -> Text {
 }
 
 // Ace is home at 08:10. Dozy is silent from 6 km on, and gets home after `minutes`.
-fn open_race(minutes: Int) -> BrowserTab {
+fn open_overnight(minutes: Int) -> BrowserTab {
   var text = row("Ace", 11, 12_250) + row("Dozy", minutes + 1, 12_250)
   for minute in 0..=10 {
     text.add(row("Ace", minute, 1200 * minute + 1))
@@ -22,22 +22,20 @@ fn open_race(minutes: Int) -> BrowserTab {
     )
   }
 
-  tab = open_tab("/")
-  paste_race(tab, text)
-  tab
+  open_race(text)
 }
 
 test "a bird that's home the next morning doesn't seem to have beaten the winner" {
-  expect open_race(23 * 60).texts(css(".arrival")) == ["08h10", "07h00 on day 2"]
+  expect arrivals(open_overnight(23 * 60)) == ["08h10", "07h00 on day 2"]
 }
 
 test "the table, the diary and the replay all say which day it is, after the first" {
   set_time_limit(120s)
   (day, hour) = each((1, 23), (2, 0), (2, 7), (4, 23))
   minutes = 60 * (24 * (day - 1) + hour - 8)
-  tab = open_race(minutes)
+  tab = open_overnight(minutes)
   tab.type("Time in the race", "{60 * minutes}")
   time = "{hour.zero_pad(2)}h00" + if day == 1 { "" } else { " on day {day}" }
-  expect tab.texts(css(".arrival"))[1] == time and tab.texts(css(".now")) == [time]
-  expect tab.texts(css(".diary small")).last() == "{time}, at 12 km"
+  expect arrivals(tab)[1] == time and tab.texts(css(".now")) == [time]
+  expect diary_moments(tab).last() == "{time}, at 12 km"
 }

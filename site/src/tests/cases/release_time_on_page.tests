@@ -1,18 +1,19 @@
 // The page with a release time, on the race in ride_race.tests.
-import test_tabs { css, open_tab }
+import test_tabs { open_tab }
 import ../../input/sheet { Sheet }
 import ../helpers/hand_race { hand_records }
-import ../helpers/ride_race {
-  ace, dozy, expect_plain_answer, facts, figures, notes, on_time, open_race, refusal, row, rows,
-  tardy,
+import ../helpers/page {
+  arrivals, causes, choose_bird, diary_lines, diary_moments, facts, notes, open_race, refusal,
+  speed,
 }
+import ../helpers/ride_race { ace, dozy, expect_plain_answer, on_time, row, rows, tardy }
 
 with test_tabs
 
 const check = "Check the release time, its date and the trackers' clock."
 
 test "with a release time the ride can stay in, on the next visit too" {
-  tab = open_race(ace() + dozy(), on_time)
+  tab = open_race(ace() + dozy(), sheet: on_time)
   expect_plain_answer(tab, "2 of 2")
   expect notes(tab).is_empty() and not tab.is_visible("Result")
   tab.reload()
@@ -20,13 +21,13 @@ test "with a release time the ride can stay in, on the next visit too" {
 }
 
 test "without one, the ride is refused, and the message offers the field" {
-  expect refusal(open_race(ace() + dozy(), Sheet {}))
+  expect refusal(open_race(ace() + dozy()))
     == "These records start within 1 km of the loft. If they have the ride in them, fill in the release time. Otherwise check the loft's position."
 }
 
 test "a ride from the club is refused too, as is a release time at its start" {
   ride = List.filled_by(18, minute => row("Ace", minute - 18, 18_000 - 1000 * minute))
-  tab = open_race(ride.join("") + rows("Ace", 1000, 0, 20), Sheet {})
+  tab = open_race(ride.join("") + rows("Ace", 1000, 0, 20))
   expect refusal(tab)
     == "Most of these birds first go far away from the loft. If that's the ride, fill in the release time."
   tab.type("Release time", "2026-06-14 07:42")
@@ -39,15 +40,15 @@ test "a lone bird's perch is part of the race, if the release time is given" {
   perch = List.filled_by(11, i => row("Ace", 1 + i, 0, longitude: "4.00300"))
   flight = List.filled_by(20, i => row("Ace", 12 + i, 1000 * (i + 1)))
   records = row("Ace", 0, 0) + perch.join("") + flight.join("")
-  tab = open_race(records, on_time)
-  expect facts(tab) == ["22.2 km", "08h00", "1 of 1"] and figures(tab, "Ace")[0] == "715 m/min"
-  expect tab.texts(css(".what")) == ["landed, and rested for 10:00", "got home"]
-  expect tab.texts(css(".diary small")) == ["08h01, at 0 km", "08h30, at 22 km"]
+  tab = open_race(records, sheet: on_time)
+  expect facts(tab) == ["22.2 km", "08h00", "1 of 1"] and speed(tab) == "715 m/min"
+  expect diary_lines(tab) == ["landed, and rested for 10:00", "got home"]
+  expect diary_moments(tab) == ["08h01, at 0 km", "08h30, at 22 km"]
 
   tab.click("Paste your race")
   tab.type("Release time", "")
   tab.click("Draw the chart")
-  expect facts(tab)[1] == "08h11" and figures(tab, "Ace")[0] == "1112 m/min"
+  expect facts(tab)[1] == "08h11" and speed(tab) == "1112 m/min"
 }
 
 test "a release time that doesn't fit the records is refused" {
@@ -67,32 +68,38 @@ test "a release time that doesn't fit the records is refused" {
     ),
   )
 
-  expect refusal(open_race(ace() + dozy(), Sheet { release })) == message
+  expect refusal(open_race(ace() + dozy(), sheet: Sheet { release })) == message
 }
 
 test "a release time that's early is believed, with a note" {
-  tab = open_race(ace() + dozy(), Sheet { release: "2026-06-14 07:50" })
+  tab = open_race(ace() + dozy(), sheet: Sheet { release: "2026-06-14 07:50" })
   expect facts(tab) == ["22.2 km", "07h50", "2 of 2"]
   expect notes(tab) == [
     "Most of these birds sat still after 07h50. If they were released later, check the release time.",
   ]
-  expect tab.texts(css(".arrival")) == ["08h19", "08h24"]
-  for (name, speed, lost) in [("Ace", "739 m/min", "0:00"), ("Dozy", "633 m/min", "+4:57")] {
-    expect figures(tab, name) == [speed, "0:00", "0:00", lost]
-    expect tab.texts(css(".what"))[0] == "landed, and rested for 10:00"
-    expect tab.texts(css(".diary small"))[0] == "07h50, at 0 km"
+  expect arrivals(tab) == ["08h19", "08h24"]
+  for (name, average, lost) in [("Ace", "739 m/min", "0:00"), ("Dozy", "633 m/min", "+4:57")] {
+    choose_bird(tab, name)
+    expect speed(tab) == average and causes(tab) == ["0:00", "0:00", lost]
+    expect diary_lines(tab)[0] == "landed, and rested for 10:00"
+    expect diary_moments(tab)[0] == "07h50, at 0 km"
   }
 }
 
 test "one stray doesn't move the place, and a tracker that died in the lorry is left out" {
-  tab = open_race(ace() + dozy() + tardy() + rows("Flat", 0, -180, -175), on_time)
+  tab = open_race(ace() + dozy() + tardy() + rows("Flat", 0, -180, -175), sheet: on_time)
   expect_plain_answer(tab, "2 of 3")
-  expect tab.texts(css(".arrival"))[2] == "to 11.1 km"
+  expect arrivals(tab)[2] == "to 11.1 km"
   expect notes(tab) == ["Left out Flat, whose record doesn't follow on from this release."]
 }
 
 test "Clear empties the sheet too, even if there are no records" {
-  tab = open_race(each(ace(), ""), Sheet { ..on_time, distance: "22250", clockings: "Ace, 08:27" })
+  tab = open_race(each(ace(), ""), sheet: Sheet {
+    ..on_time,
+    distance: "22250",
+    clockings: "Ace, 08:27",
+  })
+
   if not tab.is_visible("Clear") { tab.click("Paste your race") }
   tab.click("Clear")
   expect ["Positions", "Release time", "Distance", "Clockings"].all(field => tab.value(field) == "")

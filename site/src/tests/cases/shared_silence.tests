@@ -1,14 +1,14 @@
 // Both trackers sleep from 08:10 to 08:30, while their birds sit. Dozy flies at half Ace's speed,
 // so it loses 5 or 6 seconds on each 100 m, with a silence in them or without.
 import test_tabs { BrowserTab, css }
-import ../helpers/hand_race { choose_bird, set_cursors }
-import ../helpers/roof_race { causes, open_rows, path, verdict }
+import ../helpers/page { causes, choose_bird, open_race, set_cursors, verdict }
+import ../helpers/roof_race { path }
 
 with test_tabs
 
 fn open_with(dozy: Str) -> BrowserTab {
   ace = path("Ace", [(0, 0), (10, 10_000)]) + path("Ace", [(30, 10_000), (40, 20_000)])
-  tab = open_rows(ace + dozy)
+  tab = open_race(ace + dozy)
   choose_bird(tab, "Dozy")
   tab
 }

@@ -1,7 +1,10 @@
 // A race of 22.2 km due north, released at 08:00 on the 14th, with a fix a minute. Ace takes 20
 // minutes and Dozy 25. Tardy flies beside Ace for 10, and may be heard of again days later.
-import test_tabs { BrowserTab, css, open_tab }
-import ../helpers/hand_race { choose_bird, paste_race }
+import test_tabs { BrowserTab }
+import ../helpers/page {
+  arrivals, choose_bird, diary_lines, diary_moments, facts, lost_time, notes, open_race, refusal,
+  speed,
+}
 
 with test_tabs
 
@@ -20,34 +23,20 @@ fn finishers() -> Text { flight("Ace", 1000, 20) + flight("Dozy", 800, 25) }
 
 fn tardy(time: Str, north: Int) -> Text { flight("Tardy", 1000, 10) + row("Tardy", time, north) }
 
-fn open_race(rows: Str) -> BrowserTab {
-  tab = open_tab("/")
-  paste_race(tab, rows)
-  tab
-}
-
-fn facts(tab: BrowserTab) -> List<Text> { tab.texts(css(".facts dd")) }
-
-fn notes(tab: BrowserTab) -> List<Text> { tab.texts(css(".notes li")) }
-
-fn figures(tab: BrowserTab) -> List<Text> { tab.texts(css(".total, .causes strong")) }
-
-fn speed(tab: BrowserTab) -> Text { tab.texts(css(".details dd"))[1] }
-
 fn expect_finishers(tab: BrowserTab) {
-  expect tab.texts(css(".arrival"))[..2] == ["08h19", "08h24"]
+  expect arrivals(tab)[..2] == ["08h19", "08h24"]
   choose_bird(tab, "Ace")
   expect speed(tab) == "1112 m/min"
   choose_bird(tab, "Dozy")
-  expect speed(tab) == "889 m/min" and figures(tab) == ["4:57 min lost", "0:00", "0:00", "+4:57"]
+  expect speed(tab) == "889 m/min" and lost_time(tab) == ["4:57 min lost", "0:00", "0:00", "+4:57"]
 }
 
 fn expect_tardy_halfway(tab: BrowserTab) {
-  expect tab.texts(css(".arrival")).last() == "to 11.1 km"
+  expect arrivals(tab).last() == "to 11.1 km"
   choose_bird(tab, "Tardy")
-  expect figures(tab) == ["0:00 min lost", "0:00", "0:00", "0:00"]
-  expect tab.texts(css(".what")) == ["was last recorded"]
-  expect tab.texts(css(".diary small")) == ["08h10, at 11.1 km"]
+  expect lost_time(tab) == ["0:00 min lost", "0:00", "0:00", "0:00"]
+  expect diary_lines(tab) == ["was last recorded"]
+  expect diary_moments(tab) == ["08h10, at 11.1 km"]
 }
 
 fn expect_plain_answer(tab: BrowserTab) {
@@ -72,8 +61,8 @@ test "a straggler that's next heard after 4 days, at the loft or on a roof, is c
 test "a position at exactly 96 hours is in the race" {
   tab = open_race(finishers() + tardy("18 08:00:00", 20_000))
   expect facts(tab) == ["22.2 km", "08h00", "3 of 3"] and notes(tab).is_empty()
-  expect tab.texts(css(".arrival")) == ["08h19", "08h24", "05h56 on day 5"]
-  expect tab.texts(css(".what")).has("sent no positions for 95:50:00")
+  expect arrivals(tab) == ["08h19", "08h24", "05h56 on day 5"]
+  expect diary_lines(tab).has("sent no positions for 95:50:00")
 }
 
 test "a lone straggler's last position still shows where home is" {
@@ -93,6 +82,6 @@ test "a bird whose rows are all from the next week is left out" {
 
 test "records are refused if that leaves no bird" {
   tab = open_race(row("Tardy", "14 08:00:00", 0) + row("Tardy", "19 09:00:00", 20_000))
-  expect tab.texts(css("dialog .alert"))
-    == ["These records run for over 4 days. Paste one race at a time, and check the dates."]
+  expect refusal(tab)
+    == "These records run for over 4 days. Paste one race at a time, and check the dates."
 }

@@ -7,8 +7,9 @@
 //   speed, which takes 10 minutes for 7.2 km, where Ace took 6. Its last 10.8 km, at 900 m a
 //   minute, take 12 minutes, where Ace took 9.
 // - Lost flies with Ace until its record ends at 4.8 km.
-import test_tabs { BrowserTab, css, open_tab }
+import test_tabs { BrowserTab }
 import ./northward { north }
+import ./page { open_race }
 
 pub fn row(name: Str, minute: Int, meters: Int) -> Text { row_off_line(name, minute, meters, 0.0) }
 
@@ -46,24 +47,4 @@ pub fn hand_records() -> Text {
   text
 }
 
-pub fn paste_race(tab: BrowserTab, records: Str) {
-  tab.click("Paste your race")
-  tab.type("Positions", "")
-  tab.paste("Positions", records)
-  tab.click("Draw the chart")
-}
-
-pub fn open_hand_race() -> BrowserTab {
-  tab = open_tab("/")
-  paste_race(tab, hand_records())
-  tab
-}
-
-pub fn choose_bird(tab: BrowserTab, name: Str) { tab.click(css(".birds button", text: name)) }
-
-// Neither handle can pass the other, so the first gets out of the way to begin with.
-pub fn set_cursors(tab: BrowserTab, from: Int, to: Int) {
-  tab.type("First cursor", "0")
-  tab.type("Second cursor", "{to}")
-  tab.type("First cursor", "{from}")
-}
+pub fn open_hand_race() -> BrowserTab { open_race(hand_records()) }

@@ -1,9 +1,6 @@
 // A race of 22.2 km due north, released at 08:00 on the 14th. Ace flies it in 20 minutes, and Dozy
 // sits on a roof halfway, from 08:10 to 08:30. The tests change one thing or another.
-import test_tabs { BrowserTab, css }
-import ../../input/sheet { Sheet }
-import ./hand_race { choose_bird }
-import ./ride_race { open_race, row }
+import ./ride_race { row }
 
 pub const loft = "50.2, 4"
 
@@ -26,22 +23,6 @@ pub fn path(name: Str, waypoints: [Waypoint]) -> Text {
   text
 }
 
-pub fn open_rows(records: Str, given_loft: Str = "") -> BrowserTab {
-  open_race(records, Sheet {}, loft: given_loft)
-}
-
-// Each line of a bird's diary, as in "08h10 parted from Ace".
-pub fn diary_of(tab: BrowserTab, name: Str) -> List<Text> {
-  choose_bird(tab, name)
-  (times, lines) = (tab.texts(css(".diary small")), tab.texts(css(".what")))
-  List.filled_by(lines.size, i => "{times[i].cut(',').0} {lines[i]}")
-}
-
-// The chosen bird's resting, wandering and slower flying.
-pub fn causes(tab: BrowserTab) -> List<Text> { tab.texts(css(".causes strong")) }
-
-pub fn verdict(tab: BrowserTab) -> Text { tab.texts(css(".verdict"))[0] }
-
 // The same path as `path` gives, reported on the half minutes and at both ends.
 pub fn half_minutes(name: Str, waypoints: [Waypoint] = stopping) -> Text {
   var text = row(name, waypoints[0].0, waypoints[0].1)
@@ -55,13 +36,4 @@ pub fn half_minutes(name: Str, waypoints: [Waypoint] = stopping) -> Text {
 
   (end, north) = waypoints[waypoints.size - 1]
   text + row(name, end, north)
-}
-
-pub fn meetings_of(tab: BrowserTab, name: Str) -> List<Text> {
-  diary_of(tab, name).filter(line => line.contains(" from ") or line.contains(" with "))
-}
-
-// The splits, reunions and first meetings on the chart.
-pub fn markers(tab: BrowserTab) -> List<Int> {
-  [".kind-split", ".kind-reunion", ".kind-join"].map(kind => tab.count(css(".marker {kind}")))
 }
