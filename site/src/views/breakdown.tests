@@ -1,5 +1,5 @@
 import test_tabs { css, open_tab }
-import ../tests/helpers/hand_race { open_hand_race, row }
+import ../tests/helpers/hand_race { hand_row, open_hand_race }
 import ../tests/helpers/page { choose_bird, lost_time, open_race, set_cursors }
 import ../tests/helpers/readback { bar_widths }
 
@@ -40,12 +40,12 @@ test "nine minutes lost with a dead or frozen tracker aren't called a rest" {
   is_frozen = each(false, true)
   var records = ""
   for minute in 0..=20 {
-    records.add(row("Ace", minute, min(1200 * minute, 12_000)))
+    records.add(hand_row("Ace", minute, min(1200 * minute, 12_000)))
     meters = 1200 * (minute - (minute - 5).clamp(0, 9))
     if minute <= 5 or minute >= 16 {
-      records.add(row("Mute", minute, min(meters, 12_000)))
+      records.add(hand_row("Mute", minute, min(meters, 12_000)))
     } else if is_frozen {
-      records.add(row("Mute", minute, 6000))
+      records.add(hand_row("Mute", minute, 6000))
     }
   }
 
@@ -74,8 +74,8 @@ test "time is won back while the leader rests" {
   var records = ""
   for minute in 0..=21 {
     hare = 1200 * (minute - (minute - 5).clamp(0, 8))
-    records.add(row("Hare", minute, if hare == 6000 { 6001 } else { min(hare, 12_250) }))
-    records.add(row("Tortoise", minute, min(600 * minute, 12_250)))
+    records.add(hand_row("Hare", minute, if hare == 6000 { 6001 } else { min(hare, 12_250) }))
+    records.add(hand_row("Tortoise", minute, min(600 * minute, 12_250)))
   }
 
   tab = open_race(records)

@@ -1,6 +1,6 @@
 // These read the drawing back against the labels on its own axes.
 import test_tabs { BrowserTab, css, open_tab, wait }
-import ../tests/helpers/hand_race { open_hand_race, row }
+import ../tests/helpers/hand_race { hand_row, open_hand_race }
 import ../tests/helpers/page { choose_bird, open_race, set_cursors }
 import ../tests/helpers/readback { path_points, read_off, text_position, tick, translation }
 
@@ -78,7 +78,9 @@ test "a crowded chart keeps the chosen bird's markers and name" {
   var records = ""
   for bird in 1..=40 {
     for minute in 0..=55 {
-      records.add(row("B{bird}", minute, min(24_250, 500 * (minute - (minute - bird).clamp(0, 5)))))
+      records.add(
+        hand_row("B{bird}", minute, min(24_250, 500 * (minute - (minute - bird).clamp(0, 5))))
+      )
     }
   }
 

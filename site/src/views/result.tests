@@ -1,8 +1,11 @@
-// The result of the race in ride_race.tests.
+// The result of the race in short_race.tests.
 import test_tabs { BrowserTab, css, open_tab }
 import ../input/sheet { Sheet }
 import ../tests/helpers/page { arrivals, diary_lines, notes, open_race, refusal }
-import ../tests/helpers/ride_race { ace, dozy, expect_plain_answer, on_time, row, rows, tardy }
+import ../tests/helpers/short_race {
+  expect_plain_answer, on_time, path, plain_race, plain_race_with_ride, ride, row, straight,
+  tardy_with_ride,
+}
 
 with test_tabs
 
@@ -15,7 +18,7 @@ fn table(tab: BrowserTab) -> List<Text> {
 fn speeds(tab: BrowserTab) -> List<Text> { tab.texts(css(".result td:nth-child(4)")) }
 
 test "the result is in clocking order, on the next visit too, and leaves the chart alone" {
-  tab = open_race(ace() + dozy(), sheet: both)
+  tab = open_race(plain_race_with_ride(), sheet: both)
   for _ in 0..2 {
     expect_plain_answer(tab, "2 of 2")
     expect notes(tab).is_empty()
@@ -31,12 +34,12 @@ test "the result is in clocking order, on the next visit too, and leaves the cha
 }
 
 test "with no distance, the speeds go by the chart's" {
-  tab = open_race(ace() + dozy(), sheet: Sheet { ..both, distance: "" })
+  tab = open_race(plain_race_with_ride(), sheet: Sheet { ..both, distance: "" })
   expect speeds(tab) == ["877.86", "823.67"] and notes(tab).is_empty()
 }
 
 test "a distance that's far from the chart's is used, with a note" {
-  tab = open_race(ace() + dozy(), sheet: Sheet { ..both, distance: "25000" })
+  tab = open_race(plain_race_with_ride(), sheet: Sheet { ..both, distance: "25000" })
   expect_plain_answer(tab, "2 of 2")
   expect speeds(tab) == ["986.84", "925.93"]
   expect notes(tab)
@@ -44,7 +47,7 @@ test "a distance that's far from the chart's is used, with a note" {
 }
 
 test "a distance that can't be read is refused" {
-  expect refusal(open_race(ace() + dozy(), sheet: Sheet { ..both, distance: "22 km" }))
+  expect refusal(open_race(plain_race_with_ride(), sheet: Sheet { ..both, distance: "22 km" }))
     == "Write the distance in whole meters, from 1000 to 2000000, such as 207415."
 }
 
@@ -58,7 +61,7 @@ test "a tie, a stranger, a second clocking and lines that are no use" {
     Ace, later
     """
 
-  tab = open_race(ace() + dozy() + tardy(), sheet: Sheet { ..both, clockings })
+  tab = open_race(plain_race_with_ride() + tardy_with_ride(), sheet: Sheet { ..both, clockings })
   expect_plain_answer(tab, "2 of 3")
   expect arrivals(tab)[2] == "to 11.1 km"
   expect notes(tab) == [
@@ -74,8 +77,8 @@ test "a tie, a stranger, a second clocking and lines that are no use" {
 }
 
 test "there's no time at the loft after a dropout, or for a bird that's clocked too soon" {
-  gappy = rows("Dozy", 800, -180, 15) + rows("Dozy", 800, 25, 25)
-  tab = open_race(ace() + gappy, sheet: Sheet {
+  gappy = path("Dozy", ride + [(0, 0), (15, 12_000)]) + row("Dozy", 25, 20_000)
+  tab = open_race(path("Ace", ride + straight) + gappy, sheet: Sheet {
     ..both,
     clockings: "Ace, 08:19:00\nDozy, 08:25:20",
   })
@@ -105,8 +108,10 @@ test "with a slow tracker, a bird is only named if it was still seen short of ho
 }
 
 test "with no release time, clockings count from the release that's found" {
-  trimmed = rows("Ace", 1000, 0, 20) + rows("Dozy", 800, 0, 25)
-  tab = open_race(trimmed, sheet: Sheet { clockings: "Ace, 2026-06-15 08:00:00\nDozy, 08:25:20" })
+  tab = open_race(plain_race(), sheet: Sheet {
+    clockings: "Ace, 2026-06-15 08:00:00\nDozy, 08:25:20",
+  })
+
   expect table(tab) == [
     "1 | Dozy | 08:25:20 | 877.86 | 0:00 | 0:36",
     "2 | Ace | 08:00:00 on day 2 | 15.44 | +23:34:40 | 23:40:13",
@@ -114,7 +119,7 @@ test "with no release time, clockings count from the release that's found" {
 }
 
 test "there's no result if every line is skipped" {
-  tab = open_race(ace() + dozy(), sheet: Sheet { ..both, clockings: "Ace, 08:00:00" })
+  tab = open_race(plain_race_with_ride(), sheet: Sheet { ..both, clockings: "Ace, 08:00:00" })
   expect tab.count(css(".result")) == 0
   expect notes(tab).size == 1 and notes(tab)[0].starts_with("Skipped line 1 of the clockings.")
 }
@@ -133,7 +138,7 @@ test "a newcomer sees Noyon's result, which doesn't stay on for another race" {
 
 test "a long result is in pages, and a shorter one doesn't open past its end" {
   strangers = List.filled_by(30, i => "S{i}, 08:{30 + i}\n").join("")
-  tab = open_race(ace(), sheet: Sheet { ..both, clockings: strangers })
+  tab = open_race(path("Ace", ride + straight), sheet: Sheet { ..both, clockings: strangers })
   tab.click("Next page")
   expect table(tab)[4..]
     == ["30 | S29, no record | 08:59:00 | 377.12 | +29:00 | –", "– | Ace | – | – | – | –"]

@@ -1,9 +1,9 @@
-// A race whose trackers run in the baskets, with a fix a minute from 07:30. The birds are released
-// at 08:00, and fly 22.2 km due north, which takes Ace 20 minutes and Dozy 25.
+// The plain race of short_race.tests, with trackers that run in the baskets from 07:30.
 import test_tabs { BrowserTab }
 import ../helpers/page {
-  arrivals, choose_bird, diary_lines, diary_moments, facts, lost_time, open_race, speed,
+  arrivals, choose_bird, diary_lines, diary_moments, diary_of, facts, lost_time, open_race, speed,
 }
+import ../helpers/short_race { expect_plain_answer, row }
 
 with test_tabs
 
@@ -30,10 +30,7 @@ fn rows(name: Str, before_flight: [Offset], step: Int, trimmed: Int = 0) -> Text
   flight = List.filled_by(20_000 / step, minute => Offset { north: step * (minute + 1) })
   var text = ""
   for i, offset in before_flight + flight {
-    minute = 7 * 60 + 30 + trimmed + i
-    clock = "{(minute / 60).zero_pad(2)}:{(minute % 60).zero_pad(2)}:00"
-    (latitude, longitude) = (50.0 + F64(offset.north) / 1e5, 4.0 + F64(offset.east) / 1e5)
-    text.add("{name},{clock},{latitude.to_fixed(5)},{longitude.to_fixed(5)}\n")
+    text.add(row(name, trimmed + i - 30, offset.north, east: offset.east))
   }
 
   text
@@ -43,35 +40,32 @@ fn open_after(ace: [Offset], dozy: [Offset]) -> BrowserTab {
   open_race(rows("Ace", ace, 1000) + rows("Dozy", dozy, 800))
 }
 
-fn expect_plain_answer(tab: BrowserTab) {
-  expect facts(tab) == ["22.2 km", "08h00", "2 of 2"]
+fn expect_no_trace_of_wait(tab: BrowserTab) {
   expect tab.is_visible("From 50.0000, 4.0000 to the loft at 50.2000, 4.0000.")
-  expect arrivals(tab) == ["08h19", "08h24"]
-  expect lost_time(tab) == ["4:57 min lost", "0:00", "0:00", "+4:57"]
-  expect speed(tab) == "889 m/min" and diary_lines(tab) == ["got home"]
-  choose_bird(tab, "Ace")
-  expect speed(tab) == "1112 m/min" and diary_lines(tab) == ["got home"]
+  expect arrivals(tab).size == 2 and speed(tab) == "889 m/min" and diary_lines(tab) == ["got home"]
+  expect diary_of(tab, "Ace") == ["08h19 got home"]
+  expect_plain_answer(tab, "2 of 2")
 }
 
 test "the wait in the baskets is no part of the race" {
-  expect_plain_answer(open_after(waiting(), waiting()))
+  expect_no_trace_of_wait(open_after(waiting(), waiting()))
 }
 
 test "a stray first position doesn't start the race" {
-  expect_plain_answer(open_after(waiting(), straying(0, Offset { east: 200 })))
+  expect_no_trace_of_wait(open_after(waiting(), straying(0, Offset { east: 200 })))
 }
 
 test "a stray later in the wait doesn't start the race" {
-  expect_plain_answer(open_after(waiting(), straying(15, Offset { east: 200 })))
+  expect_no_trace_of_wait(open_after(waiting(), straying(15, Offset { east: 200 })))
 }
 
 test "a stray behind the baskets doesn't lengthen the course" {
-  expect_plain_answer(open_after(waiting(), straying(0, Offset { north: -200 })))
+  expect_no_trace_of_wait(open_after(waiting(), straying(0, Offset { north: -200 })))
 }
 
 test "a slow drift away and back doesn't start the race" {
   drift = List.filled_by(31, minute => Offset { east: max(0, 200 - 20 * (minute - 15).abs()) })
-  expect_plain_answer(open_after(waiting(), drift))
+  expect_no_trace_of_wait(open_after(waiting(), drift))
 }
 
 test "a lone bird's stray doesn't start the race" {
@@ -114,5 +108,5 @@ test "a perch is part of a race whose records begin at the release" {
 
 test "a lorry that's moved during the wait doesn't start the race" {
   moved = List.filled(10, Offset { east: 300 }) + List.filled(21, Offset {})
-  expect_plain_answer(open_after(moved, moved))
+  expect_no_trace_of_wait(open_after(moved, moved))
 }

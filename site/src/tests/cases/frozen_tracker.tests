@@ -1,15 +1,12 @@
 // A bird that flies 48 km due north at 1,200 m a minute, with a fix every 30 seconds. Ten minutes
 // after the release, its tracker starts to repeat itself.
 import test_tabs { BrowserTab, css }
+import ../../input/place { Place }
 import ../helpers/northward { north }
 import ../helpers/page { diary_lines, notes, open_race }
+import ../helpers/rows { undated, write_row }
 
 with test_tabs
-
-fn row(seconds: Int, meters: Int, flicker: F64 = 0.0) -> Text {
-  clock = "08:{(seconds / 60).zero_pad(2)}:{(seconds % 60).zero_pad(2)}"
-  "Ace,{clock},{(north(meters).latitude + flicker).to_fixed(6)},4.000000\n"
-}
 
 // The times are in minutes, and the bird really sits for the first `rested` of them. Every other
 // repeat is off by `flicker` degrees.
@@ -18,9 +15,11 @@ fn open_frozen(repeated: Int, silent: Int, flicker: F64 = 0.0, rested: Int = 0) 
   for seconds in 0..=60 * (40 + rested) by 30 {
     since = seconds - 600
     if 0 < since <= 60 * repeated {
-      text.add(row(seconds, 12_000, flicker: F64(since / 30 % 2) * flicker))
+      latitude = north(12_000).latitude + F64(since / 30 % 2) * flicker
+      text.add(write_row("Ace", undated(seconds), Place { latitude, longitude: 4.0 }, decimals: 6))
     } else if since <= 0 or since >= 60 * (repeated + silent) {
-      text.add(row(seconds, 20 * (seconds - since.clamp(0, 60 * rested))))
+      place = north(20 * (seconds - since.clamp(0, 60 * rested)))
+      text.add(write_row("Ace", undated(seconds), place, decimals: 6))
     }
   }
 

@@ -1,8 +1,7 @@
 // When the record of the bird in front ends, the others seem to win back their whole gap.
 import test_tabs { BrowserTab, css }
 import ../helpers/page { causes, choose_bird, notes, open_race, set_cursors, verdict }
-import ../helpers/ride_race { row }
-import ../helpers/roof_race { Waypoint, loft, path, stopping, straight }
+import ../helpers/short_race { Waypoint, loft, path, row, stopping, straight }
 
 with test_tabs
 
@@ -43,7 +42,7 @@ test "the bird whose record ends didn't fly those, and gets no warning" {
 
 test "there's no warning if another bird was level, or if the leader was seen to sit there" {
   sitting = List.filled_by(27, i => {
-    row("Ace", 19 + i, 18_000, longitude: if i % 2 == 0 { "4.00010" } else { "4.00000" })
+    row("Ace", 19 + i, 18_000, east: if i % 2 == 0 { 10 } else { 0 })
   })
 
   tab = if each(false, true) {

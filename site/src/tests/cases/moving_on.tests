@@ -1,8 +1,7 @@
 // Birds that share a roof from 08:10 to 08:20, and then go on to another.
 import test_tabs { BrowserTab, css }
 import ../helpers/page { causes, choose_bird, diary_of, markers, meetings_of, open_race }
-import ../helpers/ride_race { row }
-import ../helpers/roof_race { Waypoint, half_minutes, path, straight }
+import ../helpers/short_race { Waypoint, half_minutes, path, straight }
 
 with test_tabs
 
@@ -48,7 +47,7 @@ test "nor do birds that hop to a roof 357 m off" {
 }
 
 test "their trackers needn't be in step" {
-  tab = open_race(path("Ace", second_stop(2)) + half_minutes("Dozy", waypoints: second_stop(2)))
+  tab = open_race(path("Ace", second_stop(2)) + half_minutes("Dozy", second_stop(2)))
   expect_no_meetings(tab)
   expect rests_of(tab, "Dozy") == ["08h10 9:00", "08h22 9:00"]
 }
@@ -86,13 +85,7 @@ test "birds that go on to different roofs part" {
 }
 
 test "so do birds that are seen apart on the way to the same one" {
-  var dozy = path("Dozy", second_stop(6))
-  for (minute, longitude) in [(22, "4.00500"), (23, "4.01000"), (24, "4.00500")] {
-    north = 1000 * (minute - 10)
-    dozy =
-      dozy.replace(row("Dozy", minute, north), row("Dozy", minute, north, longitude: longitude))
-  }
-
+  dozy = path("Dozy", second_stop(6), asides: [(22, 500), (23, 1000), (24, 500)])
   tab = open_race(path("Ace", second_stop(6)) + dozy)
   expect meetings_of(tab, "Ace") == ["08h20 parted from Dozy", "08h36 was reunited with Dozy"]
   expect meetings_of(tab, "Dozy") == ["08h20 parted from Ace", "08h36 was reunited with Ace"]

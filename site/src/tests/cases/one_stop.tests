@@ -1,32 +1,21 @@
-// A race of 22.2 km due north, with a fix a minute from 08:00. Ace flies it in 20 minutes, and Dozy
-// sits on a roof halfway, from 08:10 to 08:30.
+// In the race of short_race.tests, Dozy sits on a roof halfway, from 08:10 to 08:30.
 import test_tabs { BrowserTab, css }
 import ../helpers/page { arrivals, causes, choose_bird, diary_lines, facts, notes, open_race }
-import ../helpers/ride_race { row, rows }
+import ../helpers/short_race { Aside, halfway, path, row, stopping, straight }
 
 with test_tabs
 
-// A minute, and the longitude then. At the roof, a thousandth of a degree is 71 m.
-type Stray = (Int, Literal)
-
-fn stopper(name: Str, strays: [Stray], leaves: Int = 30) -> Text {
-  List
-    .filled_by(leaves + 11, minute => {
-      longitude = strays.first_where(stray => stray.0 == minute)?.1 else "4.00000"
-      row(name, minute, 1000 * (min(minute, 10) + max(0, minute - leaves)), longitude: longitude)
-    })
-    .join("")
-}
-
 fn open_with(dozy: Str) -> BrowserTab {
-  tab = open_race(rows("Ace", 1000, 0, 20) + dozy)
+  tab = open_race(path("Ace", straight) + dozy)
   expect facts(tab) == ["22.2 km", "08h00", "2 of 2"] and notes(tab).is_empty()
   expect arrivals(tab) == ["08h19", "08h39"]
   expect tab.texts(css(".breakdown .total")) == ["20:00 min lost"]
   tab
 }
 
-fn open_straying(strays: [Stray]) -> BrowserTab { open_with(stopper("Dozy", strays)) }
+fn open_straying(strays: [Aside]) -> BrowserTab {
+  open_with(path("Dozy", stopping, asides: strays))
+}
 
 fn losses(tab: BrowserTab, name: Str) -> List<Text> {
   choose_bird(tab, name)
@@ -48,7 +37,7 @@ fn expect_one_stop(tab: BrowserTab) {
 }
 
 test "a stray doesn't split a stop, and the bird is landed during it" {
-  tab = open_straying([(20, "4.00200")])
+  tab = open_straying([(20, 200)])
   expect_one_stop(tab)
   for second in [1170, 1200, 1230] {
     tab.type("Time in the race", "{second}")
@@ -57,53 +46,56 @@ test "a stray doesn't split a stop, and the bird is landed during it" {
 }
 
 test "nor do three" {
-  expect_one_stop(open_straying([(14, "4.00200"), (19, "4.00200"), (25, "4.00200")]))
+  expect_one_stop(open_straying([(14, 200), (19, 200), (25, 200)]))
 }
 
-fn next_roof(longitude: Literal) -> List<Stray> { List.filled_by(9, i => (16 + i, longitude)) }
+fn next_roof(east: Int) -> List<Aside> { List.filled_by(9, i => (16 + i, east)) }
 
 test "a hop to a roof 285 m off is part of the stop" {
-  expect_one_stop(open_straying(next_roof("4.00400")))
+  expect_one_stop(open_straying(next_roof(400)))
 }
 
 test "one to a roof 357 m off isn't" {
-  tab = open_straying(next_roof("4.00500"))
+  tab = open_straying(next_roof(500))
   expect losses(tab, "Dozy") == ["+18:00", "+2:00", "0:00"]
   expect spells(tab) == [rested("5:00"), rested("8:00"), rested("5:00")]
 }
 
-const zigzag: List<Stray> = [(18, "4.00200"), (19, "3.99800"), (20, "4.00200")]
+const zigzag: List<Aside> = [(18, 200), (19, -200), (20, 200)]
 
 test "4 minutes of straying are part of the stop, and aren't circling" {
   expect_one_stop(open_straying(zigzag))
 }
 
 test "5 minutes of it split the stop" {
-  tab = open_straying(zigzag + [(21, "3.99800")])
+  tab = open_straying(zigzag + [(21, -200)])
   expect losses(tab, "Dozy") == ["+15:00", "+5:00", "0:00"]
   expect spells(tab) == [rested("7:00"), "circled for 5:00", rested("8:00")]
 }
 
 test "a bird that flies off and comes back has both rests" {
-  tab = open_straying([(20, "4.00500")])
+  tab = open_straying([(20, 500)])
   expect losses(tab, "Dozy") == ["+18:00", "+2:00", "0:00"]
   expect spells(tab) == [rested("9:00"), rested("9:00")]
 }
 
 test "a stray at either end of a stop is no part of it" {
-  tab = open_straying([(each(11, 29), "4.00200")])
+  tab = open_straying([(each(11, 29), 200)])
   expect losses(tab, "Dozy") == ["+18:00", "+2:00", "0:00"]
   expect spells(tab) == [rested("18:00")]
 }
 
 test "a dropout still splits a stop" {
-  tab = open_with(stopper("Dozy", []).replace(row("Dozy", 20, 10_000), ""))
+  tab = open_with(path("Dozy", stopping).replace(row("Dozy", 20, 10_000), ""))
   expect losses(tab, "Dozy") == ["+18:00", "0:00", "+2:00"]
   expect spells(tab) == [rested("9:00"), "sent no positions for 2:00", rested("9:00")]
 }
 
 test "the leader's rests are joined too" {
-  tab = open_race(stopper("Ace", [(20, "4.00200")]) + stopper("Dozy", [], leaves: 31))
+  tab = open_race(
+    path("Ace", stopping, asides: [(20, 200)])
+      + path("Dozy", halfway + [(31, 10_000), (41, 20_000)])
+  )
   expect arrivals(tab) == ["08h39", "08h40"]
   expect losses(tab, "Dozy") == ["+1:00", "0:00", "0:00"]
   expect losses(tab, "Ace") == ["0:00", "0:00", "0:00"] and spells(tab) == [rested("20:00")]

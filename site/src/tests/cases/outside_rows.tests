@@ -1,8 +1,7 @@
 // What a tracker sends in the baskets, or once its bird is home, changes no rest or dropout.
 import test_tabs { BrowserTab }
 import ../helpers/page { causes, diary_of, facts, notes, open_race }
-import ../helpers/ride_race { on_time, row }
-import ../helpers/roof_race { loft, path, stopping, straight }
+import ../helpers/short_race { loft, on_time, path, row, stopping, straight }
 
 with test_tabs
 
@@ -41,7 +40,7 @@ test "so it is with the loft and the release time given" {
 fn round_the_loft(name: Str, home: Int) -> Text {
   List
     .filled_by(30, i => {
-      row(name, home + 1 + i, 20_000, longitude: if i % 2 == 0 { "4.00500" } else { "4.00000" })
+      row(name, home + 1 + i, 20_000, east: if i % 2 == 0 { 500 } else { 0 })
     })
     .join("")
 }

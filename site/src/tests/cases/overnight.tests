@@ -2,24 +2,18 @@
 import test_tabs { BrowserTab, css }
 import ../helpers/northward { north }
 import ../helpers/page { arrivals, diary_moments, open_race }
+import ../helpers/rows { dated, write_row }
 
 with test_tabs
 
-// `minute` counts from the release, at 08:00 on the 14th.
-fn row(name: Str, minute: Int, meters: Int) -> Text {
-  time = 8 * 60 + minute
-  clock = "{(time / 60 % 24).zero_pad(2)}:{(time % 60).zero_pad(2)}"
-  "{name},2026-06-{14 + time / 1440} {clock},{north(meters).latitude.to_fixed(8)},4\n"
-}
-
 // Ace is home at 08:10. Dozy is silent from 6 km on, and gets home after `minutes`.
 fn open_overnight(minutes: Int) -> BrowserTab {
-  var text = row("Ace", 11, 12_250) + row("Dozy", minutes + 1, 12_250)
-  for minute in 0..=10 {
-    text.add(row("Ace", minute, 1200 * minute + 1))
-    text.add(
-      row("Dozy", if minute <= 5 { minute } else { minutes - 10 + minute }, 1200 * minute + 1)
-    )
+  var text = ""
+  for minute in 0..=11 {
+    place = north(min(1200 * minute + 1, 12_250))
+    late = if minute <= 5 { 0 } else { minutes - 10 }
+    text.add(write_row("Ace", dated(60 * minute), place, decimals: 8))
+    text.add(write_row("Dozy", dated(60 * (minute + late)), place, decimals: 8))
   }
 
   open_race(text)

@@ -5,8 +5,8 @@ import ../../input/sheet { Sheet }
 import ../../race { Race, Refusal }
 import ../../rules/span { Span }
 import ../helpers/northward { each_minute, north }
+import ../helpers/rows { eight }
 
-const eight = 8 * 3600
 const end = 96 * 3600
 
 fn at(time: Int, meters: Int) -> Reading { Reading { time, place: north(meters) } }

@@ -1,4 +1,4 @@
-// The page with a release time, on the race in ride_race.tests.
+// The page with a release time, on the race in short_race.tests.
 import test_tabs { open_tab }
 import ../../input/sheet { Sheet }
 import ../helpers/hand_race { hand_records }
@@ -6,14 +6,16 @@ import ../helpers/page {
   arrivals, causes, choose_bird, diary_lines, diary_moments, facts, notes, open_race, refusal,
   speed,
 }
-import ../helpers/ride_race { ace, dozy, expect_plain_answer, on_time, row, rows, tardy }
+import ../helpers/short_race {
+  expect_plain_answer, on_time, path, plain_race_with_ride, ride, row, straight, tardy_with_ride,
+}
 
 with test_tabs
 
 const check = "Check the release time, its date and the trackers' clock."
 
 test "with a release time the ride can stay in, on the next visit too" {
-  tab = open_race(ace() + dozy(), sheet: on_time)
+  tab = open_race(plain_race_with_ride(), sheet: on_time)
   expect_plain_answer(tab, "2 of 2")
   expect notes(tab).is_empty() and not tab.is_visible("Result")
   tab.reload()
@@ -21,13 +23,12 @@ test "with a release time the ride can stay in, on the next visit too" {
 }
 
 test "without one, the ride is refused, and the message offers the field" {
-  expect refusal(open_race(ace() + dozy()))
+  expect refusal(open_race(plain_race_with_ride()))
     == "These records start within 1 km of the loft. If they have the ride in them, fill in the release time. Otherwise check the loft's position."
 }
 
 test "a ride from the club is refused too, as is a release time at its start" {
-  ride = List.filled_by(18, minute => row("Ace", minute - 18, 18_000 - 1000 * minute))
-  tab = open_race(ride.join("") + rows("Ace", 1000, 0, 20))
+  tab = open_race(path("Ace", [(-18, 18_000)] + straight))
   expect refusal(tab)
     == "Most of these birds first go far away from the loft. If that's the ride, fill in the release time."
   tab.type("Release time", "2026-06-14 07:42")
@@ -37,7 +38,7 @@ test "a ride from the club is refused too, as is a release time at its start" {
 }
 
 test "a lone bird's perch is part of the race, if the release time is given" {
-  perch = List.filled_by(11, i => row("Ace", 1 + i, 0, longitude: "4.00300"))
+  perch = List.filled_by(11, i => row("Ace", 1 + i, 0, east: 300))
   flight = List.filled_by(20, i => row("Ace", 12 + i, 1000 * (i + 1)))
   records = row("Ace", 0, 0) + perch.join("") + flight.join("")
   tab = open_race(records, sheet: on_time)
@@ -68,11 +69,11 @@ test "a release time that doesn't fit the records is refused" {
     ),
   )
 
-  expect refusal(open_race(ace() + dozy(), sheet: Sheet { release })) == message
+  expect refusal(open_race(plain_race_with_ride(), sheet: Sheet { release })) == message
 }
 
 test "a release time that's early is believed, with a note" {
-  tab = open_race(ace() + dozy(), sheet: Sheet { release: "2026-06-14 07:50" })
+  tab = open_race(plain_race_with_ride(), sheet: Sheet { release: "2026-06-14 07:50" })
   expect facts(tab) == ["22.2 km", "07h50", "2 of 2"]
   expect notes(tab) == [
     "Most of these birds sat still after 07h50. If they were released later, check the release time.",
@@ -87,14 +88,15 @@ test "a release time that's early is believed, with a note" {
 }
 
 test "one stray doesn't move the place, and a tracker that died in the lorry is left out" {
-  tab = open_race(ace() + dozy() + tardy() + rows("Flat", 0, -180, -175), sheet: on_time)
+  flat = path("Flat", [(-180, 20_000), (-175, 15_000)])
+  tab = open_race(plain_race_with_ride() + tardy_with_ride() + flat, sheet: on_time)
   expect_plain_answer(tab, "2 of 3")
   expect arrivals(tab)[2] == "to 11.1 km"
   expect notes(tab) == ["Left out Flat, whose record doesn't follow on from this release."]
 }
 
 test "Clear empties the sheet too, even if there are no records" {
-  tab = open_race(each(ace(), ""), sheet: Sheet {
+  tab = open_race(each(path("Ace", ride + straight), ""), sheet: Sheet {
     ..on_time,
     distance: "22250",
     clockings: "Ace, 08:27",

@@ -2,7 +2,7 @@
 // so it loses 5 or 6 seconds on each 100 m, with a silence in them or without.
 import test_tabs { BrowserTab, css }
 import ../helpers/page { causes, choose_bird, open_race, set_cursors, verdict }
-import ../helpers/roof_race { path }
+import ../helpers/short_race { path }
 
 with test_tabs
 

@@ -2,19 +2,19 @@
 import test_tabs
 import ../helpers/page { diary_of, markers, meetings_of, open_race }
 import ../helpers/readback { translation }
-import ../helpers/roof_race { Waypoint, half_minutes, path, stopping, straight }
+import ../helpers/short_race { Waypoint, half_minutes, path, stopping, straight }
 
 with test_tabs
 
 test "birds that land and leave together never part" {
-  tab = open_race(path("Ace", stopping) + half_minutes("Dozy"))
+  tab = open_race(path("Ace", stopping) + half_minutes("Dozy", stopping))
   expect diary_of(tab, "Ace") == ["08h10 landed, and rested for 20:00", "08h39 got home"]
   expect diary_of(tab, "Dozy") == ["08h10 landed, and rested for 19:00", "08h39 got home"]
   expect markers(tab) == [0, 0, 0]
 }
 
 test "they still part from a bird that flies on" {
-  tab = open_race(path("Ace", straight) + path("Dozy", stopping) + half_minutes("Tardy"))
+  tab = open_race(path("Ace", straight) + path("Dozy", stopping) + half_minutes("Tardy", stopping))
   expect meetings_of(tab, "Ace") == ["08h10 parted from Dozy and Tardy"]
   expect meetings_of(tab, "Dozy") == ["08h10 parted from Ace"]
   expect meetings_of(tab, "Tardy") == ["08h10 parted from Ace"]
@@ -24,7 +24,7 @@ test "they still part from a bird that flies on" {
 const early: List<Waypoint> = [(0, 0), (10, 10_000), (15, 10_000), (25, 20_000)]
 
 test "birds that land together part once, when the first leaves" {
-  tab = open_race(path("Ace", early) + each(path("Dozy", stopping), half_minutes("Dozy")))
+  tab = open_race(path("Ace", early) + each(path("Dozy", stopping), half_minutes("Dozy", stopping)))
   expect meetings_of(tab, "Ace") == ["08h15 parted from Dozy"]
   expect meetings_of(tab, "Dozy") == ["08h15 parted from Ace"]
   expect markers(tab) == [1, 0, 0]

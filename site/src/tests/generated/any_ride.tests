@@ -3,9 +3,8 @@ import ../../input/sheet { Sheet }
 import ../../race { Race }
 import ../../rules/span { Span }
 import ../helpers/northward { north }
+import ../helpers/rows { eight, undated, write_row }
 import ../helpers/strays { Pace }
-
-const eight = 8 * 3600
 
 type Beat = Int where 0 <= it < 120
 type Speed = Int where 15 <= it <= 25
@@ -38,12 +37,6 @@ type Meters = Int where -3000 <= it <= 3000
 // name.
 data EarlyRow { who: Who, seconds: Earlier, meters: Meters, is_far: Bool, is_new_file: Bool }
 
-fn row(who: Int, time: Int, meters: Int, east: Int) -> Text {
-  clock = [(eight + time) / 3600, (eight + time) / 60 % 60, (eight + time) % 60]
-  place = north(meters).moved(F64(east), 90.0)
-  "B{who},{clock.map(it => it.zero_pad(2)).join(":")},{place.latitude.to_fixed(6)},{place.longitude.to_fixed(6)}\n"
-}
-
 // Returns each fix's number and time, from 10 minutes before the release.
 fn Tracker.fixes(self) -> List<(Int, Int)> {
   List
@@ -54,7 +47,9 @@ fn Tracker.fixes(self) -> List<(Int, Int)> {
 fn Tracker.rows(self, who: Int) -> Text {
   @fixes()
     .map(((fix, time)) => {
-      row(who, time, @speed * @pace.seconds * max(0, fix - @lingers), 5 * fix.floor_mod(3))
+      on_line = north(@speed * @pace.seconds * max(0, fix - @lingers))
+      place = on_line.moved(F64(5 * fix.floor_mod(3)), 90.0)
+      write_row("B{who}", undated(time), place, decimals: 6)
     })
     .join("")
 }
@@ -63,7 +58,8 @@ fn race_of(early: [EarlyRow], team: [Tracker]) -> Race {
   var text = ""
   for it in early {
     if it.is_new_file { text.add("# File\n") }
-    text.add(row(it.who, -it.seconds, if it.is_far { 1000 * it.meters } else { it.meters }, 0))
+    place = north(if it.is_far { 1000 * it.meters } else { it.meters })
+    text.add(write_row("B{it.who}", undated(-it.seconds), place, decimals: 6))
   }
 
   for who, tracker in team { text.add(tracker.rows(who)) }

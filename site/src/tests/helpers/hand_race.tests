@@ -10,24 +10,27 @@
 import test_tabs { BrowserTab }
 import ./northward { north }
 import ./page { open_race }
+import ./rows { write_row }
 
-pub fn row(name: Str, minute: Int, meters: Int) -> Text { row_off_line(name, minute, meters, 0.0) }
+pub fn hand_row(name: Str, minute: Int, meters: Int) -> Text {
+  row_off_line(name, minute, meters, 0.0)
+}
 
 // `degrees` is how far round the loft the bird is, to the west of the line.
 fn row_off_line(name: Str, minute: Int, meters: Int, degrees: F64) -> Text {
   place = north(24_250).moved(F64(24_250 - meters), 180.0 + degrees)
-  "{name},08:{minute.zero_pad(2)},{place.latitude.to_fixed(8)},{place.longitude.to_fixed(8)}\n"
+  write_row(name, "08:{minute.zero_pad(2)}", place, decimals: 8)
 }
 
 pub fn hand_records() -> Text {
   var text = ""
   for minute in 0..=21 {
     meters = min(1200 * minute, 24_250)
-    text.add(row("Ace", minute, meters))
-    if minute <= 8 or minute >= 13 { text.add(row("Mute", minute, meters)) }
-    if minute <= 10 { text.add(row("Dozy", minute, min(meters, 6001))) }
+    text.add(hand_row("Ace", minute, meters))
+    if minute <= 8 or minute >= 13 { text.add(hand_row("Mute", minute, meters)) }
+    if minute <= 10 { text.add(hand_row("Dozy", minute, min(meters, 6001))) }
     if minute <= 4 {
-      text.add(row("Lost", minute, if minute == 4 { 4801 } else { meters }))
+      text.add(hand_row("Lost", minute, if minute == 4 { 4801 } else { meters }))
     }
   }
 
