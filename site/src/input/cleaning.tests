@@ -1,4 +1,5 @@
 import ../tests/helpers/northward { each_minute, north }
+import ../tests/helpers/trackers { Bearing }
 
 fn kept_times(readings: [Reading]) -> List<Int> { clean(readings).readings.map(it => it.time) }
 
@@ -81,7 +82,6 @@ test "what's kept is in strict order, and could have been flown" (rows: List<(u8
 type Fixes = Int where 6 <= it <= 30
 type Minutes = Int where 0 <= it <= 60
 type Error = Int where 8000 <= it <= 90_000
-type Bearing = Int where 0 <= it < 360
 
 // The tracker reports for `fixes` minutes, and is then silent. Fix `wild` of those may be far off.
 data Spell { fixes: Fixes, silent: Minutes, wild: (u8, Error, Bearing)? }

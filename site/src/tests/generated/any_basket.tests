@@ -5,11 +5,11 @@ import ../../input/place { Place }
 import ../../input/records { Logbook, Reading, Records }
 import ../../race { Race }
 import ../helpers/northward { north }
-import ../helpers/strays { Pace, Stray, release, was_misled }
+import ../helpers/strays { Stray, release, was_misled }
+import ../helpers/trackers { Pace, Tracker }
 
 const course_meters = 12_000
 
-type Beat = Int where 0 <= it < 120
 type Seconds = Int where 0 <= it <= 600
 
 // In meters a second.
@@ -22,7 +22,7 @@ type Scatter = Int where 0 <= it <= 20
 type Minute = Int where 20 <= it <= 34
 type Strays = List<(Minute, Stray)> where it.size <= 3
 
-data Pigeon { pace: Pace, beat: Beat, speed: Speed, lingers: Seconds, first: Stray?, later: Strays }
+data Pigeon { tracker: Tracker, speed: Speed, lingers: Seconds, first: Stray?, later: Strays }
 type Kinds = List<Pigeon> where 1 <= it.size <= 6
 type Count = Int where 1 <= it <= 60
 
@@ -34,7 +34,8 @@ fn Basketing.team(self) -> List<Pigeon> {
   List.filled_by(@count, i => {
     kind = @kinds[i % @kinds.size]
     lingers = if i == 0 { 0 } else { kind.lingers }
-    Pigeon { ..kind, beat: (kind.beat + 7 * i) % 120, lingers }
+    tracker = Tracker { ..kind.tracker, beat: (kind.tracker.beat + 7 * i) % 120 }
+    Pigeon { ..kind, tracker, lingers }
   })
 }
 
@@ -58,8 +59,9 @@ fn Basketing.logbooks(self) -> List<Logbook> {
   var rng = random.new(@seed), logbooks = List<Logbook>()
   for number, pigeon in @team() {
     var readings = List<Reading>()
-    until = pigeon.arrival(course_meters) + 2 * pigeon.pace.seconds
-    for time in pigeon.beat % pigeon.pace.seconds..until by pigeon.pace.seconds {
+    wait = pigeon.tracker.pace.seconds
+    until = pigeon.arrival(course_meters) + 2 * wait
+    for time in pigeon.tracker.lag()..until by wait {
       off = F64(@scatter) * rng.float().sqrt()
       place = pigeon.shown_at(time, @scatter).moved(off, 360.0 * rng.float())
       readings.push(Reading { time, place })
@@ -78,7 +80,7 @@ fn check(basketing: Basketing) {
   if was_misled(logbooks, race.course.release) { return }
 
   // It's the last fix before a bird is 100 m out, which takes the slowest 12 s with the scatter.
-  quickest = team.map(pigeon => pigeon.pace.seconds).min() else panic("a team has a bird")
+  quickest = team.map(pigeon => pigeon.tracker.pace.seconds).min() else panic("a team has a bird")
   start = race.course.release
   expect release.time - quickest - 12 <= start.time <= release.time + 12
 
@@ -100,8 +102,9 @@ fn check(basketing: Basketing) {
     // Only a bird that sits on is resting, from the start until about its last fix in the basket.
     rested = bird.track.rests.sum(rest => rest.seconds())
     sat = max(0, pigeon.takeoff() - start.time)
+    two_waits = 2 * pigeon.tracker.pace.seconds
     expect rested <= sat + 12
-    expect rested >= sat - 2 * pigeon.pace.seconds or sat < 60 + 2 * pigeon.pace.seconds
+    expect rested >= sat - two_waits or sat < 60 + two_waits
   }
 }
 
@@ -125,8 +128,7 @@ fn largest(seed: u8) -> Basketing {
   var rng = random.new(seed), kinds = List<Pigeon>()
   for _ in 0..6 {
     kinds.push(Pigeon {
-      pace: Pace.all[rng.below(4)],
-      beat: rng.below(120),
+      tracker: Tracker { pace: Pace.all[rng.below(4)], beat: rng.below(120) },
       speed: 12 + rng.below(19),
       lingers: rng.below(2) * rng.below(601),
       first: stray_by(edit rng),

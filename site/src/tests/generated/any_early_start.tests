@@ -4,18 +4,18 @@ import random
 import ../../input/records { Logbook, Reading, Records }
 import ../../race { Race }
 import ../helpers/northward { north }
-import ../helpers/strays { Pace, release }
+import ../helpers/strays { release }
+import ../helpers/trackers { Bearing, UsualPace }
 
 type Count = Int where 2 <= it <= 5
 type Meters = Int where 0 <= it <= 3000
-type Bearing = Int where 0 <= it < 360
 type Minute = Int where 0 <= it < 40
 type Scatter = Int where 0 <= it <= 50
 
 // One tracker is off by `meters` for a fix. Every position is up to `scatter` meters off as well.
 data Wait {
   count: Count,
-  pace: Pace,
+  pace: UsualPace,
   scatter: Scatter,
   minute: Minute,
   meters: Meters,

@@ -6,13 +6,7 @@ import ../../input/sheet { Sheet }
 import ../../race { Race }
 import ../../rules/span { Span }
 import ../helpers/northward { north }
-
-table Pace | seconds: Int {
-  brisk    | 30
-  quick    | 10
-  minute   | 60
-  slow     | 120
-}
+import ../helpers/trackers { UsualPace }
 
 // In meters a second.
 type Speed = Int where 12 <= it <= 30
@@ -27,7 +21,7 @@ type Scatter = Int where 0 <= it <= 15
 // `repeated` and misses `missed`, while the bird flies on at `percent` of its speed. Home is `left`
 // more away.
 data Flight {
-  pace: Pace,
+  pace: UsualPace,
   speed: Speed,
   percent: Percent,
   rested: Fixes,

@@ -4,12 +4,11 @@ import ../../input/place { Place }
 import ../../input/records { Logbook, Reading, Records }
 import ../../race { Race }
 import ../helpers/northward { north }
-import ../helpers/strays { Minutes, Pace, release }
+import ../helpers/strays { Minutes, release }
+import ../helpers/trackers { Bearing, Tracker }
 
 const course_meters = 40_000
 
-type Beat = Int where 0 <= it < 120
-type Bearing = Int where 0 <= it < 360
 type Seconds = Int where 0 <= it <= 900
 type Near = Int where 0 <= it <= 290
 type Far = Int where 0 <= it <= 3000
@@ -24,7 +23,6 @@ type Fault =
   | is_astray(meters: Near, lingers: Seconds)
   | dies_astray(meters: Near, minutes: Minutes)
 
-data Tracker { pace: Pace, beat: Beat }
 type Team = List<Tracker> where 1 <= it.size <= 3
 
 fn homeward(from: Place, seconds: Int) -> Place {
@@ -47,10 +45,10 @@ fn Fault.shown(self, bearing: F64, fix: Int, time: Int) -> Place? {
   }
 }
 
-fn Tracker.logbook(self, name: Str, shown: fn(Int, Int) -> Place?) -> Logbook {
+fn logbook_of(tracker: Tracker, name: Str, shown: fn(Int, Int) -> Place?) -> Logbook {
   var readings = List<Reading>()
-  for fix in 0..7200 / @pace.seconds {
-    time = @beat % @pace.seconds + fix * @pace.seconds
+  for fix in 0..7200 / tracker.pace.seconds {
+    time = tracker.time_of(fix)
     if shown(fix, time) is some(place) { readings.push(Reading { time, place }) }
   }
 
@@ -64,9 +62,10 @@ test "one faulty tracker doesn't move the release, or cost another bird its race
   bearing: Bearing,
 ) {
   set_time_limit(120s)
-  var logbooks =
-    team.map(it => it.logbook("Sound", (_, time) => homeward(release.place, time - release.time)))
-  logbooks.push(odd.logbook("Odd", (fix, time) => fault.shown(F64(bearing), fix, time)))
+  var logbooks = team.map(
+    it => logbook_of(it, "Sound", (_, time) => homeward(release.place, time - release.time))
+  )
+  logbooks.push(logbook_of(odd, "Odd", (fix, time) => fault.shown(F64(bearing), fix, time)))
   race = Race(Records { logbooks }, loft: north(course_meters))
   expect race.birds().count(bird => bird.name == "Sound") == team.size
 

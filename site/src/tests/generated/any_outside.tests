@@ -6,19 +6,10 @@ import ../../race { Race }
 import ../../rules/span { Span }
 import ../../rules/track { Track }
 import ../helpers/northward { north }
-
-table Pace | seconds: Int {
-  minute   | 60
-  rapid    | 3
-  quick    | 10
-  brisk    | 30
-  slow     | 120
-  drowsy   | 300
-}
+import ../helpers/trackers { Beat, Pace }
 
 type Minutes = Int where 1 <= it <= 8
 type Percent = Int where 0 <= it <= 125
-type Beat = Int where 0 <= it < 300
 
 // While its tracker repeats itself or is silent, the bird goes on at `Percent` of its speed.
 type Leg =
@@ -40,9 +31,9 @@ type Meters = Int where 0 <= it <= 1500
 data Spell { pace: Pace, count: Count, meters: Meters, moves: Bool }
 type Spells = List<Spell> where 1 <= it.size <= 3
 
-type Tracker { wait: Int, time: Int, meters: Int = 0, readings: List<Reading> = [] }
+type FlightLog { wait: Int, time: Int, meters: Int = 0, readings: List<Reading> = [] }
 
-fn Tracker.go(edit self, minutes: Int, percent: Int, shown: fn(Int, Int) -> Int?) {
+fn FlightLog.go(edit self, minutes: Int, percent: Int, shown: fn(Int, Int) -> Int?) {
   for fix in 0..max(1, 60 * minutes / @wait) {
     @time += @wait
     @meters += 20 * min(@wait, @time) * percent / 100
@@ -54,28 +45,27 @@ fn Tracker.go(edit self, minutes: Int, percent: Int, shown: fn(Int, Int) -> Int?
 
 // From its last position by the release to its first at home.
 fn Flight.readings(self) -> List<Reading> {
-  var tracker = Tracker { wait: @pace.seconds, time: -(@beat % @pace.seconds) }
-  tracker.readings.push(Reading { time: tracker.time, place: north(0) })
-  if @lingers is some(minutes) { tracker.go(minutes, 0, (_, meters) => meters) }
-  tracker.go(4, 100, (_, meters) => meters)
+  var log = FlightLog { wait: @pace.seconds, time: -(@beat % @pace.seconds) }
+  log.readings.push(Reading { time: log.time, place: north(0) })
+  if @lingers is some(minutes) { log.go(minutes, 0, (_, meters) => meters) }
+  log.go(4, 100, (_, meters) => meters)
   for leg in @legs {
-    start = tracker.meters
+    start = log.meters
     match leg {
-      :fly(minutes) => tracker.go(minutes, 100, (_, meters) => meters)
+      :fly(minutes) => log.go(minutes, 100, (_, meters) => meters)
       :rest(minutes, scatters) =>
-        tracker.go(minutes, 0, (fix, _) => start + if scatters { 5 * (fix % 3) } else { 0 })
+        log.go(minutes, 0, (fix, _) => start + if scatters { 5 * (fix % 3) } else { 0 })
       :freeze(minutes, scatters, silent, percent) => {
-        tracker.go(minutes, percent, (fix, _) => start + if scatters { 5 * (fix % 3) } else { 0 })
-        if silent is some(more) { tracker.go(more, percent, (_, _) => none) }
+        log.go(minutes, percent, (fix, _) => start + if scatters { 5 * (fix % 3) } else { 0 })
+        if silent is some(more) { log.go(more, percent, (_, _) => none) }
       }
-      :silence(minutes, percent) => tracker.go(minutes, percent, (_, _) => none)
+      :silence(minutes, percent) => log.go(minutes, percent, (_, _) => none)
     }
   }
 
-  if @left is some(minutes) { tracker.go(minutes, 100, (_, meters) => meters) }
+  if @left is some(minutes) { log.go(minutes, 100, (_, meters) => meters) }
   wait = max(20, @pace.seconds)
-  tracker.readings
-    + [Reading { time: tracker.time + wait, place: north(tracker.meters + 20 * wait) }]
+  log.readings + [Reading { time: log.time + wait, place: north(log.meters + 20 * wait) }]
 }
 
 // These go on from a reading, or back from it if `step` is -1. None is wild.

@@ -5,19 +5,19 @@ import ../../input/records { Logbook, Reading, Records }
 import ../../race { Race }
 import ../../rules/span { Span }
 import ../helpers/northward { north }
-import ../helpers/strays { Minutes, Pace }
+import ../helpers/strays { Minutes }
+import ../helpers/trackers { Bearing, UsualPace }
 
 const loft = north(12_000)
 
 type Near = Int where 0 <= it <= 99
 type Meters = Int where 0 <= it <= 400
-type Bearing = Int where 0 <= it < 360
 
 // The perch is this much further out than any place that could pass for where the records open.
 data Perch { meters: Meters, bearing: Bearing }
 
 // Its record opens `off` the true place. It sits for `perched`, with the team or on its `own`.
-data Pigeon { pace: Pace, off: Near, bearing: Bearing, perched: Minutes, own: Perch? }
+data Pigeon { pace: UsualPace, off: Near, bearing: Bearing, perched: Minutes, own: Perch? }
 type Team = List<Pigeon> where 2 <= it.size <= 5
 
 fn Pigeon.opening(self) -> Place { north(0).moved(F64(@off), F64(@bearing)) }

@@ -4,9 +4,8 @@ import ../../race { Race }
 import ../../rules/span { Span }
 import ../helpers/northward { north }
 import ../helpers/rows { eight, undated, write_row }
-import ../helpers/strays { Pace }
+import ../helpers/trackers { Tracker }
 
-type Beat = Int where 0 <= it < 120
 type Speed = Int where 15 <= it <= 25
 
 // These count fixes.
@@ -16,18 +15,16 @@ type Missed = Int where 0 <= it <= 70
 
 // Fix 0 is its first at or after the release. The bird sits on until fix `lingers`, and the tracker
 // misses the fixes that come just before fix `wakes`.
-data Tracker {
-  pace: Pace,
-  beat: Beat,
-  speed: Speed,
-  lingers: Lingering,
-  wakes: Start,
-  missed: Missed,
+data Pigeon { tracker: Tracker, speed: Speed, lingers: Lingering, wakes: Start, missed: Missed }
+type Team = List<Pigeon> where it.size <= 3
+
+const steady = Pigeon {
+  tracker: Tracker { pace: :brisk },
+  speed: 20,
+  lingers: 0,
+  wakes: 0,
+  missed: 0,
 }
-
-type Team = List<Tracker> where it.size <= 3
-
-const steady = Tracker { pace: :brisk, beat: 0, speed: 20, lingers: 0, wakes: 0, missed: 0 }
 
 type Who = Int where 0 <= it <= 4
 type Earlier = Int where 601 <= it <= 4200
@@ -38,23 +35,23 @@ type Meters = Int where -3000 <= it <= 3000
 data EarlyRow { who: Who, seconds: Earlier, meters: Meters, is_far: Bool, is_new_file: Bool }
 
 // Returns each fix's number and time, from 10 minutes before the release.
-fn Tracker.fixes(self) -> List<(Int, Int)> {
+fn Pigeon.fixes(self) -> List<(Int, Int)> {
   List
-    .filled_by(100, i => (i - 60, @beat % @pace.seconds + (i - 60) * @pace.seconds))
+    .filled_by(100, i => (i - 60, @tracker.time_of(i - 60)))
     .filter(((fix, time)) => time >= -600 and not (@wakes - @missed <= fix < @wakes))
 }
 
-fn Tracker.rows(self, who: Int) -> Text {
+fn Pigeon.rows(self, who: Int) -> Text {
   @fixes()
     .map(((fix, time)) => {
-      on_line = north(@speed * @pace.seconds * max(0, fix - @lingers))
+      on_line = north(@speed * @tracker.pace.seconds * max(0, fix - @lingers))
       place = on_line.moved(F64(5 * fix.floor_mod(3)), 90.0)
       write_row("B{who}", undated(time), place, decimals: 6)
     })
     .join("")
 }
 
-fn race_of(early: [EarlyRow], team: [Tracker]) -> Race {
+fn race_of(early: [EarlyRow], team: [Pigeon]) -> Race {
   var text = ""
   for it in early {
     if it.is_new_file { text.add("# File\n") }
@@ -62,7 +59,7 @@ fn race_of(early: [EarlyRow], team: [Tracker]) -> Race {
     text.add(write_row("B{it.who}", undated(-it.seconds), place, decimals: 6))
   }
 
-  for who, tracker in team { text.add(tracker.rows(who)) }
+  for who, pigeon in team { text.add(pigeon.rows(who)) }
   Race.from_text(text, north(200_000).degrees(), sheet: Sheet { release: "08:00" })
 }
 
@@ -87,16 +84,16 @@ test "nothing from over 10 minutes before the release changes any figure" (
   }
 }
 
-test "from a given release too, a silence is a dropout and never a rest" (tracker: Tracker) {
+test "from a given release too, a silence is a dropout and never a rest" (pigeon: Pigeon) {
   set_time_limit(120s)
   early = EarlyRow { who: 1, seconds: 601, meters: 0, is_far: false, is_new_file: false }
-  race = race_of([early], [steady, tracker])
+  race = race_of([early], [steady, pigeon])
   bird = race.birds().first_where(it => it.name == "B1") else panic("it's in the race")
   expect race.course.release.time == eight
 
-  times = [-601] + tracker.fixes().map(it => it.1)
+  times = [-601] + pigeon.fixes().map(it => it.1)
   waits = List.filled_by(times.size - 1, i => Span { from: times[i], to: times[i + 1] })
-  limit = max(60, tracker.pace.seconds * 3 / 2)
+  limit = max(60, pigeon.tracker.pace.seconds * 3 / 2)
   silences = waits.filter(wait => wait.seconds() > limit and wait.to > 0)
   expect bird.track.rests.all(rest => silences.all(silence => silence.overlap(rest) == 0))
   expect bird.track.dropouts == silences.map(it => Span { from: max(0, it.from), to: it.to })

@@ -3,18 +3,15 @@
 import ../../input/records { Logbook, Reading, Records }
 import ../../race { Race }
 import ../helpers/northward { north }
-import ../helpers/strays { Pace }
-
-type Beat = Int where 0 <= it < 120
-data Tracker { pace: Pace, beat: Beat }
+import ../helpers/trackers { Tracker }
 
 // In meters a second.
 type Speed = Int where 12 <= it <= 30
 
 // `flown` gives the meters that a bird has flown by some time. It never repeats a position.
-fn Tracker.readings(self, until: Int, flown: fn(Int) -> Int) -> List<Reading> {
-  List.filled_by(until / @pace.seconds + 1, fix => {
-    time = fix * @pace.seconds - @beat % @pace.seconds
+fn readings_of(tracker: Tracker, until: Int, flown: fn(Int) -> Int) -> List<Reading> {
+  List.filled_by(until / tracker.pace.seconds + 1, fix => {
+    time = fix * tracker.pace.seconds - tracker.lag()
     Reading { time, place: north(flown(max(0, time))).moved(3.0, F64(fix % 2 * 180 + 90)) }
   })
 }
@@ -57,8 +54,11 @@ test "birds that land and leave together part only from one that flies on" (
   speed: Speed,
 ) {
   set_time_limit(120s)
-  var records = team.map(tracker => tracker.readings(3600, time => speed * two_stops(time)))
-  if flier is some(tracker) { records.push(tracker.readings(3600, time => speed * time)) }
+  var records = team.map(tracker => readings_of(tracker, 3600, time => speed * two_stops(time)))
+  if flier is some(tracker) {
+    records.push(readings_of(tracker, 3600, time => speed * time))
+  }
+
   race = race_of(records)
   for other in 0..team.size {
     for one in 0..other { expect between(race, one, other).is_empty() }
@@ -75,7 +75,7 @@ test "nor does a dropout part them, or a record that ends once they've landed" (
   end: Second?,
 ) {
   set_time_limit(120s)
-  var records = team.map(tracker => tracker.readings(3600, time => speed * two_stops(time)))
+  var records = team.map(tracker => readings_of(tracker, 3600, time => speed * two_stops(time)))
   records[0].retain(it => not gaps.any(((from, seconds)) => from <= it.time < from + seconds))
   last = records[0].find_where(it => it.time >= (end else 3600) and not (1500 < it.time < 2100))
   if last is some(i) and records[0][i].time >= 600 { records[0].truncate(i + 1) }
@@ -107,7 +107,7 @@ test "birds part or meet once on a roof, just if they didn't both come and go to
 ) {
   set_time_limit(120s)
   race =
-    race_of(visitors.map(it => it.tracker.readings(4200, time => 25 * it.flown(time, had_met))))
+    race_of(visitors.map(it => readings_of(it.tracker, 4200, time => 25 * it.flown(time, had_met))))
 
   for j, other in visitors {
     for i, one in visitors[..j] {
@@ -156,7 +156,7 @@ test "however short their flights, birds part only where one stays behind" (
 ) {
   set_time_limit(120s)
   race = race_of(tourists.map(((tracker, last)) => {
-    tracker.readings(tour.end(), time => tour.flown(time, last: last))
+    readings_of(tracker, tour.end(), time => tour.flown(time, last: last))
   }))
 
   for j, other in tourists {
@@ -182,7 +182,7 @@ test "a dropout doesn't part birds on their way from roof to roof" (
   lapses: Lapses,
 ) {
   set_time_limit(120s)
-  var records = [one, other].map(it => it.readings(tour.end(), time => tour.flown(time)))
+  var records = [one, other].map(it => readings_of(it, tour.end(), time => tour.flown(time)))
   for (roof, around, seconds) in lapses {
     from = tour.leaves(roof % tour.hops.size) + around
     records[0].retain(it => not (from <= it.time < from + seconds))

@@ -5,12 +5,11 @@ import ../../input/records { Logbook, Reading, Records }
 import ../../race { Race }
 import ../../rules/span { Span }
 import ../helpers/northward { north }
-import ../helpers/strays { Pace }
+import ../helpers/trackers { Bearing, UsualPace }
 
 // With the scatter, a stray is always within 300 m, and a flight never is.
 type Near = Int where 0 <= it <= 290
 type Far = Int where 310 <= it <= 500
-type Bearing = Int where 0 <= it < 360
 type Seconds = Int where 0 <= it <= 240
 
 type Break = stray(Near, Bearing, Seconds) | flight(Far, Bearing) | silence
@@ -18,49 +17,49 @@ type Breaks = List<Break> where it.size <= 6
 
 const roof_meters = 7200
 
-type Tracker { pace: Pace, readings: List<Reading> = [], time: Int = 0 }
+type StopLog { pace: UsualPace, readings: List<Reading> = [], time: Int = 0 }
 
 // Its positions are never the same twice running, or it might be taken to have frozen.
-fn Tracker.report(edit self, place: Place, count: Int) {
+fn StopLog.report(edit self, place: Place, count: Int) {
   for _ in 0..count {
     @readings.push(Reading { time: @time, place: place.moved(3.0, F64(@readings.size % 2 * 180)) })
     @time += @pace.seconds
   }
 }
 
-fn Tracker.fly(edit self, from: Int) {
+fn StopLog.fly(edit self, from: Int) {
   step = 20 * @pace.seconds
   for meters in from..from + roof_meters by step { @report(north(meters), 1) }
 }
 
 // Returns whether the last part of the stop was taken for a freeze.
-fn check(pace: Pace, breaks: [Break]) -> Bool {
+fn check(pace: UsualPace, breaks: [Break]) -> Bool {
   roof = north(roof_meters)
-  var tracker = Tracker { pace }, expected = List<Span>()
-  tracker.fly(0)
-  var landed = tracker.time
+  var log = StopLog { pace }, expected = List<Span>()
+  log.fly(0)
+  var landed = log.time
   for interruption in breaks {
-    tracker.report(roof, 360 / pace.seconds)
-    left = tracker.time - pace.seconds
+    log.report(roof, 360 / pace.seconds)
+    left = log.time - pace.seconds
     match interruption {
       :stray(meters, bearing, seconds) => {
-        tracker.report(roof.moved(F64(meters), F64(bearing)), max(1, seconds / pace.seconds - 1))
+        log.report(roof.moved(F64(meters), F64(bearing)), max(1, seconds / pace.seconds - 1))
         continue
       }
-      :flight(meters, bearing) => tracker.report(roof.moved(F64(meters), F64(bearing)), 1)
-      :silence => tracker.time += max(60, pace.seconds)
+      :flight(meters, bearing) => log.report(roof.moved(F64(meters), F64(bearing)), 1)
+      :silence => log.time += max(60, pace.seconds)
     }
 
     expected.push(Span { from: landed, to: left })
-    landed = tracker.time
+    landed = log.time
   }
 
-  tracker.report(roof, 360 / pace.seconds)
-  expected.push(Span { from: landed, to: tracker.time })
-  tracker.fly(roof_meters)
-  tracker.report(north(2 * roof_meters), 1)
+  log.report(roof, 360 / pace.seconds)
+  expected.push(Span { from: landed, to: log.time })
+  log.fly(roof_meters)
+  log.report(north(2 * roof_meters), 1)
 
-  race = Race(Records { logbooks: [Logbook { name: "Dozy", readings: tracker.readings }] })
+  race = Race(Records { logbooks: [Logbook { name: "Dozy", readings: log.readings }] })
   expect race.course.release.time == 0 and race.circling[0].is_empty()
 
   // If short flights are half of its hops in the air, they set its cruising speed. Flying on may
@@ -76,7 +75,7 @@ fn check(pace: Pace, breaks: [Break]) -> Bool {
 }
 
 test "a stop is split by each real flight and silence, and by no stray" (
-  pace: Pace,
+  pace: UsualPace,
   breaks: Breaks,
 ) {
   set_time_limit(120s)

@@ -3,6 +3,7 @@
 import ../../input/records { Logbook, Reading, Records }
 import ../../race { Race }
 import ../helpers/northward { each_minute, north }
+import ../helpers/trackers { Bearing }
 
 const course_meters = 24_000
 const end = 96 * 3600
@@ -79,7 +80,6 @@ test "a straggler's race is that of a record that ends in time, and a note names
 }
 
 type Count = Int where 1 <= it <= 3
-type Bearing = Int where 0 <= it < 360
 type Scale = Int where 1 <= it <= 100
 
 // Its later spells are turned about the release, and may be up to 10,000 km from there.

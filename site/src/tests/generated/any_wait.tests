@@ -3,7 +3,8 @@
 import ../../input/records { Logbook, Reading, Records }
 import ../../race { Race }
 import ../helpers/northward { north }
-import ../helpers/strays { Minutes, Pace, Stray, release, was_misled }
+import ../helpers/strays { Minutes, Stray, release, was_misled }
+import ../helpers/trackers { UsualPace }
 
 type Delay = Int where 0 <= it <= 17
 type Strays = List<(Delay, Stray)> where it.size <= 3
@@ -13,7 +14,7 @@ type Antic = lap | sortie
 type Antics = List<Antic> where it.size <= 2
 
 // `first` is a stray that the record opens with. Those in `later` begin from the 20th minute on.
-data Pigeon { pace: Pace, first: Stray?, later: Strays, lingers: Minutes, antics: Antics }
+data Pigeon { pace: UsualPace, first: Stray?, later: Strays, lingers: Minutes, antics: Antics }
 type Team = List<Pigeon> where 1 <= it.size <= 3
 
 fn Pigeon.waiting(self) -> List<Reading> {

@@ -3,18 +3,11 @@ import ../../input/hops { stays_put }
 import ../../input/place { Place }
 import ../../input/records { Logbook, Reading }
 import ./northward { north }
+import ./trackers { Bearing }
 
 pub const release = Reading { time: 40 * 60, place: north(0) }
 
-pub table Pace | seconds: Int {
-  minute       | 60
-  quick        | 10
-  brisk        | 30
-  slow         | 120
-}
-
 type Meters = Int where 0 <= it < 300
-type Bearing = Int where 0 <= it < 360
 pub type Minutes = Int where 0 <= it <= 15
 
 pub data Stray {
