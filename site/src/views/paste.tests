@@ -1,6 +1,7 @@
 import test_tabs { css, open_tab }
 import ../tests/helpers/hand_race { hand_records, open_hand_race }
-import ../tests/helpers/page { facts, notes, open_race, paste_race, refusal }
+import ../tests/helpers/page { diary_of, facts, lost_time, notes, open_race, paste_race, refusal }
+import ../tests/helpers/short_race { path, straight }
 
 with test_tabs
 
@@ -94,4 +95,33 @@ test "saved records that make no race give way to an invented one" {
   tab.store(:local, "pasted", `{"records":"nonsense"}`)
   tab.reload()
   expect tab.texts(css("h1")) == ["Noyon to Berlaar"] and not tab.is_visible("Yours")
+}
+
+test "the example in README.md gives the answer that it shows" {
+  records = """
+    Ace, 08:00:00, 50.00, 4.00
+    Ace, 08:05:00, 50.05, 4.00
+    Ace, 08:10:00, 50.10, 4.00
+    Dozy, 08:00:00, 50.00, 4.00
+    Dozy, 08:05:00, 50.05, 4.00
+    Dozy, 08:10:00, 50.05, 4.00
+    Dozy, 08:15:00, 50.10, 4.00
+    """
+
+  tab = open_race(records)
+  expect facts(tab) == ["11.1 km", "08h00", "2 of 2"] and notes(tab).is_empty()
+  expect lost_time(tab) == ["5:00 min lost", "+5:00", "0:00", "0:00"]
+  expect diary_of(tab, "Dozy")
+    == ["08h05 landed, and rested for 5:00", "08h05 parted from Ace", "08h14 got home"]
+}
+
+test "sixty birds are drawn, and one more is refused" {
+  set_time_limit(120s)
+  birds = List.filled_by(61, i => path("B{i}", straight))
+  tab = open_race(birds[..60].join(""))
+  expect facts(tab) == ["22.2 km", "08h00", "60 of 60"]
+  paste_race(tab, birds.join(""))
+  expect refusal(tab) == "The chart has room for 60 birds, and these records have more."
+  tab.press("escape")
+  expect facts(tab) == ["22.2 km", "08h00", "60 of 60"]
 }

@@ -1,7 +1,9 @@
 // Birds that share a roof from 08:10 to 08:20, and then go on to another.
 import test_tabs { BrowserTab, css }
-import ../helpers/page { causes, choose_bird, diary_of, markers, meetings_of, open_race }
-import ../helpers/short_race { Waypoint, half_minutes, path, straight }
+import ../helpers/page {
+  causes, choose_bird, diary_of, markers, meetings_of, open_race, paste_race,
+}
+import ../helpers/short_race { Aside, Waypoint, half_minutes, path, straight }
 
 with test_tabs
 
@@ -101,4 +103,21 @@ test "moving on together makes no flock, and the flight isn't resting" {
 
   tab.type("Time in the race", "1260")
   expect tab.texts(css(".parties li")) == ["Home: Swift", "Alone: Ace and Dozy"]
+}
+
+test "if the takeoff and the approach just meet, birds part only if they're apart at that moment" {
+  ace = path("Ace", second_stop(3))
+  tab = open_race(ace + path("Dozy", second_stop(3), asides: [(21, 500), (22, 500)]))
+  expect meetings_of(tab, "Ace") == ["08h20 parted from Dozy", "08h33 was reunited with Dozy"]
+  expect markers(tab) == [1, 1, 0]
+  paste_race(tab, ace + path("Dozy", second_stop(3), asides: [(21, 500)]))
+  expect_no_meetings(tab)
+}
+
+test "birds that are too far apart for a flock still move on together" {
+  asides: List<Aside> = List.filled_by(26, i => (11 + i, 300))
+  tab = open_race(path("Ace", second_stop(6)) + path("Dozy", second_stop(6), asides: asides))
+  expect_no_meetings(tab)
+  tab.type("Time in the race", "1380")
+  expect tab.texts(css(".now, .parties li")) == ["08h23", "Alone: Ace and Dozy"]
 }
