@@ -103,7 +103,7 @@ fn Wait.at(spot: Point, openings: [Opening]) -> Wait {
     departure = earlier
   }
 
-  stays = team.filter_map(opening => {
+  times_seated = team.filter_map(opening => {
     to = try opening.last_sitting(spot, departure)?.time
     Span { from: try opening.sittings.first_where(it => is_at(it.seat, spot))?.time, to }
   })
@@ -114,9 +114,9 @@ fn Wait.at(spot: Point, openings: [Opening]) -> Wait {
     departure,
     last_seat: seats.min_by(seat => seat.distance_to(spot)) else spot,
     trackers_seen: arrivals.count(time => time < departure),
-    gathered: stays.map(stay => stay.from).max() else began,
-    ended: stays.map(stay => stay.to).max() else began,
-    seconds: stays.sum(stay => stay.seconds()),
+    gathered: times_seated.map(span => span.from).max() else began,
+    ended: times_seated.map(span => span.to).max() else began,
+    seconds: times_seated.sum(span => span.seconds()),
   }
 }
 
@@ -141,7 +141,7 @@ fn Opening.new(logbook: Logbook, center: Place, is_whole: Bool = false) -> Openi
   rests = find_rests(fixes, patience_for(fixes.map(fix => fix.time)))
   var sittings = List<Sitting>(), stops = List<Sitting>()
   for rest in rests {
-    resting = between(fixes, rest.from, rest.to + 1)
+    resting = with_both_ends(rest, fixes)
     for i, fix in resting {
       if fix.time - rest.from < shortest_rest { continue }
       sittings.push(Sitting { time: fix.time, seat: most_central(resting[..i + 1].last_items(3)) })
@@ -160,7 +160,7 @@ fn most_central(fixes: [Fix]) -> Fix {
 }
 
 fn Opening.sat_at(self, spot: Point) -> Bool {
-  @rests.any(rest => between(@fixes, rest.from, rest.to + 1).any(fix => is_at(fix, spot)))
+  @rests.any(rest => with_both_ends(rest, @fixes).any(fix => is_at(fix, spot)))
 }
 
 fn Opening.sittings_before(self, until: Int) -> [Sitting] {
@@ -178,7 +178,8 @@ fn Opening.start(self, spot: Point, until: Int) -> Fix {
 // Returns when it moved off, if it wasn't seen sitting at the spot again in time.
 fn Opening.leaving(self, spot: Point, until: Int) -> Int? {
   start = @start(spot, until)
-  between(@fixes, start.time, until).first_where(fix => not is_at(fix, start.at))?.time
+  onward = at_or_after(start.time, strictly_before(until, @fixes))
+  onward.first_where(fix => not is_at(fix, start.at))?.time
 }
 
 // Returns when it was first seen on the move, too far from the spot for that to be a stray.
@@ -198,7 +199,14 @@ fn moves(fixes: [Fix], hop: Int) -> Bool {
   not is_still(hop_meters(fixes, hop), hop_span(fixes, hop).seconds())
 }
 
-fn between(fixes: [Fix], from: Int, until: Int) -> [Fix] {
-  earlier = fixes[..fixes.partition_point(fix => fix.time < until)]
-  earlier[earlier.partition_point(fix => fix.time < from)..]
+fn with_both_ends(span: Span, fixes: [Fix]) -> [Fix] {
+  at_or_after(span.from, strictly_before(span.to + 1, fixes))
+}
+
+fn at_or_after(time: Int, fixes: [Fix]) -> [Fix] {
+  fixes[fixes.partition_point(fix => fix.time < time)..]
+}
+
+fn strictly_before(time: Int, fixes: [Fix]) -> [Fix] {
+  fixes[..fixes.partition_point(fix => fix.time < time)]
 }

@@ -31,11 +31,15 @@ pub fn clean(readings: [Reading], start: Int = Int.min_value(), race: Span = any
   judged = if settled > 0 { waiting.size + settled } else { 0 }
   live = without_freezes(thinned[judged..waiting.size + racing.size], release: race.from)
   believed = without_strays(thinned[..judged] + live + at_home)
-  doubted = after(start, thinned).size - after(start, believed).size
-  Cleaned { readings: believed, doubted, is_in_two_places: is_in_two_places(after(start, sorted)) }
+  doubted = strictly_after(start, thinned).size - strictly_after(start, believed).size
+  Cleaned {
+    readings: believed,
+    doubted,
+    is_in_two_places: is_in_two_places(strictly_after(start, sorted)),
+  }
 }
 
-fn after(start: Int, readings: [Reading]) -> [Reading] {
+fn strictly_after(start: Int, readings: [Reading]) -> [Reading] {
   readings[readings.partition_point(reading => reading.time <= start)..]
 }
 

@@ -31,11 +31,13 @@ fn cruising_speed(readings: [Reading]) -> F64 {
   unrepeated = hops
     .filter(hop => hop.from == 0 or not is_repeat(readings[hop.from - 1], readings[hop.from]))
     .map(hop => hop.speed)
-  if 2 * unrepeated.size > all.size { return median(all) else top_speed }
+  if 2 * unrepeated.size > all.size { return lower_median(all) else top_speed }
 
   // Most moves follow a repeat, so they may be leaps. If all do, time them from the last change.
   changes = without_ends(readings, runs_of(readings, is_repeat))
-  median(unrepeated) else median(flying_hops(changes).map(hop => hop.speed)) else top_speed
+  lower_median(unrepeated)
+    else lower_median(flying_hops(changes).map(hop => hop.speed))
+    else top_speed
 }
 
 type Hop { from: Int, speed: F64 }
@@ -49,7 +51,8 @@ fn flying_hops(readings: [Reading]) -> List<Hop> {
     .filter(hop => hop.speed > 5.0)
 }
 
-fn median(speeds: [F64]) -> F64? { speeds.sorted().get((speeds.size - 1) / 2) }
+// Of an even number, that's the lower of the middle two.
+fn lower_median(speeds: [F64]) -> F64? { speeds.sorted().get((speeds.size - 1) / 2) }
 
 // No bird is taken to have flown faster than this, in meters a second.
 pub fn Habits.leap_speed(self) -> F64 { min(1.5 * @cruising_speed, top_speed) }
@@ -57,7 +60,7 @@ pub fn Habits.leap_speed(self) -> F64 { min(1.5 * @cruising_speed, top_speed) }
 // Of each freeze, only the first reading is kept, so the rest of it becomes a dropout. One may
 // begin before the `release`, but it's judged by the readings from then on.
 pub fn without_freezes(readings: [Reading], release: Int = Int.min_value()) -> List<Reading> {
-  habits = Habits(since(release, readings))
+  habits = Habits(at_or_after(release, readings))
   repeats = runs_of(readings, is_repeat).filter(hops => readings[hops.end].time > release)
   kept =
     without_ends(readings, repeats.filter_map(hops => stale_part(readings, hops, habits, release)))
@@ -77,7 +80,7 @@ pub fn without_last_repeats(readings: [Reading]) -> List<Reading> {
 // A repeated position is suspect in itself, so it's doubted for as long as the bird could have been
 // flying on.
 fn stale_part(readings: [Reading], hops: Run, habits: Habits, release: Int) -> Run? {
-  (stop, last) = (since(release, readings[hops.start..hops.end + 1]), readings[hops.end])
+  (stop, last) = (at_or_after(release, readings[hops.start..hops.end + 1]), readings[hops.end])
   next = try readings.get(hops.end + 1)
   if speed(last, next) > habits.leap_speed() or flew_on(stop, next, habits) { return hops }
   if next.time - last.time <= habits.patience or stays_put(last, next) { return none }
@@ -97,7 +100,7 @@ fn stale_part(readings: [Reading], hops: Run, habits: Habits, release: Int) -> R
 // A stop that scatters like a live tracker's takes more to disprove, and one wild position won't
 // do.
 fn is_disproved(readings: [Reading], hops: Run, habits: Habits, release: Int) -> Bool {
-  (stop, last) = (since(release, readings[hops.start..hops.end + 1]), readings[hops.end])
+  (stop, last) = (at_or_after(release, readings[hops.start..hops.end + 1]), readings[hops.end])
   following = readings[hops.end + 1..].first_items(3)
   by_distance = following.sorted_by(it => last.place.meters_to(it.place))
   onward = by_distance.get((following.size - 1) / 2) else return false
@@ -110,7 +113,7 @@ fn flew_on(stop: [Reading], to: Reading, habits: Habits) -> Bool {
   stop.size >= 2 and speed(stop[0], to) >= flying_on_share * habits.cruising_speed
 }
 
-fn since(time: Int, readings: [Reading]) -> [Reading] {
+fn at_or_after(time: Int, readings: [Reading]) -> [Reading] {
   readings[readings.partition_point(reading => reading.time < time)..]
 }
 

@@ -25,12 +25,13 @@ pub fn median_place(places: [Place]) -> Place {
   require not places.is_empty()
 
   Place {
-    latitude: median(places.map(place => place.latitude)),
-    longitude: median(places.map(place => place.longitude)),
+    latitude: midway_median(places.map(place => place.latitude)),
+    longitude: midway_median(places.map(place => place.longitude)),
   }
 }
 
-fn median(degrees: [F64]) -> F64 {
+// Of an even number, that's halfway between the middle two.
+fn midway_median(degrees: [F64]) -> F64 {
   sorted = degrees.sorted()
   (sorted[(sorted.size - 1) / 2] + sorted[sorted.size / 2]) / 2.0
 }

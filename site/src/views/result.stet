@@ -9,7 +9,7 @@ import ./colors { color_of }
 const dash = "–"
 
 // The table stays in clocking order, so its figures can be text.
-data Entry {
+data ResultRow {
   name: Text,
   bird: Size?,
   rank: Text = dash,
@@ -19,10 +19,10 @@ data Entry {
   at_loft: Text = dash,
 }
 
-pub Entry is fields.Fields
+pub ResultRow is fields.Fields
 
 pub view ResultCard() {
-  live entries = state.race.outcome.lines.map(line => entry_for(line))
+  live rows = state.race.outcome.lines.map(line => row_for(line))
   live columns = [
     data_table.column("rank", "Rank", sortable: false),
     data_table.column("name", "Bird", sortable: false),
@@ -31,7 +31,7 @@ pub view ResultCard() {
     data_table.column("behind", "Behind", sortable: false, numeric: true),
     data_table.column("at_loft", "At the loft", sortable: false, numeric: true),
   ]
-  live table = data_table.table(@entries, entry => entry.name, @columns)
+  live table = data_table.table(@rows, row => row.name, @columns)
 
   <section class="paper result" aria-label="Result">
     <header class="caption">
@@ -41,25 +41,25 @@ pub view ResultCard() {
       </p>
     </header>
     <data_table.Table table={@table} label="Birds in clocking order" cards={false}>
-      view cell(entry, field) {
-        if field == "name" { <Name entry={entry}/> } else { "{@table.cell_text(entry, field)}" }
+      view cell(row, field) {
+        if field == "name" { <Name row={row}/> } else { "{@table.cell_text(row, field)}" }
       }
     </data_table.Table>
     if @table.page_count > 1 { <data_table.Footer table={@table}/> }
   </section>
 }
 
-view Name(entry: Entry) {
-  if entry.bird is some(bird) {
-    <span class="entrant bird-{color_of(bird)}"><span class="ring"></span>{entry.name}</span>
+view Name(row: ResultRow) {
+  if row.bird is some(bird) {
+    <span class="entrant bird-{color_of(bird)}"><span class="ring"></span>{row.name}</span>
   } else {
-    {entry.name}<span class="muted">", no record"</span>
+    {row.name}<span class="muted">", no record"</span>
   }
 }
 
-fn entry_for(line: Line) -> Entry {
-  placing = line.placing else return Entry { name: line.name, bird: line.bird }
-  Entry {
+fn row_for(line: Line) -> ResultRow {
+  placing = line.placing else return ResultRow { name: line.name, bird: line.bird }
+  ResultRow {
     name: line.name,
     bird: line.bird,
     rank: "{placing.rank}",

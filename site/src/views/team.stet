@@ -9,12 +9,12 @@ import ../words { clock, km, signed, stopwatch }
 import ./colors { color_of }
 
 // The figures are none if the bird's record ends before the first cursor.
-data Entry { bird: Size, name: Text, loss: Ledger?, total: Int?, silent: Int? }
-pub Entry is fields.Fields
+data TeamRow { bird: Size, name: Text, loss: Ledger?, total: Int?, silent: Int? }
+pub TeamRow is fields.Fields
 
 pub view Team() {
-  live entries = List.filled_by(state.race.birds().size, bird => entry_for(bird))
-  live longest_bar = @entries.map(entry => bar_seconds(entry.loss else Ledger {})).max() else 0
+  live rows = List.filled_by(state.race.birds().size, bird => row_for(bird))
+  live longest_bar = @rows.map(row => bar_seconds(row.loss else Ledger {})).max() else 0
   live columns = [
     data_table.column("name", "Bird"),
     data_table.column("bird", "Home"),
@@ -24,7 +24,7 @@ pub view Team() {
     data_table.column("total", "Lost", cell_class: "lost"),
     data_table.column("silent", "Silent", cell_class: "silence"),
   ]
-  live table = data_table.table(@entries, entry => entry.name, @columns, default_sort: "bird")
+  live table = data_table.table(@rows, row => row.name, @columns, default_sort: "bird")
 
   <section class="paper team" aria-label="Team">
     <header class="caption">
@@ -34,51 +34,51 @@ pub view Team() {
       </p>
     </header>
     <data_table.Table table={@table} label="Lost time by bird" cards={false} class="pin-first">
-      view cell(entry, field) {
-        <Cell entry={entry} field={field} longest_bar={@longest_bar}/>
+      view cell(row, field) {
+        <Cell row={row} field={field} longest_bar={@longest_bar}/>
       }
     </data_table.Table>
     if @table.page_count > 1 { <data_table.Footer table={@table}/> }
   </section>
 }
 
-view Cell(entry: Entry, field: Str, longest_bar: Int) {
+view Cell(row: TeamRow, field: Str, longest_bar: Int) {
   match field {
     "name" => {
       <button
-        class="plain bird-{color_of(entry.bird)}"
-        aria-pressed={entry.bird == state.chosen}
-        on.click={state.choose(entry.bird)}
+        class="plain bird-{color_of(row.bird)}"
+        aria-pressed={row.bird == state.chosen}
+        on.click={state.choose(row.bird)}
       >
-        <span class="ring"></span>{entry.name}
+        <span class="ring"></span>{row.name}
       </button>
     }
-    "bird" => <span class="arrival">{arrival(entry.bird)}</span>
+    "bird" => <span class="arrival">{arrival(row.bird)}</span>
     "total" => {
       <span class="with-bar">
         <span class="bar">
           for cause in Cause.all {
-            seconds = max(0, entry.loss?.due_to(cause) else 0)
+            seconds = max(0, row.loss?.due_to(cause) else 0)
             <span
               class="cause-{cause.name}"
               style.width="{100 * seconds / max(60, longest_bar)}%"
             ></span>
           }
         </span>
-        {figure(entry.total)}
+        {figure(row.total)}
       </span>
     }
-    "loss.resting" => "{figure(entry.loss?.resting)}"
-    "loss.wandering" => "{figure(entry.loss?.wandering)}"
-    "loss.flying" => "{figure(entry.loss?.flying)}"
-    else => if entry.silent is some(seconds) and seconds > 0 { {stopwatch(seconds)} } else { "–" }
+    "loss.resting" => "{figure(row.loss?.resting)}"
+    "loss.wandering" => "{figure(row.loss?.wandering)}"
+    "loss.flying" => "{figure(row.loss?.flying)}"
+    else => if row.silent is some(seconds) and seconds > 0 { {stopwatch(seconds)} } else { "–" }
   }
 }
 
-fn entry_for(bird: Size) -> Entry {
+fn row_for(bird: Size) -> TeamRow {
   account = account_for(state.race.standings, bird, cursors.stretch)
   name = state.race.birds()[bird].name
-  Entry { bird, name, loss: account?.loss, total: account?.loss.total(), silent: account?.silent }
+  TeamRow { bird, name, loss: account?.loss, total: account?.loss.total(), silent: account?.silent }
 }
 
 fn arrival(bird: Size) -> Text {
