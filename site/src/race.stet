@@ -1,7 +1,7 @@
 // Everything that the page knows about a race, worked out once from its records.
 import ./account { ending_warning }
 import ./input/course { Course, longest_race, most_days, sat_on, shortest_course }
-import ./input/entries { Entry, logbooks_of }
+import ./input/entries { Entry, WholeRecord }
 import ./input/freezes { without_last_repeats }
 import ./input/place { Place }
 import ./input/records { BadLine, Logbook, Reading, Records, read_records }
@@ -93,18 +93,20 @@ pub fn Race.new(records: Records, loft: Place? = none) -> Race {
   // Up to half of the records may begin after the race, and those aren't counted as birds.
   heard = records.logbooks.count(logbook => not logbook.readings.is_empty())
   if heard > 2 * most_birds { fail Refusal.too_many_birds }
-  uncut = records.logbooks.map(logbook => Entry(logbook, records.release))
+  uncut = records.logbooks.map(logbook => WholeRecord(logbook))
   course = if records.release is some(time) {
     given_course(time, uncut, loft)
   } else {
     find_course(uncut, loft)
   }
 
-  in_time = uncut.map(entry => entry.until(course.end()))
-  entries = in_time.map(entry => entry.on(course))
-  if objection(course, logbooks_of(entries)) is some(refusal) { fail refusal }
+  timely = uncut.map(record => record.cut_at(course.end()))
+  entries = timely.map(record => record.entry_on(course))
+  if objection(course, entries.filter_map(entry => entry.logbook())) is some(refusal) {
+    fail refusal
+  }
 
-  var notes = misreadings(records.bad_lines, entries)
+  var notes = misreadings(records.bad_lines, entries, course)
   birds = starters(entries, course, edit notes)
   if birds.is_empty() and entries.any(entry => entry.is_cut) { fail Refusal.too_long }
   if birds.is_empty() and course.is_release_given { fail Refusal.nobody_follows }
@@ -116,7 +118,8 @@ pub fn Race.new(records: Records, loft: Place? = none) -> Race {
   standings = Standings(birds)
 
   // The list scrolls, so what puts the whole race in doubt goes first.
-  notes = doubts(logbooks_of(uncut), course, standings, loft is not none) + notes
+  notes = doubts(uncut.filter_map(record => record.logbook()), course, standings, loft is not none)
+    + notes
   Race { course, finish: course.finish(), duration, standings, flocking, meetings, circling, notes }
 }
 
@@ -153,8 +156,8 @@ pub fn Race.whole(self) -> Stretch { Stretch { from: 0, to: @finish } }
 
 pub fn Race.arrival(self, bird: Size) -> Int? { @birds()[bird].passes.get(@finish) }
 
-fn given_course(time: Int, uncut: [Entry], given_loft: Place?) -> Course {
-  racing = logbooks_of(uncut.map(entry => entry.until(time + longest_race)))
+fn given_course(time: Int, uncut: [WholeRecord], given_loft: Place?) -> Course {
+  racing = uncut.filter_map(record => record.cut_at(time + longest_race).logbook())
   seen = whereabouts_at(time, racing)
   if seen.is_empty() { fail Refusal.nobody_at_release }
   if 2 * seen.count(bird => bird.had_moved) > seen.size { fail Refusal.on_the_move }
@@ -162,7 +165,7 @@ fn given_course(time: Int, uncut: [Entry], given_loft: Place?) -> Course {
 
   // As in `course_in_time`, a late position may show where home is, unless that costs others their
   // chart.
-  whole = logbooks_of(uncut)
+  whole = uncut.filter_map(record => record.logbook())
   course = Course.from_release(release, whole, given_loft)
   if whole.size > 1 and objection(course, racing) is not none {
     Course.from_release(release, racing, given_loft)
@@ -173,24 +176,24 @@ fn given_course(time: Int, uncut: [Entry], given_loft: Place?) -> Course {
 
 // What a tracker sends at the loft would pass for its habits in the race, which say when it left.
 // So once it's known where home is, the release is found again without those readings.
-fn find_course(uncut: [Entry], given_loft: Place?) -> Course {
+fn find_course(uncut: [WholeRecord], given_loft: Place?) -> Course {
   course = course_in_time(uncut, given_loft)
-  entries = uncut.map(entry => entry.until(course.end()))
-  racing = logbooks_of(entries)
+  timely = uncut.map(record => record.cut_at(course.end()))
+  racing = timely.filter_map(record => record.logbook())
   if objection(course, racing) is not none { return course }
-  flown = logbooks_of(entries.map(entry => entry.until_home(course)))
+  flown = timely.filter_map(record => record.logbook_until_home(course))
   if flown == racing { course } else { Course.find(flown, course.loft) }
 }
 
 // The loft is found from the whole records, and the release from their positions in the race. That
 // takes two looks if a record runs over, since it's the release that says when the race ends.
-fn course_in_time(uncut: [Entry], given_loft: Place?) -> Course {
-  whole = logbooks_of(uncut)
+fn course_in_time(uncut: [WholeRecord], given_loft: Place?) -> Course {
+  whole = uncut.filter_map(record => record.logbook())
   rough = Course.find(whole, given_loft)
   end = (earlier_race(whole, rough, given_loft) else rough).end()
   if not uncut.any(entry => entry.runs_past(end)) { return rough }
 
-  racing = logbooks_of(uncut.map(entry => entry.until(end)))
+  racing = uncut.filter_map(record => record.cut_at(end).logbook())
   course = Course.find(racing, rough.loft)
 
   // A late position isn't taken for the loft if that would cost other birds their chart.
@@ -256,7 +259,7 @@ fn doubts(
   notes
 }
 
-fn misreadings(bad_lines: [BadLine], entries: [Entry]) -> List<Text> {
+fn misreadings(bad_lines: [BadLine], entries: [Entry], course: Course) -> List<Text> {
   var notes = List<Text>()
   if bad_lines.first() is some(line) {
     count = bad_lines.size.with_noun("line", "lines")
@@ -264,14 +267,15 @@ fn misreadings(bad_lines: [BadLine], entries: [Entry]) -> List<Text> {
   }
 
   for entry in entries {
-    if entry.cleaned.is_in_two_places {
+    if count_faults(entry.cleaned.in_two_places, course) > 0 {
       notes.push(
         "{entry.name} has several positions for the same time, and only the first was used. If those are different birds, give each its own name."
       )
     }
 
-    if entry.cleaned.doubted > 0 {
-      count = entry.cleaned.doubted.with_noun("position", "positions")
+    set_aside = count_faults(entry.cleaned.set_aside, course)
+    if set_aside > 0 {
+      count = set_aside.with_noun("position", "positions")
       notes.push("Set aside {count} of {entry.name}, where the tracker froze or jumped.")
     }
   }
@@ -279,10 +283,13 @@ fn misreadings(bad_lines: [BadLine], entries: [Entry]) -> List<Text> {
   notes
 }
 
+// The wait for a release that was given needs no note, so its faults aren't counted.
+fn count_faults(times: [Int], course: Course) -> Int {
+  times.count(time => not course.is_release_given or time > course.release.time)
+}
+
 fn until_frozen(entry: Entry, course: Course, edit notes: List<Text>) -> List<Reading> {
   release = course.release.time
-  is_home = entry.cleaned.readings.any(it => it.time > release and course.is_home(it.place))
-  if is_home { return entry.cleaned.readings }
   readings = without_last_repeats(entry.cleaned.readings)
   last = readings.last() else return []
   froze = max(0, last.time - release)
@@ -301,7 +308,13 @@ fn starters(entries: [Entry], course: Course, edit notes: List<Text>) -> List<Bi
 
   var birds = List<Bird>(), travelers = List<Text>(), stragglers = List<Text>()
   for entry in entries {
-    readings = until_frozen(entry, course, edit notes)
+    is_home = course.first_at_home(entry.cleaned.readings) is not none
+    readings = if is_home {
+      entry.cleaned.readings
+    } else {
+      until_frozen(entry, course, edit notes)
+    }
+
     fixes = course.fixes(readings) else {
       limit = if entry.is_cut { " within {most_days} days. Check the dates" } else { "" }
       notes.push("Left out {entry.name}, whose record doesn't follow on from this release{limit}.")
@@ -309,11 +322,10 @@ fn starters(entries: [Entry], course: Course, edit notes: List<Text>) -> List<Bi
     }
 
     bird = Bird(entry.name, Track(fixes), course.meters(), course.finish())
-    is_home = bird.last_mark() == course.finish()
     if entry.is_cut and not is_home { stragglers.push(entry.name) }
 
     // What a straggler sent after the race may be the rest of its way home.
-    journeys = if is_home { entry.whole[..] } else { readings[..] }
+    journeys = if is_home { entry.uncut } else { readings[..] }
     if course.has_other_journey(journeys, bird.track.span().to) { travelers.push(entry.name) }
     birds.push(bird)
   }

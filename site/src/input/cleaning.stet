@@ -1,6 +1,5 @@
 // Trackers repeat themselves, freeze and throw out wild positions. This keeps what can be believed.
 import ../rules/runs { find_runs }
-import ../rules/span { Span }
 import ./freezes { without_freezes }
 import ./hops { can_fly, reach, stays_put }
 import ./records { Reading }
@@ -11,17 +10,21 @@ pub const stray_meters = 300.0
 // Over less time than this, the scatter of GPS would look like wandering.
 const shortest_hop = 10
 
-pub data Cleaned { readings: List<Reading>, doubted: Int, is_in_two_places: Bool = false }
+// `set_aside` has the times of the readings that were frozen or wild, and `in_two_places` those for
+// which the tracker gave positions that are far apart. All three lists are in order of time.
+pub data Cleaned {
+  readings: List<Reading>,
+  set_aside: List<Int> = [],
+  in_two_places: List<Int> = [],
+}
 
-// Stands for a bird's race until it's known when that was.
-pub const any_time = Span { from: Int.min_value(), to: Int.max_value() }
-
-// Faults are only reported if they came after `start`. The bird's `race` is thinned and judged by
-// itself, and the other readings only show what's wild, or was already frozen at the release.
-pub fn clean(readings: [Reading], start: Int = Int.min_value(), race: Span = any_time) -> Cleaned {
+// A bird's race runs from the `release` until it got `home`, with both ends included. Where one
+// isn't known, it runs to that end of the record. The race is thinned and judged by itself, and the
+// other readings only show what's wild, or was already frozen at the release.
+pub fn clean(readings: [Reading], release: Int? = none, home: Int? = none) -> Cleaned {
   sorted = readings.sorted_by(reading => reading.time)
-  began = sorted.partition_point(reading => reading.time < race.from)
-  ended = sorted.partition_point(reading => reading.time <= race.to)
+  began = release.map(time => sorted.partition_point(it => it.time < time)) else 0
+  ended = home.map(time => sorted.partition_point(it => it.time <= time)) else sorted.size
   (waiting, racing, at_home) =
     (thin(sorted[..began]), thin(sorted[began..ended]), thin(sorted[ended..]))
   thinned = waiting + racing + at_home
@@ -29,27 +32,29 @@ pub fn clean(readings: [Reading], start: Int = Int.min_value(), race: Span = any
   // In the baskets, a stray would pass for the leap after a freeze, or for a slow cruising speed.
   settled = last_stop_at_start(racing)
   judged = if settled > 0 { waiting.size + settled } else { 0 }
-  live = without_freezes(thinned[judged..waiting.size + racing.size], release: race.from)
+  live = without_freezes(thinned[judged..waiting.size + racing.size], release: release)
   believed = without_strays(thinned[..judged] + live + at_home)
-  doubted = strictly_after(start, thinned).size - strictly_after(start, believed).size
-  Cleaned {
-    readings: believed,
-    doubted,
-    is_in_two_places: is_in_two_places(strictly_after(start, sorted)),
+  set_aside = times_left_out(thinned, believed)
+  Cleaned { readings: believed, set_aside, in_two_places: times_in_two_places(sorted) }
+}
+
+fn times_left_out(all: [Reading], kept: [Reading]) -> List<Int> {
+  var times = List<Int>(), next = 0
+  for reading in all {
+    if kept.get(next)?.time == reading.time { next += 1 } else { times.push(reading.time) }
   }
+
+  times
 }
 
-fn strictly_after(start: Int, readings: [Reading]) -> [Reading] {
-  readings[readings.partition_point(reading => reading.time <= start)..]
-}
-
-fn is_in_two_places(readings: [Reading]) -> Bool {
+fn times_in_two_places(readings: [Reading]) -> List<Int> {
+  var times = List<Int>()
   for i in 1..readings.size {
     (from, to) = (readings[i - 1], readings[i])
-    if from.time == to.time and not can_fly(from, to) { return true }
+    if from.time == to.time and not can_fly(from, to) { times.push(to.time) }
   }
 
-  false
+  times
 }
 
 // The last reading before a pause is always kept, so that a dropout starts when it really did.

@@ -5,12 +5,12 @@ fn kept_times(readings: [Reading]) -> List<Int> { clean(readings).readings.map(i
 
 test "rows may be out of order, or pasted twice" {
   readings = each_minute([0, 1200, 2400])
-  expect clean(readings.reversed() + readings) == Cleaned { readings, doubted: 0 }
+  expect clean(readings.reversed() + readings) == Cleaned { readings }
 }
 
 test "a frozen tracker becomes a dropout, but a bird that sits dead still is believed" {
   expect kept_times(each_minute([0, 1200, 2400, 2400, 4800, 6000])) == [0, 60, 120, 240, 300]
-  expect clean(each_minute([0, 1200, 2400, 2400, 2400, 3600])).doubted == 0
+  expect clean(each_minute([0, 1200, 2400, 2400, 2400, 3600])).set_aside.is_empty()
 }
 
 fn twice_a_minute(meters: [Int]) -> List<Reading> {
@@ -19,12 +19,12 @@ fn twice_a_minute(meters: [Int]) -> List<Reading> {
 
 test "strays in the baskets don't make a takeoff look like the leap after a freeze" {
   readings = twice_a_minute([0, 200, 0, 200, 0, 200, 0, 0, 0, 600, 1200, 1200, 1200, 1800])
-  expect clean(readings) == Cleaned { readings, doubted: 0 }
+  expect clean(readings) == Cleaned { readings }
 }
 
 test "a stray isn't the leap after a freeze either" {
   readings = twice_a_minute([0, 0, 0, 290, 0, 0, 0, 180, 360, 540, 720])
-  expect clean(readings) == Cleaned { readings, doubted: 0 }
+  expect clean(readings) == Cleaned { readings }
 }
 
 test "a tracker that freezes in the basket and misses the takeoff has a dropout" {
@@ -56,7 +56,7 @@ test "a wild position is dropped, wherever it comes" {
 test "a wild position after a silence is dropped, and not the good ones that follow it" {
   before = each_minute([0, 1000, 2000, 3000, 4000, 5000])
   after = each_minute([40_000, 21_000, 22_000, 23_000, 24_000], start: 1200)
-  expect clean(before + after) == Cleaned { readings: before + after[1..], doubted: 1 }
+  expect clean(before + after) == Cleaned { readings: before + after[1..], set_aside: [1200] }
 }
 
 test "which of two positions on one line is wild doesn't depend on the way there" {

@@ -71,6 +71,13 @@ pub fn Course.is_home(self, place: Place) -> Bool {
   @is_near_home(place) and @meters() - @project(place).length() >= F64(@finish() * mark_meters)
 }
 
+// Returns the time of a bird's first position at home, if it has one after the release. Given its
+// cleaned readings in the race, this decides whether it's home: its fixes end there, and so it
+// reaches the finish.
+pub fn Course.first_at_home(self, readings: [Reading]) -> Int? {
+  readings.first_where(reading => reading.time > @release.time and @is_home(reading.place))?.time
+}
+
 // A record that starts at the club, and goes on in the truck, would make the club the release.
 pub fn Course.has_ride(self, logbook: Logbook) -> Bool {
   too_far = 2.0 * @meters() + 10_000.0
@@ -126,7 +133,8 @@ pub fn Course.fixes(self, readings: [Reading]) -> List<Fix>? {
     every fix in found { fix.time <= longest_race }
   }
 
-  racing = readings.filter(reading => @release.time < reading.time <= @end())
+  until = min(@first_at_home(readings) else @end(), @end())
+  racing = readings.filter(reading => @release.time < reading.time <= until)
   first = try racing.first()
 
   // The release's place may be one tracker's stray, and this position another's.
@@ -140,7 +148,6 @@ pub fn Course.fixes(self, readings: [Reading]) -> List<Fix>? {
   var fixes: List<Fix> = [Fix { time: 0, at: @project(@release.place), unheard }]
   for reading in racing {
     fixes.push(Fix { time: reading.time - @release.time, at: @project(reading.place) })
-    if @is_home(reading.place) { break }
   }
 
   fixes

@@ -58,15 +58,16 @@ fn lower_median(speeds: [F64]) -> F64? { speeds.sorted().get((speeds.size - 1) /
 pub fn Habits.leap_speed(self) -> F64 { min(1.5 * @cruising_speed, top_speed) }
 
 // Of each freeze, only the first reading is kept, so the rest of it becomes a dropout. One may
-// begin before the `release`, but it's judged by the readings from then on.
-pub fn without_freezes(readings: [Reading], release: Int = Int.min_value()) -> List<Reading> {
+// begin before the `release`, but it's judged by the readings from then on. If the release isn't
+// known, all of them count.
+pub fn without_freezes(readings: [Reading], release: Int? = none) -> List<Reading> {
   habits = Habits(at_or_after(release, readings))
-  repeats = runs_of(readings, is_repeat).filter(hops => readings[hops.end].time > release)
+  repeats = runs_of(readings, is_repeat).filter(hops => is_past(release, readings[hops.end]))
   kept =
     without_ends(readings, repeats.filter_map(hops => stale_part(readings, hops, habits, release)))
 
   // Only now, since a tracker may freeze at the end of a real rest.
-  stops = runs_of(kept, stays_put).filter(hops => kept[hops.end].time > release)
+  stops = runs_of(kept, stays_put).filter(hops => is_past(release, kept[hops.end]))
   without_ends(kept, stops.filter(hops => is_disproved(kept, hops, habits, release)))
 }
 
@@ -79,7 +80,7 @@ pub fn without_last_repeats(readings: [Reading]) -> List<Reading> {
 
 // A repeated position is suspect in itself, so it's doubted for as long as the bird could have been
 // flying on.
-fn stale_part(readings: [Reading], hops: Run, habits: Habits, release: Int) -> Run? {
+fn stale_part(readings: [Reading], hops: Run, habits: Habits, release: Int?) -> Run? {
   (stop, last) = (at_or_after(release, readings[hops.start..hops.end + 1]), readings[hops.end])
   next = try readings.get(hops.end + 1)
   if speed(last, next) > habits.leap_speed() or flew_on(stop, next, habits) { return hops }
@@ -99,7 +100,7 @@ fn stale_part(readings: [Reading], hops: Run, habits: Habits, release: Int) -> R
 
 // A stop that scatters like a live tracker's takes more to disprove, and one wild position won't
 // do.
-fn is_disproved(readings: [Reading], hops: Run, habits: Habits, release: Int) -> Bool {
+fn is_disproved(readings: [Reading], hops: Run, habits: Habits, release: Int?) -> Bool {
   (stop, last) = (at_or_after(release, readings[hops.start..hops.end + 1]), readings[hops.end])
   following = readings[hops.end + 1..].first_items(3)
   by_distance = following.sorted_by(it => last.place.meters_to(it.place))
@@ -113,7 +114,13 @@ fn flew_on(stop: [Reading], to: Reading, habits: Habits) -> Bool {
   stop.size >= 2 and speed(stop[0], to) >= flying_on_share * habits.cruising_speed
 }
 
-fn at_or_after(time: Int, readings: [Reading]) -> [Reading] {
+fn is_past(release: Int?, reading: Reading) -> Bool {
+  time = release else return true
+  reading.time > time
+}
+
+fn at_or_after(release: Int?, readings: [Reading]) -> [Reading] {
+  time = release else return readings
   readings[readings.partition_point(reading => reading.time < time)..]
 }
 
