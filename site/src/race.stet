@@ -1,11 +1,12 @@
 // Everything that the page knows about a race, worked out once from its records.
 import ./account { ending_warning }
-import ./input/course { Course, longest_race, most_days, sat_on, shortest_course }
+import ./input/course { Course, longest_race, most_days, sat_on }
+import ./input/course_search { search_course }
 import ./input/entries { Entry, WholeRecord }
 import ./input/freezes { without_last_repeats }
 import ./input/place { Place }
 import ./input/records { BadLine, Logbook, Reading, Records, read_records }
-import ./input/release { median_place, whereabouts_at }
+import ./input/refusal { Refusal, objection_to_course, objection_to_records }
 import ./input/sheet { Distance, Sheet, read_clockings, read_distance }
 import ./input/stamps { Stamp }
 import ./result { RaceResult }
@@ -19,10 +20,6 @@ import ./rules/span { Span }
 import ./rules/standings { Standings, Stretch }
 import ./rules/track { Track }
 import ./words { clock, listed }
-
-// Every pair of birds is compared at every tick, so this and `most_days` keep the page from
-// hanging.
-const most_birds = 60
 
 pub type Race {
   pub readonly course: Course,
@@ -43,68 +40,14 @@ pub type Race {
   claim @duration <= 96 * 3600
     and every bird in @standings.birds { bird.track.span().to <= @duration }
 
-pub type Refusal =
-  | no_fixes
-  | unreadable(BadLine)
-  | bad_loft
-  | bad_release
-  | bad_distance
-  | nobody_at_release
-  | on_the_move
-  | nobody_follows
-  | too_many_birds
-  | has_ride
-  | too_near
-  | too_far
-  | too_long
-
-const check_release = "Check the release time, its date and the trackers' clock."
-
-pub fn Refusal.message(self, is_release_given: Bool) -> Text {
-  match self {
-    :no_fixes =>
-      "There are no positions here yet. Each line needs a bird, a time, a latitude and a longitude."
-    :unreadable(line) => "No positions could be read. Line {line.number} {line.flaw.message}."
-    :bad_loft => "Write the loft as a latitude and a longitude, such as 51.1172, 4.6583."
-    :bad_release =>
-      "Write the release time like a time in the records, such as 08:15 or 2026-06-14 08:15."
-    :bad_distance => "Write the distance in whole meters, from 1000 to 2000000, such as 207415."
-    :nobody_at_release => "No bird has a position around the release time. {check_release}"
-    :on_the_move => "Most of these birds were on the move at the release time. {check_release}"
-    :nobody_follows => "No bird's record follows on from the release time. {check_release}"
-    :too_many_birds => "The chart has room for {most_birds} birds, and these records have more."
-    :too_near if is_release_given => "At the release time, these birds are within 1 km of the loft. Check the release time, or the loft's position."
-    :too_near => "These records start within 1 km of the loft. If they have the ride in them, fill in the release time. Otherwise check the loft's position."
-    :has_ride if is_release_given =>
-      "Most of these birds first go far away from the loft. Check the release time."
-    :has_ride => "Most of these birds first go far away from the loft. If that's the ride, fill in the release time."
-    :too_far => "The loft is over 2,000 km from the release. Are its latitude and longitude the right way round?"
-    :too_long =>
-      "These records run for over {most_days} days. Paste one race at a time, and check the dates."
-  }
-}
-
 pub fn Race.new(records: Records, loft: Place? = none) -> Race {
-  if records.logbooks.is_empty() {
-    if records.bad_lines.first() is some(line) { fail Refusal.unreadable(line) }
-    fail Refusal.no_fixes
-  }
-
-  // Up to half of the records may begin after the race, and those aren't counted as birds.
-  heard = records.logbooks.count(logbook => not logbook.readings.is_empty())
-  if heard > 2 * most_birds { fail Refusal.too_many_birds }
-  uncut = records.logbooks.map(logbook => WholeRecord(logbook))
-  course = if records.release is some(time) {
-    given_course(time, uncut, loft)
-  } else {
-    find_course(uncut, loft)
-  }
-
-  timely = uncut.map(record => record.cut_at(course.end()))
+  if objection_to_records(records) is some(refusal) { fail refusal }
+  whole = records.logbooks.map(logbook => WholeRecord(logbook))
+  course = search_course(whole, records.release, loft)
+  timely = whole.map(record => record.cut_at(course.end()))
   entries = timely.map(record => record.entry_on(course))
-  if objection(course, entries.filter_map(entry => entry.logbook())) is some(refusal) {
-    fail refusal
-  }
+  racing = entries.filter_map(entry => entry.logbook())
+  if objection_to_course(course, racing) is some(refusal) { fail refusal }
 
   var notes = misreadings(records.bad_lines, entries, course)
   birds = starters(entries, course, edit notes)
@@ -118,7 +61,7 @@ pub fn Race.new(records: Records, loft: Place? = none) -> Race {
   standings = Standings(birds)
 
   // The list scrolls, so what puts the whole race in doubt goes first.
-  notes = doubts(uncut.filter_map(record => record.logbook()), course, standings, loft is not none)
+  notes = doubts(whole.filter_map(record => record.logbook()), course, standings, loft is not none)
     + notes
   Race { course, finish: course.finish(), duration, standings, flocking, meetings, circling, notes }
 }
@@ -155,76 +98,6 @@ pub fn Race.birds(self) -> [Bird] { @standings.birds }
 pub fn Race.whole(self) -> Stretch { Stretch { from: 0, to: @finish } }
 
 pub fn Race.arrival(self, bird: Size) -> Int? { @birds()[bird].passes.get(@finish) }
-
-fn given_course(time: Int, uncut: [WholeRecord], given_loft: Place?) -> Course {
-  racing = uncut.filter_map(record => record.cut_at(time + longest_race).logbook())
-  seen = whereabouts_at(time, racing)
-  if seen.is_empty() { fail Refusal.nobody_at_release }
-  if 2 * seen.count(bird => bird.had_moved) > seen.size { fail Refusal.on_the_move }
-  release = Reading { time, place: median_place(seen.map(bird => bird.place)) }
-
-  // As in `course_in_time`, a late position may show where home is, unless that costs others their
-  // chart.
-  whole = uncut.filter_map(record => record.logbook())
-  course = Course.from_release(release, whole, given_loft)
-  if whole.size > 1 and objection(course, racing) is not none {
-    Course.from_release(release, racing, given_loft)
-  } else {
-    course
-  }
-}
-
-// What a tracker sends at the loft would pass for its habits in the race, which say when it left.
-// So once it's known where home is, the release is found again without those readings.
-fn find_course(uncut: [WholeRecord], given_loft: Place?) -> Course {
-  course = course_in_time(uncut, given_loft)
-  timely = uncut.map(record => record.cut_at(course.end()))
-  racing = timely.filter_map(record => record.logbook())
-  if objection(course, racing) is not none { return course }
-  flown = timely.filter_map(record => record.logbook_until_home(course))
-  if flown == racing { course } else { Course.find(flown, course.loft) }
-}
-
-// The loft is found from the whole records, and the release from their positions in the race. That
-// takes two looks if a record runs over, since it's the release that says when the race ends.
-fn course_in_time(uncut: [WholeRecord], given_loft: Place?) -> Course {
-  whole = uncut.filter_map(record => record.logbook())
-  rough = Course.find(whole, given_loft)
-  end = (earlier_race(whole, rough, given_loft) else rough).end()
-  if not uncut.any(entry => entry.runs_past(end)) { return rough }
-
-  racing = uncut.filter_map(record => record.cut_at(end).logbook())
-  course = Course.find(racing, rough.loft)
-
-  // A late position isn't taken for the loft if that would cost other birds their chart.
-  if uncut.size > 1 and objection(course, racing) is not none {
-    Course.find(racing, given_loft)
-  } else {
-    course
-  }
-}
-
-// The furthest start may be that of a tracker that's only heard once the race is over. So if at
-// least half of the records are of a race that had ended by then, that's the one that counts.
-fn earlier_race(logbooks: [Logbook], later: Course, given_loft: Place?) -> Course? {
-  team = logbooks.filter(logbook => later.came_after(logbook))
-  if 2 * team.size < logbooks.size { return none }
-  course = Course.find(team, given_loft)
-  was_flown = team.any(logbook => course.fixes(logbook.readings) is not none)
-  if was_flown and course.meters() >= shortest_course and course.end() < later.release.time {
-    course
-  } else {
-    none
-  }
-}
-
-fn objection(course: Course, logbooks: [Logbook]) -> Refusal? {
-  if logbooks.size > most_birds { return :too_many_birds }
-  if course.meters() < shortest_course { return :too_near }
-  if course.meters() > 2_000_000.0 { return :too_far }
-  if 2 * logbooks.count(logbook => course.has_ride(logbook)) > logbooks.size { return :has_ride }
-  none
-}
 
 fn doubts(
   logbooks: [Logbook],

@@ -266,11 +266,11 @@ test "records that make no race are refused" {
   flown = logbook("A", [0, 1200, 2400])
   expect Race(read_records("bird,time,lat,lon")) fails Refusal.no_fixes
   expect Race(read_records("hello")) fails Refusal.unreadable(BadLine { number: 1, flaw: :cells })
-  expect race_of([logbook("A", [0, 1200, 0])]) fails Refusal.too_near
+  expect race_of([logbook("A", [0, 1200, 0])]) fails Refusal.too_near(false)
   expect race_of([flown], loft: Place { latitude: 4.0, longitude: 50.0 }) fails Refusal.too_far
   mistyped = each_minute([0]) + each_minute([1_900_000], start: 7000 * 365 * 86_400)
   expect race_of([Logbook { name: "A", readings: mistyped }]) fails Refusal.too_long
   ride = List.filled_by(120, minute => (1000 * minute - 57_000).abs())
-  expect race_of([logbook("A", ride)]) fails Refusal.has_ride
+  expect race_of([logbook("A", ride)]) fails Refusal.has_ride(false)
   expect race_of(List.filled(each(61, 121), flown)) fails Refusal.too_many_birds
 }

@@ -152,7 +152,7 @@ fn clear() {
 
 fn submit() {
   state.open_pasted(@draft) catch refusal {
-    @problem = refusal.message(not @draft.sheet.release.is_blank())
+    @problem = refusal.message()
     return
   }
 

@@ -1,8 +1,9 @@
 // The edges of the rules for a given release time. It's 08:00 here, and times count from then.
 import ../../input/place { Place }
 import ../../input/records { Logbook, Reading, Records, write_records }
+import ../../input/refusal { Refusal }
 import ../../input/sheet { Sheet }
-import ../../race { Race, Refusal }
+import ../../race { Race }
 import ../../rules/span { Span }
 import ../helpers/northward { each_minute, north }
 import ../helpers/rows { eight }
@@ -109,7 +110,7 @@ test "trackers that died in the baskets don't outvote the loft, or put it in dou
 
 test "records are refused if no bird follows on from the release" {
   expect race_from(text_of([[at(0, 0)]]), loft: "51, 4") fails Refusal.nobody_follows
-  expect race_from(text_of([[at(0, 0)]])) fails Refusal.too_near
+  expect race_from(text_of([[at(0, 0)]])) fails Refusal.too_near(true)
 }
 
 test "records that are over before the 10 minutes don't count toward any limit" {

@@ -56,7 +56,7 @@ test "any race that's accepted can be told and drawn" (
   text =
     write_records(Records { logbooks: [logbook("A", a), logbook("B", b), logbook("C", a + b)] })
   race = Race.from_text(text, "") catch refusal {
-    expect refusal is :too_near | :has_ride
+    expect refusal is :too_near(false) | :has_ride(false)
     return
   }
 
