@@ -1,4 +1,4 @@
-import ./input/records { Reading, read_records }
+import ./input/records { BadLine, Logbook, Reading, read_records }
 import ./tests/helpers/northward { each_minute, north }
 
 fn logbook(name: Str, meters: [Int], start: Int = 0) -> Logbook {
