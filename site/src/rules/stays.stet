@@ -15,17 +15,29 @@ pub fn Edge.is_close_to(self, other: Edge, seconds: Int) -> Bool {
     and @at.distance_to(other.at) <= break_meters
 }
 
-// A rest, with the dropouts at that spot and any rests that those part it from. Where a tracker
-// went silent or was heard again, the bird may have come down too, so that's a stay with no rest.
-// `breaks` has the takeoff and the landing between each two of its rests.
-pub data Stay { landing: Edge, takeoff: Edge, breaks: List<(Edge, Edge)> = [] }
+// The way from one rest to the next.
+pub data Move { takeoff: Edge, landing: Edge }
 
-pub fn Stay.has_rest(self) -> Bool { @landing.latest < @takeoff.earliest }
+// A time at one spot when a bird was on the ground, or may have been. It takes in the dropouts
+// there.
+pub data Stay { landing: Edge, takeoff: Edge, evidence: Evidence }
+
+pub type Evidence =
+  // Its tracker went silent there, or was heard again, so nobody knows whether it came down.
+  | silence
+  // It was seen to rest. If dropouts made several rests of that, there are `moves` between them.
+  | rests(moves: List<Move>)
+
+pub fn Stay.has_rest(self) -> Bool { @evidence is :rests(_) }
+
+pub fn Stay.last_move_where(self, holds: fn(Move) -> Bool) -> Move? {
+  if @evidence is :rests(moves) { moves.last_where(holds) } else { none }
+}
 
 // They're in order.
 pub fn find_stays(track: Track) -> List<Stay> {
   end = track.span().to
-  var pieces = track.rests.map(rest => stay_at(track, rest, rest))
+  var pieces = track.rests.map(rest => stay_at(track, rest, rest, :rests([])))
   pieces.push(stay_before(track, Span { from: end, to: end + 1 }))
   for dropout in track.dropouts {
     pieces.push(stay_before(track, dropout))
@@ -45,28 +57,20 @@ pub fn find_stays(track: Track) -> List<Stay> {
   stays
 }
 
-// The way from one rest to the next, which is in the stay that `to` numbers.
-pub data Move { takeoff: Edge, landing: Edge, to: Size }
-
-// They're in order, so any that leaves the stay is last.
-pub fn moves_from(stays: [Stay], stay: Size) -> List<Move> {
-  var moves = stays[stay].breaks.map(((takeoff, landing)) => Move { takeoff, landing, to: stay })
-  if stays[stay + 1..].find_where(later => later.has_rest()) is some(skipped) {
-    to = stay + 1 + skipped
-    moves.push(Move { takeoff: stays[stay].takeoff, landing: stays[to].landing, to })
-  }
-
-  moves
+// Returns the move from a stay to the next one that has a rest, and that one's number.
+pub fn move_on(stays: [Stay], from: Size) -> (Move, Size)? {
+  to = from + 1 + (try stays[from + 1..].find_where(later => later.has_rest()))
+  (Move { takeoff: stays[from].takeoff, landing: stays[to].landing }, to)
 }
 
 fn stay_before(track: Track, silence: Span) -> Stay {
   at_most = Span { from: end_of_sitting(track, silence.from, -1), to: silence.to }
-  stay_at(track, Span { from: silence.from, to: silence.from }, at_most)
+  stay_at(track, Span { from: silence.from, to: silence.from }, at_most, :silence)
 }
 
 fn stay_after(track: Track, silence: Span) -> Stay {
   at_most = Span { from: silence.from, to: end_of_sitting(track, silence.to, 1) }
-  stay_at(track, Span { from: silence.to, to: silence.to }, at_most)
+  stay_at(track, Span { from: silence.to, to: silence.to }, at_most, :silence)
 }
 
 // A silence may leave too little of a stop for a rest. This follows that part from the fix at
@@ -83,10 +87,11 @@ fn end_of_sitting(track: Track, time: Int, step: Int) -> Int {
   track.fixes[at].time
 }
 
-fn stay_at(track: Track, seen: Span, at_most: Span) -> Stay {
+fn stay_at(track: Track, seen: Span, at_most: Span, take evidence: Evidence) -> Stay {
   Stay {
     landing: Edge { earliest: at_most.from, latest: seen.from, at: track.position(seen.from) },
     takeoff: Edge { earliest: seen.to, latest: at_most.to, at: track.position(seen.to) },
+    evidence,
   }
 }
 
@@ -106,10 +111,12 @@ fn Stay.take_in(edit self, later: Stay) {
     return
   }
 
-  if @has_rest() {
-    @breaks.push((@takeoff, Edge { ..later.landing, earliest: @takeoff.earliest }))
+  if edit @evidence is :rests(moves) {
+    landing = Edge { ..later.landing, earliest: @takeoff.earliest }
+    moves.push(Move { takeoff: @takeoff, landing })
   } else {
     @landing = Edge { ..later.landing, earliest: @landing.earliest }
+    @evidence = later.evidence
   }
 
   @takeoff = later.takeoff

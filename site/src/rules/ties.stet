@@ -6,7 +6,7 @@ import ./bonds { Bond, parting_meters, shortest_bond, tick_seconds }
 import ./flocking { Flocking }
 import ./runs { Run }
 import ./span { Span }
-import ./stays { Edge, Move, Stay, find_stays, moves_from }
+import ./stays { Edge, Move, Stay, find_stays, move_on }
 import ./track { Track }
 
 const bond_ticks = shortest_bond / tick_seconds
@@ -33,17 +33,17 @@ pub fn find_ties(birds: [Bird], flocking: Flocking) -> List<Bond> {
         start = pair.approach(landed, tied_until) else continue
 
         var ours = i, theirs = j, arrived = 0
-        while pair.shared_move(ours, theirs) is some((one, other)) {
-          if one.to > ours {
-            departures[a][ours] = min(departures[a][ours], other.takeoff.latest)
+        while pair.shared_move(Stop { ours, theirs }) is some(move) {
+          if move.to.ours > ours {
+            departures[a][ours] = min(departures[a][ours], move.theirs.takeoff.latest)
           }
 
-          if other.to > theirs {
-            departures[b][theirs] = min(departures[b][theirs], one.takeoff.latest)
+          if move.to.theirs > theirs {
+            departures[b][theirs] = min(departures[b][theirs], move.ours.takeoff.latest)
           }
 
-          (ours, theirs) = (one.to, other.to)
-          arrived = min(one.landing.latest, other.landing.latest)
+          (ours, theirs) = (move.to.ours, move.to.theirs)
+          arrived = min(move.ours.landing.latest, move.theirs.landing.latest)
         }
 
         reached = (ours, theirs)
@@ -88,6 +88,11 @@ fn close_landings(ours: [Stay], theirs: [Stay], limit: Int) -> List<(Size, Size)
   found
 }
 
+// Numbers a stay of each bird. Here `ours` is bird `a`'s, and `theirs` is bird `b`'s.
+data Stop { ours: Size, theirs: Size }
+
+data SharedMove { ours: Move, theirs: Move, to: Stop }
+
 type Pair { a: Size, b: Size, birds: [Bird], stays: [List<Stay>], flocking: read Flocking }
 
 // The longer of their dropout limits. A bird's path is drawn straight between its fixes, so for
@@ -116,17 +121,23 @@ fn Pair.approach(self, landed: Int, tied_until: Int) -> Size? {
   tick
 }
 
-// If they move on together from these stays, returns how each of them does. A dropout can make one
+// If they move on together from a stop, returns how each of them does. A dropout can make one
 // stay of a bird's two rests, so it's enough that the other's move is to a new one.
-fn Pair.shared_move(self, ours: Size, theirs: Size) -> (Move, Move)? {
-  (our_moves, their_moves) = (moves_from(@stays[@a], ours), moves_from(@stays[@b], theirs))
-  if our_moves.last() is some(one) and one.to > ours {
-    if their_moves.last_where(it => @move_together(one, it)) is some(other) { return (one, other) }
+fn Pair.shared_move(self, from: Stop) -> SharedMove? {
+  their_way = move_on(@stays[@b], from.theirs)
+  if move_on(@stays[@a], from.ours) is some((ours, our_next)) {
+    if their_way is some((theirs, their_next)) and @move_together(ours, theirs) {
+      return SharedMove { ours, theirs, to: Stop { ours: our_next, theirs: their_next } }
+    }
+
+    if @stays[@b][from.theirs].last_move_where(it => @move_together(ours, it)) is some(theirs) {
+      return SharedMove { ours, theirs, to: Stop { ..from, ours: our_next } }
+    }
   }
 
-  other = try their_moves.last()
-  if other.to == theirs { return none }
-  (try our_moves.last_where(one => one.to == ours and @move_together(one, other)), other)
+  (theirs, their_next) = try their_way
+  ours = try @stays[@a][from.ours].last_move_where(it => @move_together(it, theirs))
+  SharedMove { ours, theirs, to: Stop { ..from, theirs: their_next } }
 }
 
 fn Pair.move_together(self, one: Move, other: Move) -> Bool {
