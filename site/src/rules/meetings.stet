@@ -1,9 +1,9 @@
 // Splits and reunions, found by comparing the company that the birds keep from one tick to the
 // next. That's their flocks in the air, and their ties through a stop.
 import ./bird { Bird }
-import ./bonds { Bond, tick_seconds }
+import ./bonds { tick_seconds }
 import ./flocking { Flocking }
-import ./ties { find_ties }
+import ./ties { Tie, find_ties }
 
 // Birds that haven't shared a flock before `join`, and those that have are in a `reunion`.
 pub type Change = split | reunion | join
@@ -13,25 +13,24 @@ pub data Meeting { time: Int, change: Change, parties: List<List<Size>> } where 
 
 pub fn find_meetings(birds: [Bird], flocking: Flocking) -> List<Meeting> {
   // A tie only begins between birds that are together already.
-  ties = find_ties(birds, flocking).sorted_by(tie => tie.ticks.start)
-  ticks = Set.of(flocking.eras[1..].map(era => era.tick) + ties.map(tie => tie.ticks.end))
+  ties = find_ties(birds, flocking).sorted_by(tie => tie.from)
+  times = Set.of(flocking.eras[1..].map(era => era.time()) + ties.map(tie => tie.until))
   var meetings = List<Meeting>(), past_flocks = Set<List<Size>>()
-  var current = List<Bond>(), begun = 0
-  for tick in ticks.keys().sorted() {
-    due = ties.partition_point(tie => tie.ticks.start <= tick)
+  var current = List<Tie>(), begun = 0
+  for time in times.keys().sorted() {
+    due = ties.partition_point(tie => tie.from <= time)
     current.extend(ties[begun..due])
-    current.retain(tie => tie.ticks.end >= tick)
+    current.retain(tie => tie.until >= time)
     begun = due
 
     // Birds that are unseen are left out, so neither a dropout nor getting home is taken for a
     // split.
-    time = tick * tick_seconds
     is_seen = birds.map(bird => {
       [time - tick_seconds, time].all(it => bird.track.sighting(it) is not :unseen)
     })
 
-    before = companies_at(tick - 1, flocking, current, is_seen)
-    after = companies_at(tick, flocking, current, is_seen)
+    before = companies_at(time - tick_seconds, flocking, current, is_seen)
+    after = companies_at(time, flocking, current, is_seen)
     for flock in flocking.at(time - tick_seconds).flocks { past_flocks.add(flock) }
     for parties in divide(before, after, is_seen) {
       meetings.push(Meeting { time, change: :split, parties })
@@ -47,11 +46,11 @@ pub fn find_meetings(birds: [Bird], flocking: Flocking) -> List<Meeting> {
 }
 
 // Labels each bird with one of its company, the same one for all of them.
-fn companies_at(tick: Int, flocking: Flocking, ties: [Bond], is_seen: [Bool]) -> List<Size> {
-  grouping = flocking.at(tick * tick_seconds)
+fn companies_at(time: Int, flocking: Flocking, ties: [Tie], is_seen: [Bool]) -> List<Size> {
+  grouping = flocking.at(time)
   var labels = List.filled_by(is_seen.size, bird => grouping.flock_of(bird).first() else Size(bird))
   for tie in ties {
-    holds = tie.ticks.start <= tick < tie.ticks.end and is_seen[tie.a] and is_seen[tie.b]
+    holds = tie.from <= time < tie.until and is_seen[tie.a] and is_seen[tie.b]
     (kept, dropped) = (labels[tie.a], labels[tie.b])
     if holds and kept != dropped {
       labels = labels.map(label => if label == dropped { kept } else { label })
