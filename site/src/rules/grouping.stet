@@ -97,12 +97,20 @@ fn label_chains(bird_count: Size, bonds: [Bond]) -> List<Int> {
   claim stay_on_their_side(result, bonds)
 
   var labels = List.filled_by(bird_count, bird => Int(bird))
-  for bond in bonds {
-    (kept, dropped) = (labels[bond.a], labels[bond.b])
-    labels = labels.map(label => if label == dropped { kept } else { label })
-  }
+  for bond in bonds { merge_labels(edit labels, bond.a, bond.b) }
 
   labels
+}
+
+// Gives `a`'s label to all the birds that have `b`'s.
+pub fn merge_labels(edit labels: List<Int>, a: Size, b: Size) {
+  require a < labels.size and b < labels.size
+  claim labels == (old labels).map(it => if it == (old labels)[b] { (old labels)[a] } else { it })
+
+  (kept, dropped) = (labels[a], labels[b])
+  if kept != dropped {
+    labels = labels.map(label => if label == dropped { kept } else { label })
+  }
 }
 
 spec fn stay_on_their_side(labels: [Int], bonds: [Bond]) -> Bool {

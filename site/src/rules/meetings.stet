@@ -3,6 +3,7 @@
 import ./bird { Bird }
 import ./bonds { tick_seconds }
 import ./flocking { Flocking }
+import ./grouping { merge_labels }
 import ./ties { Tie, find_ties }
 
 // Birds that haven't shared a flock before `join`, and those that have are in a `reunion`.
@@ -46,22 +47,19 @@ pub fn find_meetings(birds: [Bird], flocking: Flocking) -> List<Meeting> {
 }
 
 // Labels each bird with one of its company, the same one for all of them.
-fn companies_at(time: Int, flocking: Flocking, ties: [Tie], is_seen: [Bool]) -> List<Size> {
+fn companies_at(time: Int, flocking: Flocking, ties: [Tie], is_seen: [Bool]) -> List<Int> {
   grouping = flocking.at(time)
-  var labels = List.filled_by(is_seen.size, bird => grouping.flock_of(bird).first() else Size(bird))
+  var labels = List.filled_by(is_seen.size, bird => Int(grouping.flock_of(bird).first() else bird))
   for tie in ties {
     holds = tie.from <= time < tie.until and is_seen[tie.a] and is_seen[tie.b]
-    (kept, dropped) = (labels[tie.a], labels[tie.b])
-    if holds and kept != dropped {
-      labels = labels.map(label => if label == dropped { kept } else { label })
-    }
+    if holds { merge_labels(edit labels, tie.a, tie.b) }
   }
 
   labels
 }
 
 // Returns the parties of each company whose birds kept different company at the `other` tick.
-fn divide(companies: [Size], other: [Size], is_seen: [Bool]) -> List<List<List<Size>>> {
+fn divide(companies: [Int], other: [Int], is_seen: [Bool]) -> List<List<List<Size>>> {
   seen = List.filled_by(is_seen.size, bird => Size(bird)).filter(bird => is_seen[bird])
   seen
     .group_by(bird => companies[bird])
