@@ -61,6 +61,14 @@ So the thinning, the freezes, a bird's cruising speed and its tracker's usual wa
 
 Known limits:
 - A wrong position that a pigeon could have flown to and from is believed.
+- A time whose date has its year first and whose hour has one digit, such as `2026-06-14 8:00:00`, can't be read, in a row or on the sheet.
+- Of several files that can't be read, only the last is named.
+- A file with no header is read in the layout of the one before it, so the order of the files can decide whether its rows are skipped. The note then gives a line of the joined text, and names neither the file nor the bird.
+- A comment such as `# low battery` in a tracker's file is taken for the name of the bird in the rows below it.
+- One blank ring in a bird's rows makes a second bird, with no note.
+- Adding a corrected file doesn't replace the old one, so that makes two birds too.
+- A record with no time zone is taken to be on the same clock as one that has a zone, so Belgian time beside UTC puts a bird two hours behind, with no note.
+- A race of about 6 MB, such as 12 birds for 3 hours at a position a second, isn't kept. The page says so, and on the next visit it opens the race before as "Your race".
 
 ## The release
 
@@ -125,6 +133,8 @@ A bird that isn't home by then is shown like any bird whose record ends there. T
 The loft is found from the whole records, since a straggler's last position still shows where home is. So a late position can win a tie. Only if that loft would get the records refused, and there are other birds, is it found from the positions in the race. Late positions have no part in finding the release, or in telling whether the ride was left in. A record that has no others doesn't count toward the 60 birds.
 
 Known limits:
+- A bird that's silent for a long time, and is next heard at the loft, gets a time home that's only an estimate, and can be hours before it was seen there.
+- Trackers that are driven off after the race, as to the club, move a loft that isn't given, with no note unless there are clockings.
 - Over 120 records are always refused.
 - A release that has to be found is the start that's furthest out, which may be that of a tracker that's first heard the next week. So if at least half of the records are of a race that had ended by then, and aren't seen in the later one, the earlier race is drawn. With one record of each week, that's the earlier, whichever was meant.
 
@@ -150,6 +160,8 @@ Known limits:
 - If most of a tracker's waits are dropouts, a silence of up to 6 minutes passes for a regular wait, and is a rest if it ends where it began.
 - A freeze is shown as a rest if its bird made little headway meanwhile, even if it ends in a silence. That looks just like a bird that sits still.
 - A real rest whose positions repeat can be shown as a dropout, as when a wild position follows it, or a silence of over four times its length. So can a rest that scatters, if short flights are half of the bird's hops in the air, since those then set its cruising speed. The brief says "never", so the doubt goes that way.
+- So a tracker that holds still on the roof can lose the whole stop to one sudden stray, hop or missing row. A note then says that it froze, and the time goes under slower flying.
+- A tracker that reports in bursts, or less often while its bird sits, can have dropouts in place of its rests.
 
 ## Rests and circles
 
@@ -171,6 +183,9 @@ Known limits:
 - With over 20 m of scatter, a sitting bird can count as flying, and some of its rest goes under wandering and slower flying. So does a stray at either end of a stop, since only rests are joined.
 - A quick flight that's out and back between two positions isn't seen, and the rests are joined. That can happen even if the records show the flight, since they're thinned. Laps that stay within the 300 m count as resting.
 - A stray that's set aside as wild, or that looks like the leap after a freeze, can leave a dropout, which splits the stop.
+- One missing row can be a dropout, and so split a stop too.
+- Laps that take about as long as the tracker's wait can be shown as a rest, and a tracker that jumps 50 m to and fro on a roof as circling.
+- Wide circles get no marker if the tracker reports often, as with laps of 2 minutes and a position every 20 seconds or less. They still count as wandering.
 
 ## Gaps and lost time
 
@@ -185,7 +200,7 @@ Known limits:
 
 **The three kinds of lost time add up to the measured gap.**
 - Proved: for any bird and any two cursors, the three add up exactly to the change in its gap between them. If its record doesn't reach the second cursor, they stop at the furthest point that it did reach (`account_for`).
-- Proved: a bird's time at each 100 m is when it first got that far, to the nearest second (`Bird.new`).
+- Proved: a bird's time at each 100 m is when it first got that far, to the nearest second (`Bird.new`). That goes by its positions, so a bird that passes over the loft between two of them isn't timed there, though with a quicker tracker it would be home.
 - Proved: its gap there is the time since the first bird did. So no gap is negative, and every gap is 0 at the release (`Standings`).
 - Proved: its resting and wandering are as above, the wandering to within a second, and no second counts twice (`Track.spent`).
 - Proved: what it loses to either is its own time less the pacemakers', so it can be negative (`Standings.loss`).
@@ -219,6 +234,7 @@ Known limits:
 - The figures stand, so the next bird wins back its whole gap there. The team's table has no warning but the note.
 - A record's distance is the last 100 m that it reached, and it ends at the last position that the chart keeps. So a tracker that repeats itself to the end counts as ending where the repeats began.
 - There's no warning for a minute or less, or if the leader was still seen when the next bird came by, or if no bird got further.
+- A last stop isn't counted, so a bird that lands and is never seen to go on has lost nothing by it, and may be said to have kept pace.
 
 ## Flocks
 
@@ -258,6 +274,8 @@ Known limits:
 - A dropout on the spot ends a bird's rest but not its stop, while the bird is only seen within 300 m of where the rest ended. One that leaves too little flight for a flock is passed over if the birds aren't seen apart. Birds that are home before they could be a flock don't part either.
 - A dropout that hides a landing or a takeoff counts for any time in it. If both birds' are hidden as they move on, the takeoff counts from the end of the silence that ends first, and the approach from the start of the one that starts last.
 - So a dropout can hide a real split or reunion, as when one bird leaves, or flies off and comes back, while the other's tracker is silent. And if a tracker misses a whole stop, the other bird's approach or takeoff can look like one.
+- One missing row can be enough to hide a split. It can also make one, if it's that of the bird that links two others in a flock.
+- With a position every 3 minutes, out of step, birds that get home together can be shown to part in the last kilometer, and one to lose time there.
 
 ## The race sheet and the result
 
@@ -297,7 +315,8 @@ Known limits:
 - It can be short by up to one of the tracker's waits, since a bird may have landed well before its first position at home. So a bird that's rightly clocked can have a dash.
 - Getting home is rounded to the second, which may be that of the last position short of home. A bird that's clocked in that very second has 0:00 at the loft, and no note.
 - A bird that isn't home on the chart is never named as clocked too soon, however early its clocking.
-- The clock and the trackers are taken to agree, and no hours of darkness are taken off.
+- The clock and the trackers are taken to agree. So records in UTC with clockings in Belgian time give low speeds and two hours at the loft, with no note.
+- No hours of darkness are taken off.
 - With no release time, the speeds count from the release that was found, which may not be the official one.
 - If the records have no dates, the day of the release isn't known. So a clocking with a date is skipped, and there's no way to give one on a later day.
 
