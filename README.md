@@ -28,7 +28,7 @@ These things are proved, for any positions that the chart keeps:
 - A bird is in at most one flock at a time, and a brief crossing of paths never makes a flock.
 - The three kinds of lost time add up to the measured gap.
 - A dropout, when a tracker goes silent, is never called a rest.
-- The result follows from the clockings, and they change nothing on the chart.
+- The result's order, ranks and speeds are right for the clockings and the distance that were read.
 
 The way from the pasted rows to those positions is only tested. That covers reading the rows, setting aside wild and frozen positions, and finding the release and the loft. The splits, reunions and circles are only tested too, and so are all the wording and drawing.
 
@@ -55,7 +55,7 @@ Notes above the chart say what was left out, such as a second race, and when the
 - Only tested, on generated flights with and without such rows, to a loft that's given (any_outside.tests).
 
 So the thinning, the freezes, a bird's cruising speed and its tracker's usual wait all go by its race alone, from the release to its first position at home. The other rows have only these uses:
-- They show the release and the loft. If they move either one, it's a different race.
+- Those in the baskets show the release, and those at home show the loft. If they move either one, it's a different race.
 - They can show that a position in the race is wild. So a leap to the loft can be taken for wild if the bird is next heard over 400 m from there, and a stop that scatters before it is then believed.
 - A silence or a freeze that runs on into the race counts from when it began. So a first position in the race can be a repeat, and a short first wait can be a dropout. A freeze that's wholly outside the race isn't looked for, and gets no note.
 
@@ -85,7 +85,7 @@ So the ride, the wait and an earlier race can stay in, and get no note. A record
 
 For the place, each bird gives its last position in the 10 minutes up to that time, both ends included, or failing that its first in the minute after. The place is the median of their latitudes and the median of their longitudes. Of an even number, that's halfway between the middle two.
 
-The records are refused if no bird has such a position, or if more than half of those positions are over 1 km from the same bird's first in the 10 minutes. A bird that doesn't follow on from this release is left out, and the records are refused if that leaves none.
+The records are refused if no bird has such a position, or if more than half of those positions are over 1 km from the same bird's first in the 10 minutes. A bird that doesn't follow on from this release is left out, and the records are refused if that leaves none. A bird with no position after the release has no say in where the loft is.
 
 Known limits:
 - A wrong time is believed if most birds sat still before it, as when the lorry had stopped, or if their records begin then.
@@ -110,7 +110,7 @@ If there are two or more records, all of them open within 100 m of one spot, and
 Otherwise the baskets are the spot where most trackers were seen, give or take 100 m. If several spots tie, it's the one where they sat last, unless they only gathered there after sitting longer at another. Then it's a perch that they flew to. A record's first positions are passed over, however far off, if within 5 minutes it stops where the others start.
 
 Known limits:
-- A stray that isn't followed by a minute's sitting is taken for the departure, as in the last minute or two of the wait, or just before a tracker dies. So can a stray of over 300 m be, however long before the release. The race then starts at the last position before that stray, or before any others that overlap it. If a record opens with that stray, it can move the place too.
+- A stray that isn't followed by a minute's sitting is taken for the departure, as in the last minute or two of the wait, or just before a tracker dies. A stray of over 300 m can be too, however long before the release. The race then starts at the last position before that stray, or before any others that overlap it. If a record opens with that stray, it can move the place too.
 - A tracker that scatters by over 20 m all the time may never be seen sitting, and then any stray of its own is taken for the departure.
 - Birds that really flew, but stayed within 300 m and all sat at the baskets again, are taken to have strayed. So is a whole team that perches together within 300 m for longer than it was recorded in the baskets. The race then starts late. In trimmed records that can happen to a lone bird, or if a tracker sits at the release, then or later.
 - A tracker that's up to 300 m behind the baskets for its whole wait moves the place that far. One that's further behind, and never seen at the baskets, can set the time too.
@@ -158,7 +158,7 @@ If none of those holds, but a silence follows, the last repeats are still set as
 
 Known limits:
 - If most of a tracker's waits are dropouts, a silence of up to 6 minutes passes for a regular wait, and is a rest if it ends where it began.
-- A freeze is shown as a rest if its bird made little headway meanwhile, even if it ends in a silence. That looks just like a bird that sits still.
+- A freeze is shown as a rest if its bird made little headway meanwhile, even if it ends in a silence. That looks just like a bird that sits still. A tracker is believed too if it jumps about at the start of its race, and then stops within 300 m of all its positions in it so far.
 - A real rest whose positions repeat can be shown as a dropout, as when a wild position follows it, or a silence of over four times its length. So can a rest that scatters, if short flights are half of the bird's hops in the air, since those then set its cruising speed. The brief says "never", so the doubt goes that way.
 - So a tracker that holds still on the roof can lose the whole stop to one sudden stray, hop or missing row. A note then says that it froze, and the time goes under slower flying.
 - A tracker that reports in bursts, or less often while its bird sits, can have dropouts in place of its rests.
@@ -206,7 +206,7 @@ Known limits:
 - Proved: what it loses to either is its own time less the pacemakers', so it can be negative (`Standings.loss`).
 - Only tested: the speeds, and the sentence that says where it lost most.
 
-**The gaps and the times home follow from the birds' positions alone, and so do the rests and the lost time.** So joining rests changes no gap, and sharing a stop changes no figure.
+**The gaps and the times home follow from the birds' positions alone, and so do the rests and the lost time.** So joining rests changes no gap or time home, and [moving on together](#splits-and-reunions) changes none of them.
 - Proved (`Track.new`, `Bird.new`, `Standings`).
 
 **A bird that leads all the way loses nothing, not even to silence.**
@@ -316,6 +316,7 @@ Known limits:
 - Getting home is rounded to the second, which may be that of the last position short of home. A bird that's clocked in that very second has 0:00 at the loft, and no note.
 - A bird that isn't home on the chart is never named as clocked too soon, however early its clocking.
 - The clock and the trackers are taken to agree. So records in UTC with clockings in Belgian time give low speeds and two hours at the loft, with no note.
+- A clocking by ring number matches no bird that also has a name.
 - No hours of darkness are taken off.
 - With no release time, the speeds count from the release that was found, which may not be the official one.
 - If the records have no dates, the day of the release isn't known. So a clocking with a date is skipped, and there's no way to give one on a later day.
