@@ -38,12 +38,16 @@ pub fn Course.find(records: [Logbook], given_loft: Place?) -> Course {
   logbooks = records.map(logbook => without_warm_up(logbook, records))
 
   // A first position may be a stray, so it only tells roughly where to look for the baskets.
-  roughly = furthest_start(logbooks, given_loft else likeliest_loft(logbooks))
+  roughly = furthest_start(logbooks, departures(logbooks), given_loft else likeliest_loft(logbooks))
   settled = without_waiting(logbooks, roughly)
 
   loft = given_loft else likeliest_loft(settled)
-  place = furthest_start(settled, loft)
-  Course { release: Reading { time: release_time(logbooks, settled, place), place }, loft }
+  departed = departures(settled)
+  place = furthest_start(settled, departed, loft)
+  Course {
+    release: Reading { time: release_time(logbooks, settled, departed, place), place },
+    loft,
+  }
 }
 
 // A record that's over by the release says nothing of where home is.
@@ -205,10 +209,10 @@ fn count_setting_off(team: [Logbook], place: Place) -> Int {
 
 // A tracker may wake up anywhere once the birds are off, and a record may begin before the ride
 // out. So the release is the furthest of the starts that weren't late.
-fn furthest_start(logbooks: [Logbook], loft: Place) -> Place {
+fn furthest_start(logbooks: [Logbook], departed: [Int?], loft: Place) -> Place {
   var starts = logbooks.map(logbook => logbook.readings[0])
-  for logbook in logbooks {
-    left = departure(logbook.readings) else continue
+  for bird, logbook in logbooks {
+    left = departed[bird] else continue
     starts.retain(start => start.time < left or not was_racing(logbook.readings, left, start, loft))
   }
 
@@ -234,16 +238,17 @@ fn was_racing(readings: [Reading], left: Int, start: Reading, loft: Place) -> Bo
 
 // Trackers run in the basket too, so the release is the last reading before any bird has left.
 // `settled` has the same records, from their last sitting in the baskets.
-fn release_time(logbooks: [Logbook], settled: [Logbook], place: Place) -> Int {
+fn release_time(logbooks: [Logbook], settled: [Logbook], departed: [Int?], place: Place) -> Int {
   present = List
     .filled_by(settled.size, bird => bird)
     .filter(bird => settled[bird].readings[0].place.meters_to(place) <= stray_meters)
-  first_away =
-    present.filter_map(bird => departure(settled[bird].readings)).min() else Int.max_value()
+  first_away = present.filter_map(bird => departed[bird]).min() else Int.max_value()
   waiting =
     present.filter_map(bird => logbooks[bird].readings.last_where(it => it.time < first_away)?.time)
   waiting.max() else panic("a bird is in its basket before it leaves")
 }
+
+fn departures(logbooks: [Logbook]) -> List<Int?> { logbooks.map(it => departure(it.readings)) }
 
 // Returns the time by which a bird had left. A slow tracker may first show it a kilometer out,
 // while others have reported from the baskets since, so this allows for the time that it took to
